@@ -1,0 +1,105 @@
+// A whole recipe file: its source files and its rules.
+import ./expressions { Place, Reader, SyntaxError }
+import ./folder { Folder, is_valid_name }
+import ./outline { Entry }
+import ./statements { Statement }
+
+pub data Rule { place: Place, name: Text, body: List<Statement> }
+
+pub type Book {
+  pub readonly folder: Folder = Folder(),
+  exact_rules: Map<Text, Rule> = Map(),
+  pattern_rules: Map<Text, Rule> = Map(),
+}
+
+pub fn parse(text: Str) -> Book {
+  var book = Book {}
+  for entry in outline.parse(text) {
+    var reader = entry.reader()
+    place = reader.place()
+    match reader.word() {
+      "file" => book.folder.add(book.new_name(edit reader), file_contents(entry))
+      "rule" => book.add_rule(place, book.new_name(edit reader), entry)
+      else => fail entry.error("expected file or rule")
+    }
+  }
+
+  book
+}
+
+// Reads the rest of a line that declares a file or a rule.
+fn Book.new_name(self, edit reader: Reader) -> Text {
+  place = reader.place()
+  name = reader.plain_string()
+  reader.expect_end()
+
+  if not is_valid_name(name) {
+    fail SyntaxError { place, message: "expected a name such as \"a.txt\" or \"src/a.txt\"" }
+  }
+
+  if @folder.file(name) is not none or @exact_rules.has(name) or @pattern_rules.has(name) {
+    fail SyntaxError { place, message: "\"{name}\" is declared twice" }
+  }
+
+  name
+}
+
+fn file_contents(entry: Entry) -> Text {
+  var contents = ""
+  for child in entry.children {
+    child.expect_no_children()
+    line = child.text.trim_start().strip_prefix("|")
+      else fail child.error("each line of a file begins with |")
+    contents.add("{line.trim_prefix(" ")}\n")
+  }
+
+  contents
+}
+
+// A rule starts with the variables that `Choice.variables` gives values to.
+fn Book.add_rule(edit self, place: Place, name: Text, entry: Entry) {
+  match name.count("%") {
+    0 => @exact_rules[name] = Rule { place, name, body: statements.body(entry, ["target"]) }
+    1 => @pattern_rules[name] = Rule {
+      place,
+      name,
+      body: statements.body(entry, ["target", "stem"]),
+    }
+    else => fail entry.error("a pattern has only one %")
+  }
+}
+
+pub fn Book.default_target(self) -> Text? {
+  for name, _ in @exact_rules { return name }
+  none
+}
+
+// The rule that builds a target, with what its % stands for.
+pub data Choice { rule: read Rule, target: Text, stem: Text? }
+
+pub fn Choice.variables(self) -> List<Text> {
+  if @stem is some(stem) { [@target, stem] } else { [@target] }
+}
+
+// An exact rule wins. Next is the pattern with the shortest stem, and then the one that's first.
+pub fn Book.rule_for(self, target: Str) -> Choice? {
+  from self
+
+  if @exact_rules.get(target) is some(rule) { return Choice { rule, target, stem: none } }
+
+  var best: Choice? = none, best_size = Int.max_value()
+  for pattern, rule in @pattern_rules {
+    if stem_of(pattern, target) is some(stem) and stem.size < best_size {
+      best = Choice { rule, target, stem }
+      best_size = stem.size
+    }
+  }
+
+  best
+}
+
+fn stem_of(pattern: Str, target: Str) -> Str? {
+  (prefix, suffix) = pattern.cut('%')
+  stem = try (try target.strip_prefix(prefix)).strip_suffix(try suffix)
+  if stem.is_empty() { none } else { stem }
+}
