@@ -1,0 +1,85 @@
+// The record of one run: which targets have been built, and which are in progress. A recipe can
+// only get another target's contents from here, so the claims below hold for every run.
+
+pub data Product { position: Size, contents: Text, reads: List<Text> }
+pub data Job { target: Text, reads: List<Text> }
+
+pub type Ledger {
+  // Every target whose recipe was started, once for each time.
+  pub readonly started: List<Text> = [],
+  // The finished targets. A position counts the ones that were finished earlier.
+  pub readonly products: Map<Text, Product> = Map(),
+  // Each job is waiting for the next, and the last one is running.
+  pub readonly jobs: List<Job> = [],
+}
+  // No target is built twice.
+  claim every target in @started { @started.count(each => each == target) == 1 }
+  // A target is finished after every target that it reads.
+  claim every _, product in @products {
+    every input in product.reads {
+      @products.has(input) and @products[input].position < product.position
+    }
+  }
+  claim every _, product in @products { product.position < @products.size }
+  claim every job in @jobs {
+    every input in job.reads { @products.has(input) }
+  }
+  claim every target in @started {
+    @products.has(target) or any job in @jobs { job.target == target }
+  }
+  claim every job in @jobs { not @products.has(job.target) }
+  claim every i in 0..@jobs.size {
+    every j in 0..i { @jobs[i].target != @jobs[j].target }
+  }
+
+pub fn Ledger.new() -> Ledger { Ledger {} }
+
+pub type Start = started | already_built | in_progress
+
+pub fn Ledger.start(edit self, target: Text) -> Start {
+  claim if (old @started).has(target) { result != :started }
+  claim @started == if result == :started { old @started + [target] } else { old @started }
+
+  if @products.has(target) { return :already_built }
+  if @jobs.any(job => job.target == target) { return :in_progress }
+
+  @started.push(target)
+  @jobs.push(Job { target, reads: [] })
+  :started
+}
+
+// Gives the running job a finished target's contents, and records that it read them.
+pub fn Ledger.read_product(edit self, target: Text) -> Text {
+  require @products.has(target) and not @jobs.is_empty()
+  claim result == @products[target].contents
+  claim @jobs[@jobs.size - 1].reads.has(target)
+
+  @jobs[@jobs.size - 1].reads.push(target)
+  @products[target].contents
+}
+
+// Ends the running job.
+pub fn Ledger.finish(edit self, take contents: Text) {
+  require not @jobs.is_empty()
+
+  // What's been built never changes.
+  claim every target, product in old @products { @products.get(target) == product }
+
+  Job { target, reads } = @jobs.pop() else panic("a job is running")
+  position = @products.size
+  @products[target] = Product { position, contents, reads }
+}
+
+test "a target is started once, and finished after what it reads" {
+  var ledger = Ledger()
+  expect ledger.start("all") == :started
+  expect ledger.start("part") == :started
+  expect ledger.start("all") == :in_progress
+  ledger.finish("text\n")
+  expect ledger.start("part") == :already_built
+  expect ledger.read_product("part") == "text\n"
+  ledger.finish("")
+
+  expect ledger.started == ["all", "part"] and ledger.products.keys() == ["part", "all"]
+  expect ledger.products["all"] == Product { position: 1, contents: "", reads: ["part"] }
+}
