@@ -1,0 +1,78 @@
+// Puts the results of two builds into words.
+import diff
+import printf
+import unicode
+import ./build { BuildError, Run }
+import ./compare
+import ./environment { Environment }
+import ./lines
+
+pub fn environments(first: Environment, second: Environment) -> Text {
+  rows: List<List<Text>> = [
+    ["", "first build", "second build"],
+    ["clock", first.clock, second.clock],
+    ["user", first.user, second.user],
+    ["listing", listing_order(first), listing_order(second)],
+  ]
+  unicode.format_table(rows, [])
+}
+
+fn listing_order(environment: Environment) -> Str {
+  if environment.lists_backward { "reversed" } else { "as declared" }
+}
+
+pub fn build_order(first: Run, second: Run) -> Text {
+  "The first build made:  {names(first.built)}\nThe second build made: {names(second.built)}\n"
+}
+
+fn names(targets: [Text]) -> Text {
+  if targets.is_empty() { "nothing" } else { targets.join(", ") }
+}
+
+pub fn comparison(goal: Str, first: Str, second: Str) -> Text {
+  match compare.verdict(first, second) {
+    :identical => "{goal} is IDENTICAL ({first.size.with_noun("byte", "bytes")})\n"
+    :different(offset) => "{goal} DIFFERS, from byte {offset + 1}\n{changes(first, second)}"
+  }
+}
+
+fn changes(first: Str, second: Str) -> Text {
+  var text = ""
+  for row in diff.lines(first, second, 2) {
+    line = row.text.utf8() else panic("text is split at its newlines")
+    text.add(if row.kind is :collapsed { "    ...\n" } else { "  {row.kind.mark()} {line}" })
+  }
+
+  text
+}
+
+pub fn build_error(error: BuildError) -> Text {
+  problem = match error.problem {
+    :bad_name(name) => "{quoted(name)} isn't a name such as \"a.txt\" or \"src/a.txt\""
+    :no_such_file(name) => "there's no file {quoted(name)}, and no rule for it"
+    :no_such_folder(name) => "there's no folder {quoted(name)}"
+    :cycle(targets) => "a target needs itself: {targets.join(" -> ")}"
+    :endless_chain => "more than {build.max_chain} targets are waiting, each for the next"
+  }
+
+  site = error.site else return problem
+  "line {site.place.line}, making {site.target}: {problem}"
+}
+
+// Writes text as a recipe would.
+fn quoted(text: Str) -> Text {
+  escaped = text.replace(`\`, `\\`).replace(`"`, `\"`).replace("\n", `\n`).replace("\t", `\t`)
+  "\"{escaped}\""
+}
+
+// A recipe file may be someone else's, so its text mustn't control the terminal.
+pub fn printable(text: Str) -> Text {
+  var safe = ""
+  for line in lines.split(text) {
+    safe.add(line.split('\t').map(part => printf.replace_control_chars(part)).join("\t") + "\n")
+  }
+
+  safe
+}
+
+expect printable("a\tb\u{1b}[2J\n") == "a\tb\u{fffd}[2J\n"
