@@ -1,4 +1,5 @@
-// A whole recipe file: its source files and its rules.
+// A whole recipe file: its source files, its rules and its two environments.
+import ./environment { Environments }
 import ./expressions { Place, Reader, SyntaxError }
 import ./folder { Folder, is_valid_name }
 import ./outline { Entry }
@@ -8,6 +9,7 @@ pub data Rule { place: Place, name: Text, body: List<Statement> }
 
 pub type Book {
   pub readonly folder: Folder = Folder(),
+  pub environments: Environments = Environments {},
   exact_rules: Map<Text, Rule> = Map(),
   pattern_rules: Map<Text, Rule> = Map(),
 }
@@ -20,7 +22,8 @@ pub fn parse(text: Str) -> Book {
     match reader.word() {
       "file" => book.folder.add(book.new_name(edit reader), file_contents(entry))
       "rule" => book.add_rule(place, book.new_name(edit reader), entry)
-      else => fail entry.error("expected file or rule")
+      "vary" => vary(edit book.environments, edit reader, entry)
+      else => fail entry.error("expected file, rule or vary")
     }
   }
 
@@ -54,6 +57,24 @@ fn file_contents(entry: Entry) -> Text {
   }
 
   contents
+}
+
+// Reads the rest of a line such as `vary user "root" "nobody"`.
+fn vary(edit environments: Environments, edit reader: Reader, entry: Entry) {
+  match reader.word() {
+    "clock" => {
+      environments.first.clock = reader.plain_string()
+      environments.second.clock = reader.plain_string()
+    }
+    "user" => {
+      environments.first.user = reader.plain_string()
+      environments.second.user = reader.plain_string()
+    }
+    else => fail entry.error("expected vary clock or vary user")
+  }
+
+  reader.expect_end()
+  entry.expect_no_children()
 }
 
 // A rule starts with the variables that `Choice.variables` gives values to.

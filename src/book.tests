@@ -33,7 +33,9 @@ test "the default target is the first that isn't a pattern" {
 }
 
 test "mistakes" {
-  expect complaint("all: a b") == "1: expected file or rule"
+  expect complaint("all: a b") == "1: expected file, rule or vary"
+  expect complaint("vary locale") == "1: expected vary clock or vary user"
+  expect complaint(`vary user "a"`) == "1: expected a string in quotes"
   expect complaint("file a") == "1: expected a string in quotes"
   expect complaint(`file "{user}"`) == "1: expected a closing quote"
   expect complaint(`file "../a"`) == `1: expected a name such as "a.txt" or "src/a.txt"`

@@ -1,7 +1,7 @@
 // Runs recipes. A recipe finds its dependencies as it goes: `read` pauses it, and builds the
 // target that it names.
 import ./book { Book, Choice }
-import ./environment { Environment }
+import ./environment { Environment, Question }
 import ./expressions { Expression, Place, Stage }
 import ./folder { is_valid_name }
 import ./ledger { Ledger }
@@ -114,8 +114,8 @@ fn Builder.evaluate(edit self, frame: Frame, expression: Expression) -> Text {
     :literal(text) => text
     :variable(variable) => frame.variables[variable]
     :template(_, pieces) => @fill_in(frame, pieces)
-    :clock(_) => @environment.answer(:clock)
-    :user(_) => @environment.answer(:user)
+    :clock(_) => @ask(:clock)
+    :user(_) => @ask(:user)
     :listing(place, name) => @list_folder(frame, place, name)
     :contents(place, name) => @read_file(frame, place, name)
     :pipeline(source, stages) => {
@@ -134,10 +134,14 @@ fn Builder.fill_in(edit self, frame: Frame, pieces: [Expression]) -> Text {
 
 fn Builder.list_folder(edit self, frame: Frame, place: Place, expression: Expression) -> Text {
   name: Text = lines.inline_text(@evaluate(frame, expression))
-  names = @book.folder.listing(name)
-    else fail BuildError { site: frame.site(place), problem: :no_such_folder(name) }
-  @environment.answer(:listing(names))
+  if not @book.folder.has_folder(name) {
+    fail BuildError { site: frame.site(place), problem: :no_such_folder(name) }
+  }
+
+  @ask(:listing(name))
 }
+
+fn Builder.ask(self, question: Question) -> Text { @environment.answer(question, @book.folder) }
 
 fn Builder.read_file(edit self, frame: Frame, place: Place, expression: Expression) -> Text {
   name: Text = lines.inline_text(@evaluate(frame, expression))

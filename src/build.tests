@@ -11,7 +11,8 @@ const sources = """
   """
 
 fn build_first(recipes: Str, goals: List<Text> = ["out"]) -> Run {
-  run(book.parse(sources + recipes), environment.first, goals)
+  parsed = book.parse(sources + recipes)
+  run(parsed, parsed.environments.first, goals)
 }
 
 // The output of a rule with these lines.
@@ -45,8 +46,10 @@ test "branches and loops can change an outer variable" {
 
 test "recipes see the environment that they're given" {
   recipes = book.parse(sources + "rule \"out\"\n  append \"\{user} \{clock} \{list \"src\"}\"")
-  expect run(recipes, environment.first, ["out"]).outputs == ["alice 2024-02-29 09:00:00 b\na\nc\n"]
-  expect run(recipes, environment.second, ["out"]).outputs == ["bob 2025-11-03 17:45:10 c\na\nb\n"]
+  expect run(recipes, recipes.environments.first, ["out"]).outputs
+    == ["alice 2024-02-29 09:00:00 b\na\nc\n"]
+  expect run(recipes, recipes.environments.second, ["out"]).outputs
+    == ["bob 2025-11-03 17:45:10 c\na\nb\n"]
 }
 
 const includes = """

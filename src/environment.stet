@@ -1,20 +1,42 @@
 // The imaginary circumstances of a build.
+import ./folder { Folder }
+
+pub type Circumstance = clock | user | listing
 
 // The clock stands still during a build, so a target doesn't depend on when its turn came.
 pub data Environment { clock: Text, user: Text, lists_backward: Bool }
 
-pub type Question = clock | user | listing(names: List<Text>)
+pub data Environments {
+  first: Environment = Environment {
+    clock: "2024-02-29 09:00:00",
+    user: "alice",
+    lists_backward: false,
+  },
+  second: Environment = Environment {
+    clock: "2025-11-03 17:45:10",
+    user: "bob",
+    lists_backward: true,
+  },
+}
 
-pub fn Environment.answer(self, question: Question) -> Text {
-  match question {
-    :clock => "{@clock}\n"
-    :user => "{@user}\n"
-    :listing(names) => {
-      ordered = if @lists_backward { names.reversed() } else { names }
-      ordered.map(name => "{name}\n").join("")
-    }
+pub fn Environments.make_same(edit self, circumstance: Circumstance) {
+  match circumstance {
+    :clock => @second.clock = @first.clock
+    :user => @second.user = @first.user
+    :listing => @second.lists_backward = @first.lists_backward
   }
 }
 
-pub const first = Environment { clock: "2024-02-29 09:00:00", user: "alice", lists_backward: false }
-pub const second = Environment { clock: "2025-11-03 17:45:10", user: "bob", lists_backward: true }
+pub type Question = clock | user | listing(folder: Text)
+
+pub fn Environment.answer(self, question: Question, files: Folder) -> Text {
+  match question {
+    :clock => "{@clock}\n"
+    :user => "{@user}\n"
+    :listing(folder) => {
+      var names = files.listing(folder) else panic("only a folder that exists is asked about")
+      if @lists_backward { names.reverse() }
+      names.map(name => "{name}\n").join("")
+    }
+  }
+}

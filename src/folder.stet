@@ -29,6 +29,8 @@ pub fn Folder.add(edit self, name: Str, take contents: Text) {
 
 pub fn Folder.file(self, name: Str) -> Str? { (try @files.get(name))[..] }
 
+pub fn Folder.has_folder(self, name: Str) -> Bool { @listings.has(name.trim_suffix("/")) }
+
 // The names directly inside a folder, in the order in which they were added. A subfolder's name
 // ends with a slash.
 pub fn Folder.listing(self, name: Str) -> List<Text>? {

@@ -5,21 +5,24 @@ import system
 import ./book { Book }
 import ./build { Run }
 import ./compare
-import ./environment { Environment }
+import ./environment { Circumstance }
 import ./expressions { SyntaxError }
 import ./report
 
 // Builds a recipe file's targets in two imaginary environments, and explains any difference.
 // Exits with 0 if the outputs are identical, 1 if they differ, and 2 after an error.
 data Options {
-  file: cli.File,       // the recipes and their source files
-  targets: List<Text>,  // what to build (default: the first rule that isn't a pattern)
-  show: Turn?,          // only run this build, and print the targets' contents
+  file: cli.File,            // the recipes and their source files
+  targets: List<Text>,       // what to build (default: the first rule that isn't a pattern)
+  same: List<Circumstance>,  // don't change this for the second build
+  show: Turn?,               // only run this build, and print the targets' contents
 }
 
 type Turn = first | second
 
-Options is cli.Cli { file as "FILE", targets as "TARGET", show as "--show" }
+Options is cli.Cli {
+  file as "FILE", targets as "TARGET", same as "--same", show as "--show"
+}
 
 data Failure { message: Text }
 data Outcome { text: Text, exit_code: u8 }
@@ -42,7 +45,12 @@ fn choose_goals(recipes: Book, targets: [Text]) -> List<Text> {
 }
 
 fn run_turn(recipes: Book, turn: Turn, goals: [Text]) -> Run {
-  surroundings: Environment = if turn is :first { environment.first } else { environment.second }
+  surroundings = if turn is :first {
+    recipes.environments.first
+  } else {
+    recipes.environments.second
+  }
+
   build.run(recipes, surroundings, goals) catch e {
     fail Failure { message: "the {turn.name} build failed: {report.build_error(e)}" }
   }
@@ -52,7 +60,7 @@ fn build_twice(recipes: Book, goals: [Text]) -> Outcome {
   first = run_turn(recipes, :first, goals)
   second = run_turn(recipes, :second, goals)
 
-  var text = report.environments(environment.first, environment.second)
+  var text = report.environments(recipes.environments)
   text.add("\n" + report.build_order(first, second))
   for at, goal in goals {
     text.add("\n" + report.comparison(goal, first.outputs[at], second.outputs[at]))
@@ -72,17 +80,19 @@ fn exit_code(first: [Text], second: [Text]) -> u8 {
   0
 }
 
-fn answer(text: Str, targets: [Text], show: Turn?) -> Outcome uses nothing {
-  recipes = parse(text)
-  goals = choose_goals(recipes, targets)
-  turn = show else return build_twice(recipes, goals)
+fn answer(text: Str, options: Options) -> Outcome uses nothing {
+  var recipes = parse(text)
+  for circumstance in options.same { recipes.environments.make_same(circumstance) }
+
+  goals = choose_goals(recipes, options.targets)
+  turn = options.show else return build_twice(recipes, goals)
   Outcome { text: run_turn(recipes, turn, goals).outputs.join(""), exit_code: 0 }
 }
 
 fn main() -> u8 {
   options = cli.read<Options>("twice") catch e { return cli.report(e) }
   text = io.read_text(options.file.path()) catch e { return io.report(2, "twice: {e}") }
-  outcome = answer(text, options.targets, options.show) catch e {
+  outcome = answer(text, options) catch e {
     return io.report(2, "twice: {system.unquoted_line(e.message)}")
   }
 

@@ -48,6 +48,24 @@ test "--show prints one build's output" with scenarios {
   })
 }
 
+test "vary chooses the values, and --same holds one still" with scenarios {
+  recipes = """
+    vary user "root" "nobody"
+    vary clock "noon" "night"
+    file "a"
+    file "b"
+    rule "out"
+      append "\{user} \{clock} \{list "." | join ""}"
+    """
+  with_recipes(recipes, () => {
+    expect run_command("recipes --show first").stdout == "root noon ab\n"
+    expect run_command("recipes --show second").stdout == "nobody night ba\n"
+    expect run_command("recipes --show second --same user").stdout == "root night ba\n"
+    expect run_command("recipes --same clock --same user").exit_code == 1
+    expect run_command("recipes --same clock --same user --same listing").exit_code == 0
+  })
+}
+
 fn expect_error(recipes: Str, message: Str) {
   write_file("recipes", recipes)
   expect run_command("recipes") == CommandResult { exit_code: 2, stderr: "twice: {message}\n" }

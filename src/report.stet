@@ -4,10 +4,11 @@ import printf
 import unicode
 import ./build { BuildError, Run }
 import ./compare
-import ./environment { Environment }
+import ./environment { Environment, Environments }
 import ./lines
 
-pub fn environments(first: Environment, second: Environment) -> Text {
+pub fn environments(both: Environments) -> Text {
+  Environments { first, second } = both
   rows: List<List<Text>> = [
     ["", "first build", "second build"],
     ["clock", first.clock, second.clock],
