@@ -1,5 +1,5 @@
 // A whole recipe file: its source files, its rules and its two environments.
-import ./environment { Environments }
+import ./environment { Environments, Question }
 import ./expressions { Place, Reader, SyntaxError }
 import ./folder { Folder, is_valid_name }
 import ./outline { Entry }
@@ -123,4 +123,9 @@ fn stem_of(pattern: Str, target: Str) -> Str? {
   (prefix, suffix) = pattern.cut('%')
   stem = try (try target.strip_prefix(prefix)).strip_suffix(try suffix)
   if stem.is_empty() { none } else { stem }
+}
+
+// What the first and the second environment say to a question.
+pub fn Book.answers(self, question: Question) -> (Text, Text) {
+  (@environments.first.answer(question, @folder), @environments.second.answer(question, @folder))
 }

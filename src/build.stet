@@ -1,7 +1,7 @@
 // Runs recipes. A recipe finds its dependencies as it goes: `read` pauses it, and builds the
 // target that it names.
 import ./book { Book, Choice }
-import ./environment { Environment, Question }
+import ./environment { Question }
 import ./expressions { Expression, Place, Stage }
 import ./folder { is_valid_name }
 import ./ledger { Ledger }
@@ -25,20 +25,36 @@ pub data Site { target: Text, place: Place }
 // There's no site if the problem is with a target that the user asked for.
 pub data BuildError { site: Site?, problem: Problem }
 
-// `outputs` has the contents of each goal. `built` has the targets in the order they were finished.
-pub data Run { outputs: List<Text>, built: List<Text> }
+// A question that an operation put to the environment. Asking it again in a loop is the same
+// lookup.
+pub data Lookup { site: Site, question: Question }
 
-type Builder { book: read Book, environment: read Environment, ledger: Ledger = Ledger() }
+// Which environment answers. In an experiment, the first answers the lookups that are held, and the
+// second answers the rest.
+pub type Mix = first | second | experiment(held: Set<Lookup>)
+
+pub data Run {
+  outputs: List<Text>,  // the contents of each goal
+  built: List<Text>,    // the targets, in the order in which they were finished
+  lookups: Set<Lookup>,
+}
+
+type Builder {
+  book: read Book,
+  mix: read Mix,
+  ledger: Ledger = Ledger(),
+  lookups: Set<Lookup> = Set(),
+}
 
 // The state of one recipe as it runs.
 type Frame { target: Text, variables: List<Text>, output: Text = "" }
 
 fn Frame.site(self, place: Place) -> Site { Site { target: @target, place } }
 
-pub fn run(book: Book, environment: Environment, goals: [Text]) -> Run {
-  var builder = Builder { book, environment }, outputs = List<Text>()
+pub fn run(book: Book, mix: Mix, goals: [Text]) -> Run {
+  var builder = Builder { book, mix }, outputs = List<Text>()
   for goal in goals { outputs.push(builder.contents(goal, none)) }
-  Run { outputs, built: builder.ledger.products.keys() }
+  Run { outputs, built: builder.ledger.products.keys(), lookups: builder.lookups }
 }
 
 fn Builder.contents(edit self, name: Text, reader: Site?) -> Text {
@@ -114,8 +130,8 @@ fn Builder.evaluate(edit self, frame: Frame, expression: Expression) -> Text {
     :literal(text) => text
     :variable(variable) => frame.variables[variable]
     :template(_, pieces) => @fill_in(frame, pieces)
-    :clock(_) => @ask(:clock)
-    :user(_) => @ask(:user)
+    :clock(place) => @ask(frame, place, :clock)
+    :user(place) => @ask(frame, place, :user)
     :listing(place, name) => @list_folder(frame, place, name)
     :contents(place, name) => @read_file(frame, place, name)
     :pipeline(source, stages) => {
@@ -138,10 +154,21 @@ fn Builder.list_folder(edit self, frame: Frame, place: Place, expression: Expres
     fail BuildError { site: frame.site(place), problem: :no_such_folder(name) }
   }
 
-  @ask(:listing(name))
+  @ask(frame, place, :listing(name))
 }
 
-fn Builder.ask(self, question: Question) -> Text { @environment.answer(question, @book.folder) }
+fn Builder.ask(edit self, frame: Frame, place: Place, question: Question) -> Text {
+  lookup = Lookup { site: frame.site(place), question }
+  sees_first = match @mix {
+    :first => true
+    :second => false
+    :experiment(held) => held.has(lookup)
+  }
+
+  _ = @lookups.add(lookup)
+  both = @book.environments
+  (if sees_first { both.first } else { both.second }).answer(question, @book.folder)
+}
 
 fn Builder.read_file(edit self, frame: Frame, place: Place, expression: Expression) -> Text {
   name: Text = lines.inline_text(@evaluate(frame, expression))

@@ -11,8 +11,7 @@ const sources = """
   """
 
 fn build_first(recipes: Str, goals: List<Text> = ["out"]) -> Run {
-  parsed = book.parse(sources + recipes)
-  run(parsed, parsed.environments.first, goals)
+  run(book.parse(sources + recipes), :first, goals)
 }
 
 // The output of a rule with these lines.
@@ -46,10 +45,16 @@ test "branches and loops can change an outer variable" {
 
 test "recipes see the environment that they're given" {
   recipes = book.parse(sources + "rule \"out\"\n  append \"\{user} \{clock} \{list \"src\"}\"")
-  expect run(recipes, recipes.environments.first, ["out"]).outputs
-    == ["alice 2024-02-29 09:00:00 b\na\nc\n"]
-  expect run(recipes, recipes.environments.second, ["out"]).outputs
-    == ["bob 2025-11-03 17:45:10 c\na\nb\n"]
+  expect run(recipes, :first, ["out"]).outputs == ["alice 2024-02-29 09:00:00 b\na\nc\n"]
+  expect run(recipes, :second, ["out"]).outputs == ["bob 2025-11-03 17:45:10 c\na\nb\n"]
+}
+
+test "an experiment can hold one lookup, in one target" {
+  recipes = book.parse("rule \"%\"\n  append \"\{user} \{user}\"")
+  lookups = run(recipes, :first, ["a", "b"]).lookups.keys()
+  expect lookups.size == 4
+  expect run(recipes, :experiment(Set.of([lookups[3]])), ["a", "b"]).outputs
+    == ["bob bob\n", "bob alice\n"]
 }
 
 const includes = """
@@ -67,6 +72,7 @@ test "discovered dependencies are built on demand, once each, before their reade
   expect build_first(includes, ["a.full", "c.full", "a.full", "src/c"]) == Run {
     outputs: ["sea\nbee\nsea\n", "sea\n", "sea\nbee\nsea\n", "sea\n"],
     built: ["c.full", "b.full", "a.full"],
+    lookups: Set(),
   }
 }
 

@@ -45,13 +45,7 @@ fn choose_goals(recipes: Book, targets: [Text]) -> List<Text> {
 }
 
 fn run_turn(recipes: Book, turn: Turn, goals: [Text]) -> Run {
-  surroundings = if turn is :first {
-    recipes.environments.first
-  } else {
-    recipes.environments.second
-  }
-
-  build.run(recipes, surroundings, goals) catch e {
+  build.run(recipes, if turn is :first { :first } else { :second }, goals) catch e {
     fail Failure { message: "the {turn.name} build failed: {report.build_error(e)}" }
   }
 }
