@@ -29,6 +29,14 @@ pub fn Environments.make_same(edit self, circumstance: Circumstance) {
 
 pub type Question = clock | user | listing(folder: Text)
 
+pub fn Question.circumstance(self) -> Circumstance {
+  match self {
+    :clock => :clock
+    :user => :user
+    :listing(_) => :listing
+  }
+}
+
 pub fn Environment.answer(self, question: Question, files: Folder) -> Text {
   match question {
     :clock => "{@clock}\n"

@@ -1,0 +1,44 @@
+// Lookups can cancel each other, as when one writes the user's name and another replaces it. Then
+// changing either alone spoils the output, so they have to be tried together.
+import ./build { Lookup }
+import ./environment { Circumstance }
+
+// Trying every combination of n things takes 2^n builds.
+pub const max_combined = 10
+
+// The groups that are worth trying. Lookups of one circumstance are combined in every way if there
+// are few. If there are many, those that are written at one place, as in a pattern rule, stay
+// together. If there are many places too, they're only tried all at once.
+pub fn candidates(lookups: [Lookup]) -> List<List<Lookup>> {
+  var groups = List<List<Lookup>>()
+  for circumstance in Circumstance.all {
+    members = lookups.filter(lookup => lookup.question.circumstance() == circumstance)
+    places = members.group_by(lookup => lookup.site.place).values()
+    if members.size <= max_combined {
+      groups.append(unions(members.map(lookup => [lookup])))
+    } else if places.size <= max_combined {
+      groups.append(unions(places))
+    } else {
+      groups.push(members)
+    }
+  }
+
+  groups
+}
+
+// Whether `candidates` has every combination within each circumstance.
+pub fn are_all_tried(lookups: [Lookup]) -> Bool {
+  Circumstance.all.all(circumstance => {
+    lookups.count(lookup => lookup.question.circumstance() == circumstance) <= max_combined
+  })
+}
+
+// Every union of one or more parts. Each comes before the unions that it contains.
+fn unions<T: Copy>(parts: [List<T>]) -> List<List<T>> {
+  var all: List<List<T>> = [[]]
+  for part in parts { all.append(all.map(union => union + part)) }
+  all[1..].reversed()
+}
+
+expect unions<Int>([]) == []
+expect unions<Int>([[1], [2, 3]]) == [[1, 2, 3], [2, 3], [1]]

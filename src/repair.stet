@@ -1,0 +1,73 @@
+// Finds lookups that, held at the first build's answers, make the second build match it.
+import ./build { Lookup }
+import ./experiment { Bench }
+import ./groups
+
+pub fn minimal(bench: Bench, suspects: [Lookup]) -> List<Lookup> {
+  // Holding the result is enough.
+  claim bench.matches_first(result)
+
+  // Each lookup in it is needed.
+  claim every at in 0..result.size { not bench.matches_first(all_but(result, at)) }
+
+  if not bench.matches_first(suspects) { panic("holding every suspect repeats the first build") }
+
+  var held = copy suspects
+  loop {
+    invariant bench.matches_first(held)
+
+    count = held.size
+    for group in groups.candidates(held) {
+      invariant bench.matches_first(held)
+
+      held = release(bench, held, group)
+    }
+
+    // Releasing a lookup can make another unnecessary, so go on until a round changes nothing.
+    fewer = release_each(bench, held)
+    if fewer.size == held.size and held.size == count { return held }
+    held = fewer
+  }
+}
+
+// Stops holding a group, if the outputs still match without it.
+pub fn release(bench: Bench, take held: List<Lookup>, group: [Lookup]) -> List<Lookup> {
+  claim if bench.matches_first(old held) { bench.matches_first(result) }
+
+  fewer = without(held, group)
+  if fewer.size < held.size and bench.matches_first(fewer) { fewer } else { held }
+}
+
+fn release_each(bench: Bench, lookups: [Lookup]) -> List<Lookup> {
+  claim if bench.matches_first(lookups) { bench.matches_first(result) }
+  claim if result.size == lookups.size {
+    every at in 0..lookups.size { not bench.matches_first(all_but(lookups, at)) }
+  }
+
+  var held = copy lookups, at = 0
+  while at < held.size {
+    invariant 0 <= at <= held.size <= lookups.size
+    invariant if bench.matches_first(lookups) { bench.matches_first(held) }
+    invariant if held.size == lookups.size {
+      held == lookups and every done in 0..at { not bench.matches_first(all_but(lookups, done)) }
+    }
+
+    fewer = all_but(held, at)
+    if bench.matches_first(fewer) { held = fewer } else { at += 1 }
+  }
+
+  held
+}
+
+fn all_but(lookups: [Lookup], at: Size) -> List<Lookup> {
+  claim result == lookups[..at] + lookups[at + 1..]
+
+  var rest = copy lookups
+  _ = rest.remove(at)
+  rest
+}
+
+pub fn without(lookups: [Lookup], group: [Lookup]) -> List<Lookup> {
+  excluded = Set.of(group)
+  lookups.filter(lookup => not excluded.has(lookup))
+}
