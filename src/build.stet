@@ -6,7 +6,9 @@ import ./expressions { Expression, Place, Stage }
 import ./folder { is_valid_name }
 import ./ledger { Ledger }
 import ./lines
+import ./sites { Lookup, Site }
 import ./statements { Statement }
+import ./trace { Action, Key, Step, StepId }
 
 // A pattern rule can ask for new names forever, which isn't a cycle. This ends such a chain before
 // the stack does.
@@ -19,15 +21,8 @@ pub type Problem =
   | cycle(List<Text>)
   | endless_chain
 
-// An operation, as it was run for one target.
-pub data Site { target: Text, place: Place }
-
 // There's no site if the problem is with a target that the user asked for.
 pub data BuildError { site: Site?, problem: Problem }
-
-// A question that an operation put to the environment. Asking it again in a loop is the same
-// lookup.
-pub data Lookup { site: Site, question: Question }
 
 // Which environment answers. In an experiment, the first answers the lookups that are held, and the
 // second answers the rest.
@@ -42,19 +37,60 @@ pub data Run {
 type Builder {
   book: read Book,
   mix: read Mix,
+  // Most experiments only need the output, and are much quicker without a trace.
+  is_tracing: Bool,
   ledger: Ledger = Ledger(),
   lookups: Set<Lookup> = Set(),
+  steps: List<Step> = [],
+  finish_steps: Map<Text, StepId> = Map(),
 }
 
+// A constant has no step, and nor does any value when there's no trace.
+type Value { text: Text, step: StepId? = none }
+
 // The state of one recipe as it runs.
-type Frame { target: Text, variables: List<Text>, output: Text = "" }
+type Frame {
+  target: Text,
+  variables: List<Value>,
+  output: Text = "",
+  output_steps: List<StepId?> = [],
+  iterations: List<Size> = [],
+  guard: StepId? = none,
+}
 
 fn Frame.site(self, place: Place) -> Site { Site { target: @target, place } }
 
 pub fn run(book: Book, mix: Mix, goals: [Text]) -> Run {
-  var builder = Builder { book, mix }, outputs = List<Text>()
+  var builder = Builder { book, mix, is_tracing: false }, outputs = List<Text>()
   for goal in goals { outputs.push(builder.contents(goal, none)) }
   Run { outputs, built: builder.ledger.products.keys(), lookups: builder.lookups }
+}
+
+// The last step finishes the goal. A goal that's a source file has no steps.
+pub fn traced(book: Book, mix: Mix, goal: Text) -> List<Step> {
+  var builder = Builder { book, mix, is_tracing: true }
+  _ = builder.contents(goal, none)
+  builder.steps
+}
+
+fn Builder.record(
+  edit self,
+  frame: Frame,
+  place: Place,
+  action: Action,
+  take text: Text,
+  inputs: [StepId?],
+) -> Value {
+  if not @is_tracing { return Value { text } }
+
+  key = Key { site: frame.site(place), iterations: frame.iterations }
+  known = inputs.filter_map(input => input)
+  @steps.push(Step { key, action, value: text, inputs: known, guard: frame.guard })
+  Value { text, step: @steps.size - 1 }
+}
+
+fn Builder.record_overwrite(edit self, by: Value, lost: [StepId?]) {
+  if by.step is some(step) { @steps[step].overwrites = lost.filter_map(each => each) }
 }
 
 fn Builder.contents(edit self, name: Text, reader: Site?) -> Text {
@@ -87,51 +123,93 @@ fn Builder.cycle_through(self, target: Text) -> List<Text> {
 }
 
 fn Builder.follow_recipe(edit self, choice: Choice) -> Text {
-  var frame = Frame { target: choice.target, variables: choice.variables().map(text => "{text}\n") }
-  @run_block(edit frame, choice.rule.body)
-  frame.output
+  variables = choice.variables().map(text => Value { text: "{text}\n" })
+  var frame = Frame { target: choice.target, variables }
+  @run_block(edit frame, choice.rule.body, none)
+
+  finished = @record(frame, choice.rule.place, :finish, frame.output, frame.output_steps)
+  if finished.step is some(step) { @finish_steps[choice.target] = step }
+  finished.text
 }
 
-fn Builder.run_block(edit self, edit frame: Frame, block: [Statement]) {
+fn Builder.run_block(edit self, edit frame: Frame, block: [Statement], guard: StepId?) {
   outer_count = frame.variables.size
+  outer_guard = replace(edit frame.guard, guard)
   for statement in block { @run_statement(edit frame, statement) }
+  frame.guard = outer_guard
   frame.variables.truncate(outer_count)
 }
 
 fn Builder.run_statement(edit self, edit frame: Frame, statement: Statement) {
   match statement {
-    :assign(_, variable, expression) => {
-      value = @evaluate(frame, expression)
+    :assign(place, variable, expression) => {
+      value = @pass_on(frame, place, :assign, expression)
       if variable == frame.variables.size {
         frame.variables.push(value)
       } else {
+        @record_overwrite(value, [frame.variables[variable].step])
         frame.variables[variable] = value
       }
     }
-    :append(_, expression) => frame.output.add(@evaluate(frame, expression))
-    :write(_, expression) => frame.output = @evaluate(frame, expression)
-    :branch(_, condition, then, otherwise) => {
-      holds = not @evaluate(frame, condition).is_empty()
-      @run_block(edit frame, if holds { then } else { otherwise })
+    :append(place, expression) => {
+      value = @pass_on(frame, place, :append, expression)
+      frame.output.add(value.text)
+      frame.output_steps.push(value.step)
     }
-    :repeat(_, expression, body) => {
-      items = @evaluate(frame, expression)
-      for item in lines.split(items) {
-        frame.variables.push("{item}\n")
-        @run_block(edit frame, body)
-        _ = frame.variables.pop()
-      }
+    :write(place, expression) => {
+      value = @pass_on(frame, place, :write, expression)
+      @record_overwrite(value, frame.output_steps)
+      frame.output_steps = [value.step]
+      frame.output = value.text
     }
+    :branch(place, condition, then, otherwise) => {
+      value = @evaluate(frame, condition)
+      holds = not value.text.is_empty()
+      decision = @record(frame, place, :branch, if holds { "yes\n" } else { "no\n" }, [value.step])
+      @run_block(edit frame, if holds { then } else { otherwise }, decision.step)
+    }
+    :repeat(place, items, body) => @run_loop(edit frame, place, items, body)
   }
 }
 
-fn Builder.evaluate(edit self, frame: Frame, expression: Expression) -> Text {
+// Evaluates what a statement stores, and records the statement.
+fn Builder.pass_on(
+  edit self,
+  frame: Frame,
+  place: Place,
+  action: Action,
+  expression: Expression,
+) -> Value {
+  Value { text, step } = @evaluate(frame, expression)
+  @record(frame, place, action, text, [step])
+}
+
+fn Builder.run_loop(
+  edit self,
+  edit frame: Frame,
+  place: Place,
+  over: Expression,
+  body: [Statement],
+) {
+  items = @evaluate(frame, over)
+  for round, line in lines.split(items.text) {
+    frame.iterations.push(round)
+    item = @record(frame, place, :loop_item, "{line}\n", [items.step])
+    guard = item.step
+    frame.variables.push(item)
+    @run_block(edit frame, body, guard)
+    _ = frame.variables.pop()
+    _ = frame.iterations.pop()
+  }
+}
+
+fn Builder.evaluate(edit self, frame: Frame, expression: Expression) -> Value {
   match expression {
-    :literal(text) => text
+    :literal(text) => Value { text }
     :variable(variable) => frame.variables[variable]
-    :template(_, pieces) => @fill_in(frame, pieces)
-    :clock(place) => @ask(frame, place, :clock)
-    :user(place) => @ask(frame, place, :user)
+    :template(place, pieces) => @fill_in(frame, place, pieces)
+    :clock(place) => @ask(frame, place, :clock, none)
+    :user(place) => @ask(frame, place, :user, none)
     :listing(place, name) => @list_folder(frame, place, name)
     :contents(place, name) => @read_file(frame, place, name)
     :pipeline(source, stages) => {
@@ -142,22 +220,28 @@ fn Builder.evaluate(edit self, frame: Frame, expression: Expression) -> Text {
   }
 }
 
-fn Builder.fill_in(edit self, frame: Frame, pieces: [Expression]) -> Text {
-  var text = ""
-  for piece in pieces { text.add(lines.inline_text(@evaluate(frame, piece))) }
-  text + "\n"
+fn Builder.fill_in(edit self, frame: Frame, place: Place, pieces: [Expression]) -> Value {
+  var text = "", inputs = List<StepId?>()
+  for piece in pieces {
+    value = @evaluate(frame, piece)
+    text.add(lines.inline_text(value.text))
+    inputs.push(value.step)
+  }
+
+  @record(frame, place, :template, text + "\n", inputs)
 }
 
-fn Builder.list_folder(edit self, frame: Frame, place: Place, expression: Expression) -> Text {
-  name: Text = lines.inline_text(@evaluate(frame, expression))
+fn Builder.list_folder(edit self, frame: Frame, place: Place, expression: Expression) -> Value {
+  operand = @evaluate(frame, expression)
+  name: Text = lines.inline_text(operand.text)
   if not @book.folder.has_folder(name) {
     fail BuildError { site: frame.site(place), problem: :no_such_folder(name) }
   }
 
-  @ask(frame, place, :listing(name))
+  @ask(frame, place, :listing(name), operand.step)
 }
 
-fn Builder.ask(edit self, frame: Frame, place: Place, question: Question) -> Text {
+fn Builder.ask(edit self, frame: Frame, place: Place, question: Question, input: StepId?) -> Value {
   lookup = Lookup { site: frame.site(place), question }
   sees_first = match @mix {
     :first => true
@@ -167,16 +251,22 @@ fn Builder.ask(edit self, frame: Frame, place: Place, question: Question) -> Tex
 
   _ = @lookups.add(lookup)
   both = @book.environments
-  (if sees_first { both.first } else { both.second }).answer(question, @book.folder)
+  answer = (if sees_first { both.first } else { both.second }).answer(question, @book.folder)
+  @record(frame, place, :lookup(question), answer, [input])
 }
 
-fn Builder.read_file(edit self, frame: Frame, place: Place, expression: Expression) -> Text {
-  name: Text = lines.inline_text(@evaluate(frame, expression))
-  @contents(name, frame.site(place))
+fn Builder.read_file(edit self, frame: Frame, place: Place, expression: Expression) -> Value {
+  operand = @evaluate(frame, expression)
+  name: Text = lines.inline_text(operand.text)
+  text = @contents(name, frame.site(place))
+  @record(frame, place, :read_file, text, [operand.step, @finish_steps.get(name)])
 }
 
-fn Builder.filter(edit self, frame: Frame, stage: Stage, input: Text) -> Text {
-  var arguments = List<Text>()
+fn Builder.filter(edit self, frame: Frame, stage: Stage, input: Value) -> Value {
+  var arguments = List<Value>()
   for argument in stage.arguments { arguments.push(@evaluate(frame, argument)) }
-  stage.filter.apply(input, arguments.map(argument => lines.inline_text(argument)))
+
+  text = stage.filter.apply(input.text, arguments.map(each => lines.inline_text(each.text)))
+  inputs = [input.step] + arguments.map(each => each.step)
+  @record(frame, stage.place, :filter(stage.filter), text, inputs)
 }

@@ -112,3 +112,29 @@ test "a chain can have 200 targets, and no more" {
     ..,
   }
 }
+
+test "a trace links each step to its inputs, its guard and what it overwrote" {
+  recipes = book.parse("""
+    rule "out"
+      append clock
+      for name in read "who"
+        write name | upper
+    rule "who"
+      append user
+    """)
+  steps = traced(recipes, :first, "out")
+  expect steps.map(step => (step.action, step.inputs)) == [
+    (:lookup(:clock), []),
+    (:append, [0]),
+    (:lookup(:user), []),
+    (:append, [2]),
+    (:finish, [3]),
+    (:read_file, [4]),
+    (:loop_item, [5]),
+    (:filter(:upper), [6]),
+    (:write, [7]),
+    (:finish, [8]),
+  ]
+  expect steps[8].guard == 6 and steps[8].overwrites == [1] and steps[8].key.iterations == [0]
+  expect steps[9].guard is none and steps[9].value == "ALICE\n"
+}

@@ -1,7 +1,8 @@
 // Builds one goal again with a mixture of the two environments, to see which lookups matter.
 import ./book { Book }
-import ./build { Lookup, Mix }
+import ./build { Mix }
 import ./compare
+import ./sites { Lookup }
 
 pub type Bench {
   book: read Book,

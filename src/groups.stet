@@ -1,7 +1,7 @@
 // Lookups can cancel each other, as when one writes the user's name and another replaces it. Then
 // changing either alone spoils the output, so they have to be tried together.
-import ./build { Lookup }
 import ./environment { Circumstance }
+import ./sites { Lookup }
 
 // Trying every combination of n things takes 2^n builds.
 pub const max_combined = 10

@@ -1,7 +1,7 @@
 // Finds lookups that, held at the first build's answers, make the second build match it.
-import ./build { Lookup }
 import ./experiment { Bench }
 import ./groups
+import ./sites { Lookup }
 
 pub fn minimal(bench: Bench, suspects: [Lookup]) -> List<Lookup> {
   // Holding the result is enough.

@@ -1,0 +1,33 @@
+// A record of each operation that a build ran, and of where its inputs came from.
+import ./environment { Question }
+import ./filters { Filter }
+import ./sites { Site }
+
+pub type StepId = Size  // a position in the trace
+
+pub type Action =
+  | lookup(Question)
+  | template
+  | filter(Filter)
+  | read_file
+  | assign
+  | append
+  | write
+  | branch
+  | loop_item
+  | finish  // the end of a recipe, whose value is the target's contents
+
+// Steps of two builds correspond if their keys are equal. `iterations` has the round that each
+// enclosing loop was in.
+pub data Key { site: Site, iterations: List<Size> }
+
+pub data Step {
+  key: Key,
+  action: Action,
+  value: Text,
+  inputs: List<StepId>,
+  // The branch or the loop item that decided that this step would run.
+  guard: StepId?,
+  // The steps whose values this one threw away.
+  overwrites: List<StepId> = [],
+}
