@@ -1,0 +1,138 @@
+// Lays the traces of two builds side by side, and follows a difference from step to step. A step
+// that has the same value in both builds stops it.
+import ./sites { Lookup }
+import ./trace { Action, Key, Step }
+
+// One step of both builds. A value is none if that build didn't run the step.
+pub data Pair { key: Key, action: Action, first: Text? = none, second: Text? = none }
+
+type Id = Size
+
+type Node { pair: Pair, inputs: List<Id> = [], readers: List<Id> = [], overwriter: Id? = none }
+
+pub type Divergence {
+  nodes: List<Node> = [],
+  ids: Map<Key, Id> = Map(),
+  origins: Map<Lookup, List<Id>> = Map(),
+  // For each step whose difference reaches the output, the next step on a shortest way there.
+  onward: Map<Id, Id?> = Map(),
+}
+
+// Both traces have to end by finishing the same goal.
+pub fn Divergence.new(first: [Step], second: [Step]) -> Divergence {
+  var both = Divergence {}
+  first_ids = both.add_nodes(first)
+  second_ids = both.add_nodes(second)
+  for at, step in first { both.nodes[first_ids[at]].pair.first = step.value }
+  for at, step in second { both.nodes[second_ids[at]].pair.second = step.value }
+
+  both.add_links(first, first_ids)
+  both.add_links(second, second_ids)
+  if first_ids.last() is some(output) { both.search_back_from(output) }
+  both
+}
+
+// Returns the node of each step.
+fn Divergence.add_nodes(edit self, steps: [Step]) -> List<Id> {
+  var ids = List<Id>()
+  for step in steps {
+    id = copy @ids.get_or_insert(step.key, @nodes.size)
+    if id == @nodes.size {
+      @nodes.push(Node { pair: Pair { key: step.key, action: step.action } })
+    }
+
+    if step.action is :lookup(question) {
+      @origins.get_or_insert(Lookup { site: step.key.site, question }, []).push(id)
+    }
+
+    ids.push(id)
+  }
+
+  ids
+}
+
+fn Divergence.add_links(edit self, steps: [Step], ids: [Id]) {
+  for at, step in steps {
+    id = ids[at]
+    for input in step.inputs { @link(ids[input], id) }
+    for lost in step.overwrites { @nodes[ids[lost]].overwriter = id }
+
+    // A guard only explains why a step ran in one build and not in the other.
+    ran_once = @nodes[id].pair.first is none or @nodes[id].pair.second is none
+    if ran_once and step.guard is some(guard) { @link(ids[guard], id) }
+  }
+}
+
+fn Divergence.link(edit self, input: Id, reader: Id) {
+  @nodes[reader].inputs.push(input)
+  @nodes[input].readers.push(reader)
+}
+
+fn Divergence.differs(self, id: Id) -> Bool { @nodes[id].pair.first != @nodes[id].pair.second }
+
+fn Divergence.search_back_from(edit self, output: Id) {
+  if not @differs(output) { return }
+
+  var onward = Map<Id, Id?>(), queue = Deque<Id>()
+  onward[output] = none
+  queue.push_back(output)
+  while queue.pop_front() is some(id) {
+    for input in @nodes[id].inputs {
+      if onward.has(input) or not @differs(input) { continue }
+      onward[input] = id
+      queue.push_back(input)
+    }
+  }
+
+  @onward = onward
+}
+
+fn Divergence.origin_of_route(self, lookup: Lookup) -> Id? {
+  (try @origins.get(lookup)).first_where(id => @onward.has(id))
+}
+
+pub fn Divergence.reaches_output(self, lookup: Lookup) -> Bool {
+  @origin_of_route(lookup) is not none
+}
+
+// The steps that carry a lookup's difference, from the lookup to the output. It's empty if the
+// difference doesn't get there.
+pub fn Divergence.route(self, lookup: Lookup) -> List<Pair> {
+  var route = List<Pair>(), next = @origin_of_route(lookup)
+  while next is some(id) {
+    route.push(@nodes[id].pair)
+    next = @onward[id]
+  }
+
+  route
+}
+
+pub type Ending = evened_out(by: Pair) | overwritten(by: Pair) | unused
+
+// What became of a difference that doesn't reach the output. If it ends in several places, this is
+// the farthest one.
+pub fn Divergence.ending(self, lookup: Lookup) -> Ending {
+  for id in reverse @spread_from(lookup) {
+    node = @nodes[id]
+    if node.readers.any(reader => @differs(reader)) { continue }
+    if node.readers.first() is some(reader) { return :evened_out(@nodes[reader].pair) }
+    if node.overwriter is some(overwriter) { return :overwritten(@nodes[overwriter].pair) }
+  }
+
+  :unused
+}
+
+// The steps that a lookup's difference gets to, nearest first.
+fn Divergence.spread_from(self, lookup: Lookup) -> List<Id> {
+  var reached = Set<Id>(), queue = Deque<Id>()
+  if @origins.get(lookup) is some(origins) {
+    for id in origins { queue.push_back(id) }
+  }
+
+  while queue.pop_front() is some(id) {
+    if not @differs(id) or not reached.add(id) { continue }
+    for reader in @nodes[id].readers { queue.push_back(reader) }
+  }
+
+  reached.keys()
+}
