@@ -2,7 +2,9 @@
 import ./book { Book }
 import ./build { Mix }
 import ./compare
+import ./divergence { Divergence }
 import ./sites { Lookup }
+import ./trace { Step }
 
 pub type Bench {
   book: read Book,
@@ -40,6 +42,21 @@ fn Bench.mix(self, held: [Lookup]) -> Mix {
 pub fn Bench.matches_first(self, held: [Lookup]) -> Bool {
   run = build.run(@book, @mix(held), [@goal]) catch _ { return false }
   compare.verdict(@first_output, run.outputs[0]) is :identical
+}
+
+// Returns none if this mixture doesn't build.
+pub fn Bench.trace(self, held: [Lookup]) -> List<Step>? {
+  build.traced(@book, @mix(held), @goal) catch _ { return none }
+}
+
+// Compares two mixtures. Returns none if either doesn't build.
+pub fn Bench.divergence(self, one: [Lookup], other: [Lookup]) -> Divergence? {
+  Divergence(try @trace(one), try @trace(other))
+}
+
+// Compares the two real builds.
+pub fn Bench.actual(self) -> Divergence {
+  @divergence(@suspects, []) else panic("both were built when the bench was made")
 }
 
 test "holding every suspect repeats the first build, even if it took another branch" {
