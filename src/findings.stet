@@ -1,0 +1,71 @@
+// Gathers the evidence for one goal: the way that each cause took to the output, and where each
+// harmless difference ended.
+import ./blame { Blame }
+import ./book { Book }
+import ./divergence { Divergence, Ending, Pair }
+import ./experiment { Bench }
+import ./groups
+import ./repair { without }
+import ./sites { Lookup }
+
+// An operation in a pattern rule may be run for many targets. The evidence is for the first of
+// them, and `others` has the rest that got the same verdict.
+pub data Cause { lookup: Lookup, others: List<Lookup>, route: List<Pair> }
+pub data Harmless { lookup: Lookup, others: List<Lookup>, ending: Ending }
+
+pub data Findings { causes: List<Cause>, harmless: List<Harmless>, are_all_groups_tried: Bool }
+
+pub fn investigate(book: Book, goal: Str) -> Findings {
+  bench = Bench(book, goal)
+  actual = bench.actual()
+  verdict = blame.assign(bench, actual)
+
+  causes = by_place(verdict.causes).map(lookups => Cause {
+    lookup: lookups[0],
+    others: copy lookups[1..],
+    route: route(bench, actual, verdict, lookups[0]),
+  })
+
+  harmless = by_place(without(bench.suspects, verdict.causes)).map(lookups => Harmless {
+    lookup: lookups[0],
+    others: copy lookups[1..],
+    ending: ending(bench, actual, verdict, lookups[0]),
+  })
+
+  Findings { causes, harmless, are_all_groups_tried: groups.are_all_tried(verdict.held) }
+}
+
+fn by_place(lookups: [Lookup]) -> List<List<Lookup>> {
+  lookups.group_by(lookup => lookup.site.place).values()
+}
+
+// In the real builds, many differences are mixed together. So this prefers a pair of builds that
+// differ in little but this lookup.
+fn route(bench: Bench, actual: Divergence, verdict: Blame, cause: Lookup) -> List<Pair> {
+  for group in verdict.canceling_groups.filter(each => each.has(cause)) + [[cause]] {
+    trial = bench.divergence(verdict.held, without(verdict.held, group)) else continue
+    if trial.reaches_output(cause) { return trial.route(cause) }
+  }
+
+  actual.route(cause)
+}
+
+// Uses the simplest pair of builds in which this lookup's difference doesn't reach the output.
+fn ending(bench: Bench, actual: Divergence, verdict: Blame, lookup: Lookup) -> Ending {
+  alone = without(bench.suspects, [lookup])
+  if ending_between(bench, bench.suspects, alone, lookup) is some(found) { return found }
+  if not actual.reaches_output(lookup) { return actual.ending(lookup) }
+
+  for group in verdict.canceling_groups.filter(each => each.has(lookup)) {
+    released = without(verdict.held, group)
+    if ending_between(bench, verdict.held, released, lookup) is some(found) { return found }
+  }
+
+  ending_between(bench, bench.suspects, verdict.held, lookup)
+    else panic("no difference reaches the output of a repaired build")
+}
+
+fn ending_between(bench: Bench, one: [Lookup], other: [Lookup], lookup: Lookup) -> Ending? {
+  trial = try bench.divergence(one, other)
+  if trial.reaches_output(lookup) { none } else { trial.ending(lookup) }
+}
