@@ -10,12 +10,13 @@ pub data Rule { place: Place, name: Text, body: List<Statement> }
 pub type Book {
   pub readonly folder: Folder = Folder(),
   pub environments: Environments = Environments {},
+  lines: List<Text>,
   exact_rules: Map<Text, Rule> = Map(),
   pattern_rules: Map<Text, Rule> = Map(),
 }
 
 pub fn parse(text: Str) -> Book {
-  var book = Book {}
+  var book = Book { lines: text.lines().map(line => "{line}") }
   for entry in outline.parse(text) {
     var reader = entry.reader()
     place = reader.place()
@@ -89,6 +90,8 @@ fn Book.add_rule(edit self, place: Place, name: Text, entry: Entry) {
     else => fail entry.error("a pattern has only one %")
   }
 }
+
+pub fn Book.line(self, number: Int) -> Str { @lines[number - 1] }
 
 pub fn Book.default_target(self) -> Text? {
   for name, _ in @exact_rules { return name }

@@ -6,7 +6,9 @@ import ./book { Book }
 import ./build { Run }
 import ./compare
 import ./environment { Circumstance }
+import ./explain
 import ./expressions { SyntaxError }
+import ./findings
 import ./report
 
 // Builds a recipe file's targets in two imaginary environments, and explains any difference.
@@ -58,6 +60,11 @@ fn build_twice(recipes: Book, goals: [Text]) -> Outcome {
   text.add("\n" + report.build_order(first, second))
   for at, goal in goals {
     text.add("\n" + report.comparison(goal, first.outputs[at], second.outputs[at]))
+    found = findings.investigate(recipes, goal) catch e {
+      fail Failure { message: "building {goal} by itself failed: {report.build_error(e)}" }
+    }
+
+    text.add(explain.findings(recipes, found))
   }
 
   Outcome { text: report.printable(text), exit_code: exit_code(first.outputs, second.outputs) }

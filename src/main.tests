@@ -41,6 +41,33 @@ test "one differing output exits with 1" with scenarios {
   })
 }
 
+const package_recipes: [u8] = embed "../examples/package.twice"
+const package_report: [u8] = embed "../test/package.out"
+
+test "a mismatch is traced to its cause, and erased differences are cleared" with scenarios {
+  with_recipes(package_recipes.utf8_lossy(), () => {
+    expect run_command("recipes")
+      == CommandResult { exit_code: 1, stdout: package_report.utf8_lossy() }
+  })
+}
+
+test "a source file can be a target" with scenarios {
+  with_recipes("file \"a\"", () => {
+    result = run_command("recipes a")
+    expect result.exit_code == 0
+      and result.stdout.ends_with("nothing\n\na is IDENTICAL (0 bytes)\n")
+  })
+}
+
+test "the report says when there were too many lookups to combine" with scenarios {
+  count = each(10, 11)
+  with_recipes("rule \"out\"\n" + "  append user\n".repeat(count), () => {
+    stdout = run_command("recipes").stdout
+    expect stdout.count("CAUSE") == count
+    expect stdout.contains("weren't tried in every combination") == (count == 11)
+  })
+}
+
 test "--show prints one build's output" with scenarios {
   with_recipes(greeting, () => {
     expect run_command("recipes --show first") == CommandResult { stdout: "Hello\nalice\n" }

@@ -61,7 +61,7 @@ pub fn build_error(error: BuildError) -> Text {
 }
 
 // Writes text as a recipe would.
-fn quoted(text: Str) -> Text {
+pub fn quoted(text: Str) -> Text {
   escaped = text.replace(`\`, `\\`).replace(`"`, `\"`).replace("\n", `\n`).replace("\t", `\t`)
   "\"{escaped}\""
 }
