@@ -108,6 +108,7 @@ pub fn Choice.variables(self) -> List<Text> {
 // An exact rule wins. Next is the pattern with the shortest stem, and then the one that's first.
 pub fn Book.rule_for(self, target: Str) -> Choice? {
   from self
+  claim if result is some(choice) { choice.target == target }
 
   if @exact_rules.get(target) is some(rule) { return Choice { rule, target, stem: none } }
 

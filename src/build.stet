@@ -101,6 +101,11 @@ fn Builder.contents(edit self, name: Text, reader: Site?) -> Text {
 }
 
 fn Builder.make(edit self, target: Text, reader: Site?) {
+  // A recipe only runs when the ledger has just started its target, which it does at most once.
+  claim before Builder.follow_recipe(_, chosen) {
+    last Ledger.start(_, started) returned :started and started == chosen.target
+  }
+
   if not is_valid_name(target) { fail BuildError { site: reader, problem: :bad_name(target) } }
   book = @book
   choice = book.rule_for(target)
