@@ -1,0 +1,28 @@
+// Each example teaches what its comment says that it does.
+import ./book
+import ./findings
+
+const examples = embed "../examples/"
+
+// The lines of the causes, and then those of the harmless lookups.
+fn verdicts(name: Str, goal: Str) -> (List<Int>, List<Int>) {
+  (_, text) = examples.first_where(file => file.0 == name) else panic("there's no such example")
+  found = findings.investigate(book.parse(text.utf8_lossy()), goal)
+  (
+    found.causes.map(each => each.lookup.site.place.line),
+    found.harmless.map(each => each.lookup.site.place.line),
+  )
+}
+
+test "sorting after a checksum is too late" {
+  expect verdicts("sorted-too-late.twice", "too-late") == ([8], [])
+  expect verdicts("sorted-too-late.twice", "in-time") == ([], [11])
+}
+
+test "the user decides which file is read" {
+  expect verdicts("personal-settings.twice", "banner") == ([19], [])
+}
+
+test "the scrubber misses only the name in capitals" {
+  expect verdicts("scrubbed.twice", "archive") == ([12], [13, 17, 9])
+}
