@@ -1,0 +1,66 @@
+#!/bin/sh
+# Runs the built program, $PROGRAM, on large and deep recipes. It starts in an empty folder.
+set -e
+
+expect_exit() {
+  expected=$1
+  shift
+  code=0
+  "$@" > out 2> err || code=$?
+  [ "$code" = "$expected" ] || { echo "$*: exited with $code, not $expected: $(cat err)"; exit 1; }
+}
+
+expect_count() {
+  [ "$(grep -cF -- "$2" out)" = "$1" ] || { echo "expected $1 lines with '$2'"; exit 1; }
+}
+
+# Prints recipes that stamp $1 objects with the time, and pass them all through the filters in $2.
+objects() {
+  seq "$1" | sed 's,.*,file "src/&",'
+  cat <<EOF
+rule "package"
+  write read "all" | $2
+  append user
+rule "all"
+  for name in list "src"
+    append read "{name}.o"
+rule "%.o"
+  append "At {clock} {stem}"
+EOF
+}
+
+echo "10,000 erased differences, and one cause"
+objects 10000 'overwrite "At " "0"' > recipes
+expect_exit 1 "$PROGRAM" recipes
+expect_count 1 'CAUSE'
+expect_count 1 'CAUSE: `user`'
+
+echo "500 causes"
+objects 500 'sort' > recipes
+expect_exit 1 "$PROGRAM" recipes
+expect_count 2 'CAUSE'
+expect_count 1 'HARMLESS: `list "src"`'
+[ "$(grep 'also a cause' out | tr ',' '\n' | wc -l)" -eq 499 ]
+
+echo "the longest chain of the most deeply nested rules"
+indent=' '
+value='read stem'
+{
+  printf 'rule "base"\n append clock\nrule "%%x"\n'
+  for depth in $(seq 30); do
+    echo "${indent}for item$depth in \"a\""
+    indent="$indent "
+  done
+  for depth in $(seq 31); do value="\"x\" | replace \"x\" \"{$value}\" | first"; done
+  echo "${indent}append $value"
+} > recipes
+target=base$(seq 199 | sed 's/.*/x/' | tr -d '\n')
+expect_exit 1 "$PROGRAM" recipes "$target"
+expect_count 1 'CAUSE: `clock` at line 2, column 9, making base'
+expect_exit 2 "$PROGRAM" recipes "${target}x"
+grep -q 'more than 200 targets' err
+
+echo "the real user and time zone don't matter"
+printf 'rule "a"\n append user\n append clock\n' > recipes
+expect_exit 0 env USER=carol TZ=Asia/Tokyo "$PROGRAM" recipes --show first
+printf 'alice\n2024-02-29 09:00:00\n' | cmp - out
