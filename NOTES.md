@@ -1,16 +1,38 @@
 # Notes
 
 ## Open questions about the spec
-- **What does "blamed" mean when several differences interact?** Here the blamed operations are a
-  set that repairs the build: give them the first build's answers, and the second build matches
-  the first. If either of two operations would repair it alone, only one of them is blamed.
+- **What does "blamed" mean when several differences interact?** Here the causes come from a set
+  that repairs the build. If either of two operations would repair it alone, only one is blamed,
+  and the other is reported as having no effect on its own.
+- **Is "never blamed" meant for any number of lookups that cancel each other?** Deciding that takes
+  2^n builds. Above 10 lookups of one kind, the report warns that not every combination was tried.
 - **Is the virtual folder ever a real one?** Not here. Its files are written in the recipe file, so
   that an example is one file, and nothing is written to disk.
+- **Is a build that fails in only one environment a divergence?** Here it's an error, which names
+  that build and the line, and isn't traced.
 
 ## Rules that must always hold
-1. Each target is built at most once in a run.
+1. Each target is built at most once in a run. Each experiment for blame is a run of its own.
 2. A target is finished only after everything that it reads.
 3. Two outputs are called identical when every byte matches, and only then.
 4. A difference that sorting or overwriting erased is never blamed for the mismatch.
-5. No cause is missed: once the blamed operations see the same values, the outputs match.
+5. Outputs that differ always get a cause, and identical ones never do.
 6. The environments are imaginary. The real clock, user and folders never affect a result.
+
+## Other rules
+- The clock stands still during a build.
+- The first build lists a folder in the order of declaration, and the second in reverse. Built
+  targets are never listed, and listing a folder that has no source files is an error, except ".".
+- A source file wins over any rule, and an exact rule over a pattern. Among patterns the shortest
+  stem wins, and then the first in the file. No name may be declared twice.
+- A name has one spelling: it has no empty part, no `.` or `..`, and no newline.
+- A value goes into a string or an argument without its last newline. `""` is one blank line.
+- An operation that only one of the builds ran is never a cause. What decided to run it is.
+- If a mixture matches by coincidence, so that the experiments single out nothing, every lookup
+  whose difference reaches the output is blamed.
+- The values on a cause's route come from two experiments that isolate it, so other lookups may
+  show the same build's answer on both sides.
+- A cycle is an error, and so is a chain of more than 200 targets that wait for each other. Blocks
+  and values each nest at most 32 deep. These limits protect the stack.
+- If `vary` is given twice for one circumstance, the later line wins. `--same` overrides it.
+- The report replaces control characters, apart from tabs. `--show` prints the exact bytes.
