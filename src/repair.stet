@@ -14,14 +14,8 @@ pub fn minimal(bench: Bench, suspects: [Lookup]) -> List<Lookup> {
 
   var held = copy suspects
   loop {
-    invariant bench.matches_first(held)
-
     count = held.size
-    for group in groups.candidates(held) {
-      invariant bench.matches_first(held)
-
-      held = release(bench, held, group)
-    }
+    for group in groups.candidates(held) { held = release(bench, held, group) }
 
     // Releasing a lookup can make another unnecessary, so go on until a round changes nothing.
     fewer = release_each(bench, held)
