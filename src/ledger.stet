@@ -39,6 +39,7 @@ pub type Start = started | already_built | in_progress
 pub fn Ledger.start(edit self, target: Text) -> Start {
   claim if (old @started).has(target) { result != :started }
   claim @started == if result == :started { old @started + [target] } else { old @started }
+  claim identical(@products, old @products)
 
   if @products.has(target) { return :already_built }
   if @jobs.any(job => job.target == target) { return :in_progress }
@@ -52,6 +53,7 @@ pub fn Ledger.start(edit self, target: Text) -> Start {
 pub fn Ledger.read_product(edit self, target: Text) -> Text {
   require @products.has(target) and not @jobs.is_empty()
   claim result == @products[target].contents
+  claim identical(@products, old @products)
   claim @jobs[@jobs.size - 1].reads.has(target)
 
   @jobs[@jobs.size - 1].reads.push(target)
