@@ -118,3 +118,130 @@ test "errors exit with 2" with scenarios {
     )
   })
 }
+
+const personal_log = """
+  rule "package"
+    write read "home/\{user}/log" | overwrite "Built by " "nobody"
+  rule "home/%/log"
+    append "Built by \{stem}"
+    append "Built at \{clock}"
+  """
+
+test "the clock is blamed in a target that an overwritten user name picked" with scenarios {
+  expected = """
+             first build          second build
+    clock    2024-02-29 09:00:00  2025-11-03 17:45:10
+    user     alice                bob
+    listing  as declared          reversed
+
+    The first build made:  home/alice/log, package
+    The second build made: home/bob/log, package
+
+    package DIFFERS, from byte 29
+        Built by nobody
+      - Built at 2024-02-29 09:00:00
+      + Built at 2025-11-03 17:45:10
+
+      CAUSE: `clock` at line 5, column 21, making home/alice/log
+        Traced back from the output:
+          package, line 2: write read "home/\{user}/log" | overwrite "Built by " "nobody"
+            "Built at 2024-02-29 09:00:00"  vs  "Built at 2025-11-03 17:45:10"
+          home/alice/log, line 5: append "Built at \{clock}"
+            "Built at 2024-02-29 09:00:00"  vs  "Built at 2025-11-03 17:45:10"
+        It saw "2024-02-29 09:00:00" in the first build, and "2025-11-03 17:45:10" in the second.
+
+      HARMLESS: `user` at line 2, column 21, making package
+        Its difference is gone after `overwrite` at line 2, column 34, making package.
+
+    """
+  with_recipes(personal_log, () => {
+    expect run_command("recipes") == CommandResult { exit_code: 1, stdout: expected }
+  })
+}
+
+test "with one clock, the name that picked the target is still harmless" with scenarios {
+  expected = """
+             first build          second build
+    clock    2024-02-29 09:00:00  2024-02-29 09:00:00
+    user     alice                bob
+    listing  as declared          reversed
+
+    The first build made:  home/alice/log, package
+    The second build made: home/bob/log, package
+
+    package is IDENTICAL (45 bytes)
+
+      HARMLESS: `user` at line 2, column 21, making package
+        Its difference is gone after `overwrite` at line 2, column 34, making package.
+
+    """
+  with_recipes(personal_log, () => {
+    expect run_command("recipes --same clock") == CommandResult { stdout: expected }
+  })
+}
+
+test "the clock is blamed in a branch that an overwritten user name picked" with scenarios {
+  recipes = """
+    rule "package"
+      write read "log" | overwrite "By " "nobody"
+    rule "log"
+      if user | equals "alice"
+        append "By alice"
+        append "At \{clock}"
+      else
+        append "By someone else"
+        append "At \{clock}"
+    """
+  expected = """
+             first build          second build
+    clock    2024-02-29 09:00:00  2025-11-03 17:45:10
+    user     alice                bob
+    listing  as declared          reversed
+
+    The first build made:  log, package
+    The second build made: log, package
+
+    package DIFFERS, from byte 17
+        By nobody
+      - At 2024-02-29 09:00:00
+      + At 2025-11-03 17:45:10
+
+      CAUSE: `clock` at line 6, column 17, making log
+        Traced back from the output:
+          package, line 2: write read "log" | overwrite "By " "nobody"
+            "At 2024-02-29 09:00:00"  vs  "At 2025-11-03 17:45:10"
+          log, line 6: append "At \{clock}"
+            "At 2024-02-29 09:00:00"  vs  "At 2025-11-03 17:45:10"
+        It saw "2024-02-29 09:00:00" in the first build, and "2025-11-03 17:45:10" in the second.
+
+      HARMLESS: `user` at line 4, column 6, making log
+        Its difference is gone after `overwrite` at line 2, column 22, making package.
+
+    """
+  with_recipes(recipes, () => {
+    expect run_command("recipes") == CommandResult { exit_code: 1, stdout: expected }
+  })
+}
+
+fn verdict_lines(report: Str) -> List<Text> {
+  rows = report.lines().map(line => "{line.trim()}")
+  rows.filter(row => row.starts_with("CAUSE") or row.starts_with("HARMLESS"))
+}
+
+test "a name that isn't overwritten is a cause, beside the clock in its target" with scenarios {
+  with_recipes(personal_log.replace(` | overwrite "Built by " "nobody"`, ""), () => {
+    expect verdict_lines(run_command("recipes").stdout) == [
+      "CAUSE: `user` at line 2, column 21, making package",
+      "CAUSE: `clock` at line 5, column 21, making home/alice/log",
+    ]
+  })
+}
+
+test "the user that's written is blamed, and not the one that picked the target" with scenarios {
+  with_recipes(personal_log.replace("clock", "user"), () => {
+    expect verdict_lines(run_command("recipes").stdout) == [
+      "CAUSE: `user` at line 5, column 21, making home/alice/log",
+      "HARMLESS: `user` at line 2, column 21, making package",
+    ]
+  })
+}
