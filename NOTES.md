@@ -17,7 +17,9 @@
 3. Two outputs are called identical when every byte matches, and only then.
 4. A difference that sorting or overwriting erased is never blamed for the mismatch.
 5. Outputs that differ always get a cause, and identical ones never do.
-6. The environments are imaginary. The real clock, user and folders never affect a result.
+6. The clock, the user or the listing order is never blamed if changing it can't change the output,
+   however the other two are set.
+7. The environments are imaginary. The real clock, user and folders never affect a result.
 
 ## Other rules
 - The clock stands still during a build.
@@ -27,7 +29,13 @@
   stem wins, and then the first in the file. No name may be declared twice.
 - A name has one spelling: it has no empty part, no `.` or `..`, and no newline.
 - A value goes into a string or an argument without its last newline. `""` is one blank line.
-- An operation that only one of the builds ran is never a cause. What decided to run it is.
+- An operation that only one of the builds ran is never a cause, unless it has a counterpart in the
+  other. What decided to run it is. A counterpart is the same operation, run for another target or
+  folder, or else one that asks about the same circumstance and that no setting runs along with it.
+  The report names the first build's, and leaves it out if it isn't a cause.
+- A name or a condition is harmless if changing it alone leaves the output the same, however the
+  three circumstances are set. What it picked is then blamed as if both builds had picked that.
+- A setting in which the build fails counts as a change to the output.
 - If a mixture matches by coincidence, so that the experiments single out nothing, every lookup
   whose difference reaches the output is blamed.
 - The values on a cause's route come from two experiments that isolate it, so other lookups may

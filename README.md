@@ -108,6 +108,10 @@ And it must be needed for a *repair*: `twice` runs further builds in which some 
 first build's answers, to find a minimal set that makes the outputs match. That's how a listing is
 cleared when it's sorted together with a timestamp, though the sorted text still differs.
 
+A lookup may pick a target or a branch, as in `read "home/{user}/log"`. If both ways look at the
+clock, say, the first build's `clock` can be a cause too. And if it makes no difference which way
+is picked, what picked it is harmless.
+
 Lookups can also cancel each other, as with `replace user "builder"`. Those of one kind are tried
 in every combination if at most 10 are left, and in larger groups otherwise. The report says when
 that happened, since a difference that was canceled inside text that still differs could then be

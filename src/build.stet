@@ -1,7 +1,7 @@
 // Runs recipes. A recipe finds its dependencies as it goes: `read` pauses it, and builds the
 // target that it names.
 import ./book { Book, Choice }
-import ./environment { Question }
+import ./environment { Circumstance, Question }
 import ./expressions { Expression, Place, Stage }
 import ./folder { is_valid_name }
 import ./ledger { Ledger }
@@ -24,9 +24,9 @@ pub type Problem =
 // There's no site if the problem is with a target that the user asked for.
 pub data BuildError { site: Site?, problem: Problem }
 
-// Which environment answers. In an experiment, the first answers the lookups that are held, and the
-// second answers the rest.
-pub type Mix = first | second | experiment(held: Set<Lookup>)
+// Which environment answers. In an experiment, the first answers for the circumstances in `same`,
+// and the second for the rest. A lookup that's flipped gets the other one's answer.
+pub type Mix = first | second | experiment(same: List<Circumstance>, flipped: Set<Lookup>)
 
 pub data Run {
   outputs: List<Text>,  // the contents of each goal
@@ -251,7 +251,7 @@ fn Builder.ask(edit self, frame: Frame, place: Place, question: Question, input:
   sees_first = match @mix {
     :first => true
     :second => false
-    :experiment(held) => held.has(lookup)
+    :experiment(same, flipped) => same.has(question.circumstance()) != flipped.has(lookup)
   }
 
   _ = @lookups.add(lookup)

@@ -53,7 +53,7 @@ test "an experiment can hold one lookup, in one target" {
   recipes = book.parse("rule \"%\"\n  append \"\{user} \{user}\"")
   lookups = run(recipes, :first, ["a", "b"]).lookups.keys()
   expect lookups.size == 4
-  expect run(recipes, :experiment(Set.of([lookups[3]])), ["a", "b"]).outputs
+  expect run(recipes, :experiment([], Set.of([lookups[3]])), ["a", "b"]).outputs
     == ["bob bob\n", "bob alice\n"]
 }
 

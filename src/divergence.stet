@@ -95,6 +95,11 @@ pub fn Divergence.reaches_output(self, lookup: Lookup) -> Bool {
   @origin_of_route(lookup) is not none
 }
 
+// The lookups of either build whose difference reaches the output.
+pub fn Divergence.reaching_output(self) -> List<Lookup> {
+  @origins.keys().filter(lookup => @reaches_output(lookup))
+}
+
 // The steps that carry a lookup's difference, from the lookup to the output. It's empty if the
 // difference doesn't get there.
 pub fn Divergence.route(self, lookup: Lookup) -> List<Pair> {

@@ -3,6 +3,18 @@ import ./folder { Folder }
 
 pub type Circumstance = clock | user | listing
 
+// Each choice of the circumstances that are as in the first build.
+pub const settings: List<List<Circumstance>> = [
+  [:clock, :user, :listing],
+  [:clock, :user],
+  [:clock, :listing],
+  [:user, :listing],
+  [:clock],
+  [:user],
+  [:listing],
+  [],
+]
+
 // The clock stands still during a build, so a target doesn't depend on when its turn came.
 pub data Environment { clock: Text, user: Text, lists_backward: Bool }
 

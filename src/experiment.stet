@@ -2,39 +2,60 @@
 import ./book { Book }
 import ./build { Mix }
 import ./compare
+import ./counterparts
 import ./divergence { Divergence }
+import ./environment { Circumstance }
 import ./sites { Lookup }
 import ./trace { Step }
 
+// What the second build takes from the first, because that makes no difference to its output.
+pub data Pins { circumstances: List<Circumstance> = [], lookups: List<Lookup> = [] }
+
 pub type Bench {
-  book: read Book,
-  goal: Text,
-  first_output: Text,
-  // The lookups that both builds made, and that got different answers.
+  pub readonly book: read Book,
+  pub readonly goal: Text,
+  pub readonly pins: Pins,
+  pub readonly first_output: Text,
+  // The first build's lookups that got another answer in the second, or have a counterpart there.
   pub readonly suspects: List<Lookup>,
-  // These are always held, and those that only the second build made never are. So holding every
-  // suspect repeats the first build, and holding none repeats the second.
-  only_in_first: Set<Lookup>,
+  // The suspects that the second build didn't make, with the lookups that it made in their place.
+  pub readonly counterparts: counterparts.Counterparts,
+  // The rest of the first build's lookups that the second didn't make, and the pinned ones. Those
+  // that only the second made are never held. So holding every suspect repeats the first build, and
+  // holding none repeats the second.
+  always_held: Set<Lookup>,
 }
 
-pub fn Bench.new(book: Book, goal: Str) -> Bench {
+pub fn Bench.new(book: Book, goal: Str, take pins: Pins = Pins {}) -> Bench {
   from book
 
+  var always_held = Set.of(pins.lookups)
   first = build.run(book, :first, [goal])
-  second = build.run(book, :second, [goal])
-  suspects = first.lookups.keys().filter(lookup => {
-    (first_answer, second_answer) = book.answers(lookup.question)
-    second.lookups.has(lookup) and first_answer != second_answer
-  })
+  second = build.run(book, :experiment(pins.circumstances, always_held), [goal])
+  paired = counterparts.find(book, goal, first.lookups, second.lookups)
 
-  only_in_first = first.lookups.difference(second.lookups)
-  Bench { book, goal, first_output: first.outputs[0], suspects, only_in_first }
+  var suspects = List<Lookup>()
+  for lookup in first.lookups {
+    if always_held.has(lookup) or pins.circumstances.has(lookup.question.circumstance()) {
+      continue
+    }
+
+    (first_answer, second_answer) = book.answers(lookup.question)
+    if not second.lookups.has(lookup) and not paired.in_first.has(lookup) {
+      _ = always_held.add(lookup)
+    } else if first_answer != second_answer {
+      suspects.push(lookup)
+    }
+  }
+
+  first_output = first.outputs[0]
+  Bench { book, goal, pins, first_output, suspects, counterparts: paired, always_held }
 }
 
 fn Bench.mix(self, held: [Lookup]) -> Mix {
-  var all = copy @only_in_first
+  var all = copy @always_held
   all.extend(held)
-  :experiment(all)
+  :experiment(@pins.circumstances, all)
 }
 
 // Whether the second build gives the first one's output when these suspects get the first one's
@@ -54,7 +75,7 @@ pub fn Bench.divergence(self, one: [Lookup], other: [Lookup]) -> Divergence? {
   Divergence(try @trace(one), try @trace(other))
 }
 
-// Compares the two real builds.
+// Compares the two real builds, apart from the pins.
 pub fn Bench.actual(self) -> Divergence {
   @divergence(@suspects, []) else panic("both were built when the bench was made")
 }

@@ -4,7 +4,8 @@ import ./blame { Blame }
 import ./book { Book }
 import ./divergence { Divergence, Ending, Pair }
 import ./experiment { Bench }
-import ./groups
+import ./groups { by_place }
+import ./idle
 import ./repair { without }
 import ./sites { Lookup }
 
@@ -16,17 +17,28 @@ pub data Harmless { lookup: Lookup, others: List<Lookup>, ending: Ending }
 pub data Findings { causes: List<Cause>, harmless: List<Harmless>, are_all_groups_tried: Bool }
 
 pub fn investigate(book: Book, goal: Str) -> Findings {
-  bench = Bench(book, goal)
-  actual = bench.actual()
-  verdict = blame.assign(bench, actual)
+  var bench = Bench(book, goal)
+  differing = without(bench.suspects, bench.counterparts.in_first.keys())
 
+  // Each round pins at least one more suspect.
+  loop {
+    actual = bench.actual()
+    verdict = blame.assign(bench, actual)
+    pins =
+      idle.more_pins(bench, actual, verdict) else return gather(bench, actual, verdict, differing)
+    bench = Bench(book, goal, pins)
+  }
+}
+
+// `differing` has the lookups that both real builds made, and that got different answers.
+fn gather(bench: Bench, actual: Divergence, verdict: Blame, differing: [Lookup]) -> Findings {
   causes = by_place(verdict.causes).map(lookups => Cause {
     lookup: lookups[0],
     others: copy lookups[1..],
     route: route(bench, actual, verdict, lookups[0]),
   })
 
-  harmless = by_place(without(bench.suspects, verdict.causes)).map(lookups => Harmless {
+  harmless = by_place(without(differing, verdict.causes)).map(lookups => Harmless {
     lookup: lookups[0],
     others: copy lookups[1..],
     ending: ending(bench, actual, verdict, lookups[0]),
@@ -35,16 +47,15 @@ pub fn investigate(book: Book, goal: Str) -> Findings {
   Findings { causes, harmless, are_all_groups_tried: groups.are_all_tried(verdict.held) }
 }
 
-fn by_place(lookups: [Lookup]) -> List<List<Lookup>> {
-  lookups.group_by(lookup => lookup.site.place).values()
-}
-
 // In the real builds, many differences are mixed together. So this prefers a pair of builds that
 // differ in little but this lookup.
 fn route(bench: Bench, actual: Divergence, verdict: Blame, cause: Lookup) -> List<Pair> {
   for group in verdict.canceling_groups.filter(each => each.has(cause)) + [[cause]] {
-    trial = bench.divergence(verdict.held, without(verdict.held, group)) else continue
-    if trial.reaches_output(cause) { return trial.route(cause) }
+    rest = without(verdict.held, group)
+    for held in [rest + bench.counterparts.of(rest), rest] {
+      trial = bench.divergence(verdict.held, held) else continue
+      if trial.reaches_output(cause) { return trial.route(cause) }
+    }
   }
 
   actual.route(cause)
@@ -52,6 +63,8 @@ fn route(bench: Bench, actual: Divergence, verdict: Blame, cause: Lookup) -> Lis
 
 // Uses the simplest pair of builds in which this lookup's difference doesn't reach the output.
 fn ending(bench: Bench, actual: Divergence, verdict: Blame, lookup: Lookup) -> Ending {
+  if not bench.suspects.has(lookup) { return idle.ending(bench, lookup) }
+
   alone = without(bench.suspects, [lookup])
   if ending_between(bench, bench.suspects, alone, lookup) is some(found) { return found }
   if not actual.reaches_output(lookup) { return actual.ending(lookup) }

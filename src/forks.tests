@@ -121,6 +121,7 @@ fn Unplanned.recipes(self) -> Book {
     file "a"
     file "b"
     rule "out"
+      me = user
       write read "body" {@last.text}
     rule "%.log"
       append "By \{stem}"

@@ -13,7 +13,7 @@ pub fn candidates(lookups: [Lookup]) -> List<List<Lookup>> {
   var groups = List<List<Lookup>>()
   for circumstance in Circumstance.all {
     members = lookups.filter(lookup => lookup.question.circumstance() == circumstance)
-    places = members.group_by(lookup => lookup.site.place).values()
+    places = by_place(members)
     if members.size <= max_combined {
       groups.append(unions(members.map(lookup => [lookup])))
     } else if places.size <= max_combined {
@@ -24,6 +24,10 @@ pub fn candidates(lookups: [Lookup]) -> List<List<Lookup>> {
   }
 
   groups
+}
+
+pub fn by_place(lookups: [Lookup]) -> List<List<Lookup>> {
+  lookups.group_by(lookup => lookup.site.place).values()
 }
 
 // Whether `candidates` has every combination within each circumstance.

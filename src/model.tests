@@ -142,7 +142,9 @@ test "any recipe gets a cause exactly when its outputs differ" (body: Lines) {
 
   expect found.causes.is_empty() == (first.outputs == second.outputs)
   for cause in found.causes {
-    expect first.lookups.has(cause.lookup) and second.lookups.has(cause.lookup)
+    circumstance = cause.lookup.question.circumstance()
+    expect first.lookups.has(cause.lookup)
+    expect second.lookups.any(lookup => lookup.question.circumstance() == circumstance)
     expect cause.route.first()?.key.site == cause.lookup.site
     expect cause.route.last() is some(end)
       and end.action is :finish

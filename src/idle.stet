@@ -1,0 +1,88 @@
+// A repair has to hold a lookup that picks a target or a branch, if the other one leaks something
+// too. That lookup is idle if it makes no difference which is picked. It's then pinned, so that the
+// second build goes the first one's way, and blame is assigned again.
+import ./blame { Blame }
+import ./build { Mix }
+import ./divergence { Divergence, Ending }
+import ./environment { Circumstance, settings }
+import ./experiment { Bench, Pins }
+import ./groups
+import ./repair { without }
+import ./sites { Lookup }
+
+// Returns none if no cause is idle.
+pub fn more_pins(bench: Bench, actual: Divergence, verdict: Blame) -> Pins? {
+  blamed = Set.of(verdict.causes.map(cause => cause.question.circumstance()))
+  if not blamed.all(each => can_change_output(bench, each)) {
+    circumstances = Circumstance.all.filter(each => not can_change_output(bench, each))
+    return Pins { ..bench.pins, circumstances }
+  }
+
+  // An idle lookup is only in a repair to hide another one's difference.
+  if without(actual.reaching_output(), verdict.held).is_empty() { return none }
+
+  var pinned = copy bench.pins.lookups, causes = Set.of(verdict.causes)
+  for group in candidates(bench, verdict) {
+    if not group.any(lookup => causes.has(lookup)) { continue }
+    more = without(group, pinned) + pinned
+    if not are_idle(bench, more) { continue }
+    pinned = more
+    for lookup in group { _ = causes.swap_remove(lookup) }
+  }
+
+  if pinned.size == bench.pins.lookups.size { none } else { Pins { ..bench.pins, lookups: pinned } }
+}
+
+// With too many to combine, each place is still tried. Trying each target too costs a build apiece,
+// which is only spent if the builds went different ways.
+fn candidates(bench: Bench, verdict: Blame) -> List<List<Lookup>> {
+  lookups = verdict.held + without(verdict.causes, verdict.held)
+  var all = groups.candidates(lookups)
+  if groups.are_all_tried(lookups) { return all }
+
+  all.append(groups.by_place(lookups))
+  if not bench.counterparts.in_first.is_empty() { all.append(lookups.map(lookup => [lookup])) }
+  all
+}
+
+// Whether changing this circumstance changes the output, for some setting of the other two.
+fn can_change_output(bench: Bench, circumstance: Circumstance) -> Bool {
+  settings.any(same => {
+    same.has(circumstance)
+      and output(bench, same, []) != output(bench, same.filter(each => each != circumstance), [])
+  })
+}
+
+// Whether changing just these lookups leaves the output alone, in every setting.
+fn are_idle(bench: Bench, lookups: [Lookup]) -> Bool {
+  // Most causes fail the first test, which takes only one build.
+  output(bench, Circumstance.all, lookups) == bench.first_output
+    and settings.all(same => output(bench, same, lookups) == output(bench, same, []))
+}
+
+// Returns none if this mixture doesn't build.
+fn output(bench: Bench, same: [Circumstance], flipped: [Lookup]) -> Text? {
+  run = build.run(bench.book, :experiment(copy same, Set.of(flipped)), [bench.goal]) catch _ {
+    return none
+  }
+
+  run.outputs[0]
+}
+
+// Where the difference of a lookup ends, if pins have taken it off the list of suspects. This
+// changes as little of the first build as it can.
+pub fn ending(bench: Bench, lookup: Lookup) -> Ending {
+  first = build.traced(bench.book, :first, bench.goal) catch _ { panic("the first build was made") }
+  others = Circumstance.all.filter(each => each != lookup.question.circumstance())
+  mixes: List<Mix> = [
+    :experiment(Circumstance.all, Set.of([lookup])),
+    :experiment(Circumstance.all, Set.of(bench.pins.lookups + [lookup])),
+    :experiment(others, Set()),
+  ]
+  for mix in mixes {
+    trial = Divergence(first, build.traced(bench.book, mix, bench.goal) catch _ { continue })
+    if not trial.reaches_output(lookup) { return trial.ending(lookup) }
+  }
+
+  :unused
+}
