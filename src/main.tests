@@ -245,3 +245,166 @@ test "the user that's written is blamed, and not the one that picked the target"
     ]
   })
 }
+
+test "a trace avoids a line that was overwritten" with scenarios {
+  recipes = """
+    rule "package"
+      write read "notes" | overwrite "Packer: " "nobody"
+    rule "notes"
+      me = user
+      append "Packer: \{me}"
+      append "Path: /home/\{me}"
+    """
+  expected = """
+             first build          second build
+    clock    2024-02-29 09:00:00  2025-11-03 17:45:10
+    user     alice                bob
+    listing  as declared          reversed
+
+    The first build made:  notes, package
+    The second build made: notes, package
+
+    package DIFFERS, from byte 28
+        Packer: nobody
+      - Path: /home/alice
+      + Path: /home/bob
+
+      CAUSE: `user` at line 4, column 8, making notes
+        Traced back from the output:
+          package, line 2: write read "notes" | overwrite "Packer: " "nobody"
+            "Path: /home/alice"  vs  "Path: /home/bob"
+          notes, line 6: append "Path: /home/\{me}"
+            "Path: /home/alice"  vs  "Path: /home/bob"
+          notes, line 4: me = user
+            "alice"  vs  "bob"
+        It saw "alice" in the first build, and "bob" in the second.
+
+    """
+  with_recipes(recipes, () => {
+    expect run_command("recipes") == CommandResult { exit_code: 1, stdout: expected }
+  })
+}
+
+test "a trace avoids a line that was sorted away" with scenarios {
+  recipes = """
+    file "src/a"
+    file "src/b"
+    rule "package"
+      write read "index" | sort
+    rule "index"
+      names = list "src"
+      append names
+      append "Order: \{names | join ","}"
+    """
+  expected = """
+             first build          second build
+    clock    2024-02-29 09:00:00  2025-11-03 17:45:10
+    user     alice                bob
+    listing  as declared          reversed
+
+    The first build made:  index, package
+    The second build made: index, package
+
+    package DIFFERS, from byte 8
+      - Order: a,b
+      + Order: b,a
+        a
+        b
+
+      CAUSE: `list "src"` at line 6, column 11, making index
+        Traced back from the output:
+          package, line 4: write read "index" | sort
+            "Order: a,b"  vs  "Order: b,a"
+          index, line 8: append "Order: \{names | join ","}"
+            "Order: a,b"  vs  "Order: b,a"
+          index, line 6: names = list "src"
+            "a"  vs  "b"
+        It saw "a\\nb" in the first build, and "b\\na" in the second.
+
+    """
+  with_recipes(recipes, () => {
+    expect run_command("recipes") == CommandResult { exit_code: 1, stdout: expected }
+  })
+}
+
+test "a trace takes the longer way when the shorter one was overwritten" with scenarios {
+  recipes = """
+    rule "package"
+      write read "notes" | overwrite "Date: " "none"
+    rule "notes"
+      now = clock
+      append "Date: \{now}"
+      stamp = "\{now}" | before " "
+      append "Version 1.0+\{stamp}"
+    """
+  expected = """
+             first build          second build
+    clock    2024-02-29 09:00:00  2025-11-03 17:45:10
+    user     alice                bob
+    listing  as declared          reversed
+
+    The first build made:  notes, package
+    The second build made: notes, package
+
+    package DIFFERS, from byte 27
+        Date: none
+      - Version 1.0+2024-02-29
+      + Version 1.0+2025-11-03
+
+      CAUSE: `clock` at line 4, column 9, making notes
+        Traced back from the output:
+          package, line 2: write read "notes" | overwrite "Date: " "none"
+            "Version 1.0+2024-02-29"  vs  "Version 1.0+2025-11-03"
+          notes, line 7: append "Version 1.0+\{stamp}"
+            "Version 1.0+2024-02-29"  vs  "Version 1.0+2025-11-03"
+          notes, line 6: stamp = "\{now}" | before " "
+            "2024-02-29"  vs  "2025-11-03"
+          notes, line 4: now = clock
+            "2024-02-29 09:00:00"  vs  "2025-11-03 17:45:10"
+        It saw "2024-02-29 09:00:00" in the first build, and "2025-11-03 17:45:10" in the second.
+
+    """
+  with_recipes(recipes, () => {
+    expect run_command("recipes") == CommandResult { exit_code: 1, stdout: expected }
+  })
+}
+
+test "a trace takes the first of two ways that both reach the output" with scenarios {
+  recipes = """
+    rule "package"
+      write read "notes"
+    rule "notes"
+      me = user
+      append "Packer: \{me}"
+      append "Path: /home/\{me}"
+    """
+  expected = """
+             first build          second build
+    clock    2024-02-29 09:00:00  2025-11-03 17:45:10
+    user     alice                bob
+    listing  as declared          reversed
+
+    The first build made:  notes, package
+    The second build made: notes, package
+
+    package DIFFERS, from byte 9
+      - Packer: alice
+      - Path: /home/alice
+      + Packer: bob
+      + Path: /home/bob
+
+      CAUSE: `user` at line 4, column 8, making notes
+        Traced back from the output:
+          package, line 2: write read "notes"
+            "Packer: alice"  vs  "Packer: bob"
+          notes, line 5: append "Packer: \{me}"
+            "Packer: alice"  vs  "Packer: bob"
+          notes, line 4: me = user
+            "alice"  vs  "bob"
+        It saw "alice" in the first build, and "bob" in the second.
+
+    """
+  with_recipes(recipes, () => {
+    expect run_command("recipes") == CommandResult { exit_code: 1, stdout: expected }
+  })
+}
