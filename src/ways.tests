@@ -1,0 +1,110 @@
+// Generated recipes in which one lookup takes several ways toward the output, and some are erased.
+import ./book
+import ./findings
+
+table Source | value: Str           | first: Str {
+  clock      | `clock | before "-"` | "2024"
+  user       | "user"               | "alice"
+  listing    | `list "."`           | "a"
+}
+
+type Kind = joined | head | each_line | both_ends | label | target_label | in_both_branches
+
+type Slot = Int where 0 <= it <= 2
+type Hops = Int where 0 <= it <= 3
+
+// A way passes the value through some variables, and then writes lines that begin with its slot.
+data Way { kind: Kind, slot: Slot, hops: Hops }
+
+table Last | text: Str {
+  plain    | ""
+  reverse  | "| reverse"
+  join     | `| join ","`
+  checksum | "| checksum"
+}
+
+data Plan { source: Source, ways: List<Way>, overwritten: Slot, is_sorted: Bool, last: Last }
+  where ways.size <= 4
+
+fn Plan.erases(self, way: Way) -> Bool {
+  only_orders = @source is :listing and way.kind is :each_line | :both_ends
+  way.slot == @overwritten or (@is_sorted and only_orders)
+}
+
+fn Plan.way_lines(self, way: Way, n: Int) -> List<Text> {
+  var lines = List<Text>(), value = "found"
+  for hop in 0..way.hops {
+    lines.push("value{n}_{hop} = {value}")
+    value = "value{n}_{hop}"
+  }
+
+  slot = way.slot
+  condition = "if found | first | equals \"{@source.first}\""
+  joined = "append \"{slot}: {n} \{{value} | join \"+\"}\""
+  lines + match way.kind {
+    :joined => [joined]
+    :head => ["append \"{slot}: \{{value} | first}\""]
+    :each_line => ["for item in {value}", "  append \"{slot}: \{item}\""]
+    :both_ends => [
+      "append \"{slot}: {n} \{{value} | first}\"",
+      "append \"{slot}: {n} \{{value} | last}\"",
+    ]
+    :label => [
+      condition.replace("found", value),
+      "  append \"{slot}: {n} one\"",
+      "else",
+      "  append \"{slot}: {n} other\"",
+    ]
+    :target_label => ["append read \"{slot}: {n} \{{value} | first}.label\""]
+    :in_both_branches => [
+      "{condition} # erased",
+      "  append \"{@overwritten}: one\" # erased",
+      "  {joined}",
+      "else",
+      "  append \"{@overwritten}: other\" # erased",
+      "  {joined}",
+    ]
+  }
+}
+
+// Each line of an erased way says so in a comment. Or it's left blank, if `omits_erased`.
+fn Plan.recipes(self, omits_erased: Bool) -> Text {
+  var text = """
+    file "a"
+    file "b"
+    rule "%.label"
+      append stem
+    rule "out"
+      write read "clean" {@last.text}
+    rule "clean"
+      append "Title"
+      append read "notes" | overwrite "{@overwritten}: " "" {if @is_sorted { "| sort" } else { "" }}
+    rule "notes"
+      found = {@source.value}
+
+    """
+  for n, way in @ways {
+    for line in @way_lines(way, n) {
+      text.add(
+        if not @erases(way) { "  {line}" } else if omits_erased { "" } else { "  {line} # erased" }
+      )
+      text.add("\n")
+    }
+  }
+
+  text
+}
+
+// The recipe lines that the traces go through.
+fn traced_lines(recipes: Str) -> List<Text> {
+  parsed = book.parse(recipes)
+  steps = findings.investigate(parsed, "out").causes.flat_map(cause => cause.route)
+  steps.map(step => "{step.key.site.place.line} {parsed.line(step.key.site.place.line)}")
+}
+
+test "a trace is what it would be without the erased lines" (plan: Plan) {
+  traced = traced_lines(plan.recipes(omits_erased: false))
+  expect traced.is_empty() == plan.ways.all(way => plan.erases(way))
+  expect traced.filter(line => line.ends_with("# erased")) == []
+  expect traced == traced_lines(plan.recipes(omits_erased: true))
+}
