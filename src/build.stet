@@ -93,6 +93,15 @@ fn Builder.record_overwrite(edit self, by: Value, lost: [StepId?]) {
   if by.step is some(step) { @steps[step].overwrites = lost.filter_map(each => each) }
 }
 
+fn Builder.record_operands(edit self, of: Value, take operands: List<Value>) {
+  step = of.step else return
+  for operand in take operands {
+    @steps[step].operands.push(
+      if operand.step is some(id) { :made_by(id) } else { :constant(operand.text) }
+    )
+  }
+}
+
 fn Builder.contents(edit self, name: Text, reader: Site?) -> Text {
   if @book.folder.file(name) is some(source) { return source }
 
@@ -226,14 +235,16 @@ fn Builder.evaluate(edit self, frame: Frame, expression: Expression) -> Value {
 }
 
 fn Builder.fill_in(edit self, frame: Frame, place: Place, pieces: [Expression]) -> Value {
-  var text = "", inputs = List<StepId?>()
+  var text = "", values = List<Value>()
   for piece in pieces {
     value = @evaluate(frame, piece)
     text.add(lines.inline_text(value.text))
-    inputs.push(value.step)
+    values.push(value)
   }
 
-  @record(frame, place, :template, text + "\n", inputs)
+  filled = @record(frame, place, :template, text + "\n", values.map(each => each.step))
+  @record_operands(filled, values)
+  filled
 }
 
 fn Builder.list_folder(edit self, frame: Frame, place: Place, expression: Expression) -> Value {
@@ -267,11 +278,13 @@ fn Builder.read_file(edit self, frame: Frame, place: Place, expression: Expressi
   @record(frame, place, :read_file, text, [operand.step, @finish_steps.get(name)])
 }
 
-fn Builder.filter(edit self, frame: Frame, stage: Stage, input: Value) -> Value {
-  var arguments = List<Value>()
-  for argument in stage.arguments { arguments.push(@evaluate(frame, argument)) }
+fn Builder.filter(edit self, frame: Frame, stage: Stage, take input: Value) -> Value {
+  var values: List<Value> = [input]
+  for argument in stage.arguments { values.push(@evaluate(frame, argument)) }
 
-  text = stage.filter.apply(input.text, arguments.map(each => lines.inline_text(each.text)))
-  inputs = [input.step] + arguments.map(each => each.step)
-  @record(frame, stage.place, :filter(stage.filter), text, inputs)
+  text = stage.filter.apply(values[0].text, values[1..].map(each => lines.inline_text(each.text)))
+  inputs = values.map(each => each.step)
+  filtered = @record(frame, stage.place, :filter(stage.filter), text, inputs)
+  @record_operands(filtered, values)
+  filtered
 }

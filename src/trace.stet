@@ -21,6 +21,8 @@ pub type Action =
 // enclosing loop was in.
 pub data Key { site: Site, iterations: List<Size> }
 
+pub type Operand = constant(Text) | made_by(StepId)
+
 pub data Step {
   key: Key,
   action: Action,
@@ -30,4 +32,13 @@ pub data Step {
   guard: StepId?,
   // The steps whose values this one threw away.
   overwrites: List<StepId> = [],
+  // A string's pieces, or a filter's input and then its arguments.
+  operands: List<Operand> = [],
+}
+
+pub fn Operand.text(self, steps: [Step]) -> Str {
+  match self {
+    :constant(text) => text
+    :made_by(step) => steps[step].value
+  }
 }
