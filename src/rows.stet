@@ -1,0 +1,105 @@
+// Finds the rows of each step's value that differ between two builds.
+import ./expressions { Place }
+import ./lineage { Part }
+import ./lines
+import ./trace { Key, Step }
+
+type Label = Size
+
+pub data Row {
+  text: Text,
+  parts: List<Part>,
+  // Rows have the same `way` if the same operations carried them here. They have the same `origin`
+  // if that was also in the same targets and rounds, and from the same row.
+  way: Label,
+  origin: Label,
+  status: Status = :unpaired,
+}
+
+// A row is unpaired if the other build's value has no equal row to spare.
+type Status = unpaired | paired | moved | unchanged
+
+pub fn Row.differs(self) -> Bool { @status is :unpaired | :moved }
+
+// The rows of each step, for each build.
+pub fn compare(first: [Step], second: [Step]) -> (List<List<Row>>, List<List<Row>>) {
+  var labels = Labels {}
+  var ones = labels.rows_of(first), others = labels.rows_of(second), in_second = Map<Key, Size>()
+  for at, step in second { in_second[step.key] = at }
+  for at, step in first {
+    if in_second.get(step.key) is some(other) { compare_rows(edit ones[at], edit others[other]) }
+  }
+
+  (ones, others)
+}
+
+type Labels {
+  keys: Map<Key, Label> = Map(),
+  ways: Map<(Place, Label?), Label> = Map(),
+  origins: Map<(Label, Label?, Size), Label> = Map(),
+}
+
+fn Labels.rows_of(edit self, steps: [Step]) -> List<List<Row>> {
+  var all = List<List<Row>>()
+  for step in steps {
+    key = label(edit @keys, step.key)
+    texts = lines.split(step.value)
+    var rows = List<Row>()
+    for at, parts in take lineage.of_step(steps, step) {
+      source =
+        parts.first().map(part => (all[part.input][part.row].way, all[part.input][part.row].origin))
+      way = label(edit @ways, (step.key.site.place, source?.0))
+      origin = label(edit @origins, (key, source?.1, if source is none { at } else { 0 }))
+      rows.push(Row { text: texts[at], parts, way, origin })
+    }
+
+    all.push(rows)
+  }
+
+  all
+}
+
+fn label<T: Key + Copy>(edit labels: Map<T, Label>, take of: T) -> Label {
+  copy labels.get_or_insert(of, labels.size)
+}
+
+// Equal rows are paired, those with the most in common first. A row whose origin has the same text
+// in both builds isn't the one to blame if their order has changed.
+fn compare_rows(edit ones: List<Row>, edit others: List<Row>) {
+  pair(edit ones, edit others, :unchanged, row => row.origin)
+  pair(edit ones, edit others, :paired, row => row.way)
+  pair(edit ones, edit others, :paired, _ => 0)
+
+  other_order = paired_positions(others)
+  for rank, at in paired_positions(ones) {
+    other = other_order[rank]
+    if ones[at].text == others[other].text { continue }
+    if ones[at].status is :paired { ones[at].status = :moved }
+    if others[other].status is :paired { others[other].status = :moved }
+  }
+}
+
+// Gives a status to unpaired rows that have the same text and label, two at a time.
+fn pair(edit ones: List<Row>, edit others: List<Row>, status: Status, label_of: fn(Row) -> Label) {
+  var spare = Map<(Label, Text), List<Size>>()
+  for at, row in reverse others {
+    if row.status is :unpaired { spare.get_or_insert((label_of(row), row.text), []).push(at) }
+  }
+
+  for edit row in ones {
+    if row.status is not :unpaired { continue }
+    edit matches = spare.get((label_of(row), row.text)) else continue
+    other = matches.pop() else continue
+    row.status = status
+    others[other].status = status
+  }
+}
+
+fn paired_positions(rows: [Row]) -> List<Size> {
+  var positions = List<Size>()
+  for at, row in rows {
+    if row.status is not :unpaired { positions.push(at) }
+  }
+
+  positions
+}
