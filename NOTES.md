@@ -19,7 +19,8 @@
 5. Outputs that differ always get a cause, and identical ones never do.
 6. The clock, the user or the listing order is never blamed if changing it can't change the output,
    however the other two are set.
-7. The environments are imaginary. The real clock, user and folders never affect a result.
+7. A trace never goes through a line whose difference was sorted away or overwritten.
+8. The environments are imaginary. The real clock, user and folders never affect a result.
 
 ## Other rules
 - The clock stands still during a build.
@@ -38,6 +39,8 @@
 - A setting in which the build fails counts as a change to the output.
 - If a mixture matches by coincidence, so that the experiments single out nothing, every lookup
   whose difference reaches the output is blamed.
+- A trace shows the way with the fewest operations, among those whose difference reaches the output.
+  Of several that are as short, it's the one that comes first, looking back from the output.
 - The values on a cause's route come from two experiments that isolate it, so other lookups may
   show the same build's answer on both sides.
 - A cycle is an error, and so is a chain of more than 200 targets that wait for each other. Blocks

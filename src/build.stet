@@ -28,17 +28,24 @@ pub data BuildError { site: Site?, problem: Problem }
 // and the second for the rest. A lookup that's flipped gets the other one's answer.
 pub type Mix = first | second | experiment(same: List<Circumstance>, flipped: Set<Lookup>)
 
+// What a branch, a `read` or a `list` is given in an experiment, in place of its condition or name.
+pub type Choices = Map<Key, Text>
+
 pub data Run {
   outputs: List<Text>,  // the contents of each goal
   built: List<Text>,    // the targets, in the order in which they were finished
   lookups: Set<Lookup>,
 }
 
+// Most experiments only need the output, and are much quicker without a trace. Only a search for a
+// route needs the steps' operands.
+type Detail = output | steps | operands
+
 type Builder {
   book: read Book,
   mix: read Mix,
-  // Most experiments only need the output, and are much quicker without a trace.
-  is_tracing: Bool,
+  detail: Detail,
+  choices: Choices = Map(),
   ledger: Ledger = Ledger(),
   lookups: Set<Lookup> = Set(),
   steps: List<Step> = [],
@@ -60,15 +67,28 @@ type Frame {
 
 fn Frame.site(self, place: Place) -> Site { Site { target: @target, place } }
 
+fn Frame.key(self, place: Place) -> Key { Key { site: @site(place), iterations: @iterations } }
+
 pub fn run(book: Book, mix: Mix, goals: [Text]) -> Run {
-  var builder = Builder { book, mix, is_tracing: false }, outputs = List<Text>()
+  var builder = Builder { book, mix, detail: :output }, outputs = List<Text>()
   for goal in goals { outputs.push(builder.contents(goal, none)) }
   Run { outputs, built: builder.ledger.products.keys(), lookups: builder.lookups }
 }
 
 // The last step finishes the goal. A goal that's a source file has no steps.
 pub fn traced(book: Book, mix: Mix, goal: Text) -> List<Step> {
-  var builder = Builder { book, mix, is_tracing: true }
+  var builder = Builder { book, mix, detail: :steps }
+  _ = builder.contents(goal, none)
+  builder.steps
+}
+
+pub fn traced_with_operands(
+  book: Book,
+  mix: Mix,
+  goal: Text,
+  take choices: Choices = Map(),
+) -> List<Step> {
+  var builder = Builder { book, mix, detail: :operands, choices }
   _ = builder.contents(goal, none)
   builder.steps
 }
@@ -81,9 +101,9 @@ fn Builder.record(
   take text: Text,
   inputs: [StepId?],
 ) -> Value {
-  if not @is_tracing { return Value { text } }
+  if @detail is :output { return Value { text } }
 
-  key = Key { site: frame.site(place), iterations: frame.iterations }
+  key = frame.key(place)
   known = inputs.filter_map(input => input)
   @steps.push(Step { key, action, value: text, inputs: known, guard: frame.guard })
   Value { text, step: @steps.size - 1 }
@@ -93,9 +113,8 @@ fn Builder.record_overwrite(edit self, by: Value, lost: [StepId?]) {
   if by.step is some(step) { @steps[step].overwrites = lost.filter_map(each => each) }
 }
 
-fn Builder.record_operands(edit self, of: Value, take operands: List<Value>) {
-  step = of.step else return
-  for operand in take operands {
+fn Builder.record_operand(edit self, of: Value, operand: Value) {
+  if @detail is :operands and of.step is some(step) {
     @steps[step].operands.push(
       if operand.step is some(id) { :made_by(id) } else { :constant(operand.text) }
     )
@@ -177,9 +196,10 @@ fn Builder.run_statement(edit self, edit frame: Frame, statement: Statement) {
       frame.output = value.text
     }
     :branch(place, condition, then, otherwise) => {
-      value = @evaluate(frame, condition)
+      value = @choose(frame, place, condition)
       holds = not value.text.is_empty()
       decision = @record(frame, place, :branch, if holds { "yes\n" } else { "no\n" }, [value.step])
+      @record_operand(decision, value)
       @run_block(edit frame, if holds { then } else { otherwise }, decision.step)
     }
     :repeat(place, items, body) => @run_loop(edit frame, place, items, body)
@@ -234,27 +254,37 @@ fn Builder.evaluate(edit self, frame: Frame, expression: Expression) -> Value {
   }
 }
 
+// Evaluates a condition or a name.
+fn Builder.choose(edit self, frame: Frame, place: Place, expression: Expression) -> Value {
+  value = @evaluate(frame, expression)
+  if @choices.is_empty() { return value }
+  Value { text: @choices.get(frame.key(place)) else return value }
+}
+
 fn Builder.fill_in(edit self, frame: Frame, place: Place, pieces: [Expression]) -> Value {
-  var text = "", values = List<Value>()
+  var text = "", inputs = List<StepId?>(), operands = List<Value>()
   for piece in pieces {
     value = @evaluate(frame, piece)
     text.add(lines.inline_text(value.text))
-    values.push(value)
+    inputs.push(value.step)
+    if @detail is :operands { operands.push(value) }
   }
 
-  filled = @record(frame, place, :template, text + "\n", values.map(each => each.step))
-  @record_operands(filled, values)
+  filled = @record(frame, place, :template, text + "\n", inputs)
+  for operand in operands { @record_operand(filled, operand) }
   filled
 }
 
 fn Builder.list_folder(edit self, frame: Frame, place: Place, expression: Expression) -> Value {
-  operand = @evaluate(frame, expression)
+  operand = @choose(frame, place, expression)
   name: Text = lines.inline_text(operand.text)
   if not @book.folder.has_folder(name) {
     fail BuildError { site: frame.site(place), problem: :no_such_folder(name) }
   }
 
-  @ask(frame, place, :listing(name), operand.step)
+  listing = @ask(frame, place, :listing(name), operand.step)
+  @record_operand(listing, operand)
+  listing
 }
 
 fn Builder.ask(edit self, frame: Frame, place: Place, question: Question, input: StepId?) -> Value {
@@ -272,19 +302,22 @@ fn Builder.ask(edit self, frame: Frame, place: Place, question: Question, input:
 }
 
 fn Builder.read_file(edit self, frame: Frame, place: Place, expression: Expression) -> Value {
-  operand = @evaluate(frame, expression)
+  operand = @choose(frame, place, expression)
   name: Text = lines.inline_text(operand.text)
   text = @contents(name, frame.site(place))
-  @record(frame, place, :read_file, text, [operand.step, @finish_steps.get(name)])
+  contents = @record(frame, place, :read_file, text, [operand.step, @finish_steps.get(name)])
+  @record_operand(contents, operand)
+  contents
 }
 
-fn Builder.filter(edit self, frame: Frame, stage: Stage, take input: Value) -> Value {
-  var values: List<Value> = [input]
-  for argument in stage.arguments { values.push(@evaluate(frame, argument)) }
+fn Builder.filter(edit self, frame: Frame, stage: Stage, input: Value) -> Value {
+  var arguments = List<Value>()
+  for argument in stage.arguments { arguments.push(@evaluate(frame, argument)) }
 
-  text = stage.filter.apply(values[0].text, values[1..].map(each => lines.inline_text(each.text)))
-  inputs = values.map(each => each.step)
+  text = stage.filter.apply(input.text, arguments.map(each => lines.inline_text(each.text)))
+  inputs = [input.step] + arguments.map(each => each.step)
   filtered = @record(frame, stage.place, :filter(stage.filter), text, inputs)
-  @record_operands(filtered, values)
+  @record_operand(filtered, input)
+  for argument in arguments { @record_operand(filtered, argument) }
   filtered
 }

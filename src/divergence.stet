@@ -6,14 +6,16 @@ import ./trace { Action, Key, Step }
 // One step of both builds. A value is none if that build didn't run the step.
 pub data Pair { key: Key, action: Action, first: Text? = none, second: Text? = none }
 
-type Id = Size
+pub fn Pair.ran_once(self) -> Bool { @first is none or @second is none }
 
-type Node { pair: Pair, inputs: List<Id> = [], readers: List<Id> = [], overwriter: Id? = none }
+pub type Id = Size
+
+pub data Node { pair: Pair, inputs: List<Id> = [], readers: List<Id> = [], overwriter: Id? = none }
 
 pub type Divergence {
-  nodes: List<Node> = [],
-  ids: Map<Key, Id> = Map(),
-  origins: Map<Lookup, List<Id>> = Map(),
+  pub readonly nodes: List<Node> = [],
+  pub readonly ids: Map<Key, Id> = Map(),
+  pub readonly origins: Map<Lookup, List<Id>> = Map(),
   // For each step whose difference reaches the output, the next step on a shortest way there.
   onward: Map<Id, Id?> = Map(),
 }
@@ -58,8 +60,7 @@ fn Divergence.add_links(edit self, steps: [Step], ids: [Id]) {
     for lost in step.overwrites { @nodes[ids[lost]].overwriter = id }
 
     // A guard only explains why a step ran in one build and not in the other.
-    ran_once = @nodes[id].pair.first is none or @nodes[id].pair.second is none
-    if ran_once and step.guard is some(guard) { @link(ids[guard], id) }
+    if @nodes[id].pair.ran_once() and step.guard is some(guard) { @link(ids[guard], id) }
   }
 }
 
@@ -68,7 +69,7 @@ fn Divergence.link(edit self, input: Id, reader: Id) {
   @nodes[input].readers.push(reader)
 }
 
-fn Divergence.differs(self, id: Id) -> Bool { @nodes[id].pair.first != @nodes[id].pair.second }
+pub fn Divergence.differs(self, id: Id) -> Bool { @nodes[id].pair.first != @nodes[id].pair.second }
 
 fn Divergence.search_back_from(edit self, output: Id) {
   if not @differs(output) { return }
@@ -110,6 +111,16 @@ pub fn Divergence.route(self, lookup: Lookup) -> List<Pair> {
   }
 
   route
+}
+
+// Whether a lookup's difference has more than one way to the output.
+pub fn Divergence.forks(self, lookup: Lookup) -> Bool {
+  var next = (@origins.get(lookup) else return false).filter(id => @onward.has(id))
+  while next is [id] {
+    next = Set.of(@nodes[id].readers.filter(each => @onward.has(each))).keys()
+  }
+
+  next.size > 1
 }
 
 pub type Ending = evened_out(by: Pair) | overwritten(by: Pair) | unused

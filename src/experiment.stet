@@ -1,6 +1,6 @@
 // Builds one goal again with a mixture of the two environments, to see which lookups matter.
 import ./book { Book }
-import ./build { Mix }
+import ./build { Choices, Mix }
 import ./compare
 import ./counterparts
 import ./divergence { Divergence }
@@ -68,6 +68,10 @@ pub fn Bench.matches_first(self, held: [Lookup]) -> Bool {
 // Returns none if this mixture doesn't build.
 pub fn Bench.trace(self, held: [Lookup]) -> List<Step>? {
   build.traced(@book, @mix(held), @goal) catch _ { return none }
+}
+
+pub fn Bench.trace_with_operands(self, held: [Lookup], choices: Choices) -> List<Step>? {
+  build.traced_with_operands(@book, @mix(held), @goal, copy choices) catch _ { return none }
 }
 
 // Compares two mixtures. Returns none if either doesn't build.

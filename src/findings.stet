@@ -7,6 +7,7 @@ import ./experiment { Bench }
 import ./groups { by_place }
 import ./idle
 import ./repair { without }
+import ./routes
 import ./sites { Lookup }
 
 // An operation in a pattern rule may be run for many targets. The evidence is for the first of
@@ -53,12 +54,11 @@ fn route(bench: Bench, actual: Divergence, verdict: Blame, cause: Lookup) -> Lis
   for group in verdict.canceling_groups.filter(each => each.has(cause)) + [[cause]] {
     rest = without(verdict.held, group)
     for held in [rest + bench.counterparts.of(rest), rest] {
-      trial = bench.divergence(verdict.held, held) else continue
-      if trial.reaches_output(cause) { return trial.route(cause) }
+      if routes.between(bench, verdict.held, held, cause) is some(found) { return found }
     }
   }
 
-  actual.route(cause)
+  routes.between(bench, bench.suspects, [], cause) else actual.route(cause)
 }
 
 // Uses the simplest pair of builds in which this lookup's difference doesn't reach the output.

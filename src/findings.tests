@@ -118,3 +118,91 @@ test "above the limit for combining, a name is still cleared in just the targets
   expect causes.map(cause => (cause.lookup.site.target, cause.others.size))
     == [("alice/0.log", 11), ("7.o", 0)]
 }
+
+// The lines on the first cause's route, from the output back. The first of these is line 1.
+fn traced_lines(recipes: [Str]) -> List<Int> {
+  steps = findings(recipes.join("\n")).causes[0].route.filter(pair => pair.action is not :finish)
+  var numbers = steps.map(pair => pair.key.site.place.line - 2).reversed()
+  numbers.dedup()
+  numbers
+}
+
+test "a line that one reader overwrites is only traced through the other" {
+  expect traced_lines([
+    `rule "out"`,
+    `  append read "notes" | overwrite "By " ""`,
+    `  append read "notes" | overwrite "In " ""`,
+    `rule "notes"`,
+    `  me = user`,
+    `  append "By {me}"`,
+    `  append "In {me}"`,
+  ]) == [2, 7, 5]
+}
+
+test "a trace avoids a name whose own difference is overwritten" {
+  expect traced_lines([
+    `rule "out"`,
+    `  me = read "who"`,
+    `  write read "{me}.log" | overwrite "By " ""`,
+    `rule "%.log"`,
+    `  append "By {stem}"`,
+    `  home = "/home/{read "who"}"`,
+    `  append home`,
+    `rule "who"`,
+    `  append user`,
+  ]) == [3, 7, 6, 9]
+}
+
+test "a trace avoids an idle condition that's a constant in one build" {
+  expect traced_lines([
+    `rule "out"`,
+    `  me = user`,
+    `  flag = "" | drop ""`,
+    `  if me | equals "bob"`,
+    `    flag = me`,
+    `  home = "/home/{me | upper | lower | upper | lower}"`,
+    `  if flag`,
+    `    append "{home}\nend"`,
+    `  else`,
+    `    append "{home}\nend"`,
+  ]) == [10, 6, 2]
+}
+
+test "if only a row's presence is left, the trace goes to the condition and not to its text" {
+  expect traced_lines([
+    `rule "out"`,
+    `  write read "notes" | overwrite "In " ""`,
+    `rule "notes"`,
+    `  me = user`,
+    `  home = me`,
+    `  if me | upper | lower | upper | equals "ALICE"`,
+    `    append "In {home}"`,
+  ]) == [2, 7, 6, 4]
+}
+
+test "a trace follows a write that only removes rows" {
+  expect traced_lines([
+    `rule "out"`,
+    `  write read "notes" | overwrite "By " ""`,
+    `rule "notes"`,
+    `  me = user`,
+    `  append "extra"`,
+    `  if me | equals "alice"`,
+    `    write "" | drop ""`,
+    `  append "By {me}"`,
+  ]) == [2, 7, 6, 4]
+}
+
+test "a trace goes through a filter's argument only if that makes a surviving difference" {
+  (filter, expected) = each((`replace me "x"`, [3, 6, 8]), (`replace "End" me`, [3, 2, 8]))
+  expect traced_lines([
+    `rule "out"`,
+    `  me = read "who"`,
+    "  write read \"notes\" | {filter}",
+    `rule "notes"`,
+    `  append "By {read "who"}\nEnd"`,
+    `  append read "who" | upper | checksum`,
+    `rule "who"`,
+    `  append user`,
+  ]) == expected
+}

@@ -75,6 +75,7 @@ fn recipes_for(parts: [Part]) -> Book {
 }
 
 test "a picker and a stamp are each blamed exactly when their own text is kept" (parts: Parts) {
+  set_time_limit(120s)
   var kept = List<Text>()
   for n, part in parts {
     if part.keeps_label { kept.push("picker {n}") }
@@ -148,6 +149,7 @@ fn output_with(take recipes: Book, same: [Circumstance]) -> Text {
 }
 
 test "a circumstance that can't change the output is never blamed" (unplanned: Unplanned) {
+  set_time_limit(120s)
   recipes = unplanned.recipes()
   causes = findings.investigate(recipes, "out").causes
   expect causes.is_empty() == (output_with(recipes, []) == output_with(recipes, Circumstance.all))

@@ -4,7 +4,7 @@ import ./build
 // For each row of this expression's value, the rows of `text` that it came from.
 fn sources(expression: Str) -> List<List<(Size, Share)>> {
   recipes = "rule \"out\"\n  text = \"b: 1\\na: 2\\nb: 1\"\n  write {expression}"
-  steps = build.traced(book.parse(recipes), :first, "out")
+  steps = build.traced_with_operands(book.parse(recipes), :first, "out")
   of_step(steps, steps[steps.size - 3]).map(parts => parts.map(part => (part.row, part.share)))
 }
 
@@ -48,7 +48,7 @@ test "every row has a lineage, in rows that exist" (filter: Filter, input: Short
       for row in {literal(input)} | drop "b" | {stage}
         append "\{given}\{row}\{given}" | {stage}
     """
-  steps = build.traced(book.parse(recipes), :first, "out")
+  steps = build.traced_with_operands(book.parse(recipes), :first, "out")
   for step in steps {
     rows = of_step(steps, step)
     expect rows.size == lines.split(step.value).size

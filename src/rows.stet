@@ -27,7 +27,13 @@ pub fn compare(first: [Step], second: [Step]) -> (List<List<Row>>, List<List<Row
   var ones = labels.rows_of(first), others = labels.rows_of(second), in_second = Map<Key, Size>()
   for at, step in second { in_second[step.key] = at }
   for at, step in first {
-    if in_second.get(step.key) is some(other) { compare_rows(edit ones[at], edit others[other]) }
+    other = in_second.get(step.key) else continue
+    if step.value != second[other].value {
+      compare_rows(edit ones[at], edit others[other])
+    } else {
+      for edit row in ones[at] { row.status = :unchanged }
+      for edit row in others[other] { row.status = :unchanged }
+    }
   }
 
   (ones, others)

@@ -5,7 +5,10 @@ import ./build
 fn differing(body: [Str], filters: Str = "") -> List<Text> {
   goal = "file \"a\"\nfile \"b\"\nrule \"out\"\n  write read \"body\" {filters}\n"
   recipes = book.parse(goal + "rule \"body\"\n  " + body.join("\n  "))
-  (ones, _) = compare(build.traced(recipes, :first, "out"), build.traced(recipes, :second, "out"))
+  (ones, _) = compare(
+    build.traced_with_operands(recipes, :first, "out"),
+    build.traced_with_operands(recipes, :second, "out"),
+  )
   var found = List<Text>()
   for at, row in ones[ones.size - 1] {
     if row.differs() { found.push("{at} {row.text}") }

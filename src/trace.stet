@@ -32,8 +32,14 @@ pub data Step {
   guard: StepId?,
   // The steps whose values this one threw away.
   overwrites: List<StepId> = [],
-  // A string's pieces, or a filter's input and then its arguments.
+  // A string's pieces, a filter's input and then its arguments, or a condition or a name. Only
+  // `build.traced_with_operands` records these.
   operands: List<Operand> = [],
+}
+
+// The condition of a branch, or the name that a `read` or a `list` was given.
+pub fn Step.choice(self) -> read Operand? {
+  if @action is :branch | :read_file | :lookup(:listing(_)) { @operands[0] } else { none }
 }
 
 pub fn Operand.text(self, steps: [Step]) -> Str {

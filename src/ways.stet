@@ -1,0 +1,177 @@
+// Follows a difference row by row. A step's two values may differ in several rows, of which a later
+// step erases some, so a chain of differing steps isn't always a way to the output.
+import ./divergence { Divergence, Id, Pair }
+import ./lineage
+import ./rows { Row }
+import ./sites { Lookup }
+import ./trace { Step, StepId }
+
+// One of the two builds.
+type Side { steps: [Step], rows: List<List<Row>>, ids: List<Id>, step_at: Map<Id, StepId> }
+
+fn Side.new(both: Divergence, steps: [Step], take rows: List<List<Row>>) -> Side {
+  ids = steps.map(step => both.ids[step.key])
+  var step_at = Map<Id, StepId>()
+  for at, id in ids { step_at[id] = at }
+  Side { steps, rows, ids, step_at }
+}
+
+// A row of one build's value, and how many of its leading bytes get to the output.
+data Lead { side: Size, row: Size, bytes: Int = Int.max_value() }
+
+// A step, with the rows that one way takes from it. `onward` is the next visit on that way.
+data Visit { id: Id, leads: List<Lead>, onward: Size? }
+
+// A search back from the output, breadth first, so each row is first met on a shortest way.
+pub type Ways {
+  both: read Divergence,
+  sides: List<Side>,
+  // The order in which each step's inputs are tried.
+  ranks: Map<(Id, Id), Size> = Map(),
+  visits: List<Visit> = [],
+  first_visits: Map<Id, Size> = Map(),
+  bytes_followed: Map<(Id, Size, Size), Int> = Map(),
+  wholly_followed: Set<Id> = Set(),
+}
+
+// `both` compares these two traces.
+pub fn Ways.new(both: Divergence, first: [Step], second: [Step]) -> Ways {
+  from both, first, second
+
+  (ones, others) = rows.compare(first, second)
+  var ways = Ways { both, sides: [Side(both, first, ones), Side(both, second, others)] }
+  for id, node in both.nodes {
+    for rank, input in node.inputs { _ = ways.ranks.get_or_insert((id, input), rank) }
+  }
+
+  if first.last() is some(end) {
+    output = both.ids[end.key]
+    ways.visit(output, ways.all_leads(output), none)
+  }
+
+  var at = 0
+  while at < ways.visits.size {
+    ways.follow(at)
+    at += 1
+  }
+
+  ways
+}
+
+// The steps that carry a lookup's difference, from the lookup to the output.
+pub fn Ways.route(self, lookup: Lookup) -> List<Pair>? {
+  origin = try (try @both.origins.get(lookup)).first_where(id => @first_visits.has(id))
+  var route = List<Pair>(), next: Size? = @first_visits[origin]
+  while next is some(at) {
+    route.push(@both.nodes[@visits[at].id].pair)
+    next = @visits[at].onward
+  }
+
+  route
+}
+
+// The leads of all of a step's rows, unless they've been given out already.
+fn Ways.all_leads(edit self, id: Id) -> List<Lead> {
+  var leads = List<Lead>()
+  if not @wholly_followed.add(id) { return leads }
+
+  for side, build in @sides {
+    step = build.step_at.get(id) else continue
+    leads.append(List.filled_by(build.rows[step].size, row => Lead { side, row }))
+  }
+
+  leads
+}
+
+// Queues a visit, if some of these rows differ and haven't been followed. With no leads, it's for
+// the fact that the step ran.
+fn Ways.visit(edit self, id: Id, leads: [Lead], onward: Size?) {
+  if not @both.differs(id) { return }
+
+  var fresh = List<Lead>()
+  for lead in leads {
+    build = @sides[lead.side]
+    if not build.rows[build.step_at[id]][lead.row].differs() { continue }
+    edit followed = @bytes_followed.get_or_insert((id, lead.side, lead.row), -1)
+    if lead.bytes <= followed { continue }
+    followed = lead.bytes
+    fresh.push(lead)
+  }
+
+  if fresh.is_empty() and (not leads.is_empty() or @first_visits.has(id)) { return }
+  _ = @first_visits.get_or_insert(id, @visits.size)
+  @visits.push(Visit { id, leads: fresh, onward })
+}
+
+fn Ways.follow(edit self, at: Size) {
+  visit = copy @visits[at]
+  var next = Map<Id, List<Lead>>()
+  for lead in visit.leads {
+    build = @sides[lead.side]
+    for part in build.rows[build.step_at[visit.id]][lead.row].parts {
+      bytes = part.share.behind(lead.bytes)
+      if bytes <= 0 { continue }
+      next.get_or_insert(build.ids[part.input], []).push(Lead { ..lead, row: part.row, bytes })
+    }
+  }
+
+  var controls = @deciding_arguments(visit)
+  if @first_visits[visit.id] == at {
+    controls.append(@deciders(visit.id))
+    for id in @replacements(visit.id) { _ = next.get_or_insert(id, []) }
+  }
+
+  for id in controls { next.get_or_insert(id, []).append(@all_leads(id)) }
+  for id in next.keys().sorted_by(input => @ranks[(visit.id, input)]) { @visit(id, next[id], at) }
+}
+
+// A step's condition or name, and what decided that only one build would run it.
+fn Ways.deciders(self, id: Id) -> List<Id> {
+  var deciders = List<Id>()
+  for build in @sides {
+    step = build.steps[build.step_at.get(id) else continue]
+    if step.choice() is some(:made_by(choice)) { deciders.push(build.ids[choice]) }
+    if @both.nodes[id].pair.ran_once() and step.guard is some(guard) {
+      deciders.push(build.ids[guard])
+    }
+  }
+
+  deciders
+}
+
+// The inputs that replaced a value in just one build. They can make a difference with no row of
+// their own.
+fn Ways.replacements(self, id: Id) -> List<Id> {
+  @both.nodes[id].inputs.filter(input => {
+    pair = @both.nodes[input].pair
+    pair.ran_once() and pair.action is :assign | :write
+  })
+}
+
+// A filter's arguments, unless it would make the same of the visit's rows with the other build's.
+fn Ways.deciding_arguments(self, visit: Visit) -> List<Id> {
+  var arguments = List<Id>()
+  if not visit.leads.any(lead => @depends_on_arguments(visit.id, lead)) { return arguments }
+
+  for build in @sides {
+    for operand in build.steps[build.step_at.get(visit.id) else continue].operands[1..] {
+      if operand is :made_by(argument) { arguments.push(build.ids[argument]) }
+    }
+  }
+
+  arguments
+}
+
+fn Ways.depends_on_arguments(self, id: Id, lead: Lead) -> Bool {
+  :filter(filter) = @both.nodes[id].pair.action else return false
+  own = @sides[lead.side]
+  other = @sides[1 - lead.side]
+  other_step = other.step_at.get(id) else return true
+  given = lineage.arguments(own.steps, own.steps[own.step_at[id]])
+  swapped = lineage.arguments(other.steps, other.steps[other_step])
+  if given == swapped { return false }
+
+  [part] = own.rows[own.step_at[id]][lead.row].parts else return true
+  source = "{own.rows[part.input][part.row].text}\n"
+  filter is :join or filter.apply(source, given) != filter.apply(source, swapped)
+}
