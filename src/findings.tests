@@ -206,3 +206,29 @@ test "a trace goes through a filter's argument only if that makes a surviving di
     `  append user`,
   ]) == expected
 }
+
+test "a line that sorting evens out with another lookup's is neither blamed nor traced" {
+  recipes: List<Str> = [
+    `rule "out"`,
+    `  write read "index" | sort`,
+    `rule "index"`,
+    `  append list "." | first`,
+    `  names = list "."`,
+    `  append names | last`,
+    `  append "Order: {names | join ","}"`,
+  ]
+  expect cause_lines(recipes) == [5]
+  expect traced_lines(recipes) == [2, 7, 5]
+  expect findings(recipes.join("\n")).harmless.map(each => each.ending)
+    is [:evened_out(Pair { action: :filter(:sort), .. })]
+}
+
+test "a trace avoids a line that another lookup overwrites in both builds" {
+  expect traced_lines([
+    `rule "out"`,
+    `  me = user`,
+    `  append "{me}: {me}" | overwrite "{user}: " "" | replace user "x"`,
+    `  loud = me | upper | lower | upper`,
+    `  append loud`,
+  ]) == [5, 4, 2]
+}
