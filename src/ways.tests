@@ -1,4 +1,4 @@
-// Generated recipes in which one lookup takes several ways toward the output, and some are erased.
+// Generated recipes in which a lookup takes several ways toward the output, and some are erased.
 import ./book
 import ./findings
 
@@ -8,7 +8,15 @@ table Source | value: Str           | first: Str {
   listing    | `list "."`           | "a"
 }
 
-type Kind = joined | head | each_line | both_ends | label | target_label | in_both_branches
+type Kind =
+  | joined
+  | head
+  | each_line
+  | both_ends
+  | shared_ends
+  | label
+  | target_label
+  | in_both_branches
 
 type Slot = Int where 0 <= it <= 2
 type Hops = Int where 0 <= it <= 3
@@ -27,7 +35,7 @@ data Plan { source: Source, ways: List<Way>, overwritten: Slot, is_sorted: Bool,
   where ways.size <= 4
 
 fn Plan.erases(self, way: Way) -> Bool {
-  only_orders = @source is :listing and way.kind is :each_line | :both_ends
+  only_orders = @source is :listing and way.kind is :each_line | :both_ends | :shared_ends
   way.slot == @overwritten or (@is_sorted and only_orders)
 }
 
@@ -40,6 +48,9 @@ fn Plan.way_lines(self, way: Way, n: Int) -> List<Text> {
 
   slot = way.slot
   condition = "if found | first | equals \"{@source.first}\""
+
+  // With `shared_ends`, a second listing supplies the row that sorting swaps with the first's.
+  partner: Text = if @source is :listing { @source.value } else { value }
   joined = "append \"{slot}: {n} \{{value} | join \"+\"}\""
   lines + match way.kind {
     :joined => [joined]
@@ -48,6 +59,10 @@ fn Plan.way_lines(self, way: Way, n: Int) -> List<Text> {
     :both_ends => [
       "append \"{slot}: {n} \{{value} | first}\"",
       "append \"{slot}: {n} \{{value} | last}\"",
+    ]
+    :shared_ends => [
+      "append \"{slot}: {n} \{{value} | first}\"",
+      "append \"{slot}: {n} \{{partner} | last}\"",
     ]
     :label => [
       condition.replace("found", value),
