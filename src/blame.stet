@@ -4,10 +4,13 @@
 // the order is gone. Experiments alone would too: changing just one of two lookups can break a step
 // that evens them out in both real builds. So a cause has to pass both tests.
 import ./divergence { Divergence }
+import ./environment { Circumstance }
 import ./experiment { Bench }
 import ./groups
 import ./repair { without }
+import ./routes
 import ./sites { Lookup }
+import ./ways { Erasures }
 
 pub data Blame {
   causes: List<Lookup>,
@@ -15,6 +18,8 @@ pub data Blame {
   held: List<Lookup>,
   // Parts of the repair whose release showed that some of their members are erased.
   canceling_groups: List<List<Lookup>>,
+  // What's erased when all the held lookups of a circumstance change at once, as they really do.
+  erasures: Map<Circumstance, Erasures> = Map(),
 }
 
 // `actual` compares the two real builds.
@@ -42,7 +47,25 @@ pub fn assign(bench: Bench, actual: Divergence) -> Blame {
     blame.causes = bench.suspects.filter(suspect => actual.reaches_output(suspect))
   }
 
+  for circumstance in Circumstance.all { blame.clear_sorted(bench, circumstance) }
   blame
+}
+
+// Sorting may swap one lookup's row with another's. If the other also leaks in another way, then
+// both have to be held, though the first never gets to the output.
+fn Blame.clear_sorted(edit self, bench: Bench, circumstance: Circumstance) {
+  claim every cause in @causes { (old @causes).has(cause) }
+  claim if (old @causes).size > 0 { @causes.size > 0 }
+  claim @held == old @held
+
+  group = @held.filter(lookup => lookup.question.circumstance() == circumstance)
+  if group.size < 2 { return }
+
+  rest = without(@held, group)
+  found = routes.erasures(bench, @held, rest + bench.counterparts.of(rest), group) else return
+  unsorted = @causes.filter(cause => not found.sorts.has(cause))
+  if not unsorted.is_empty() { @causes = unsorted }
+  @erasures[circumstance] = found
 }
 
 // A recipe may use one variable both to scrub a name from a file and to sign the result. Holding

@@ -9,6 +9,7 @@ import ./idle
 import ./repair { without }
 import ./routes
 import ./sites { Lookup }
+import ./trace { Key }
 
 // An operation in a pattern rule may be run for many targets. The evidence is for the first of
 // them, and `others` has the rest that got the same verdict.
@@ -48,17 +49,27 @@ fn gather(bench: Bench, actual: Divergence, verdict: Blame, differing: [Lookup])
   Findings { causes, harmless, are_all_groups_tried: groups.are_all_tried(verdict.held) }
 }
 
-// In the real builds, many differences are mixed together. So this prefers a pair of builds that
-// differ in little but this lookup.
 fn route(bench: Bench, actual: Divergence, verdict: Blame, cause: Lookup) -> List<Pair> {
+  if verdict.erasures.get(cause.question.circumstance()) is some(erasures) {
+    if isolated_route(bench, verdict, cause, erasures.steps) is some(found) { return found }
+  }
+
+  isolated_route(bench, verdict, cause, Set())
+    else routes.between(bench, bench.suspects, [], cause, Set())
+    else actual.route(cause)
+}
+
+// In the real builds, many differences are mixed together. So this uses a pair of builds that
+// differ in little but this lookup.
+fn isolated_route(bench: Bench, verdict: Blame, cause: Lookup, avoided: Set<Key>) -> List<Pair>? {
   for group in verdict.canceling_groups.filter(each => each.has(cause)) + [[cause]] {
     rest = without(verdict.held, group)
     for held in [rest + bench.counterparts.of(rest), rest] {
-      if routes.between(bench, verdict.held, held, cause) is some(found) { return found }
+      if routes.between(bench, verdict.held, held, cause, avoided) is some(found) { return found }
     }
   }
 
-  routes.between(bench, bench.suspects, [], cause) else actual.route(cause)
+  none
 }
 
 // Uses the simplest pair of builds in which this lookup's difference doesn't reach the output.
@@ -72,6 +83,10 @@ fn ending(bench: Bench, actual: Divergence, verdict: Blame, lookup: Lookup) -> E
   for group in verdict.canceling_groups.filter(each => each.has(lookup)) {
     released = without(verdict.held, group)
     if ending_between(bench, verdict.held, released, lookup) is some(found) { return found }
+  }
+
+  if verdict.erasures.get(lookup.question.circumstance()) is some(erasures) {
+    if erasures.sorts.get(lookup) is some(sort) { return :evened_out(sort) }
   }
 
   ending_between(bench, bench.suspects, verdict.held, lookup)

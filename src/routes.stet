@@ -3,11 +3,27 @@ import ./build { Choices }
 import ./divergence { Divergence, Pair }
 import ./experiment { Bench }
 import ./sites { Lookup, Site }
-import ./trace { Step }
-import ./ways { Ways }
+import ./trace { Key, Step }
+import ./ways { Erasures }
 
-// Compares two mixtures. Returns none if the cause's difference doesn't reach their output.
-pub fn between(bench: Bench, one: [Lookup], other: [Lookup], cause: Lookup) -> List<Pair>? {
+// What's erased between two mixtures. That's only worked out if one of the causes has several ways
+// to the output.
+pub fn erasures(bench: Bench, one: [Lookup], other: [Lookup], causes: [Lookup]) -> Erasures? {
+  first = try bench.trace_with_operands(one, Choices())
+  second = try bench.trace_with_operands(other, Choices())
+  both = Divergence(first, second)
+  if causes.any(cause => both.forks(cause)) { ways.erasures(both, first, second) } else { none }
+}
+
+// Compares two mixtures. Returns none if the cause's difference doesn't reach their output, or only
+// through steps that are to be avoided.
+pub fn between(
+  bench: Bench,
+  one: [Lookup],
+  other: [Lookup],
+  cause: Lookup,
+  avoided: Set<Key>,
+) -> List<Pair>? {
   // Each round takes at least one more condition or name out of the traces.
   var choices = Choices()
   loop {
@@ -15,9 +31,12 @@ pub fn between(bench: Bench, one: [Lookup], other: [Lookup], cause: Lookup) -> L
     second = try bench.trace_with_operands(other, choices)
     both = Divergence(first, second)
     if not both.reaches_output(cause) { return none }
-    if not both.forks(cause) { return both.route(cause) }
+    if not both.forks(cause) {
+      only = both.route(cause)
+      return if only.any(pair => avoided.has(pair.key)) { none } else { only }
+    }
 
-    route = try Ways(both, first, second).route(cause)
+    route = try ways.route(both, first, second, cause, avoided)
 
     // Where the builds went different ways, rows can't tell if that's why they differ. So each
     // build is tried with the other's choice.

@@ -4,7 +4,7 @@ import ./divergence { Divergence, Id, Pair }
 import ./lineage
 import ./rows { Row }
 import ./sites { Lookup }
-import ./trace { Step, StepId }
+import ./trace { Key, Step, StepId }
 
 // One of the two builds.
 type Side { steps: [Step], rows: List<List<Row>>, ids: List<Id>, step_at: Map<Id, StepId> }
@@ -22,10 +22,11 @@ data Lead { side: Size, row: Size, bytes: Int = Int.max_value() }
 // A step, with the rows that one way takes from it. `onward` is the next visit on that way.
 data Visit { id: Id, leads: List<Lead>, onward: Size? }
 
-// A search back from the output, breadth first, so each row is first met on a shortest way.
-pub type Ways {
+// A search backward, breadth first, so each row is first met on a shortest way.
+type Ways {
   both: read Divergence,
-  sides: List<Side>,
+  sides: [Side],
+  avoided: read Set<Key>,
   // The order in which each step's inputs are tried.
   ranks: Map<(Id, Id), Size> = Map(),
   visits: List<Visit> = [],
@@ -34,40 +35,119 @@ pub type Ways {
   wholly_followed: Set<Id> = Set(),
 }
 
-// `both` compares these two traces.
-pub fn Ways.new(both: Divergence, first: [Step], second: [Step]) -> Ways {
-  from both, first, second
+fn Ways.new(both: Divergence, sides: [Side], avoided: Set<Key>) -> Ways {
+  from both, sides, avoided
 
-  (ones, others) = rows.compare(first, second)
-  var ways = Ways { both, sides: [Side(both, first, ones), Side(both, second, others)] }
+  var ways = Ways { both, sides, avoided }
   for id, node in both.nodes {
     for rank, input in node.inputs { _ = ways.ranks.get_or_insert((id, input), rank) }
-  }
-
-  if first.last() is some(end) {
-    output = both.ids[end.key]
-    ways.visit(output, ways.all_leads(output), none)
-  }
-
-  var at = 0
-  while at < ways.visits.size {
-    ways.follow(at)
-    at += 1
   }
 
   ways
 }
 
-// The steps that carry a lookup's difference, from the lookup to the output.
-pub fn Ways.route(self, lookup: Lookup) -> List<Pair>? {
-  origin = try (try @both.origins.get(lookup)).first_where(id => @first_visits.has(id))
-  var route = List<Pair>(), next: Size? = @first_visits[origin]
+// A shortest way from a lookup to the output, on which its difference is never erased. `both`
+// compares these two traces, which need their operands.
+pub fn route(
+  both: Divergence,
+  first: [Step],
+  second: [Step],
+  lookup: Lookup,
+  avoided: Set<Key>,
+) -> List<Pair>? {
+  sides = sides_of(both, first, second)
+  var ways = Ways(both, sides, avoided)
+  ways.search_from_output()
+  ways.route(lookup)
+}
+
+pub data Erasures {
+  // The steps that both builds ran, and from which no difference gets to the output.
+  steps: Set<Key> = Set(),
+  // The lookups with no way to the output, whose rows a `sort` evened out in a text that still
+  // differs.
+  sorts: Map<Lookup, Pair> = Map(),
+}
+
+pub fn erasures(both: Divergence, first: [Step], second: [Step]) -> Erasures {
+  sides = sides_of(both, first, second)
+  nothing = Set<Key>()
+  var kept = Ways(both, sides, nothing), sorted = Ways(both, sides, nothing)
+  kept.search_from_output()
+  sorted.search_from_sorts()
+
+  var found = Erasures {}
+  for id, node in both.nodes {
+    if not node.pair.ran_once() and not kept.first_visits.has(id) {
+      _ = found.steps.add(node.pair.key)
+    }
+  }
+
+  for lookup, _ in both.origins {
+    if kept.origin(lookup) is none and sorted.route(lookup) is some([.., sort]) {
+      found.sorts[lookup] = sort
+    }
+  }
+
+  found
+}
+
+fn sides_of(both: Divergence, first: [Step], second: [Step]) -> List<Side> {
+  from first, second, both
+
+  (ones, others) = rows.compare(first, second)
+  [Side(both, first, ones), Side(both, second, others)]
+}
+
+fn Ways.search_from_output(edit self) {
+  output = @sides[0].ids.last() else return
+  @visit(output, @all_leads(output), none)
+  @search()
+}
+
+// Starts from the rows that each sort made equal.
+fn Ways.search_from_sorts(edit self) {
+  both = @both
+  for id, node in both.nodes {
+    if node.pair.action is not :filter(:sort) or node.pair.ran_once() or not both.differs(id) {
+      continue
+    }
+
+    @queue(Visit {
+      id,
+      leads: @all_leads(id).filter(lead => not @row(id, lead).differs()),
+      onward: none,
+    })
+  }
+
+  @search()
+}
+
+fn Ways.search(edit self) {
+  var at = 0
+  while at < @visits.size {
+    @follow(at)
+    at += 1
+  }
+}
+
+fn Ways.origin(self, lookup: Lookup) -> Id? {
+  (try @both.origins.get(lookup)).first_where(id => @first_visits.has(id))
+}
+
+fn Ways.row(self, id: Id, lead: Lead) -> read Row {
+  @sides[lead.side].rows[@sides[lead.side].step_at[id]][lead.row]
+}
+
+// The steps from a lookup to where the search began.
+fn Ways.route(self, lookup: Lookup) -> List<Pair>? {
+  var steps = List<Pair>(), next: Size? = @first_visits[try @origin(lookup)]
   while next is some(at) {
-    route.push(@both.nodes[@visits[at].id].pair)
+    steps.push(@both.nodes[@visits[at].id].pair)
     next = @visits[at].onward
   }
 
-  route
+  steps
 }
 
 // The leads of all of a step's rows, unless they've been given out already.
@@ -86,12 +166,11 @@ fn Ways.all_leads(edit self, id: Id) -> List<Lead> {
 // Queues a visit, if some of these rows differ and haven't been followed. With no leads, it's for
 // the fact that the step ran.
 fn Ways.visit(edit self, id: Id, leads: [Lead], onward: Size?) {
-  if not @both.differs(id) { return }
+  if not @both.differs(id) or @avoided.has(@both.nodes[id].pair.key) { return }
 
   var fresh = List<Lead>()
   for lead in leads {
-    build = @sides[lead.side]
-    if not build.rows[build.step_at[id]][lead.row].differs() { continue }
+    if not @row(id, lead).differs() { continue }
     edit followed = @bytes_followed.get_or_insert((id, lead.side, lead.row), -1)
     if lead.bytes <= followed { continue }
     followed = lead.bytes
@@ -99,8 +178,12 @@ fn Ways.visit(edit self, id: Id, leads: [Lead], onward: Size?) {
   }
 
   if fresh.is_empty() and (not leads.is_empty() or @first_visits.has(id)) { return }
-  _ = @first_visits.get_or_insert(id, @visits.size)
-  @visits.push(Visit { id, leads: fresh, onward })
+  @queue(Visit { id, leads: fresh, onward })
+}
+
+fn Ways.queue(edit self, take visit: Visit) {
+  _ = @first_visits.get_or_insert(visit.id, @visits.size)
+  @visits.push(visit)
 }
 
 fn Ways.follow(edit self, at: Size) {
@@ -108,7 +191,7 @@ fn Ways.follow(edit self, at: Size) {
   var next = Map<Id, List<Lead>>()
   for lead in visit.leads {
     build = @sides[lead.side]
-    for part in build.rows[build.step_at[visit.id]][lead.row].parts {
+    for part in @row(visit.id, lead).parts {
       bytes = part.share.behind(lead.bytes)
       if bytes <= 0 { continue }
       next.get_or_insert(build.ids[part.input], []).push(Lead { ..lead, row: part.row, bytes })
@@ -171,7 +254,7 @@ fn Ways.depends_on_arguments(self, id: Id, lead: Lead) -> Bool {
   swapped = lineage.arguments(other.steps, other.steps[other_step])
   if given == swapped { return false }
 
-  [part] = own.rows[own.step_at[id]][lead.row].parts else return true
+  [part] = @row(id, lead).parts else return true
   source = "{own.rows[part.input][part.row].text}\n"
   filter is :join or filter.apply(source, given) != filter.apply(source, swapped)
 }
