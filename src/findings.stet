@@ -37,7 +37,7 @@ fn gather(bench: Bench, actual: Divergence, verdict: Blame, differing: [Lookup])
   causes = by_place(verdict.causes).map(lookups => Cause {
     lookup: lookups[0],
     others: copy lookups[1..],
-    route: route(bench, actual, verdict, lookups[0]),
+    route: route(bench, actual, verdict, lookups[0], differing.has(lookups[0])),
   })
 
   harmless = by_place(without(differing, verdict.causes)).map(lookups => Harmless {
@@ -49,23 +49,47 @@ fn gather(bench: Bench, actual: Divergence, verdict: Blame, differing: [Lookup])
   Findings { causes, harmless, are_all_groups_tried: groups.are_all_tried(verdict.held) }
 }
 
-fn route(bench: Bench, actual: Divergence, verdict: Blame, cause: Lookup) -> List<Pair> {
-  if verdict.erasures.get(cause.question.circumstance()) is some(erasures) {
-    if isolated_route(bench, verdict, cause, erasures.steps) is some(found) { return found }
+// In the real builds, many differences are mixed together. So this prefers a pair of builds that
+// differ in little but this lookup. They're close to the repair, or to the first build if the
+// second didn't make this lookup.
+fn route(
+  bench: Bench,
+  actual: Divergence,
+  verdict: Blame,
+  cause: Lookup,
+  is_in_both: Bool,
+) -> List<Pair> {
+  bases: List<List<Lookup>> = if is_in_both {
+    [verdict.held]
+  } else {
+    [bench.suspects, verdict.held]
   }
 
-  isolated_route(bench, verdict, cause, Set())
-    else routes.between(bench, bench.suspects, [], cause, Set())
-    else actual.route(cause)
+  var avoidances: List<Set<Key>> = [Set()]
+  if verdict.erasures.get(cause.question.circumstance()) is some(erasures) {
+    avoidances.insert(0, erasures.steps)
+  }
+
+  for avoided in avoidances {
+    for base in bases {
+      if isolated_route(bench, verdict, base, cause, avoided) is some(found) { return found }
+    }
+  }
+
+  routes.between(bench, bench.suspects, [], cause, Set()) else actual.route(cause)
 }
 
-// In the real builds, many differences are mixed together. So this uses a pair of builds that
-// differ in little but this lookup.
-fn isolated_route(bench: Bench, verdict: Blame, cause: Lookup, avoided: Set<Key>) -> List<Pair>? {
+fn isolated_route(
+  bench: Bench,
+  verdict: Blame,
+  base: [Lookup],
+  cause: Lookup,
+  avoided: Set<Key>,
+) -> List<Pair>? {
   for group in verdict.canceling_groups.filter(each => each.has(cause)) + [[cause]] {
-    rest = without(verdict.held, group)
+    rest = without(base, group)
     for held in [rest + bench.counterparts.of(rest), rest] {
-      if routes.between(bench, verdict.held, held, cause, avoided) is some(found) { return found }
+      if routes.between(bench, base, held, cause, avoided) is some(found) { return found }
     }
   }
 

@@ -232,3 +232,20 @@ test "a trace avoids a line that another lookup overwrites in both builds" {
     `  append loud`,
   ]) == [5, 4, 2]
 }
+
+test "an operation that only the first build ran is traced through the first build's targets" {
+  found = findings("""
+    rule "out"
+      append read "\{list "." | first}.wrap"
+      append user
+    rule "%.wrap"
+      append read "log"
+    rule "log"
+      append read "\{user}.log"
+    rule "%.log"
+      append clock
+    """)
+  [cause, _] = found.causes else panic("expected the clock and the last user")
+  ends = cause.route.filter(pair => pair.action is :finish)
+  expect ends.map(pair => pair.key.site.target) == ["alice.log", "log", "b.wrap", "out"]
+}
