@@ -42,6 +42,34 @@ expect_count 2 'CAUSE'
 expect_count 1 'HARMLESS: `list "src"`'
 [ "$(grep 'also a cause' out | tr ',' '\n' | wc -l)" -eq 499 ]
 
+echo "500 targets that an overwritten name picks, and that each leak the time"
+objects 500 'overwrite "By " ""' | sed '$d' > recipes
+cat >> recipes <<'END'
+  append read "home/{user}/{stem}"
+rule "home/%"
+  append "By {stem}"
+  append clock
+END
+expect_exit 1 "$PROGRAM" recipes
+expect_count 2 'CAUSE'
+expect_count 1 'CAUSE: `clock` at line 511, column 10, making home/alice/1'
+expect_count 1 'HARMLESS: `user` at line 508'
+
+echo "10,000 erased ways from one lookup, and a longer one that leaks"
+objects 10000 'overwrite "By " ""' | sed -e '$d' -e '/append user/d' -e 's/list "src"/& | sort/' > recipes
+cat >> recipes <<'END'
+  append "By {read "who"}"
+  if stem | equals "9999"
+    home = "/home/{read "who"}"
+    append home
+rule "who"
+  append user
+END
+expect_exit 1 "$PROGRAM" recipes
+expect_count 1 'CAUSE'
+expect_count 1 '9999.o, line 10010: append home'
+expect_count 0 'append "By'
+
 echo "the longest chain of the most deeply nested rules"
 indent=' '
 value='read stem'
