@@ -12,8 +12,15 @@ import ./sites { Lookup }
 
 // Returns none if no cause is idle.
 pub fn more_pins(bench: Bench, actual: Divergence, verdict: Blame) -> Pins? {
-  blamed = Set.of(verdict.causes.map(cause => cause.question.circumstance()))
-  if not blamed.all(each => can_change_output(bench, each)) {
+  // A verdict only stands if each circumstance that it blames can change the output.
+  claim if result is none {
+    every cause in verdict.causes { can_change_output(bench, cause.question.circumstance()) }
+  }
+
+  if Circumstance.all.any(each => {
+    verdict.causes.any(cause => cause.question.circumstance() == each)
+      and not can_change_output(bench, each)
+  }) {
     circumstances = Circumstance.all.filter(each => not can_change_output(bench, each))
     return Pins { ..bench.pins, circumstances }
   }
