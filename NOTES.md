@@ -1,15 +1,11 @@
 # Notes
 
 ## Open questions about the spec
-- **What does "blamed" mean when several differences interact?** Here the causes come from a set
-  that repairs the build. If either of two operations would repair it alone, only one is blamed,
-  and the other is reported as having no effect on its own.
-- **Is "never blamed" meant for any number of lookups that cancel each other?** Deciding that takes
-  2^n builds. Above 10 lookups of one kind, the report warns that not every combination was tried.
-- **Is the virtual folder ever a real one?** Not here. Its files are written in the recipe file, so
-  that an example is one file, and nothing is written to disk.
-- **Is a build that fails in only one environment a divergence?** Here it's an error, which names
-  that build and the line, and isn't traced.
+- **Should a trace quote the row that survives?** Under each recipe line it quotes the first row in
+  which that line's two values differ. If one value holds both an erased row and a leak, as a whole
+  file that's read may, that can be the erased row. The ticket only asks for the right recipe lines.
+- **Should an erased lookup be listed as harmless if each build ran it for a different target, or in
+  a different branch?** It isn't. The ticket only says that it can be a cause.
 
 ## Rules that must always hold
 1. Each target is built at most once in a run. Each experiment for blame is a run of its own.
@@ -23,6 +19,12 @@
 8. The environments are imaginary. The real clock, user and folders never affect a result.
 
 ## Other rules
+- The causes come from a set that repairs the build. If either of two operations would repair it
+  alone, only one is blamed, and the other is reported as having no effect on its own.
+- Above 10 lookups of one kind, not every combination is tried, and the report warns of that.
+- The virtual folder is never a real one, and nothing is written to disk.
+- A build that fails in only one environment is an error, which names that build and the line, and
+  isn't traced.
 - The clock stands still during a build.
 - The first build lists a folder in the order of declaration, and the second in reverse. Built
   targets are never listed, and listing a folder that has no source files is an error, except ".".
@@ -41,6 +43,9 @@
   whose difference reaches the output is blamed.
 - A trace shows the way with the fewest operations, among those whose difference reaches the output.
   Of several that are as short, it's the one that comes first, looking back from the output.
+- Differences are followed by whole rows. If two ways meet in one row, and a filter such as `before`
+  then cuts one of them off, the trace may show either. If equal rows make it impossible to tell
+  which way survives, it shows the shortest whose steps all differ.
 - The values on a cause's route come from two experiments that isolate it, so other lookups may
   show the same build's answer on both sides.
 - A cycle is an error, and so is a chain of more than 200 targets that wait for each other. Blocks

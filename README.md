@@ -117,6 +117,10 @@ in every combination if at most 10 are left, and in larger groups otherwise. The
 that happened, since a difference that was canceled inside text that still differs could then be
 blamed.
 
+A cause's trace is the shortest way on which its difference survives. If it takes several ways, they
+are followed one line of text at a time, so a line that's sorted away or overwritten is passed over
+even if the text around it still differs.
+
 Each cause costs another build, so the time grows with the square of their number. A thousand
 targets that each leak the time take about 4 seconds.
 
@@ -133,7 +137,12 @@ Proved, for every input:
   on a check made on every call, that holding every differing lookup repeats the first build.
 - A lookup is only blamed if the trace says that its difference reaches the output, and if any
   does, something is blamed. That the trace is right is only tested.
+- A verdict is only accepted if each circumstance that it blames changes the output, for some setting
+  of the other two. This is checked on every call, by building those settings. That the report
+  prints the accepted verdict is only tested.
 
 Only tested: the parser, the filters, the interpreter and the report. So is the rule that a
 difference that was sorted away or overwritten is never blamed. Generated recipes that stamp, sort,
-overwrite and scrub text have to get exactly the causes that a separate model expects.
+overwrite and scrub text, or that pick a target or a branch, have to get exactly the causes that a
+separate model expects. That a trace avoids erased lines is only tested too: a generated recipe has
+to get the same trace with those lines as without them.
