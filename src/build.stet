@@ -28,7 +28,7 @@ pub data BuildError { site: Site?, problem: Problem }
 // and the second for the rest. A lookup that's flipped gets the other one's answer.
 pub type Mix = first | second | experiment(same: List<Circumstance>, flipped: Set<Lookup>)
 
-// What a branch, a `read` or a `list` is given in an experiment, in place of its condition or name.
+// What a statement, a `read` or a `list` is given in an experiment, in place of its value or name.
 pub type Choices = Map<Key, Text>
 
 pub data Run {
@@ -69,8 +69,8 @@ fn Frame.site(self, place: Place) -> Site { Site { target: @target, place } }
 
 fn Frame.key(self, place: Place) -> Key { Key { site: @site(place), iterations: @iterations } }
 
-pub fn run(book: Book, mix: Mix, goals: [Text]) -> Run {
-  var builder = Builder { book, mix, detail: :output }, outputs = List<Text>()
+pub fn run(book: Book, mix: Mix, goals: [Text], take choices: Choices = Map()) -> Run {
+  var builder = Builder { book, mix, detail: :output, choices }, outputs = List<Text>()
   for goal in goals { outputs.push(builder.contents(goal, none)) }
   Run { outputs, built: builder.ledger.products.keys(), lookups: builder.lookups }
 }
@@ -214,7 +214,7 @@ fn Builder.pass_on(
   action: Action,
   expression: Expression,
 ) -> Value {
-  Value { text, step } = @evaluate(frame, expression)
+  Value { text, step } = @choose(frame, place, expression)
   @record(frame, place, action, text, [step])
 }
 
@@ -228,7 +228,8 @@ fn Builder.run_loop(
   items = @evaluate(frame, over)
   for round, line in lines.split(items.text) {
     frame.iterations.push(round)
-    item = @record(frame, place, :loop_item, "{line}\n", [items.step])
+    text = @choice(frame, place) else "{line}\n"
+    item = @record(frame, place, :loop_item, text, [items.step])
     guard = item.step
     frame.variables.push(item)
     @run_block(edit frame, body, guard)
@@ -254,11 +255,14 @@ fn Builder.evaluate(edit self, frame: Frame, expression: Expression) -> Value {
   }
 }
 
-// Evaluates a condition or a name.
+// Evaluates what an experiment may replace.
 fn Builder.choose(edit self, frame: Frame, place: Place, expression: Expression) -> Value {
   value = @evaluate(frame, expression)
-  if @choices.is_empty() { return value }
-  Value { text: @choices.get(frame.key(place)) else return value }
+  Value { text: @choice(frame, place) else return value }
+}
+
+fn Builder.choice(self, frame: Frame, place: Place) -> Text? {
+  if @choices.is_empty() { none } else { @choices.get(frame.key(place)) }
 }
 
 fn Builder.fill_in(edit self, frame: Frame, place: Place, pieces: [Expression]) -> Value {

@@ -123,6 +123,12 @@ pub fn Divergence.forks(self, lookup: Lookup) -> Bool {
   next.size > 1
 }
 
+// Whether the differences of several steps meet in this one.
+pub fn Divergence.merges_at(self, key: Key) -> Bool {
+  differing = @nodes[@ids[key]].inputs.filter(input => @differs(input))
+  differing.any(input => input != differing[0])
+}
+
 pub type Ending = evened_out(by: Pair) | overwritten(by: Pair) | unused
 
 // What became of a difference that doesn't reach the output. If it ends in several places, this is

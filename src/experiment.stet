@@ -66,6 +66,11 @@ pub fn Bench.matches_first(self, held: [Lookup]) -> Bool {
 }
 
 // Returns none if this mixture doesn't build.
+pub fn Bench.output(self, held: [Lookup], take choices: Choices) -> Text? {
+  run = build.run(@book, @mix(held), [@goal], choices) catch _ { return none }
+  run.outputs[0]
+}
+
 pub fn Bench.trace(self, held: [Lookup]) -> List<Step>? {
   build.traced(@book, @mix(held), @goal) catch _ { return none }
 }

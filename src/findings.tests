@@ -249,3 +249,57 @@ test "an operation that only the first build ran is traced through the first bui
   ends = cause.route.filter(pair => pair.action is :finish)
   expect ends.map(pair => pair.key.site.target) == ["alice.log", "log", "b.wrap", "out"]
 }
+
+test "a trace avoids a line that one build overwrites and the other sorts" {
+  expect traced_lines([
+    `rule "out"`,
+    `  write read "index" | sort`,
+    `rule "index"`,
+    `  names = list "."`,
+    `  append names`,
+    `  if names | first | equals "a"`,
+    `    write names | first`,
+  ]) == [2, 7, 6, 4]
+}
+
+test "a trace avoids a sorted line whose rows are equal to those that leak" {
+  expect traced_lines([
+    `rule "out"`,
+    `  write read "index" | sort`,
+    `rule "index"`,
+    `  names = list "."`,
+    `  if names | first | equals "a"`,
+    `    names = names | unique`,
+    `  else`,
+    `    append names`,
+    `  append names`,
+  ]) == [2, 8, 4]
+}
+
+test "a trace avoids a loop whose order is sorted away" {
+  expect traced_lines([
+    `rule "out"`,
+    `  write read "index" | sort`,
+    `rule "index"`,
+    `  names = list "."`,
+    `  for name in names`,
+    `    if names | first | equals "a"`,
+    `      append name`,
+  ]) == [2, 7, 6, 4]
+}
+
+test "a line that's erased in most targets is traced through the one where it isn't" {
+  reads = List.filled_by(9, n => "  append read \"{n}.o\"\n").join("")
+  recipes = """
+    rule "out"
+      write read "all" | count
+    rule "who"
+      append user
+    rule "%.o"
+      append "\{stem}\{read "who"}" | drop "6bob"
+    rule "all"
+
+    """
+  ends = findings(recipes + reads).causes[0].route.filter(pair => pair.action is :finish)
+  expect ends.map(pair => pair.key.site.target) == ["who", "6.o", "all", "out"]
+}

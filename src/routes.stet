@@ -9,9 +9,7 @@ import ./ways { Erasures }
 // What's erased between two mixtures. That's only worked out if one of the causes has several ways
 // to the output.
 pub fn erasures(bench: Bench, one: [Lookup], other: [Lookup], causes: [Lookup]) -> Erasures? {
-  first = try bench.trace_with_operands(one, Choices())
-  second = try bench.trace_with_operands(other, Choices())
-  both = Divergence(first, second)
+  Trial { both, first, second, .. } = try compare(bench, one, other, Choices())
   if causes.any(cause => both.forks(cause)) { ways.erasures(both, first, second) } else { none }
 }
 
@@ -24,65 +22,113 @@ pub fn between(
   cause: Lookup,
   avoided: Set<Key>,
 ) -> List<Pair>? {
-  // Each round takes at least one more condition or name out of the traces.
-  var choices = Choices()
+  var trial = try compare(bench, one, other, Choices())
+  if not trial.both.forks(cause) { return trial.route(cause, avoided) }
+
+  // Rows only propose a way. They can't tell if the builds differ because they took different
+  // branches, or which of several equal rows is left. So experiments check it, and what they find
+  // to be idle is made the same in both builds.
+  var open = Set.of(trial.first.map(step => step.key.site)).keys()
   loop {
-    first = try bench.trace_with_operands(one, choices)
-    second = try bench.trace_with_operands(other, choices)
-    both = Divergence(first, second)
-    if not both.reaches_output(cause) { return none }
-    if not both.forks(cause) {
-      only = both.route(cause)
-      return if only.any(pair => avoided.has(pair.key)) { none } else { only }
-    }
-
-    route = try ways.route(both, first, second, cause, avoided)
-
-    // Where the builds went different ways, rows can't tell if that's why they differ. So each
-    // build is tried with the other's choice.
-    idle = scopes(route).first_where(scope => {
-      output(bench.trace_with_operands(other, with_choices(choices, first, scope)))
-          == output(second)
-        and output(bench.trace_with_operands(one, with_choices(choices, second, scope)))
-          == output(first)
-    })
-
-    choices = with_choices(choices, first, idle else return route)
+    route = try trial.route(cause, avoided)
+    idle = trial.idle_sites(cause, route, open) else return route
+    open.retain(site => not idle.has(site))
+    trial = try compare(bench, one, other, with_choices(trial.choices, trial.first, idle))
   }
 }
 
-// A branch, a `read` or a `list`, in one target or in all.
-data Scope { site: Site, is_everywhere: Bool }
+// Two mixtures, both built with the same choices.
+type Trial {
+  bench: read Bench,
+  one: [Lookup],
+  other: [Lookup],
+  choices: Choices,
+  first: List<Step>,
+  second: List<Step>,
+  both: Divergence,
+}
+
+fn compare(bench: Bench, one: [Lookup], other: [Lookup], take choices: Choices) -> Trial? {
+  from bench, one, other
+
+  first = try bench.trace_with_operands(one, choices)
+  second = try bench.trace_with_operands(other, choices)
+  both = Divergence(first, second)
+  Trial { bench, one, other, choices, first, second, both }
+}
+
+fn Trial.route(self, cause: Lookup, avoided: Set<Key>) -> List<Pair>? {
+  if not @both.reaches_output(cause) { return none }
+  if @both.forks(cause) { return ways.route(@both, @first, @second, cause, avoided) }
+
+  only = @both.route(cause)
+  if only.any(pair => avoided.has(pair.key)) { none } else { only }
+}
+
+// Finds an open site on the route whose difference has no effect, along with others at its place.
+fn Trial.idle_sites(self, cause: Lookup, route: [Pair], open: [Site]) -> Set<Site>? {
+  if not @both.forks(cause) { return none }
+
+  for site in choices_on(route) + @lines_before_merges(route) {
+    if not open.has(site) { continue }
+
+    // Sorting may only erase the difference of all the targets together.
+    sites = [site] + open.filter(each => each.place == site.place and each != site)
+    if @are_idle(sites) { return Set.of(sites) }
+    if sites.size == 1 or not @are_idle([site]) { continue }
+
+    // One target at a time would take a round for each.
+    var count = 1
+    while 2 * count < sites.size and @are_idle(sites[..2 * count]) { count *= 2 }
+    return Set.of(sites[..count])
+  }
+
+  none
+}
 
 // Where a route goes into a condition or a name that both builds used.
-fn scopes(route: [Pair]) -> List<Scope> {
-  var found = Set<Scope>()
+fn choices_on(route: [Pair]) -> List<Site> {
+  var sites = Set<Site>()
   for at in 1..route.size {
     pair = route[at]
     if pair.action is not (:branch | :read_file | :lookup(_)) { continue }
     if pair.ran_once() or route[at - 1].action is :finish { continue }
-    for is_everywhere in [true, false] {
-      _ = found.add(Scope { site: pair.key.site, is_everywhere })
-    }
+    _ = sites.add(pair.key.site)
   }
 
-  found.keys()
+  sites.keys()
 }
 
-fn Scope.has(self, site: Site) -> Bool {
-  if @is_everywhere { site.place == @site.place } else { site == @site }
+// The last line that both builds ran before each step in which the route meets another difference.
+// Any other line is the only reason why the next one differs.
+fn Trial.lines_before_merges(self, route: [Pair]) -> List<Site> {
+  var sites = Set<Site>(), is_before_merge = false
+  for pair in reverse route {
+    if is_before_merge and pair.action.stores_value() and not pair.ran_once() {
+      _ = sites.add(pair.key.site)
+      is_before_merge = false
+    }
+
+    if @both.merges_at(pair.key) { is_before_merge = true }
+  }
+
+  sites.keys()
 }
 
-// Adds the choices that these steps made in a scope.
-fn with_choices(choices: Choices, steps: [Step], scope: Scope) -> Choices {
+// Whether each build keeps its output when these sites are given what they got in the other.
+fn Trial.are_idle(self, sites: [Site]) -> Bool {
+  scope = Set.of(sites)
+  @bench.output(@other, with_choices(@choices, @first, scope)) == @second.last()?.value
+    and @bench.output(@one, with_choices(@choices, @second, scope)) == @first.last()?.value
+}
+
+// Adds what these steps were given at these sites.
+fn with_choices(choices: Choices, steps: [Step], sites: Set<Site>) -> Choices {
   var all = copy choices
   for step in steps {
-    if scope.has(step.key.site) and step.choice() is some(choice) {
-      all[step.key] = choice.text(steps)
-    }
+    if not sites.has(step.key.site) { continue }
+    all[step.key] = if step.choice() is some(choice) { choice.text(steps) } else { step.value[..] }
   }
 
   all
 }
-
-fn output(steps: List<Step>?) -> Text? { (try (try steps).last()).value }

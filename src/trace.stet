@@ -17,6 +17,9 @@ pub type Action =
   | loop_item
   | finish  // the end of a recipe, whose value is the target's contents
 
+// Whether a step holds the value of a whole line of the recipe.
+pub fn Action.stores_value(self) -> Bool { self is :assign | :append | :write | :loop_item }
+
 // Steps of two builds correspond if their keys are equal. `iterations` has the round that each
 // enclosing loop was in.
 pub data Key { site: Site, iterations: List<Size> }
