@@ -303,3 +303,26 @@ test "a line that's erased in most targets is traced through the one where it is
   ends = findings(recipes + reads).causes[0].route.filter(pair => pair.action is :finish)
   expect ends.map(pair => pair.key.site.target) == ["who", "6.o", "all", "out"]
 }
+
+test "a trace avoids an overwritten line when every row is made equal" {
+  expect traced_lines([
+    `rule "out"`,
+    `  write read "notes" | overwrite "" "secret"`,
+    `rule "notes"`,
+    `  me = user`,
+    `  append me`,
+    `  append me | upper | equals "BOB"`,
+  ]) == [2, 6, 4]
+}
+
+test "a trace avoids an overwritten line when the leak is that another row is missing" {
+  expect traced_lines([
+    `rule "out"`,
+    `  write read "notes" | overwrite "By " ""`,
+    `rule "notes"`,
+    `  names = list "."`,
+    `  append "By {names | first}"`,
+    `  append names | drop "b" | first | equals "a"`,
+    `file "c"`,
+  ]) == [2, 6, 4]
+}

@@ -30,6 +30,10 @@ type Ways {
   // The order in which each step's inputs are tried.
   ranks: Map<(Id, Id), Size> = Map(),
   visits: List<Visit> = [],
+  followed_count: Size = 0,
+  // The visits whose rows differ, though none that they were made from does.
+  dead_ends: List<Size> = [],
+  widened: Set<Id> = Set(),
   first_visits: Map<Id, Size> = Map(),
   bytes_followed: Map<(Id, Size, Size), Int> = Map(),
   wholly_followed: Set<Id> = Set(),
@@ -58,6 +62,11 @@ pub fn route(
   sides = sides_of(both, first, second)
   var ways = Ways(both, sides, avoided)
   ways.search_from_output()
+  while ways.origin(lookup) is none and not ways.dead_ends.is_empty() {
+    for at in replace(edit ways.dead_ends, []) { ways.widen(at) }
+    ways.search()
+  }
+
   ways.route(lookup)
 }
 
@@ -101,7 +110,7 @@ fn sides_of(both: Divergence, first: [Step], second: [Step]) -> List<Side> {
 
 fn Ways.search_from_output(edit self) {
   output = @sides[0].ids.last() else return
-  @visit(output, @all_leads(output), none)
+  @visit_whole(output, none)
   @search()
 }
 
@@ -124,10 +133,18 @@ fn Ways.search_from_sorts(edit self) {
 }
 
 fn Ways.search(edit self) {
-  var at = 0
-  while at < @visits.size {
-    @follow(at)
-    at += 1
+  while @followed_count < @visits.size {
+    @follow(@followed_count)
+    @followed_count += 1
+  }
+}
+
+// A row can differ because an equal one was taken for it, or because another is missing. Its own
+// parts then lead nowhere, so this goes on to all of the step's inputs.
+fn Ways.widen(edit self, at: Size) {
+  both = @both
+  for input in both.nodes[@visits[at].id].inputs {
+    if @widened.add(input) { @visit_whole(input, at) }
   }
 }
 
@@ -161,6 +178,17 @@ fn Ways.all_leads(edit self, id: Id) -> List<Lead> {
   }
 
   leads
+}
+
+// Visits a step that differs, even if none of its rows seems to.
+fn Ways.visit_whole(edit self, id: Id, onward: Size?) {
+  @visit(id, @all_leads(id), onward)
+  @visit(id, [], onward)
+}
+
+// Whether some of these rows differ. With no leads, it's enough that the step does.
+fn Ways.carries(self, id: Id, leads: [Lead]) -> Bool {
+  @both.differs(id) and (leads.is_empty() or leads.any(lead => @row(id, lead).differs()))
 }
 
 // Queues a visit, if some of these rows differ and haven't been followed. With no leads, it's for
@@ -205,6 +233,7 @@ fn Ways.follow(edit self, at: Size) {
   }
 
   for id in controls { next.get_or_insert(id, []).append(@all_leads(id)) }
+  if not next.any((id, leads) => @carries(id, leads)) { @dead_ends.push(at) }
   for id in next.keys().sorted_by(input => @ranks[(visit.id, input)]) { @visit(id, next[id], at) }
 }
 
