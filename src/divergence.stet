@@ -124,9 +124,14 @@ pub fn Divergence.forks(self, lookup: Lookup) -> Bool {
 }
 
 // Whether the differences of several steps meet in this one.
-pub fn Divergence.merges_at(self, key: Key) -> Bool {
-  differing = @nodes[@ids[key]].inputs.filter(input => @differs(input))
-  differing.any(input => input != differing[0])
+pub fn Divergence.merges_at(self, key: Key) -> Bool { @several_differ(@nodes[@ids[key]].inputs) }
+
+// Whether this step's difference goes on to several others.
+pub fn Divergence.splits_at(self, key: Key) -> Bool { @several_differ(@nodes[@ids[key]].readers) }
+
+fn Divergence.several_differ(self, ids: [Id]) -> Bool {
+  one = ids.first_where(id => @differs(id)) else return false
+  ids.any(id => id != one and @differs(id))
 }
 
 pub type Ending = evened_out(by: Pair) | overwritten(by: Pair) | unused

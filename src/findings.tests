@@ -326,3 +326,17 @@ test "a trace avoids an overwritten line when the leak is that another row is mi
     `file "c"`,
   ]) == [2, 6, 4]
 }
+
+test "a trace avoids a variable whose two uses sorting swaps" {
+  expect traced_lines([
+    `rule "out"`,
+    `  write read "index" | sort`,
+    `rule "index"`,
+    `  names = read "names"`,
+    `  append read "names" | last`,
+    `  append names | first`,
+    `  append names | last`,
+    `rule "names"`,
+    `  append list "."`,
+  ]) == [2, 5, 9]
+}

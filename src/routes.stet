@@ -69,7 +69,7 @@ fn Trial.route(self, cause: Lookup, avoided: Set<Key>) -> List<Pair>? {
 fn Trial.idle_sites(self, cause: Lookup, route: [Pair], open: [Site]) -> Set<Site>? {
   if not @both.forks(cause) { return none }
 
-  for site in choices_on(route) + @lines_before_merges(route) {
+  for site in choices_on(route) + @lines_before_junctions(route) {
     if not open.has(site) { continue }
 
     // Sorting may only erase the difference of all the targets together.
@@ -99,17 +99,18 @@ fn choices_on(route: [Pair]) -> List<Site> {
   sites.keys()
 }
 
-// The last line that both builds ran before each step in which the route meets another difference.
-// Any other line is the only reason why the next one differs.
-fn Trial.lines_before_merges(self, route: [Pair]) -> List<Site> {
-  var sites = Set<Site>(), is_before_merge = false
+// The last line that both builds ran before each place where ways split or meet. Any other line has
+// the same effect as the next one.
+fn Trial.lines_before_junctions(self, route: [Pair]) -> List<Site> {
+  var sites = Set<Site>(), is_before_junction = false
   for pair in reverse route {
-    if is_before_merge and pair.action.stores_value() and not pair.ran_once() {
+    if @both.splits_at(pair.key) { is_before_junction = true }
+    if is_before_junction and pair.action.stores_value() and not pair.ran_once() {
       _ = sites.add(pair.key.site)
-      is_before_merge = false
+      is_before_junction = false
     }
 
-    if @both.merges_at(pair.key) { is_before_merge = true }
+    if @both.merges_at(pair.key) { is_before_junction = true }
   }
 
   sites.keys()
