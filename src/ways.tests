@@ -1,6 +1,8 @@
 // Generated recipes in which a lookup takes several ways toward the output, and some are erased.
-import ./book
+import ./book { Book }
+import ./build { Mix }
 import ./findings
+import ./report
 
 table Source | value: Str           | first: Str {
   clock      | `clock | before "-"` | "2024"
@@ -122,4 +124,77 @@ test "a trace is what it would be without the erased lines" (plan: Plan) {
   expect traced.is_empty() == plan.ways.all(way => plan.erases(way))
   expect traced.filter(line => line.ends_with("# erased")) == []
   expect traced == traced_lines(plan.recipes(omits_erased: true))
+}
+
+// Recipes whose rows are often equal, or missing from one build, so that rows alone can't tell
+// which line's difference is left.
+table Use    | text: Str {
+  whole      | "append found"
+  head       | "append found | first"
+  tail       | "append found | last"
+  labeled    | `append "By {found | first}"`
+  only_first | `append found | first | equals "a"`
+  gap        | `append found | drop "a" | first | equals "b"`
+  looped     | "for row in found\n    append row"
+}
+
+table Cleanup | text: Str {
+  sort        | "| sort"
+  unique      | "| unique"
+  count       | "| count"
+  label       | `| overwrite "By " ""`
+  everything  | `| overwrite "" "a"`
+}
+
+data Crowd { source: Source, uses: List<Use>, cleanups: (Cleanup, Cleanup?) } where uses.size <= 4
+
+// Use n is in target "n", and finds `found[n]`.
+fn Crowd.recipes(self, found: [Text]) -> Book {
+  var text = """
+    vary user "a" "b"
+    vary clock "b" "c"
+    file "a"
+    file "b"
+    file "c"
+    rule "found"
+      append {@source.value}
+    rule "out"
+      write read "all" {@cleanups.0.text} {@cleanups.1?.text else ""}
+    rule "all"
+      append "a"
+
+    """
+  for n in 0..@uses.size { text.add("  append read \"{n}\"\n") }
+  for n, use in @uses {
+    text.add("rule \"{n}\"\n  found = {found[n]}\n  {use.text}\n")
+  }
+
+  book.parse(text)
+}
+
+// The uses that change the output when they go from one build's value to the other's, however the
+// rest are set. This model writes the values into the recipe, and knows nothing of rows or traces.
+fn Crowd.effective_uses(self) -> List<Int> {
+  sample = @recipes(@uses.map(_ => `""`))
+  mixes: List<Mix> = [:first, :second]
+  values =
+    mixes.map(mix => report.quoted(build.run(sample, mix, ["found"]).outputs[0].trim_suffix("\n")))
+  outputs = List.filled_by(1 << @uses.size, bits => {
+    recipes = @recipes(List.filled_by(@uses.size, n => values[(bits >> n) & 1]))
+    build.run(recipes, :first, ["out"]).outputs[0]
+  })
+
+  List.filled_by(@uses.size, n => Int(n)).filter(n => {
+    any bits in 0..outputs.size { outputs[bits] != outputs[bits ^ (1 << n)] }
+  })
+}
+
+test "a trace only takes a use that can change the output" (crowd: Crowd) {
+  set_time_limit(120s)
+  recipes = crowd.recipes(crowd.uses.map(_ => `read "found"`))
+  for cause in findings.investigate(recipes, "out").causes {
+    var taken = cause.route.filter_map(step => step.key.site.target.to_int())
+    taken.dedup()
+    expect taken is [n] and crowd.effective_uses().has(n)
+  }
 }
