@@ -340,3 +340,19 @@ test "a trace avoids a variable whose two uses sorting swaps" {
     `  append list "."`,
   ]) == [2, 5, 9]
 }
+
+test "a trace doesn't take an erased round of a loop to the target that it read" {
+  expect traced_lines([
+    `rule "out"`,
+    `  write read "all" | count`,
+    `rule "all"`,
+    `  for name in "erased\nleaks"`,
+    `    append read name`,
+    `rule "erased"`,
+    `  append read "who"`,
+    `rule "leaks"`,
+    `  append read "who" | equals "bob"`,
+    `rule "who"`,
+    `  append user`,
+  ]) == [2, 5, 9, 11]
+}

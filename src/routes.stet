@@ -107,7 +107,9 @@ fn Trial.lines_before_junctions(self, route: [Pair]) -> List<Site> {
     if @both.splits_at(pair.key) { is_before_junction = true }
     if is_before_junction and pair.action.stores_value() and not pair.ran_once() {
       _ = sites.add(pair.key.site)
-      is_before_junction = false
+
+      // A line's rounds are tried together, and the route may be in one that has no effect.
+      is_before_junction = not pair.key.iterations.is_empty()
     }
 
     if @both.merges_at(pair.key) { is_before_junction = true }

@@ -70,6 +70,17 @@ expect_count 1 'CAUSE'
 expect_count 1 '9999.o, line 10010: append home'
 expect_count 0 'append "By'
 
+echo "5,000 ways that only experiments show to be erased, and one that leaks"
+objects 5000 'count' | sed -e '$d' -e '/append user/d' -e 's/list "src"/& | sort/' > recipes
+cat >> recipes <<'END'
+  append "<{stem}>{read "who"}" | drop "<4321>bob"
+rule "who"
+  append user
+END
+expect_exit 1 "$PROGRAM" recipes
+expect_count 1 'CAUSE'
+expect_count 1 '4321.o, line 5007'
+
 echo "the longest chain of the most deeply nested rules"
 indent=' '
 value='read stem'
