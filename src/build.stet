@@ -51,6 +51,11 @@ type Builder {
   steps: List<Step> = [],
   finish_steps: Map<Text, StepId> = Map(),
 }
+  // A run has one ledger, which never forgets a target or a read.
+  claim every method {
+    if succeeds { @ledger.continues(old @ledger) }
+  }
+  claim every method { identical(@book, old @book) }
 
 // A constant has no step, and nor does any value when there's no trace.
 type Value { text: Text, step: StepId? = none }
@@ -122,6 +127,9 @@ fn Builder.record_operand(edit self, of: Value, operand: Value) {
 }
 
 fn Builder.contents(edit self, name: Text, reader: Site?) -> Text {
+  proved require if reader is some(site) { @ledger.is_running(site.target) }
+  claim if succeeds and reader is not none { @has_read(name, result) }
+
   if @book.folder.file(name) is some(source) { return source }
 
   @make(name, reader)
@@ -133,6 +141,8 @@ fn Builder.make(edit self, target: Text, reader: Site?) {
   claim before Builder.follow_recipe(_, chosen) {
     last Ledger.start(_, started) returned :started and started == chosen.target
   }
+
+  claim if succeeds { @ledger.products.has(target) }
 
   if not is_valid_name(target) { fail BuildError { site: reader, problem: :bad_name(target) } }
   book = @book
@@ -156,6 +166,8 @@ fn Builder.cycle_through(self, target: Text) -> List<Text> {
 }
 
 fn Builder.follow_recipe(edit self, choice: Choice) -> Text {
+  proved require @ledger.is_running(choice.target)
+
   variables = choice.variables().map(text => Value { text: "{text}\n" })
   var frame = Frame { target: choice.target, variables }
   @run_block(edit frame, choice.rule.body, none)
@@ -166,6 +178,9 @@ fn Builder.follow_recipe(edit self, choice: Choice) -> Text {
 }
 
 fn Builder.run_block(edit self, edit frame: Frame, block: [Statement], guard: StepId?) {
+  proved require @ledger.is_running(frame.target)
+  claim frame.target == old frame.target
+
   outer_count = frame.variables.size
   outer_guard = replace(edit frame.guard, guard)
   for statement in block { @run_statement(edit frame, statement) }
@@ -174,6 +189,9 @@ fn Builder.run_block(edit self, edit frame: Frame, block: [Statement], guard: St
 }
 
 fn Builder.run_statement(edit self, edit frame: Frame, statement: Statement) {
+  proved require @ledger.is_running(frame.target)
+  claim frame.target == old frame.target
+
   match statement {
     :assign(place, variable, expression) => {
       value = @pass_on(frame, place, :assign, expression)
@@ -214,6 +232,8 @@ fn Builder.pass_on(
   action: Action,
   expression: Expression,
 ) -> Value {
+  proved require @ledger.is_running(frame.target)
+
   Value { text, step } = @choose(frame, place, expression)
   @record(frame, place, action, text, [step])
 }
@@ -225,6 +245,9 @@ fn Builder.run_loop(
   over: Expression,
   body: [Statement],
 ) {
+  proved require @ledger.is_running(frame.target)
+  claim frame.target == old frame.target
+
   items = @evaluate(frame, over)
   for round, line in lines.split(items.text) {
     frame.iterations.push(round)
@@ -239,6 +262,13 @@ fn Builder.run_loop(
 }
 
 fn Builder.evaluate(edit self, frame: Frame, expression: Expression) -> Value {
+  proved require @ledger.is_running(frame.target)
+
+  // A `read` has no other way to get its value.
+  claim if succeeds and expression is :contents(_, _) {
+    any name: Text { @has_read(name, result.text) }
+  }
+
   match expression {
     :literal(text) => Value { text }
     :variable(variable) => frame.variables[variable]
@@ -246,7 +276,10 @@ fn Builder.evaluate(edit self, frame: Frame, expression: Expression) -> Value {
     :clock(place) => @ask(frame, place, :clock, none)
     :user(place) => @ask(frame, place, :user, none)
     :listing(place, name) => @list_folder(frame, place, name)
-    :contents(place, name) => @read_file(frame, place, name)
+    :contents(place, name) => {
+      operand = @choose(frame, place, name)
+      @read_file(frame, place, operand)
+    }
     :pipeline(source, stages) => {
       var value = @evaluate(frame, source)
       for stage in stages { value = @filter(frame, stage, value) }
@@ -257,6 +290,8 @@ fn Builder.evaluate(edit self, frame: Frame, expression: Expression) -> Value {
 
 // Evaluates what an experiment may replace.
 fn Builder.choose(edit self, frame: Frame, place: Place, expression: Expression) -> Value {
+  proved require @ledger.is_running(frame.target)
+
   value = @evaluate(frame, expression)
   Value { text: @choice(frame, place) else return value }
 }
@@ -266,6 +301,8 @@ fn Builder.choice(self, frame: Frame, place: Place) -> Text? {
 }
 
 fn Builder.fill_in(edit self, frame: Frame, place: Place, pieces: [Expression]) -> Value {
+  proved require @ledger.is_running(frame.target)
+
   var text = "", inputs = List<StepId?>(), operands = List<Value>()
   for piece in pieces {
     value = @evaluate(frame, piece)
@@ -280,6 +317,8 @@ fn Builder.fill_in(edit self, frame: Frame, place: Place, pieces: [Expression]) 
 }
 
 fn Builder.list_folder(edit self, frame: Frame, place: Place, expression: Expression) -> Value {
+  proved require @ledger.is_running(frame.target)
+
   operand = @choose(frame, place, expression)
   name: Text = lines.inline_text(operand.text)
   if not @book.folder.has_folder(name) {
@@ -305,8 +344,18 @@ fn Builder.ask(edit self, frame: Frame, place: Place, question: Question, input:
   @record(frame, place, :lookup(question), answer, [input])
 }
 
-fn Builder.read_file(edit self, frame: Frame, place: Place, expression: Expression) -> Value {
-  operand = @choose(frame, place, expression)
+// Whether these are a source file's contents, or else what the ledger gave the running target.
+spec fn Builder.has_read(self, name: Str, contents: Str) -> Bool {
+  match @book.folder.file(name) {
+    some(source) => source == contents
+    none => @ledger.has_read(name, contents)
+  }
+}
+
+fn Builder.read_file(edit self, frame: Frame, place: Place, operand: Value) -> Value {
+  proved require @ledger.is_running(frame.target)
+  claim if succeeds { @has_read(lines.inline_text(operand.text), result.text) }
+
   name: Text = lines.inline_text(operand.text)
   text = @contents(name, frame.site(place))
   contents = @record(frame, place, :read_file, text, [operand.step, @finish_steps.get(name)])
@@ -315,6 +364,8 @@ fn Builder.read_file(edit self, frame: Frame, place: Place, expression: Expressi
 }
 
 fn Builder.filter(edit self, frame: Frame, stage: Stage, input: Value) -> Value {
+  proved require @ledger.is_running(frame.target)
+
   var arguments = List<Value>()
   for argument in stage.arguments { arguments.push(@evaluate(frame, argument)) }
 

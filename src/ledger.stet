@@ -1,5 +1,5 @@
-// The record of one run: which targets have been built, and which are in progress. A recipe can
-// only get another target's contents from here, so the claims below hold for every run.
+// The record of one run: which targets have been built, and which are in progress. The claims in
+// build.stet say that a recipe only gets another target's contents from here.
 
 pub data Product { position: Size, contents: Text, reads: List<Text> }
 pub data Job { target: Text, reads: List<Text> }
@@ -34,12 +34,37 @@ pub type Ledger {
 
 pub fn Ledger.new() -> Ledger { Ledger {} }
 
+pub spec fn Ledger.is_running(self, target: Str) -> Bool {
+  @jobs.size > 0 and @jobs[@jobs.size - 1].target == target
+}
+
+// Whether the running job has read this target, and got these contents.
+pub spec fn Ledger.has_read(self, target: Str, contents: Str) -> Bool {
+  @jobs.size > 0
+    and @jobs[@jobs.size - 1].reads.has(target)
+    and @products.get(target) is some(product)
+    and product.contents == contents
+}
+
+// Whether this has all that an earlier ledger had, with the same jobs in progress.
+pub spec fn Ledger.continues(self, earlier: Ledger) -> Bool {
+  (every target in earlier.started { @started.has(target) })
+    and (every target, product in earlier.products { @products.get(target) == product })
+    and @jobs.size == earlier.jobs.size
+    and every at, job in earlier.jobs {
+      @jobs[at].target == job.target and every input in job.reads { @jobs[at].reads.has(input) }
+    }
+}
+
 pub type Start = started | already_built | in_progress
 
 pub fn Ledger.start(edit self, target: Text) -> Start {
   claim if (old @started).has(target) { result != :started }
   claim @started == if result == :started { old @started + [target] } else { old @started }
   claim identical(@products, old @products)
+  claim @jobs
+    == if result == :started { old @jobs + [Job { target, reads: [] }] } else { old @jobs }
+  claim (result == :already_built) == @products.has(target)
 
   if @products.has(target) { return :already_built }
   if @jobs.any(job => job.target == target) { return :in_progress }
@@ -54,7 +79,7 @@ pub fn Ledger.read_product(edit self, target: Text) -> Text {
   require @products.has(target) and not @jobs.is_empty()
   claim result == @products[target].contents
   claim identical(@products, old @products)
-  claim @jobs[@jobs.size - 1].reads.has(target)
+  claim @has_read(target, result) and @continues(old self)
 
   @jobs[@jobs.size - 1].reads.push(target)
   @products[target].contents
@@ -66,6 +91,13 @@ pub fn Ledger.finish(edit self, take contents: Text) {
 
   // What's been built never changes.
   claim every target, product in old @products { @products.get(target) == product }
+
+  // The product has the job's contents, and all that it read.
+  spec job = (old @jobs)[old @jobs.size - 1]
+  claim @products.get(job.target) is some(made)
+    and made.contents == old contents
+    and made.reads == job.reads
+  claim @jobs == (old @jobs)[..old @jobs.size - 1] and @started == old @started
 
   Job { target, reads } = @jobs.pop() else panic("a job is running")
   position = @products.size
