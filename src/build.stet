@@ -50,7 +50,13 @@ type Builder {
   lookups: Set<Lookup> = Set(),
   steps: List<Step> = [],
   finish_steps: Map<Text, StepId> = Map(),
+  // Each target whose recipe has begun to run, once for each time.
+  followed: ProofOnly<List<Text>> = proof_only([]),
 }
+  // No recipe runs twice for one target.
+  claim every target in @followed {
+    @followed.count(each => each == target) == 1 and @ledger.started.has(target)
+  }
   // A run has one ledger, which never forgets a target or a read.
   claim every method {
     if succeeds { @ledger.continues(old @ledger) }
@@ -167,7 +173,9 @@ fn Builder.cycle_through(self, target: Text) -> List<Text> {
 
 fn Builder.follow_recipe(edit self, choice: Choice) -> Text {
   proved require @ledger.is_running(choice.target)
+  proved require @ledger.started.has(choice.target) and not @followed.has(choice.target)
 
+  @followed = proof_only(@followed + [choice.target])
   variables = choice.variables().map(text => Value { text: "{text}\n" })
   var frame = Frame { target: choice.target, variables }
   @run_block(edit frame, choice.rule.body, none)
