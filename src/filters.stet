@@ -26,6 +26,20 @@ pub table Filter | argument_count: Int {
 pub fn Filter.apply(self, input: Str, arguments: [Str]) -> Text {
   require arguments.size == @argument_count
 
+  // `sort` gives the same lines, in order.
+  claim if self is :sort { result == lines.joined(lines.split(input).sorted()) }
+
+  // `overwrite` replaces the rest of each line that has the prefix, and leaves the other lines.
+  claim if self is :overwrite {
+    result == lines.joined(lines.split(input).map(row => {
+      if row.starts_with(arguments[0]) {
+        arguments[0].bytes + arguments[1].bytes
+      } else {
+        row.bytes
+      }
+    }))
+  }
+
   rows = lines.split(input)
   match self {
     :sort => lines.join(rows.sorted())
@@ -65,4 +79,23 @@ fn rewrite(rows: [Str], change: fn(Str) -> Text) -> Text {
 
 fn overwritten(row: Str, prefix: Str, rest: Str) -> Text {
   if row.starts_with(prefix) { "{prefix}{rest}" } else { row }
+}
+
+// Nothing of the lines' order is left after `sort`.
+pub proof fn sort_erases_order(one: Str, other: Str) {
+  require is_permutation(lines.split(one), lines.split(other))
+  claim Filter.sort.apply(one, []) == Filter.sort.apply(other, [])
+}
+
+// Nothing that followed the prefix is left after `overwrite`.
+pub proof fn overwrite_erases_rest(one: Str, other: Str, prefix: Str, rest: Str) {
+  spec ones = lines.split(one)
+  spec others = lines.split(other)
+
+  require ones.size == others.size
+  require every at, row in ones {
+    row == others[at] or (row.starts_with(prefix) and others[at].starts_with(prefix))
+  }
+
+  claim Filter.overwrite.apply(one, [prefix, rest]) == Filter.overwrite.apply(other, [prefix, rest])
 }

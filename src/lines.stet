@@ -1,10 +1,18 @@
 // Every value in a recipe is text made of whole lines: it's empty, or it ends with a newline.
 
+// The value that has these lines.
+pub spec fn joined(lines: [[u8]]) -> [u8] { lines.flat_map(line => line + ['\n']) }
+
 pub fn split(value: Str) -> List<Str> {
+  claim every line in result { not line.has('\n') }
+  claim if value.is_empty() or value.ends_with("\n") { joined(result) == value }
+
   if value.is_empty() { [] } else { inline_text(value).split('\n').list() }
 }
 
 pub fn join(lines: [Str]) -> Text {
+  claim result == joined(lines)
+
   var value = ""
   for line in lines {
     value.add(line)
