@@ -81,6 +81,8 @@ fn Frame.site(self, place: Place) -> Site { Site { target: @target, place } }
 fn Frame.key(self, place: Place) -> Key { Key { site: @site(place), iterations: @iterations } }
 
 pub fn run(book: Book, mix: Mix, goals: [Text], take choices: Choices = Map()) -> Run {
+  claim if succeeds { result.outputs.size == goals.size }
+
   var builder = Builder { book, mix, detail: :output, choices }, outputs = List<Text>()
   for goal in goals { outputs.push(builder.contents(goal, none)) }
   Run { outputs, built: builder.ledger.products.keys(), lookups: builder.lookups }

@@ -53,21 +53,38 @@ fn run_turn(recipes: Book, turn: Turn, goals: [Text]) -> Run {
 }
 
 fn build_twice(recipes: Book, goals: [Text]) -> Outcome {
+  // The exit code and each goal's part of the report are about the two builds' real outputs.
+  claim if succeeds {
+    build.run(recipes, :first, goals) returns one
+      and build.run(recipes, :second, goals) returns other
+      and result.exit_code == (if one.outputs == other.outputs { 0 } else { 1 })
+      and every at, goal in goals {
+        goal_report(recipes, goal, one.outputs[at], other.outputs[at]) returns part
+          and result.text.contains(part)
+      }
+  }
+
   first = run_turn(recipes, :first, goals)
   second = run_turn(recipes, :second, goals)
 
   var text = report.environments(recipes.environments)
   text.add("\n" + report.build_order(first, second))
   for at, goal in goals {
-    text.add("\n" + report.comparison(goal, first.outputs[at], second.outputs[at]))
-    found = findings.investigate(recipes, goal) catch e {
-      fail Failure { message: "building {goal} by itself failed: {report.build_error(e)}" }
-    }
-
-    text.add(explain.findings(recipes, found))
+    text.add("\n" + goal_report(recipes, goal, first.outputs[at], second.outputs[at]))
   }
 
-  Outcome { text: report.printable(text), exit_code: exit_code(first.outputs, second.outputs) }
+  Outcome { text, exit_code: exit_code(first.outputs, second.outputs) }
+}
+
+fn goal_report(recipes: Book, goal: Str, first: Str, second: Str) -> Text {
+  claim if succeeds { report.says_identical(result, goal) == (first == second) }
+  claim if succeeds { report.says_differs(result, goal) == (first != second) }
+
+  found = findings.investigate(recipes, goal) catch e {
+    fail Failure { message: "building {goal} by itself failed: {report.build_error(e)}" }
+  }
+
+  report.comparison(goal, first, second) + explain.findings(recipes, found)
 }
 
 fn exit_code(first: [Text], second: [Text]) -> u8 {
@@ -86,8 +103,12 @@ fn answer(text: Str, options: Options) -> Outcome uses nothing {
   for circumstance in options.same { recipes.environments.make_same(circumstance) }
 
   goals = choose_goals(recipes, options.targets)
-  turn = options.show else return build_twice(recipes, goals)
-  Outcome { text: run_turn(recipes, turn, goals).outputs.join(""), exit_code: 0 }
+  if options.show is some(turn) {
+    return Outcome { text: run_turn(recipes, turn, goals).outputs.join(""), exit_code: 0 }
+  }
+
+  outcome = build_twice(recipes, goals)
+  Outcome { ..outcome, text: report.printable(outcome.text) }
 }
 
 fn main() -> u8 {

@@ -30,7 +30,16 @@ fn names(targets: [Text]) -> Text {
   if targets.is_empty() { "nothing" } else { targets.join(", ") }
 }
 
+pub spec fn says_identical(text: [u8], goal: [u8]) -> Bool {
+  text.starts_with(goal + " is IDENTICAL (")
+}
+
+pub spec fn says_differs(text: [u8], goal: [u8]) -> Bool { text.starts_with(goal + " DIFFERS, ") }
+
 pub fn comparison(goal: Str, first: Str, second: Str) -> Text {
+  claim says_identical(result, goal) == (first == second)
+  claim says_differs(result, goal) == (first != second)
+
   match compare.verdict(first, second) {
     :identical => "{goal} is IDENTICAL ({first.size.with_noun("byte", "bytes")})\n"
     :different(offset) => "{goal} DIFFERS, from byte {offset + 1}\n{changes(first, second)}"
