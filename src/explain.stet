@@ -8,9 +8,16 @@ import ./report { quoted }
 import ./sites { Lookup, Site }
 import ./trace { Action }
 
+pub const cause_heading = "\n  CAUSE: "
+
 pub fn findings(book: Book, found: Findings) -> Text {
+  // The causes come first, and each is written once.
+  claim result.starts_with(cause_heading) == not found.causes.is_empty()
+  claim found.causes.flat_map(each => cause(book, each).bytes).is_prefix_of(result)
+  claim cause.calls.size == found.causes.size
+
   var text = ""
-  for each in found.causes { text.add("\n" + cause(book, each)) }
+  for each in found.causes { text.add(cause(book, each)) }
   for each in found.harmless { text.add("\n" + harmless(each)) }
   if not found.are_all_groups_tried {
     text.add(
@@ -23,7 +30,9 @@ pub fn findings(book: Book, found: Findings) -> Text {
 }
 
 fn cause(book: Book, found: Cause) -> Text {
-  var text = "  CAUSE: {lookup_name(found.lookup)}\n    Traced back from the output:\n"
+  claim result.starts_with(cause_heading)
+
+  var text = "{cause_heading}{lookup_name(found.lookup)}\n    Traced back from the output:\n"
 
   // Each line is shown once, with the last value that it made. A rule's first line makes none.
   steps = found.route.filter(pair => pair.action is not :finish)

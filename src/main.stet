@@ -80,8 +80,20 @@ fn goal_report(recipes: Book, goal: Str, first: Str, second: Str) -> Text {
   claim if succeeds { report.says_identical(result, goal) == (first == second) }
   claim if succeeds { report.says_differs(result, goal) == (first != second) }
 
+  // Outputs that differ get a cause, and identical ones don't. This rests on the check below.
+  claim if succeeds {
+    result.starts_with(report.comparison(goal, first, second) + explain.cause_heading)
+      == (first != second)
+  }
+
+  claim before explain.findings(_, found) { found.causes.is_empty() == (first == second) }
+
   found = findings.investigate(recipes, goal) catch e {
     fail Failure { message: "building {goal} by itself failed: {report.build_error(e)}" }
+  }
+
+  if found.causes.is_empty() != (first == second) {
+    panic("there's a cause exactly when the outputs differ")
   }
 
   report.comparison(goal, first, second) + explain.findings(recipes, found)

@@ -408,3 +408,42 @@ test "a trace takes the first of two ways that both reach the output" with scena
     expect run_command("recipes") == CommandResult { exit_code: 1, stdout: expected }
   })
 }
+
+// Whether each one differs is known from its recipe alone.
+table Goal   | body: Str                           | cause: Circumstance? {
+  constant   | `"IDENTICAL\nDIFFERS\n  CAUSE: "`   | none
+  sorted     | `list "." | sort`                   | none
+  hidden     | `read "named" | overwrite "By " ""` | none
+  listed     | `list "."`                          | :listing
+  named      | `"By {user}"`                       | :user
+  blank_line | `clock | keep "2025" | overwrite "2" "" | after "2"` | :clock
+}
+
+type Goals = List<Goal> where 1 <= it.size <= 4
+
+test "each goal gets its own word and causes" (goals: Goals, same: Circumstance?) with scenarios {
+  rules = Goal.all.map(goal => "rule \"{goal.name}\"\n  append {goal.body}\n").join("")
+  option: Text = if same is some(circumstance) { " --same {circumstance.name}" } else { "" }
+
+  var expected = List<Text>()
+  for goal in goals {
+    differs = goal.cause is not none and goal.cause != same
+    expected.append(
+      if differs { ["{goal.name} DIFFERS,", "CAUSE"] } else { ["{goal.name} is IDENTICAL"] }
+    )
+  }
+
+  with_recipes("file \"a\"\nfile \"b\"\n" + rules, () => {
+    result = run_command("recipes {goals.map(goal => goal.name).join(" ")}{option}")
+    var words = List<Text>()
+    for line in result.stdout.lines() {
+      if line.starts_with("  CAUSE: ") { words.push("CAUSE") }
+      if Goal.from_name(line.cut(' ').0) is not none {
+        words.push(line.cut_text(" (").0.cut_text(" from").0)
+      }
+    }
+
+    expect words == expected
+    expect result.exit_code == if expected.has("CAUSE") { 1 } else { 0 }
+  })
+}
