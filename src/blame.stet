@@ -26,6 +26,7 @@ pub data Blame {
 pub fn assign(bench: Bench, actual: Divergence) -> Blame {
   // A difference that was gone before the output is never blamed.
   claim every cause in result.causes { actual.reaches_output(cause) }
+  claim every cause in result.causes { bench.suspects.has(cause) }
 
   // If any suspect's difference is left, something is blamed.
   claim if bench.suspects.any(suspect => actual.reaches_output(suspect)) { result.causes.size > 0 }

@@ -11,6 +11,10 @@ import ./trace { Step }
 // What the second build takes from the first, because that makes no difference to its output.
 pub data Pins { circumstances: List<Circumstance> = [], lookups: List<Lookup> = [] }
 
+pub fn Pins.has(self, lookup: Lookup) -> Bool {
+  @lookups.has(lookup) or @circumstances.has(lookup.question.circumstance())
+}
+
 pub type Bench {
   pub readonly book: read Book,
   pub readonly goal: Text,
@@ -25,9 +29,21 @@ pub type Bench {
   // holding none repeats the second.
   always_held: Set<Lookup>,
 }
+  claim every suspect in @suspects { not @pins.has(suspect) }
 
 pub fn Bench.new(book: Book, goal: Str, take pins: Pins = Pins {}) -> Bench {
   from book
+  claim if succeeds {
+    identical(result.book, book) and result.goal == goal and result.pins == old pins
+  }
+
+  // A suspect is a lookup of the first build, to which the two environments give different answers.
+  claim if succeeds {
+    build.run(book, :first, [goal]) returns run and every suspect in result.suspects {
+      run.lookups.has(suspect)
+        and book.answers(suspect.question).0 != book.answers(suspect.question).1
+    }
+  }
 
   var always_held = Set.of(pins.lookups)
   first = build.run(book, :first, [goal])
@@ -36,6 +52,9 @@ pub fn Bench.new(book: Book, goal: Str, take pins: Pins = Pins {}) -> Bench {
 
   var suspects = List<Lookup>()
   for lookup in first.lookups {
+    invariant every pinned in pins.lookups { always_held.has(pinned) }
+    invariant every suspect in suspects { not pins.has(suspect) }
+
     if always_held.has(lookup) or pins.circumstances.has(lookup.question.circumstance()) {
       continue
     }

@@ -2,8 +2,9 @@
 // harmless difference ended.
 import ./blame { Blame }
 import ./book { Book }
+import ./build
 import ./divergence { Divergence, Ending, Pair }
-import ./experiment { Bench }
+import ./experiment { Bench, Pins }
 import ./groups { by_place }
 import ./idle
 import ./repair { without }
@@ -19,17 +20,35 @@ pub data Harmless { lookup: Lookup, others: List<Lookup>, ending: Ending }
 pub data Findings { causes: List<Cause>, harmless: List<Harmless>, are_all_groups_tried: Bool }
 
 pub fn investigate(book: Book, goal: Str) -> Findings {
+  // The rounds of blame end, since each but the last pins another of the first build's lookups.
+  claim before blame.assign(_, _) {
+    build.run(book, :first, [goal]) returns run and blame.assign.calls.size <= run.lookups.size
+  }
+
   var bench = Bench(book, goal)
   differing = without(bench.suspects, bench.counterparts.in_first.keys())
 
-  // Each round pins at least one more suspect.
+  spec lookups = build.run(book, :first, [goal]).lookups.keys()
   loop {
+    invariant every suspect in bench.suspects { lookups.has(suspect) }
+    invariant blame.assign.calls.size <= lookups.count(lookup => bench.pins.has(lookup))
+
     actual = bench.actual()
     verdict = blame.assign(bench, actual)
     pins =
       idle.more_pins(bench, actual, verdict) else return gather(bench, actual, verdict, differing)
+    proof more_are_pinned(lookups, bench.pins, pins)
     bench = Bench(book, goal, pins)
   }
+}
+
+proof fn more_are_pinned(lookups: [Lookup], before: Pins, after: Pins) {
+  require every lookup in lookups {
+    if before.has(lookup) { after.has(lookup) }
+  }
+
+  require any lookup in lookups { after.has(lookup) and not before.has(lookup) }
+  claim lookups.count(lookup => before.has(lookup)) < lookups.count(lookup => after.has(lookup))
 }
 
 // `differing` has the lookups that both real builds made, and that got different answers.

@@ -17,11 +17,20 @@ pub fn more_pins(bench: Bench, actual: Divergence, verdict: Blame) -> Pins? {
     every cause in verdict.causes { can_change_output(bench, cause.question.circumstance()) }
   }
 
+  // Otherwise a cause is pinned, and nothing is unpinned.
+  claim if result is some(pins) {
+    (any cause in verdict.causes { pins.has(cause) }) and every lookup: Lookup {
+      if bench.pins.has(lookup) { pins.has(lookup) }
+    }
+  }
+
   if Circumstance.all.any(each => {
     verdict.causes.any(cause => cause.question.circumstance() == each)
       and not can_change_output(bench, each)
   }) {
-    circumstances = Circumstance.all.filter(each => not can_change_output(bench, each))
+    circumstances = Circumstance.all.filter(
+      each => bench.pins.circumstances.has(each) or not can_change_output(bench, each)
+    )
     return Pins { ..bench.pins, circumstances }
   }
 

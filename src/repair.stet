@@ -9,13 +9,23 @@ pub fn minimal(bench: Bench, suspects: [Lookup]) -> List<Lookup> {
 
   // Each lookup in it is needed.
   claim every at in 0..result.size { not bench.matches_first(all_but(result, at)) }
+  claim every lookup in result { suspects.has(lookup) }
+
+  // The rounds end, since each but the last releases a lookup.
+  claim release_each.calls.size <= suspects.size + 1
 
   if not bench.matches_first(suspects) { panic("holding every suspect repeats the first build") }
 
   var held = copy suspects
   loop {
+    invariant release_each.calls.size + held.size <= suspects.size
+
     count = held.size
-    for group in groups.candidates(held) { held = release(bench, held, group) }
+    for group in groups.candidates(held) {
+      invariant held.size <= count
+
+      held = release(bench, held, group)
+    }
 
     // Releasing a lookup can make another unnecessary, so go on until a round changes nothing.
     fewer = release_each(bench, held)
@@ -27,6 +37,7 @@ pub fn minimal(bench: Bench, suspects: [Lookup]) -> List<Lookup> {
 // Stops holding a group, if the outputs still match without it.
 pub fn release(bench: Bench, take held: List<Lookup>, group: [Lookup]) -> List<Lookup> {
   claim if bench.matches_first(old held) { bench.matches_first(result) }
+  claim result.size <= old held.size and every lookup in result { (old held).has(lookup) }
 
   fewer = without(held, group)
   if fewer.size < held.size and bench.matches_first(fewer) { fewer } else { held }
@@ -34,6 +45,7 @@ pub fn release(bench: Bench, take held: List<Lookup>, group: [Lookup]) -> List<L
 
 fn release_each(bench: Bench, lookups: [Lookup]) -> List<Lookup> {
   claim if bench.matches_first(lookups) { bench.matches_first(result) }
+  claim result.size <= lookups.size and every lookup in result { lookups.has(lookup) }
   claim if result.size == lookups.size {
     every at in 0..lookups.size { not bench.matches_first(all_but(lookups, at)) }
   }

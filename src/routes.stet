@@ -22,18 +22,33 @@ pub fn between(
   cause: Lookup,
   avoided: Set<Key>,
 ) -> List<Pair>? {
-  var trial = try compare(bench, one, other, Choices())
+  trial = try compare(bench, one, other, Choices())
   if not trial.both.forks(cause) { return trial.route(cause, avoided) }
 
-  // Rows only propose a way. They can't tell if the builds differ because they took different
-  // branches, or which of several equal rows is left. So experiments check it, and what they find
-  // to be idle is made the same in both builds.
-  var open = Set.of(trial.first.map(step => step.key.site)).keys()
+  sites = Set.of(trial.first.map(step => step.key.site)).keys()
+  checked_route(trial, cause, avoided, sites)
+}
+
+// Rows only propose a way. They can't tell if the builds differ because they took different
+// branches, or which of several equal rows is left. So experiments check it, and the sites that
+// they find to be idle are made the same in both builds. The others stay `open`.
+fn checked_route(
+  take trial: Trial,
+  cause: Lookup,
+  avoided: Set<Key>,
+  take open: List<Site>,
+) -> List<Pair>? {
+  // The rounds end, since each but the last closes a site.
+  claim Trial.route.calls.size <= old open.size + 1
+
   loop {
+    invariant Trial.route.calls.size + open.size <= old open.size
+
     route = try trial.route(cause, avoided)
     idle = trial.idle_sites(cause, route, open) else return route
     open.retain(site => not idle.has(site))
-    trial = try compare(bench, one, other, with_choices(trial.choices, trial.first, idle))
+    choices = with_choices(trial.choices, trial.first, idle)
+    trial = try compare(trial.bench, trial.one, trial.other, choices)
   }
 }
 
@@ -67,6 +82,10 @@ fn Trial.route(self, cause: Lookup, avoided: Set<Key>) -> List<Pair>? {
 
 // Finds an open site on the route whose difference has no effect, along with others at its place.
 fn Trial.idle_sites(self, cause: Lookup, route: [Pair], open: [Site]) -> Set<Site>? {
+  claim if result is some(sites) {
+    any site in open { sites.has(site) }
+  }
+
   if not @both.forks(cause) { return none }
 
   for site in choices_on(route) + @lines_before_junctions(route) {
