@@ -20,6 +20,15 @@ pub data Harmless { lookup: Lookup, others: List<Lookup>, ending: Ending }
 pub data Findings { causes: List<Cause>, harmless: List<Harmless>, are_all_groups_tried: Bool }
 
 pub fn investigate(book: Book, goal: Str) -> Findings {
+  // Nothing is reported as a cause unless its circumstance can change the output.
+  claim if succeeds {
+    every cause in result.causes {
+      every lookup in [cause.lookup] + cause.others {
+        idle.can_change_output(book, goal, lookup.question.circumstance())
+      }
+    }
+  }
+
   // The rounds of blame end, since each but the last pins another of the first build's lookups.
   claim before blame.assign(_, _) {
     build.run(book, :first, [goal]) returns run and blame.assign.calls.size <= run.lookups.size
@@ -53,6 +62,16 @@ proof fn more_are_pinned(lookups: [Lookup], before: Pins, after: Pins) {
 
 // `differing` has the lookups that both real builds made, and that got different answers.
 fn gather(bench: Bench, actual: Divergence, verdict: Blame, differing: [Lookup]) -> Findings {
+  // The findings blame what the verdict does, and call none of that harmless.
+  claim every cause in result.causes {
+    every lookup in [cause.lookup] + cause.others { verdict.causes.has(lookup) }
+  }
+
+  claim result.causes.is_empty() == verdict.causes.is_empty()
+  claim every each in result.harmless {
+    every lookup in [each.lookup] + each.others { not verdict.causes.has(lookup) }
+  }
+
   causes = by_place(verdict.causes).map(lookups => Cause {
     lookup: lookups[0],
     others: copy lookups[1..],

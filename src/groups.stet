@@ -27,6 +27,12 @@ pub fn candidates(lookups: [Lookup]) -> List<List<Lookup>> {
 }
 
 pub fn by_place(lookups: [Lookup]) -> List<List<Lookup>> {
+  claim every group in result {
+    every lookup in group { lookups.has(lookup) }
+  }
+
+  claim result.is_empty() == lookups.is_empty()
+
   lookups.group_by(lookup => lookup.site.place).values()
 }
 

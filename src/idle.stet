@@ -2,6 +2,7 @@
 // too. That lookup is idle if it makes no difference which is picked. It's then pinned, so that the
 // second build goes the first one's way, and blame is assigned again.
 import ./blame { Blame }
+import ./book { Book }
 import ./build { Mix }
 import ./divergence { Divergence, Ending }
 import ./environment { Circumstance, settings }
@@ -14,7 +15,9 @@ import ./sites { Lookup }
 pub fn more_pins(bench: Bench, actual: Divergence, verdict: Blame) -> Pins? {
   // A verdict only stands if each circumstance that it blames can change the output.
   claim if result is none {
-    every cause in verdict.causes { can_change_output(bench, cause.question.circumstance()) }
+    every cause in verdict.causes {
+      can_change_output(bench.book, bench.goal, cause.question.circumstance())
+    }
   }
 
   // Otherwise a cause is pinned, and nothing is unpinned.
@@ -26,10 +29,11 @@ pub fn more_pins(bench: Bench, actual: Divergence, verdict: Blame) -> Pins? {
 
   if Circumstance.all.any(each => {
     verdict.causes.any(cause => cause.question.circumstance() == each)
-      and not can_change_output(bench, each)
+      and not can_change_output(bench.book, bench.goal, each)
   }) {
     circumstances = Circumstance.all.filter(
-      each => bench.pins.circumstances.has(each) or not can_change_output(bench, each)
+      each => bench.pins.circumstances.has(each)
+        or not can_change_output(bench.book, bench.goal, each)
     )
     return Pins { ..bench.pins, circumstances }
   }
@@ -62,25 +66,26 @@ fn candidates(bench: Bench, verdict: Blame) -> List<List<Lookup>> {
 }
 
 // Whether changing this circumstance changes the output, for some setting of the other two.
-fn can_change_output(bench: Bench, circumstance: Circumstance) -> Bool {
+pub fn can_change_output(book: Book, goal: Str, circumstance: Circumstance) -> Bool {
   settings.any(same => {
     same.has(circumstance)
-      and output(bench, same, []) != output(bench, same.filter(each => each != circumstance), [])
+      and output(book, goal, same, [])
+        != output(book, goal, same.filter(each => each != circumstance), [])
   })
 }
 
 // Whether changing just these lookups leaves the output alone, in every setting.
 fn are_idle(bench: Bench, lookups: [Lookup]) -> Bool {
+  Bench { book, goal, .. } = bench
+
   // Most causes fail the first test, which takes only one build.
-  output(bench, Circumstance.all, lookups) == bench.first_output
-    and settings.all(same => output(bench, same, lookups) == output(bench, same, []))
+  output(book, goal, Circumstance.all, lookups) == bench.first_output
+    and settings.all(same => output(book, goal, same, lookups) == output(book, goal, same, []))
 }
 
 // Returns none if this mixture doesn't build.
-fn output(bench: Bench, same: [Circumstance], flipped: [Lookup]) -> Text? {
-  run = build.run(bench.book, :experiment(copy same, Set.of(flipped)), [bench.goal]) catch _ {
-    return none
-  }
+fn output(book: Book, goal: Str, same: [Circumstance], flipped: [Lookup]) -> Text? {
+  run = build.run(book, :experiment(copy same, Set.of(flipped)), [goal]) catch _ { return none }
 
   run.outputs[0]
 }
