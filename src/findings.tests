@@ -356,3 +356,45 @@ test "a trace doesn't take an erased round of a loop to the target that it read"
     `  append user`,
   ]) == [2, 5, 9, 11]
 }
+
+// The user and the clock together name a file, so changing only one of them fails the build.
+fn with_paired_files(second_contents: Str, last_line: Str) -> List<Str> {
+  [
+    `rule "out"`,
+    `  me = user`,
+    `  year = clock | before "-"`,
+    `  append read "{me}/{year}"`,
+    last_line,
+    `file "alice/2024"`,
+    `  | old`,
+    `file "bob/2025"`,
+    second_contents,
+  ]
+}
+
+test "lookups that can't be changed alone are both blamed and traced" {
+  found = findings(with_paired_files(`  | new`, "").join("\n"))
+  expect found.causes.map(cause => cause.route.map(pair => pair.key.site.place.line - 2))
+    == [[2, 2, 4, 4, 4, 1], [3, 3, 3, 4, 4, 4, 1]]
+}
+
+test "a lookup isn't blamed just because the build fails if it's changed alone" {
+  expect cause_lines(with_paired_files(`  | old`, "")) == []
+  expect cause_lines(with_paired_files(`  | old`, `  append clock`)) == [5]
+}
+
+test "a setting in which the build fails counts as a change to the output" {
+  expect cause_lines([
+    `rule "out"`,
+    `  if user | equals "alice"`,
+    `    append read "{clock | before "-"}.alice"`,
+    `  else`,
+    `    append read "{clock | before "-"}.bob"`,
+    `file "2024.alice"`,
+    `  | old`,
+    `file "2025.bob"`,
+    `  | new`,
+    `file "2024.bob"`,
+    `  | old`,
+  ]) == [2, 3]
+}
