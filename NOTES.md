@@ -6,6 +6,9 @@
   file that's read may, that can be the erased row. The ticket only asks for the right recipe lines.
 - **Should an erased lookup be listed as harmless if each build ran it for a different target, or in
   a different branch?** It isn't. The ticket only says that it can be a cause.
+- **What should be traced for a cause that only keeps a mixture from failing to build?** If no pair
+  of builds shows its difference surviving, the trace is the shortest way whose steps all differ,
+  which rule 7 isn't checked for. It might be better to show no trace.
 
 ## Rules that must always hold
 1. Each target is built at most once in a run. Each experiment for blame is a run of its own.
@@ -44,10 +47,10 @@
 - A trace shows the way with the fewest operations, among those whose difference reaches the output.
   Of several that are as short, it's the one that comes first, looking back from the output.
 - Differences are followed by whole rows. If two ways meet in one row, and a filter such as `before`
-  then cuts one of them off, the trace may show either. If equal rows make it impossible to tell
-  which way survives, it shows the shortest whose steps all differ.
-- The values on a cause's route come from two experiments that isolate it, so other lookups may
-  show the same build's answer on both sides.
+  then cuts one of them off, the trace may show either.
+- If two lines can stand in for each other, so that neither has an effect alone, the trace shows one.
+- The values on a cause's route come from two experiments that isolate it, so other lookups, and
+  lines that have no effect, may show the same build's value on both sides.
 - A cycle is an error, and so is a chain of more than 200 targets that wait for each other. Blocks
   and values each nest at most 32 deep. These limits protect the stack.
 - If `vary` is given twice for one circumstance, the later line wins. `--same` overrides it.

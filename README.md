@@ -119,30 +119,46 @@ blamed.
 
 A cause's trace is the shortest way on which its difference survives. If it takes several ways, they
 are followed one line of text at a time, so a line that's sorted away or overwritten is passed over
-even if the text around it still differs.
+even if the text around it still differs. The way is then checked by further builds, and a recipe
+line is passed over too if each build makes the same output with the other's value for it.
 
 Each cause costs another build, so the time grows with the square of their number. A thousand
 targets that each leak the time take about 4 seconds.
 
 ## What's proved, and what's tested
 
-Proved, for every input:
-- The record of a run starts each target at most once, and a recipe only runs just after its target
-  was started there.
-- In that record, a target is finished after each target that it read, and never changes afterward.
-  That `read` goes through the record is only tested.
-- The comparison says "identical" exactly when every byte matches, and otherwise finds the first
-  that doesn't. The exit code for two lists of outputs is 0 exactly when they're equal.
-- The repair makes the outputs match, and doesn't if any one lookup is left out of it. This rests
-  on a check made on every call, that holding every differing lookup repeats the first build.
-- A lookup is only blamed if the trace says that its difference reaches the output, and if any
-  does, something is blamed. That the trace is right is only tested.
-- A verdict is only accepted if each circumstance that it blames changes the output, for some setting
-  of the other two. This is checked on every call, by building those settings. That the report
-  prints the accepted verdict is only tested.
+The proofs begin after the recipe file is parsed, and end at the report's text. The parser, the
+replacing of control characters and the printing are only tested.
 
-Only tested: the parser, the filters, the interpreter and the report. So is the rule that a
-difference that was sorted away or overwritten is never blamed. Generated recipes that stamp, sort,
-overwrite and scrub text, or that pick a target or a branch, have to get exactly the causes that a
-separate model expects. That a trace avoids erased lines is only tested too: a generated recipe has
-to get the same trace with those lines as without them.
+Proved, for every input:
+- No recipe runs twice for one target in a run.
+- `read` gives a source file, or else a finished target's contents from the record of the run, which
+  notes the read for the target that asked. In that record, a target is finished after each target
+  that it read, and never changes afterward. Working out which name to read is only tested.
+- The report has a part for each goal. It begins with IDENTICAL exactly when every byte of the two
+  builds' outputs matches, and otherwise with DIFFERS. Of the exit codes 0 and 1, it's 0 exactly when
+  all of them match. The diff below DIFFERS is only tested.
+- `sort` gives its lines in order, so it gives the same text from any order. `overwrite` gives the
+  same text whatever followed the prefix, and leaves the other lines alone.
+- A lookup is only blamed if the first build made it, the two environments answer it differently,
+  and the trace says that its difference reaches the output. That the trace is right is only tested.
+- Blame takes at most one round for each lookup of the first build, and one more. The rounds that
+  look for a repair and that check a trace are bounded too. That the builds and searches within a
+  round come to an end is only tested.
+- Nothing between reading the file and printing the report can see the real clock, user or folders.
+  The compiler checks this.
+
+Checked on every call, with a proof that the check can't be skipped:
+- A CAUSE is printed for a goal exactly when its outputs differ. If the findings ever said
+  otherwise, `twice` would crash and print no report.
+- A circumstance is only blamed if it changes the output, for some setting of the other two. Those
+  settings are built to find out.
+- The repair makes the outputs match, and doesn't if any one lookup is left out of it. This rests
+  on a check that holding every differing lookup repeats the first build.
+
+Only tested: the other filters, the rest of the interpreter and the wording of the report. So is the
+rule that a difference that was sorted away or overwritten is never blamed. Generated recipes that
+stamp, sort, overwrite and scrub text, or that pick a target or a branch, have to get exactly the
+causes that a separate model expects. That a trace avoids erased lines is only tested too: a
+generated recipe has to get the same trace with those lines as without them, and where its rows are
+equal or missing, a trace that a separate model finds to have an effect.
