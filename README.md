@@ -127,8 +127,8 @@ targets that each leak the time take about 4 seconds.
 
 ## What's proved, and what's tested
 
-The proofs begin after the recipe file is parsed, and end at the report's text. The parser, the
-replacing of control characters and the printing are only tested.
+The proofs begin after the recipe file is parsed, and end where the report and its exit code have
+been worked out. The parser, the replacing of control characters and the printing are only tested.
 
 Proved, for every input:
 - No recipe runs twice for one target in a run.

@@ -20,11 +20,15 @@ pub data Harmless { lookup: Lookup, others: List<Lookup>, ending: Ending }
 pub data Findings { causes: List<Cause>, harmless: List<Harmless>, are_all_groups_tried: Bool }
 
 pub fn investigate(book: Book, goal: Str) -> Findings {
-  // Nothing is reported as a cause unless its circumstance can change the output.
+  // A cause is a lookup of the first build whose answers differ, and whose circumstance can change
+  // the output.
   claim if succeeds {
     every cause in result.causes {
       every lookup in [cause.lookup] + cause.others {
-        idle.can_change_output(book, goal, lookup.question.circumstance())
+        build.run(book, :first, [goal]) returns run
+          and run.lookups.has(lookup)
+          and book.answers(lookup.question).0 != book.answers(lookup.question).1
+          and idle.can_change_output(book, goal, lookup.question.circumstance())
       }
     }
   }
