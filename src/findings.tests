@@ -89,6 +89,29 @@ test "two conditions that are idle together are cleared, though the user leaks e
   ]) == [3, 6]
 }
 
+test "an overwritten name isn't blamed for a leak that's two picked targets away" {
+  expect cause_lines([
+    `rule "out"`,
+    `  write read "home/{user}/log" | overwrite "Built by " "nobody"`,
+    `rule "home/%/log"`,
+    `  append "Built by {stem}"`,
+    `  append read "mail/{user}/signature"`,
+    `rule "mail/%/signature"`,
+    `  append "Yours, {user}"`,
+  ]) == [7]
+}
+
+test "an overwritten name isn't blamed for a line that only the first build writes" {
+  expect cause_lines([
+    `rule "out"`,
+    `  write read "home/{user}/log" | overwrite "Built by " "nobody"`,
+    `rule "home/%/log"`,
+    `  append "Built by {stem}"`,
+    `  if user | equals "alice"`,
+    `    append "An official release"`,
+  ]) == [5]
+}
+
 test "the order is blamed when the user picks between folders that have the same names" {
   expect cause_lines([
     `rule "out"`,
