@@ -1,0 +1,82 @@
+// Generated recipes in which each picked way goes on to pick another, and the last has a stamp.
+import ./book { Book }
+import ./findings
+
+table Source | value: Str           | first: Str | second: Str {
+  clock      | `clock | before "-"` | "2024"     | "2025"
+  user       | "user"               | "alice"    | "bob"
+  listing    | `list "." | first`   | "a"        | "b"
+}
+
+// Both ways of a link are alike, apart from a label that says which it is. That may be overwritten.
+data Link { picker: Source, fork: Fork, keeps_label: Bool }
+
+type Fork = branches | pattern | exact_rules
+
+// The stamp is written out, or else it decides whether there's a line at all.
+type Stamp = written | only_in_first
+
+data Chain { links: List<Link>, source: Source, stamp: Stamp } where links.size <= 3
+
+// Some lines of a rule, and the further rules that they read. A comment names each lookup.
+data Piece { body: List<Text>, rules: List<Text> = [] }
+
+fn indented(lines: [Text]) -> List<Text> { lines.map(line => "  {line}") }
+
+fn Chain.stamp_lines(self) -> List<Text> {
+  if @stamp is :written { return ["append {@source.value} # stamp"] }
+
+  ["if {@source.value} | equals \"{@source.first}\" # stamp", `  append "Stamped"`]
+}
+
+fn Link.around(self, n: Int, inner: Piece) -> Piece {
+  picker = @picker
+  one = indented(["append \"Label {n}: one\""] + inner.body)
+  other = indented(["append \"Label {n}: other\""] + inner.body)
+  reader = "append read \"\{{picker.value}}.{n}\" # picker {n}"
+  match @fork {
+    :branches => Piece {
+      body: ["if {picker.value} | equals \"{picker.first}\" # picker {n}"] + one + ["else"] + other,
+      rules: inner.rules,
+    }
+    :pattern => Piece {
+      body: [reader],
+      rules: ["rule \"%.{n}\"", "  append \"Label {n}: \{stem}\""]
+        + indented(inner.body)
+        + inner.rules,
+    }
+    :exact_rules => Piece {
+      body: [reader],
+      rules: ["rule \"{picker.first}.{n}\""]
+        + one
+        + ["rule \"{picker.second}.{n}\""]
+        + other
+        + inner.rules,
+    }
+  }
+}
+
+fn Chain.recipes(self) -> Book {
+  var piece = Piece { body: @stamp_lines() }, goal = `  write read "all"`
+  for n, link in reverse @links {
+    piece = link.around(n, piece)
+    if not link.keeps_label { goal.add(" | overwrite \"Label {n}: \" \"\"") }
+  }
+
+  top: List<Text> = [`file "a"`, `file "b"`, `rule "out"`, goal, `rule "all"`]
+  book.parse((top + indented(piece.body) + piece.rules).join("\n"))
+}
+
+test "a chain's stamp is blamed, and each picker exactly when its label is kept" (chain: Chain) {
+  set_time_limit(120s)
+  var kept: List<Text> = ["stamp"]
+  for n, link in chain.links {
+    if link.keeps_label { kept.push("picker {n}") }
+  }
+
+  recipes = chain.recipes()
+  causes = findings.investigate(recipes, "out").causes
+  names =
+    causes.map(cause => "{recipes.line(cause.lookup.site.place.line).cut_text("# ").1 else ""}")
+  expect names.sorted() == kept.sorted()
+}
