@@ -71,6 +71,8 @@ fn Divergence.link(edit self, input: Id, reader: Id) {
 
 pub fn Divergence.differs(self, id: Id) -> Bool { @nodes[id].pair.first != @nodes[id].pair.second }
 
+pub fn Divergence.ran_same_steps(self) -> Bool { not @nodes.any(node => node.pair.ran_once()) }
+
 fn Divergence.search_back_from(edit self, output: Id) {
   if not @differs(output) { return }
 

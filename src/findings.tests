@@ -112,6 +112,15 @@ test "an overwritten name isn't blamed for a line that only the first build writ
   ]) == [5]
 }
 
+test "an idle name is cleared before a lookup that another can stand in for" {
+  expect cause_lines([
+    `rule "out"`,
+    `  append "{read "{user}.log"}\n{read "common.log"}" | equals "alice" | unique`,
+    `rule "%.log"`,
+    `  append user`,
+  ]) == [4]
+}
+
 test "the order is blamed when the user picks between folders that have the same names" {
   expect cause_lines([
     `rule "out"`,

@@ -38,13 +38,21 @@ pub fn more_pins(bench: Bench, actual: Divergence, verdict: Blame) -> Pins? {
     return Pins { ..bench.pins, circumstances }
   }
 
-  // An idle lookup is only in a repair to hide another one's difference.
-  if without(actual.reaching_output(), verdict.held).is_empty() { return none }
+  // An idle lookup is only in a repair to hide another one's difference. That may be on a way that
+  // just one build took, where it needn't get to the output: it may be why a line is missing.
+  if actual.ran_same_steps() and without(actual.reaching_output(), verdict.held).is_empty() {
+    return none
+  }
 
   var pinned = copy bench.pins.lookups, causes = Set.of(verdict.causes)
   for group in candidates(bench, verdict) {
     if not group.any(lookup => causes.has(lookup)) { continue }
-    more = without(group, pinned) + pinned
+
+    // Changing a name skips the lookups in what it picked, so along with it they'd all seem idle.
+    fresh = without(group, pinned)
+    if not are_idle(bench, fresh) { continue }
+
+    more = fresh + pinned
     if not are_idle(bench, more) { continue }
     pinned = more
     for lookup in group { _ = causes.swap_remove(lookup) }
@@ -53,16 +61,17 @@ pub fn more_pins(bench: Bench, actual: Divergence, verdict: Blame) -> Pins? {
   if pinned.size == bench.pins.lookups.size { none } else { Pins { ..bench.pins, lookups: pinned } }
 }
 
-// With too many to combine, each place is still tried. Trying each target too costs a build apiece,
-// which is only spent if the builds went different ways.
+// Small groups come first, and then early ones, so that an idle name is pinned before any lookup in
+// what it picked. With too many to combine, each place is still tried. Trying each target too costs
+// a build apiece, which is only spent if the builds went different ways.
 fn candidates(bench: Bench, verdict: Blame) -> List<List<Lookup>> {
   lookups = verdict.held + without(verdict.causes, verdict.held)
-  var all = groups.candidates(lookups)
-  if groups.are_all_tried(lookups) { return all }
+  singles: List<List<Lookup>> = lookups.map(lookup => [lookup])
+  combined = groups.candidates(lookups).reversed()
+  if groups.are_all_tried(lookups) { return singles + combined }
 
-  all.append(groups.by_place(lookups))
-  if not bench.counterparts.in_first.is_empty() { all.append(lookups.map(lookup => [lookup])) }
-  all
+  places = groups.by_place(lookups) + combined
+  if bench.counterparts.in_first.is_empty() { places } else { places + singles }
 }
 
 // Whether changing this circumstance changes the output, for some setting of the other two.
