@@ -121,6 +121,19 @@ test "an idle name is cleared before a lookup that another can stand in for" {
   ]) == [4]
 }
 
+test "a condition in a picked target is blamed, whichever build it holds in" {
+  year = each("2024", "2025")
+  recipes: List<Text> = [
+    `rule "out"`,
+    `  write read "home/{user}/log"`,
+    `rule "home/%/log"`,
+    `  append "Built by {stem}"`,
+    "  if clock | keep \"{year}\"",
+    `    append "A good year"`,
+  ]
+  expect cause_lines(recipes.map(line => line[..])) == [2, 5]
+}
+
 test "the order is blamed when the user picks between folders that have the same names" {
   expect cause_lines([
     `rule "out"`,
