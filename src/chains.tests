@@ -13,8 +13,9 @@ data Link { picker: Source, fork: Fork, keeps_label: Bool }
 
 type Fork = branches | pattern | exact_rules
 
-// The stamp is written out, or else it decides whether there's a line at all.
-type Stamp = written | only_in_first
+// The stamp is written out, or else it decides that just one build writes a line.
+type Stamp = written | condition(Turn) | one_round(Turn)
+type Turn = first | second
 
 data Chain { links: List<Link>, source: Source, stamp: Stamp } where links.size <= 3
 
@@ -23,10 +24,16 @@ data Piece { body: List<Text>, rules: List<Text> = [] }
 
 fn indented(lines: [Text]) -> List<Text> { lines.map(line => "  {line}") }
 
-fn Chain.stamp_lines(self) -> List<Text> {
-  if @stamp is :written { return ["append {@source.value} # stamp"] }
+fn Source.only_in(self, turn: Turn) -> Text {
+  "{@value} | equals \"{if turn is :first { @first } else { @second }}\""
+}
 
-  ["if {@source.value} | equals \"{@source.first}\" # stamp", `  append "Stamped"`]
+fn Chain.stamp_lines(self) -> List<Text> {
+  match @stamp {
+    :written => ["append {@source.value} # stamp"]
+    :condition(turn) => ["if {@source.only_in(turn)} # stamp", `  append "Stamped"`]
+    :one_round(turn) => ["for item in {@source.only_in(turn)} # stamp", `  append "Stamped"`]
+  }
 }
 
 fn Link.around(self, n: Int, inner: Piece) -> Piece {
@@ -36,7 +43,7 @@ fn Link.around(self, n: Int, inner: Piece) -> Piece {
   reader = "append read \"\{{picker.value}}.{n}\" # picker {n}"
   match @fork {
     :branches => Piece {
-      body: ["if {picker.value} | equals \"{picker.first}\" # picker {n}"] + one + ["else"] + other,
+      body: ["if {picker.only_in(:first)} # picker {n}"] + one + ["else"] + other,
       rules: inner.rules,
     }
     :pattern => Piece {
