@@ -109,8 +109,8 @@ first build's answers, to find a minimal set that makes the outputs match. That'
 cleared when it's sorted together with a timestamp, though the sorted text still differs.
 
 A lookup may pick a target or a branch, as in `read "home/{user}/log"`. If both ways look at the
-clock, say, the first build's `clock` can be a cause too. And if it makes no difference which way
-is picked, what picked it is harmless.
+clock, say, the first build's `clock` can be a cause too, even if all it did was keep a line from
+being written. And if it makes no difference which way is picked, what picked it is harmless.
 
 Lookups can also cancel each other, as with `replace user "builder"`. Those of one kind are tried
 in every combination if at most 10 are left, and in larger groups otherwise. The report says when
@@ -141,7 +141,9 @@ Proved, for every input:
 - `sort` gives its lines in order, so it gives the same text from any order. `overwrite` gives the
   same text whatever followed the prefix, and leaves the other lines alone.
 - A lookup is only blamed if the first build made it, the two environments answer it differently,
-  and the trace says that its difference reaches the output. That the trace is right is only tested.
+  and the trace says that its difference reaches the output. If the second build went another way,
+  the difference may be that of a lookup of the same kind on that way. That the trace is right is
+  only tested.
 - Blame takes at most one round for each lookup of the first build, and one more. The rounds that
   look for a repair and that check a trace are bounded too. That the builds and searches within a
   round come to an end is only tested.

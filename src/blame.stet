@@ -24,8 +24,12 @@ pub data Blame {
 
 // `actual` compares the two real builds.
 pub fn assign(bench: Bench, actual: Divergence) -> Blame {
-  // A difference that was gone before the output is never blamed.
-  claim every cause in result.causes { actual.reaches_output(cause) }
+  // A lookup is only blamed if its difference gets to the output, or a counterpart's does.
+  claim every cause in result.causes {
+    actual.reaches_output(cause)
+      or bench.counterparts.of([cause]).any(other => actual.reaches_output(other))
+  }
+
   claim every cause in result.causes { bench.suspects.has(cause) }
 
   // If any suspect's difference is left, something is blamed.
@@ -49,7 +53,18 @@ pub fn assign(bench: Bench, actual: Divergence) -> Blame {
   }
 
   for circumstance in Circumstance.all { blame.clear_sorted(bench, circumstance) }
+  blame.causes.append(held.filter(lookup => only_leaves_out_lines(bench, actual, held, lookup)))
   blame
+}
+
+// A lookup that only the first build made may matter by what it kept from running. No step of that
+// build carries such a difference, which only shows as what the second did in its place.
+fn only_leaves_out_lines(bench: Bench, actual: Divergence, held: [Lookup], lookup: Lookup) -> Bool {
+  not actual.reaches_output(lookup)
+    and bench.counterparts.of([lookup]).any(other => actual.reaches_output(other))
+    and actual.has_loose_end(lookup)
+    // It isn't enough that the repair fails to build without it.
+    and bench.output(without(held, [lookup]), Map()) is not none
 }
 
 // Sorting may swap one lookup's row with another's. If the other also leaks in another way, then

@@ -151,6 +151,12 @@ pub fn Divergence.ending(self, lookup: Lookup) -> Ending {
   :unused
 }
 
+// Whether a lookup's difference gets to a step that nothing reads or overwrites, such as a
+// condition that doesn't hold.
+pub fn Divergence.has_loose_end(self, lookup: Lookup) -> Bool {
+  @spread_from(lookup).any(id => @nodes[id].readers.is_empty() and @nodes[id].overwriter is none)
+}
+
 // The steps that a lookup's difference gets to, nearest first.
 fn Divergence.spread_from(self, lookup: Lookup) -> List<Id> {
   var reached = Set<Id>(), queue = Deque<Id>()

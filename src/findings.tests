@@ -134,6 +134,18 @@ test "a condition in a picked target is blamed, whichever build it holds in" {
   expect cause_lines(recipes.map(line => line[..])) == [2, 5]
 }
 
+test "a lookup in a picked target isn't blamed just for keeping a mixture from failing" {
+  expect cause_lines([
+    `rule "out"`,
+    `  write read "{user}.log"`,
+    `rule "%.log"`,
+    `  append "{stem} {user}"`,
+    `  unused = read "{stem}/{user}"`,
+    `file "alice/alice"`,
+    `file "bob/bob"`,
+  ]) == [2, 4]
+}
+
 test "the order is blamed when the user picks between folders that have the same names" {
   expect cause_lines([
     `rule "out"`,
