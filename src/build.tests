@@ -113,6 +113,11 @@ test "a chain can have 200 targets, and no more" {
   }
 }
 
+test "an endless chain is an error even if its names keep doubling" {
+  recipes = "rule \"%.o\"\n  append read \"\{stem}/\{target}\""
+  expect build_first(recipes, ["a.o"]) fails BuildError { site: some(_), .. }
+}
+
 test "a trace links each step to its inputs, its guard and what it overwrote" {
   recipes = book.parse("""
     rule "out"
