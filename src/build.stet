@@ -14,6 +14,10 @@ import ./trace { Action, Key, Step, StepId }
 // the stack does.
 pub const max_chain = 200
 
+// A target's name is all that it's given by its reader. If names double along a chain, they fill
+// the memory long before it has `max_chain` targets. This is the limit on a real path in Linux.
+pub const max_name_bytes = 4096
+
 pub type Problem =
   | bad_name(Text)
   | no_such_file(Text)
@@ -149,6 +153,9 @@ fn Builder.make(edit self, target: Text, reader: Site?) {
   claim before Builder.follow_recipe(_, chosen) {
     last Ledger.start(_, started) returned :started and started == chosen.target
   }
+
+  // The names along a chain can't grow without bound.
+  claim before Builder.follow_recipe(_, chosen) { chosen.target.size <= max_name_bytes }
 
   claim if succeeds { @ledger.products.has(target) }
 
