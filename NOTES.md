@@ -53,5 +53,6 @@
   lines that have no effect, may show the same build's value on both sides.
 - A cycle is an error, and so is a chain of more than 200 targets that wait for each other. Blocks
   and values each nest at most 32 deep. These limits protect the stack.
+- A target's name has at most 4,096 bytes, so a chain whose names keep doubling is an error too.
 - If `vary` is given twice for one circumstance, the later line wins. `--same` overrides it.
 - The report replaces control characters, apart from tabs. `--show` prints the exact bytes.

@@ -20,6 +20,7 @@ pub const max_name_bytes = 4096
 
 pub type Problem =
   | bad_name(Text)
+  | long_name
   | no_such_file(Text)
   | no_such_folder(Text)
   | cycle(List<Text>)
@@ -159,6 +160,7 @@ fn Builder.make(edit self, target: Text, reader: Site?) {
 
   claim if succeeds { @ledger.products.has(target) }
 
+  if target.size > max_name_bytes { fail BuildError { site: reader, problem: :long_name } }
   if not is_valid_name(target) { fail BuildError { site: reader, problem: :bad_name(target) } }
   book = @book
   choice = book.rule_for(target)

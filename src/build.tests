@@ -115,7 +115,13 @@ test "a chain can have 200 targets, and no more" {
 
 test "an endless chain is an error even if its names keep doubling" {
   recipes = "rule \"%.o\"\n  append read \"\{stem}/\{target}\""
-  expect build_first(recipes, ["a.o"]) fails BuildError { site: some(_), .. }
+  expect build_first(recipes, ["a.o"]) fails BuildError { site: some(_), problem: :long_name }
+}
+
+test "a target's name can have 4,096 bytes, and no more" {
+  recipes = "rule \"%\"\n  append \"made\""
+  expect build_first(recipes, ["x".repeat(4096)]).outputs == ["made\n"]
+  expect build_first(recipes, ["x".repeat(4097)]) fails BuildError { problem: :long_name, .. }
 }
 
 test "a trace links each step to its inputs, its guard and what it overwrote" {

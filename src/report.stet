@@ -59,6 +59,7 @@ fn changes(first: Str, second: Str) -> Text {
 pub fn build_error(error: BuildError) -> Text {
   problem = match error.problem {
     :bad_name(name) => "{quoted(name)} isn't a name such as \"a.txt\" or \"src/a.txt\""
+    :long_name => "a target's name is longer than {build.max_name_bytes} bytes"
     :no_such_file(name) => "there's no file {quoted(name)}, and no rule for it"
     :no_such_folder(name) => "there's no folder {quoted(name)}"
     :cycle(targets) => "a target needs itself: {targets.join(" -> ")}"
