@@ -146,3 +146,9 @@ test "a long line is shown around its difference" {
   expect contrast("{pad}1{pad}\n", "{pad}2{pad}\n")
     == "...\"{shown.0}1{shown.1}\"...  vs  ...\"{shown.0}2{shown.1}\"..."
 }
+
+test "a long line that only gains a repeated character is shown to differ" {
+  rule = "-".repeat(60)
+  (one, other) = excerpts(rule, rule + "-")
+  expect one != other
+}
