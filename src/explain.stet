@@ -122,15 +122,16 @@ fn common_length<T: Equal>(one: [T], other: [T]) -> Size {
 
 const excerpt_chars = 40
 
-// Quotes two texts, or if they're long, the parts around their first difference.
+// Quotes two texts, or if they're long, the parts around their first difference. Both parts start
+// at the same position, or they could look alike.
 fn excerpts(one: Str, other: Str) -> (Text, Text) {
-  focus = common_length(one.char_list(), other.char_list())
-  (excerpt(one, focus), excerpt(other, focus))
+  (ones, others) = (one.char_list(), other.char_list())
+  focus = common_length(ones, others)
+  start = max(min(focus - excerpt_chars / 4, max(ones.size, others.size) - excerpt_chars), 0)
+  (excerpt(ones, start), excerpt(others, start))
 }
 
-fn excerpt(text: Str, focus: Size) -> Text {
-  chars = text.char_list()
-  start = max(min(focus - excerpt_chars / 4, chars.size - excerpt_chars), 0)
+fn excerpt(chars: [Char], start: Size) -> Text {
   end = min(start + excerpt_chars, chars.size)
   part = quoted(chars[start..end].map(char => "{char}").join(""))
   "{if start > 0 { "..." } else { "" }}{part}{if end < chars.size { "..." } else { "" }}"
