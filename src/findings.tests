@@ -455,3 +455,18 @@ test "a setting in which the build fails counts as a change to the output" {
     `  | old`,
   ]) == [2, 3]
 }
+
+test "an overwritten lookup isn't blamed, even if it can't be changed alone" {
+  expect cause_lines([
+    `rule "out"`,
+    `  write read "notes" | overwrite "At " ""`,
+    `rule "notes"`,
+    `  me = user`,
+    `  year = clock | before "-"`,
+    `  append read "{me}/{year}"`,
+    `  append "By {me}"`,
+    `  append "At {year}"`,
+    `file "alice/2024"`,
+    `file "bob/2025"`,
+  ]) == [4]
+}
