@@ -6,9 +6,10 @@
   file that's read may, that can be the erased row. The ticket only asks for the right recipe lines.
 - **Should an erased lookup be listed as harmless if each build ran it for a different target, or in
   a different branch?** It isn't. The ticket only says that it can be a cause.
-- **What should be traced for a cause that only keeps a mixture from failing to build?** If no pair
-  of builds shows its difference surviving, the trace is the shortest way whose steps all differ,
-  which rule 7 isn't checked for. It might be better to show no trace.
+- **What should be traced for a cause that only keeps a mixture from failing to build?** It's only
+  blamed if its rows seem to reach the output. If no pair of builds then shows its difference
+  surviving, the trace is the shortest way whose steps all differ, which rule 7 isn't checked for.
+  It might be better to show no trace.
 
 ## Rules that must always hold
 1. Each target is built at most once in a run. Each experiment for blame is a run of its own.
@@ -41,7 +42,9 @@
   The report names the first build's, and leaves it out if it isn't a cause.
 - A name or a condition is harmless if changing it alone leaves the output the same, however the
   three circumstances are set. What it picked is then blamed as if both builds had picked that.
-- A setting in which the build fails counts as a change to the output.
+- A setting in which the build fails counts as a change to the output. But a lookup that can't be
+  changed alone, as when two together name a file, is harmless if its own rows are erased. The
+  report may then just say that it has no effect on its own.
 - If a mixture matches by coincidence, so that the experiments single out nothing, every lookup
   whose difference reaches the output is blamed.
 - A trace shows the way with the fewest operations, among those whose difference reaches the output.

@@ -53,6 +53,7 @@ pub fn assign(bench: Bench, actual: Divergence) -> Blame {
   }
 
   for circumstance in Circumstance.all { blame.clear_sorted(bench, circumstance) }
+  blame.clear_untried(bench)
   blame.causes.append(held.filter(lookup => only_leaves_out_lines(bench, actual, held, lookup)))
   blame
 }
@@ -65,6 +66,20 @@ fn only_leaves_out_lines(bench: Bench, actual: Divergence, held: [Lookup], looku
     and actual.has_loose_end(lookup)
     // It isn't enough that the repair fails to build without it.
     and bench.output(without(held, [lookup]), Map()) is not none
+}
+
+// A repair has to hold a lookup if it doesn't build without it, as when two together name a file.
+// That says nothing of where its difference goes, so the rows decide.
+fn Blame.clear_untried(edit self, bench: Bench) {
+  claim every cause in @causes { (old @causes).has(cause) }
+  claim if (old @causes).size > 0 { @causes.size > 0 }
+  claim @held == old @held
+
+  untried = @causes.filter(cause => bench.output(without(@held, [cause]), Map()) is none)
+  if untried.is_empty() { return }
+
+  kept = without(@causes, routes.erased(bench, untried))
+  if not kept.is_empty() { @causes = kept }
 }
 
 // Sorting may swap one lookup's row with another's. If the other also leaks in another way, then

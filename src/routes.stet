@@ -13,6 +13,13 @@ pub fn erasures(bench: Bench, one: [Lookup], other: [Lookup], causes: [Lookup]) 
   if causes.any(cause => both.forks(cause)) { ways.erasures(both, first, second) } else { none }
 }
 
+// Those of the causes whose rows don't get to the output of the real builds.
+pub fn erased(bench: Bench, causes: [Lookup]) -> List<Lookup> {
+  Trial { both, first, second, .. } = compare(bench, bench.suspects, [], Choices())
+    else panic("both were built when the bench was made")
+  ways.erased(both, first, second, causes)
+}
+
 // Compares two mixtures. Returns none if the cause's difference doesn't reach their output, or only
 // through steps that are to be avoided.
 pub fn between(

@@ -61,13 +61,17 @@ pub fn route(
 ) -> List<Pair>? {
   sides = sides_of(both, first, second)
   var ways = Ways(both, sides, avoided)
-  ways.search_from_output()
-  while ways.origin(lookup) is none and not ways.dead_ends.is_empty() {
-    for at in replace(edit ways.dead_ends, []) { ways.widen(at) }
-    ways.search()
-  }
-
+  ways.search_for([lookup])
   ways.route(lookup)
+}
+
+// Those of the lookups that have no such way.
+pub fn erased(both: Divergence, first: [Step], second: [Step], lookups: [Lookup]) -> List<Lookup> {
+  sides = sides_of(both, first, second)
+  nothing = Set<Key>()
+  var ways = Ways(both, sides, nothing)
+  ways.search_for(lookups)
+  lookups.filter(lookup => ways.origin(lookup) is none)
 }
 
 pub data Erasures {
@@ -112,6 +116,15 @@ fn Ways.search_from_output(edit self) {
   output = @sides[0].ids.last() else return
   @visit_whole(output, none)
   @search()
+}
+
+// Goes on past the dead ends, for as long as one of these lookups hasn't been met.
+fn Ways.search_for(edit self, lookups: [Lookup]) {
+  @search_from_output()
+  while lookups.any(lookup => @origin(lookup) is none) and not @dead_ends.is_empty() {
+    for at in replace(edit @dead_ends, []) { @widen(at) }
+    @search()
+  }
 }
 
 // Starts from the rows that each sort made equal.
