@@ -122,7 +122,7 @@ are followed one line of text at a time, so a line that's sorted away or overwri
 even if the text around it still differs. The way is then checked by further builds, and a recipe
 line is passed over too if each build makes the same output with the other's value for it.
 
-Each cause costs another build, so the time grows with the square of their number. A thousand
+Each cause costs a few more builds, so the time grows with the square of their number. A thousand
 targets that each leak the time take about 4 seconds.
 
 ## What's proved, and what's tested
@@ -131,7 +131,7 @@ The proofs begin after the recipe file is parsed, and end where the report and i
 been worked out. The parser, the replacing of control characters and the printing are only tested.
 
 Proved, for every input:
-- No recipe runs twice for one target in a run.
+- No recipe runs twice for one target in a run, or for a name of more than 4,096 bytes.
 - `read` gives a source file, or else a finished target's contents from the record of the run, which
   notes the read for the target that asked. In that record, a target is finished after each target
   that it read, and never changes afterward. Working out which name to read is only tested.
@@ -154,13 +154,16 @@ Checked on every call, with a proof that the check can't be skipped:
 - A CAUSE is printed for a goal exactly when its outputs differ. If the findings ever said
   otherwise, `twice` would crash and print no report.
 - A circumstance is only blamed if it changes the output, for some setting of the other two. Those
-  settings are built to find out.
+  settings are built to find out, and one that fails to build counts as a change. This doesn't say
+  that the right `clock`, `user` or `list` is blamed, if there are several.
 - The repair makes the outputs match, and doesn't if any one lookup is left out of it. This rests
-  on a check that holding every differing lookup repeats the first build.
+  on a check that holding every differing lookup repeats the first build. The report only shows a
+  part of the repair, and that it shows every leak is only tested.
 
 Only tested: the other filters, the rest of the interpreter and the wording of the report. So is the
-rule that a difference that was sorted away or overwritten is never blamed. Generated recipes that
-stamp, sort, overwrite and scrub text, or that pick a target or a branch, have to get exactly the
-causes that a separate model expects. That a trace avoids erased lines is only tested too: a
-generated recipe has to get the same trace with those lines as without them, and where its rows are
-equal or missing, a trace that a separate model finds to have an effect.
+rule that a difference that was sorted away or overwritten is never blamed. Generated recipes have
+to get exactly the causes that a separate model expects. They stamp, sort, overwrite and scrub text,
+pick targets and branches up to three deep, and name a file by several lookups together. That a
+trace avoids erased lines is only tested too: a generated recipe has to get the same trace with
+those lines as without them, and where its rows are equal or missing, a trace that a separate model
+finds to have an effect.
