@@ -447,3 +447,158 @@ test "each goal gets its own word and causes" (goals: Goals, same: Circumstance?
     expect result.exit_code == if expected.has("CAUSE") { 1 } else { 0 }
   })
 }
+
+// `expected` is what follows the environments and the lists of targets.
+fn expect_report(recipes: Str, exit_code: u8, expected: Str) {
+  with_recipes(recipes, () => {
+    result = run_command("recipes")
+    expect result.exit_code == exit_code and result.stderr == ""
+    expect result.stdout.cut_text("\n\n").1?.cut_text("\n\n").1 == expected
+  })
+}
+
+test "a trace quotes the row that leaks, and not the one that's overwritten" with scenarios {
+  recipes = """
+    rule "package"
+      append read "notes" | overwrite "Packer: " "nobody"
+
+    rule "notes"
+      append read "header"
+
+    rule "header"
+      me = user
+      append "Packer: \{me}"
+      append "Path: /home/\{me}"
+    """
+  expected = """
+    package DIFFERS, from byte 28
+        Packer: nobody
+      - Path: /home/alice
+      + Path: /home/bob
+
+      CAUSE: `user` at line 8, column 8, making header
+        Traced back from the output:
+          package, line 2: append read "notes" | overwrite "Packer: " "nobody"
+            "Path: /home/alice"  vs  "Path: /home/bob"
+          notes, line 5: append read "header"
+            "Path: /home/alice"  vs  "Path: /home/bob"
+          header, line 10: append "Path: /home/\{me}"
+            "Path: /home/alice"  vs  "Path: /home/bob"
+          header, line 8: me = user
+            "alice"  vs  "bob"
+        It saw "alice" in the first build, and "bob" in the second.
+
+    """
+  expect_report(recipes, 1, expected)
+}
+
+test "a trace quotes the row that leaks, and not an order that's sorted away" with scenarios {
+  recipes = """
+    file "src/a.txt"
+      | a
+    file "src/b.txt"
+      | b
+
+    rule "package"
+      append read "notes" | sort
+
+    rule "notes"
+      append read "index"
+
+    rule "index"
+      names = list "src"
+      append names
+      append "Main: \{names | first}"
+    """
+  expected = """
+    package DIFFERS, from byte 7
+      - Main: a.txt
+      + Main: b.txt
+        a.txt
+        b.txt
+
+      CAUSE: `list "src"` at line 13, column 11, making index
+        Traced back from the output:
+          package, line 7: append read "notes" | sort
+            "Main: a.txt"  vs  "Main: b.txt"
+          notes, line 10: append read "index"
+            "Main: a.txt"  vs  "Main: b.txt"
+          index, line 15: append "Main: \{names | first}"
+            "Main: a.txt"  vs  "Main: b.txt"
+          index, line 13: names = list "src"
+            "a.txt"  vs  "b.txt"
+        It saw "a.txt\\nb.txt" in the first build, and "b.txt\\na.txt" in the second.
+
+    """
+  expect_report(recipes, 1, expected)
+}
+
+test "a trace doesn't quote a row that has only shifted" with scenarios {
+  recipes = """
+    vary user "alice" "zoe"
+
+    rule "package"
+      append read "notes" | sort
+
+    rule "notes"
+      append user
+      append "make"
+      append "tar"
+    """
+  expected = """
+    package DIFFERS, from byte 1
+      - alice
+        make
+        tar
+      + zoe
+
+      CAUSE: `user` at line 7, column 10, making notes
+        Traced back from the output:
+          package, line 4: append read "notes" | sort
+            "alice"  vs  "zoe"
+          notes, line 7: append user
+            "alice"  vs  "zoe"
+        It saw "alice" in the first build, and "zoe" in the second.
+
+    """
+  expect_report(recipes, 1, expected)
+}
+
+test "a trace quotes an added row against no line" with scenarios {
+  recipes = """
+    rule "package"
+      append read "notes" | overwrite "Packer: " "nobody"
+
+    rule "notes"
+      append read "header"
+
+    rule "header"
+      me = user
+      append "Packer: \{me}"
+      if me | equals "bob"
+        append "Debug symbols"
+      append "End"
+    """
+  expected = """
+    package DIFFERS, from byte 16
+        Packer: nobody
+      + Debug symbols
+        End
+
+      CAUSE: `user` at line 8, column 8, making header
+        Traced back from the output:
+          package, line 2: append read "notes" | overwrite "Packer: " "nobody"
+            (no line)  vs  "Debug symbols"
+          notes, line 5: append read "header"
+            (no line)  vs  "Debug symbols"
+          header, line 11: append "Debug symbols"
+            (only the second build runs this)
+          header, line 10: if me | equals "bob"
+            "no"  vs  "yes"
+          header, line 8: me = user
+            "alice"  vs  "bob"
+        It saw "alice" in the first build, and "bob" in the second.
+
+    """
+  expect_report(recipes, 1, expected)
+}
