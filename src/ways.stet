@@ -1,20 +1,10 @@
 // Follows a difference row by row. A step's two values may differ in several rows, of which a later
 // step erases some, so a chain of differing steps isn't always a way to the output.
 import ./divergence { Divergence, Id, Pair }
-import ./lineage
 import ./rows { Row }
+import ./sides { Sides }
 import ./sites { Lookup }
-import ./trace { Key, Step, StepId }
-
-// One of the two builds.
-type Side { steps: [Step], rows: List<List<Row>>, ids: List<Id>, step_at: Map<Id, StepId> }
-
-fn Side.new(both: Divergence, steps: [Step], take rows: List<List<Row>>) -> Side {
-  ids = steps.map(step => both.ids[step.key])
-  var step_at = Map<Id, StepId>()
-  for at, id in ids { step_at[id] = at }
-  Side { steps, rows, ids, step_at }
-}
+import ./trace { Key, Step }
 
 // A row of one build's value, and how many of its leading bytes get to the output.
 data Lead { side: Size, row: Size, bytes: Int = Int.max_value() }
@@ -25,7 +15,7 @@ data Visit { id: Id, leads: List<Lead>, onward: Size? }
 // A search backward, breadth first, so each row is first met on a shortest way.
 type Ways {
   both: read Divergence,
-  sides: [Side],
+  sides: read Sides,
   avoided: read Set<Key>,
   // The order in which each step's inputs are tried.
   ranks: Map<(Id, Id), Size> = Map(),
@@ -39,7 +29,7 @@ type Ways {
   wholly_followed: Set<Id> = Set(),
 }
 
-fn Ways.new(both: Divergence, sides: [Side], avoided: Set<Key>) -> Ways {
+fn Ways.new(both: Divergence, sides: Sides, avoided: Set<Key>) -> Ways {
   from both, sides, avoided
 
   var ways = Ways { both, sides, avoided }
@@ -59,7 +49,7 @@ pub fn route(
   lookup: Lookup,
   avoided: Set<Key>,
 ) -> List<Pair>? {
-  sides = sides_of(both, first, second)
+  sides = Sides(both, first, second)
   var ways = Ways(both, sides, avoided)
   ways.search_for([lookup])
   ways.route(lookup)
@@ -67,7 +57,7 @@ pub fn route(
 
 // Those of the lookups that have no such way.
 pub fn erased(both: Divergence, first: [Step], second: [Step], lookups: [Lookup]) -> List<Lookup> {
-  sides = sides_of(both, first, second)
+  sides = Sides(both, first, second)
   nothing = Set<Key>()
   var ways = Ways(both, sides, nothing)
   ways.search_for(lookups)
@@ -83,7 +73,7 @@ pub data Erasures {
 }
 
 pub fn erasures(both: Divergence, first: [Step], second: [Step]) -> Erasures {
-  sides = sides_of(both, first, second)
+  sides = Sides(both, first, second)
   nothing = Set<Key>()
   var kept = Ways(both, sides, nothing), sorted = Ways(both, sides, nothing)
   kept.search_from_output()
@@ -105,15 +95,8 @@ pub fn erasures(both: Divergence, first: [Step], second: [Step]) -> Erasures {
   found
 }
 
-fn sides_of(both: Divergence, first: [Step], second: [Step]) -> List<Side> {
-  from first, second, both
-
-  (ones, others) = rows.compare(first, second)
-  [Side(both, first, ones), Side(both, second, others)]
-}
-
 fn Ways.search_from_output(edit self) {
-  output = @sides[0].ids.last() else return
+  output = @sides.builds[0].ids.last() else return
   @visit_whole(output, none)
   @search()
 }
@@ -165,9 +148,7 @@ fn Ways.origin(self, lookup: Lookup) -> Id? {
   (try @both.origins.get(lookup)).first_where(id => @first_visits.has(id))
 }
 
-fn Ways.row(self, id: Id, lead: Lead) -> read Row {
-  @sides[lead.side].rows[@sides[lead.side].step_at[id]][lead.row]
-}
+fn Ways.row(self, id: Id, lead: Lead) -> read Row { @sides.rows(id, lead.side)[lead.row] }
 
 // The steps from a lookup to where the search began.
 fn Ways.route(self, lookup: Lookup) -> List<Pair>? {
@@ -185,7 +166,7 @@ fn Ways.all_leads(edit self, id: Id) -> List<Lead> {
   var leads = List<Lead>()
   if not @wholly_followed.add(id) { return leads }
 
-  for side, build in @sides {
+  for side, build in @sides.builds {
     step = build.step_at.get(id) else continue
     leads.append(List.filled_by(build.rows[step].size, row => Lead { side, row }))
   }
@@ -231,7 +212,7 @@ fn Ways.follow(edit self, at: Size) {
   visit = copy @visits[at]
   var next = Map<Id, List<Lead>>()
   for lead in visit.leads {
-    build = @sides[lead.side]
+    build = @sides.builds[lead.side]
     for part in @row(visit.id, lead).parts {
       bytes = part.share.behind(lead.bytes)
       if bytes <= 0 { continue }
@@ -241,8 +222,8 @@ fn Ways.follow(edit self, at: Size) {
 
   var controls = @deciding_arguments(visit)
   if @first_visits[visit.id] == at {
-    controls.append(@deciders(visit.id))
-    for id in @replacements(visit.id) { _ = next.get_or_insert(id, []) }
+    controls.append(@sides.deciders(visit.id))
+    for id in @sides.replacements(visit.id) { _ = next.get_or_insert(id, []) }
   }
 
   for id in controls { next.get_or_insert(id, []).append(@all_leads(id)) }
@@ -250,53 +231,11 @@ fn Ways.follow(edit self, at: Size) {
   for id in next.keys().sorted_by(input => @ranks[(visit.id, input)]) { @visit(id, next[id], at) }
 }
 
-// A step's condition or name, and what decided that only one build would run it.
-fn Ways.deciders(self, id: Id) -> List<Id> {
-  var deciders = List<Id>()
-  for build in @sides {
-    step = build.steps[build.step_at.get(id) else continue]
-    if step.choice() is some(:made_by(choice)) { deciders.push(build.ids[choice]) }
-    if @both.nodes[id].pair.ran_once() and step.guard is some(guard) {
-      deciders.push(build.ids[guard])
-    }
-  }
-
-  deciders
-}
-
-// The inputs that replaced a value in just one build. They can make a difference with no row of
-// their own.
-fn Ways.replacements(self, id: Id) -> List<Id> {
-  @both.nodes[id].inputs.filter(input => {
-    pair = @both.nodes[input].pair
-    pair.ran_once() and pair.action is :assign | :write
-  })
-}
-
 // A filter's arguments, unless it would make the same of the visit's rows with the other build's.
 fn Ways.deciding_arguments(self, visit: Visit) -> List<Id> {
-  var arguments = List<Id>()
-  if not visit.leads.any(lead => @depends_on_arguments(visit.id, lead)) { return arguments }
-
-  for build in @sides {
-    for operand in build.steps[build.step_at.get(visit.id) else continue].operands[1..] {
-      if operand is :made_by(argument) { arguments.push(build.ids[argument]) }
-    }
+  if visit.leads.any(lead => @sides.depends_on_arguments(visit.id, lead.side, lead.row)) {
+    @sides.arguments(visit.id)
+  } else {
+    []
   }
-
-  arguments
-}
-
-fn Ways.depends_on_arguments(self, id: Id, lead: Lead) -> Bool {
-  :filter(filter) = @both.nodes[id].pair.action else return false
-  own = @sides[lead.side]
-  other = @sides[1 - lead.side]
-  other_step = other.step_at.get(id) else return true
-  given = lineage.arguments(own.steps, own.steps[own.step_at[id]])
-  swapped = lineage.arguments(other.steps, other.steps[other_step])
-  if given == swapped { return false }
-
-  [part] = @row(id, lead).parts else return true
-  source = "{own.rows[part.input][part.row].text}\n"
-  filter is :join or filter.apply(source, given) != filter.apply(source, swapped)
 }
