@@ -17,7 +17,7 @@ pub data Row {
 }
 
 // A row is unpaired if the other build's value has no equal row to spare.
-type Status = unpaired | paired | moved | unchanged
+pub type Status = unpaired | paired | moved | unchanged
 
 pub fn Row.differs(self) -> Bool { @status is :unpaired | :moved }
 
