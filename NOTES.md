@@ -1,9 +1,6 @@
 # Notes
 
 ## Open questions about the spec
-- **Should a trace quote the row that survives?** Under each recipe line it quotes the first row in
-  which that line's two values differ. If one value holds both an erased row and a leak, as a whole
-  file that's read may, that can be the erased row. The ticket only asks for the right recipe lines.
 - **Should an erased lookup be listed as harmless if each build ran it for a different target, or in
   a different branch?** It isn't. The ticket only says that it can be a cause.
 - **What should be traced for a cause that only keeps a mixture from failing to build?** It's only
@@ -19,7 +16,8 @@
 5. Outputs that differ always get a cause, and identical ones never do.
 6. The clock, the user or the listing order is never blamed if changing it can't change the output,
    however the other two are set.
-7. A trace never goes through a line whose difference was sorted away or overwritten.
+7. A trace never goes through a line whose difference was sorted away or overwritten, and never
+   quotes such a difference.
 8. The environments are imaginary. The real clock, user and folders never affect a result.
 
 ## Other rules
@@ -49,6 +47,11 @@
   whose difference reaches the output is blamed.
 - A trace shows the way with the fewest operations, among those whose difference reaches the output.
   Of several that are as short, it's the one that comes first, looking back from the output.
+- Under each line, a trace takes the rows that its cause changed, added or reordered, and whose
+  difference reaches the output, and quotes the first pair that differs. A build that has none left
+  gets `(no line)`. A row that has only shifted to make room for another doesn't count.
+- A changed row is quoted for both builds, even if a filter then keeps only one build's. If the cause
+  only moves a row past others, it's quoted against `(no line)`, for the build that has it earlier.
 - Differences are followed by whole rows. If two ways meet in one row, and a filter such as `before`
   then cuts one of them off, the trace may show either.
 - If two lines can stand in for each other, so that neither has an effect alone, the trace shows one.

@@ -10,6 +10,7 @@ import ./idle
 import ./repair { without }
 import ./routes
 import ./sites { Lookup }
+import ./spread { Erased }
 import ./trace { Key }
 
 // An operation in a pattern rule may be run for many targets. The evidence is for the first of
@@ -113,12 +114,15 @@ fn route(
   }
 
   for avoided in avoidances {
+    erased = Erased { actual, steps: avoided }
     for base in bases {
-      if isolated_route(bench, verdict, base, cause, avoided) is some(found) { return found }
+      if isolated_route(bench, verdict, base, cause, erased) is some(found) { return found }
     }
   }
 
-  routes.between(bench, bench.suspects, [], cause, Set()) else actual.route(cause)
+  nothing = Set<Key>()
+  routes.between(bench, bench.suspects, [], cause, Erased { actual, steps: nothing })
+    else actual.route(cause)
 }
 
 fn isolated_route(
@@ -126,12 +130,12 @@ fn isolated_route(
   verdict: Blame,
   base: [Lookup],
   cause: Lookup,
-  avoided: Set<Key>,
+  erased: Erased,
 ) -> List<Pair>? {
   for group in verdict.canceling_groups.filter(each => each.has(cause)) + [[cause]] {
     rest = without(base, group)
     for held in [rest + bench.counterparts.of(rest), rest] {
-      if routes.between(bench, base, held, cause, avoided) is some(found) { return found }
+      if routes.between(bench, base, held, cause, erased) is some(found) { return found }
     }
   }
 

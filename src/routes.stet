@@ -2,7 +2,10 @@
 import ./build { Choices }
 import ./divergence { Divergence, Pair }
 import ./experiment { Bench }
+import ./quotes
+import ./sides { Sides }
 import ./sites { Lookup, Site }
+import ./spread { Erased }
 import ./trace { Key, Step }
 import ./ways { Erasures }
 
@@ -21,19 +24,19 @@ pub fn erased(bench: Bench, causes: [Lookup]) -> List<Lookup> {
 }
 
 // Compares two mixtures. Returns none if the cause's difference doesn't reach their output, or only
-// through steps that are to be avoided.
+// through steps that are erased. The route's values have just the rows that are to be quoted.
 pub fn between(
   bench: Bench,
   one: [Lookup],
   other: [Lookup],
   cause: Lookup,
-  avoided: Set<Key>,
+  erased: Erased,
 ) -> List<Pair>? {
   trial = try compare(bench, one, other, Choices())
-  if not trial.both.forks(cause) { return trial.route(cause, avoided) }
+  if not trial.both.reaches_output(cause) { return none }
 
   sites = Set.of(trial.first.map(step => step.key.site)).keys()
-  checked_route(trial, cause, avoided, sites)
+  checked_route(trial, cause, erased, sites)
 }
 
 // Rows only propose a way. They can't tell if the builds differ because they took different
@@ -42,7 +45,7 @@ pub fn between(
 fn checked_route(
   take trial: Trial,
   cause: Lookup,
-  avoided: Set<Key>,
+  erased: Erased,
   take open: List<Site>,
 ) -> List<Pair>? {
   // The rounds end, since each but the last closes a site.
@@ -51,8 +54,10 @@ fn checked_route(
   loop {
     invariant Trial.route.calls.size + open.size <= old open.size
 
-    route = try trial.route(cause, avoided)
-    idle = trial.idle_sites(cause, route, open) else return route
+    sides = Sides(trial.both, trial.first, trial.second)
+    route = try trial.route(sides, cause, erased.steps)
+    idle =
+      trial.idle_sites(cause, route, open) else return quotes.narrow(route, sides, cause, erased)
     open.retain(site => not idle.has(site))
     choices = with_choices(trial.choices, trial.first, idle)
     trial = try compare(trial.bench, trial.one, trial.other, choices)
@@ -79,9 +84,9 @@ fn compare(bench: Bench, one: [Lookup], other: [Lookup], take choices: Choices) 
   Trial { bench, one, other, choices, first, second, both }
 }
 
-fn Trial.route(self, cause: Lookup, avoided: Set<Key>) -> List<Pair>? {
+fn Trial.route(self, sides: Sides, cause: Lookup, avoided: Set<Key>) -> List<Pair>? {
   if not @both.reaches_output(cause) { return none }
-  if @both.forks(cause) { return ways.route(@both, @first, @second, cause, avoided) }
+  if @both.forks(cause) { return ways.route(sides, cause, avoided) }
 
   only = @both.route(cause)
   if only.any(pair => avoided.has(pair.key)) { none } else { only }

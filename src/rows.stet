@@ -69,6 +69,14 @@ fn label<T: Key + Copy>(edit labels: Map<T, Label>, take of: T) -> Label {
   copy labels.get_or_insert(of, labels.size)
 }
 
+// The positions of the texts that the other list lacks, or has in another order.
+pub fn differing_texts(first: [Str], second: [Str]) -> (List<Size>, List<Size>) {
+  var ones = first.map(text => Row { text, parts: [], way: 0, origin: 0 })
+  var others = second.map(text => Row { text, parts: [], way: 1, origin: 1 })
+  compare_rows(edit ones, edit others)
+  (positions_where(ones, row => row.differs()), positions_where(others, row => row.differs()))
+}
+
 // Equal rows are paired, those with the most in common first. A row whose origin has the same text
 // in both builds isn't the one to blame if their order has changed.
 fn compare_rows(edit ones: List<Row>, edit others: List<Row>) {
@@ -102,9 +110,13 @@ fn pair(edit ones: List<Row>, edit others: List<Row>, status: Status, label_of: 
 }
 
 fn paired_positions(rows: [Row]) -> List<Size> {
+  positions_where(rows, row => row.status is not :unpaired)
+}
+
+fn positions_where(rows: [Row], holds: fn(Row) -> Bool) -> List<Size> {
   var positions = List<Size>()
   for at, row in rows {
-    if row.status is not :unpaired { positions.push(at) }
+    if holds(row) { positions.push(at) }
   }
 
   positions

@@ -40,22 +40,15 @@ fn Ways.new(both: Divergence, sides: Sides, avoided: Set<Key>) -> Ways {
   ways
 }
 
-// A shortest way from a lookup to the output, on which its difference is never erased. `both`
-// compares these two traces, which need their operands.
-pub fn route(
-  both: Divergence,
-  first: [Step],
-  second: [Step],
-  lookup: Lookup,
-  avoided: Set<Key>,
-) -> List<Pair>? {
-  sides = Sides(both, first, second)
-  var ways = Ways(both, sides, avoided)
+// A shortest way from a lookup to the output, on which its difference is never erased.
+pub fn route(sides: Sides, lookup: Lookup, avoided: Set<Key>) -> List<Pair>? {
+  var ways = Ways(sides.both, sides, avoided)
   ways.search_for([lookup])
   ways.route(lookup)
 }
 
-// Those of the lookups that have no such way.
+// Those of the lookups that have no such way. `both` compares these two traces, which need their
+// operands.
 pub fn erased(both: Divergence, first: [Step], second: [Step], lookups: [Lookup]) -> List<Lookup> {
   sides = Sides(both, first, second)
   nothing = Set<Key>()

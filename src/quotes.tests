@@ -1,0 +1,101 @@
+import ./book
+import ./explain
+import ./findings
+
+// What the first cause's trace quotes under the line that's marked with a comment.
+fn quoted(recipes: [Str]) -> Text {
+  parsed = book.parse(recipes.join("\n") + "\nfile \"src/a\"\nfile \"src/b\"\nfile \"src/c\"")
+  report = explain.findings(parsed, findings.investigate(parsed, "out"))
+  at = report.lines().find_where(line => line.ends_with("# here")) else panic("it isn't traced")
+  report.lines()[at + 1].trim()
+}
+
+// The same, for a line that passes on all of a header, which is filtered later.
+fn passed_on(filters: Str, header: [Str]) -> Text {
+  quoted([
+    `rule "out"`,
+    "  write read \"notes\" {filters}",
+    `rule "notes"`,
+    `  append read "header" # here`,
+    `rule "header"`,
+    "  " + header.join("\n  "),
+  ])
+}
+
+test "a changed row is quoted for both builds, though a filter only keeps one" {
+  expect passed_on("| sort | first", [`append "b"`, `append user`]) == `"alice"  vs  "bob"`
+  expect quoted([
+    `rule "out"`,
+    `  settings = read "{user}/settings" # here`,
+    `  if settings | keep "debug=on"`,
+    `    append "Debug"`,
+    "file \"alice/settings\"\n  | name=Al\n  | debug=on",
+    "file \"bob/settings\"\n  | name=Bo\n  | debug=off",
+  ]) == `"debug=on"  vs  "debug=off"`
+}
+
+test "an added row isn't quoted against the erased one that's in its place" {
+  expect quoted([
+    `rule "out"`,
+    "  write read \"notes\" | {each(`overwrite "By " ""`, `drop "By "`)}",
+    `rule "notes"`,
+    `  append read "{user}/info" # here`,
+    "file \"alice/info\"\n  | Extra\n  | By alice",
+    "file \"bob/info\"\n  | By bob",
+  ]) == `"Extra"  vs  (no line)`
+}
+
+test "of a listing, only the rows that are kept are quoted" {
+  listing: List<Str> = each([`append list "src"`], [`for name in list "src"`, `  append name`])
+  expect passed_on("| last", listing) == `"c"  vs  "a"`
+  expect passed_on(`| drop "a"`, listing) == `"b"  vs  "c"`
+  expect passed_on(`| drop "a" | first`, listing) == `"b"  vs  "c"`
+}
+
+test "a count only depends on the rows that were added" {
+  expect passed_on("| count", [
+    `me = user`,
+    `append "By {me | upper | lower}"`,
+    `append me | equals "bob"`,
+  ]) == `(no line)  vs  "bob"`
+}
+
+test "a row that only moves is quoted against no line, and not the erased row that it passes" {
+  expect passed_on(`| overwrite "By " ""`, [
+    `me = user`,
+    `if me | equals "alice"`,
+    `  append "x"`,
+    `append "By {me}"`,
+    `if me | equals "bob"`,
+    `  append "x"`,
+  ]) == `"x"  vs  (no line)`
+}
+
+test "a row that's erased with another lookup's help isn't quoted" {
+  filters = each(`| overwrite "By {user}" "" | replace user "x"`, `| replace "By {user}" "By x"`)
+  expect passed_on(filters, [`me = user`, `append "By {me}\nPath {me | upper}"`])
+    == `"Path ALICE"  vs  "Path BOB"`
+}
+
+test "rows that only one build goes on to use aren't quoted if it erases them" {
+  expect quoted([
+    `rule "out"`,
+    `  index = read "index" # here`,
+    `  if index | keep "Main: a"`,
+    `    append index | overwrite "Last: " "" | sort`,
+    `rule "index"`,
+    `  names = list "src"`,
+    `  append names`,
+    `  append "Last: {names | last}"`,
+    `  append "Main: {names | first}"`,
+  ]) == `"Main: a"  vs  "Main: c"`
+}
+
+test "of several rows that are overwritten alike, only the extra one is quoted" {
+  expect passed_on(`| overwrite "By " ""`, [
+    `if user | equals "alice"`,
+    `  append "By one\nBy two\nBy all"`,
+    `else`,
+    `  append "By other\nBy all"`,
+  ]) == `"By two"  vs  (no line)`
+}
