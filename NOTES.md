@@ -3,10 +3,6 @@
 ## Open questions about the spec
 - **Should an erased lookup be listed as harmless if each build ran it for a different target, or in
   a different branch?** It isn't. The ticket only says that it can be a cause.
-- **What should be traced for a cause that only keeps a mixture from failing to build?** It's only
-  blamed if its rows seem to reach the output. If no pair of builds then shows its difference
-  surviving, the trace is the shortest way whose steps all differ, which rule 7 isn't checked for.
-  It might be better to show no trace.
 
 ## Rules that must always hold
 1. Each target is built at most once in a run. Each experiment for blame is a run of its own.
@@ -47,6 +43,7 @@
   whose difference reaches the output is blamed.
 - A trace shows the way with the fewest operations, among those whose difference reaches the output.
   Of several that are as short, it's the one that comes first, looking back from the output.
+- If no trace for a cause can be checked to avoid erased lines, the report says so, and shows none.
 - Under each line, a trace takes the rows that its cause changed, added or reordered, and whose
   difference reaches the output, and quotes the first pair that differs. A build that has none left
   gets `(no line)`. A row that has only shifted to make room for another doesn't count.

@@ -32,10 +32,22 @@ pub fn findings(book: Book, found: Findings) -> Text {
 fn cause(book: Book, found: Cause) -> Text {
   claim result.starts_with(cause_heading)
 
-  var text = "{cause_heading}{lookup_name(found.lookup)}\n    Traced back from the output:\n"
+  var text = "{cause_heading}{lookup_name(found.lookup)}\n{traced(book, found.route)}"
+  (first, second) = book.answers(found.lookup.question)
+  (one, other) = excerpts(lines.inline_text(first), lines.inline_text(second))
+  text.add("    It saw {one} in the first build, and {other} in the second.\n")
+  text + others("is also a cause", found.others)
+}
+
+fn traced(book: Book, route: [Pair]) -> Text {
+  if route.is_empty() {
+    return "    No trace is shown, since none could be checked.\n"
+  }
+
+  var text = "    Traced back from the output:\n"
 
   // Each line is shown once, with the last value that it made. A rule's first line makes none.
-  steps = found.route.filter(pair => pair.action is not :finish)
+  steps = route.filter(pair => pair.action is not :finish)
   by_line = steps.chunks_by(pair => (pair.key.site.target, pair.key.site.place.line)).list()
   for on_line in reverse by_line {
     last = on_line[on_line.size - 1]
@@ -44,10 +56,7 @@ fn cause(book: Book, found: Cause) -> Text {
     text.add("        {contrast(last.first, last.second)}\n")
   }
 
-  (first, second) = book.answers(found.lookup.question)
-  (one, other) = excerpts(lines.inline_text(first), lines.inline_text(second))
-  text.add("    It saw {one} in the first build, and {other} in the second.\n")
-  text + others("is also a cause", found.others)
+  text
 }
 
 fn harmless(found: Harmless) -> Text {

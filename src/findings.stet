@@ -14,7 +14,8 @@ import ./spread { Erased }
 import ./trace { Key }
 
 // An operation in a pattern rule may be run for many targets. The evidence is for the first of
-// them, and `others` has the rest that got the same verdict.
+// them, and `others` has the rest that got the same verdict. A route is empty if none could be
+// checked.
 pub data Cause { lookup: Lookup, others: List<Lookup>, route: List<Pair> }
 pub data Harmless { lookup: Lookup, others: List<Lookup>, ending: Ending }
 
@@ -121,8 +122,7 @@ fn route(
   }
 
   nothing = Set<Key>()
-  routes.between(bench, bench.suspects, [], cause, Erased { actual, steps: nothing })
-    else actual.route(cause)
+  routes.between(bench, bench.suspects, [], cause, Erased { actual, steps: nothing }) else []
 }
 
 fn isolated_route(

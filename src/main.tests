@@ -602,3 +602,31 @@ test "a trace quotes an added row against no line" with scenarios {
     """
   expect_report(recipes, 1, expected)
 }
+
+// The user is only blamed because the clock can't be changed without it, and no pair of builds
+// shows its row changing the count.
+test "a cause whose trace can't be checked gets none" with scenarios {
+  recipes = """
+    rule "package"
+      write read "notes" | count
+    rule "notes"
+      me = user
+      append "Path \{me}"
+      append read "\{me}/\{clock | before "-"}"
+      if list "alice" | first | equals "2024"
+        append "Extra"
+    file "alice/2024"
+    file "alice/other"
+    file "bob/2025"
+    """
+  expected = """
+      CAUSE: `user` at line 4, column 8, making notes
+        No trace is shown, since none could be checked.
+        It saw "alice" in the first build, and "bob" in the second.
+
+    """
+  with_recipes(recipes, () => {
+    result = run_command("recipes")
+    expect result.exit_code == 1 and result.stdout.contains(expected)
+  })
+}
