@@ -630,3 +630,97 @@ test "a cause whose trace can't be checked gets none" with scenarios {
     expect result.exit_code == 1 and result.stdout.contains(expected)
   })
 }
+
+test "an erased stamp is harmless in a target that the user's name picked" with scenarios {
+  recipes = """
+    rule "package"
+      append read "home/\{user}/log" | overwrite "Built at " "never"
+
+    rule "home/%/log"
+      append "Built at \{clock}"
+    """
+  expected = """
+    package is IDENTICAL (15 bytes)
+
+      HARMLESS: `user` at line 2, column 22, making package
+        Its difference is gone after `overwrite` at line 2, column 35, making package.
+
+      HARMLESS: `clock` at line 5, column 21, making home/alice/log
+        Its difference is gone after `overwrite` at line 2, column 35, making package.
+
+    """
+  expect_report(recipes, 0, expected)
+}
+
+test "an erased stamp in a picked target is harmless beside a cause" with scenarios {
+  recipes = """
+    rule "package"
+      append read "home/\{user}/log" | overwrite "Built at " "never"
+
+    rule "home/%/log"
+      append "Built at \{clock}"
+      append "Built by \{stem}"
+    """
+  expected = """
+    package DIFFERS, from byte 25
+        Built at never
+      - Built by alice
+      + Built by bob
+
+      CAUSE: `user` at line 2, column 22, making package
+        Traced back from the output:
+          package, line 2: append read "home/\{user}/log" | overwrite "Built at " "never"
+            "Built by alice"  vs  "Built by bob"
+        It saw "alice" in the first build, and "bob" in the second.
+
+      HARMLESS: `clock` at line 5, column 21, making home/alice/log
+        Its difference is gone after `overwrite` at line 2, column 35, making package.
+
+    """
+  expect_report(recipes, 1, expected)
+}
+
+test "an erased stamp is harmless if each build makes it in another branch" with scenarios {
+  recipes = """
+    rule "package"
+      append read "log" | overwrite "Built at " "never"
+
+    rule "log"
+      if user | equals "alice"
+        append "Built at \{clock}"
+      else
+        append "Built at \{clock} UTC"
+    """
+  expected = """
+    package is IDENTICAL (15 bytes)
+
+      HARMLESS: `user` at line 5, column 6, making log
+        Its difference is gone after `overwrite` at line 2, column 23, making package.
+
+      HARMLESS: `clock` at line 6, column 23, making log
+        Its difference is gone after `overwrite` at line 2, column 23, making package.
+
+    """
+  expect_report(recipes, 0, expected)
+}
+
+test "an erased stamp with no counterpart is left out" with scenarios {
+  recipes = """
+    rule "package"
+      append read "log" | overwrite "Built at " "never"
+
+    rule "log"
+      if user | equals "alice"
+        append "Built at \{clock}"
+      else
+        append "Built at some time"
+    """
+  expected = """
+    package is IDENTICAL (15 bytes)
+
+      HARMLESS: `user` at line 5, column 6, making log
+        Its difference is gone after `overwrite` at line 2, column 23, making package.
+
+    """
+  expect_report(recipes, 0, expected)
+}
