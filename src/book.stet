@@ -4,12 +4,15 @@ import ./expressions { Place, Reader, SyntaxError }
 import ./folder { Folder, is_valid_name }
 import ./outline { Entry }
 import ./statements { Statement }
+import ./trace { Key }
 
 pub data Rule { place: Place, name: Text, body: List<Statement> }
 
 pub type Book {
   pub readonly folder: Folder = Folder(),
   pub environments: Environments = Environments {},
+  // Conditions, names and loops' items that are the same in every build, whatever the recipe says.
+  pub choices: Map<Key, Text> = Map(),
   lines: List<Text>,
   exact_rules: Map<Text, Rule> = Map(),
   pattern_rules: Map<Text, Rule> = Map(),

@@ -267,7 +267,7 @@ fn Builder.run_loop(
   proved require @ledger.is_running(frame.target)
   claim frame.target == old frame.target
 
-  items = @evaluate(frame, over)
+  items = @choose(frame, place, over)
   for round, line in lines.split(items.text) {
     frame.iterations.push(round)
     text = @choice(frame, place) else "{line}\n"
@@ -316,7 +316,10 @@ fn Builder.choose(edit self, frame: Frame, place: Place, expression: Expression)
 }
 
 fn Builder.choice(self, frame: Frame, place: Place) -> Text? {
-  if @choices.is_empty() { none } else { @choices.get(frame.key(place)) }
+  if @choices.is_empty() and @book.choices.is_empty() { return none }
+
+  key = frame.key(place)
+  @choices.get(key) else @book.choices.get(key)
 }
 
 fn Builder.fill_in(edit self, frame: Frame, place: Place, pieces: [Expression]) -> Value {
