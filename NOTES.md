@@ -1,8 +1,7 @@
 # Notes
 
 ## Open questions about the spec
-- **Should an erased lookup be listed as harmless if each build ran it for a different target, or in
-  a different branch?** It isn't. The ticket only says that it can be a cause.
+None.
 
 ## Rules that must always hold
 1. Each target is built at most once in a run. Each experiment for blame is a run of its own.
@@ -33,7 +32,12 @@
 - An operation that only one of the builds ran is never a cause, unless it has a counterpart in the
   other. What decided to run it is. A counterpart is the same operation, run for another target or
   folder, or else one that asks about the same circumstance and that no setting runs along with it.
-  The report names the first build's, and leaves it out if it isn't a cause.
+  The report names the first build's.
+- Such an operation that isn't a cause is listed as harmless if a counterpart got another answer, and
+  it would be harmless had both builds gone the first one's way. It gets the reason that it would
+  have then. It would be harmless if changing it alone has no effect on the first build, or if it
+  isn't blamed once the conditions, names and loops that lead to it have the first build's values.
+  Otherwise it's left out, as it is if it has no counterpart.
 - A name or a condition is harmless if changing it alone leaves the output the same, however the
   three circumstances are set. What it picked is then blamed as if both builds had picked that.
 - A setting in which the build fails counts as a change to the output. But a lookup that can't be

@@ -3,6 +3,7 @@
 import ./book { Book }
 import ./build
 import ./environment { Circumstance, settings }
+import ./expressions { Place }
 import ./sites { Lookup }
 
 // The lookups that only one build made, and that have a counterpart in the other.
@@ -52,4 +53,25 @@ pub fn Counterparts.of(self, held: [Lookup]) -> List<Lookup> {
   paired = held.filter(lookup => @in_first.has(lookup))
   circumstances = Set.of(paired.map(lookup => lookup.question.circumstance()))
   @in_second.keys().filter(lookup => circumstances.has(lookup.question.circumstance()))
+}
+
+// Those of the first build's lookups that have a counterpart with another answer. Two folders may
+// get the same listing, though the second build reverses one of them.
+pub fn Counterparts.answered_otherwise(self, book: Book, lookups: [Lookup]) -> List<Lookup> {
+  places = Set.of(@in_first.keys().map(lookup => lookup.site.place))
+
+  // Alternatives have no place in common, so they're filed under none.
+  var answers = Map<(Circumstance, Place?), Set<Text>>()
+  for other in @in_second {
+    place: Place? = if places.has(other.site.place) { other.site.place } else { none }
+    answer = book.answers(other.question).1
+    _ = answers.get_or_insert((other.question.circumstance(), place), Set()).add(answer)
+  }
+
+  lookups.filter(lookup => {
+    if not @in_first.has(lookup) { return false }
+    circumstance = lookup.question.circumstance()
+    others = answers.get((circumstance, lookup.site.place)) else answers[(circumstance, none)]
+    others.size > 1 or not others.has(book.answers(lookup.question).0)
+  })
 }

@@ -3,6 +3,7 @@
 import ./blame { Blame }
 import ./book { Book }
 import ./build
+import ./detours
 import ./divergence { Divergence, Ending, Pair }
 import ./experiment { Bench, Pins }
 import ./groups { by_place }
@@ -35,13 +36,45 @@ pub fn investigate(book: Book, goal: Str) -> Findings {
     }
   }
 
+  inquiry = settle(book, goal)
+  gather(
+    inquiry,
+    harmless_on_detours(book, goal, without(inquiry.detoured, inquiry.verdict.causes)),
+  )
+}
+
+// The last round of blame, after which nothing more was pinned.
+type Inquiry {
+  bench: Bench,
+  actual: Divergence,
+  verdict: Blame,
+  // The suspects of the real builds, and those of them that the second made too.
+  suspects: List<Lookup>,
+  in_both: Set<Lookup>,
+  // The other suspects, if their counterparts got another answer.
+  detoured: List<Lookup>,
+}
+
+fn settle(book: Book, goal: Str) -> Inquiry {
+  from book
+  claim if succeeds {
+    every lookup in result.verdict.causes {
+      build.run(book, :first, [goal]) returns run
+        and run.lookups.has(lookup)
+        and book.answers(lookup.question).0 != book.answers(lookup.question).1
+        and idle.can_change_output(book, goal, lookup.question.circumstance())
+    }
+  }
+
   // The rounds of blame end, since each but the last pins another of the first build's lookups.
   claim before blame.assign(_, _) {
     build.run(book, :first, [goal]) returns run and blame.assign.calls.size <= run.lookups.size
   }
 
   var bench = Bench(book, goal)
-  differing = without(bench.suspects, bench.counterparts.in_first.keys())
+  suspects = copy bench.suspects
+  in_both = Set.of(without(suspects, bench.counterparts.in_first.keys()))
+  detoured = bench.counterparts.answered_otherwise(book, suspects)
 
   spec lookups = build.run(book, :first, [goal]).lookups.keys()
   loop {
@@ -50,8 +83,8 @@ pub fn investigate(book: Book, goal: Str) -> Findings {
 
     actual = bench.actual()
     verdict = blame.assign(bench, actual)
-    pins =
-      idle.more_pins(bench, actual, verdict) else return gather(bench, actual, verdict, differing)
+    pins = idle.more_pins(bench, actual, verdict)
+      else return Inquiry { bench, actual, verdict, suspects, in_both, detoured }
     proof more_are_pinned(lookups, bench.pins, pins)
     bench = Bench(book, goal, pins)
   }
@@ -66,28 +99,62 @@ proof fn more_are_pinned(lookups: [Lookup], before: Pins, after: Pins) {
   claim lookups.count(lookup => before.has(lookup)) < lookups.count(lookup => after.has(lookup))
 }
 
-// `differing` has the lookups that both real builds made, and that got different answers.
-fn gather(bench: Bench, actual: Divergence, verdict: Blame, differing: [Lookup]) -> Findings {
+// Those of these lookups, which only the first build made, that would be harmless if both builds
+// had gone its way. Each has the ending of the first of them at its place.
+fn harmless_on_detours(book: Book, goal: Str, lookups: [Lookup]) -> Map<Lookup, Ending> {
+  var endings = Map<Lookup, Ending>(), doubtful = List<Lookup>()
+  if lookups.is_empty() { return endings }
+
+  // Most can be changed in the first build with no effect, which is much quicker to find out.
+  bench = Bench(book, goal)
+  for group in by_place(lookups) {
+    alone = without(bench.suspects, group[..1])
+    if bench.matches_first(without(bench.suspects, group))
+        and ending_between(bench, bench.suspects, alone, group[0]) is some(end) {
+      for lookup in group { endings[lookup] = end }
+    } else {
+      doubtful.append(group)
+    }
+  }
+
+  if doubtful.is_empty() { return endings }
+
+  // The rest may leak, or be canceled by other lookups. If the second build would fail on that way,
+  // nothing would be harmless.
+  straight = detours.removed(book, goal, doubtful)
+  supposed = settle(straight, goal) catch _ { return endings }
+  for group in by_place(without(doubtful, supposed.verdict.causes)) {
+    end = ending(supposed.bench, supposed.actual, supposed.verdict, group[0])
+    for lookup in group { endings[lookup] = end }
+  }
+
+  endings
+}
+
+// `endings` has the harmless lookups that only the first build made.
+fn gather(inquiry: Inquiry, endings: Map<Lookup, Ending>) -> Findings {
   // The findings blame what the verdict does, and call none of that harmless.
   claim every cause in result.causes {
-    every lookup in [cause.lookup] + cause.others { verdict.causes.has(lookup) }
+    every lookup in [cause.lookup] + cause.others { inquiry.verdict.causes.has(lookup) }
   }
 
-  claim result.causes.is_empty() == verdict.causes.is_empty()
+  claim result.causes.is_empty() == inquiry.verdict.causes.is_empty()
   claim every each in result.harmless {
-    every lookup in [each.lookup] + each.others { not verdict.causes.has(lookup) }
+    every lookup in [each.lookup] + each.others { not inquiry.verdict.causes.has(lookup) }
   }
 
+  Inquiry { bench, actual, verdict, suspects, in_both, .. } = inquiry
   causes = by_place(verdict.causes).map(lookups => Cause {
     lookup: lookups[0],
     others: copy lookups[1..],
-    route: route(bench, actual, verdict, lookups[0], differing.has(lookups[0])),
+    route: route(bench, actual, verdict, lookups[0], in_both.has(lookups[0])),
   })
 
-  harmless = by_place(without(differing, verdict.causes)).map(lookups => Harmless {
+  listed = suspects.filter(lookup => in_both.has(lookup) or endings.has(lookup))
+  harmless = by_place(without(listed, verdict.causes)).map(lookups => Harmless {
     lookup: lookups[0],
     others: copy lookups[1..],
-    ending: ending(bench, actual, verdict, lookups[0]),
+    ending: endings.get(lookups[0]) else ending(bench, actual, verdict, lookups[0]),
   })
 
   Findings { causes, harmless, are_all_groups_tried: groups.are_all_tried(verdict.held) }

@@ -1,4 +1,5 @@
 import ./book
+import ./trace { Action }
 
 fn findings(recipes: Str) -> Findings {
   investigate(book.parse("file \"b\"\nfile \"a\"\n" + recipes), "out")
@@ -469,4 +470,60 @@ test "an overwritten lookup isn't blamed, even if it can't be changed alone" {
     `file "alice/2024"`,
     `file "bob/2025"`,
   ]) == [4]
+}
+
+// The lines of the harmless lookups, each with the step at which its difference is gone.
+fn harmless_lines(recipes: [Str]) -> List<(Int, Action?)> {
+  findings(recipes.join("\n")).harmless.map(each => {
+    action: Action? = if each.ending is :evened_out(by) { by.action } else { none }
+    (each.lookup.site.place.line - 2, action)
+  })
+}
+
+test "a name in a picked target is harmless if the variable that picked it also scrubs it" {
+  expect harmless_lines([
+    `rule "out"`,
+    `  me = user`,
+    `  write read "home/{me}/log" | replace me "builder"`,
+    `rule "home/%/log"`,
+    `  append "Built by {user}"`,
+  ]).has((5, :filter(:replace)))
+}
+
+test "a stamp that would leak if both builds went its way isn't called harmless" {
+  expect harmless_lines([
+    `rule "out"`,
+    `  if user | equals "alice"`,
+    `    append clock | before "-"`,
+    `  else`,
+    `    unused = clock`,
+    `    append "2024"`,
+  ]).map(each => each.0) == [2]
+}
+
+test "a picked folder's listing is only mentioned if its counterpart got another answer" {
+  (order, lines) = each((["x", "y"], 2), (["y", "x"], 1))
+  expect harmless_lines([
+    `rule "out"`,
+    `  write list user | sort`,
+    `file "alice/x"`,
+    `file "alice/y"`,
+    "file \"bob/{order[0]}\"",
+    "file \"bob/{order[1]}\"",
+  ]).size == lines
+}
+
+test "erased stamps in picked targets are grouped with the one that both builds make" {
+  found = findings("""
+    rule "out"
+      write read "all" | overwrite "At " ""
+    rule "all"
+      append read "\{user}/1.log"
+      append read "common.log"
+      append read "\{user}/2.log"
+    rule "%.log"
+      append "At \{clock}"
+    """)
+  expect found.harmless.map(each => ([each.lookup] + each.others).map(one => one.site.target))
+    == [["all"], ["alice/1.log", "common.log", "alice/2.log"], ["all"]]
 }

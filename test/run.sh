@@ -55,6 +55,29 @@ expect_count 2 'CAUSE'
 expect_count 1 'CAUSE: `clock` at line 511, column 10, making home/alice/1'
 expect_count 1 'HARMLESS: `user` at line 508'
 
+echo "10,000 erased stamps, in targets that the user's name picks"
+objects 10000 'overwrite "At " "0"' | sed 's,"{name}.o","{user}/{name}.o",' > recipes
+expect_exit 1 "$PROGRAM" recipes
+expect_count 1 'CAUSE'
+expect_count 1 'HARMLESS: `clock` at line 10008, column 15, making alice/1.o'
+[ "$(grep 'also harmless' out | tr ',' '\n' | wc -l)" -eq 9999 ]
+
+echo "10,000 rounds that only one build runs, after an erased row"
+objects 10000 'overwrite "By " ""' | sed -e '/rule "all"/,$d' -e '/append user/d' > recipes
+cat >> recipes <<'END'
+rule "all"
+  append read "notes"
+rule "notes"
+  me = user
+  append "By {me}"
+  if me | equals "bob"
+    for name in list "src" | sort
+      append name
+END
+expect_exit 1 "$PROGRAM" recipes
+expect_count 1 'CAUSE'
+expect_count 2 '(no line)  vs  "1"'
+
 echo "10,000 erased ways from one lookup, and a longer one that leaks"
 objects 10000 'overwrite "By " ""' | sed -e '$d' -e '/append user/d' -e 's/list "src"/& | sort/' > recipes
 cat >> recipes <<'END'
