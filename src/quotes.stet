@@ -125,9 +125,11 @@ fn Survivors.follow_rows(edit self, id: Id, spots: [Spot]) {
     row = spread.row(spot)
     reach = copy @reaches[spot]
     @add_sources(spot, reach, used)
-    if row.status is :unpaired and not spread.sources(spot).any(source => spread.has(source)) {
-      dead_ends[row.text] = reach
-    }
+    is_explained = spread.sources(spot).any(source => {
+      spread.has(source) and spread.row(source).status is :unpaired
+    })
+
+    if row.status is :unpaired and not is_explained { dead_ends[row.text] = reach }
   }
 
   // Of several equal rows, the wrong one may have been taken for the one that was added.

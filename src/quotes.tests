@@ -99,3 +99,20 @@ test "of several rows that are overwritten alike, only the extra one is quoted" 
     `  append "By other\nBy all"`,
   ]) == `"By two"  vs  (no line)`
 }
+
+test "the extra one of several overwritten rows is still found when they're sorted" {
+  expect quoted([
+    `rule "out"`,
+    `  write read "notes" | overwrite "By " "" | sort`,
+    `rule "notes"`,
+    `  append read "header" # here`,
+    `rule "header"`,
+    `  names = list "src"`,
+    `  rows = "By {names | last}\nBy {names | first}\nBy all"`,
+    `  append rows | drop "By a"`,
+    `  append rows | keep "all"`,
+    `  if names | first | equals "a"`,
+    `    write rows`,
+    `  append "By {names | last}"`,
+  ]).ends_with("  vs  (no line)")
+}
