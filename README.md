@@ -110,7 +110,8 @@ cleared when it's sorted together with a timestamp, though the sorted text still
 
 A lookup may pick a target or a branch, as in `read "home/{user}/log"`. If both ways look at the
 clock, say, the first build's `clock` can be a cause too, even if all it did was keep a line from
-being written. And if it makes no difference which way is picked, what picked it is harmless.
+being written. And if it makes no difference which way is picked, what picked it is harmless. If the
+stamp is erased, that `clock` is listed as harmless, as it would be had both builds gone its way.
 
 Lookups can also cancel each other, as with `replace user "builder"`. Those of one kind are tried
 in every combination if at most 10 are left, and in larger groups otherwise. The report says when
@@ -120,7 +121,12 @@ blamed.
 A cause's trace is the shortest way on which its difference survives. If it takes several ways, they
 are followed one line of text at a time, so a line that's sorted away or overwritten is passed over
 even if the text around it still differs. The way is then checked by further builds, and a recipe
-line is passed over too if each build makes the same output with the other's value for it.
+line is passed over too if each build makes the same output with the other's value for it. If no
+way can be checked, the report says so, and shows no trace.
+
+Under each recipe line, the trace quotes a line of text from each build. It only considers those
+that the cause changed, added or reordered, and whose difference reaches the output, and takes the
+first pair that differs. A build that has none left gets `(no line)`.
 
 Each cause costs a few more builds, so the time grows with the square of their number. A thousand
 targets that each leak the time take about 4 seconds.
@@ -167,3 +173,8 @@ pick targets and branches up to three deep, and name a file by several lookups t
 trace avoids erased lines is only tested too: a generated recipe has to get the same trace with
 those lines as without them, and where its rows are equal or missing, a trace that a separate model
 finds to have an effect.
+
+What a trace quotes, and which lookups are listed as harmless, are only tested as well. Generated
+headers, whose rows change, appear or move and are then overwritten or sorted, have to get the
+quotes that a separate model expects. Erased stamps in a picked target, branch or loop have to get
+the same report as in a recipe that has the first build's pick written in.
