@@ -1,7 +1,9 @@
 # Notes
 
 ## Open questions about the spec
-None.
+- **Should a lookup that only scrubs be blamed?** If a variable is written twice, and `replace user
+  "builder"` misses one copy, the scrubber's `user` is a cause beside the variable's. Its trace then
+  quotes the row that it scrubs, having no other. I left it, since causes were to stay as they are.
 
 ## Rules that must always hold
 1. Each target is built at most once in a run. Each experiment for blame is a run of its own.
@@ -33,11 +35,11 @@ None.
   other. What decided to run it is. A counterpart is the same operation, run for another target or
   folder, or else one that asks about the same circumstance and that no setting runs along with it.
   The report names the first build's.
-- Such an operation that isn't a cause is listed as harmless if a counterpart got another answer, and
-  it would be harmless had both builds gone the first one's way. It gets the reason that it would
-  have then. It would be harmless if changing it alone has no effect on the first build, or if it
-  isn't blamed once the conditions, names and loops that lead to it have the first build's values.
-  Otherwise it's left out, as it is if it has no counterpart.
+- Such an operation that isn't a cause is listed as harmless if a counterpart got another answer,
+  and it would be harmless had both builds gone the first one's way. It gets the reason that it
+  would have then. It would be harmless if changing it alone has no effect on the first build, or if
+  it isn't blamed once the conditions, names and loops that lead to it have the first build's
+  values. Otherwise it's left out, as it is if it has no counterpart.
 - A name or a condition is harmless if changing it alone leaves the output the same, however the
   three circumstances are set. What it picked is then blamed as if both builds had picked that.
 - A setting in which the build fails counts as a change to the output. But a lookup that can't be
@@ -51,11 +53,13 @@ None.
 - Under each line, a trace takes the rows that its cause changed, added or reordered, and whose
   difference reaches the output, and quotes the first pair that differs. A build that has none left
   gets `(no line)`. A row that has only shifted to make room for another doesn't count.
-- A changed row is quoted for both builds, even if a filter then keeps only one build's. If the cause
-  only moves a row past others, it's quoted against `(no line)`, for the build that has it earlier.
+- A changed row is quoted for both builds, even if a filter then keeps only one build's. If the
+  cause only moves a row past others, it's quoted against `(no line)`, for the build that has it
+  earlier.
 - Differences are followed by whole rows. If two ways meet in one row, and a filter such as `before`
   then cuts one of them off, the trace may show either.
-- If two lines can stand in for each other, so that neither has an effect alone, the trace shows one.
+- If two lines can stand in for each other, so that neither has an effect alone, the trace shows
+  one.
 - The values on a cause's route come from two experiments that isolate it, so other lookups, and
   lines that have no effect, may show the same build's value on both sides.
 - A cycle is an error, and so is a chain of more than 200 targets that wait for each other. Blocks
