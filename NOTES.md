@@ -1,9 +1,10 @@
 # Notes
 
 ## Open questions about the spec
-- **Should a lookup that only scrubs be blamed?** If a variable is written twice, and `replace user
-  "builder"` misses one copy, the scrubber's `user` is a cause beside the variable's. Its trace then
-  quotes the row that it scrubs, having no other. I left it, since causes were to stay as they are.
+- **Should a stamp that's wholly scrubbed be blamed beside a variable that's only partly scrubbed?**
+  Add `append "Other: {user}"` to a rule whose `dir = user` is written twice, with one copy that
+  `replace user "."` misses. The scrubber is now harmless, but that stamp is still a cause, and its
+  trace quotes the row that's scrubbed. I left it, since only scrubbers' reports were to change.
 
 ## Rules that must always hold
 1. Each target is built at most once in a run. Each experiment for blame is a run of its own.
@@ -11,16 +12,25 @@
 3. Two outputs are called identical when every byte matches, and only then.
 4. A difference that sorting or overwriting erased is never blamed for the mismatch.
 5. Outputs that differ always get a cause, and identical ones never do.
-6. The clock, the user or the listing order is never blamed if changing it can't change the output,
-   however the other two are set.
+6. A circumstance is never blamed if changing it can't change the output, however all the others are
+   set. The circumstances are the clock, the user, the listing order and each environment variable.
 7. A trace never goes through a line whose difference was sorted away or overwritten, and never
    quotes such a difference.
-8. The environments are imaginary. The real clock, user and folders never affect a result.
+8. The environments are imaginary. The real clock, user, folders and environment variables never
+   affect a result.
+9. An environment variable that's equal in both builds is never a CAUSE or HARMLESS.
 
 ## Other rules
 - The causes come from a set that repairs the build. If either of two operations would repair it
   alone, only one is blamed, and the other is reported as having no effect on its own.
-- Above 10 lookups of one kind, not every combination is tried, and the report warns of that.
+- Above 10 lookups of one kind, not every combination is tried, and the report warns of that. Each
+  environment variable is a kind of its own.
+- A lookup that's written in the first argument of a `replace` is harmless if every row that the
+  `replace` changes comes out the same in both builds, as it does if it changes none. That goes for
+  `list` too, but not for a lookup that gets there through a recipe's variable or another target.
+- Those rows are compared for each target, over all the rounds of a loop, wherever they've moved to.
+  If only the first build ran the `replace`, they're compared as if both builds had gone its way.
+- If nothing but scrubbers could be blamed for a mismatch, rule 5 wins, and they are.
 - The virtual folder is never a real one, and nothing is written to disk.
 - A build that fails in only one environment is an error, which names that build and the line, and
   isn't traced.
@@ -41,7 +51,7 @@
   it isn't blamed once the conditions, names and loops that lead to it have the first build's
   values. Otherwise it's left out, as it is if it has no counterpart.
 - A name or a condition is harmless if changing it alone leaves the output the same, however the
-  three circumstances are set. What it picked is then blamed as if both builds had picked that.
+  circumstances are set. What it picked is then blamed as if both builds had picked that.
 - A setting in which the build fails counts as a change to the output. But a lookup that can't be
   changed alone, as when two together name a file, is harmless if its own rows are erased. The
   report may then just say that it has no effect on its own.
@@ -65,5 +75,10 @@
 - A cycle is an error, and so is a chain of more than 200 targets that wait for each other. Blocks
   and values each nest at most 32 deep. These limits protect the stack.
 - A target's name has at most 4,096 bytes, so a chain whose names keep doubling is an error too.
-- If `vary` is given twice for one circumstance, the later line wins. `--same` overrides it.
+- If `vary` is given twice for one circumstance, the later line wins. `--same` overrides it, and
+  `--set` overrides both. `--set` only takes environment variables.
+- A file mentions an environment variable in any rule, even one that isn't run, or by `vary`. One
+  that's in a comment, a source file or a string's plain text doesn't count.
+- At most 6 environment variables may differ, used or not, and with `--show` too.
+- In a string or an argument, an unset environment variable is the same as an empty one.
 - The report replaces control characters, apart from tabs. `--show` prints the exact bytes.
