@@ -52,7 +52,7 @@ pub fn assign(bench: Bench, actual: Divergence) -> Blame {
     blame.causes = bench.suspects.filter(suspect => actual.reaches_output(suspect))
   }
 
-  for circumstance in Circumstance.all { blame.clear_sorted(bench, circumstance) }
+  for circumstance in groups.circumstances(held) { blame.clear_sorted(bench, circumstance) }
   blame.clear_untried(bench)
   blame.causes.append(held.filter(lookup => only_leaves_out_lines(bench, actual, held, lookup)))
   blame

@@ -2,7 +2,7 @@
 // different branches. Each of those lookups is then in just one build, though both builds looked.
 import ./book { Book }
 import ./build
-import ./environment { Circumstance, settings }
+import ./environment { Circumstance }
 import ./expressions { Place }
 import ./sites { Lookup }
 
@@ -16,7 +16,7 @@ pub fn find(book: Book, goal: Str, first: Set<Lookup>, second: Set<Lookup>) -> C
   if ones.is_empty() or others.is_empty() { return Counterparts {} }
 
   var made = List<Set<Lookup>>()
-  for same in settings {
+  for same in book.environments.settings() {
     run = build.run(book, :experiment(same, Set()), [goal]) catch _ { continue }
     made.push(run.lookups)
   }

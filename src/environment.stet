@@ -3,17 +3,7 @@ import ./folder { Folder }
 
 pub type Circumstance = clock | user | listing
 
-// Each choice of the circumstances that are as in the first build.
-pub const settings: List<List<Circumstance>> = [
-  [:clock, :user, :listing],
-  [:clock, :user],
-  [:clock, :listing],
-  [:user, :listing],
-  [:clock],
-  [:user],
-  [:listing],
-  [],
-]
+pub const built_in: List<Circumstance> = [:clock, :user, :listing]
 
 // The clock stands still during a build, so a target doesn't depend on when its turn came.
 pub data Environment { clock: Text, user: Text, lists_backward: Bool }
@@ -29,6 +19,16 @@ pub data Environments {
     user: "bob",
     lists_backward: true,
   },
+}
+
+// The circumstances that an experiment can change.
+pub fn Environments.circumstances(self) -> List<Circumstance> { built_in }
+
+// Each choice of the circumstances that are as in the first build, beginning with all of them.
+pub fn Environments.settings(self) -> List<List<Circumstance>> {
+  var all: List<List<Circumstance>> = [[]]
+  for circumstance in @circumstances() { all.append(all.map(same => same + [circumstance])) }
+  all.reversed()
 }
 
 pub fn Environments.make_same(edit self, circumstance: Circumstance) {

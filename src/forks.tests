@@ -152,11 +152,12 @@ test "a circumstance that can't change the output is never blamed" (unplanned: U
   set_time_limit(120s)
   recipes = unplanned.recipes()
   causes = findings.investigate(recipes, "out").causes
-  expect causes.is_empty() == (output_with(recipes, []) == output_with(recipes, Circumstance.all))
+  expect causes.is_empty()
+    == (output_with(recipes, []) == output_with(recipes, environment.built_in))
 
   for cause in causes {
     blamed = cause.lookup.question.circumstance()
-    others = Circumstance.all.filter(other => other != blamed)
+    others = environment.built_in.filter(other => other != blamed)
     var changes_output = false
     for same in [[], [others[0]], [others[1]], others] {
       if output_with(recipes, same) != output_with(recipes, same + [blamed]) {

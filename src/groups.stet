@@ -11,7 +11,7 @@ pub const max_combined = 10
 // together. If there are many places too, they're only tried all at once.
 pub fn candidates(lookups: [Lookup]) -> List<List<Lookup>> {
   var groups = List<List<Lookup>>()
-  for circumstance in Circumstance.all {
+  for circumstance in circumstances(lookups) {
     members = lookups.filter(lookup => lookup.question.circumstance() == circumstance)
     places = by_place(members)
     if members.size <= max_combined {
@@ -26,6 +26,12 @@ pub fn candidates(lookups: [Lookup]) -> List<List<Lookup>> {
   groups
 }
 
+// What these lookups ask about, in the order of the report's table.
+pub fn circumstances(lookups: [Lookup]) -> List<Circumstance> {
+  asked = Set.of(lookups.map(lookup => lookup.question.circumstance()))
+  environment.built_in.filter(each => asked.has(each))
+}
+
 pub fn by_place(lookups: [Lookup]) -> List<List<Lookup>> {
   claim every group in result {
     every lookup in group { lookups.has(lookup) }
@@ -38,7 +44,7 @@ pub fn by_place(lookups: [Lookup]) -> List<List<Lookup>> {
 
 // Whether `candidates` has every combination within each circumstance.
 pub fn are_all_tried(lookups: [Lookup]) -> Bool {
-  Circumstance.all.all(circumstance => {
+  circumstances(lookups).all(circumstance => {
     lookups.count(lookup => lookup.question.circumstance() == circumstance) <= max_combined
   })
 }

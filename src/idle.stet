@@ -5,7 +5,7 @@ import ./blame { Blame }
 import ./book { Book }
 import ./build { Mix }
 import ./divergence { Divergence, Ending }
-import ./environment { Circumstance, settings }
+import ./environment { Circumstance }
 import ./experiment { Bench, Pins }
 import ./groups
 import ./repair { without }
@@ -27,15 +27,15 @@ pub fn more_pins(bench: Bench, actual: Divergence, verdict: Blame) -> Pins? {
     }
   }
 
-  if Circumstance.all.any(each => {
-    verdict.causes.any(cause => cause.question.circumstance() == each)
-      and not can_change_output(bench.book, bench.goal, each)
-  }) {
-    circumstances = Circumstance.all.filter(
-      each => bench.pins.circumstances.has(each)
-        or not can_change_output(bench.book, bench.goal, each)
-    )
-    return Pins { ..bench.pins, circumstances }
+  Bench { book, goal, .. } = bench
+  blamed = groups.circumstances(verdict.causes)
+  if blamed.first_where(each => not can_change_output(book, goal, each)) is some(inert) {
+    known = bench.pins.circumstances + [inert]
+    others = book.environments.circumstances().filter(each => {
+      not known.has(each) and not can_change_output(book, goal, each)
+    })
+
+    return Pins { ..bench.pins, circumstances: known + others }
   }
 
   // An idle lookup is only in a repair to hide another one's difference. That may be on a way that
@@ -74,9 +74,9 @@ fn candidates(bench: Bench, verdict: Blame) -> List<List<Lookup>> {
   if bench.counterparts.in_first.is_empty() { places } else { places + singles }
 }
 
-// Whether changing this circumstance changes the output, for some setting of the other two.
+// Whether changing this circumstance changes the output, for some setting of the others.
 pub fn can_change_output(book: Book, goal: Str, circumstance: Circumstance) -> Bool {
-  settings.any(same => {
+  book.environments.settings().any(same => {
     same.has(circumstance)
       and output(book, goal, same, [])
         != output(book, goal, same.filter(each => each != circumstance), [])
@@ -88,8 +88,9 @@ fn are_idle(bench: Bench, lookups: [Lookup]) -> Bool {
   Bench { book, goal, .. } = bench
 
   // Most causes fail the first test, which takes only one build.
-  output(book, goal, Circumstance.all, lookups) == bench.first_output
-    and settings.all(same => output(book, goal, same, lookups) == output(book, goal, same, []))
+  output(book, goal, book.environments.circumstances(), lookups) == bench.first_output
+    and book.environments.settings()
+      .all(same => output(book, goal, same, lookups) == output(book, goal, same, []))
 }
 
 // Returns none if this mixture doesn't build.
@@ -103,10 +104,11 @@ fn output(book: Book, goal: Str, same: [Circumstance], flipped: [Lookup]) -> Tex
 // changes as little of the first build as it can.
 pub fn ending(bench: Bench, lookup: Lookup) -> Ending {
   first = build.traced(bench.book, :first, bench.goal) catch _ { panic("the first build was made") }
-  others = Circumstance.all.filter(each => each != lookup.question.circumstance())
+  all = bench.book.environments.circumstances()
+  others = all.filter(each => each != lookup.question.circumstance())
   mixes: List<Mix> = [
-    :experiment(Circumstance.all, Set.of([lookup])),
-    :experiment(Circumstance.all, Set.of(bench.pins.lookups + [lookup])),
+    :experiment(all, Set.of([lookup])),
+    :experiment(all, Set.of(bench.pins.lookups + [lookup])),
     :experiment(others, Set()),
   ]
   for mix in mixes {
