@@ -65,16 +65,22 @@ fn file_contents(entry: Entry) -> Text {
 
 // Reads the rest of a line such as `vary user "root" "nobody"`.
 fn vary(edit environments: Environments, edit reader: Reader, entry: Entry) {
-  match reader.word() {
-    "clock" => {
-      environments.first.clock = reader.plain_string()
-      environments.second.clock = reader.plain_string()
+  if reader.environment_variable() is some(name) {
+    _ = environments.mentioned.add(name)
+    environments.first.set(name, reader.string_or_unset())
+    environments.second.set(name, reader.string_or_unset())
+  } else {
+    match reader.word() {
+      "clock" => {
+        environments.first.clock = reader.plain_string()
+        environments.second.clock = reader.plain_string()
+      }
+      "user" => {
+        environments.first.user = reader.plain_string()
+        environments.second.user = reader.plain_string()
+      }
+      else => fail entry.error("expected vary clock or vary user, or vary $NAME")
     }
-    "user" => {
-      environments.first.user = reader.plain_string()
-      environments.second.user = reader.plain_string()
-    }
-    else => fail entry.error("expected vary clock or vary user")
   }
 
   reader.expect_end()
@@ -83,15 +89,20 @@ fn vary(edit environments: Environments, edit reader: Reader, entry: Entry) {
 
 // A rule starts with the variables that `Choice.variables` gives values to.
 fn Book.add_rule(edit self, place: Place, name: Text, entry: Entry) {
-  match name.count("%") {
-    0 => @exact_rules[name] = Rule { place, name, body: statements.body(entry, ["target"]) }
-    1 => @pattern_rules[name] = Rule {
-      place,
-      name,
-      body: statements.body(entry, ["target", "stem"]),
-    }
+  body = match name.count("%") {
+    0 => statements.body(entry, ["target"])
+    1 => statements.body(entry, ["target", "stem"])
     else => fail entry.error("a pattern has only one %")
   }
+
+  statements.each_expression(body, expression => {
+    if expression is :environment_variable(_, variable) {
+      _ = @environments.mentioned.add(variable)
+    }
+  })
+
+  edit rules = if name.has('%') { @pattern_rules } else { @exact_rules }
+  rules[name] = Rule { place, name, body }
 }
 
 pub fn Book.line(self, number: Int) -> Str { @lines[number - 1] }

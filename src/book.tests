@@ -32,10 +32,45 @@ test "the default target is the first that isn't a pattern" {
   expect rules(["%.o"]).default_target() is none
 }
 
+test "the later vary wins, and an unset variable differs from an empty one" {
+  book = parse("""
+    vary $A "one" "other"
+    vary $A unset ""
+    vary $B "unset" "unset"
+    rule "out"
+      append $C
+    """)
+  expect book.answers(:variable("A")) == ("", "\n")
+  expect book.answers(:variable("B")) == ("unset\n", "unset\n")
+  expect book.answers(:variable("C")) == ("", "")
+  expect book.environments.varied() == ["A"]
+}
+
+test "a variable is mentioned wherever it's a value, and not where it's text" {
+  book = parse(
+    [
+      `vary $A "$NO" unset # $NO`,
+      `file "$NO"`,
+      `  | {$NO}`,
+      `rule "%.never"`,
+      `  x = read "$NO \{$NO\} {$B}"`,
+      `  if list $C`,
+      `    append $D | replace $E ($F | join $G)`,
+      `  else`,
+      `    for y in $H`,
+      `      write $I`,
+    ].join("\n")
+  )
+  expect book.environments.mentioned.keys().join("") == "ABCDEFGHI"
+}
+
 test "mistakes" {
   expect complaint("all: a b") == "1: expected file, rule or vary"
-  expect complaint("vary locale") == "1: expected vary clock or vary user"
+  expect complaint("vary locale") == "1: expected vary clock or vary user, or vary $NAME"
   expect complaint(`vary user "a"`) == "1: expected a string in quotes"
+  expect complaint(each(`vary $A "a"`, `vary $A "a" unsets`, `vary user unset "a"`))
+    == "1: expected a string in quotes"
+  expect complaint(`vary $A unset unset unset`) == "1: expected the end of the line"
   expect complaint("file a") == "1: expected a string in quotes"
   expect complaint(`file "{user}"`) == "1: expected a closing quote"
   expect complaint(`file "../a"`) == `1: expected a name such as "a.txt" or "src/a.txt"`

@@ -294,6 +294,7 @@ fn Builder.evaluate(edit self, frame: Frame, expression: Expression) -> Value {
     :template(place, pieces) => @fill_in(frame, place, pieces)
     :clock(place) => @ask(frame, place, :clock, none)
     :user(place) => @ask(frame, place, :user, none)
+    :environment_variable(place, name) => @ask(frame, place, :variable(name), none)
     :listing(place, name) => @list_folder(frame, place, name)
     :contents(place, name) => {
       operand = @choose(frame, place, name)

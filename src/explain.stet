@@ -1,6 +1,7 @@
 // Puts the findings about one goal into words.
 import ./book { Book }
 import ./divergence { Ending, Pair }
+import ./environment { Question }
 import ./findings { Cause, Findings, Harmless }
 import ./groups
 import ./lines
@@ -33,10 +34,19 @@ fn cause(book: Book, found: Cause) -> Text {
   claim result.starts_with(cause_heading)
 
   var text = "{cause_heading}{lookup_name(found.lookup)}\n{traced(book, found.route)}"
-  (first, second) = book.answers(found.lookup.question)
-  (one, other) = excerpts(lines.inline_text(first), lines.inline_text(second))
+  (one, other) = answers(book, found.lookup.question)
   text.add("    It saw {one} in the first build, and {other} in the second.\n")
   text + others("is also a cause", found.others)
+}
+
+// Two answers that differ. Only an unset variable can then have no lines.
+fn answers(book: Book, question: Question) -> (Text, Text) {
+  (first, second) = book.answers(question)
+  (one, other) = excerpts(lines.inline_text(first), lines.inline_text(second))
+  (
+    if first.is_empty() { report.unset } else { one },
+    if second.is_empty() { report.unset } else { other },
+  )
 }
 
 fn traced(book: Book, route: [Pair]) -> Text {
@@ -77,7 +87,7 @@ fn others(verdict: Str, lookups: [Lookup]) -> Text {
 
   names = lookups.map(lookup => match lookup.question {
     :listing(folder) => "{lookup.site.target} (listing {quoted(folder)})"
-    :clock | :user => lookup.site.target
+    :clock | :user | :variable(_) => lookup.site.target
   })
 
   "    This operation {verdict} in {names.join(", ")}.\n"
@@ -98,6 +108,7 @@ fn action_name(action: Action) -> Text {
     :lookup(:clock) => "`clock`"
     :lookup(:user) => "`user`"
     :lookup(:listing(folder)) => "`list {quoted(folder)}`"
+    :lookup(:variable(name)) => "`${name}`"
     :filter(filter) => "`{filter.name}`"
     :read_file => "`read`"
     :append => "`append`"

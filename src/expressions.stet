@@ -13,11 +13,28 @@ pub type Expression =
   | variable(Size)
   | clock(Place)
   | user(Place)
+  | environment_variable(Place, name: Text)
   | listing(Place, Expression)
   | contents(Place, Expression)
   | pipeline(Expression, List<Stage>)
 
 pub data Stage { place: Place, filter: Filter, arguments: List<Expression> }
+
+// Visits this expression, and then all those inside it.
+pub fn Expression.each_part(self, visit: fn(Expression)) {
+  visit(self)
+  match self {
+    :literal(_) | :variable(_) | :clock(_) | :user(_) | :environment_variable(_, _) => {}
+    :template(_, pieces) => for piece in pieces { piece.each_part(visit) }
+    :listing(_, name) | :contents(_, name) => name.each_part(visit)
+    :pipeline(source, stages) => {
+      source.each_part(visit)
+      for stage in stages {
+        for argument in stage.arguments { argument.each_part(visit) }
+      }
+    }
+  }
+}
 
 // The parsers and the interpreter recurse, and this keeps them within the stack.
 pub const max_nesting = 32
@@ -48,6 +65,22 @@ pub fn Reader.error(edit self, message: Str) -> SyntaxError {
 pub fn Reader.word(edit self) -> Text { @input.eat_word(name_bytes) }
 
 pub fn Reader.eat(edit self, punctuation: Str) -> Bool { @input.eat_token(punctuation) }
+
+// Reads `$NAME` and returns the name, or none if no $ comes next.
+pub fn Reader.environment_variable(edit self) -> Text? {
+  place = @place()
+  if not @eat("$") { return none }
+
+  name: Text = @input.eat_while(name_bytes)
+  if name.is_empty() or name[0].is_digit() or name != name.upper_ascii() {
+    fail SyntaxError {
+      place,
+      message: "after $, write a name of capitals, digits and _ that doesn't begin with a digit",
+    }
+  }
+
+  name
+}
 
 pub fn Reader.expect_end(edit self) {
   if @input.skip_to_token() is not none { fail @error("expected the end of the line") }
@@ -87,6 +120,7 @@ fn Reader.operand(edit self, variables: [Text]) -> Expression {
   place = @place()
   if @eat("\"") { return @string(place, variables) }
   if @eat("(") { return @enclosed(")", variables) }
+  if @environment_variable() is some(name) { return :environment_variable(place, name) }
 
   name = @word()
   match name {
@@ -136,6 +170,11 @@ fn Reader.characters(edit self) -> Text {
       else => fail @error(`after a backslash, write n, t, a quote, a brace or a backslash`)
     })
   }
+}
+
+// Reads a plain string, or the word `unset`, which gives none.
+pub fn Reader.string_or_unset(edit self) -> Text? {
+  if @input.eat_keyword("unset", name_bytes) { none } else { @plain_string() }
 }
 
 // Reads a string with nothing inserted in it, such as a rule's name.

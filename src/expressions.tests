@@ -26,6 +26,14 @@ test "a filter applies to all that's before it" {
   expect parse("read (a |sort)") == :contents(at(1), :pipeline(:variable(0), [sort]))
 }
 
+test "environment variables" {
+  expect parse(`$_A1`) == :environment_variable(at(1), "_A1")
+  expect parse(`"$A${$B}"`)
+    == :template(at(1), [:literal("$A$\n"), :environment_variable(at(6), "B"), :literal("\n")])
+  expect complaint(each("$", "$ A", "$1A", "$a", "$Ab", "$É"))
+    .starts_with("1: after $, write a name")
+}
+
 test "mistakes are reported with their column" {
   expect complaint(`a | keep`) == "9: expected a string in quotes, a name or ("
   expect complaint(`a | keep read b`) == "10: put (read ...) in parentheses here"

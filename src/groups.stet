@@ -29,7 +29,7 @@ pub fn candidates(lookups: [Lookup]) -> List<List<Lookup>> {
 // What these lookups ask about, in the order of the report's table.
 pub fn circumstances(lookups: [Lookup]) -> List<Circumstance> {
   asked = Set.of(lookups.map(lookup => lookup.question.circumstance()))
-  environment.built_in.filter(each => asked.has(each))
+  asked.keys().sorted_by(each => each.rank())
 }
 
 pub fn by_place(lookups: [Lookup]) -> List<List<Lookup>> {

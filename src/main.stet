@@ -14,10 +14,10 @@ import ./report
 // Builds a recipe file's targets in two imaginary environments, and explains any difference.
 // Exits with 0 if the outputs are identical, 1 if they differ, and 2 after an error.
 data Options {
-  file: cli.File,            // the recipes and their source files
-  targets: List<Text>,       // what to build (default: the first rule that isn't a pattern)
-  same: List<Circumstance>,  // don't change this for the second build
-  show: Turn?,               // only run this build, and print the targets' contents
+  file: cli.File,       // the recipes and their source files
+  targets: List<Text>,  // what to build (default: the first rule that isn't a pattern)
+  same: List<Text>,     // don't change this for the second build
+  show: Turn?,          // only run this build, and print the targets' contents
 }
 
 type Turn = first | second
@@ -38,6 +38,15 @@ fn parse(text: Str) -> Book {
         TooDeep(_) => "blocks or values are nested more than {expressions.max_nesting} deep"
       },
     }
+  }
+}
+
+fn circumstance_named(name: Text) -> Circumstance {
+  match name {
+    "clock" => :clock
+    "user" => :user
+    "listing" => :listing
+    else => fail Failure { message: "--same has to be one of clock, user, listing" }
   }
 }
 
@@ -112,7 +121,7 @@ fn exit_code(first: [Text], second: [Text]) -> u8 {
 
 fn answer(text: Str, options: Options) -> Outcome uses nothing {
   var recipes = parse(text)
-  for circumstance in options.same { recipes.environments.make_same(circumstance) }
+  for name in options.same { recipes.environments.make_same(circumstance_named(name)) }
 
   goals = choose_goals(recipes, options.targets)
   if options.show is some(turn) {

@@ -409,8 +409,10 @@ test "a trace takes the first of two ways that both reach the output" with scena
   })
 }
 
+type BuiltIn = clock | user | listing
+
 // Whether each one differs is known from its recipe alone.
-table Goal   | body: Str                           | cause: Circumstance? {
+table Goal   | body: Str                           | cause: BuiltIn? {
   constant   | `"IDENTICAL\nDIFFERS\n  CAUSE: "`   | none
   sorted     | `list "." | sort`                   | none
   hidden     | `read "named" | overwrite "By " ""` | none
@@ -421,7 +423,7 @@ table Goal   | body: Str                           | cause: Circumstance? {
 
 type Goals = List<Goal> where 1 <= it.size <= 4
 
-test "each goal gets its own word and causes" (goals: Goals, same: Circumstance?) with scenarios {
+test "each goal gets its own word and causes" (goals: Goals, same: BuiltIn?) with scenarios {
   rules = Goal.all.map(goal => "rule \"{goal.name}\"\n  append {goal.body}\n").join("")
   option: Text = if same is some(circumstance) { " --same {circumstance.name}" } else { "" }
 
@@ -723,4 +725,127 @@ test "an erased stamp with no counterpart is left out" with scenarios {
 
     """
   expect_report(recipes, 0, expected)
+}
+
+test "a build path is blamed, and an overwritten host name is harmless" with scenarios {
+  recipes = """
+    vary $PWD "/build/one" "/tmp/two"
+    vary $HOST "ash" "elm"
+    vary $TZ "UTC" "Asia/Tokyo"
+
+    rule "package"
+      append read "info" | overwrite "Host: " "none"
+
+    rule "info"
+      append "Host: \{$HOST}"
+      append "Path: \{$PWD}/main.c"
+      append "Run $SHELL"
+    """
+  expected = """
+             first build          second build
+    clock    2024-02-29 09:00:00  2025-11-03 17:45:10
+    user     alice                bob
+    listing  as declared          reversed
+    $HOST    ash                  elm
+    $PWD     /build/one           /tmp/two
+    $TZ      UTC                  Asia/Tokyo
+
+    The first build made:  info, package
+    The second build made: info, package
+
+    package DIFFERS, from byte 19
+        Host: none
+      - Path: /build/one/main.c
+      + Path: /tmp/two/main.c
+        Run $SHELL
+
+      CAUSE: `$PWD` at line 10, column 18, making info
+        Traced back from the output:
+          package, line 6: append read "info" | overwrite "Host: " "none"
+            "Path: /build/one/main.c"  vs  "Path: /tmp/two/main.c"
+          info, line 10: append "Path: \{$PWD}/main.c"
+            "Path: /build/one/main.c"  vs  "Path: /tmp/two/main.c"
+        It saw "/build/one" in the first build, and "/tmp/two" in the second.
+
+      HARMLESS: `$HOST` at line 9, column 18, making info
+        Its difference is gone after `overwrite` at line 6, column 24, making package.
+
+    """
+  with_recipes(recipes, () => {
+    expect run_command("recipes") == CommandResult { exit_code: 1, stdout: expected }
+  })
+}
+
+test "an unset variable takes the else" with scenarios {
+  recipes = """
+    rule "manual"
+      if $SOURCE_DATE_EPOCH
+        append "Dated \{$SOURCE_DATE_EPOCH}"
+      else
+        append "Dated \{clock}"
+    """
+  expected = """
+                        first build          second build
+    clock               2024-02-29 09:00:00  2025-11-03 17:45:10
+    user                alice                bob
+    listing             as declared          reversed
+    $SOURCE_DATE_EPOCH  (unset)              (unset)
+
+    The first build made:  manual
+    The second build made: manual
+
+    manual DIFFERS, from byte 10
+      - Dated 2024-02-29 09:00:00
+      + Dated 2025-11-03 17:45:10
+
+      CAUSE: `clock` at line 5, column 20, making manual
+        Traced back from the output:
+          manual, line 5: append "Dated \{clock}"
+            "Dated 2024-02-29 09:00:00"  vs  "Dated 2025-11-03 17:45:10"
+        It saw "2024-02-29 09:00:00" in the first build, and "2025-11-03 17:45:10" in the second.
+
+    """
+  with_recipes(recipes, () => {
+    expect run_command("recipes") == CommandResult { exit_code: 1, stdout: expected }
+  })
+}
+
+test "two variables in different branches aren't counterparts" with scenarios {
+  recipes = """
+    vary $TZ "UTC" "Asia/Tokyo"
+    vary $LANG "C" "fr_FR"
+
+    rule "package"
+      if user | equals "alice"
+        append "Zone: \{$TZ}"
+      else
+        append "Lang: \{$LANG}"
+    """
+  expected = """
+             first build          second build
+    clock    2024-02-29 09:00:00  2025-11-03 17:45:10
+    user     alice                bob
+    listing  as declared          reversed
+    $LANG    C                    fr_FR
+    $TZ      UTC                  Asia/Tokyo
+
+    The first build made:  package
+    The second build made: package
+
+    package DIFFERS, from byte 1
+      - Zone: UTC
+      + Lang: fr_FR
+
+      CAUSE: `user` at line 5, column 6, making package
+        Traced back from the output:
+          package, line 6: append "Zone: \{$TZ}"
+            (only the first build runs this)
+          package, line 5: if user | equals "alice"
+            "yes"  vs  "no"
+        It saw "alice" in the first build, and "bob" in the second.
+
+    """
+  with_recipes(recipes, () => {
+    expect run_command("recipes") == CommandResult { exit_code: 1, stdout: expected }
+  })
 }

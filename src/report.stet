@@ -7,14 +7,24 @@ import ./compare
 import ./environment { Environment, Environments }
 import ./lines
 
+pub const unset = "(unset)"
+
 pub fn environments(both: Environments) -> Text {
-  Environments { first, second } = both
-  rows: List<List<Text>> = [
+  Environments { first, second, mentioned } = both
+  var rows: List<List<Text>> = [
     ["", "first build", "second build"],
     ["clock", first.clock, second.clock],
     ["user", first.user, second.user],
     ["listing", listing_order(first), listing_order(second)],
   ]
+  for name in mentioned.keys().sorted() {
+    rows.push([
+      "${name}",
+      first.variables.get(name) else unset,
+      second.variables.get(name) else unset,
+    ])
+  }
+
   unicode.format_table(rows, [])
 }
 

@@ -9,6 +9,24 @@ pub type Statement =
   | branch(Place, condition: Expression, then: List<Statement>, otherwise: List<Statement>)
   | repeat(Place, items: Expression, body: List<Statement>)
 
+// Visits every expression in a block, however deep it is.
+pub fn each_expression(block: [Statement], visit: fn(Expression)) {
+  for statement in block {
+    match statement {
+      :assign(_, _, value) | :append(_, value) | :write(_, value) => value.each_part(visit)
+      :branch(_, condition, then, otherwise) => {
+        condition.each_part(visit)
+        each_expression(then, visit)
+        each_expression(otherwise, visit)
+      }
+      :repeat(_, items, inner) => {
+        items.each_part(visit)
+        each_expression(inner, visit)
+      }
+    }
+  }
+}
+
 const keywords: List<Text> = ["append", "write", "if", "else", "for", "in", "target", "stem"]
 
 // `outer` has the variables of the enclosing blocks. They form a stack, here and in the
@@ -68,6 +86,10 @@ fn parse_assignment(
   name: Text,
   edit variables: List<Text>,
 ) -> Statement {
+  if name.is_empty() and reader.environment_variable() is some(outer) and reader.eat("=") {
+    fail SyntaxError { place, message: "a recipe can't assign to ${outer}" }
+  }
+
   if not reader.eat("=") {
     fail SyntaxError { place, message: "expected append, write, if, else, for or NAME = VALUE" }
   }

@@ -26,6 +26,8 @@ test "a variable ends with its block" {
 test "mistakes" {
   expect complaint("echo user") == "1: expected append, write, if, else, for or NAME = VALUE"
   expect complaint("user = clock") == "1: user is a reserved word"
+  expect complaint("$A = clock") == "1: a recipe can't assign to $A"
+  expect complaint("for $A in clock\n  append user") == "1: expected a variable's name"
   expect complaint("= clock") == "1: expected a variable's name"
   expect complaint("append user user") == "1: expected the end of the line"
   expect complaint("append user\n  append user") == "2: this line is indented too far"
