@@ -5,6 +5,9 @@ pub type Circumstance = clock | user | listing | variable(name: Text)
 
 pub const built_in: List<Circumstance> = [:clock, :user, :listing]
 
+// Each variable that differs doubles the number of settings to try.
+pub const max_varied = 6
+
 // Sorts circumstances as the report's table does.
 pub fn Circumstance.rank(self) -> (Int, Text) {
   match self {

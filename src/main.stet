@@ -5,7 +5,7 @@ import system
 import ./book { Book }
 import ./build { Run }
 import ./compare
-import ./environment { Circumstance }
+import ./environment { Environments }
 import ./explain
 import ./expressions { SyntaxError }
 import ./findings
@@ -14,16 +14,17 @@ import ./report
 // Builds a recipe file's targets in two imaginary environments, and explains any difference.
 // Exits with 0 if the outputs are identical, 1 if they differ, and 2 after an error.
 data Options {
-  file: cli.File,       // the recipes and their source files
+  file: cli.File,  // the recipes and their source files
   targets: List<Text>,  // what to build (default: the first rule that isn't a pattern)
-  same: List<Text>,     // don't change this for the second build
-  show: Turn?,          // only run this build, and print the targets' contents
+  same: List<Text>,  // don't change this for the second build: clock, user, listing or a variable
+  set: List<Text>,  // give a variable this value in both builds
+  show: Turn?,  // only run this build, and print the targets' contents
 }
 
 type Turn = first | second
 
 Options is cli.Cli {
-  file as "FILE", targets as "TARGET", same as "--same", show as "--show"
+  file as "FILE", targets as "TARGET", same as "--same", set as "--set NAME=VALUE", show as "--show"
 }
 
 data Failure { message: Text }
@@ -41,13 +42,43 @@ fn parse(text: Str) -> Book {
   }
 }
 
-fn circumstance_named(name: Text) -> Circumstance {
-  match name {
-    "clock" => :clock
-    "user" => :user
-    "listing" => :listing
-    else => fail Failure { message: "--same has to be one of clock, user, listing" }
+// Applies --same, and then --set, which beats it.
+fn adjust(edit environments: Environments, same: [Text], assignments: [Text]) {
+  claim if succeeds { environments.varied().size <= environment.max_varied }
+
+  for name in same {
+    environments.make_same(match name {
+      "clock" => :clock
+      "user" => :user
+      "listing" => :listing
+      else => :variable(mentioned(environments, "--same", name))
+    })
   }
+
+  for assignment in assignments {
+    (before, some(value)) = assignment.cut('=') else fail Failure {
+      message: "--set takes NAME=VALUE, and {report.quoted(assignment)} has no =",
+    }
+
+    name = mentioned(environments, "--set", before)
+    environments.first.set(name, value)
+    environments.second.set(name, value)
+  }
+
+  count = environments.varied().size
+  if count > environment.max_varied {
+    fail Failure {
+      message: "{count} variables differ between the builds, and at most {environment.max_varied} may",
+    }
+  }
+}
+
+fn mentioned(environments: Environments, option: Str, name: Text) -> Text {
+  if not environments.mentioned.has(name) {
+    fail Failure { message: "{option}: the file mentions no variable named {report.quoted(name)}" }
+  }
+
+  name
 }
 
 fn choose_goals(recipes: Book, targets: [Text]) -> List<Text> {
@@ -121,7 +152,7 @@ fn exit_code(first: [Text], second: [Text]) -> u8 {
 
 fn answer(text: Str, options: Options) -> Outcome uses nothing {
   var recipes = parse(text)
-  for name in options.same { recipes.environments.make_same(circumstance_named(name)) }
+  adjust(edit recipes.environments, options.same, options.set)
 
   goals = choose_goals(recipes, options.targets)
   if options.show is some(turn) {

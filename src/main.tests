@@ -849,3 +849,140 @@ test "two variables in different branches aren't counterparts" with scenarios {
     expect run_command("recipes") == CommandResult { exit_code: 1, stdout: expected }
   })
 }
+
+test "a name's last --set wins, and beats vary and --same" with scenarios {
+  recipes = """
+    rule "manual"
+      if $SOURCE_DATE_EPOCH
+        append "Dated \{$SOURCE_DATE_EPOCH}"
+      else
+        append "Dated \{clock}"
+      append "Flags: \{$CFLAGS}"
+
+    vary $CFLAGS "-O2" unset
+    """
+  expected = """
+                        first build          second build
+    clock               2024-02-29 09:00:00  2025-11-03 17:45:10
+    user                alice                bob
+    listing             as declared          reversed
+    $CFLAGS             -DMODE=\{x}           -DMODE=\{x}
+    $SOURCE_DATE_EPOCH  1700000000           1700000000
+
+    The first build made:  manual
+    The second build made: manual
+
+    manual is IDENTICAL (35 bytes)
+
+    """
+  with_recipes(recipes, () => {
+    expect run_command(
+      "recipes --set SOURCE_DATE_EPOCH=1 --set SOURCE_DATE_EPOCH=1700000000 --set CFLAGS=-DMODE=\{x} --same CFLAGS"
+    ) == CommandResult { stdout: expected }
+  })
+}
+
+test "an empty variable differs from an unset one" with scenarios {
+  recipes = """
+    vary $FLAGS "" unset
+    vary $DEBUG unset "1"
+    vary $PWD "/build/one" "/tmp/two"
+
+    rule "package"
+      append "Code in \{$PWD}"
+      if $DEBUG
+        append "Debug symbols"
+      append "Flags: [\{$FLAGS}]"
+    """
+  expected = """
+             first build          second build
+    clock    2024-02-29 09:00:00  2025-11-03 17:45:10
+    user     alice                bob
+    listing  as declared          reversed
+    $DEBUG   (unset)              1
+    $FLAGS                        (unset)
+    $PWD     /build/one           /build/one
+
+    The first build made:  package
+    The second build made: package
+
+    package DIFFERS, from byte 20
+        Code in /build/one
+      + Debug symbols
+        Flags: []
+
+      CAUSE: `$DEBUG` at line 7, column 6, making package
+        Traced back from the output:
+          package, line 8: append "Debug symbols"
+            (only the second build runs this)
+          package, line 7: if $DEBUG
+            "no"  vs  "yes"
+        It saw (unset) in the first build, and "1" in the second.
+
+      HARMLESS: `$FLAGS` at line 9, column 20, making package
+        Its difference is gone after the string at line 9, column 10, making package.
+
+    """
+  with_recipes(recipes, () => {
+    expect run_command("recipes --same PWD") == CommandResult { exit_code: 1, stdout: expected }
+  })
+}
+
+test "--same and --set work with --show" with scenarios {
+  recipes = """
+    vary $A unset "other"
+    vary $B "one" unset
+    rule "out"
+      append $A
+      append $B
+    """
+  with_recipes(recipes, () => {
+    expect run_command("recipes --show second") == CommandResult { stdout: "other\n" }
+    expect run_command("recipes --show second --same A --same B").stdout == "one\n"
+    expect run_command("recipes --show second --set A=").stdout == "\n"
+    expect run_command("recipes --show first --set 'B=x=$A\\n' --set A==").stdout == "=\nx=$A\\n\n"
+  })
+}
+
+test "an option can only name a variable that the file mentions" with scenarios {
+  recipes = """
+    vary $PWD "/build/one" "/tmp/two"
+    vary $HOST "ash" "elm"
+    vary $TZ "UTC" "Asia/Tokyo"
+
+    rule "package"
+      append read "info" | overwrite "Host: " "none"
+
+    rule "info"
+      append "Host: \{$HOST}"
+      append "Path: \{$PWD}/main.c"
+      append "Run $SHELL"
+    """
+  (options, message) = each(
+    ("--set SHELL=sh", `--set: the file mentions no variable named "SHELL"`),
+    ("--same SHELL", `--same: the file mentions no variable named "SHELL"`),
+    ("--same $PWD", `--same: the file mentions no variable named "$PWD"`),
+    ("--set user=me", `--set: the file mentions no variable named "user"`),
+    ("--set =x", `--set: the file mentions no variable named ""`),
+    ("--set PWD", `--set takes NAME=VALUE, and "PWD" has no =`),
+  )
+  show = each("", " --show first")
+  with_recipes(recipes, () => {
+    expect run_command("recipes {options}{show}")
+      == CommandResult { exit_code: 2, stderr: "twice: {message}\n" }
+  })
+}
+
+test "at most 6 variables may differ, after the options" with scenarios {
+  varied = "ABCDEFGH".char_list().map(name => "vary ${name} \"1\" \"2\"\n").join("")
+  refusal = CommandResult {
+    exit_code: 2,
+    stderr: "twice: 7 variables differ between the builds, and at most 6 may\n",
+  }
+
+  with_recipes("{varied}\nrule \"package\"\n  append $A\n", () => {
+    expect run_command("recipes --same H") == refusal
+    expect run_command("recipes --same H --show first") == refusal
+    expect run_command("recipes --same H --set G=3").exit_code == 1
+  })
+}

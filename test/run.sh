@@ -126,3 +126,8 @@ echo "the real user and time zone don't matter"
 printf 'rule "a"\n append user\n append clock\n' > recipes
 expect_exit 0 env USER=carol TZ=Asia/Tokyo "$PROGRAM" recipes --show first
 printf 'alice\n2024-02-29 09:00:00\n' | cmp - out
+
+echo "nor do the real environment variables"
+printf 'vary $TZ "UTC" unset\nrule "a"\n append $TZ\n append $HOME\n' > recipes
+expect_exit 0 env TZ=Asia/Tokyo HOME=/home/carol "$PROGRAM" recipes --show second
+[ ! -s out ]
