@@ -9,6 +9,7 @@ import ./experiment { Bench }
 import ./groups
 import ./repair { without }
 import ./routes
+import ./scrubbers { Scrubbers }
 import ./sites { Lookup }
 import ./ways { Erasures }
 
@@ -20,6 +21,7 @@ pub data Blame {
   canceling_groups: List<List<Lookup>>,
   // What's erased when all the held lookups of a circumstance change at once, as they really do.
   erasures: Map<Circumstance, Erasures> = Map(),
+  scrubbers: Scrubbers,
 }
 
 // `actual` compares the two real builds.
@@ -43,19 +45,28 @@ pub fn assign(bench: Bench, actual: Divergence) -> Blame {
     causes: held.filter(lookup => actual.reaches_output(lookup)),
     held,
     canceling_groups: [],
+    scrubbers: scrubbers.find(bench.book, bench.goal),
   }
 
   blame.clear_canceled(bench)
+  blame.causes = blame.without_scrubbers(blame.causes)
 
   // A mixture can match by coincidence, with only erased lookups held. The traces decide then.
   if blame.causes.is_empty() {
-    blame.causes = bench.suspects.filter(suspect => actual.reaches_output(suspect))
+    reaching = bench.suspects.filter(suspect => actual.reaches_output(suspect))
+    leaking = blame.without_scrubbers(reaching)
+    blame.causes = if leaking.is_empty() { reaching } else { leaking }
   }
 
   for circumstance in groups.circumstances(held) { blame.clear_sorted(bench, circumstance) }
   blame.clear_untried(bench)
-  blame.causes.append(held.filter(lookup => only_leaves_out_lines(bench, actual, held, lookup)))
+  omitting = held.filter(lookup => only_leaves_out_lines(bench, actual, held, lookup))
+  blame.causes.append(blame.without_scrubbers(omitting))
   blame
+}
+
+fn Blame.without_scrubbers(self, lookups: [Lookup]) -> List<Lookup> {
+  lookups.filter(lookup => not @scrubbers.has(lookup))
 }
 
 // A lookup that only the first build made may matter by what it kept from running. No step of that

@@ -1,6 +1,6 @@
 // A whole recipe file: its source files, its rules and its two environments.
 import ./environment { Environments, Question }
-import ./expressions { Place, Reader, SyntaxError }
+import ./expressions { Expression, Place, Reader, SyntaxError }
 import ./folder { Folder, is_valid_name }
 import ./outline { Entry }
 import ./statements { Statement }
@@ -13,6 +13,8 @@ pub type Book {
   pub environments: Environments = Environments {},
   // Conditions, names and loops' items that are the same in every build, whatever the recipe says.
   pub choices: Map<Key, Text> = Map(),
+  // For a lookup's place, each `replace` whose first argument it's written in, innermost first.
+  pub readonly replaces_around: Map<Place, List<Place>> = Map(),
   lines: List<Text>,
   exact_rules: Map<Text, Rule> = Map(),
   pattern_rules: Map<Text, Rule> = Map(),
@@ -95,14 +97,24 @@ fn Book.add_rule(edit self, place: Place, name: Text, entry: Entry) {
     else => fail entry.error("a pattern has only one %")
   }
 
-  statements.each_expression(body, expression => {
-    if expression is :environment_variable(_, variable) {
-      _ = @environments.mentioned.add(variable)
-    }
-  })
-
+  statements.each_expression(body, expression => @note(expression))
   edit rules = if name.has('%') { @pattern_rules } else { @exact_rules }
   rules[name] = Rule { place, name, body }
+}
+
+// Outer expressions have to be noted before those inside them.
+fn Book.note(edit self, expression: Expression) {
+  if expression is :environment_variable(_, name) { _ = @environments.mentioned.add(name) }
+
+  :pipeline(_, stages) = expression else return
+  for stage in stages {
+    if stage.filter is not :replace { continue }
+    stage.arguments[0].each_part(inner => {
+      if inner.lookup_place() is some(place) {
+        @replaces_around.get_or_insert(place, []).insert(0, stage.place)
+      }
+    })
+  }
 }
 
 pub fn Book.line(self, number: Int) -> Str { @lines[number - 1] }

@@ -20,6 +20,14 @@ pub type Expression =
 
 pub data Stage { place: Place, filter: Filter, arguments: List<Expression> }
 
+// Where this is written, if it asks the environment something.
+pub fn Expression.lookup_place(self) -> Place? {
+  match self {
+    :clock(place) | :user(place) | :environment_variable(place, _) | :listing(place, _) => place
+    :literal(_) | :template(_, _) | :variable(_) | :contents(_, _) | :pipeline(_, _) => none
+  }
+}
+
 // Visits this expression, and then all those inside it.
 pub fn Expression.each_part(self, visit: fn(Expression)) {
   visit(self)

@@ -37,10 +37,13 @@ pub fn investigate(book: Book, goal: Str) -> Findings {
   }
 
   inquiry = settle(book, goal)
-  gather(
-    inquiry,
-    harmless_on_detours(book, goal, without(inquiry.detoured, inquiry.verdict.causes)),
-  )
+  detoured = without(inquiry.detoured, inquiry.verdict.causes)
+  var endings = harmless_on_detours(book, goal, detoured)
+  for lookup in detoured {
+    if inquiry.verdict.scrubbers.get(lookup) is some(end) { endings[lookup] = end }
+  }
+
+  gather(inquiry, endings)
 }
 
 // The last round of blame, after which nothing more was pinned.
@@ -211,6 +214,7 @@ fn isolated_route(
 
 // Uses the simplest pair of builds in which this lookup's difference doesn't reach the output.
 fn ending(bench: Bench, actual: Divergence, verdict: Blame, lookup: Lookup) -> Ending {
+  if verdict.scrubbers.get(lookup) is some(found) { return found }
   if not bench.suspects.has(lookup) { return idle.ending(bench, lookup) }
 
   alone = without(bench.suspects, [lookup])

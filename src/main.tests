@@ -986,3 +986,49 @@ test "at most 6 variables may differ, after the options" with scenarios {
     expect run_command("recipes --same H --set G=3").exit_code == 1
   })
 }
+
+test "a scrubber is harmless, though a missed copy leaks" with scenarios {
+  recipes = """
+    vary $PWD "/build/one" "/tmp/two"
+
+    rule "package"
+      write read "main.o" | replace $PWD "."
+
+    rule "main.o"
+      dir = $PWD
+      append "Source: \{dir}/main.c"
+      append "Id: \{dir | checksum}"
+    """
+  expected = """
+             first build          second build
+    clock    2024-02-29 09:00:00  2025-11-03 17:45:10
+    user     alice                bob
+    listing  as declared          reversed
+    $PWD     /build/one           /tmp/two
+
+    The first build made:  main.o, package
+    The second build made: main.o, package
+
+    package DIFFERS, from byte 22
+        Source: ./main.c
+      - Id: 9bd08731
+      + Id: 86da89ef
+
+      CAUSE: `$PWD` at line 7, column 9, making main.o
+        Traced back from the output:
+          package, line 4: write read "main.o" | replace $PWD "."
+            "Id: 9bd08731"  vs  "Id: 86da89ef"
+          main.o, line 9: append "Id: \{dir | checksum}"
+            "Id: 9bd08731"  vs  "Id: 86da89ef"
+          main.o, line 7: dir = $PWD
+            "/build/one"  vs  "/tmp/two"
+        It saw "/build/one" in the first build, and "/tmp/two" in the second.
+
+      HARMLESS: `$PWD` at line 4, column 33, making package
+        Its difference is gone after `replace` at line 4, column 25, making package.
+
+    """
+  with_recipes(recipes, () => {
+    expect run_command("recipes") == CommandResult { exit_code: 1, stdout: expected }
+  })
+}

@@ -1,7 +1,7 @@
 // A record of each operation that a build ran, and of where its inputs came from.
 import ./environment { Question }
 import ./filters { Filter }
-import ./sites { Site }
+import ./sites { Lookup, Site }
 
 pub type StepId = Size  // a position in the trace
 
@@ -38,6 +38,10 @@ pub data Step {
   // A string's pieces, a filter's input and then its arguments, or a condition or a name. Only
   // `build.traced_with_operands` records these.
   operands: List<Operand> = [],
+}
+
+pub fn Step.lookup(self) -> Lookup? {
+  if @action is :lookup(question) { Lookup { site: @key.site, question } } else { none }
 }
 
 // The condition of a branch, or the name that a `read` or a `list` was given.

@@ -1,0 +1,130 @@
+import ./book
+import ./findings
+
+// Each lookup's line, counting from 1, and its verdict.
+fn verdicts(recipes: [Str]) -> List<Text> {
+  extras = "\nvary $PWD \"/one\" \"/two\"\nfile \"src/a\"\nfile \"src/b\""
+  found = findings.investigate(book.parse(recipes.join("\n") + extras), "out")
+  found.causes.map(each => "{each.lookup.site.place.line} cause") + found.harmless.map(each => {
+    reason: Text = if each.ending is :evened_out(Pair { action: :filter(filter), .. }) {
+      filter.name
+    } else {
+      "other"
+    }
+
+    "{each.lookup.site.place.line} {reason}"
+  })
+}
+
+// Line 4 looks something up, and writes it in the clear and as a checksum.
+fn scrubbing(lookup: Str, filters: Str, more: [Str] = []) -> List<Text> {
+  (goal, stamp) = ("  write read \"log\" | {filters}", "  stamp = {lookup}")
+  verdicts(
+    [`rule "out"`, goal[..], `rule "log"`, stamp[..]]
+      + more
+      + [`  append "In {stamp}/x"`, `  append stamp | checksum`]
+  )
+}
+
+test "any kind of lookup can scrub, from anywhere in the first argument" {
+  lookup = each("$PWD", "user", "clock", `(clock | before "-")`, `(list "src" | join "+")`)
+  argument: Text = each(lookup, "\"In \{{lookup}}/\"", "(\"?\" | replace \"?\" {lookup})")
+  expect scrubbing(lookup, "replace {argument} \".\"") == ["4 cause", "2 replace"]
+}
+
+test "rows that something else adds or moves don't hide a scrubber" {
+  expect scrubbing("$PWD", `replace $PWD "."`, [`  if user | equals "bob"`, `    append "Debug"`])
+    == ["4 cause", "5 cause", "2 replace"]
+  expect scrubbing("$PWD", `replace $PWD "."`, [
+    `  for x in list "src"`,
+    `    append "{stamp}/{x}"`,
+  ]) == ["4 cause", "5 cause", "2 replace"]
+}
+
+test "a scrubber in a loop is judged over all its rounds, whatever their order" {
+  expect verdicts([
+    `rule "out"`,
+    `  dir = $PWD`,
+    `  for name in list "src"`,
+    `    append "{dir}/{name}" | replace $PWD "."`,
+    `  append dir`,
+  ]) == ["2 cause", "3 cause", "4 replace"]
+}
+
+test "a scrubber in a picked target is judged as if both builds had picked it" {
+  expect verdicts([
+    `rule "out"`,
+    `  append read "{user}.log"`,
+    `rule "%.log"`,
+    `  dir = $PWD`,
+    `  append "{stem} in {dir}" | replace $PWD "."`,
+    `  append dir`,
+  ]) == ["2 cause", "4 cause", "5 replace"]
+}
+
+test "a replace that spoils a row is still blamed" {
+  text = each(`"/one"`, `"/one\n/two"`, `"/two\n{"" | drop ""}/one/two"`)
+  expect verdicts([`rule "out"`, "  append {text} | replace $PWD \".\""]) == ["2 cause"]
+  expect verdicts([
+    `rule "out"`,
+    "  write \"\{read \"log\"}\\n\{{text}}\" | replace $PWD \".\"",
+    `rule "log"`,
+    `  append user | equals "bob" | replace "bob" "two\nrows"`,
+  ]) == ["4 cause", "2 cause"]
+}
+
+test "a lookup in the second argument is no scrubber" {
+  expect verdicts([`rule "out"`, `  append "here" | replace "here" $PWD`]) == ["2 cause"]
+}
+
+test "a lookup can scrub in one target, and spoil a row in another" {
+  recipes = book.parse("""
+    rule "out"
+      append read "clean.o"
+      append read "alice.o"
+    rule "%.o"
+      me = user
+      append "\{stem} by \{me}" | replace user "x"
+      append me
+    """)
+  expect find(recipes, "out").keys().map(lookup => lookup.site.target) == ["clean.o"]
+}
+
+// A row of a generated log, which `me` and the clock fill in.
+table Line  | code: Str                                    | spoils: Bool {
+  constant  | `"text"`                                     | false
+  scrubbed  | `"by {me}"`                                  | false
+  missed    | `me | upper`                                 | false
+  dated     | `now`                                        | false
+  added     | `now | keep "2025"`                          | false
+  listed    | `list "src" | replace "a" "a by {me}"`       | false
+  only_once | `"thanks to alice"`                          | true
+  swapped   | `"alice\nbob"`                               | true
+  half_done | `"by {me} at {now}"`                         | true
+  extra     | `now | keep "2025" | replace now "new {me}"` | true
+}
+
+type Lines = List<Line> where it.size <= 6
+
+test "a lookup scrubs exactly when no row that it changes is left differing" (log: Lines) {
+  recipes = book.parse("""
+    file "src/a"
+    file "src/b"
+    rule "out"
+      write read "log" | replace user "x"
+    rule "log"
+      me = user
+      now = clock
+    {log.map(line => "  append {line.code}\n").join("")}
+    """)
+  scrubs = not log.any(line => line.spoils)
+  expect find(recipes, "out").any((lookup, _) => lookup.site.target == "out") == scrubs
+
+  found = findings.investigate(recipes, "out")
+  if scrubs {
+    expect found.harmless.any(each => {
+      each.lookup.site.target == "out"
+        and each.ending is :evened_out(Pair { action: :filter(:replace), .. })
+    })
+  }
+}
