@@ -1,7 +1,7 @@
 // Picks what a trace quotes for each step: the rows that the cause changed, added or reordered, and
 // whose difference reaches the output. Those are found by going back from the output, through just
 // the rows that the cause has spread to.
-import ./divergence { Id, Pair }
+import ./divergence { Divergence, Id, Pair }
 import ./lineage { Share }
 import ./lines
 import ./rows
@@ -31,6 +31,44 @@ pub fn narrow(route: [Pair], sides: Sides, cause: Lookup, erased: Erased) -> Lis
     (one, other) = survivors.values(both.ids[pair.key]) else return pair
     Pair { ..pair, first: one, second: other }
   })
+}
+
+// A quick way to the same quotes, if the builds differ in nothing but one row that's handed along
+// this route. Otherwise it returns none.
+pub fn narrow_one_row(route: [Pair], both: Divergence) -> List<Pair>? {
+  if both.nodes.count(node => node.pair.first != node.pair.second) != route.size { return none }
+
+  var narrowed = List<Pair>(), row: (Text, Text) = ("", "")
+  for at, pair in route {
+    Pair { first: some(first), second: some(second), .. } = pair else return none
+    match pair.action {
+      :assign | :append | :write | :finish => {}
+      :read_file => if route[at - 1].action is not :finish { return none }
+      :filter(:sort | :reverse) => {}
+      :filter(:unique | :first | :last | :count) | :branch | :loop_item => return none
+      :lookup(_) | :template | :filter(_) => row = try only_changed_row(first, second)
+    }
+
+    narrowed.push(
+      if pair.action is :finish { pair } else { Pair { ..pair, first: row.0, second: row.1 } }
+    )
+  }
+
+  narrowed
+}
+
+fn only_changed_row(first: Str, second: Str) -> (Text, Text)? {
+  (ones, others) = (lines.split(first), lines.split(second))
+  if ones.size != others.size { return none }
+
+  var changed: (Text, Text)? = none
+  for at, one in ones {
+    if one == others[at] { continue }
+    if changed is not none { return none }
+    changed = ("{one}\n", "{others[at]}\n")
+  }
+
+  changed
 }
 
 // How much of a row gets to the output: how many of its leading bytes, and whether its position

@@ -1,6 +1,8 @@
 import ./book
+import ./build
 import ./explain
 import ./findings
+import ./trace { Key }
 
 // What the first cause's trace quotes under the line that's marked with a comment.
 fn quoted(recipes: [Str]) -> Text {
@@ -115,4 +117,45 @@ test "the extra one of several overwritten rows is still found when they're sort
     `    write rows`,
     `  append "By {names | last}"`,
   ]).ends_with("  vs  (no line)")
+}
+
+// What one target of a chain does with the text of the next.
+table Handling | code: Str {
+  plain        | `text`
+  headed       | `"m\nalice\n{text}"`
+  sorted       | `text | sort`
+  reversed     | `text | reverse`
+  loud         | `text | upper`
+  joined       | `text | join "+"`
+  summed       | `text | checksum`
+  kept         | `text | keep "l"`
+  overwritten  | `text | overwrite "a" "0"`
+  replaced     | `"a\nm" | replace "m" text`
+}
+
+type Handlings = List<(Handling, Bool)> where it.size <= 5
+
+test "the quick way quotes the same rows as the search does" (handlings: Handlings) {
+  var text = "rule \"0\"\n  append user\n"
+  for at, (handling, adds_row) in handlings {
+    text.add("rule \"{at + 1}\"\n  text = read \"{at}\"\n  append {handling.code}\n")
+    if adds_row { text.add("  append \"bob\"\n") }
+  }
+
+  (recipes, goal) = (book.parse(text), "{handlings.size}")
+  first = build.traced_with_operands(recipes, :first, goal)
+  second = build.traced_with_operands(recipes, :second, goal)
+  both = divergence.Divergence(first, second)
+  cause = both.origins.keys()[0]
+  route = both.route(cause)
+  if route.is_empty() { return }
+
+  quick = narrow_one_row(route, both) else {
+    expect not handlings.all(((handling, _)) => handling is :plain | :sorted | :reversed)
+    return
+  }
+
+  nothing = Set<Key>()
+  expect quick
+    == narrow(route, Sides(both, first, second), cause, Erased { actual: both, steps: nothing })
 }

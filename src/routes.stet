@@ -35,6 +35,13 @@ pub fn between(
   trial = try compare(bench, one, other, Choices())
   if not trial.both.reaches_output(cause) { return none }
 
+  // Following every row costs far more than the builds do, if the texts are long.
+  only = trial.both.route(cause)
+  if not only.any(pair => erased.steps.has(pair.key))
+      and quotes.narrow_one_row(only, trial.both) is some(narrowed) {
+    return narrowed
+  }
+
   sites = Set.of(trial.first.map(step => step.key.site)).keys()
   checked_route(trial, cause, erased, sites)
 }

@@ -104,6 +104,32 @@ expect_exit 1 "$PROGRAM" recipes
 expect_count 1 'CAUSE'
 expect_count 1 '4321.o, line 5007'
 
+variables='PWD HOST TZ LANG CC HOME'
+leaks() { for name in $variables; do echo "  append \"$name={\$$name}\""; done; }
+
+# Expects $1 causes within 10 seconds, once the six variables differ.
+expect_six_reported() {
+  for name in $variables; do echo "vary \$$name \"one\" \"other\""; done >> recipes
+  expect_exit 1 timeout 10 "$PROGRAM" recipes
+  expect_count "$1" 'CAUSE: `$'
+}
+
+echo "six variables, in 100 targets of one pattern that the user's name picks"
+{
+  objects 100 'sort' | sed -e '$d' -e '/append user/d' -e 's,"{name}.o","{user}/{name}.o",'
+  leaks
+} > recipes
+expect_six_reported 6
+expect_count 1 'HARMLESS: `user`'
+
+echo "six variables, in 100 rules that each read the next"
+for n in $(seq 100); do
+  printf 'rule "%s"\n  append read "%s"\n' "$n" "$((n + 1))"
+  leaks
+done > recipes
+echo 'file "101"' >> recipes
+expect_six_reported 600
+
 echo "the longest chain of the most deeply nested rules"
 indent=' '
 value='read stem'
