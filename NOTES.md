@@ -25,6 +25,8 @@
   alone, only one is blamed, and the other is reported as having no effect on its own.
 - Above 10 lookups of one kind, not every combination is tried, and the report warns of that. Each
   environment variable is a kind of its own.
+- A variable can be canceled by another kind of lookup, as `$HOME` is by `replace user "x"`, or by a
+  variable whose row a sort swaps with its own. It's then harmless too.
 - A lookup that's written in the first argument of a `replace` is harmless if every row that the
   `replace` changes comes out the same in both builds, as it does if it changes none. That goes for
   `list` too, but not for a lookup that gets there through a recipe's variable or another target.

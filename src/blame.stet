@@ -40,7 +40,8 @@ pub fn assign(bench: Bench, actual: Divergence) -> Blame {
   claim bench.matches_first(result.held)
 
   erased = bench.suspects.filter(suspect => not actual.reaches_output(suspect))
-  held = repair.minimal(bench, repair.release(bench, bench.suspects, erased))
+  (held, is_tangled) =
+    untangle(bench, repair.minimal(bench, repair.release(bench, bench.suspects, erased)))
   var blame = Blame {
     causes: held.filter(lookup => actual.reaches_output(lookup)),
     held,
@@ -58,11 +59,33 @@ pub fn assign(bench: Bench, actual: Divergence) -> Blame {
     blame.causes = if leaking.is_empty() { reaching } else { leaking }
   }
 
-  for circumstance in groups.circumstances(held) { blame.clear_sorted(bench, circumstance) }
+  for circumstance in groups.circumstances(held) {
+    blame.clear_sorted(bench, circumstance, is_tangled)
+  }
+
   blame.clear_untried(bench)
   omitting = held.filter(lookup => only_leaves_out_lines(bench, actual, held, lookup))
   blame.causes.append(blame.without_scrubbers(omitting))
   blame
+}
+
+// A variable may hold another circumstance's text, as $HOME holds the user's name, so that lookups
+// of different kinds cancel each other. This releases together those whose rows the real builds
+// erase, and says whether any such are still held.
+fn untangle(bench: Bench, take held: List<Lookup>) -> (List<Lookup>, Bool) {
+  claim if bench.matches_first(old held) { bench.matches_first(result.0) }
+  claim every lookup in result.0 { (old held).has(lookup) }
+
+  kinds = groups.circumstances(held)
+  if kinds.size < 2 or not kinds.any(kind => kind is :variable(_)) { return (held, false) }
+
+  erased = routes.erased(bench, held)
+  count = held.size
+  for group in groups.across_circumstances(erased) { held = repair.release(bench, held, group) }
+  if held.size < count { held = repair.minimal(bench, held) }
+
+  is_tangled = without(held, erased).size < held.size
+  (held, is_tangled)
 }
 
 fn Blame.without_scrubbers(self, lookups: [Lookup]) -> List<Lookup> {
@@ -94,13 +117,14 @@ fn Blame.clear_untried(edit self, bench: Bench) {
 }
 
 // Sorting may swap one lookup's row with another's. If the other also leaks in another way, then
-// both have to be held, though the first never gets to the output.
-fn Blame.clear_sorted(edit self, bench: Bench, circumstance: Circumstance) {
+// both have to be held, though the first never gets to the output. If the repair is tangled, the
+// other may be of any circumstance.
+fn Blame.clear_sorted(edit self, bench: Bench, circumstance: Circumstance, is_tangled: Bool) {
   claim every cause in @causes { (old @causes).has(cause) }
   claim if (old @causes).size > 0 { @causes.size > 0 }
   claim @held == old @held
 
-  group = @held.filter(lookup => lookup.question.circumstance() == circumstance)
+  group = @held.filter(lookup => is_tangled or lookup.question.circumstance() == circumstance)
   if group.size < 2 { return }
 
   rest = without(@held, group)

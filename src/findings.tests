@@ -527,3 +527,48 @@ test "erased stamps in picked targets are grouped with the one that both builds 
   expect found.harmless.map(each => ([each.lookup] + each.others).map(one => one.site.target))
     == [["all"], ["alice/1.log", "common.log", "alice/2.log"], ["all"]]
 }
+
+test "a variable is harmless if a lookup of another kind cancels it" {
+  (filter, value) = each(("replace", `user "x"`), ("drop", "user"))
+  recipes: List<Text> = [
+    `rule "out"`,
+    "  write read \"log\" | {filter} {value}",
+    `rule "log"`,
+    `  append "In {$HOME}"`,
+    `  append clock`,
+    `vary $HOME "/home/alice" "/home/bob"`,
+  ]
+  expect cause_lines(recipes) == [5]
+  expect harmless_lines(recipes).map(each => each.0) == [4, 2]
+}
+
+test "two variables that sorting swaps are neither blamed nor traced for that" {
+  (leak, line) = each((`  append clock`, 7), (`  append "Id {a | checksum}"`, 4))
+  recipes: List<Str> = [
+    `rule "out"`,
+    `  write read "log" | sort`,
+    `rule "log"`,
+    `  a = $A`,
+    `  append a`,
+    `  append $B`,
+    leak,
+    `vary $A "x" "y"`,
+    `vary $B "y" "x"`,
+  ]
+  expect cause_lines(recipes) == [line]
+  expect traced_lines(recipes)[..2] == [2, 7]
+  expect harmless_lines(recipes).has((6, :filter(:sort)))
+}
+
+test "a trace avoids a copy that a lookup of another kind scrubs" {
+  expect traced_lines([
+    `rule "out"`,
+    `  write read "log" | replace user "builder"`,
+    `rule "log"`,
+    `  home = $HOME`,
+    `  append "In {home}"`,
+    `  id = home | checksum`,
+    `  append id`,
+    `vary $HOME "/home/alice" "/home/bob"`,
+  ]) == [2, 7, 6, 4]
+}

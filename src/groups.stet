@@ -26,6 +26,12 @@ pub fn candidates(lookups: [Lookup]) -> List<List<Lookup>> {
   groups
 }
 
+// The lookups of two circumstances or more, for each choice of them.
+pub fn across_circumstances(lookups: [Lookup]) -> List<List<Lookup>> {
+  parts = lookups.group_by(lookup => lookup.question.circumstance()).values()
+  unions(parts).filter(union => not parts.has(union))
+}
+
 // What these lookups ask about, in the order of the report's table.
 pub fn circumstances(lookups: [Lookup]) -> List<Circumstance> {
   asked = Set.of(lookups.map(lookup => lookup.question.circumstance()))
