@@ -5,9 +5,15 @@ import ./findings
 const examples = embed "../examples/"
 
 // The lines of the causes, and then those of the harmless lookups.
-fn verdicts(name: Str, goal: Str) -> (List<Int>, List<Int>) {
+fn verdicts(name: Str, goal: Str, set: (Text, Text)? = none) -> (List<Int>, List<Int>) {
   (_, text) = examples.first_where(file => file.0 == name) else panic("there's no such example")
-  found = findings.investigate(book.parse(text.utf8_lossy()), goal)
+  var recipes = book.parse(text.utf8_lossy())
+  if set is some((variable, value)) {
+    recipes.environments.first.set(variable, value)
+    recipes.environments.second.set(variable, value)
+  }
+
+  found = findings.investigate(recipes, goal)
   (
     found.causes.map(each => each.lookup.site.place.line),
     found.harmless.map(each => each.lookup.site.place.line),
@@ -25,4 +31,15 @@ test "the user decides which file is read" {
 
 test "the scrubber misses only the name in capitals" {
   expect verdicts("scrubbed.twice", "archive") == ([12], [13, 17, 9])
+}
+
+test "the build path leaks through its checksum, unless both builds have the same one" {
+  expect verdicts("build-path.twice", "package") == ([13], [10])
+  expect verdicts("build-path.twice", "package", ("PWD", "/build")) == ([], [])
+}
+
+test "SOURCE_DATE_EPOCH takes the place of the clock" {
+  expect verdicts("source-date-epoch.twice", "manual") == ([12], [])
+  expect verdicts("source-date-epoch.twice", "manual", ("SOURCE_DATE_EPOCH", "1700000000"))
+    == ([], [])
 }
