@@ -157,5 +157,11 @@ fn stem_of(pattern: Str, target: Str) -> Str? {
 
 // What the first and the second environment say to a question.
 pub fn Book.answers(self, question: Question) -> (Text, Text) {
+  // A variable's answers differ exactly when its values do, so an unset one isn't an empty one.
+  claim if question is :variable(name) {
+    (result.0 == result.1)
+      == (@environments.first.variables.get(name) == @environments.second.variables.get(name))
+  }
+
   (@environments.first.answer(question, @folder), @environments.second.answer(question, @folder))
 }

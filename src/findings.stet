@@ -36,6 +36,15 @@ pub fn investigate(book: Book, goal: Str) -> Findings {
     }
   }
 
+  // Nor is a lookup called harmless if both builds get the same answer.
+  claim if succeeds {
+    every each in result.harmless {
+      every lookup in [each.lookup] + each.others {
+        book.answers(lookup.question).0 != book.answers(lookup.question).1
+      }
+    }
+  }
+
   inquiry = settle(book, goal)
   detoured = without(inquiry.detoured, inquiry.verdict.causes)
   var endings = harmless_on_detours(book, goal, detoured)
@@ -66,6 +75,12 @@ fn settle(book: Book, goal: Str) -> Inquiry {
         and run.lookups.has(lookup)
         and book.answers(lookup.question).0 != book.answers(lookup.question).1
         and idle.can_change_output(book, goal, lookup.question.circumstance())
+    }
+  }
+
+  claim if succeeds {
+    every lookup in result.suspects {
+      book.answers(lookup.question).0 != book.answers(lookup.question).1
     }
   }
 
@@ -143,7 +158,9 @@ fn gather(inquiry: Inquiry, endings: Map<Lookup, Ending>) -> Findings {
 
   claim result.causes.is_empty() == inquiry.verdict.causes.is_empty()
   claim every each in result.harmless {
-    every lookup in [each.lookup] + each.others { not inquiry.verdict.causes.has(lookup) }
+    every lookup in [each.lookup] + each.others {
+      inquiry.suspects.has(lookup) and not inquiry.verdict.causes.has(lookup)
+    }
   }
 
   Inquiry { bench, actual, verdict, suspects, in_both, .. } = inquiry

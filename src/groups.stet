@@ -34,6 +34,11 @@ pub fn across_circumstances(lookups: [Lookup]) -> List<List<Lookup>> {
 
 // What these lookups ask about, in the order of the report's table.
 pub fn circumstances(lookups: [Lookup]) -> List<Circumstance> {
+  claim every lookup in lookups { result.has(lookup.question.circumstance()) }
+  claim every each in result {
+    any lookup in lookups { lookup.question.circumstance() == each }
+  }
+
   asked = Set.of(lookups.map(lookup => lookup.question.circumstance()))
   asked.keys().sorted_by(each => each.rank())
 }
