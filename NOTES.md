@@ -54,6 +54,8 @@
   values. Otherwise it's left out, as it is if it has no counterpart.
 - A name or a condition is harmless if changing it alone leaves the output the same, however the
   circumstances are set. What it picked is then blamed as if both builds had picked that.
+- If a variable differs and over 10 lookups of one kind matter, such names and conditions are only
+  changed alone in some settings, and all together in the rest.
 - A setting in which the build fails counts as a change to the output. But a lookup that can't be
   changed alone, as when two together name a file, is harmless if its own rows are erased. The
   report may then just say that it has no effect on its own.

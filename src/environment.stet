@@ -53,9 +53,12 @@ pub fn Environments.circumstances(self) -> List<Circumstance> {
   built_in + @varied().map(name => Circumstance.variable(name))
 }
 
-// Each choice of the circumstances that are as in the first build, beginning with all of them.
-pub fn Environments.settings(self) -> List<List<Circumstance>> {
-  var all: List<List<Circumstance>> = [[]]
+// The circumstances that are as in the first build.
+pub type Setting = List<Circumstance>
+
+// Every setting, beginning with the first build's.
+pub fn Environments.settings(self) -> List<Setting> {
+  var all: List<Setting> = [[]]
   for circumstance in @circumstances() { all.append(all.map(same => same + [circumstance])) }
   all.reversed()
 }

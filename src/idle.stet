@@ -5,7 +5,7 @@ import ./blame { Blame }
 import ./book { Book }
 import ./build { Mix }
 import ./divergence { Divergence, Ending }
-import ./environment { Circumstance }
+import ./environment { Circumstance, Setting }
 import ./experiment { Bench, Pins }
 import ./groups
 import ./repair { without }
@@ -44,21 +44,41 @@ pub fn more_pins(bench: Bench, actual: Divergence, verdict: Blame) -> Pins? {
     return none
   }
 
+  // With variables there are up to 512 settings, which is too many to try for each of many lookups.
+  // So those are picked out in a few settings, and then checked together in the rest.
+  all = book.environments.settings()
+  is_costly = not book.environments.varied().is_empty() and not groups.are_all_tried(verdict.held)
+  var tried = copy all[..if is_costly { 1 } else { all.size }]
+  loop {
+    pinned = try with_idle_causes(bench, verdict, tried)
+    objection = all.first_where(same => not tried.has(same) and not is_idle_in(bench, same, pinned))
+      else return Pins { ..bench.pins, lookups: pinned }
+    tried.push(objection)
+  }
+}
+
+// The pinned lookups, along with more that are idle in these settings, if there are any.
+fn with_idle_causes(bench: Bench, verdict: Blame, settings: [Setting]) -> List<Lookup>? {
+  claim if result is some(lookups) {
+    (any cause in verdict.causes { lookups.has(cause) })
+      and every lookup in bench.pins.lookups { lookups.has(lookup) }
+  }
+
   var pinned = copy bench.pins.lookups, causes = Set.of(verdict.causes)
   for group in candidates(bench, verdict) {
     if not group.any(lookup => causes.has(lookup)) { continue }
 
     // Changing a name skips the lookups in what it picked, so along with it they'd all seem idle.
     fresh = without(group, pinned)
-    if not are_idle(bench, fresh) { continue }
+    if not are_idle(bench, settings, fresh) { continue }
 
     more = fresh + pinned
-    if not are_idle(bench, more) { continue }
+    if not are_idle(bench, settings, more) { continue }
     pinned = more
     for lookup in group { _ = causes.swap_remove(lookup) }
   }
 
-  if pinned.size == bench.pins.lookups.size { none } else { Pins { ..bench.pins, lookups: pinned } }
+  if pinned.size == bench.pins.lookups.size { none } else { pinned }
 }
 
 // Small groups come first, and then early ones, so that an idle name is pinned before any lookup in
@@ -83,14 +103,17 @@ pub fn can_change_output(book: Book, goal: Str, circumstance: Circumstance) -> B
   })
 }
 
-// Whether changing just these lookups leaves the output alone, in every setting.
-fn are_idle(bench: Bench, lookups: [Lookup]) -> Bool {
+// Whether changing just these lookups leaves the output alone, in each of the settings.
+fn are_idle(bench: Bench, settings: [Setting], lookups: [Lookup]) -> Bool {
   Bench { book, goal, .. } = bench
 
   // Most causes fail the first test, which takes only one build.
   output(book, goal, book.environments.circumstances(), lookups) == bench.first_output
-    and book.environments.settings()
-      .all(same => output(book, goal, same, lookups) == output(book, goal, same, []))
+    and settings.all(same => is_idle_in(bench, same, lookups))
+}
+
+fn is_idle_in(bench: Bench, same: Setting, lookups: [Lookup]) -> Bool {
+  output(bench.book, bench.goal, same, lookups) == output(bench.book, bench.goal, same, [])
 }
 
 // Returns none if this mixture doesn't build.

@@ -130,6 +130,16 @@ done > recipes
 echo 'file "101"' >> recipes
 expect_six_reported 600
 
+echo "six variables, in 100 targets that one of them picks in 100 places"
+{
+  echo 'rule "package"'
+  seq 100 | sed 's,.*,  append read "{$CC}/&.o",'
+  echo 'rule "%.o"'
+  leaks
+} > recipes
+expect_six_reported 6
+expect_count 100 'HARMLESS: `$CC`'
+
 echo "the longest chain of the most deeply nested rules"
 indent=' '
 value='read stem'
