@@ -80,7 +80,8 @@
   and values each nest at most 32 deep. These limits protect the stack.
 - A target's name has at most 4,096 bytes, so a chain whose names keep doubling is an error too.
 - If `vary` is given twice for one circumstance, the later line wins. `--same` overrides it, and
-  `--set` overrides both. `--set` only takes environment variables.
+  `--set` overrides both. `--set` only takes environment variables, and values in UTF-8: any other
+  byte becomes a private-use character.
 - A file mentions an environment variable in any rule, even one that isn't run, or by `vary`. One
   that's in a comment, a source file or a string's plain text doesn't count.
 - At most 6 environment variables may differ, used or not, and with `--show` too.

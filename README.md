@@ -1,9 +1,9 @@
 # Building Twice on Purpose
 
 `twice` shows why identical sources can give different packages. It builds a small recipe file in
-two imaginary environments, whose clock, user name and directory order differ. If the outputs
-differ, it traces them back to the operations that first saw different values. It reads the one
-file that you name, and writes none.
+two imaginary environments, whose clock, user name and directory order differ, along with any
+environment variables that the file varies. If the outputs differ, it traces them back to the
+operations that first saw different values. It reads the one file that you name, and writes none.
 
     stet build -o tmp/twice
     tmp/twice examples/package.twice
@@ -41,6 +41,13 @@ More to try:
     tmp/twice examples/sorted-too-late.twice too-late in-time
     tmp/twice examples/personal-settings.twice
     tmp/twice examples/scrubbed.twice
+    tmp/twice examples/build-path.twice
+    tmp/twice examples/source-date-epoch.twice --set SOURCE_DATE_EPOCH=1700000000
+
+`--same NAME` gives the second build the first one's `clock`, `user`, `listing` or environment
+variable, even one that's unset. `--set NAME=VALUE` gives both builds that value, and beats `vary`
+and `--same`. A name's last `--set` wins. Both take a variable's name without its `$`, and the file
+has to mention it. After these options, at most 6 variables may differ.
 
 With no target, it builds the first rule that isn't a pattern. It exits with 0 if the outputs are
 identical, 1 if any differ, and 2 after an error.
@@ -50,6 +57,10 @@ identical, 1 if any differ, and 2 after an error.
 ```text
 # Optional. `vary clock "then" "now"` works the same way.
 vary user "maria" "root"
+
+# An environment variable is unset in both builds, unless a line like these gives its values.
+vary $PWD "/build/one" "/tmp/two"
+vary $DEBUG unset "1"
 
 # A source file in the virtual folder.
 file "src/a.txt"
@@ -84,6 +95,7 @@ indented, and `#` begins a comment. Every value is a list of lines.
 | `read NAME` | a source file or a target |
 | `list FOLDER` | a folder's source files and `subfolders/`, unsorted. The top folder is `"."` |
 | `clock`, `user` | the imaginary time and user name |
+| `$NAME` | an imaginary environment variable. It has no lines if it's unset, and one blank line if it's `""`. In a string, write `{$NAME}`. A name has capitals, digits and `_`, and doesn't begin with a digit |
 | `target`, `stem` | the name that's being built, and what `%` matched |
 | `VALUE \| FILTER` | the value, filtered. To use a pipeline, `read` or `list` as an argument, put it in parentheses |
 
@@ -102,11 +114,13 @@ indented, and `#` begins a comment. Every value is a list of lines.
 
 ## How blame is decided
 
-A *lookup* is one `clock`, `user` or `list`, run for one target. To be blamed, it has to pass two
-tests. Its difference must reach the output through steps that all differ between the two builds.
-And it must be needed for a *repair*: `twice` runs further builds in which some lookups get the
-first build's answers, to find a minimal set that makes the outputs match. That's how a listing is
-cleared when it's sorted together with a timestamp, though the sorted text still differs.
+A *lookup* is one `clock`, `user`, `list` or `$NAME`, run for one target. Each environment variable
+is a *circumstance* of its own, as the clock, the user and the listing order are. To be blamed, a
+lookup has to pass two tests. Its difference must reach the output through steps that all differ
+between the two builds. And it must be needed for a *repair*: `twice` runs further builds in which
+some lookups get the first build's answers, to find a minimal set that makes the outputs match.
+That's how a listing is cleared when it's sorted together with a timestamp, though the sorted text
+still differs.
 
 A lookup may pick a target or a branch, as in `read "home/{user}/log"`. If both ways look at the
 clock, say, the first build's `clock` can be a cause too, even if all it did was keep a line from
@@ -116,7 +130,12 @@ stamp is erased, that `clock` is listed as harmless, as it would be had both bui
 Lookups can also cancel each other, as with `replace user "builder"`. Those of one kind are tried
 in every combination if at most 10 are left, and in larger groups otherwise. The report says when
 that happened, since a difference that was canceled inside text that still differs could then be
-blamed.
+blamed. If a variable is among them, those of different kinds are tried together too, where the
+real builds erase their rows.
+
+A lookup that only scrubs isn't a cause. If every row that a `replace` changes comes out the same in
+both builds, a lookup that's written in its first argument is harmless, even if a missed copy still
+leaks.
 
 A cause's trace is the shortest way on which its difference survives. If it takes several ways, they
 are followed one line of text at a time, so a line that's sorted away or overwritten is passed over
@@ -129,7 +148,8 @@ that the cause changed, added or reordered, and whose difference reaches the out
 first pair that differs. A build that has none left gets `(no line)`.
 
 Each cause costs a few more builds, so the time grows with the square of their number. A thousand
-targets that each leak the time take about 4 seconds.
+targets that each leak the time take about 4 seconds. A hundred that each leak six variables take
+from under a second, with one pattern rule, to about 6, if each leak has its own line and branch.
 
 ## What's proved, and what's tested
 
@@ -150,18 +170,22 @@ Proved, for every input:
   and the trace says that its difference reaches the output. If the second build went another way,
   the difference may be that of a lookup of the same kind on that way. That the trace is right is
   only tested.
+- An environment variable that's equal in both builds is never a cause, and never listed as
+  harmless. An unset one and an empty one give different answers.
+- No build starts unless at most 6 variables differ once the options are applied. Counting them,
+  applying the options and accepting 6 are only tested.
 - Blame takes at most one round for each lookup of the first build, and one more. The rounds that
   look for a repair and that check a trace are bounded too. That the builds and searches within a
   round come to an end is only tested.
-- Nothing between reading the file and printing the report can see the real clock, user or folders.
-  The compiler checks this.
+- Nothing between reading the file and printing the report can see the real clock, user, folders or
+  environment variables. The compiler checks this.
 
 Checked on every call, with a proof that the check can't be skipped:
 - A CAUSE is printed for a goal exactly when its outputs differ. If the findings ever said
   otherwise, `twice` would crash and print no report.
-- A circumstance is only blamed if it changes the output, for some setting of the other two. Those
+- A circumstance is only blamed if it changes the output, for some setting of all the others. Those
   settings are built to find out, and one that fails to build counts as a change. This doesn't say
-  that the right `clock`, `user` or `list` is blamed, if there are several.
+  that the right lookup is blamed, if several ask about it.
 - The repair makes the outputs match, and doesn't if any one lookup is left out of it. This rests
   on a check that holding every differing lookup repeats the first build. The report only shows a
   part of the repair, and that it shows every leak is only tested.
@@ -178,3 +202,7 @@ What a trace quotes, and which lookups are listed as harmless, are only tested a
 headers, whose rows change, appear or move and are then overwritten or sorted, have to get the
 quotes that a separate model expects. Erased stamps in a picked target, branch or loop have to get
 the same report as in a recipe that has the first build's pick written in.
+
+The rule for scrubbers is only tested, on generated logs whose rows are scrubbed, missed, added or
+moved. Generated recipes with variables are checked against builds of every setting, and a variable
+that has the user's values has to get the user's report.

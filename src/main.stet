@@ -24,7 +24,11 @@ data Options {
 type Turn = first | second
 
 Options is cli.Cli {
-  file as "FILE", targets as "TARGET", same as "--same", set as "--set NAME=VALUE", show as "--show"
+  file as "FILE",
+  targets as "TARGET",
+  same as "--same NAME",
+  set as "--set NAME=VALUE",
+  show as "--show"
 }
 
 data Failure { message: Text }
@@ -151,6 +155,9 @@ fn exit_code(first: [Text], second: [Text]) -> u8 {
 }
 
 fn answer(text: Str, options: Options) -> Outcome uses nothing {
+  claim before build_twice(given, _) { given.environments.varied().size <= 6 }
+  claim before run_turn(given, _, _) { given.environments.varied().size <= 6 }
+
   var recipes = parse(text)
   adjust(edit recipes.environments, options.same, options.set)
 
