@@ -37,7 +37,7 @@ pub fn assign(bench: Bench, actual: Divergence) -> Blame {
   // If any suspect's difference is left, something is blamed.
   claim if bench.suspects.any(suspect => actual.reaches_output(suspect)) { result.causes.size > 0 }
 
-  claim bench.matches_first(result.held)
+  claim bench.matches_first(result.held) and needs_each(bench, result.held)
 
   erased = bench.suspects.filter(suspect => not actual.reaches_output(suspect))
   (held, is_tangled) =
@@ -69,20 +69,25 @@ pub fn assign(bench: Bench, actual: Divergence) -> Blame {
   blame
 }
 
+spec fn needs_each(bench: Bench, held: [Lookup]) -> Bool {
+  every at in 0..held.size { not bench.matches_first(repair.all_but(held, at)) }
+}
+
 // A variable may hold another circumstance's text, as $HOME holds the user's name, so that lookups
 // of different kinds cancel each other. This releases together those whose rows the real builds
 // erase, and says whether any such are still held.
 fn untangle(bench: Bench, take held: List<Lookup>) -> (List<Lookup>, Bool) {
   claim if bench.matches_first(old held) { bench.matches_first(result.0) }
+  claim if needs_each(bench, old held) { needs_each(bench, result.0) }
   claim every lookup in result.0 { (old held).has(lookup) }
 
   kinds = groups.circumstances(held)
   if kinds.size < 2 or not kinds.any(kind => kind is :variable(_)) { return (held, false) }
 
   erased = routes.erased(bench, held)
-  count = held.size
-  for group in groups.across_circumstances(erased) { held = repair.release(bench, held, group) }
-  if held.size < count { held = repair.minimal(bench, held) }
+  var fewer = copy held
+  for group in groups.across_circumstances(erased) { fewer = repair.release(bench, fewer, group) }
+  if fewer.size < held.size { held = repair.minimal(bench, fewer) }
 
   is_tangled = without(held, erased).size < held.size
   (held, is_tangled)

@@ -64,7 +64,7 @@ fn release_each(bench: Bench, lookups: [Lookup]) -> List<Lookup> {
   held
 }
 
-fn all_but(lookups: [Lookup], at: Size) -> List<Lookup> {
+pub fn all_but(lookups: [Lookup], at: Size) -> List<Lookup> {
   claim result == lookups[..at] + lookups[at + 1..]
 
   var rest = copy lookups
