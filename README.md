@@ -150,6 +150,8 @@ first pair that differs. A build that has none left gets `(no line)`.
 Each cause costs a few more builds, so the time grows with the square of their number. A thousand
 targets that each leak the time take about 4 seconds. A hundred that each leak six variables take
 from under a second, with one pattern rule, to about 6, if each leak has its own line and branch.
+It's slower if 100 separate rules each include the next, and each of their 600 leaks is also written
+twice or through a branch. That has taken up to 35 seconds.
 
 ## What's proved, and what's tested
 

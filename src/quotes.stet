@@ -46,6 +46,10 @@ pub fn narrow_one_row(route: [Pair], both: Divergence) -> List<Pair>? {
       :read_file => if route[at - 1].action is not :finish { return none }
       :filter(:sort | :reverse) => {}
       :filter(:unique | :first | :last | :count) | :branch | :loop_item => return none
+      // If it's the changed row that's overwritten, just a part of that gets to the output.
+      :filter(:overwrite) => if only_changed_row(first, second) != row { return none }
+      // An unset variable has no row.
+      :lookup(:variable(_)) if first.count("\n") + second.count("\n") == 1 => row = (first, second)
       :lookup(_) | :template | :filter(_) => row = try only_changed_row(first, second)
     }
 

@@ -136,7 +136,8 @@ table Handling | code: Str {
 type Handlings = List<(Handling, Bool)> where it.size <= 5
 
 test "the quick way quotes the same rows as the search does" (handlings: Handlings) {
-  var text = "rule \"0\"\n  append user\n"
+  values = each(`"alice" "bob"`, `unset "bob"`, `"" unset`)
+  var text = "vary $A {values}\nrule \"0\"\n  append $A\n"
   for at, (handling, adds_row) in handlings {
     text.add("rule \"{at + 1}\"\n  text = read \"{at}\"\n  append {handling.code}\n")
     if adds_row { text.add("  append \"bob\"\n") }
@@ -158,4 +159,15 @@ test "the quick way quotes the same rows as the search does" (handlings: Handlin
   nothing = Set<Key>()
   expect quick
     == narrow(route, Sides(both, first, second), cause, Erased { actual: both, steps: nothing })
+}
+
+test "a row that a filter drops or overwrites in one build is left to the search" {
+  value =
+    each(`user | keep "l"`, `"{user | checksum}\nalice" | sort | join "+" | overwrite "a" "0"`)
+  recipes = book.parse("rule \"out\"\n  append {value}")
+  both = divergence.Divergence(
+    build.traced(recipes, :first, "out"),
+    build.traced(recipes, :second, "out"),
+  )
+  expect narrow_one_row(both.route(both.origins.keys()[0]), both) is none
 }

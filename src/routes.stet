@@ -35,9 +35,11 @@ pub fn between(
   trial = try compare(bench, one, other, Choices())
   if not trial.both.reaches_output(cause) { return none }
 
-  // Following every row costs far more than the builds do, if the texts are long.
+  // Variables can make hundreds of causes, and following every row for each costs far more than the
+  // builds do.
   only = trial.both.route(cause)
-  if not only.any(pair => erased.steps.has(pair.key))
+  if not bench.book.environments.mentioned.is_empty()
+      and not only.any(pair => erased.steps.has(pair.key))
       and quotes.narrow_one_row(only, trial.both) is some(narrowed) {
     return narrowed
   }
