@@ -59,10 +59,9 @@ pub fn assign(bench: Bench, actual: Divergence) -> Blame {
     blame.causes = if leaking.is_empty() { reaching } else { leaking }
   }
 
-  for circumstance in groups.circumstances(held) {
-    blame.clear_sorted(bench, circumstance, is_tangled)
-  }
-
+  kinds = groups.circumstances(held)
+  for kind in kinds { blame.clear_sorted(bench, [kind]) }
+  if is_tangled { blame.clear_sorted(bench, kinds) }
   blame.clear_untried(bench)
   omitting = held.filter(lookup => only_leaves_out_lines(bench, actual, held, lookup))
   blame.causes.append(blame.without_scrubbers(omitting))
@@ -122,21 +121,24 @@ fn Blame.clear_untried(edit self, bench: Bench) {
 }
 
 // Sorting may swap one lookup's row with another's. If the other also leaks in another way, then
-// both have to be held, though the first never gets to the output. If the repair is tangled, the
-// other may be of any circumstance.
-fn Blame.clear_sorted(edit self, bench: Bench, circumstance: Circumstance, is_tangled: Bool) {
+// both have to be held, though the first never gets to the output.
+fn Blame.clear_sorted(edit self, bench: Bench, kinds: [Circumstance]) {
   claim every cause in @causes { (old @causes).has(cause) }
   claim if (old @causes).size > 0 { @causes.size > 0 }
   claim @held == old @held
 
-  group = @held.filter(lookup => is_tangled or lookup.question.circumstance() == circumstance)
+  group = @held.filter(lookup => kinds.has(lookup.question.circumstance()))
   if group.size < 2 { return }
 
   rest = without(@held, group)
   found = routes.erasures(bench, @held, rest + bench.counterparts.of(rest), group) else return
   unsorted = @causes.filter(cause => not found.sorts.has(cause))
   if not unsorted.is_empty() { @causes = unsorted }
-  @erasures[circumstance] = found
+  for kind in kinds {
+    edit known = @erasures.get_or_insert(kind, Erasures {})
+    known.steps.add_all(found.steps)
+    for lookup, sort in found.sorts { known.sorts[lookup] = sort }
+  }
 }
 
 // A recipe may use one variable both to scrub a name from a file and to sign the result. Holding

@@ -572,3 +572,17 @@ test "a trace avoids a copy that a lookup of another kind scrubs" {
     `vary $HOME "/home/alice" "/home/bob"`,
   ]) == [2, 7, 6, 4]
 }
+
+test "a trace avoids a scrubbed line that also carries a variable's difference" {
+  expect traced_lines([
+    `rule "out"`,
+    `  write read "all" | replace clock "x"`,
+    `rule "all"`,
+    `  append read "log"`,
+    `  append read "log" | checksum`,
+    `rule "log"`,
+    `  append clock`,
+    `  append $A`,
+    `vary $A "one" "other"`,
+  ]) == [2, 5, 7]
+}
