@@ -63,6 +63,9 @@ pub fn assign(bench: Bench, actual: Divergence) -> Blame {
   for kind in kinds { blame.clear_sorted(bench, [kind]) }
   if is_tangled { blame.clear_sorted(bench, kinds) }
   blame.clear_untried(bench)
+
+  // Up to here, every cause's own difference gets to the output. The rest rely on a counterpart's.
+  prove every cause in blame.causes { actual.reaches_output(cause) }
   omitting = held.filter(lookup => only_leaves_out_lines(bench, actual, held, lookup))
   blame.causes.append(blame.without_scrubbers(omitting))
   blame
@@ -93,6 +96,8 @@ fn untangle(bench: Bench, take held: List<Lookup>) -> (List<Lookup>, Bool) {
 }
 
 fn Blame.without_scrubbers(self, lookups: [Lookup]) -> List<Lookup> {
+  claim every lookup in result { lookups.has(lookup) and not @scrubbers.has(lookup) }
+
   lookups.filter(lookup => not @scrubbers.has(lookup))
 }
 
