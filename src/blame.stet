@@ -42,6 +42,8 @@ pub fn assign(bench: Bench, actual: Divergence) -> Blame {
   erased = bench.suspects.filter(suspect => not actual.reaches_output(suspect))
   (held, is_tangled) =
     untangle(bench, repair.minimal(bench, repair.release(bench, bench.suspects, erased)))
+  prove every lookup in held { bench.suspects.has(lookup) }
+
   var blame = Blame {
     causes: held.filter(lookup => actual.reaches_output(lookup)),
     held,
@@ -66,6 +68,7 @@ pub fn assign(bench: Bench, actual: Divergence) -> Blame {
 
   // Up to here, every cause's own difference gets to the output. The rest rely on a counterpart's.
   prove every cause in blame.causes { actual.reaches_output(cause) }
+  prove every cause in blame.causes { bench.suspects.has(cause) }
   omitting = held.filter(lookup => only_leaves_out_lines(bench, actual, held, lookup))
   blame.causes.append(blame.without_scrubbers(omitting))
   blame
