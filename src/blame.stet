@@ -3,6 +3,7 @@
 // The traces alone would blame too much: sorted text that also holds the time still differs, though
 // the order is gone. Experiments alone would too: changing just one of two lookups can break a step
 // that evens them out in both real builds. So a cause has to pass both tests.
+import ./book { Book }
 import ./divergence { Divergence }
 import ./environment { Circumstance }
 import ./experiment { Bench }
@@ -10,6 +11,7 @@ import ./groups
 import ./repair { without }
 import ./routes
 import ./scrubbers { Scrubbers }
+import ./scrubbing { Scrubbing }
 import ./sites { Lookup }
 import ./ways { Erasures }
 
@@ -22,6 +24,11 @@ pub data Blame {
   // What's erased when all the held lookups of a circumstance change at once, as they really do.
   erasures: Map<Circumstance, Erasures> = Map(),
   scrubbers: Scrubbers,
+  scrubbing: Scrubbing?,
+  // The lookups that only seem to matter since changing them would undo a scrub.
+  scrubbed: Set<Lookup> = Set(),
+  // The book that keeps the repaired build's scrubbed rows scrubbed.
+  repaired: Book? = none,
 }
 
 // `actual` compares the two real builds.
@@ -49,15 +56,19 @@ pub fn assign(bench: Bench, actual: Divergence) -> Blame {
     held,
     canceling_groups: [],
     scrubbers: scrubbers.find(bench.book, bench.goal),
+    scrubbing: scrubbing.find(bench.book, bench.goal),
   }
 
+  if not held.is_empty() { blame.repaired = blame.scrubbing?.book_for(bench, held) }
   blame.clear_canceled(bench)
-  blame.causes = blame.without_scrubbers(blame.causes)
+  blame.note_scrubbed(held)
+  blame.causes = blame.without_scrubbed(blame.causes)
 
   // A mixture can match by coincidence, with only erased lookups held. The traces decide then.
   if blame.causes.is_empty() {
     reaching = bench.suspects.filter(suspect => actual.reaches_output(suspect))
-    leaking = blame.without_scrubbers(reaching)
+    blame.note_scrubbed(reaching)
+    leaking = blame.without_scrubbed(reaching)
     blame.causes = if leaking.is_empty() { reaching } else { leaking }
   }
 
@@ -70,7 +81,7 @@ pub fn assign(bench: Bench, actual: Divergence) -> Blame {
   prove every cause in blame.causes { actual.reaches_output(cause) }
   prove every cause in blame.causes { bench.suspects.has(cause) }
   omitting = held.filter(lookup => only_leaves_out_lines(bench, actual, held, lookup))
-  blame.causes.append(blame.without_scrubbers(omitting))
+  blame.causes.append(blame.without_scrubbed(omitting))
   blame
 }
 
@@ -98,10 +109,18 @@ fn untangle(bench: Bench, take held: List<Lookup>) -> (List<Lookup>, Bool) {
   (held, is_tangled)
 }
 
-fn Blame.without_scrubbers(self, lookups: [Lookup]) -> List<Lookup> {
-  claim every lookup in result { lookups.has(lookup) and not @scrubbers.has(lookup) }
+fn Blame.note_scrubbed(edit self, lookups: [Lookup]) {
+  claim @held == old @held and @causes == old @causes
 
-  lookups.filter(lookup => not @scrubbers.has(lookup))
+  if @scrubbing is some(known) { @scrubbed.extend(known.cleared(lookups)) }
+}
+
+fn Blame.without_scrubbed(self, lookups: [Lookup]) -> List<Lookup> {
+  claim every lookup in result {
+    lookups.has(lookup) and not @scrubbers.has(lookup) and not @scrubbed.has(lookup)
+  }
+
+  lookups.filter(lookup => not @scrubbed.has(lookup) and not @scrubbers.has(lookup))
 }
 
 // A lookup that only the first build made may matter by what it kept from running. No step of that

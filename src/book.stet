@@ -3,6 +3,7 @@ import ./environment { Environments, Question }
 import ./expressions { Expression, Place, Reader, SyntaxError }
 import ./folder { Folder, is_valid_name }
 import ./outline { Entry }
+import ./scrubs { Scrubs }
 import ./statements { Statement }
 import ./trace { Key }
 
@@ -15,6 +16,9 @@ pub type Book {
   pub choices: Map<Key, Text> = Map(),
   // For a lookup's place, each `replace` whose first argument it's written in, innermost first.
   pub readonly replaces_around: Map<Place, List<Place>> = Map(),
+  pub readonly has_replace: Bool = false,
+  // The rows that stay scrubbed in every build, whatever each `replace` is told to look for.
+  pub scrubs: Scrubs = Map(),
   lines: List<Text>,
   exact_rules: Map<Text, Rule> = Map(),
   pattern_rules: Map<Text, Rule> = Map(),
@@ -109,6 +113,7 @@ fn Book.note(edit self, expression: Expression) {
   :pipeline(_, stages) = expression else return
   for stage in stages {
     if stage.filter is not :replace { continue }
+    @has_replace = true
     stage.arguments[0].each_part(inner => {
       if inner.lookup_place() is some(place) {
         @replaces_around.get_or_insert(place, []).insert(0, stage.place)

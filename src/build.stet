@@ -6,6 +6,7 @@ import ./expressions { Expression, Place, Stage }
 import ./folder { is_valid_name }
 import ./ledger { Ledger }
 import ./lines
+import ./scrubs { Scrubbed, Tally }
 import ./sites { Lookup, Site }
 import ./statements { Statement }
 import ./trace { Action, Key, Step, StepId }
@@ -40,6 +41,7 @@ pub data Run {
   outputs: List<Text>,  // the contents of each goal
   built: List<Text>,    // the targets, in the order in which they were finished
   lookups: Set<Lookup>,
+  has_mended: Bool = false,  // whether it took `Book.scrubs` to keep some row scrubbed
 }
 
 // Most experiments only need the output, and are much quicker without a trace. Only a search for a
@@ -55,6 +57,8 @@ type Builder {
   lookups: Set<Lookup> = Set(),
   steps: List<Step> = [],
   finish_steps: Map<Text, StepId> = Map(),
+  tallies: Map<Place, Tally> = Map(),
+  has_mended: Bool = false,
   // Each target whose recipe has begun to run, once for each time.
   followed: ProofOnly<List<Text>> = proof_only([]),
 }
@@ -90,7 +94,12 @@ pub fn run(book: Book, mix: Mix, goals: [Text], take choices: Choices = Map()) -
 
   var builder = Builder { book, mix, detail: :output, choices }, outputs = List<Text>()
   for goal in goals { outputs.push(builder.contents(goal, none)) }
-  Run { outputs, built: builder.ledger.products.keys(), lookups: builder.lookups }
+  Run {
+    outputs,
+    built: builder.ledger.products.keys(),
+    lookups: builder.lookups,
+    has_mended: builder.has_mended,
+  }
 }
 
 // The last step finishes the goal. A goal that's a source file has no steps.
@@ -392,10 +401,23 @@ fn Builder.filter(edit self, frame: Frame, stage: Stage, input: Value) -> Value 
   var arguments = List<Value>()
   for argument in stage.arguments { arguments.push(@evaluate(frame, argument)) }
 
-  text = stage.filter.apply(input.text, arguments.map(each => lines.inline_text(each.text)))
+  given = arguments.map(each => lines.inline_text(each.text))
+  Scrubbed { text, mended } = @apply(stage, input.text, given)
   inputs = [input.step] + arguments.map(each => each.step)
   filtered = @record(frame, stage.place, :filter(stage.filter), text, inputs)
   @record_operand(filtered, input)
   for argument in arguments { @record_operand(filtered, argument) }
+  if not mended.is_empty() {
+    @has_mended = true
+    if filtered.step is some(step) { @steps[step].mended = mended }
+  }
+
   filtered
+}
+
+fn Builder.apply(edit self, stage: Stage, input: Str, given: [Str]) -> Scrubbed {
+  book = @book
+  scrub = book.scrubs.get(stage.place)
+    else return Scrubbed { text: stage.filter.apply(input, given) }
+  scrub.apply(edit @tallies.get_or_insert(stage.place, Tally()), input, given[0], given[1])
 }

@@ -1,14 +1,14 @@
-// Keeps every build on the way that the first one took to some of its lookups.
+// Keeps every build on the way that the first one took to some of its operations.
 import ./book { Book }
 import ./build
-import ./sites { Lookup, Site }
+import ./sites { Site }
 import ./trace { Key, Step, StepId }
 
 // The recipes as they'd be if the first build's conditions, names and items were written in, where
-// they lead to these lookups. Anything else that those values are used for can still differ.
-pub fn removed(take book: Book, goal: Str, lookups: [Lookup]) -> Book {
+// they lead to these sites. Anything else that those values are used for can still differ.
+pub fn removed(take book: Book, goal: Str, ends: [Site]) -> Book {
   steps = build.traced_with_operands(book, :first, goal)
-  sites = sites_before(steps, Set.of(lookups))
+  sites = sites_before(steps, Set.of(ends))
   for step in steps {
     if not sites.has(step.key.site) { continue }
     if step.choice() is some(choice) { book.choices[step.key] = choice.text(steps) }
@@ -22,15 +22,11 @@ pub fn removed(take book: Book, goal: Str, lookups: [Lookup]) -> Book {
   book
 }
 
-// The sites of the lookups, of the blocks around them and of the reads that asked for their
-// targets.
-fn sites_before(steps: [Step], lookups: Set<Lookup>) -> Set<Site> {
+// These sites, and those of the blocks around them and of the reads that asked for their targets.
+fn sites_before(steps: [Step], ends: Set<Site>) -> Set<Site> {
   var readers = Map<Text, List<StepId>>(), pending = List<StepId>()
   for at, step in steps {
-    if step.action is :lookup(question) and lookups.has(Lookup { site: step.key.site, question }) {
-      pending.push(at)
-    }
-
+    if ends.has(step.key.site) { pending.push(at) }
     for input in step.inputs {
       if steps[input].action is :finish {
         readers.get_or_insert(steps[input].key.site.target, []).push(at)

@@ -14,7 +14,7 @@ test "the second build goes the first one's way to a lookup, and its own way els
     """)
   stamps =
     build.run(recipes, :first, ["out"]).lookups.keys().filter(each => each.question is :clock)
-  straight = removed(recipes, "out", stamps)
+  straight = removed(recipes, "out", stamps.map(each => each.site))
   expect build.run(straight, :first, ["out"]).outputs == ["alice/alice 2024-02-29 09:00:00\n"]
   expect build.run(straight, :second, ["out"]).outputs
     == ["alice/alice 2025-11-03 17:45:10\nBy bob\n"]

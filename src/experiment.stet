@@ -71,7 +71,14 @@ pub fn Bench.new(book: Book, goal: Str, take pins: Pins = Pins {}) -> Bench {
   Bench { book, goal, pins, first_output, suspects, counterparts: paired, always_held }
 }
 
-fn Bench.mix(self, held: [Lookup]) -> Mix {
+// The same experiments, on a book that differs only in its scrubs.
+pub fn Bench.with_book(self, book: Book) -> Bench {
+  from book
+
+  Bench { ..self, book }
+}
+
+pub fn Bench.mix(self, held: [Lookup]) -> Mix {
   var all = copy @always_held
   all.extend(held)
   :experiment(@pins.circumstances, all)

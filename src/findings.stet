@@ -48,11 +48,21 @@ pub fn investigate(book: Book, goal: Str) -> Findings {
   inquiry = settle(book, goal)
   detoured = without(inquiry.detoured, inquiry.verdict.causes)
   var endings = harmless_on_detours(book, goal, detoured)
-  for lookup in detoured {
-    if inquiry.verdict.scrubbers.get(lookup) is some(end) { endings[lookup] = end }
+  add_scrubbed(edit endings, inquiry.verdict, detoured)
+  gather(inquiry, endings)
+}
+
+// Gives those of the harmless lookups that scrub or are scrubbed their `replace` as an ending.
+fn add_scrubbed(edit endings: Map<Lookup, Ending>, verdict: Blame, lookups: [Lookup]) {
+  harmless = lookups.filter(lookup => endings.has(lookup) or verdict.scrubbed.has(lookup))
+  for group in by_place(harmless) {
+    end = verdict.scrubbing?.ending(group[0]) else continue
+    for lookup in group { endings[lookup] = end }
   }
 
-  gather(inquiry, endings)
+  for lookup in lookups {
+    if verdict.scrubbers.get(lookup) is some(end) { endings[lookup] = end }
+  }
 }
 
 // The last round of blame, after which nothing more was pinned.
@@ -139,7 +149,7 @@ fn harmless_on_detours(book: Book, goal: Str, lookups: [Lookup]) -> Map<Lookup, 
 
   // The rest may leak, or be canceled by other lookups. If the second build would fail on that way,
   // nothing would be harmless.
-  straight = detours.removed(book, goal, doubtful)
+  straight = detours.removed(book, goal, doubtful.map(lookup => lookup.site))
   supposed = settle(straight, goal) catch _ { return endings }
   for group in by_place(without(doubtful, supposed.verdict.causes)) {
     end = ending(supposed.bench, supposed.actual, supposed.verdict, group[0])
@@ -190,12 +200,6 @@ fn route(
   cause: Lookup,
   is_in_both: Bool,
 ) -> List<Pair> {
-  bases: List<List<Lookup>> = if is_in_both {
-    [verdict.held]
-  } else {
-    [bench.suspects, verdict.held]
-  }
-
   var avoidances: List<Set<Key>> = [Set()]
   if verdict.erasures.get(cause.question.circumstance()) is some(erasures) {
     avoidances.insert(0, erasures.steps)
@@ -203,13 +207,37 @@ fn route(
 
   for avoided in avoidances {
     erased = Erased { actual, steps: avoided }
-    for base in bases {
-      if isolated_route(bench, verdict, base, cause, erased) is some(found) { return found }
+    for (book, base) in bases(bench, verdict, cause, is_in_both) {
+      if isolated_route(bench.with_book(book), verdict, base, cause, erased) is some(found) {
+        return found
+      }
     }
   }
 
   nothing = Set<Key>()
   routes.between(bench, bench.suspects, [], cause, Erased { actual, steps: nothing }) else []
+}
+
+// The builds in which to change a cause, best first. Their books keep scrubbed rows scrubbed.
+fn bases(
+  bench: Bench,
+  verdict: Blame,
+  cause: Lookup,
+  is_in_both: Bool,
+) -> List<(read Book, List<Lookup>)> {
+  from bench, verdict
+
+  var all = List<(read Book, List<Lookup>)>()
+  all.push((verdict.repaired else bench.book, verdict.held))
+  if verdict.scrubbing is some(scrubbing) {
+    // The repair may only have needed this cause for a scrubbed copy's sake.
+    all.insert(if is_in_both { 1 } else { 0 }, (scrubbing.first.book, bench.suspects))
+    all.push((scrubbing.second.book, [cause]))
+  } else if not is_in_both {
+    all.insert(0, (bench.book, bench.suspects))
+  }
+
+  all
 }
 
 fn isolated_route(
@@ -232,6 +260,7 @@ fn isolated_route(
 // Uses the simplest pair of builds in which this lookup's difference doesn't reach the output.
 fn ending(bench: Bench, actual: Divergence, verdict: Blame, lookup: Lookup) -> Ending {
   if verdict.scrubbers.get(lookup) is some(found) { return found }
+  if verdict.scrubbing?.ending(lookup) is some(found) { return found }
   if not bench.suspects.has(lookup) { return idle.ending(bench, lookup) }
 
   alone = without(bench.suspects, [lookup])

@@ -61,7 +61,7 @@ pub fn are_all_tried(lookups: [Lookup]) -> Bool {
 }
 
 // Every union of one or more parts. Each comes before the unions that it contains.
-fn unions<T: Copy>(parts: [List<T>]) -> List<List<T>> {
+pub fn unions<T: Copy>(parts: [List<T>]) -> List<List<T>> {
   var all: List<List<T>> = [[]]
   for part in parts { all.append(all.map(union => union + part)) }
   all[1..].reversed()

@@ -93,7 +93,8 @@ fn filtered(steps: [Step], step: Step, filter: Filter) -> List<List<Part>> {
       given = arguments(steps, step)
       mixed.flat_map(part => {
         share = share_of(filter, rows[part.row], given)
-        lines.split(filter.apply("{rows[part.row]}\n", given)).map(_ => [Part { ..part, share }])
+        made = step.mended.get(part.row) else filter.apply("{rows[part.row]}\n", given)
+        lines.split(made).map(_ => [Part { ..part, share }])
       })
     }
   }

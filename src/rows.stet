@@ -4,7 +4,7 @@ import ./lineage { Part }
 import ./lines
 import ./trace { Key, Step }
 
-type Label = Size
+pub type Label = Size
 
 pub data Row {
   text: Text,
@@ -39,13 +39,13 @@ pub fn compare(first: [Step], second: [Step]) -> (List<List<Row>>, List<List<Row
   (ones, others)
 }
 
-type Labels {
+pub data Labels {
   keys: Map<Key, Label> = Map(),
   ways: Map<(Place, Label?), Label> = Map(),
   origins: Map<(Label, Label?, Size), Label> = Map(),
 }
 
-fn Labels.rows_of(edit self, steps: [Step]) -> List<List<Row>> {
+pub fn Labels.rows_of(edit self, steps: [Step]) -> List<List<Row>> {
   var all = List<List<Row>>()
   for step in steps {
     key = label(edit @keys, step.key)

@@ -3,7 +3,7 @@
 import ./book { Book }
 import ./build
 import ./detours
-import ./divergence { Ending, Pair }
+import ./divergence { Divergence, Ending, Pair }
 import ./filters { Filter }
 import ./lineage
 import ./lines
@@ -14,48 +14,84 @@ import ./trace { Key, Step }
 pub type Scrubbers = Map<Lookup, Ending>
 
 pub fn find(book: Book, goal: Str) -> Scrubbers {
-  if book.replaces_around.is_empty() { return Map() }
+  if not book.has_replace { return Map() }
 
-  (found, detoured) = compare(book, goal) else panic("both builds were made")
-  if detoured.is_empty() { return found }
-
-  straight = detours.removed(book, goal, detoured) catch _ { panic("the first build was made") }
-  (supposed, _) = compare(straight, goal) else return found
-  var all = copy found
-  for lookup in detoured {
-    if supposed.get(lookup) is some(ending) { all[lookup] = ending }
+  (first, second) = traces(book, goal) else panic("both builds were made")
+  var tidy = tidy_sites(first, second)
+  others = replace_steps(second)
+  detoured = replace_steps(first).keys().filter(site => not others.has(site))
+  if not detoured.is_empty() {
+    straight = detours.removed(book, goal, detoured) catch _ { panic("the first build was made") }
+    if traces(straight, goal) is some((one, other)) {
+      supposed = tidy_sites(one, other)
+      tidy.extend(detoured.filter(site => supposed.has(site)))
+    }
   }
 
-  all
-}
-
-// Also returns the lookups whose `replace` the second build didn't run. It's none if a build fails.
-fn compare(book: Book, goal: Str) -> (Scrubbers, List<Lookup>)? {
-  first = build.traced_with_operands(book, :first, goal) catch _ { return none }
-  second = build.traced_with_operands(book, :second, goal) catch _ { return none }
-  (ones, others) = (replace_steps(first), replace_steps(second))
-
-  var found = Scrubbers(), detoured = List<Lookup>()
+  named = through_names(first, second, tidy)
+  var found = Scrubbers()
   for lookup in Set.of(first.filter_map(step => step.lookup())) {
     (one_answer, other_answer) = book.answers(lookup.question)
     if one_answer == other_answer { continue }
 
-    for place in (book.replaces_around.get(lookup.site.place) else continue) {
-      site = Site { ..lookup.site, place }
-      other = others.get(site) else {
-        detoured.push(lookup)
-        break
-      }
+    places = copy book.replaces_around.get(lookup.site.place) else []
+    around = places.map(place => Site { ..lookup.site, place }).filter(site => tidy.has(site))
+    site = around.first() else named.get(lookup) else continue
+    found[lookup] =
+      :evened_out(Pair { key: Key { site, iterations: [] }, action: :filter(:replace) })
+  }
 
-      if changed_rows_agree(rows(first, ones[site]), rows(second, other)) {
-        found[lookup] =
-          :evened_out(Pair { key: Key { site, iterations: [] }, action: :filter(:replace) })
-        break
-      }
+  found
+}
+
+fn traces(book: Book, goal: Str) -> (List<Step>, List<Step>)? {
+  first = build.traced_with_operands(book, :first, goal) catch _ { return none }
+  (first, build.traced_with_operands(book, :second, goal) catch _ { return none })
+}
+
+// Each `replace` that both builds ran, and that makes no difference of its own.
+fn tidy_sites(first: [Step], second: [Step]) -> Set<Site> {
+  others = replace_steps(second)
+  var tidy = Set<Site>()
+  for site, one in replace_steps(first) {
+    other = others.get(site) else continue
+    if changed_rows_agree(rows(first, one), rows(second, other)) { _ = tidy.add(site) }
+  }
+
+  tidy
+}
+
+// The lookups whose difference only gets to the output as what a tidy `replace` looks for.
+fn through_names(first: [Step], second: [Step], tidy: Set<Site>) -> Map<Lookup, Site> {
+  if tidy.is_empty() or first.last()?.value == second.last()?.value { return Map() }
+
+  both = Divergence(first, second)
+  cut = Divergence(without_sought(first, tidy), without_sought(second, tidy))
+  var found = Map<Lookup, Site>()
+  for lookup in both.reaching_output() {
+    if cut.reaches_output(lookup) { continue }
+
+    // One that only the first build made may also matter by what it kept from running.
+    route = both.route(lookup)
+    if route[0].ran_once() and both.has_loose_end(lookup) { continue }
+
+    by = route.first_where(pair => tidy.has(pair.key.site)) else panic("its way was cut")
+    found[lookup] = by.key.site
+  }
+
+  found
+}
+
+// The steps, as if what's looked for at these sites were a constant.
+fn without_sought(steps: [Step], sites: Set<Site>) -> List<Step> {
+  var all = copy steps
+  for edit step in all {
+    if sites.has(step.key.site) and step.operands[1] is :made_by(sought) {
+      _ = step.inputs.remove(step.inputs.find(sought) else panic("an operand is an input"))
     }
   }
 
-  (found, detoured)
+  all
 }
 
 // The steps of each `replace`, which has several if it's in a loop.

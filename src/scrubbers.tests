@@ -128,3 +128,14 @@ test "a lookup scrubs exactly when no row that it changes is left differing" (lo
     })
   }
 }
+
+test "a named scrubber is harmless if its replace changes no row" {
+  expect verdicts([
+    `rule "out"`,
+    `  other = user | replace "alice" "/two" | replace "bob" "/one"`,
+    each(`  top = $PWD`, `  top = read "top"`),
+    `  append other | replace top "."`,
+    `rule "top"`,
+    `  append $PWD`,
+  ]) is ["2 cause", "3 replace" | "6 replace"]
+}

@@ -38,6 +38,8 @@ pub data Step {
   // A string's pieces, a filter's input and then its arguments, or a condition or a name. Only
   // `build.traced_with_operands` records these.
   operands: List<Operand> = [],
+  // What a `replace` made of the input's rows that only `Book.scrubs` kept scrubbed.
+  mended: Map<Size, Text> = Map(),
 }
 
 pub fn Step.lookup(self) -> Lookup? {
