@@ -103,3 +103,8 @@ test "a trace doesn't quote a scrubbed row that's joined with the leak" {
 test "a scrub may put in several rows" {
   expect blamed(`replace $PWD "a\nb"`, leaking("$PWD", [`append "At {$PWD}"`])) == [1]
 }
+
+test "a scrubber isn't blamed for a row that a leak adds to the second build" {
+  log = leaking("$PWD", [`if $PWD | keep "two"`, `  append "Debug in {dir}"`])
+  expect blamed(scrub_path, log) == [1, 4]
+}
