@@ -45,6 +45,8 @@ data Plan {
   paths: Paths,
   finish: Finish,
   is_listing_sorted: Bool,
+  // Whether a lookup of the user makes the second build add a row, with the name in it to scrub.
+  adds_row: Bool,
 } where lines.size <= 4
 
 fn Line.code(self, number: Int) -> Text {
@@ -65,6 +67,10 @@ fn Plan.recipes(self) -> Book {
   var text = "rule \"%.o\"\n"
   for slot, source in @stamps { text.add("  s{slot} = {source.code}\n") }
   for number, line in @lines { text.add(line.code(number)) }
+  if @adds_row {
+    text.add("  if user | equals \"bob\"\n    append \"Extra for bob\"\n")
+  }
+
   scrubbed = "read \"all\" | replace {@naming.path} \".\" | replace {@naming.user} \"x\""
   book.parse(
     text + """
@@ -104,8 +110,15 @@ fn Plan.leaks(self, target: Str, slot: Int) -> Bool {
 
 test "a lookup is blamed for exactly the copies that aren't erased" (plan: Plan) {
   set_time_limit(120s)
-  found = findings.investigate(plan.recipes(), "out")
-  causes = found.causes.filter(cause => cause.lookup.question is not :listing(_))
+  recipes = plan.recipes()
+  found = findings.investigate(recipes, "out")
+  adding = found.causes.filter(cause => recipes.line(cause.lookup.site.place.line).contains("bob"))
+  expect adding.is_empty() != plan.adds_row
+
+  causes = found.causes.filter(
+    cause => cause.lookup.question is not :listing(_)
+      and not adding.any(each => each.lookup == cause.lookup)
+  )
   blamed = causes.flat_map(cause => [cause.lookup] + cause.others)
 
   var expected = List<(Text, Int)>()
