@@ -23,6 +23,21 @@ pub fn find(book: Book, straight: Book?, goal: Str, mix: fn([Circumstance]) -> M
   found.with_lookalikes(own)
 }
 
+// The same for the second build, where any row that a scrubbing `replace` changes is kept as it is.
+// If that row is spoiled, the first build shows it. If it's missing there, what added it is blamed.
+pub fn in_second(book: Book, goal: Str) -> Scrubs {
+  var found = Found {}
+  own = found.search(book, goal, kinds => :experiment(copy kinds, Set()))
+  for place, ones in own.rows {
+    edit scrub = found.scrubs.get(place) else continue
+    for row in ones {
+      if row.is_changed() and found.spots.add(row.spot) { _ = scrub.results.add(row.made) }
+    }
+  }
+
+  found.with_lookalikes(own)
+}
+
 // A row of the input of one `replace` step.
 data Spot { key: Key, row: Size }
 

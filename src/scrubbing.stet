@@ -67,7 +67,7 @@ pub fn find(book: Book, goal: Text) -> Scrubbing? {
     :experiment(all.filter(each => not kinds.has(each)), Set())
   })
 
-  second.book.scrubs = scrubbed_rows.find(book, none, goal, kinds => :experiment(copy kinds, Set()))
+  second.book.scrubs = scrubbed_rows.in_second(book, goal)
   if first.book.scrubs.is_empty() and second.book.scrubs.is_empty() { return none }
 
   Scrubbing { first, second, straight }
