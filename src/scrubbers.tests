@@ -139,3 +139,15 @@ test "a named scrubber is harmless if its replace changes no row" {
     `  append $PWD`,
   ]) is ["2 cause", "3 replace" | "6 replace"]
 }
+
+test "a harmless scrubber doesn't hide a replace that spoils a row before it" {
+  (outer, stamp) = (each("user", "me"), each(`"text"`, `"By {user}"`))
+  found = verdicts([
+    `rule "out"`,
+    `  me = user`,
+    `  inner = "alice in wonderland" | replace user "x"`,
+    "  append \"\{inner}\\n\{{stamp}}\" | replace {outer} \"x\"",
+    `  append clock`,
+  ])
+  expect found.filter(each => each.ends_with("cause")) == ["3 cause", "5 cause"]
+}
