@@ -151,3 +151,23 @@ test "a harmless scrubber doesn't hide a replace that spoils a row before it" {
   ])
   expect found.filter(each => each.ends_with("cause")) == ["3 cause", "5 cause"]
 }
+
+// For each `replace` of the user's name, whether that's looked up at the top of the rule.
+type Passes = List<Bool> where 1 <= it.size <= 4
+
+test "the first of several passes is blamed for a row that it spoils" (
+  passes: Passes,
+  has_stamp: Bool,
+) {
+  var recipes: List<Text> = [`rule "out"`, `  append clock`, `  text = "thanks to alice"`]
+  for at in 0..passes.size { recipes.push("  me{at} = user") }
+  if has_stamp { recipes.push(`  text = "{text}\nby {user}"`) }
+
+  spoiler = if passes[0] { 4 } else { recipes.size + 1 }
+  for at, is_named in passes {
+    recipes.push("  text = text | replace {if is_named { "me{at}" } else { "user" }} \"x\"")
+  }
+
+  recipes.push("  append text")
+  expect verdicts(recipes).filter(each => each.ends_with("cause")) == ["2 cause", "{spoiler} cause"]
+}
