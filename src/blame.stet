@@ -62,7 +62,8 @@ pub fn assign(bench: Bench, actual: Divergence) -> Blame {
   if not held.is_empty() { blame.repaired = blame.scrubbing?.book_for(bench, held) }
   blame.clear_canceled(bench)
   blame.note_scrubbed(held)
-  blame.causes = blame.without_scrubbed(blame.causes)
+  blame.causes.append(blame.masked(bench, actual))
+  blame.causes = blame.without_scrubbed(in_order(bench, blame.causes))
 
   // A mixture can match by coincidence, with only erased lookups held. The traces decide then.
   if blame.causes.is_empty() {
@@ -121,6 +122,37 @@ fn Blame.without_scrubbed(self, lookups: [Lookup]) -> List<Lookup> {
   }
 
   lookups.filter(lookup => not @scrubbed.has(lookup) and not @scrubbers.has(lookup))
+}
+
+// These suspects, in the order in which the first build came to them.
+fn in_order(bench: Bench, lookups: [Lookup]) -> List<Lookup> {
+  claim every lookup in result { lookups.has(lookup) and bench.suspects.has(lookup) }
+
+  members = Set.of(lookups)
+  bench.suspects.filter(suspect => members.has(suspect))
+}
+
+// A harmless scrubber can repair a build, by doing to the second what an earlier `replace` does to
+// the first. This finds the lookups that the repair only does without for that reason.
+fn Blame.masked(self, bench: Bench, actual: Divergence) -> List<Lookup> {
+  claim every lookup in result { bench.suspects.has(lookup) and actual.reaches_output(lookup) }
+
+  repaired = bench.with_book(@repaired else bench.book)
+  first = bench.with_book(if @scrubbing is some(known) { known.first.book } else { bench.book })
+  harmless = bench.suspects.filter(lookup => @scrubbers.has(lookup) or @scrubbed.has(lookup))
+  masks = harmless.group_by(lookup => lookup.question.circumstance()).values().filter(group => {
+    not repaired.matches_first(without(@held, group))
+      and first.matches_first(without(bench.suspects, group))
+  })
+
+  if masks.is_empty() { return [] }
+
+  without(bench.suspects, @held).filter(lookup => {
+    rest = without(bench.suspects, [lookup])
+    actual.reaches_output(lookup)
+      and bench.matches_first(rest)
+      and masks.any(group => not first.matches_first(without(rest, group)))
+  })
 }
 
 // A lookup that only the first build made may matter by what it kept from running. No step of that
