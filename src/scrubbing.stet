@@ -125,11 +125,17 @@ pub fn Scrubbing.cleared(self, lookups: [Lookup]) -> List<Lookup> {
 
 // The lookups have to be of one circumstance.
 fn Scrubbing.scrubbed_groups(self, lookups: [Lookup]) -> List<List<Lookup>> {
-  var found: List<List<Lookup>> = lookups.map(each => [each])
-  found.retain(single => @effect(single) is :scrubbed)
+  var found = List<List<Lookup>>(), rest = List<Lookup>()
+  for lookup in lookups {
+    match @effect([lookup]) {
+      :scrubbed => found.push([lookup])
+      :leaks => rest.push(lookup)
+      // This may be a name. Changing it skips the lookups in what it picked, so they'd seem idle.
+      :nothing => {}
+    }
+  }
 
   // Another of a stamp's copies may be canceled by a lookup that's no scrubber.
-  var rest = without(lookups, found.flat_map(group => group))
   for group in reverse groups.candidates(rest) {
     if group.size > 1 and without(group, rest).is_empty() and @effect(group) is :scrubbed {
       found.push(group)

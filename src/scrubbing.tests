@@ -108,3 +108,14 @@ test "a scrubber isn't blamed for a row that a leak adds to the second build" {
   log = leaking("$PWD", [`if $PWD | keep "two"`, `  append "Debug in {dir}"`])
   expect blamed(scrub_path, log) == [1, 4]
 }
+
+test "a stamp in a picked target isn't cleared along with the name that picks it" {
+  log: List<Str> = [
+    `append read "{user}.part"`,
+    "append \"\"\nrule \"%.part\"",
+    `word = $HOST | replace "ant" "alice"`,
+    `me = user`,
+    `append "{word} {me}" | replace user "x"`,
+  ]
+  expect blamed("unique", log) == [4, 5, 6]
+}
