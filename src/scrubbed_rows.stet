@@ -49,6 +49,10 @@ fn Row.match_count(self) -> Size {
   if @sought.is_empty() { 0 } else { @given.count(@sought) }
 }
 
+fn Row.has_either(self, other: Row) -> Bool {
+  @given.contains(@sought) or @given.contains(other.sought)
+}
+
 // One build, with the rows that went into each `replace`.
 type Survey { steps: List<Step>, lineage: List<List<rows.Row>>, rows: Map<Place, List<Row>> }
 
@@ -141,8 +145,9 @@ fn Found.compare(edit self, own: Survey, other: Survey) -> Set<Place> {
 }
 
 fn Found.add(edit self, one: Row, other: Row) {
-  // A `replace` that looks for a constant needs no help.
-  if one.sought == other.sought or not (one.is_changed() or other.is_changed()) { return }
+  // A `replace` needs no help if it looks for a constant, or could find nothing either way.
+  if one.sought == other.sought { return }
+  if not (one.has_either(other) or other.has_either(one)) { return }
 
   _ = @spots.add(one.spot)
   edit scrub = @scrubs.get_or_insert(one.spot.key.site.place, Scrub {})

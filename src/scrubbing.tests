@@ -119,3 +119,9 @@ test "a stamp in a picked target isn't cleared along with the name that picks it
   ]
   expect blamed("unique", log) == [4, 5, 6]
 }
+
+test "a row is scrubbed after a replace that only an experiment would apply to it" {
+  other = `(user | replace "alice" "BOB" | replace "bob" "alice" | lower)`
+  log = leaking("user", ["append $HOME | replace {other} \"y\""])
+  expect blamed(`replace user "x"`, log) == [1]
+}
