@@ -419,5 +419,9 @@ fn Builder.apply(edit self, stage: Stage, input: Str, given: [Str]) -> Scrubbed 
   book = @book
   scrub = book.scrubs.get(stage.place)
     else return Scrubbed { text: stage.filter.apply(input, given) }
-  scrub.apply(edit @tallies.get_or_insert(stage.place, Tally()), input, given[0], given[1])
+  scrub.apply(
+    edit @tallies.get_or_insert(stage.place, Tally()),
+    input,
+    scrub.search(given[0], given[1]),
+  )
 }

@@ -162,7 +162,7 @@ fn Found.with_lookalikes(self, own: Survey) -> Scrubs {
     edit scrub = all.get(place) else continue
     var tally = Tally()
     for row in ones {
-      turn = scrub.next_turn(edit tally, row.given, row.sought, row.new) else continue
+      turn = scrub.next_turn(edit tally, row.given, scrub.search(row.sought, row.new)) else continue
       if not @spots.has(row.spot) { _ = scrub.lookalikes.add(turn) }
     }
   }

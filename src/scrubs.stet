@@ -22,18 +22,31 @@ pub type Turn = (Text, Size)
 // How many rows of a build could have come out as each result, so far.
 pub type Tally = Map<Text, Size>
 
+// The texts that a `replace` is given, and what other builds look for in place of `sought`.
+pub data Search { sought: Str, new: Str, others: List<Text> }
+
+pub fn Scrub.search(self, sought: Str, new: Str) -> Search {
+  from sought, new
+
+  Search { sought, new, others: @alternatives.get(sought)?.keys() else [] }
+}
+
+fn Search.finds_any(self, row: Str) -> Bool {
+  row.contains(@sought) or @others.any(other => row.contains(other))
+}
+
 // A row's turn, if it looks like a scrubbed one.
-pub fn Scrub.next_turn(self, edit tally: Tally, row: Str, sought: Str, new: Str) -> Turn? {
-  made = try @result_for(row, sought, new)
+pub fn Scrub.next_turn(self, edit tally: Tally, row: Str, search: Search) -> Turn? {
+  if not search.finds_any(row) { return none }
+
+  made = try @result_for(row, search)
   edit count = tally.get_or_insert(made, 0)
   count += 1
   (made, count - 1)
 }
 
-fn Scrub.result_for(self, row: Str, sought: Str, new: Str) -> Text? {
-  others = try @alternatives.get(sought)
-  if not row.contains(sought) and not others.any(other => row.contains(other)) { return none }
-
+fn Scrub.result_for(self, row: Str, search: Search) -> Text? {
+  Search { sought, new, others } = search
   own = row.replace(sought, new)
   if @results.has(own) { return own }
 
@@ -51,18 +64,23 @@ fn Scrub.result_for(self, row: Str, sought: Str, new: Str) -> Text? {
 // What a `replace` makes, and the rows of its input that it would have got wrong.
 pub data Scrubbed { text: Text = "", mended: Map<Size, Text> = Map() }
 
-pub fn Scrub.apply(self, edit tally: Tally, input: Str, sought: Str, new: Str) -> Scrubbed {
+pub fn Scrub.apply(self, edit tally: Tally, input: Str, search: Search) -> Scrubbed {
   var all = Scrubbed {}
   for at, row in lines.split(input) {
-    var made = row.replace(sought, new)
-    if @next_turn(edit tally, row, sought, new) is some(turn)
-        and turn.0 != made
-        and not @lookalikes.has(turn) {
-      made = turn.0
-      all.mended[at] = "{made}\n"
+    if not search.finds_any(row) {
+      all.text.add(row)
+    } else {
+      plain = row.replace(search.sought, search.new)
+      if @next_turn(edit tally, row, search) is some(turn)
+          and turn.0 != plain
+          and not @lookalikes.has(turn) {
+        all.mended[at] = "{turn.0}\n"
+        all.text.add(turn.0)
+      } else {
+        all.text.add(plain)
+      }
     }
 
-    all.text.add(made)
     all.text.push('\n')
   }
 
