@@ -104,6 +104,33 @@ expect_exit 1 "$PROGRAM" recipes
 expect_count 1 'CAUSE'
 expect_count 1 '4321.o, line 5007'
 
+# Prints recipes for a thousand sources whose path is scrubbed. It leaks from every $1th.
+scrubbed_sources() {
+  seq 1000 | awk -v every="$1" '{ print "file \"src/" $1 ".c\"\n  | " ($1 % every ? "plain" : "debug") }'
+  cat <<'END'
+vary $PWD "/one" "/two"
+rule "package"
+  write read "all" | replace $PWD "."
+rule "all"
+  for name in list "src" | sort | before ".c"
+    append read "{name}.o"
+rule "%.o"
+  dir = $PWD
+  append "Source: {dir}/{stem}.c"
+  if read "src/{stem}.c" | keep "debug"
+    append "Id: {dir | upper}"
+END
+}
+
+for every in 10 1; do
+  echo "a thousand scrubbed sources, of which one in $every leaks"
+  scrubbed_sources "$every" > recipes
+  expect_exit 1 timeout 10 "$PROGRAM" recipes
+  expect_count 1 'CAUSE'
+  expect_count 3 '"Id: /ONE"  vs  "Id: /TWO"'
+  [ "$(grep 'also a cause' out | tr ',' '\n' | wc -l)" -eq $((1000 / every - 1)) ]
+done
+
 variables='PWD HOST TZ LANG CC HOME'
 leaks() { for name in $variables; do echo "  append \"$name={\$$name}\""; done; }
 
