@@ -1,24 +1,24 @@
 # Notes
 
 ## Open questions about the spec
-- **Should a stamp that's wholly scrubbed be blamed beside a variable that's only partly scrubbed?**
-  Add `append "Other: {user}"` to a rule whose `dir = user` is written twice, with one copy that
-  `replace user "."` misses. The scrubber is now harmless, but that stamp is still a cause, and its
-  trace quotes the row that's scrubbed. I left it, since only scrubbers' reports were to change.
+- **Should the warning about more than 10 lookups count the scrubbed ones?** It does, if their
+  `replace` also scrubs a lookup that leaks. So 100 sources of which 3 leak get the warning.
 
 ## Rules that must always hold
 1. Each target is built at most once in a run. Each experiment for blame is a run of its own.
 2. A target is finished only after everything that it reads.
 3. Two outputs are called identical when every byte matches, and only then.
-4. A difference that sorting or overwriting erased is never blamed for the mismatch.
+4. A difference that sorting, overwriting or scrubbing erased is never blamed for the mismatch.
 5. Outputs that differ always get a cause, and identical ones never do.
 6. A circumstance is never blamed if changing it can't change the output, however all the others are
    set. The circumstances are the clock, the user, the listing order and each environment variable.
-7. A trace never goes through a line whose difference was sorted away or overwritten, and never
-   quotes such a difference.
+7. A trace never goes through a line whose difference was sorted away, overwritten or scrubbed, and
+   never quotes such a difference. README.md gives the limit on this and rule 4 for a row that's only
+   partly scrubbed.
 8. The environments are imaginary. The real clock, user, folders and environment variables never
    affect a result.
 9. An environment variable that's equal in both builds is never a CAUSE or HARMLESS.
+10. A copy that a scrub missed is never called harmless for having a scrubbed twin.
 
 ## Other rules
 - The causes come from a set that repairs the build. If either of two operations would repair it
@@ -29,10 +29,19 @@
   variable whose row a sort swaps with its own. It's then harmless too.
 - A lookup that's written in the first argument of a `replace` is harmless if every row that the
   `replace` changes comes out the same in both builds, as it does if it changes none. That goes for
-  `list` too, but not for a lookup that gets there through a recipe's variable or another target.
+  `list` too.
 - Those rows are compared for each target, over all the rounds of a loop, wherever they've moved to.
   If only the first build ran the `replace`, they're compared as if both builds had gone its way.
-- If nothing but scrubbers could be blamed for a mismatch, rule 5 wins, and they are.
+- If nothing but scrubbers and scrubbed lookups could be blamed for a mismatch, rule 5 wins, and
+  they are.
+- A harmless lookup with a scrubbed copy is said to be gone after that `replace`, even if its other
+  copies are erased in other ways, or the row is overwritten later. Of several, the last is named.
+- A row that takes two `replace` steps to come out the same is scrubbed by the second.
+- A missed copy keeps its lookup a cause if it's in either real build, even if holding what adds its
+  row would repair the build too.
+- A row that only the first build has isn't scrubbed, so its stamp and scrubber may be blamed along
+  with what added it. If only the second has it, just what added it is.
+- A `replace` that spoils a row is blamed even if a later, harmless one could have evened it out.
 - The virtual folder is never a real one, and nothing is written to disk.
 - A build that fails in only one environment is an error, which names that build and the line, and
   isn't traced.

@@ -133,15 +133,25 @@ that happened, since a difference that was canceled inside text that still diffe
 blamed. If a variable is among them, those of different kinds are tried together too, where the
 real builds erase their rows.
 
-A lookup that only scrubs isn't a cause. If every row that a `replace` changes comes out the same in
-both builds, a lookup that's written in its first argument is harmless, even if a missed copy still
+A row is *scrubbed* if it goes into a `replace` differing between the builds and comes out the same,
+whatever happens to other rows. It may still differ by circumstances other than its stamp's and the
+scrubber's, as when it also holds the time. A lookup whose every copy is scrubbed or otherwise
+erased is harmless, for each target by itself. One with a copy that the `replace` misses, or that
+gets around it, is a cause, and its trace follows that copy.
+
+A lookup that only scrubs is harmless too, whether it's written in the first argument or gets there
+through a variable or another target. It's a cause if it spoils a row, or if another of its uses
 leaks.
 
+There's one limit. If a single row holds both a scrubbed and a missed copy of the same circumstance,
+as in `"{dir} {dir | upper}"`, its lookups and the scrubber may all be blamed, and their traces may
+quote the scrubbed copy.
+
 A cause's trace is the shortest way on which its difference survives. If it takes several ways, they
-are followed one line of text at a time, so a line that's sorted away or overwritten is passed over
-even if the text around it still differs. The way is then checked by further builds, and a recipe
-line is passed over too if each build makes the same output with the other's value for it. If no
-way can be checked, the report says so, and shows no trace.
+are followed one line of text at a time, so a line that's sorted away, overwritten or scrubbed is
+passed over even if the text around it still differs. The way is then checked by further builds, and
+a recipe line is passed over too if each build makes the same output with the other's value for it.
+If no way can be checked, the report says so, and shows no trace.
 
 Under each recipe line, the trace quotes a line of text from each build. It only considers those
 that the cause changed, added or reordered, and whose difference reaches the output, and takes the
@@ -151,7 +161,8 @@ Each cause costs a few more builds, so the time grows with the square of their n
 targets that each leak the time take about 4 seconds. A hundred that each leak six variables take
 from under a second, with one pattern rule, to about 6, if each leak has its own line and branch.
 It's slower if 100 separate rules each include the next, and each of their 600 leaks is also written
-twice or through a branch. That has taken up to 35 seconds.
+twice or through a branch. That has taken up to 35 seconds, and 50 if they're scrubbed too. A
+thousand targets whose path is scrubbed take about 3 seconds, however many of them also leak it.
 
 ## What's proved, and what's tested
 
@@ -205,6 +216,8 @@ headers, whose rows change, appear or move and are then overwritten or sorted, h
 quotes that a separate model expects. Erased stamps in a picked target, branch or loop have to get
 the same report as in a recipe that has the first build's pick written in.
 
-The rule for scrubbers is only tested, on generated logs whose rows are scrubbed, missed, added or
-moved. Generated recipes with variables are checked against builds of every setting, and a variable
-that has the user's values has to get the user's report.
+The rules for scrubbers and scrubbed rows are only tested, on generated logs whose rows are scrubbed,
+missed, added or moved. Generated objects, whose lookups each have several copies, have to be blamed
+for exactly the copies that aren't erased, and no trace may quote a scrubbed one. Generated recipes
+with variables are checked against builds of every setting, and a variable that has the user's
+values has to get the user's report.
