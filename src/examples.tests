@@ -43,3 +43,11 @@ test "SOURCE_DATE_EPOCH takes the place of the clock" {
   expect verdicts("source-date-epoch.twice", "manual", ("SOURCE_DATE_EPOCH", "1700000000"))
     == ([], [])
 }
+
+test "a stamp that's added to the lesson on build paths is scrubbed, and harmless" {
+  (_, text) = examples.first_where(file => file.0 == "build-path.twice") else panic("it's shipped")
+  found =
+    findings.investigate(book.parse(text.utf8_lossy() + `  append "Other: {$PWD}"`), "package")
+  expect found.causes.map(each => each.lookup.site.place.line) == [13]
+  expect found.harmless.map(each => each.lookup.site.place.line) == [17, 10]
+}
