@@ -13,8 +13,8 @@
 6. A circumstance is never blamed if changing it can't change the output, however all the others are
    set. The circumstances are the clock, the user, the listing order and each environment variable.
 7. A trace never goes through a line whose difference was sorted away, overwritten or scrubbed, and
-   never quotes such a difference. README.md gives the limit on this and rule 4 for a row that's only
-   partly scrubbed.
+   never quotes such a difference. README.md gives the limit on this and rule 4 for a row that's
+   only partly scrubbed.
 8. The environments are imaginary. The real clock, user, folders and environment variables never
    affect a result.
 9. An environment variable that's equal in both builds is never a CAUSE or HARMLESS.

@@ -216,8 +216,8 @@ headers, whose rows change, appear or move and are then overwritten or sorted, h
 quotes that a separate model expects. Erased stamps in a picked target, branch or loop have to get
 the same report as in a recipe that has the first build's pick written in.
 
-The rules for scrubbers and scrubbed rows are only tested, on generated logs whose rows are scrubbed,
-missed, added or moved. Generated objects, whose lookups each have several copies, have to be blamed
-for exactly the copies that aren't erased, and no trace may quote a scrubbed one. Generated recipes
-with variables are checked against builds of every setting, and a variable that has the user's
-values has to get the user's report.
+The rules for scrubbers and scrubbed rows are only tested, on generated logs whose rows are
+scrubbed, missed, added or moved. Generated objects, whose lookups each have several copies, have to
+be blamed for exactly the copies that aren't erased, and no trace may quote a scrubbed one.
+Generated recipes with variables are checked against builds of every setting, and a variable that
+has the user's values has to get the user's report.
