@@ -1,8 +1,11 @@
 # Notes
 
 ## Open questions about the spec
-- **Should the warning about more than 10 lookups count the scrubbed ones?** It does, if their
-  `replace` also scrubs a lookup that leaks. So 100 sources of which 3 leak get the warning.
+- **What should `--ignore` report for a goal whose outputs differ only in ignored rows?** Comparing
+  them as if those rows weren't there would call them identical, with no cause. That breaks rules 3
+  and 5, and SPEC.md's "identical only when every byte matches", and the ticket names none of them.
+  So that goal is reported as it is without `--ignore`, with a closing line that says why, and the
+  exit code is 1. A third verdict, perhaps with exit code 0, would need rule 5 to change.
 
 ## Rules that must always hold
 1. Each target is built at most once in a run. Each experiment for blame is a run of its own.
@@ -19,12 +22,16 @@
    affect a result.
 9. An environment variable that's equal in both builds is never a CAUSE or HARMLESS.
 10. A copy that a scrub missed is never called harmless for having a scrubbed twin.
+11. A difference in a row that isn't ignored is never hidden.
+12. `--ignore` never changes what a build makes, or the order in which it does so.
+13. Without `--ignore`, the option has no effect on a report, or on how long it takes.
 
 ## Other rules
 - The causes come from a set that repairs the build. If either of two operations would repair it
   alone, only one is blamed, and the other is reported as having no effect on its own.
 - Above 10 lookups of one kind, not every combination is tried, and the report warns of that. Each
-  environment variable is a kind of its own.
+  environment variable is a kind of its own. Scrubbed lookups count, if their `replace` also scrubs
+  one that leaks. Those that `--ignore` leaves out of the report don't.
 - A variable can be canceled by another kind of lookup, as `$HOME` is by `replace user "x"`, or by a
   variable whose row a sort swaps with its own. It's then harmless too.
 - A lookup that's written in the first argument of a `replace` is harmless if every row that the
@@ -95,4 +102,10 @@
   that's in a comment, a source file or a string's plain text doesn't count.
 - At most 6 environment variables may differ, used or not, and with `--show` too.
 - In a string or an argument, an unset environment variable is the same as an empty one.
+- A row doesn't include its newline, so a PREFIX that has one matches nothing. A PREFIX may begin
+  with a dash, and needn't be UTF-8. An empty one is an error with `--show` too.
+- Each build's row is ignored or not by its own text. If only one of a pair is, the other counts as
+  an added row, and the goal's own line quotes it against `(no line)`.
+- A name or a condition that only makes a difference to ignored rows is left out too. What it picked
+  is then blamed as if both builds had picked that, so `--ignore` can bring a new cause to light.
 - The report replaces control characters, apart from tabs. `--show` prints the exact bytes.
