@@ -9,6 +9,7 @@ import ./environment { Environments }
 import ./explain
 import ./expressions { SyntaxError }
 import ./findings
+import ./ignoring { Ignored }
 import ./report
 
 // Builds a recipe file's targets in two imaginary environments, and explains any difference.
@@ -18,6 +19,7 @@ data Options {
   targets: List<Text>,  // what to build (default: the first rule that isn't a pattern)
   same: List<Text>,  // don't change this for the second build: clock, user, listing or a variable
   set: List<Text>,  // give a variable this value in both builds
+  ignore: List<cli.AnyText>,  // leave rows that begin with this out of the diff and the causes
   show: Turn?,  // only run this build, and print the targets' contents
 }
 
@@ -28,6 +30,7 @@ Options is cli.Cli {
   targets as "TARGET",
   same as "--same NAME",
   set as "--set NAME=VALUE",
+  ignore as "--ignore PREFIX",
   show as "--show"
 }
 
@@ -85,6 +88,14 @@ fn mentioned(environments: Environments, option: Str, name: Text) -> Text {
   name
 }
 
+fn ignored_rows(prefixes: [cli.AnyText]) -> Ignored {
+  if prefixes.any(prefix => prefix.text().is_empty()) {
+    fail Failure { message: "--ignore: the prefix is empty, so it would match every row" }
+  }
+
+  Ignored { prefixes: prefixes.map(prefix => system.raw_name_bytes(prefix.text())) }
+}
+
 fn choose_goals(recipes: Book, targets: [Text]) -> List<Text> {
   if not targets.is_empty() { return copy targets }
   [recipes.default_target() else fail Failure { message: "name a target to build" }]
@@ -96,14 +107,14 @@ fn run_turn(recipes: Book, turn: Turn, goals: [Text]) -> Run {
   }
 }
 
-fn build_twice(recipes: Book, goals: [Text]) -> Outcome {
+fn build_twice(recipes: Book, goals: [Text], ignored: Ignored) -> Outcome {
   // The exit code and each goal's part of the report are about the two builds' real outputs.
   claim if succeeds {
     build.run(recipes, :first, goals) returns one
       and build.run(recipes, :second, goals) returns other
       and result.exit_code == (if one.outputs == other.outputs { 0 } else { 1 })
       and every at, goal in goals {
-        goal_report(recipes, goal, one.outputs[at], other.outputs[at]) returns part
+        goal_report(recipes, goal, one.outputs[at], other.outputs[at], ignored) returns part
           and result.text.contains(part)
       }
   }
@@ -112,21 +123,21 @@ fn build_twice(recipes: Book, goals: [Text]) -> Outcome {
   second = run_turn(recipes, :second, goals)
 
   var text = report.environments(recipes.environments)
-  text.add("\n" + report.build_order(first, second))
+  text.add("\n" + report.build_order(first, second) + report.prefixes(ignored))
   for at, goal in goals {
-    text.add("\n" + goal_report(recipes, goal, first.outputs[at], second.outputs[at]))
+    text.add("\n" + goal_report(recipes, goal, first.outputs[at], second.outputs[at], ignored))
   }
 
   Outcome { text, exit_code: exit_code(first.outputs, second.outputs) }
 }
 
-fn goal_report(recipes: Book, goal: Str, first: Str, second: Str) -> Text {
+fn goal_report(recipes: Book, goal: Str, first: Str, second: Str, ignored: Ignored) -> Text {
   claim if succeeds { report.says_identical(result, goal) == (first == second) }
   claim if succeeds { report.says_differs(result, goal) == (first != second) }
 
   // Outputs that differ get a cause, and identical ones don't. This rests on the check below.
   claim if succeeds {
-    result.starts_with(report.comparison(goal, first, second) + explain.cause_heading)
+    result.starts_with(report.comparison(goal, first, second, ignored) + explain.cause_heading)
       == (first != second)
   }
 
@@ -140,7 +151,8 @@ fn goal_report(recipes: Book, goal: Str, first: Str, second: Str) -> Text {
     panic("there's a cause exactly when the outputs differ")
   }
 
-  report.comparison(goal, first, second) + explain.findings(recipes, found)
+  text = report.comparison(goal, first, second, ignored) + explain.findings(recipes, found)
+  if ignored.hides_mismatch(first, second) { text + report.only_ignored_rows_differ } else { text }
 }
 
 fn exit_code(first: [Text], second: [Text]) -> u8 {
@@ -155,9 +167,10 @@ fn exit_code(first: [Text], second: [Text]) -> u8 {
 }
 
 fn answer(text: Str, options: Options) -> Outcome uses nothing {
-  claim before build_twice(given, _) { given.environments.varied().size <= 6 }
+  claim before build_twice(given, _, _) { given.environments.varied().size <= 6 }
   claim before run_turn(given, _, _) { given.environments.varied().size <= 6 }
 
+  ignored = ignored_rows(options.ignore)
   var recipes = parse(text)
   adjust(edit recipes.environments, options.same, options.set)
 
@@ -166,7 +179,7 @@ fn answer(text: Str, options: Options) -> Outcome uses nothing {
     return Outcome { text: run_turn(recipes, turn, goals).outputs.join(""), exit_code: 0 }
   }
 
-  outcome = build_twice(recipes, goals)
+  outcome = build_twice(recipes, goals, ignored)
   Outcome { ..outcome, text: report.printable(outcome.text) }
 }
 

@@ -1357,3 +1357,92 @@ test "a named scrubber is a cause if another of its uses leaks" with scenarios {
     """
   expect_mismatch(recipes, expected)
 }
+
+const signed = """
+  rule "package"
+    append "Package: hello"
+    append "Packer: \{user}"
+    append "Signature: \{clock | checksum}"
+  """
+
+// What's printed below the order of the builds, for outputs that differ.
+fn mismatch_report(options: Str) -> Text {
+  result = run_command("recipes {options}")
+  expect result.exit_code == 1
+  result.stdout.cut_text("The second build made: ").1?.cut('\n').1 else panic("it has that line")
+}
+
+test "each --ignore gets a line, and its rows are left out of the diff" with scenarios {
+  long = "x".repeat(50)
+  expected = """
+    Ignoring rows that begin with "Signature: "
+    Ignoring rows that begin with "-----\\"{long}\\t\\\\"
+    Ignoring rows that begin with "Packa"
+    Ignoring rows that begin with "Packa"
+
+    package DIFFERS, from byte 24
+      - Packer: alice
+      + Packer: bob
+
+      CAUSE
+    """
+  with_recipes(signed, () => {
+    options = "--ignore 'Signature: ' --ignore '-----\"{long}\t\\' --ignore Packa --ignore=Packa"
+    expect mismatch_report(options).starts_with(expected)
+  })
+}
+
+test "if a build runs out of other rows, the first one's whole output gives the place"
+    with scenarios {
+  (name, start) = each(("alice", "10\n    a\n  - b\n"), ("bob", "15\n    a\n  + b\n"))
+  recipes = """
+    rule "out"
+      append "a\\n#\{user}"
+      if user | equals "{name}"
+        append "b"
+      append "#end"
+    """
+  with_recipes(recipes, () => {
+    expect mismatch_report("--ignore '#'").contains("out DIFFERS, from byte {start}\n")
+  })
+}
+
+test "outputs that differ only in ignored rows aren't identical, and get a cause" with scenarios {
+  with_recipes(signed, () => {
+    expect mismatch_report("--same user --ignore Signature")
+      == "Ignoring rows that begin with \"Signature\"\n"
+        + mismatch_report("--same user")
+        + "\n  Only ignored rows differ, so they're reported after all.\n"
+  })
+}
+
+test "the size of identical outputs counts their ignored rows" with scenarios {
+  with_recipes(signed, () => {
+    result = run_command("recipes --same user --same clock --ignore Signature")
+    expect result.exit_code == 0
+    expect result.stdout.ends_with("\"Signature\"\n\npackage is IDENTICAL (49 bytes)\n")
+  })
+}
+
+test "--show prints ignored rows too" with scenarios {
+  with_recipes(signed, () => {
+    expect run_command("recipes --ignore 'Signature: ' --show second")
+      == CommandResult { stdout: "Package: hello\nPacker: bob\nSignature: 3b030827\n" }
+  })
+}
+
+test "an empty prefix is an error" with scenarios {
+  with_recipes(signed, () => {
+    expect run_command("recipes --ignore '' {each("", "--ignore a", "--show first")}")
+      == CommandResult {
+        exit_code: 2,
+        stderr: "twice: --ignore: the prefix is empty, so it would match every row\n",
+      }
+  })
+}
+
+test "the help describes --ignore" with scenarios {
+  with_recipes("", () => {
+    expect run_command("--help").stdout.contains("--ignore PREFIX   leave")
+  })
+}

@@ -5,6 +5,7 @@ import unicode
 import ./build { BuildError, Run }
 import ./compare
 import ./environment { Environment, Environments }
+import ./ignoring { Ignored }
 import ./lines
 
 pub const unset = "(unset)"
@@ -40,20 +41,38 @@ fn names(targets: [Text]) -> Text {
   if targets.is_empty() { "nothing" } else { targets.join(", ") }
 }
 
+pub fn prefixes(ignored: Ignored) -> Text {
+  ignored.prefixes
+    .map(prefix => "Ignoring rows that begin with {quoted(prefix.utf8_lossy())}\n")
+    .join("")
+}
+
+pub const only_ignored_rows_differ =
+  "\n  Only ignored rows differ, so they're reported after all.\n"
+
 pub spec fn says_identical(text: [u8], goal: [u8]) -> Bool {
   text.starts_with(goal + " is IDENTICAL (")
 }
 
 pub spec fn says_differs(text: [u8], goal: [u8]) -> Bool { text.starts_with(goal + " DIFFERS, ") }
 
-pub fn comparison(goal: Str, first: Str, second: Str) -> Text {
+pub fn comparison(goal: Str, first: Str, second: Str, ignored: Ignored) -> Text {
   claim says_identical(result, goal) == (first == second)
   claim says_differs(result, goal) == (first != second)
 
+  (ones, others) = (ignored.other_rows(first), ignored.other_rows(second))
+  if compare.verdict(ones, others) is :different(offset) {
+    return mismatch(goal, ignored.whole_offset(first, offset), ones, others)
+  }
+
   match compare.verdict(first, second) {
     :identical => "{goal} is IDENTICAL ({first.size.with_noun("byte", "bytes")})\n"
-    :different(offset) => "{goal} DIFFERS, from byte {offset + 1}\n{changes(first, second)}"
+    :different(offset) => mismatch(goal, offset, first, second)
   }
+}
+
+fn mismatch(goal: Str, offset: Size, first: Str, second: Str) -> Text {
+  "{goal} DIFFERS, from byte {offset + 1}\n{changes(first, second)}"
 }
 
 fn changes(first: Str, second: Str) -> Text {
