@@ -31,8 +31,8 @@ pub data Blame {
   repaired: Book? = none,
 }
 
-// `actual` compares the two real builds.
-pub fn assign(bench: Bench, actual: Divergence) -> Blame {
+// `actual` compares the two real builds. The repair does without the `spare` lookups, if it can.
+pub fn assign(bench: Bench, actual: Divergence, spare: [Lookup] = []) -> Blame {
   // A lookup is only blamed if its difference gets to the output, or a counterpart's does.
   claim every cause in result.causes {
     actual.reaches_output(cause)
@@ -47,16 +47,16 @@ pub fn assign(bench: Bench, actual: Divergence) -> Blame {
   claim bench.matches_first(result.held) and needs_each(bench, result.held)
 
   erased = bench.suspects.filter(suspect => not actual.reaches_output(suspect))
-  (held, is_tangled) =
-    untangle(bench, repair.minimal(bench, repair.release(bench, bench.suspects, erased)))
+  rest = repair.release(bench, repair.release(bench, bench.suspects, spare), erased)
+  (held, is_tangled) = untangle(bench, repair.minimal(bench, rest))
   prove every lookup in held { bench.suspects.has(lookup) }
 
   var blame = Blame {
     causes: held.filter(lookup => actual.reaches_output(lookup)),
     held,
     canceling_groups: [],
-    scrubbers: scrubbers.find(bench.book, bench.goal),
-    scrubbing: scrubbing.find(bench.book, bench.goal),
+    scrubbers: scrubbers.find(bench.book, bench.goal, bench.ignored),
+    scrubbing: scrubbing.find(bench.book, bench.goal, bench.ignored),
   }
 
   if not held.is_empty() { blame.repaired = blame.scrubbing?.book_for(bench, held) }

@@ -5,6 +5,7 @@ import ./compare
 import ./counterparts
 import ./divergence { Divergence }
 import ./environment { Circumstance }
+import ./ignoring { Ignored }
 import ./sites { Lookup }
 import ./trace { Step }
 
@@ -19,6 +20,8 @@ pub type Bench {
   pub readonly book: read Book,
   pub readonly goal: Text,
   pub readonly pins: Pins,
+  // The rows that are taken out of every output and trace.
+  pub readonly ignored: Ignored,
   pub readonly first_output: Text,
   // The first build's lookups that got another answer in the second, or have a counterpart there.
   pub readonly suspects: List<Lookup>,
@@ -31,10 +34,18 @@ pub type Bench {
 }
   claim every suspect in @suspects { not @pins.has(suspect) }
 
-pub fn Bench.new(book: Book, goal: Str, take pins: Pins = Pins {}) -> Bench {
+pub fn Bench.new(
+  book: Book,
+  goal: Str,
+  take pins: Pins = Pins {},
+  ignored: Ignored = Ignored {},
+) -> Bench {
   from book
   claim if succeeds {
-    identical(result.book, book) and result.goal == goal and result.pins == old pins
+    identical(result.book, book)
+      and result.goal == goal
+      and result.pins == old pins
+      and result.ignored == ignored
   }
 
   // A suspect is a lookup of the first build, to which the two environments give different answers.
@@ -67,8 +78,8 @@ pub fn Bench.new(book: Book, goal: Str, take pins: Pins = Pins {}) -> Bench {
     }
   }
 
-  first_output = first.outputs[0]
-  Bench { book, goal, pins, first_output, suspects, counterparts: paired, always_held }
+  first_output = ignored.other_rows(first.outputs[0])
+  Bench { book, goal, pins, ignored, first_output, suspects, counterparts: paired, always_held }
 }
 
 // The same experiments, on a book that differs only in its scrubs.
@@ -88,21 +99,22 @@ pub fn Bench.mix(self, held: [Lookup]) -> Mix {
 // answers. A mixture may not build at all, as when it puts together a name that no file has.
 pub fn Bench.matches_first(self, held: [Lookup]) -> Bool {
   run = build.run(@book, @mix(held), [@goal]) catch _ { return false }
-  compare.verdict(@first_output, run.outputs[0]) is :identical
+  compare.verdict(@first_output, @ignored.other_rows(run.outputs[0])) is :identical
 }
 
 // Returns none if this mixture doesn't build.
 pub fn Bench.output(self, held: [Lookup], take choices: Choices) -> Text? {
   run = build.run(@book, @mix(held), [@goal], choices) catch _ { return none }
-  run.outputs[0]
+  @ignored.other_rows(run.outputs[0])
 }
 
 pub fn Bench.trace(self, held: [Lookup]) -> List<Step>? {
-  build.traced(@book, @mix(held), @goal) catch _ { return none }
+  @ignored.trace(build.traced(@book, @mix(held), @goal) catch _ { return none })
 }
 
 pub fn Bench.trace_with_operands(self, held: [Lookup], choices: Choices) -> List<Step>? {
-  build.traced_with_operands(@book, @mix(held), @goal, copy choices) catch _ { return none }
+  steps = build.traced_with_operands(@book, @mix(held), @goal, copy choices) catch _ { return none }
+  @ignored.trace(steps)
 }
 
 // Compares two mixtures. Returns none if either doesn't build.

@@ -8,6 +8,7 @@ import ./divergence { Divergence, Ending, Pair }
 import ./experiment { Bench, Pins }
 import ./groups { by_place }
 import ./idle
+import ./ignoring { Ignored }
 import ./repair { without }
 import ./routes
 import ./sites { Lookup }
@@ -22,7 +23,8 @@ pub data Harmless { lookup: Lookup, others: List<Lookup>, ending: Ending }
 
 pub data Findings { causes: List<Cause>, harmless: List<Harmless>, are_all_groups_tried: Bool }
 
-pub fn investigate(book: Book, goal: Str) -> Findings {
+// If rows are ignored, the causes are for the other rows. What's harmless is for the whole output.
+pub fn investigate(book: Book, goal: Str, ignored: Ignored = Ignored {}) -> Findings {
   // A cause is a lookup of the first build whose answers differ, and whose circumstance can change
   // the output.
   claim if succeeds {
@@ -49,7 +51,11 @@ pub fn investigate(book: Book, goal: Str) -> Findings {
   detoured = without(inquiry.detoured, inquiry.verdict.causes)
   var endings = harmless_on_detours(book, goal, detoured)
   add_scrubbed(edit endings, inquiry.verdict, detoured)
-  gather(inquiry, endings)
+  if not inquiry.is_narrowed_by(ignored) { return gather(inquiry, inquiry, endings) }
+
+  // Of several repairs, this prefers a part of the one for the whole output.
+  spare = without(inquiry.bench.suspects, inquiry.verdict.held)
+  gather(inquiry, settle(book, goal, ignored, spare), endings)
 }
 
 // Gives those of the harmless lookups that scrub or are scrubbed their `replace` as an ending.
@@ -77,7 +83,14 @@ type Inquiry {
   detoured: List<Lookup>,
 }
 
-fn settle(book: Book, goal: Str) -> Inquiry {
+fn Inquiry.is_narrowed_by(self, ignored: Ignored) -> Bool {
+  if ignored.prefixes.is_empty() { return false }
+
+  second = @bench.output([], Map()) else panic("both were built when the bench was made")
+  ignored.narrows(@bench.first_output, second)
+}
+
+fn settle(book: Book, goal: Str, ignored: Ignored = Ignored {}, spare: [Lookup] = []) -> Inquiry {
   from book
   claim if succeeds {
     every lookup in result.verdict.causes {
@@ -95,11 +108,11 @@ fn settle(book: Book, goal: Str) -> Inquiry {
   }
 
   // The rounds of blame end, since each but the last pins another of the first build's lookups.
-  claim before blame.assign(_, _) {
+  claim before blame.assign(_, _, _) {
     build.run(book, :first, [goal]) returns run and blame.assign.calls.size <= run.lookups.size
   }
 
-  var bench = Bench(book, goal)
+  var bench = Bench(book, goal, ignored: ignored)
   suspects = copy bench.suspects
   in_both = Set.of(without(suspects, bench.counterparts.in_first.keys()))
   detoured = bench.counterparts.answered_otherwise(book, suspects)
@@ -110,11 +123,11 @@ fn settle(book: Book, goal: Str) -> Inquiry {
     invariant blame.assign.calls.size <= lookups.count(lookup => bench.pins.has(lookup))
 
     actual = bench.actual()
-    verdict = blame.assign(bench, actual)
+    verdict = blame.assign(bench, actual, spare)
     pins = idle.more_pins(bench, actual, verdict)
       else return Inquiry { bench, actual, verdict, suspects, in_both, detoured }
     proof more_are_pinned(lookups, bench.pins, pins)
-    bench = Bench(book, goal, pins)
+    bench = Bench(book, goal, pins, ignored)
   }
 }
 
@@ -159,8 +172,9 @@ fn harmless_on_detours(book: Book, goal: Str, lookups: [Lookup]) -> Map<Lookup, 
   endings
 }
 
-// `endings` has the harmless lookups that only the first build made.
-fn gather(inquiry: Inquiry, endings: Map<Lookup, Ending>) -> Findings {
+// `inquiry` is about the rows that are reported, and `whole` about all of them. `endings` has the
+// harmless lookups that only the first build made.
+fn gather(whole: Inquiry, inquiry: Inquiry, endings: Map<Lookup, Ending>) -> Findings {
   // The findings blame what the verdict does, and call none of that harmless.
   claim every cause in result.causes {
     every lookup in [cause.lookup] + cause.others { inquiry.verdict.causes.has(lookup) }
@@ -169,23 +183,27 @@ fn gather(inquiry: Inquiry, endings: Map<Lookup, Ending>) -> Findings {
   claim result.causes.is_empty() == inquiry.verdict.causes.is_empty()
   claim every each in result.harmless {
     every lookup in [each.lookup] + each.others {
-      inquiry.suspects.has(lookup) and not inquiry.verdict.causes.has(lookup)
+      whole.suspects.has(lookup)
+        and not whole.verdict.causes.has(lookup)
+        and not inquiry.verdict.causes.has(lookup)
     }
   }
 
-  Inquiry { bench, actual, verdict, suspects, in_both, .. } = inquiry
+  Inquiry { bench, actual, verdict, in_both, .. } = inquiry
   causes = by_place(verdict.causes).map(lookups => Cause {
     lookup: lookups[0],
     others: copy lookups[1..],
     route: route(bench, actual, verdict, lookups[0], in_both.has(lookups[0])),
   })
 
-  listed = suspects.filter(lookup => in_both.has(lookup) or endings.has(lookup))
-  harmless = by_place(without(listed, verdict.causes)).map(lookups => Harmless {
-    lookup: lookups[0],
-    others: copy lookups[1..],
-    ending: endings.get(lookups[0]) else ending(bench, actual, verdict, lookups[0]),
-  })
+  listed = whole.suspects.filter(lookup => in_both.has(lookup) or endings.has(lookup))
+  harmless = by_place(without(listed, whole.verdict.causes + verdict.causes))
+    .map(lookups => Harmless {
+      lookup: lookups[0],
+      others: copy lookups[1..],
+      ending: endings.get(lookups[0])
+        else ending(whole.bench, whole.actual, whole.verdict, lookups[0]),
+    })
 
   Findings { causes, harmless, are_all_groups_tried: groups.are_all_tried(verdict.held) }
 }

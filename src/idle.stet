@@ -8,6 +8,7 @@ import ./divergence { Divergence, Ending }
 import ./environment { Circumstance, Setting }
 import ./experiment { Bench, Pins }
 import ./groups
+import ./ignoring { Ignored }
 import ./repair { without }
 import ./sites { Lookup }
 
@@ -16,7 +17,7 @@ pub fn more_pins(bench: Bench, actual: Divergence, verdict: Blame) -> Pins? {
   // A verdict only stands if each circumstance that it blames can change the output.
   claim if result is none {
     every cause in verdict.causes {
-      can_change_output(bench.book, bench.goal, cause.question.circumstance())
+      can_change_output(bench.book, bench.goal, cause.question.circumstance(), bench.ignored)
     }
   }
 
@@ -27,12 +28,12 @@ pub fn more_pins(bench: Bench, actual: Divergence, verdict: Blame) -> Pins? {
     }
   }
 
-  Bench { book, goal, .. } = bench
+  Bench { book, goal, ignored, .. } = bench
   blamed = groups.circumstances(verdict.causes)
-  if blamed.first_where(each => not can_change_output(book, goal, each)) is some(inert) {
+  if blamed.first_where(each => not can_change_output(book, goal, each, ignored)) is some(inert) {
     known = bench.pins.circumstances + [inert]
     others = book.environments.circumstances().filter(each => {
-      not known.has(each) and not can_change_output(book, goal, each)
+      not known.has(each) and not can_change_output(book, goal, each, ignored)
     })
 
     return Pins { ..bench.pins, circumstances: known + others }
@@ -94,33 +95,46 @@ fn candidates(bench: Bench, verdict: Blame) -> List<List<Lookup>> {
   if bench.counterparts.in_first.is_empty() { places } else { places + singles }
 }
 
-// Whether changing this circumstance changes the output, for some setting of the others.
-pub fn can_change_output(book: Book, goal: Str, circumstance: Circumstance) -> Bool {
+// Whether changing this circumstance changes a row that isn't ignored, for some setting of the
+// others.
+pub fn can_change_output(
+  book: Book,
+  goal: Str,
+  circumstance: Circumstance,
+  ignored: Ignored = Ignored {},
+) -> Bool {
   book.environments.settings().any(same => {
     same.has(circumstance)
-      and output(book, goal, same, [])
-        != output(book, goal, same.filter(each => each != circumstance), [])
+      and output(book, goal, ignored, same, [])
+        != output(book, goal, ignored, same.filter(each => each != circumstance), [])
   })
 }
 
 // Whether changing just these lookups leaves the output alone, in each of the settings.
 fn are_idle(bench: Bench, settings: [Setting], lookups: [Lookup]) -> Bool {
-  Bench { book, goal, .. } = bench
+  Bench { book, goal, ignored, .. } = bench
 
   // Most causes fail the first test, which takes only one build.
-  output(book, goal, book.environments.circumstances(), lookups) == bench.first_output
+  output(book, goal, ignored, book.environments.circumstances(), lookups) == bench.first_output
     and settings.all(same => is_idle_in(bench, same, lookups))
 }
 
 fn is_idle_in(bench: Bench, same: Setting, lookups: [Lookup]) -> Bool {
-  output(bench.book, bench.goal, same, lookups) == output(bench.book, bench.goal, same, [])
+  Bench { book, goal, ignored, .. } = bench
+  output(book, goal, ignored, same, lookups) == output(book, goal, ignored, same, [])
 }
 
 // Returns none if this mixture doesn't build.
-fn output(book: Book, goal: Str, same: [Circumstance], flipped: [Lookup]) -> Text? {
+fn output(
+  book: Book,
+  goal: Str,
+  ignored: Ignored,
+  same: [Circumstance],
+  flipped: [Lookup],
+) -> Text? {
   run = build.run(book, :experiment(copy same, Set.of(flipped)), [goal]) catch _ { return none }
 
-  run.outputs[0]
+  ignored.other_rows(run.outputs[0])
 }
 
 // Where the difference of a lookup ends, if pins have taken it off the list of suspects. This

@@ -1,6 +1,7 @@
 // The rows of a goal's output that are expected to differ. No build knows of them: they're only
 // taken out of what it has made.
 import ./lines
+import ./trace { Step }
 
 pub data Ignored { prefixes: List<List<u8>> = [] }
 
@@ -9,6 +10,27 @@ pub fn Ignored.has(self, row: [u8]) -> Bool { @prefixes.any(prefix => row.starts
 pub fn Ignored.other_rows(self, take output: Text) -> Text {
   if @prefixes.is_empty() { return output }
   lines.join(lines.split(output).filter(row => not @has(row)))
+}
+
+// A build's trace, as if its goal's recipe had never written these rows. No other target can read
+// the goal, so nothing else would change.
+pub fn Ignored.trace(self, take steps: List<Step>) -> List<Step> {
+  if @prefixes.is_empty() { return steps }
+
+  goal = copy steps.last()?.key.site.target
+  for edit step in steps {
+    if step.key.site.target != goal or step.action is not (:append | :write | :finish) { continue }
+
+    var kept = List<Size>()
+    for at, row in lines.split(step.value) {
+      if not @has(row) { kept.push(at) }
+    }
+
+    if step.action is not :finish { step.kept_rows = kept }
+    step.value = @other_rows(step.value)
+  }
+
+  steps
 }
 
 // Where a byte of the other rows is in the whole output. Their end is at its end.
@@ -30,4 +52,10 @@ pub fn Ignored.whole_offset(self, output: Str, offset: Size) -> Size {
 // else differs, these rows have to be reported after all.
 pub fn Ignored.hides_mismatch(self, first: Str, second: Str) -> Bool {
   first != second and @other_rows(first) == @other_rows(second)
+}
+
+// Whether the causes of a mismatch have to be narrowed down to those that reach the other rows.
+pub fn Ignored.narrows(self, first: Str, second: Str) -> Bool {
+  (ones, others) = (@other_rows(first), @other_rows(second))
+  ones != others and (ones != first or others != second)
 }

@@ -22,6 +22,10 @@ pub fn Share.behind(self, bytes: Int) -> Int {
 
 // The parts of each row. Constants are left out, and so are names, conditions and arguments.
 pub fn of_step(steps: [Step], step: Step) -> List<List<Part>> {
+  if step.kept_rows is some(kept) {
+    return kept.map(row => step.inputs.map(input => Part { input, row, share: :copied(0) }))
+  }
+
   match step.action {
     :assign | :append | :write | :finish => copies(steps, step, step.inputs)
     :read_file => copies(steps, step, step.inputs.filter(input => steps[input].action is :finish))

@@ -143,7 +143,7 @@ fn goal_report(recipes: Book, goal: Str, first: Str, second: Str, ignored: Ignor
 
   claim before explain.findings(_, found) { found.causes.is_empty() == (first == second) }
 
-  found = findings.investigate(recipes, goal) catch e {
+  found = findings.investigate(recipes, goal, ignored) catch e {
     fail Failure { message: "building {goal} by itself failed: {report.build_error(e)}" }
   }
 

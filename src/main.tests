@@ -1446,3 +1446,178 @@ test "the help describes --ignore" with scenarios {
     expect run_command("--help").stdout.contains("--ignore PREFIX   leave")
   })
 }
+
+fn expect_narrowed(recipes: Str, options: Str, expected: Str) {
+  with_recipes(recipes, () => { expect mismatch_report(options) == expected })
+}
+
+test "a cause that only reaches an ignored row is left out" with scenarios {
+  expected = """
+    Ignoring rows that begin with "Signature: "
+
+    package DIFFERS, from byte 24
+        Package: hello
+      - Packer: alice
+      + Packer: bob
+
+      CAUSE: `user` at line 3, column 20, making package
+        Traced back from the output:
+          package, line 3: append "Packer: \{user}"
+            "Packer: alice"  vs  "Packer: bob"
+        It saw "alice" in the first build, and "bob" in the second.
+
+    """
+  expect_narrowed(signed, "--ignore 'Signature: '", expected)
+}
+
+test "harmless lookups are still listed when rows are ignored" with scenarios {
+  recipes = """
+    file "src/a.c"
+    file "src/b.c"
+
+    rule "buildinfo"
+      append "Build-Date: \{clock}"
+      append "Builder: \{user}"
+      append list "src" | sort
+      append "Build-Tool: twice"
+      append "Linked: \{list "src" | join " "}"
+    """
+  expected = """
+    Ignoring rows that begin with "Builder:"
+    Ignoring rows that begin with "Build-Date:"
+
+    buildinfo DIFFERS, from byte 82
+        ...
+        b.c
+        Build-Tool: twice
+      - Linked: a.c b.c
+      + Linked: b.c a.c
+
+      CAUSE: `list "src"` at line 9, column 20, making buildinfo
+        Traced back from the output:
+          buildinfo, line 9: append "Linked: \{list "src" | join " "}"
+            "Linked: a.c b.c"  vs  "Linked: b.c a.c"
+        It saw "a.c\\nb.c" in the first build, and "b.c\\na.c" in the second.
+
+      HARMLESS: `list "src"` at line 7, column 10, making buildinfo
+        Its difference is gone after `sort` at line 7, column 23, making buildinfo.
+
+    """
+  expect_narrowed(recipes, "--ignore Builder: --ignore Build-Date:", expected)
+}
+
+test "a cause that also reaches another row stays, and its trace follows that" with scenarios {
+  recipes = """
+    rule "package"
+      now = clock
+      append "Signed: \{now}"
+      append "Name: hello"
+      append "Id: \{now | checksum}"
+    """
+  expected = """
+    Ignoring rows that begin with "Signed: "
+
+    package DIFFERS, from byte 45
+        Name: hello
+      - Id: 27e95a6c
+      + Id: 3b030827
+
+      CAUSE: `clock` at line 2, column 9, making package
+        Traced back from the output:
+          package, line 5: append "Id: \{now | checksum}"
+            "Id: 27e95a6c"  vs  "Id: 3b030827"
+          package, line 2: now = clock
+            "2024-02-29 09:00:00"  vs  "2025-11-03 17:45:10"
+        It saw "2024-02-29 09:00:00" in the first build, and "2025-11-03 17:45:10" in the second.
+
+    """
+  expect_narrowed(recipes, "--ignore 'Signed: '", expected)
+}
+
+test "a checksum of an ignored row still differs" with scenarios {
+  recipes = """
+    rule "package"
+      append read "stamp"
+      append "Sum: \{read "stamp" | checksum}"
+
+    rule "stamp"
+      append "Date: \{clock}"
+    """
+  expected = """
+    Ignoring rows that begin with "Date: "
+
+    package DIFFERS, from byte 32
+      - Sum: b4c2629d
+      + Sum: a82830d6
+
+      CAUSE: `clock` at line 6, column 18, making stamp
+        Traced back from the output:
+          package, line 3: append "Sum: \{read "stamp" | checksum}"
+            "Sum: b4c2629d"  vs  "Sum: a82830d6"
+          stamp, line 6: append "Date: \{clock}"
+            "Date: 2024-02-29 09:00:00"  vs  "Date: 2025-11-03 17:45:10"
+        It saw "2024-02-29 09:00:00" in the first build, and "2025-11-03 17:45:10" in the second.
+
+    """
+  expect_narrowed(recipes, "--ignore 'Date: '", expected)
+}
+
+test "a prefix only matches the start of a row, in the same case" with scenarios {
+  recipes = """
+    rule "package"
+      append "Date: \{clock}"
+      append "Build Date: \{clock}"
+      append "date: today"
+    """
+  expected = """
+    Ignoring rows that begin with "Date: "
+    Ignoring rows that begin with "Nothing"
+
+    package DIFFERS, from byte 42
+      - Build Date: 2024-02-29 09:00:00
+      + Build Date: 2025-11-03 17:45:10
+        date: today
+
+      CAUSE: `clock` at line 3, column 24, making package
+        Traced back from the output:
+          package, line 3: append "Build Date: \{clock}"
+            "Build Date: 2024-02-29 09:00:00"  vs  "Build Date: 2025-11-03 17:45:10"
+        It saw "2024-02-29 09:00:00" in the first build, and "2025-11-03 17:45:10" in the second.
+
+    """
+  expect_narrowed(recipes, "--ignore 'Date: ' --ignore Nothing", expected)
+}
+
+test "rows are ignored in every goal, even if just one build has them" with scenarios {
+  recipes = """
+    vary $KEY unset "k7"
+
+    rule "signed"
+      append "Name: hello"
+      if $KEY
+        append "Signature: \{$KEY}"
+      append "Packer: \{user}"
+
+    rule "plain"
+      append "Signature: none"
+      append "Name: hello"
+    """
+  expected = """
+    Ignoring rows that begin with "Signature: "
+
+    signed DIFFERS, from byte 21
+        Name: hello
+      - Packer: alice
+      + Packer: bob
+
+      CAUSE: `user` at line 7, column 20, making signed
+        Traced back from the output:
+          signed, line 7: append "Packer: \{user}"
+            "Packer: alice"  vs  "Packer: bob"
+        It saw "alice" in the first build, and "bob" in the second.
+
+    plain is IDENTICAL (28 bytes)
+
+    """
+  expect_narrowed(recipes, "signed plain --ignore 'Signature: '", expected)
+}

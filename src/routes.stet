@@ -2,6 +2,8 @@
 import ./build { Choices }
 import ./divergence { Divergence, Pair }
 import ./experiment { Bench }
+import ./ignoring { Ignored }
+import ./lines
 import ./quotes
 import ./sides { Sides }
 import ./sites { Lookup, Site }
@@ -40,12 +42,19 @@ pub fn between(
   only = trial.both.route(cause)
   if not bench.book.environments.mentioned.is_empty()
       and not only.any(pair => erased.steps.has(pair.key))
-      and quotes.narrow_one_row(only, trial.both) is some(narrowed) {
+      and quotes.narrow_one_row(only, trial.both) is some(narrowed)
+      and not quotes_ignored_row(narrowed, bench.ignored) {
     return narrowed
   }
 
   sites = Set.of(trial.first.map(step => step.key.site)).keys()
   checked_route(trial, cause, erased, sites)
+}
+
+// Whether the goal's own line does, as it may if just one build's row is ignored.
+fn quotes_ignored_row(route: [Pair], ignored: Ignored) -> Bool {
+  [.., line, _] = route else panic("a route ends with a line of the goal, and then its rule")
+  [line.first, line.second].any(row => row is some(text) and ignored.has(lines.inline_text(text)))
 }
 
 // Rows only propose a way. They can't tell if the builds differ because they took different

@@ -5,6 +5,7 @@ import ./build
 import ./detours
 import ./divergence { Divergence, Ending, Pair }
 import ./filters { Filter }
+import ./ignoring { Ignored }
 import ./lineage
 import ./lines
 import ./sites { Lookup, Site }
@@ -13,7 +14,7 @@ import ./trace { Key, Step }
 // Each scrubber of the first build, with the `replace` after which its difference is gone.
 pub type Scrubbers = Map<Lookup, Ending>
 
-pub fn find(book: Book, goal: Str) -> Scrubbers {
+pub fn find(book: Book, goal: Str, ignored: Ignored = Ignored {}) -> Scrubbers {
   if not book.has_replace { return Map() }
 
   (first, second) = traces(book, goal) else panic("both builds were made")
@@ -28,9 +29,10 @@ pub fn find(book: Book, goal: Str) -> Scrubbers {
     }
   }
 
-  named = through_names(first, second, tidy)
+  lookups = Set.of(first.filter_map(step => step.lookup()))
+  named = through_names(ignored.trace(first), ignored.trace(second), tidy)
   var found = Scrubbers()
-  for lookup in Set.of(first.filter_map(step => step.lookup())) {
+  for lookup in lookups {
     (one_answer, other_answer) = book.answers(lookup.question)
     if one_answer == other_answer { continue }
 

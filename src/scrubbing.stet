@@ -8,6 +8,7 @@ import ./divergence { Ending, Pair }
 import ./environment { Setting }
 import ./experiment { Bench }
 import ./groups
+import ./ignoring { Ignored }
 import ./lineage
 import ./repair { without }
 import ./scrubbed_rows
@@ -22,12 +23,18 @@ pub type Scrubbing {
 }
 
 // A real build, with a book that keeps its scrubbed rows scrubbed whichever lookups are changed.
-pub type Footing { pub readonly book: Book, goal: Text, same: Setting, real: Record }
+pub type Footing {
+  pub readonly book: Book,
+  goal: Text,
+  ignored: Ignored,
+  same: Setting,
+  real: Record,
+}
 
 type Record { output: Text, replaces: Map<Key, Replace> }
 data Replace { sought: Text, made: Text }
 
-fn Record.new(book: Book, mix: Mix, goal: Text) -> Record {
+fn Record.new(book: Book, mix: Mix, goal: Text, ignored: Ignored) -> Record {
   steps = build.traced_with_operands(book, mix, goal) catch _ { panic("both builds were made") }
   var replaces = Map<Key, Replace>()
   for step in steps {
@@ -35,7 +42,7 @@ fn Record.new(book: Book, mix: Mix, goal: Text) -> Record {
   }
 
   // A source file has no steps.
-  Record { output: steps.last()?.value else "", replaces }
+  Record { output: ignored.other_rows(steps.last()?.value else ""), replaces }
 }
 
 fn Replace.new(steps: [Step], step: Step) -> Replace {
@@ -43,10 +50,10 @@ fn Replace.new(steps: [Step], step: Step) -> Replace {
 }
 
 // Returns none if no `replace` needs a lookup's help to scrub a row.
-pub fn find(book: Book, goal: Text) -> Scrubbing? {
+pub fn find(book: Book, goal: Text, ignored: Ignored = Ignored {}) -> Scrubbing? {
   if not book.has_replace { return none }
 
-  (one, other) = (Record(book, :first, goal), Record(book, :second, goal))
+  (one, other) = (Record(book, :first, goal, ignored), Record(book, :second, goal, ignored))
   if one.replaces.all((key, each) => other.replaces.get(key)?.sought == each.sought)
       and one.replaces.size == other.replaces.size {
     return none
@@ -61,8 +68,8 @@ pub fn find(book: Book, goal: Text) -> Scrubbing? {
   }
 
   all = book.environments.circumstances()
-  var first = Footing { book, goal, same: all, real: one }
-  var second = Footing { book, goal, same: [], real: other }
+  var first = Footing { book, goal, ignored, same: all, real: one }
+  var second = Footing { book, goal, ignored, same: [], real: other }
   first.book.scrubs = scrubbed_rows.find(book, straight, goal, kinds => {
     :experiment(all.filter(each => not kinds.has(each)), Set())
   })
@@ -98,7 +105,7 @@ fn Scrubbing.effect(self, lookups: [Lookup]) -> Effect {
 
 fn Footing.effect(self, lookups: [Lookup]) -> Effect {
   run = build.run(@book, @changing(lookups), [@goal]) catch _ { return :leaks }
-  if run.outputs[0] != @real.output { return :leaks }
+  if @ignored.other_rows(run.outputs[0]) != @real.output { return :leaks }
   if run.has_mended { :scrubbed } else { :nothing }
 }
 

@@ -40,6 +40,8 @@ pub data Step {
   operands: List<Operand> = [],
   // What a `replace` made of the input's rows that only `Book.scrubs` kept scrubbed.
   mended: Map<Size, Text> = Map(),
+  // The input's rows that an `append` or a `write` is left with, if others may be ignored.
+  kept_rows: List<Size>? = none,
 }
 
 pub fn Step.lookup(self) -> Lookup? {
