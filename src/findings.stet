@@ -51,7 +51,7 @@ pub fn investigate(book: Book, goal: Str, ignored: Ignored = Ignored {}) -> Find
   detoured = without(inquiry.detoured, inquiry.verdict.causes)
   var endings = harmless_on_detours(book, goal, detoured)
   add_scrubbed(edit endings, inquiry.verdict, detoured)
-  if not inquiry.is_narrowed_by(ignored) { return gather(inquiry, inquiry, endings) }
+  if ignored.prefixes.is_empty() { return gather(inquiry, inquiry, endings) }
 
   // Of several repairs, this prefers a part of the one for the whole output.
   spare = without(inquiry.bench.suspects, inquiry.verdict.held)
@@ -81,13 +81,6 @@ type Inquiry {
   in_both: Set<Lookup>,
   // The other suspects, if their counterparts got another answer.
   detoured: List<Lookup>,
-}
-
-fn Inquiry.is_narrowed_by(self, ignored: Ignored) -> Bool {
-  if ignored.prefixes.is_empty() { return false }
-
-  second = @bench.output([], Map()) else panic("both were built when the bench was made")
-  ignored.narrows(@bench.first_output, second)
 }
 
 fn settle(book: Book, goal: Str, ignored: Ignored = Ignored {}, spare: [Lookup] = []) -> Inquiry {

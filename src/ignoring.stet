@@ -48,14 +48,8 @@ pub fn Ignored.whole_offset(self, output: Str, offset: Size) -> Size {
   output.size
 }
 
-// Outputs are only called identical if every byte matches, and otherwise get a cause. So if nothing
-// else differs, these rows have to be reported after all.
-pub fn Ignored.hides_mismatch(self, first: Str, second: Str) -> Bool {
-  first != second and @other_rows(first) == @other_rows(second)
-}
-
-// Whether the causes of a mismatch have to be narrowed down to those that reach the other rows.
-pub fn Ignored.narrows(self, first: Str, second: Str) -> Bool {
-  (ones, others) = (@other_rows(first), @other_rows(second))
-  ones != others and (ones != first or others != second)
+// Outputs are only called identical if every byte matches, and otherwise get a cause. So these rows
+// can only be left out of the report if another row differs.
+pub fn Ignored.leaves_mismatch(self, first: Str, second: Str) -> Bool {
+  @other_rows(first) != @other_rows(second)
 }

@@ -143,7 +143,8 @@ fn goal_report(recipes: Book, goal: Str, first: Str, second: Str, ignored: Ignor
 
   claim before explain.findings(_, found) { found.causes.is_empty() == (first == second) }
 
-  found = findings.investigate(recipes, goal, ignored) catch e {
+  applies = ignored.leaves_mismatch(first, second)
+  found = findings.investigate(recipes, goal, if applies { ignored } else { Ignored {} }) catch e {
     fail Failure { message: "building {goal} by itself failed: {report.build_error(e)}" }
   }
 
@@ -152,7 +153,7 @@ fn goal_report(recipes: Book, goal: Str, first: Str, second: Str, ignored: Ignor
   }
 
   text = report.comparison(goal, first, second, ignored) + explain.findings(recipes, found)
-  if ignored.hides_mismatch(first, second) { text + report.only_ignored_rows_differ } else { text }
+  if applies or first == second { text } else { text + report.only_ignored_rows_differ }
 }
 
 fn exit_code(first: [Text], second: [Text]) -> u8 {
