@@ -29,6 +29,8 @@ pub data Blame {
   scrubbed: Set<Lookup> = Set(),
   // The book that keeps the repaired build's scrubbed rows scrubbed.
   repaired: Book? = none,
+  // The causes that the repair only does without because some rows are ignored.
+  joint: List<Lookup> = [],
 }
 
 // `actual` compares the two real builds. The repair does without the `spare` lookups, if it can.
@@ -125,7 +127,7 @@ fn Blame.without_scrubbed(self, lookups: [Lookup]) -> List<Lookup> {
 }
 
 // These suspects, in the order in which the first build came to them.
-fn in_order(bench: Bench, lookups: [Lookup]) -> List<Lookup> {
+pub fn in_order(bench: Bench, lookups: [Lookup]) -> List<Lookup> {
   claim every lookup in result { lookups.has(lookup) and bench.suspects.has(lookup) }
 
   members = Set.of(lookups)

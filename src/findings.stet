@@ -9,6 +9,7 @@ import ./experiment { Bench, Pins }
 import ./groups { by_place }
 import ./idle
 import ./ignoring { Ignored }
+import ./joint
 import ./repair { without }
 import ./routes
 import ./sites { Lookup }
@@ -53,9 +54,23 @@ pub fn investigate(book: Book, goal: Str, ignored: Ignored = Ignored {}) -> Find
   add_scrubbed(edit endings, inquiry.verdict, detoured)
   if ignored.prefixes.is_empty() { return gather(inquiry, inquiry, endings) }
 
-  // Of several repairs, this prefers a part of the one for the whole output.
-  spare = without(inquiry.bench.suspects, inquiry.verdict.held)
-  gather(inquiry, settle(book, goal, ignored, spare), endings)
+  gather(inquiry, narrow(book, goal, ignored, inquiry, inquiry.listed(endings)), endings)
+}
+
+// Assigns blame again, for the rows that aren't ignored. That stays as close as it can to the
+// findings for the whole output, which list these lookups.
+fn narrow(book: Book, goal: Str, ignored: Ignored, whole: Inquiry, listed: [Lookup]) -> Inquiry {
+  from book
+
+  var inquiry = settle(book, goal, ignored, without(whole.bench.suspects, whole.verdict.held))
+  more = joint.causes(inquiry.bench, inquiry.verdict, whole.verdict.causes)
+  var causes = without(inquiry.verdict.causes, without(listed, whole.verdict.causes))
+  if not more.is_empty() { causes = blame.in_order(inquiry.bench, causes + more) }
+
+  // Outputs that differ get a cause, even if it takes a harmless lookup.
+  if not causes.is_empty() { inquiry.verdict.causes = causes }
+  inquiry.verdict.joint = more
+  inquiry
 }
 
 // Gives those of the harmless lookups that scrub or are scrubbed their `replace` as an ending.
@@ -81,6 +96,11 @@ type Inquiry {
   in_both: Set<Lookup>,
   // The other suspects, if their counterparts got another answer.
   detoured: List<Lookup>,
+}
+
+// The suspects that the report calls harmless, unless they're causes.
+fn Inquiry.listed(self, endings: Map<Lookup, Ending>) -> List<Lookup> {
+  @suspects.filter(lookup => @in_both.has(lookup) or endings.has(lookup))
 }
 
 fn settle(book: Book, goal: Str, ignored: Ignored = Ignored {}, spare: [Lookup] = []) -> Inquiry {
@@ -189,7 +209,7 @@ fn gather(whole: Inquiry, inquiry: Inquiry, endings: Map<Lookup, Ending>) -> Fin
     route: route(bench, actual, verdict, lookups[0], in_both.has(lookups[0])),
   })
 
-  listed = whole.suspects.filter(lookup => in_both.has(lookup) or endings.has(lookup))
+  listed = whole.listed(endings)
   harmless = by_place(without(listed, whole.verdict.causes + verdict.causes))
     .map(lookups => Harmless {
       lookup: lookups[0],
@@ -246,6 +266,12 @@ fn bases(
     all.push((scrubbing.second.book, [cause]))
   } else if not is_in_both {
     all.insert(0, (bench.book, bench.suspects))
+  }
+
+  if verdict.joint.has(cause) {
+    second = verdict.scrubbing?.second.book else bench.book
+    all.push((second, [cause]))
+    all.push((second, verdict.joint))
   }
 
   all

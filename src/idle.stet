@@ -111,7 +111,7 @@ pub fn can_change_output(
 }
 
 // Whether changing just these lookups leaves the output alone, in each of the settings.
-fn are_idle(bench: Bench, settings: [Setting], lookups: [Lookup]) -> Bool {
+pub fn are_idle(bench: Bench, settings: [Setting], lookups: [Lookup]) -> Bool {
   Bench { book, goal, ignored, .. } = bench
 
   // Most causes fail the first test, which takes only one build.
@@ -125,7 +125,7 @@ fn is_idle_in(bench: Bench, same: Setting, lookups: [Lookup]) -> Bool {
 }
 
 // Returns none if this mixture doesn't build.
-fn output(
+pub fn output(
   book: Book,
   goal: Str,
   ignored: Ignored,

@@ -1,6 +1,6 @@
 import ./book
 import ./explain
-import ./findings { Findings }
+import ./findings
 
 fn of(prefixes: [Str]) -> Ignored { Ignored { prefixes: prefixes.map(each => copy each.bytes) } }
 
@@ -26,14 +26,13 @@ test "an offset counts the ignored rows before it" (rows: List<(Bool, Text)>) {
   }
 }
 
-// The findings for a rule with this body, if rows that begin with "Sig" are ignored. Its first line
-// is line 2.
-fn found(body: [Str]) -> Findings {
-  findings.investigate(book.parse("rule \"out\"\n  " + body.join("\n  ")), "out", of(["Sig"]))
-}
-
+// The blamed lines of a rule with this body, if rows that begin with "Sig" are ignored. Its first
+// line is line 2.
 fn cause_lines(body: [Str]) -> List<Int> {
-  found(body).causes.map(each => each.lookup.site.place.line)
+  recipes = book.parse("rule \"out\"\n  " + body.join("\n  "))
+  causes = findings.investigate(recipes, "out", of(["Sig"])).causes
+  expect causes.all(each => not each.route.is_empty())
+  causes.map(each => each.lookup.site.place.line)
 }
 
 test "a cause is left out if it decides an ignored row that neither real build has" {
@@ -69,4 +68,71 @@ test "a row that's ignored in just one build isn't quoted for the goal" {
   recipes = book.parse("vary $A \"Sig\" \"b\"\nrule \"out\"\n  a = $A\n  append \"\{a} c\"")
   report = explain.findings(recipes, findings.investigate(recipes, "out", of(["Sig"])))
   expect report.contains(" c\"\n        (no line)  vs  \"b c\"\n      out, line 3")
+}
+
+test "of two lookups that only matter together, those that were causes stay" {
+  case: (Str, List<Int>) = each((`{who}`, [2]), (`{when}`, [3]), (`{who} {when}`, [2, 3]))
+  expect cause_lines([
+    `who = user`,
+    `when = clock`,
+    "append \"Sig {case.0}\"",
+    `if who | equals "bob"`,
+    `  if when | keep "2025"`,
+    `    append "late"`,
+  ]) == case.1
+}
+
+test "a cause stays if it's in a row that another one adds" {
+  expect cause_lines([
+    `me = user`,
+    `append "Sig {me}"`,
+    `if clock | keep "2025"`,
+    `  append "By {me}"`,
+  ]) == [2, 4]
+}
+
+test "causes stay if they only change another row when all of them change" {
+  expect cause_lines([
+    `one = clock`,
+    `other = clock`,
+    `me = user`,
+    `append "Sig {one} {other} {me}"`,
+    `if "{one} {other}" | keep "2025"`,
+    `  if me | equals "bob"`,
+    `    append "late"`,
+  ]) == [2, 3, 4]
+}
+
+test "a condition is left out if its branches only differ in ignored rows" {
+  expect not cause_lines([
+    `one = user`,
+    `other = user`,
+    `append "By {one}"`,
+    `if user | equals "alice"`,
+    `  append "Sig\n{other}"`,
+    `else`,
+    `  append one`,
+  ]).has(5)
+}
+
+test "a harmless scrubber doesn't become a cause" {
+  recipes = book.parse("""
+    vary $P "/one" "/two"
+    rule "out"
+      top = $P
+      append read "all" | reverse | replace top "y"
+    rule "all"
+      dir = $P
+      if $P | equals "/one"
+        append read "x.o" | unique
+        append read "\{user}.o" | checksum
+      else
+        append "Sig"
+      append read "\{user}.o" | replace dir "y"
+    rule "%.o"
+      append "In \{$P}"
+    """)
+  narrowed = findings.investigate(recipes, "out", of(["Sig"]))
+  expect narrowed.harmless == findings.investigate(recipes, "out").harmless
+  expect narrowed.causes.map(each => each.lookup.site.place.line) == [7, 14]
 }
