@@ -63,7 +63,7 @@ fn narrow(book: Book, goal: Str, ignored: Ignored, whole: Inquiry, listed: [Look
   from book
 
   var inquiry = settle(book, goal, ignored, without(whole.bench.suspects, whole.verdict.held))
-  more = joint.causes(inquiry.bench, inquiry.verdict, whole.verdict.causes)
+  more = joint.causes(inquiry.bench, inquiry.verdict, whole.verdict)
   var causes = without(inquiry.verdict.causes, without(listed, whole.verdict.causes))
   if not more.is_empty() { causes = blame.in_order(inquiry.bench, causes + more) }
 

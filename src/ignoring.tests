@@ -64,6 +64,14 @@ test "a scrubbed lookup and its scrubber are left out if only an ignored row mis
   ]) == [4]
 }
 
+test "a scrubber whose other use is ignored is left out, though its row has a missed copy" {
+  expect cause_lines([
+    `me = user`,
+    `append "Sig {me}"`,
+    `append "{user | upper} {user}" | replace me "x"`,
+  ]) == [4]
+}
+
 test "a row that's ignored in just one build isn't quoted for the goal" {
   recipes = book.parse("vary $A \"Sig\" \"b\"\nrule \"out\"\n  a = $A\n  append \"\{a} c\"")
   report = explain.findings(recipes, findings.investigate(recipes, "out", of(["Sig"])))

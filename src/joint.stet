@@ -9,18 +9,21 @@ import ./sites { Lookup }
 
 // Those of the whole output's causes that reach a row that isn't ignored, though the verdict on
 // such rows does without them.
-pub fn causes(bench: Bench, verdict: Blame, of_whole: [Lookup]) -> List<Lookup> {
-  claim every lookup in result { of_whole.has(lookup) }
+pub fn causes(bench: Bench, verdict: Blame, whole: Blame) -> List<Lookup> {
+  claim every lookup in result { whole.causes.has(lookup) }
 
   unjudged =
-    without(of_whole, verdict.held + verdict.causes).filter(cause => not bench.pins.has(cause))
+    without(whole.causes, verdict.held + verdict.causes).filter(cause => not bench.pins.has(cause))
   if unjudged.is_empty() { return [] }
 
-  reaching = without(unjudged, routes.erased(bench, unjudged))
   second = bench.with_book(verdict.scrubbing?.second.book else bench.book)
   real = output(second, [])
+
+  // Changing just one of two lookups that cancel each other would make a difference.
+  if output(second, without(whole.held, verdict.held)) == real { return [] }
+
+  reaching = without(unjudged, routes.erased(bench, unjudged))
   held = output(second, reaching)
-  if held == real { return [] }
 
   // One may be enough to change a row, or it may take all of them. A condition whose branches are
   // alike only seems to help with that.
