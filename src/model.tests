@@ -5,6 +5,7 @@ import ./build
 import ./experiment { Bench }
 import ./explain
 import ./findings
+import ./ignoring { Ignored }
 
 type Slot = Int where 0 <= it <= 3
 
@@ -152,6 +153,31 @@ test "any recipe gets a cause exactly when its outputs differ" (body: Lines) {
   }
 
   expect explain.findings(recipes, found).count("CAUSE") == found.causes.size
+}
+
+table Prefix  | text: Str {
+  first_user  | "a"
+  second_user | "b"
+  time        | "202"
+  home        | "Al"
+  unused      | "?"
+}
+
+test "any recipe gets a cause exactly when rows that aren't ignored differ" (
+  body: Lines,
+  prefix: Prefix,
+) {
+  set_time_limit(120s)
+  recipes = book.parse(homes + rule_with(body))
+  first = build.run(recipes, :first, ["x.t"]).outputs[0]
+  second = build.run(recipes, :second, ["x.t"]).outputs[0]
+  found = findings.investigate(recipes, "x.t", Ignored { prefixes: [copy prefix.text.bytes] })
+
+  others = [first, second].map(
+    output => output.lines().filter(row => not row.starts_with(prefix.text)).map(row => "{row}")
+  )
+  expect found.causes.is_empty() == (others[0] == others[1])
+  if prefix is :unused { expect found == findings.investigate(recipes, "x.t") }
 }
 
 const sample: [u8] = embed "../examples/package.twice"
