@@ -27,14 +27,14 @@ pub data Findings { causes: List<Cause>, harmless: List<Harmless>, are_all_group
 // If rows are ignored, the causes are for the other rows. What's harmless is for the whole output.
 pub fn investigate(book: Book, goal: Str, ignored: Ignored = Ignored {}) -> Findings {
   // A cause is a lookup of the first build whose answers differ, and whose circumstance can change
-  // the output.
+  // a row that isn't ignored.
   claim if succeeds {
     every cause in result.causes {
       every lookup in [cause.lookup] + cause.others {
         build.run(book, :first, [goal]) returns run
           and run.lookups.has(lookup)
           and book.answers(lookup.question).0 != book.answers(lookup.question).1
-          and idle.can_change_output(book, goal, lookup.question.circumstance())
+          and idle.can_change_output(book, goal, lookup.question.circumstance(), ignored)
       }
     }
   }
@@ -61,6 +61,20 @@ pub fn investigate(book: Book, goal: Str, ignored: Ignored = Ignored {}) -> Find
 // findings for the whole output, which list these lookups.
 fn narrow(book: Book, goal: Str, ignored: Ignored, whole: Inquiry, listed: [Lookup]) -> Inquiry {
   from book
+  proved require every lookup in whole.verdict.causes {
+    build.run(book, :first, [goal]) returns run
+      and run.lookups.has(lookup)
+      and book.answers(lookup.question).0 != book.answers(lookup.question).1
+  }
+
+  claim if succeeds {
+    every lookup in result.verdict.causes {
+      build.run(book, :first, [goal]) returns run
+        and run.lookups.has(lookup)
+        and book.answers(lookup.question).0 != book.answers(lookup.question).1
+        and idle.can_change_output(book, goal, lookup.question.circumstance(), ignored)
+    }
+  }
 
   var inquiry = settle(book, goal, ignored, without(whole.bench.suspects, whole.verdict.held))
   more = joint.causes(inquiry.bench, inquiry.verdict, whole.verdict)
@@ -110,7 +124,7 @@ fn settle(book: Book, goal: Str, ignored: Ignored = Ignored {}, spare: [Lookup] 
       build.run(book, :first, [goal]) returns run
         and run.lookups.has(lookup)
         and book.answers(lookup.question).0 != book.answers(lookup.question).1
-        and idle.can_change_output(book, goal, lookup.question.circumstance())
+        and idle.can_change_output(book, goal, lookup.question.circumstance(), ignored)
     }
   }
 
@@ -118,6 +132,12 @@ fn settle(book: Book, goal: Str, ignored: Ignored = Ignored {}, spare: [Lookup] 
     every lookup in result.suspects {
       book.answers(lookup.question).0 != book.answers(lookup.question).1
     }
+  }
+
+  claim if succeeds {
+    identical(result.bench.book, book)
+      and result.bench.goal == goal
+      and result.bench.ignored == ignored
   }
 
   // The rounds of blame end, since each but the last pins another of the first build's lookups.

@@ -101,7 +101,7 @@ pub fn can_change_output(
   book: Book,
   goal: Str,
   circumstance: Circumstance,
-  ignored: Ignored = Ignored {},
+  ignored: Ignored,
 ) -> Bool {
   book.environments.settings().any(same => {
     same.has(circumstance)

@@ -8,6 +8,15 @@ pub data Ignored { prefixes: List<List<u8>> = [] }
 pub fn Ignored.has(self, row: [u8]) -> Bool { @prefixes.any(prefix => row.starts_with(prefix)) }
 
 pub fn Ignored.other_rows(self, take output: Text) -> Text {
+  // Every row that begins with none of the prefixes is kept, in order, and nothing else is.
+  claim if @prefixes.is_empty() {
+    result == old output
+  } else {
+    result == lines.joined(lines.split(old output).filter(row => {
+      every prefix in @prefixes { not prefix.is_prefix_of(row.bytes) }
+    }))
+  }
+
   if @prefixes.is_empty() { return output }
   lines.join(lines.split(output).filter(row => not @has(row)))
 }

@@ -2,6 +2,7 @@
 // reaches that row too, so if ignored rows have made it a cause, it stays one.
 import ./blame { Blame }
 import ./experiment { Bench }
+import ./groups
 import ./idle
 import ./repair { without }
 import ./routes
@@ -10,6 +11,23 @@ import ./sites { Lookup }
 // Those of the whole output's causes that reach a row that isn't ignored, though the verdict on
 // such rows does without them.
 pub fn causes(bench: Bench, verdict: Blame, whole: Blame) -> List<Lookup> {
+  claim every lookup in result {
+    whole.causes.has(lookup)
+      and idle.can_change_output(
+        bench.book,
+        bench.goal,
+        lookup.question.circumstance(),
+        bench.ignored,
+      )
+  }
+
+  found = candidates(bench, verdict, whole)
+  kinds = groups.circumstances(found)
+    .filter(kind => idle.can_change_output(bench.book, bench.goal, kind, bench.ignored))
+  found.filter(cause => kinds.has(cause.question.circumstance()))
+}
+
+fn candidates(bench: Bench, verdict: Blame, whole: Blame) -> List<Lookup> {
   claim every lookup in result { whole.causes.has(lookup) }
 
   unjudged =

@@ -108,11 +108,13 @@ fn run_turn(recipes: Book, turn: Turn, goals: [Text]) -> Run {
 }
 
 fn build_twice(recipes: Book, goals: [Text], ignored: Ignored) -> Outcome {
-  // The exit code and each goal's part of the report are about the two builds' real outputs.
+  // The exit code, the order of the targets and each goal's part of the report are about the two
+  // real builds, whatever is ignored.
   claim if succeeds {
     build.run(recipes, :first, goals) returns one
       and build.run(recipes, :second, goals) returns other
       and result.exit_code == (if one.outputs == other.outputs { 0 } else { 1 })
+      and result.text.contains(report.build_order(one, other))
       and every at, goal in goals {
         goal_report(recipes, goal, one.outputs[at], other.outputs[at], ignored) returns part
           and result.text.contains(part)

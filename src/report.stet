@@ -60,6 +60,13 @@ pub fn comparison(goal: Str, first: Str, second: Str, ignored: Ignored) -> Text 
   claim says_identical(result, goal) == (first == second)
   claim says_differs(result, goal) == (first != second)
 
+  // The diff is of the other rows if they differ, and otherwise of them all.
+  claim if ignored.leaves_mismatch(first, second) {
+    result.ends_with(changes(ignored.other_rows(first), ignored.other_rows(second)))
+  } else {
+    first == second or result.ends_with(changes(first, second))
+  }
+
   (ones, others) = (ignored.other_rows(first), ignored.other_rows(second))
   if compare.verdict(ones, others) is :different(offset) {
     return mismatch(goal, ignored.whole_offset(first, offset), ones, others)
