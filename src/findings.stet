@@ -77,13 +77,13 @@ fn narrow(book: Book, goal: Str, ignored: Ignored, whole: Inquiry, listed: [Look
   }
 
   var inquiry = settle(book, goal, ignored, without(whole.bench.suspects, whole.verdict.held))
-  more = joint.causes(inquiry.bench, inquiry.verdict, whole.verdict)
+  inquiry.verdict.joint = joint.causes(inquiry.bench, inquiry.verdict, whole.verdict)
+  more = inquiry.traceable(inquiry.verdict.joint)
   var causes = without(inquiry.verdict.causes, without(listed, whole.verdict.causes))
   if not more.is_empty() { causes = blame.in_order(inquiry.bench, causes + more) }
 
   // Outputs that differ get a cause, even if it takes a harmless lookup.
   if not causes.is_empty() { inquiry.verdict.causes = causes }
-  inquiry.verdict.joint = more
   inquiry
 }
 
@@ -110,6 +110,17 @@ type Inquiry {
   in_both: Set<Lookup>,
   // The other suspects, if their counterparts got another answer.
   detoured: List<Lookup>,
+}
+
+// Those of the causes that the report could show a trace for.
+fn Inquiry.traceable(self, causes: [Lookup]) -> List<Lookup> {
+  claim every lookup in result { causes.has(lookup) }
+
+  untraced = by_place(causes).filter(group => {
+    route(@bench, @actual, @verdict, group[0], @in_both.has(group[0])).is_empty()
+  })
+
+  without(causes, untraced.flat_map(group => group))
 }
 
 // The suspects that the report calls harmless, unless they're causes.

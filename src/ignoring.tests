@@ -123,6 +123,20 @@ test "a condition is left out if its branches only differ in ignored rows" {
   ]).has(5)
 }
 
+test "a condition is left out if it would take another change for it to reach another row" {
+  expect cause_lines([
+    `at = "At {clock}"`,
+    `if clock | keep "2025"`,
+    `  append at`,
+    `else`,
+    `  if user | equals "bob"`,
+    `    append "Extra"`,
+    `  else`,
+    `    append "Sig"`,
+    `  append at`,
+  ]) == [2]
+}
+
 test "a harmless scrubber doesn't become a cause" {
   recipes = book.parse("""
     vary $P "/one" "/two"
