@@ -1621,3 +1621,10 @@ test "rows are ignored in every goal, even if just one build has them" with scen
     """
   expect_narrowed(recipes, "signed plain --ignore 'Signature: '", expected)
 }
+
+test "lookups that only reach ignored rows don't count toward the warning" with scenarios {
+  with_recipes("rule \"out\"\n  append clock\n" + "  append user\n".repeat(11), () => {
+    expect not mismatch_report("--ignore alice --ignore bob").contains("every combination")
+    expect mismatch_report("--ignore 202").contains("every combination")
+  })
+}

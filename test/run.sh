@@ -131,6 +131,20 @@ for every in 10 1; do
   [ "$(grep 'also a cause' out | tr ',' '\n' | wc -l)" -eq $((1000 / every - 1)) ]
 done
 
+echo "a thousand targets that each leak the time, and sign with the user's name"
+{ objects 1000 sort | sed '/append user/d'; echo '  append "Signed by {user}"'; } > recipes
+expect_exit 1 timeout 30 "$PROGRAM" recipes --ignore 'Signed '
+expect_count 1 'CAUSE'
+expect_count 1 'CAUSE: `clock`'
+expect_count 0 'Signed by'
+[ "$(grep 'also a cause' out | tr ',' '\n' | wc -l)" -eq 999 ]
+
+echo "a prefix that ends inside a character"
+printf 'rule "a"\n append "\303\251 {clock}"\n append user\n' > recipes
+expect_exit 1 "$PROGRAM" recipes --ignore "$(printf '\303')"
+expect_count 1 'CAUSE'
+expect_count 1 'a DIFFERS, from byte 24'
+
 variables='PWD HOST TZ LANG CC HOME'
 leaks() { for name in $variables; do echo "  append \"$name={\$$name}\""; done; }
 
