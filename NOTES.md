@@ -24,7 +24,7 @@
 10. A copy that a scrub missed is never called harmless for having a scrubbed twin.
 11. A difference in a row that isn't ignored is never hidden.
 12. `--ignore` never changes what a build makes, or the order in which it does so.
-13. Without `--ignore`, the option has no effect on a report, or on how long it takes.
+13. Without `--ignore`, no row is left out of a report, and no time is spent on ignoring.
 
 ## Other rules
 - The causes come from a set that repairs the build. If either of two operations would repair it
@@ -108,4 +108,8 @@
   an added row, and the goal's own line quotes it against `(no line)`.
 - A name or a condition that only makes a difference to ignored rows is left out too. What it picked
   is then blamed as if both builds had picked that, so `--ignore` can bring a new cause to light.
+- A cause stays under `--ignore` if it has a trace to another row, even if another cause would
+  repair that row alone, as when its value is in a row that the other adds.
+- If the rows that aren't ignored can only be blamed on a lookup that's harmless for the whole
+  output, rule 5 wins, and it's a cause in place of being listed as harmless.
 - The report replaces control characters, apart from tabs. `--show` prints the exact bytes.

@@ -49,6 +49,17 @@ variable, even one that's unset. `--set NAME=VALUE` gives both builds that value
 and `--same`. A name's last `--set` wins. Both take a variable's name without its `$`, and the file
 has to mention it. After these options, at most 6 variables may differ.
 
+`--ignore PREFIX` is for rows that are meant to differ, such as a signature, and may be repeated. A
+row of any goal's output is *ignored* if it begins with one of the prefixes, byte for byte. The diff
+leaves those rows out, traces follow the other rows, and a cause that reaches only ignored rows is
+left out. Harmless lookups are listed as usual, and sizes and `from byte` still count every row.
+Recipes read every row, so a checksum of an ignored one can still differ, and `--show` prints them
+all. An empty prefix is an error.
+
+Outputs are only called identical if every byte matches. So if a goal's outputs differ in nothing
+but ignored rows, it's reported as it is without `--ignore`, with a last line that says so, and the
+exit code is 1.
+
 With no target, it builds the first rule that isn't a pattern. It exits with 0 if the outputs are
 identical, 1 if any differ, and 2 after an error.
 
@@ -163,6 +174,7 @@ from under a second, with one pattern rule, to about 6, if each leak has its own
 It's slower if 100 separate rules each include the next, and each of their 600 leaks is also written
 twice or through a branch. That has taken up to 35 seconds, and 50 if they're scrubbed too. A
 thousand targets whose path is scrubbed take about 3 seconds, however many of them also leak it.
+With `--ignore`, blame is assigned twice, which takes up to about twice as long.
 
 ## What's proved, and what's tested
 
@@ -176,7 +188,11 @@ Proved, for every input:
   that it read, and never changes afterward. Working out which name to read is only tested.
 - The report has a part for each goal. It begins with IDENTICAL exactly when every byte of the two
   builds' outputs matches, and otherwise with DIFFERS. Of the exit codes 0 and 1, it's 0 exactly when
-  all of them match. The diff below DIFFERS is only tested.
+  all of them match. That holds with `--ignore` too. The diff below DIFFERS is only tested.
+- The diff is made from exactly the rows that begin with none of the prefixes, if those differ, and
+  otherwise from all the rows. The outputs that are compared, and the order of targets in the
+  report, are those of builds that aren't told the prefixes. Taking the prefixes from the command
+  line, `from byte`, and that `--show` prints ignored rows are only tested.
 - `sort` gives its lines in order, so it gives the same text from any order. `overwrite` gives the
   same text whatever followed the prefix, and leaves the other lines alone.
 - A lookup is only blamed if the first build made it, the two environments answer it differently,
@@ -187,9 +203,9 @@ Proved, for every input:
   harmless. An unset one and an empty one give different answers.
 - No build starts unless at most 6 variables differ once the options are applied. Counting them,
   applying the options and accepting 6 are only tested.
-- Blame takes at most one round for each lookup of the first build, and one more. The rounds that
-  look for a repair and that check a trace are bounded too. That the builds and searches within a
-  round come to an end is only tested.
+- Each time that blame is assigned, it takes at most one round for each lookup of the first build,
+  and one more. The rounds that look for a repair and that check a trace are bounded too. That the
+  builds and searches within a round come to an end is only tested.
 - Nothing between reading the file and printing the report can see the real clock, user, folders or
   environment variables. The compiler checks this.
 
@@ -198,10 +214,12 @@ Checked on every call, with a proof that the check can't be skipped:
   otherwise, `twice` would crash and print no report.
 - A circumstance is only blamed if it changes the output, for some setting of all the others. Those
   settings are built to find out, and one that fails to build counts as a change. This doesn't say
-  that the right lookup is blamed, if several ask about it.
+  that the right lookup is blamed, if several ask about it. When ignored rows are left out of a
+  report, the change has to be in another row.
 - The repair makes the outputs match, and doesn't if any one lookup is left out of it. This rests
   on a check that holding every differing lookup repeats the first build. The report only shows a
-  part of the repair, and that it shows every leak is only tested.
+  part of the repair, and that it shows every leak is only tested. When ignored rows are left out,
+  it's the other rows that have to match.
 
 Only tested: the other filters, the rest of the interpreter and the wording of the report. So is the
 rule that a difference that was sorted away or overwritten is never blamed. Generated recipes have
@@ -221,3 +239,7 @@ scrubbed, missed, added or moved. Generated objects, whose lookups each have sev
 be blamed for exactly the copies that aren't erased, and no trace may quote a scrubbed one.
 Generated recipes with variables are checked against builds of every setting, and a variable that
 has the user's values has to get the user's report.
+
+Which causes `--ignore` leaves out, and what their traces then follow and quote, are only tested.
+Generated packages, whose lookups have copies that are kept, ignored, overwritten or checksummed,
+have to be blamed for exactly those that reach another row, and keep the same harmless lookups.
