@@ -180,6 +180,10 @@ With `--ignore`, blame is assigned twice, which takes up to about twice as long.
 
 The proofs begin after the recipe file is parsed, and end where the report and its exit code have
 been worked out. The parser, the replacing of control characters and the printing are only tested.
+The proofs don't rule out an error or a crash in place of a report.
+
+No proof says that the right lookups are blamed, or that one listed as HARMLESS is harmless.
+REVIEWS.md has recipes for which the report gets these wrong.
 
 Proved, for every input:
 - No recipe runs twice for one target in a run, or for a name of more than 4,096 bytes.
@@ -188,17 +192,16 @@ Proved, for every input:
   that it read, and never changes afterward. Working out which name to read is only tested.
 - The report has a part for each goal. It begins with IDENTICAL exactly when every byte of the two
   builds' outputs matches, and otherwise with DIFFERS. Of the exit codes 0 and 1, it's 0 exactly when
-  all of them match. That holds with `--ignore` too. The diff below DIFFERS is only tested.
-- The diff is made from exactly the rows that begin with none of the prefixes, if those differ, and
-  otherwise from all the rows. The outputs that are compared, and the order of targets in the
-  report, are those of builds that aren't told the prefixes. Taking the prefixes from the command
-  line, `from byte`, and that `--show` prints ignored rows are only tested.
+  all of them match. That holds with `--ignore` too.
+- The diff is made from exactly the rows that aren't ignored, if those differ, and otherwise from
+  all the rows. That it then shows their differences, and `from byte`, are only tested.
+- `--ignore` changes neither the outputs that are compared nor the order in which their targets are
+  built. Taking the prefixes from the command line, and that `--show` prints ignored rows, are only
+  tested.
 - `sort` gives its lines in order, so it gives the same text from any order. `overwrite` gives the
   same text whatever followed the prefix, and leaves the other lines alone.
-- A lookup is only blamed if the first build made it, the two environments answer it differently,
-  and the trace says that its difference reaches the output. If the second build went another way,
-  the difference may be that of a lookup of the same kind on that way. That the trace is right is
-  only tested.
+- A lookup is only blamed if the first build made it, and the two environments answer it
+  differently. That its difference reaches the output is only tested.
 - An environment variable that's equal in both builds is never a cause, and never listed as
   harmless. An unset one and an empty one give different answers.
 - No build starts unless at most 6 variables differ once the options are applied. Counting them,
@@ -216,10 +219,10 @@ Checked on every call, with a proof that the check can't be skipped:
   settings are built to find out, and one that fails to build counts as a change. This doesn't say
   that the right lookup is blamed, if several ask about it. When ignored rows are left out of a
   report, the change has to be in another row.
-- The repair makes the outputs match, and doesn't if any one lookup is left out of it. This rests
-  on a check that holding every differing lookup repeats the first build. The report only shows a
-  part of the repair, and that it shows every leak is only tested. When ignored rows are left out,
-  it's the other rows that have to match.
+- Giving the repair's lookups the first build's answers makes the outputs match, and doesn't if any
+  one is left out. When ignored rows are left out of a report, it's the other rows that match. But
+  the causes in the report may be fewer or more than the repair, so the outputs can still differ
+  after every CAUSE is fixed. That the report shows every leak is only tested.
 
 Only tested: the other filters, the rest of the interpreter and the wording of the report. So is the
 rule that a difference that was sorted away or overwritten is never blamed. Generated recipes have
