@@ -97,3 +97,70 @@ leak once `--same user` is given.
 - **Time.** A thousand targets that each run `append "{stem} {list "src" | sort | checksum} {clock}"`
   on a folder of a thousand files take 87 seconds, though `--show first` takes 0.05. With 400, it's
   about 6 seconds. README.md's figures are for targets that do much less.
+
+## 2027-01-09, at f2953c9
+
+The code is the same as above, so I looked elsewhere: loops over unsorted listings, subfolders,
+several goals, lookups in a filter's arguments, values with no lines or several, and copies that
+only one build makes. I ran about 50 recipes by hand, timed about 40 large ones, and ran over
+500,000 generated ones. Of those, 300,000 were only checked for crashes, missing traces and equal
+quotes. The rest were checked against tagged stamps, against builds with a lookup's answer written
+in, or by adding an unrelated leak or an unused variable. I read only the shortest reports that this
+flagged.
+
+I saw no crash, and one new bug.
+
+### Bug 4: a missed copy is called harmless if only the second build has it
+
+```text
+vary $PWD "/one" "/two"
+vary $DEBUG unset "1"
+rule "package"
+  append read "log" | replace $PWD "."
+  if $DEBUG
+    append read "log"
+rule "log"
+  append "Source {$PWD}"
+```
+
+**Right:** `$PWD` at line 8 is a CAUSE, along with `$DEBUG`. Its copy gets around the `replace`, and
+is the one row that differs. Rule 10 says that such a copy is never called harmless for having a
+scrubbed twin. NOTES.md adds that it "keeps its lookup a cause if it's in either real build, even if
+holding what adds its row would repair the build too". Another line there blames "just what added" a
+row that only the second build has, but I take that to be about rows that the `replace` changes.
+
+**Seen:** the only CAUSE is `$DEBUG`. The report shows the path in its diff, and then says, with no
+warning, that it's gone:
+
+```text
+    Source .
+  + Source /two
+```
+
+```text
+  HARMLESS: `$PWD` at line 8, column 19, making log
+    Its difference is gone after `replace` at line 4, column 23, making package.
+```
+
+A class that follows it and tries `--set DEBUG=1` gets a mismatch that's blamed on that very lookup.
+With `vary $DEBUG "1" unset`, both are rightly causes. The bug also shows if the copy goes through
+the `replace` and is missed: drop lines 5 and 6, and let `log` set `dir = $PWD`, append
+`"Source {dir}"`, and append `"Id {dir | upper}"` under `if $DEBUG`.
+
+### More gaps, for the owner to decide
+
+- **Ten sources can take far longer than eleven.** A package reads ten objects from one pattern
+  rule. Each appends `clock`, `user` and six differing variables, and then runs `append "op {l}"`
+  for each line of a 1,000-line source. The report takes 87 seconds, though `--show first` takes
+  0.003. With just `clock` and `user`, it takes 22. With eleven sources, those take 1 and 0.4
+  seconds, and give the warning. README.md says that up to 10 lookups are tried in every
+  combination, but its times don't cover that.
+- **A stamp that only the first build overwrites is HARMLESS, though the diff shows it.** Take
+  `date = clock`, then `date = $SOURCE_DATE_EPOCH` under `if $SOURCE_DATE_EPOCH`, and append the
+  date. With `vary $SOURCE_DATE_EPOCH "1700000000" unset`, the second output has the time, but
+  `clock` is said to be "overwritten by the assignment". With the two values swapped, it's a CAUSE.
+  The rule on repairs allows this, but the lesson then depends on which build comes first.
+- **An argument that neither build used can be blamed.** With `vary $OLD "carol" "alice"` and
+  `append user | replace $OLD user`, the `replace` finds nothing in either build. The second `user`
+  is still a CAUSE, quoted as `"alice"  vs  (no line)`, and with `--ignore alice` it has no trace.
+  It would leak once the first `user` is repaired.
