@@ -1628,3 +1628,80 @@ test "lookups that only reach ignored rows don't count toward the warning" with 
     expect mismatch_report("--ignore 202").contains("every combination")
   })
 }
+
+test "the condition that picks a scrubbing branch is a cause" with scenarios {
+  recipes = """
+    vary $RELEASE unset "1"
+    rule "package"
+      if $RELEASE
+        append read "log" | replace user "builder"
+      else
+        append read "log"
+    rule "log"
+      append "Built by \{user}"
+    """
+  expected = """
+    package DIFFERS, from byte 10
+      - Built by alice
+      + Built by builder
+
+      CAUSE: `$RELEASE` at line 3, column 6, making package
+        Traced back from the output:
+          package, line 6: append read "log"
+            (only the first build runs this)
+          package, line 3: if $RELEASE
+            "no"  vs  "yes"
+        It saw (unset) in the first build, and "1" in the second.
+
+      CAUSE: `user` at line 8, column 21, making log
+        Traced back from the output:
+          package, line 6: append read "log"
+            "Built by alice"  vs  "Built by bob"
+          log, line 8: append "Built by \{user}"
+            "Built by alice"  vs  "Built by bob"
+        It saw "alice" in the first build, and "bob" in the second.
+
+    """
+  expect_report(recipes, 1, expected)
+}
+
+test "the condition that scrubs a variable is a cause" with scenarios {
+  recipes = """
+    vary $PWD "/one" "/two"
+    vary $RELEASE unset "1"
+    rule "package"
+      text = read "log"
+      if $RELEASE
+        text = text | replace $PWD "."
+      write text
+    rule "log"
+      append "Source \{$PWD}/main.c"
+    """
+  expected = """
+    package DIFFERS, from byte 8
+      - Source /one/main.c
+      + Source ./main.c
+
+      CAUSE: `$PWD` at line 9, column 19, making log
+        Traced back from the output:
+          package, line 7: write text
+            "Source /one/main.c"  vs  "Source /two/main.c"
+          package, line 4: text = read "log"
+            "Source /one/main.c"  vs  "Source /two/main.c"
+          log, line 9: append "Source \{$PWD}/main.c"
+            "Source /one/main.c"  vs  "Source /two/main.c"
+        It saw "/one" in the first build, and "/two" in the second.
+
+      CAUSE: `$RELEASE` at line 5, column 6, making package
+        Traced back from the output:
+          package, line 7: write text
+            "Source /one/main.c"  vs  "Source ./main.c"
+          package, line 6: text = text | replace $PWD "."
+            (only the second build runs this)
+          package, line 5: if $RELEASE
+            "no"  vs  "yes"
+        It saw (unset) in the first build, and "1" in the second.
+
+    """
+  expect_report(recipes, 1, expected)
+}
