@@ -48,6 +48,8 @@
   row would repair the build too.
 - A row that only the first build has isn't scrubbed, so its stamp and scrubber may be blamed along
   with what added it. If only the second has it, just what added it is.
+- A condition, a name or a loop that makes just one build scrub a row, or drop it by a lookup's
+  text, is a cause, and so is the stamp that the other build keeps.
 - A `replace` that spoils a row is blamed even if a later, harmless one could have evened it out.
 - The virtual folder is never a real one, and nothing is written to disk.
 - A build that fails in only one environment is an error, which names that build and the line, and

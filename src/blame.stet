@@ -13,6 +13,7 @@ import ./routes
 import ./scrubbers { Scrubbers }
 import ./scrubbing { Scrubbing }
 import ./sites { Lookup }
+import ./switches { Switches }
 import ./ways { Erasures }
 
 pub data Blame {
@@ -27,11 +28,16 @@ pub data Blame {
   scrubbing: Scrubbing?,
   // The lookups that only seem to matter since changing them would undo a scrub.
   scrubbed: Set<Lookup> = Set(),
+  // The causes that the repair only does without because it makes a scrub miss.
+  switches: Switches = Switches {},
   // The book that keeps the repaired build's scrubbed rows scrubbed.
   repaired: Book? = none,
   // The causes that the repair only does without because some rows are ignored.
   joint: List<Lookup> = [],
 }
+
+// What's held in the repaired build, which scrubs no more than the first.
+pub fn Blame.base(self) -> List<Lookup> { @held + @switches.lookups + @switches.stamps }
 
 // `actual` compares the two real builds. The repair does without the `spare` lookups, if it can.
 pub fn assign(bench: Bench, actual: Divergence, spare: [Lookup] = []) -> Blame {
@@ -61,10 +67,17 @@ pub fn assign(bench: Bench, actual: Divergence, spare: [Lookup] = []) -> Blame {
     scrubbing: scrubbing.find(bench.book, bench.goal, bench.ignored),
   }
 
-  if not held.is_empty() { blame.repaired = blame.scrubbing?.book_for(bench, held) }
+  unheld = without(bench.suspects, held).filter(lookup => actual.reaches_output(lookup))
+  blame.switches =
+    switches.find(bench, actual, blame.scrubbing, held, blame.without_scrubbed(unheld))
+  if not held.is_empty() {
+    blame.repaired = blame.scrubbing?.book_for(bench, blame.base())
+  }
+
   blame.clear_canceled(bench)
   blame.note_scrubbed(held)
   blame.causes.append(blame.masked(bench, actual))
+  blame.causes.append(blame.switches.lookups + blame.switches.stamps)
   blame.causes = blame.without_scrubbed(in_order(bench, blame.causes))
 
   // A mixture can match by coincidence, with only erased lookups held. The traces decide then.

@@ -103,6 +103,21 @@ pub fn Divergence.reaching_output(self) -> List<Lookup> {
   @origins.keys().filter(lookup => @reaches_output(lookup))
 }
 
+// The lookups of either build that have a say in a condition, a name or a loop's items.
+pub fn Divergence.steering(self) -> Set<Lookup> {
+  var reached = Set<Id>(), pending = List<Id>()
+  for node in @nodes {
+    if node.pair.action is not (:branch | :loop_item | :read_file | :lookup(_)) { continue }
+    pending.append(node.inputs.filter(input => @nodes[input].pair.action is not :finish))
+  }
+
+  while pending.pop() is some(id) {
+    if reached.add(id) { pending.extend(@nodes[id].inputs) }
+  }
+
+  Set.of(@origins.keys().filter(lookup => @origins[lookup].any(id => reached.has(id))))
+}
+
 // The steps that carry a lookup's difference, from the lookup to the output. It's empty if the
 // difference doesn't get there.
 pub fn Divergence.route(self, lookup: Lookup) -> List<Pair> {

@@ -290,7 +290,12 @@ fn bases(
   from bench, verdict
 
   var all = List<(read Book, List<Lookup>)>()
-  all.push((verdict.repaired else bench.book, verdict.held))
+  if verdict.switches.lookups.has(cause) {
+    all.push((verdict.scrubbing?.second.book else bench.book, verdict.switches.base))
+  }
+
+  all.push((verdict.repaired else bench.book, verdict.base()))
+  if not verdict.switches.lookups.is_empty() { all.push((bench.book, verdict.held)) }
   if verdict.scrubbing is some(scrubbing) {
     // The repair may only have needed this cause for a scrubbed copy's sake.
     all.insert(if is_in_both { 1 } else { 0 }, (scrubbing.first.book, bench.suspects))

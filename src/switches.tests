@@ -1,7 +1,6 @@
 // Generated packages in which a switch makes just one build scrub a stamp. The outputs then differ
 // in that row whatever the stamp is, so both are causes, however the recipe is put.
 import ./book { Book }
-import ./explain
 import ./findings
 import ./ignoring { Ignored }
 
