@@ -1705,3 +1705,148 @@ test "the condition that scrubs a variable is a cause" with scenarios {
     """
   expect_report(recipes, 1, expected)
 }
+
+test "a missed copy is a cause if only the second build has it" with scenarios {
+  recipes = """
+    vary $PWD "/one" "/two"
+    vary $DEBUG unset "1"
+    rule "package"
+      append read "log" | replace $PWD "."
+      if $DEBUG
+        append read "log"
+    rule "log"
+      append "Source \{$PWD}"
+    """
+  expected = """
+    package DIFFERS, from byte 10
+        Source .
+      + Source /two
+
+      CAUSE: `$PWD` at line 8, column 19, making log
+        Traced back from the output:
+          package, line 6: append read "log"
+            "Source /one"  vs  "Source /two"
+          log, line 8: append "Source \{$PWD}"
+            "Source /one"  vs  "Source /two"
+        It saw "/one" in the first build, and "/two" in the second.
+
+      CAUSE: `$DEBUG` at line 5, column 6, making package
+        Traced back from the output:
+          package, line 6: append read "log"
+            (only the second build runs this)
+          package, line 5: if $DEBUG
+            "no"  vs  "yes"
+        It saw (unset) in the first build, and "1" in the second.
+
+      HARMLESS: `$PWD` at line 4, column 31, making package
+        Its difference is gone after `replace` at line 4, column 23, making package.
+
+    """
+  expect_report(recipes, 1, expected)
+}
+
+test "only what added a copy is blamed if that's scrubbed too" with scenarios {
+  recipes = """
+    vary $PWD "/one" "/two"
+    vary $DEBUG unset "1"
+    rule "package"
+      append read "log" | replace $PWD "."
+      if $DEBUG
+        append read "log" | replace $PWD "."
+    rule "log"
+      append "Source \{$PWD}"
+    """
+  expected = """
+    package DIFFERS, from byte 10
+        Source .
+      + Source .
+
+      CAUSE: `$DEBUG` at line 5, column 6, making package
+        Traced back from the output:
+          package, line 6: append read "log" | replace $PWD "."
+            (only the second build runs this)
+          package, line 5: if $DEBUG
+            "no"  vs  "yes"
+        It saw (unset) in the first build, and "1" in the second.
+
+      HARMLESS: `$PWD` at line 8, column 19, making log
+        Its difference is gone after `replace` at line 4, column 23, making package.
+
+      HARMLESS: `$PWD` at line 4, column 31, making package
+        Its difference is gone after `replace` at line 4, column 23, making package.
+
+    """
+  expect_report(recipes, 1, expected)
+}
+
+test "a stamp is a cause if only the first build assigns over it" with scenarios {
+  recipes = """
+    vary $SOURCE_DATE_EPOCH "1700000000" unset
+    rule "package"
+      date = clock
+      if $SOURCE_DATE_EPOCH
+        date = $SOURCE_DATE_EPOCH
+      append "Built \{date}"
+    """
+  expected = """
+    package DIFFERS, from byte 7
+      - Built 1700000000
+      + Built 2025-11-03 17:45:10
+
+      CAUSE: `clock` at line 3, column 10, making package
+        Traced back from the output:
+          package, line 6: append "Built \{date}"
+            "Built 2024-02-29 09:00:00"  vs  "Built 2025-11-03 17:45:10"
+          package, line 3: date = clock
+            "2024-02-29 09:00:00"  vs  "2025-11-03 17:45:10"
+        It saw "2024-02-29 09:00:00" in the first build, and "2025-11-03 17:45:10" in the second.
+
+      CAUSE: `$SOURCE_DATE_EPOCH` at line 4, column 6, making package
+        Traced back from the output:
+          package, line 6: append "Built \{date}"
+            "Built 1700000000"  vs  "Built 2025-11-03 17:45:10"
+          package, line 5: date = $SOURCE_DATE_EPOCH
+            (only the first build runs this)
+          package, line 4: if $SOURCE_DATE_EPOCH
+            "yes"  vs  "no"
+        It saw "1700000000" in the first build, and (unset) in the second.
+
+    """
+  expect_report(recipes, 1, expected)
+}
+
+test "a stamp is a cause if only the first build overwrites it" with scenarios {
+  recipes = """
+    vary $RELEASE "1" unset
+    rule "package"
+      if $RELEASE
+        append read "log" | overwrite "Built by " "builder"
+      else
+        append read "log"
+    rule "log"
+      append "Built by \{user}"
+    """
+  expected = """
+    package DIFFERS, from byte 11
+      - Built by builder
+      + Built by bob
+
+      CAUSE: `$RELEASE` at line 3, column 6, making package
+        Traced back from the output:
+          package, line 4: append read "log" | overwrite "Built by " "builder"
+            (only the first build runs this)
+          package, line 3: if $RELEASE
+            "yes"  vs  "no"
+        It saw "1" in the first build, and (unset) in the second.
+
+      CAUSE: `user` at line 8, column 21, making log
+        Traced back from the output:
+          package, line 6: append read "log"
+            "Built by alice"  vs  "Built by bob"
+          log, line 8: append "Built by \{user}"
+            "Built by alice"  vs  "Built by bob"
+        It saw "alice" in the first build, and "bob" in the second.
+
+    """
+  expect_report(recipes, 1, expected)
+}
