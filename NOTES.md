@@ -25,6 +25,7 @@
 11. A difference in a row that isn't ignored is never hidden.
 12. `--ignore` never changes what a build makes, or the order in which it does so.
 13. Without `--ignore`, no row is left out of a report, and no time is spent on ignoring.
+14. A difference is never said to be scrubbed or overwritten while either output still has it.
 
 ## Other rules
 - The causes come from a set that repairs the build. If either of two operations would repair it
@@ -47,7 +48,14 @@
 - A missed copy keeps its lookup a cause if it's in either real build, even if holding what adds its
   row would repair the build too.
 - A row that only the first build has isn't scrubbed, so its stamp and scrubber may be blamed along
-  with what added it. If only the second has it, just what added it is.
+  with what added it. If only the second has it, and the `replace` takes the stamp out, just what
+  added it is. If the stamp is left, that's a missed copy.
+- A step only erases a difference in the build that runs it. That goes for every filter, such as
+  `sort` or `drop`. If both builds make a lookup, and the other one's output keeps its stamp or a row
+  that it added, it's a cause, even if another cause would repair the build alone. Its trace follows
+  the copy that's left.
+- If such causes are written at more than 10 places, their traces share one experiment, and aren't
+  checked line by line. They count toward the warning.
 - A condition, a name or a loop that makes just one build scrub a row, or drop it by a lookup's
   text, is a cause, and so is the stamp that the other build keeps.
 - A `replace` that spoils a row is blamed even if a later, harmless one could have evened it out.
@@ -69,7 +77,8 @@
   and it would be harmless had both builds gone the first one's way. It gets the reason that it
   would have then. It would be harmless if changing it alone has no effect on the first build, or if
   it isn't blamed once the conditions, names and loops that lead to it have the first build's
-  values. Otherwise it's left out, as it is if it has no counterpart.
+  values. Otherwise it's left out, as it is if it has no counterpart. It's also left out if the
+  first build erases it, but the second one's output keeps that operation from another target.
 - A name or a condition is harmless if changing it alone leaves the output the same, however the
   circumstances are set. What it picked is then blamed as if both builds had picked that.
 - If a variable differs and over 10 lookups of one kind matter, such names and conditions are only

@@ -9,8 +9,13 @@ import ./trace { Key, Step, StepId }
 pub fn removed(take book: Book, goal: Str, ends: [Site]) -> Book {
   steps = build.traced_with_operands(book, :first, goal)
   sites = sites_before(steps, Set.of(ends))
+  with_way(book, steps, site => sites.has(site))
+}
+
+// The recipes with the conditions, names and items of any build written in, at some sites.
+pub fn with_way(take book: Book, steps: [Step], includes: fn(Site) -> Bool) -> Book {
   for step in steps {
-    if not sites.has(step.key.site) { continue }
+    if not includes(step.key.site) { continue }
     if step.choice() is some(choice) { book.choices[step.key] = choice.text(steps) }
     if step.action is :loop_item {
       var whole_loop = copy step.key

@@ -71,6 +71,8 @@ fn Divergence.link(edit self, input: Id, reader: Id) {
 
 pub fn Divergence.differs(self, id: Id) -> Bool { @nodes[id].pair.first != @nodes[id].pair.second }
 
+pub fn Divergence.differs_at(self, key: Key) -> Bool { @ids.get(key) is some(id) and @differs(id) }
+
 pub fn Divergence.ran_same_steps(self) -> Bool { not @nodes.any(node => node.pair.ran_once()) }
 
 fn Divergence.search_back_from(edit self, output: Id) {

@@ -1,7 +1,6 @@
 // Generated packages in which the two builds treat each part differently. The model only knows what
 // each build does to a part, and not which build comes first.
 import ./book { Book }
-import ./explain
 import ./findings
 import ./ignoring { Ignored }
 

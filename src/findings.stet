@@ -10,6 +10,7 @@ import ./groups { by_place }
 import ./idle
 import ./ignoring { Ignored }
 import ./joint
+import ./remains { Kept }
 import ./repair { without }
 import ./routes
 import ./sites { Lookup }
@@ -52,6 +53,12 @@ pub fn investigate(book: Book, goal: Str, ignored: Ignored = Ignored {}) -> Find
   detoured = without(inquiry.detoured, inquiry.verdict.causes)
   var endings = harmless_on_detours(book, goal, detoured)
   add_scrubbed(edit endings, inquiry.verdict, detoured)
+  erased = detoured.filter(lookup => endings.get(lookup) is some(:evened_out(_) | :overwritten(_)))
+  real = inquiry.unpinned else inquiry.bench
+  for lookup in remains.kept_elsewhere(real, inquiry.verdict, erased) {
+    _ = endings.swap_remove(lookup)
+  }
+
   if ignored.prefixes.is_empty() { return gather(inquiry, inquiry, endings) }
 
   gather(inquiry, narrow(book, goal, ignored, inquiry, inquiry.listed(endings)), endings)
@@ -105,6 +112,10 @@ type Inquiry {
   bench: Bench,
   actual: Divergence,
   verdict: Blame,
+  // The causes that the repair does without, because the first build erases them.
+  kept: Kept,
+  // The bench of the real builds, if `bench` has pins.
+  unpinned: Bench?,
   // The suspects of the real builds, and those of them that the second made too.
   suspects: List<Lookup>,
   in_both: Set<Lookup>,
@@ -156,7 +167,7 @@ fn settle(book: Book, goal: Str, ignored: Ignored = Ignored {}, spare: [Lookup] 
     build.run(book, :first, [goal]) returns run and blame.assign.calls.size <= run.lookups.size
   }
 
-  var bench = Bench(book, goal, ignored: ignored)
+  var bench = Bench(book, goal, ignored: ignored), unpinned: Bench? = none
   suspects = copy bench.suspects
   in_both = Set.of(without(suspects, bench.counterparts.in_first.keys()))
   detoured = bench.counterparts.answered_otherwise(book, suspects)
@@ -168,11 +179,44 @@ fn settle(book: Book, goal: Str, ignored: Ignored = Ignored {}, spare: [Lookup] 
 
     actual = bench.actual()
     verdict = blame.assign(bench, actual, spare)
-    pins = idle.more_pins(bench, actual, verdict)
-      else return Inquiry { bench, actual, verdict, suspects, in_both, detoured }
+    pins = idle.more_pins(bench, actual, verdict) else {
+      kept = kept_by_second(bench, actual, verdict, unpinned)
+      return Inquiry {
+        bench,
+        actual,
+        verdict: with_causes(verdict, kept.lookups, suspects),
+        kept,
+        unpinned,
+        suspects,
+        in_both,
+        detoured,
+      }
+    }
+
     proof more_are_pinned(lookups, bench.pins, pins)
-    bench = Bench(book, goal, pins, ignored)
+    last = replace(edit bench, Bench(book, goal, pins, ignored))
+    if unpinned is none { unpinned = last }
   }
+}
+
+// What the second build keeps, whether it goes the way that it's pinned to or its own.
+fn kept_by_second(bench: Bench, actual: Divergence, verdict: Blame, unpinned: Bench?) -> Kept {
+  var kept = remains.kept_by_second(bench, actual, verdict, verdict.causes)
+  real = unpinned else return kept
+  more = remains.kept_by_second(real, real.actual(), verdict, verdict.causes + kept.lookups)
+  kept.lookups.extend(more.lookups)
+  for lookup, route in more.routes { kept.routes[lookup] = route }
+  kept
+}
+
+// Adds causes, in the order of the suspects.
+fn with_causes(take verdict: Blame, more: [Lookup], suspects: [Lookup]) -> Blame {
+  if more.is_empty() { return verdict }
+
+  causes = Set.of(verdict.causes + more)
+  verdict.causes =
+    suspects.filter(suspect => causes.has(suspect)) + without(verdict.causes, suspects)
+  verdict
 }
 
 proof fn more_are_pinned(lookups: [Lookup], before: Pins, after: Pins) {
@@ -233,11 +277,12 @@ fn gather(whole: Inquiry, inquiry: Inquiry, endings: Map<Lookup, Ending>) -> Fin
     }
   }
 
-  Inquiry { bench, actual, verdict, in_both, .. } = inquiry
+  Inquiry { bench, actual, verdict, kept, in_both, .. } = inquiry
   causes = by_place(verdict.causes).map(lookups => Cause {
     lookup: lookups[0],
     others: copy lookups[1..],
-    route: route(bench, actual, verdict, lookups[0], in_both.has(lookups[0])),
+    route: kept.routes.get(lookups[0])
+      else route(bench, actual, verdict, lookups[0], in_both.has(lookups[0])),
   })
 
   listed = whole.listed(endings)
@@ -249,7 +294,8 @@ fn gather(whole: Inquiry, inquiry: Inquiry, endings: Map<Lookup, Ending>) -> Fin
         else ending(whole.bench, whole.actual, whole.verdict, lookups[0]),
     })
 
-  Findings { causes, harmless, are_all_groups_tried: groups.are_all_tried(verdict.held) }
+  matter = Set.of(verdict.base() + kept.lookups).keys()
+  Findings { causes, harmless, are_all_groups_tried: groups.are_all_tried(matter) }
 }
 
 // In the real builds, many differences are mixed together. So this prefers a pair of builds that

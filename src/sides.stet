@@ -53,11 +53,11 @@ pub fn Sides.replacements(self, id: Id) -> List<Id> {
   })
 }
 
-// The steps that made a filter's arguments.
-pub fn Sides.arguments(self, id: Id) -> List<Id> {
+// The steps that made a filter's arguments, after the first few.
+pub fn Sides.arguments(self, id: Id, skipped: Size = 0) -> List<Id> {
   var arguments = List<Id>()
   for build in @builds {
-    for operand in build.steps[build.step_at.get(id) else continue].operands[1..] {
+    for operand in build.steps[build.step_at.get(id) else continue].operands[1 + skipped..] {
       if operand is :made_by(argument) { arguments.push(build.ids[argument]) }
     }
   }

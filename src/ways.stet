@@ -6,17 +6,23 @@ import ./sides { Sides }
 import ./sites { Lookup }
 import ./trace { Key, Step }
 
-// A row of one build's value, and how many of its leading bytes get to the output.
-data Lead { side: Size, row: Size, bytes: Int = Int.max_value() }
+// A row of one build's value, and how many of its leading bytes get to the output. `onward` says
+// which of the next visit's leads it goes into.
+data Lead { side: Size, row: Size, bytes: Int = Int.max_value(), onward: Size = 0 }
 
 // A step, with the rows that one way takes from it. `onward` is the next visit on that way.
 data Visit { id: Id, leads: List<Lead>, onward: Size? }
 
+const no_steps = Set<Key>()
+
 // A search backward, breadth first, so each row is first met on a shortest way.
-type Ways {
+pub type Ways {
   both: read Divergence,
   sides: read Sides,
   avoided: read Set<Key>,
+  // The real builds, if the search is for what's left of a lookup in a row, and not for all that
+  // the row depends on.
+  actual: read Divergence? = none,
   // The order in which each step's inputs are tried.
   ranks: Map<(Id, Id), Size> = Map(),
   visits: List<Visit> = [],
@@ -55,6 +61,20 @@ pub fn erased(both: Divergence, first: [Step], second: [Step], lookups: [Lookup]
   var ways = Ways(both, sides, nothing)
   ways.search_for(lookups)
   lookups.filter(lookup => ways.origin(lookup) is none)
+}
+
+// Finds the lookups whose text is in one of these rows of the second output, or that added such a
+// row, if it differs from the first.
+pub fn remaining(sides: Sides, texts: Set<Text>, actual: Divergence) -> Ways {
+  from sides, actual
+
+  output = sides.builds[0].ids.last() else panic("a goal with lookups has steps")
+  var ways = Ways { ..Ways(sides.both, sides, no_steps), actual }
+  leads =
+    ways.all_leads(output).filter(lead => lead.side == 1 and texts.has(ways.row(output, lead).text))
+  if not leads.is_empty() { ways.visit(output, leads, none) }
+  ways.search()
+  ways
 }
 
 pub data Erasures {
@@ -154,6 +174,47 @@ fn Ways.route(self, lookup: Lookup) -> List<Pair>? {
   steps
 }
 
+pub fn Ways.has(self, lookup: Lookup) -> Bool { @origin(lookup) is not none }
+
+// The route of a lookup that was met, with just one of its rows as each step's value. That's far
+// quicker than `quotes.narrow`, which tells one lookup's rows from another's more carefully.
+pub fn Ways.quoted_route(self, lookup: Lookup) -> List<Pair> {
+  var steps = List<Pair>(), position: Size = 0
+  var next: Size? = @first_visits[@origin(lookup) else panic("it was met")]
+  while next is some(at) {
+    visit = @visits[at]
+    pair = @both.nodes[visit.id].pair
+    lead = visit.leads.get(position)
+    steps.push(
+      if lead is some(row) and pair.action is not :finish and not pair.ran_once() {
+        @quote(visit.id, row)
+      } else {
+        pair
+      }
+    )
+
+    position = lead?.onward else 0
+    next = visit.onward
+  }
+
+  steps
+}
+
+// A row, against the one that the other build made in its place.
+fn Ways.quote(self, id: Id, lead: Lead) -> Pair {
+  Pair { key, action, .. } = @both.nodes[id].pair
+  row = @row(id, lead)
+  others = @sides.rows(id, 1 - lead.side)
+  partner = others.find_where(each => each.origin == row.origin and each.text != row.text)
+  own = "{row.text}\n"
+  other = partner.map(at => "{others[at].text}\n") else ""
+  if lead.side == 0 {
+    Pair { key, action, first: own, second: other }
+  } else {
+    Pair { key, action, first: other, second: own }
+  }
+}
+
 // The leads of all of a step's rows, unless they've been given out already.
 fn Ways.all_leads(edit self, id: Id) -> List<Lead> {
   var leads = List<Lead>()
@@ -204,12 +265,13 @@ fn Ways.queue(edit self, take visit: Visit) {
 fn Ways.follow(edit self, at: Size) {
   visit = copy @visits[at]
   var next = Map<Id, List<Lead>>()
-  for lead in visit.leads {
+  for onward, lead in visit.leads {
     build = @sides.builds[lead.side]
     for part in @row(visit.id, lead).parts {
       bytes = part.share.behind(lead.bytes)
       if bytes <= 0 { continue }
-      next.get_or_insert(build.ids[part.input], []).push(Lead { ..lead, row: part.row, bytes })
+      next.get_or_insert(build.ids[part.input], [])
+        .push(Lead { ..lead, row: part.row, bytes, onward })
     }
   }
 
@@ -226,9 +288,18 @@ fn Ways.follow(edit self, at: Size) {
 
 // A filter's arguments, unless it would make the same of the visit's rows with the other build's.
 fn Ways.deciding_arguments(self, visit: Visit) -> List<Id> {
-  if visit.leads.any(lead => @sides.depends_on_arguments(visit.id, lead.side, lead.row)) {
-    @sides.arguments(visit.id)
-  } else {
-    []
-  }
+  leads = visit.leads.filter(lead => @sides.depends_on_arguments(visit.id, lead.side, lead.row))
+  if leads.is_empty() { return [] }
+
+  only_erases = @both.nodes[visit.id].pair.action is :filter(:replace | :overwrite | :drop)
+    and leads.all(lead => @is_from_differing_text(visit.id, lead))
+  @sides.arguments(visit.id, skipped: if only_erases { 1 } else { 0 })
+}
+
+// Nothing is left of what such a filter looks for, unless it spoils a text that the real builds
+// share.
+fn Ways.is_from_differing_text(self, id: Id, lead: Lead) -> Bool {
+  actual = @actual else return false
+  steps = @sides.builds[lead.side].steps
+  @row(id, lead).parts.any(part => actual.differs_at(steps[part.input].key))
 }

@@ -1,0 +1,207 @@
+// A step only erases a difference in the build that runs it. A repair goes the first build's way,
+// so it can't tell what the second one does. This asks what remains in the real outputs.
+import ./blame { Blame }
+import ./book { Book }
+import ./detours
+import ./divergence { Divergence, Pair }
+import ./experiment { Bench }
+import ./groups { by_place }
+import ./idle
+import ./lines
+import ./repair { without }
+import ./routes
+import ./rows
+import ./scrubbed_rows
+import ./sides { Sides }
+import ./sites { Lookup }
+import ./spread { Erased }
+import ./trace { Key, Step }
+import ./ways
+
+// Lookups of both builds that the first erases, though the second one's output keeps their stamp,
+// or a row that they added. The first at each place has a route, which follows that copy.
+pub data Kept { lookups: List<Lookup> = [], routes: Map<Lookup, List<Pair>> = Map() }
+
+// Looks among the suspects that aren't `blamed` yet.
+pub fn kept_by_second(bench: Bench, actual: Divergence, verdict: Blame, blamed: [Lookup]) -> Kept {
+  claim every lookup in result.lookups {
+    bench.suspects.has(lookup)
+      and idle.can_change_output(
+        bench.book,
+        bench.goal,
+        lookup.question.circumstance(),
+        bench.ignored,
+      )
+  }
+
+  harmless = without(bench.suspects, blamed + bench.counterparts.in_first.keys())
+  candidates =
+    harmless.filter(lookup => actual.reaches_output(lookup) and not verdict.scrubbers.has(lookup))
+  if candidates.is_empty() { return Kept {} }
+
+  // Most often, they can all be changed with no effect.
+  scrubbed = bench.with_book(verdict.scrubbing?.second.book else bench.book)
+  if scrubbed.output(harmless, Map()) == scrubbed.output([], Map()) { return Kept {} }
+
+  second = Second(scrubbed)
+  first = bench.with_book(verdict.scrubbing?.first.book else bench.book)
+  doubtful = Set.of(without(candidates, second.canceled(verdict, candidates)))
+  steering = actual.steering()
+  var found = Kept {}
+
+  // Those that cancel each other are changed together. But one that steers could hide the others.
+  for _, batch in harmless.group_by(lookup => steering.has(lookup)) {
+    if batch.any(lookup => doubtful.has(lookup)) {
+      found.add_batch(first, second, actual, batch, doubtful)
+    }
+  }
+
+  members = Set.of(found.lookups)
+  kept = candidates.filter(lookup => members.has(lookup))
+  kinds = groups.circumstances(kept)
+    .filter(kind => idle.can_change_output(bench.book, bench.goal, kind, bench.ignored))
+  Kept { ..found, lookups: kept.filter(lookup => kinds.has(lookup.question.circumstance())) }
+}
+
+fn Kept.add_batch(
+  edit self,
+  first: Bench,
+  second: Second,
+  actual: Divergence,
+  batch: [Lookup],
+  doubtful: Set<Lookup>,
+) {
+  bench = second.bench()
+  changed = bench.trace_with_operands(batch, Map()) else return
+  in_second = Divergence(changed, second.steps)
+  sides = Sides(in_second, changed, second.steps)
+  left = ways.remaining(sides, second.in_diff, actual)
+  kept = by_place(batch.filter(lookup => doubtful.has(lookup) and left.has(lookup)))
+  if kept.is_empty() { return }
+
+  // The report gives the first one's reason for all the harmless lookups at a place.
+  at_place = batch.group_by(lookup => lookup.site.place)
+  reported: List<List<Lookup>> = kept.map(group => [group[0], at_place[group[0].site.place][0]])
+  rest = without(first.suspects, reported.flat_map(each => each))
+  in_first = first.divergence(first.suspects, rest) else return
+  for at, group in kept {
+    if not reported[at].any(lookup => is_erased(lookup, in_first, in_second)) { continue }
+
+    // A trace that isolates its cause takes several builds, so many causes have to share them.
+    cause = group[0]
+    if kept.size <= groups.max_combined {
+      @routes[cause] = isolated_route(bench, actual, cause) else continue
+    } else if bench.output([cause], Map()) != second.output {
+      @routes[cause] = left.quoted_route(cause)
+    } else {
+      continue
+    }
+
+    @lookups.extend(group)
+  }
+}
+
+// Whether the first build erases a difference that's left in the second. It doesn't if the
+// difference gets through that very step there, as when a condition takes two lookups.
+fn is_erased(lookup: Lookup, in_first: Divergence, in_second: Divergence) -> Bool {
+  // It's no cause of the first build's rows, so another lookup cancels it.
+  if in_first.reaches_output(lookup) { return true }
+
+  match in_first.ending(lookup) {
+    :overwritten(_) => true
+    :evened_out(by) =>
+      by.action is :filter(:overwrite | :replace) or not in_second.differs_at(by.key)
+    :unused => false
+  }
+}
+
+// If it can, this avoids the lines that only the first build runs, since that erases them.
+fn isolated_route(second: Bench, actual: Divergence, cause: Lookup) -> List<Pair>? {
+  in_first = actual.nodes.filter(node => node.pair.second is none).map(node => node.pair.key)
+  avoidances: List<Set<Key>> = [Set.of(in_first), Set()]
+  for avoided in avoidances {
+    erased = Erased { actual, steps: avoided }
+    if routes.between(second, [cause], [], cause, erased) is some(found) { return found }
+  }
+
+  none
+}
+
+// Those of these lookups, which only the first build made, whose operation is left in the second
+// one's output, where it ran for other targets.
+pub fn kept_elsewhere(bench: Bench, verdict: Blame, lookups: [Lookup]) -> List<Lookup> {
+  blamed = Set.of(verdict.causes.map(cause => cause.site.place))
+  others = bench.counterparts.in_second.keys().group_by(lookup => lookup.site.place)
+  doubtful = by_place(lookups)
+    .filter(group => others.has(group[0].site.place) and not blamed.has(group[0].site.place))
+  scrubbed = bench.with_book(verdict.scrubbing?.second.book else bench.book)
+  all = doubtful.flat_map(group => others[group[0].site.place])
+  if all.is_empty() or scrubbed.output(all, Map()) == scrubbed.output([], Map()) { return [] }
+
+  second = Second(scrubbed)
+  doubtful.filter(group => second.loses_row(others[group[0].site.place])).flat_map(group => group)
+}
+
+// The second build, with a book that keeps its scrubbed rows scrubbed. `in_diff` has the rows of
+// its output that the first one's lacks, or has in another order.
+type Second { base: read Bench, book: Book, steps: List<Step>, output: Text, in_diff: Set<Text> }
+
+fn Second.new(bench: Bench) -> Second {
+  from bench
+
+  steps = bench.trace_with_operands([], Map()) else panic("it was built when the bench was made")
+  output: Text = steps.last()?.value else panic("a goal with lookups has steps")
+  in_diff = Set.of(own_rows(output, bench.first_output))
+
+  // A scrub isn't known yet if changing its stamp's circumstance takes the build another way.
+  var book = copy bench.book
+  has_unknown_scrub = steps.any(step => {
+    step.action is :filter(:replace)
+      and not book.scrubs.has(step.key.site.place)
+      and step.operands[1] is :made_by(_)
+      and step.value != step.operands[0].text(steps)
+  })
+
+  if has_unknown_scrub {
+    var straight = detours.with_way(book, steps, _ => true)
+    straight.scrubs.clear()
+    for place, scrub in scrubbed_rows.in_second(straight, bench.goal) {
+      _ = book.scrubs.get_or_insert(place, scrub)
+    }
+  }
+
+  Second { base: bench, book, steps, output, in_diff }
+}
+
+fn Second.bench(self) -> Bench {
+  from self
+
+  @base.with_book(@book)
+}
+
+// Whether changing these lookups takes a row of the diff away.
+fn Second.loses_row(self, lookups: [Lookup]) -> Bool {
+  changed = @bench().output(lookups, Map()) else return false
+  changed != @output and own_rows(@output, changed).any(row => @in_diff.has(row))
+}
+
+// Those of the lookups that a cause cancels in this build too, or swaps rows with in a sort.
+fn Second.canceled(self, verdict: Blame, lookups: [Lookup]) -> List<Lookup> {
+  held =
+    without(lookups, without(lookups, verdict.held)).filter(each => not verdict.scrubbed.has(each))
+  if held.is_empty() { return [] }
+
+  routes.erased(@base, held) + verdict.canceling_groups.flat_map(group => {
+    members = held.filter(lookup => group.has(lookup))
+    if members.is_empty() { return [] }
+
+    trial = @base.divergence(group, []) else return members
+    members.filter(lookup => not trial.reaches_output(lookup))
+  })
+}
+
+// The rows of one output that another lacks, or has in another order.
+fn own_rows(output: Str, other: Str) -> List<Text> {
+  all = lines.split(output)
+  rows.differing_texts(all, lines.split(other)).0.map(at => "{all[at]}")
+}
