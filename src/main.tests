@@ -1850,3 +1850,66 @@ test "a stamp is a cause if only the first build overwrites it" with scenarios {
     """
   expect_report(recipes, 1, expected)
 }
+
+test "an overwritten stamp is harmless if unique comes first" with scenarios {
+  recipes = """
+    rule "package"
+      write read "log" | unique | overwrite "By: " "nobody"
+    rule "log"
+      append "By: \{user}"
+      if user | equals "alice"
+        append "By: \{user}"
+      else
+        append "Extra"
+    """
+  expected = """
+    package DIFFERS, from byte 12
+        By: nobody
+      + Extra
+
+      CAUSE: `user` at line 5, column 6, making log
+        Traced back from the output:
+          package, line 2: write read "log" | unique | overwrite "By: " "nobody"
+            (no line)  vs  "Extra"
+          log, line 8: append "Extra"
+            (only the second build runs this)
+          log, line 5: if user | equals "alice"
+            "yes"  vs  "no"
+        It saw "alice" in the first build, and "bob" in the second.
+
+      HARMLESS: `user` at line 4, column 16, making log
+        Its difference is gone after `overwrite` at line 2, column 31, making package.
+
+    """
+  expect_report(recipes, 1, expected)
+}
+
+test "a row from another target is harmless if write throws it away" with scenarios {
+  recipes = """
+    vary $DEBUG unset "1"
+    rule "package"
+      append read "symbols"
+      if user | equals "bob"
+        write "Stub"
+    rule "symbols"
+      if $DEBUG
+        append "Debug symbols"
+    """
+  expected = """
+    package DIFFERS, from byte 1
+      + Stub
+
+      CAUSE: `user` at line 4, column 6, making package
+        Traced back from the output:
+          package, line 5: write "Stub"
+            (only the second build runs this)
+          package, line 4: if user | equals "bob"
+            "no"  vs  "yes"
+        It saw "alice" in the first build, and "bob" in the second.
+
+      HARMLESS: `$DEBUG` at line 7, column 6, making symbols
+        Its difference is overwritten by `write` at line 5, column 5, making package.
+
+    """
+  expect_report(recipes, 1, expected)
+}
