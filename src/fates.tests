@@ -14,18 +14,22 @@ table Source    | value: Str            | rows: (Str, Str) | is_stamp: Bool {
   row_in_second | "$NEW"                | ("", "row")      | false
 }
 
-// What one build does to a part. `copied` and `missed` have a scrubbed copy too.
+// What one build does to a part. `copied` and `missed` have a scrubbed copy too. `merged` adds a
+// row with the first build's stamp, and `merged_late` one with the second's, before `unique`.
 table Fate    | keeps_stamp: Bool | keeps_row: Bool {
   kept        | true              | true
   copied      | true              | true
   missed      | true              | true
   scrubbed    | false             | true
   overwritten | false             | true
+  merged      | false             | true
+  merged_late | false             | true
   assigned    | false             | false
   written     | false             | false
 }
 
-fn Fate.lines(self, source: Source) -> List<Text> {
+fn Fate.lines(self, source: Source, n: Int) -> List<Text> {
+  merge = `unique | overwrite "Part " "none"`
   scrub = "replace ({source.value}) \".\""
   match self {
     :kept => [`text = text`]
@@ -33,6 +37,8 @@ fn Fate.lines(self, source: Source) -> List<Text> {
     :missed => ["text = \"\{text}\\n\{text | checksum}\" | {scrub}"]
     :scrubbed => ["text = text | {scrub}"]
     :overwritten => [`text = text | overwrite "Part " "none"`]
+    :merged => ["text = \"\{text}\\nPart {n} {source.rows.0}\" | {merge}"]
+    :merged_late => ["text = \"Part {n} {source.rows.1}\\n\{text}\" | {merge}"]
     :assigned => [`text = "Stub"`]
     :written => [`append text`, `write "Stub"`, `text = "End"`]
   }
@@ -48,7 +54,11 @@ data Part { source: Source, switch: Switch, fates: (Fate, Fate), is_ignored: Boo
 // A row has no stamp to scrub.
 fn Part.fate(self, side: Int) -> Fate {
   fate = if side == 0 { @fates.0 } else { @fates.1 }
-  if not @source.is_stamp and fate is :copied | :missed | :scrubbed { :kept } else { fate }
+  if not @source.is_stamp and fate is :copied | :missed | :scrubbed | :merged | :merged_late {
+    :kept
+  } else {
+    fate
+  }
 }
 
 fn Part.is_kept_by(self, side: Int) -> Bool {
@@ -70,9 +80,9 @@ fn Part.rules(self, n: Int) -> Text {
     rule "part{n}"
       text = read "made{n}"
       if {@switch.in_first}
-        {@fate(0).lines(@source).join("\n    ")}
+        {@fate(0).lines(@source, n).join("\n    ")}
       else
-        {@fate(1).lines(@source).join("\n    ")}
+        {@fate(1).lines(@source, n).join("\n    ")}
       append text
 
     """
@@ -129,5 +139,20 @@ test "a lookup is a cause if either output keeps its stamp or its row" (parts: P
 
     expect not is_harmless
     expect is_cause != part.is_ignored
+  }
+}
+
+// Whether the part's stamp or row is overwritten wherever it's made, and doesn't decide how many
+// rows are left. A scrub that only the first build runs is another matter.
+fn Part.is_overwritten(self) -> Bool {
+  if @is_kept_by(0) or @is_kept_by(1) or @fate(0) is :scrubbed { return false }
+
+  @fate(1) is not :merged and not [0, 1].all(side => @fate(side) is :merged | :merged_late)
+}
+
+test "a lookup is harmless if it's overwritten in every build that made it" (parts: Parts) {
+  set_time_limit(120s)
+  for n, (is_cause, is_harmless) in verdicts(parts) {
+    if parts[n].is_overwritten() { expect is_harmless and not is_cause }
   }
 }
