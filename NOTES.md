@@ -26,6 +26,8 @@
 12. `--ignore` never changes what a build makes, or the order in which it does so.
 13. Without `--ignore`, no row is left out of a report, and no time is spent on ignoring.
 14. A difference is never said to be scrubbed or overwritten while either output still has it.
+15. A difference that was overwritten in every build that made it is never blamed, within README.md's
+    limits.
 
 ## Other rules
 - The causes come from a set that repairs the build. If either of two operations would repair it
@@ -56,6 +58,9 @@
   the copy that's left.
 - If such causes are written at more than 10 places, their traces share one experiment, and aren't
   checked line by line. They count toward the warning.
+- A lookup that neither output keeps is harmless if the second build overwrites it, even if it would
+  leak once a cause is fixed. But a stamp is a cause if it makes `unique` leave more rows in one
+  output than in the other, even if they're then overwritten.
 - A condition, a name or a loop that makes just one build scrub a row, or drop it by a lookup's
   text, is a cause, and so is the stamp that the other build keeps.
 - A `replace` that spoils a row is blamed even if a later, harmless one could have evened it out.

@@ -4,7 +4,7 @@
 // the order is gone. Experiments alone would too: changing just one of two lookups can break a step
 // that evens them out in both real builds. So a cause has to pass both tests.
 import ./book { Book }
-import ./divergence { Divergence }
+import ./divergence { Divergence, Ending }
 import ./environment { Circumstance }
 import ./experiment { Bench }
 import ./groups
@@ -34,6 +34,8 @@ pub data Blame {
   repaired: Book? = none,
   // The causes that the repair only does without because some rows are ignored.
   joint: List<Lookup> = [],
+  // The held lookups that would only leak once a cause is fixed.
+  overwritten: Map<Lookup, Ending> = Map(),
 }
 
 // What's held in the repaired build, which scrubs no more than the first.

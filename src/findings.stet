@@ -10,6 +10,7 @@ import ./groups { by_place }
 import ./idle
 import ./ignoring { Ignored }
 import ./joint
+import ./overwritten
 import ./remains { Kept }
 import ./repair { without }
 import ./routes
@@ -54,7 +55,7 @@ pub fn investigate(book: Book, goal: Str, ignored: Ignored = Ignored {}) -> Find
   var endings = harmless_on_detours(book, goal, detoured)
   add_scrubbed(edit endings, inquiry.verdict, detoured)
   erased = detoured.filter(lookup => endings.get(lookup) is some(:evened_out(_) | :overwritten(_)))
-  real = inquiry.unpinned else inquiry.bench
+  real = inquiry.unpinned?.bench else inquiry.bench
   for lookup in remains.kept_elsewhere(real, inquiry.verdict, erased) {
     _ = endings.swap_remove(lookup)
   }
@@ -113,15 +114,17 @@ type Inquiry {
   actual: Divergence,
   verdict: Blame,
   // The causes that the repair does without, because the first build erases them.
-  kept: Kept,
-  // The bench of the real builds, if `bench` has pins.
-  unpinned: Bench?,
+  kept: Kept = Kept {},
+  // The real builds, if `bench` has pins.
+  unpinned: Real?,
   // The suspects of the real builds, and those of them that the second made too.
   suspects: List<Lookup>,
   in_both: Set<Lookup>,
   // The other suspects, if their counterparts got another answer.
   detoured: List<Lookup>,
 }
+
+type Real { bench: Bench, actual: Divergence }
 
 // Those of the causes that the report could show a trace for.
 fn Inquiry.traceable(self, causes: [Lookup]) -> List<Lookup> {
@@ -167,7 +170,7 @@ fn settle(book: Book, goal: Str, ignored: Ignored = Ignored {}, spare: [Lookup] 
     build.run(book, :first, [goal]) returns run and blame.assign.calls.size <= run.lookups.size
   }
 
-  var bench = Bench(book, goal, ignored: ignored), unpinned: Bench? = none
+  var bench = Bench(book, goal, ignored: ignored), unpinned: Real? = none
   suspects = copy bench.suspects
   in_both = Set.of(without(suspects, bench.counterparts.in_first.keys()))
   detoured = bench.counterparts.answered_otherwise(book, suspects)
@@ -180,43 +183,49 @@ fn settle(book: Book, goal: Str, ignored: Ignored = Ignored {}, spare: [Lookup] 
     actual = bench.actual()
     verdict = blame.assign(bench, actual, spare)
     pins = idle.more_pins(bench, actual, verdict) else {
-      kept = kept_by_second(bench, actual, verdict, unpinned)
-      return Inquiry {
-        bench,
-        actual,
-        verdict: with_causes(verdict, kept.lookups, suspects),
-        kept,
-        unpinned,
-        suspects,
-        in_both,
-        detoured,
-      }
+      var inquiry = Inquiry { bench, actual, verdict, unpinned, suspects, in_both, detoured }
+      inquiry.add_kept()
+      inquiry.clear_overwritten()
+      return inquiry
     }
 
     proof more_are_pinned(lookups, bench.pins, pins)
     last = replace(edit bench, Bench(book, goal, pins, ignored))
-    if unpinned is none { unpinned = last }
+    if unpinned is none { unpinned = Real { bench: last, actual } }
   }
 }
 
-// What the second build keeps, whether it goes the way that it's pinned to or its own.
-fn kept_by_second(bench: Bench, actual: Divergence, verdict: Blame, unpinned: Bench?) -> Kept {
-  var kept = remains.kept_by_second(bench, actual, verdict, verdict.causes)
-  real = unpinned else return kept
-  more = remains.kept_by_second(real, real.actual(), verdict, verdict.causes + kept.lookups)
-  kept.lookups.extend(more.lookups)
-  for lookup, route in more.routes { kept.routes[lookup] = route }
-  kept
+// Blames what the second build keeps, whether it goes the way that it's pinned to or its own.
+fn Inquiry.add_kept(edit self) {
+  @kept = remains.kept_by_second(@bench, @actual, @verdict, @verdict.causes)
+  if @unpinned is some(real) {
+    more =
+      remains.kept_by_second(real.bench, real.actual, @verdict, @verdict.causes + @kept.lookups)
+    @kept.lookups.extend(more.lookups)
+    for lookup, route in more.routes { @kept.routes[lookup] = route }
+  }
+
+  if @kept.lookups.is_empty() { return }
+
+  causes = Set.of(@verdict.causes + @kept.lookups)
+  @verdict.causes = @actual.origins.keys().filter(lookup => causes.has(lookup))
 }
 
-// Adds causes, in the order of the suspects.
-fn with_causes(take verdict: Blame, more: [Lookup], suspects: [Lookup]) -> Blame {
-  if more.is_empty() { return verdict }
+// Outputs that differ get a cause, even if it takes an overwritten one.
+fn Inquiry.clear_overwritten(edit self) {
+  if @verdict.causes.size < 2 { return }
 
-  causes = Set.of(verdict.causes + more)
-  verdict.causes =
-    suspects.filter(suspect => causes.has(suspect)) + without(verdict.causes, suspects)
-  verdict
+  cleared = overwritten.find(
+    @unpinned?.bench else @bench,
+    @unpinned?.actual else @actual,
+    @verdict,
+    without(@verdict.causes, @kept.lookups),
+  )
+  left = without(@verdict.causes, cleared.keys())
+  if left.is_empty() { return }
+
+  @verdict.causes = left
+  @verdict.overwritten = cleared
 }
 
 proof fn more_are_pinned(lookups: [Lookup], before: Pins, after: Pins) {
@@ -380,6 +389,7 @@ fn isolated_route(
 fn ending(bench: Bench, actual: Divergence, verdict: Blame, lookup: Lookup) -> Ending {
   if verdict.scrubbers.get(lookup) is some(found) { return found }
   if verdict.scrubbing?.ending(lookup) is some(found) { return found }
+  if verdict.overwritten.get(lookup) is some(found) { return found }
   if not bench.suspects.has(lookup) { return idle.ending(bench, lookup) }
 
   alone = without(bench.suspects, [lookup])

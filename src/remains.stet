@@ -144,9 +144,15 @@ pub fn kept_elsewhere(bench: Bench, verdict: Blame, lookups: [Lookup]) -> List<L
 
 // The second build, with a book that keeps its scrubbed rows scrubbed. `in_diff` has the rows of
 // its output that the first one's lacks, or has in another order.
-type Second { base: read Bench, book: Book, steps: List<Step>, output: Text, in_diff: Set<Text> }
+pub type Second {
+  base: read Bench,
+  book: Book,
+  steps: List<Step>,
+  output: Text,
+  in_diff: Set<Text>,
+}
 
-fn Second.new(bench: Bench) -> Second {
+pub fn Second.new(bench: Bench) -> Second {
   from bench
 
   steps = bench.trace_with_operands([], Map()) else panic("it was built when the bench was made")
@@ -173,7 +179,7 @@ fn Second.new(bench: Bench) -> Second {
   Second { base: bench, book, steps, output, in_diff }
 }
 
-fn Second.bench(self) -> Bench {
+pub fn Second.bench(self) -> Bench {
   from self
 
   @base.with_book(@book)
@@ -183,6 +189,17 @@ fn Second.bench(self) -> Bench {
 fn Second.loses_row(self, lookups: [Lookup]) -> Bool {
   changed = @bench().output(lookups, Map()) else return false
   changed != @output and own_rows(@output, changed).any(row => @in_diff.has(row))
+}
+
+// Whether changing these lookups adds or takes away a row that's in the diff, on either side.
+pub fn Second.changes_diff(self, lookups: [Lookup]) -> Bool {
+  changed = @bench().output(lookups, Map()) else return true
+  if changed == @output { return false }
+
+  in_first = Set.of(own_rows(@base.first_output, @output))
+  (own_rows(@output, changed) + own_rows(changed, @output)).any(
+    row => @in_diff.has(row) or in_first.has(row)
+  )
 }
 
 // Those of the lookups that a cause cancels in this build too, or swaps rows with in a sort.
@@ -201,7 +218,7 @@ fn Second.canceled(self, verdict: Blame, lookups: [Lookup]) -> List<Lookup> {
 }
 
 // The rows of one output that another lacks, or has in another order.
-fn own_rows(output: Str, other: Str) -> List<Text> {
+pub fn own_rows(output: Str, other: Str) -> List<Text> {
   all = lines.split(output)
   rows.differing_texts(all, lines.split(other)).0.map(at => "{all[at]}")
 }

@@ -20,8 +20,9 @@ pub type Ways {
   both: read Divergence,
   sides: read Sides,
   avoided: read Set<Key>,
-  // The real builds, if the search is for what's left of a lookup in a row, and not for all that
-  // the row depends on.
+  // Whether to follow what's left of a lookup in a row, and not all that the row depends on.
+  follows_remains: Bool = false,
+  // The real builds, if the search leaves out lookups that only say what to erase.
   actual: read Divergence? = none,
   // The order in which each step's inputs are tried.
   ranks: Map<(Id, Id), Size> = Map(),
@@ -65,11 +66,11 @@ pub fn erased(both: Divergence, first: [Step], second: [Step], lookups: [Lookup]
 
 // Finds the lookups whose text is in one of these rows of the second output, or that added such a
 // row, if it differs from the first.
-pub fn remaining(sides: Sides, texts: Set<Text>, actual: Divergence) -> Ways {
+pub fn remaining(sides: Sides, texts: Set<Text>, actual: read Divergence? = none) -> Ways {
   from sides, actual
 
   output = sides.builds[0].ids.last() else panic("a goal with lookups has steps")
-  var ways = Ways { ..Ways(sides.both, sides, no_steps), actual }
+  var ways = Ways { ..Ways(sides.both, sides, no_steps), follows_remains: true, actual }
   leads =
     ways.all_leads(output).filter(lead => lead.side == 1 and texts.has(ways.row(output, lead).text))
   if not leads.is_empty() { ways.visit(output, leads, none) }
@@ -265,10 +266,13 @@ fn Ways.queue(edit self, take visit: Visit) {
 fn Ways.follow(edit self, at: Size) {
   visit = copy @visits[at]
   var next = Map<Id, List<Lead>>()
+
+  // Every byte has a say in whether `unique` keeps a row, but that leaves no more of it.
+  copies_rows = @follows_remains and @both.nodes[visit.id].pair.action is :filter(:unique)
   for onward, lead in visit.leads {
     build = @sides.builds[lead.side]
     for part in @row(visit.id, lead).parts {
-      bytes = part.share.behind(lead.bytes)
+      bytes = if copies_rows { lead.bytes } else { part.share.behind(lead.bytes) }
       if bytes <= 0 { continue }
       next.get_or_insert(build.ids[part.input], [])
         .push(Lead { ..lead, row: part.row, bytes, onward })

@@ -1,0 +1,91 @@
+// A repair has to hold a lookup that would leak once another cause is fixed. But if the real builds
+// overwrite it wherever they make it, it's no cause of their mismatch.
+import ./blame { Blame }
+import ./divergence { Divergence, Ending }
+import ./experiment { Bench }
+import ./groups { by_place }
+import ./remains { Second }
+import ./repair { without }
+import ./sides { Sides }
+import ./sites { Lookup }
+import ./ways
+
+// Those of the causes that neither output keeps, each with the step that overwrote it. The bench
+// has no pins.
+pub fn find(
+  bench: Bench,
+  actual: Divergence,
+  verdict: Blame,
+  causes: [Lookup],
+) -> Map<Lookup, Ending> {
+  var found = Map<Lookup, Ending>()
+  has_unique = actual.nodes.any(node => node.pair.action is :filter(:unique))
+  if actual.ran_same_steps() and not has_unique { return found }
+
+  // Among more, a cause may be canceled by a combination that wasn't tried.
+  kinds = verdict.held.group_by(lookup => lookup.question.circumstance())
+  crowded = kinds.values().filter(kind => kind.size > groups.max_combined).flat_map(kind => kind)
+  tried = blame.in_order(bench, without(causes, crowded))
+    .filter(cause => not in_second(bench, [cause]).is_empty())
+  if tried.is_empty() { return found }
+
+  real = Second(bench.with_book(verdict.scrubbing?.second.book else bench.book))
+  second = real.bench()
+  first = bench.with_book(verdict.scrubbing?.first.book else bench.book)
+  for cause in tried {
+    lookups = in_second(bench, [cause])
+    if real.changes_diff(lookups) { continue }
+
+    end = ending(second, actual, lookups) else continue
+    if is_kept(second, [], lookups, lookups) { continue }
+    if is_kept(first, bench.suspects, without(bench.suspects, [cause]), [cause]) { continue }
+    found[cause] = end
+  }
+
+  // Two stamps that `unique` merges in just one build only make their difference together.
+  if found.size > 1 and real.changes_diff(in_second(bench, found.keys())) { found.clear() }
+  found
+}
+
+// The lookups themselves, or if only the first build made one, its operation in the second.
+fn in_second(bench: Bench, lookups: [Lookup]) -> List<Lookup> {
+  lookups.flat_map(lookup => {
+    if not bench.counterparts.in_first.has(lookup) { return [lookup] }
+    bench.counterparts.in_second.keys().filter(other => other.site.place == lookup.site.place)
+  })
+}
+
+// Whether a build's output has the stamp of one of the lookups, or a row that it added. `held`
+// gives that build, and `changed` gives it with their other answers.
+fn is_kept(bench: Bench, held: [Lookup], changed: [Lookup], lookups: [Lookup]) -> Bool {
+  own = bench.trace_with_operands(held, Map()) else return true
+  other = bench.trace_with_operands(changed, Map()) else return true
+  output = own[own.size - 1].value
+  lost = remains.own_rows(output, other[other.size - 1].value)
+  if lost.is_empty() { return false }
+
+  both = Divergence(other, own)
+  sides = Sides(both, other, own)
+  left = ways.remaining(sides, Set.of(lost))
+  lookups.any(lookup => left.has(lookup))
+}
+
+// Where the second build overwrites these lookups. Returns none if it doesn't, as when it has no
+// use for them.
+fn ending(second: Bench, actual: Divergence, lookups: [Lookup]) -> Ending? {
+  changed = try second.trace(lookups)
+  trial = Divergence(changed, try second.trace([]))
+  route = trial.route(lookups[0])
+  if not route.is_empty() {
+    // Changing a stamp can change how many rows `unique` leaves, though nothing is left of it.
+    merge = try route.find_where(pair => pair.action is :filter(:unique))
+    return :evened_out(try route[merge..].first_where(pair => pair.action is :filter(:overwrite)))
+  }
+
+  end = trial.ending(lookups[0])
+  :evened_out(by) = end else return if end is :unused { none } else { end }
+  is_scrub = changed.any(step => step.key == by.key and not step.mended.is_empty())
+  is_own = by.action is :filter(_)
+    and actual.nodes[actual.ids.get(by.key) else return none].pair.ran_once()
+  if by.action is :filter(:overwrite) or is_scrub or is_own { end } else { none }
+}
