@@ -192,3 +192,35 @@ test "a row from a picked target is only cleared if the second build throws its 
     `    append "Debug"`,
   ]).has("cause 7 alice.log") == expected
 }
+
+test "a cause's trace doesn't follow a copy of its row that write threw away" {
+  text = report([
+    `rule "out"`,
+    `  append read "symbols"`,
+    `  if user | equals "bob"`,
+    `    write "Stub"`,
+    `  append "Kept {read "symbols" | count}"`,
+    `rule "symbols"`,
+    `  if $NEW`,
+    `    append "Debug"`,
+  ])
+  expect text.contains("CAUSE: `$NEW`") and text.contains(`"Kept 0"  vs  "Kept 1"`)
+  expect not text.contains("line 2: append")
+}
+
+test "a cause's trace doesn't quote a copy that's overwritten after unique" {
+  text = report([
+    `rule "out"`,
+    `  write read "log" | unique | overwrite "By " "nobody"`,
+    `rule "log"`,
+    `  me = user`,
+    `  append "By {me}"`,
+    `  if $OLD`,
+    `    append "By alice"`,
+    `  else`,
+    `    append "Extra"`,
+    each(`  append "Home {me}"`, `  append "Home {me | upper | lower}"`),
+  ])
+  expect text.count(`"Home alice"  vs  "Home bob"`) == 2
+  expect not text.contains("line 5: append")
+}
