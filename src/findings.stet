@@ -130,10 +130,7 @@ type Real { bench: Bench, actual: Divergence }
 fn Inquiry.traceable(self, causes: [Lookup]) -> List<Lookup> {
   claim every lookup in result { causes.has(lookup) }
 
-  untraced = by_place(causes).filter(group => {
-    route(@bench, @actual, @verdict, group[0], @in_both.has(group[0])).is_empty()
-  })
-
+  untraced = by_place(causes).filter(group => @route(group[0]).is_empty())
   without(causes, untraced.flat_map(group => group))
 }
 
@@ -286,12 +283,11 @@ fn gather(whole: Inquiry, inquiry: Inquiry, endings: Map<Lookup, Ending>) -> Fin
     }
   }
 
-  Inquiry { bench, actual, verdict, kept, in_both, .. } = inquiry
+  Inquiry { verdict, kept, .. } = inquiry
   causes = by_place(verdict.causes).map(lookups => Cause {
     lookup: lookups[0],
     others: copy lookups[1..],
-    route: kept.routes.get(lookups[0])
-      else route(bench, actual, verdict, lookups[0], in_both.has(lookups[0])),
+    route: inquiry.route(lookups[0]),
   })
 
   listed = whole.listed(endings)
@@ -307,10 +303,18 @@ fn gather(whole: Inquiry, inquiry: Inquiry, endings: Map<Lookup, Ending>) -> Fin
   Findings { causes, harmless, are_all_groups_tried: groups.are_all_tried(matter) }
 }
 
+fn Inquiry.route(self, cause: Lookup) -> List<Pair> {
+  if @kept.routes.get(cause) is some(found) { return found }
+
+  repaired = repaired_route(@bench, @actual, @verdict, cause, @in_both.has(cause))
+  book = @verdict.scrubbing?.second.book else @bench.book
+  overwritten.better_route(@bench.with_book(book), @actual, cause, repaired) else repaired
+}
+
 // In the real builds, many differences are mixed together. So this prefers a pair of builds that
 // differ in little but this lookup. They're close to the repair, or to the first build if the
 // second didn't make this lookup.
-fn route(
+fn repaired_route(
   bench: Bench,
   actual: Divergence,
   verdict: Blame,

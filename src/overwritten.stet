@@ -1,7 +1,7 @@
 // A repair has to hold a lookup that would leak once another cause is fixed. But if the real builds
 // overwrite it wherever they make it, it's no cause of their mismatch.
 import ./blame { Blame }
-import ./divergence { Divergence, Ending }
+import ./divergence { Divergence, Ending, Pair }
 import ./experiment { Bench }
 import ./groups { by_place }
 import ./remains { Second }
@@ -78,8 +78,7 @@ fn ending(second: Bench, actual: Divergence, lookups: [Lookup]) -> Ending? {
   route = trial.route(lookups[0])
   if not route.is_empty() {
     // Changing a stamp can change how many rows `unique` leaves, though nothing is left of it.
-    merge = try route.find_where(pair => pair.action is :filter(:unique))
-    return :evened_out(try route[merge..].first_where(pair => pair.action is :filter(:overwrite)))
+    return :evened_out(route[(try overwrite_after_unique(route)).1])
   }
 
   end = trial.ending(lookups[0])
@@ -88,4 +87,38 @@ fn ending(second: Bench, actual: Divergence, lookups: [Lookup]) -> Ending? {
   is_own = by.action is :filter(_)
     and actual.nodes[actual.ids.get(by.key) else return none].pair.ran_once()
   if by.action is :filter(:overwrite) or is_scrub or is_own { end } else { none }
+}
+
+// A route in the repaired build may follow a copy of its cause that no real output has. This gives
+// the route that the second build has in place of it, if there is one.
+pub fn better_route(bench: Bench, actual: Divergence, cause: Lookup, route: [Pair]) -> List<Pair>? {
+  lost = route.filter(pair => is_thrown_away(actual, pair)).map(pair => pair.key)
+  if lost.is_empty() and not is_split_by_unique(route) { return none }
+
+  other = try remains.isolated_route(bench, actual, cause)
+  if other.any(pair => lost.has(pair.key)) or is_split_by_unique(other) { none } else { other }
+}
+
+// Whether a route's step adds a row that the second build later overwrites.
+fn is_thrown_away(actual: Divergence, pair: Pair) -> Bool {
+  node = actual.nodes[actual.ids.get(pair.key) else return false]
+  row_count(pair.first) == 0
+    and node.pair.second is not none
+    and node.overwriter is some(by)
+    and actual.nodes[by].pair.second is not none
+}
+
+// Whether a stamp adds a row that went through `unique` and `overwrite`.
+fn is_split_by_unique(route: [Pair]) -> Bool {
+  (_, by) = overwrite_after_unique(route) else return false
+  not route.any(pair => pair.ran_once())
+    and row_count(route[by].first) < row_count(route[by].second)
+}
+
+fn row_count(value: Text?) -> Size { value?.count("\n") else 0 }
+
+// The positions of a route's first `unique`, and of the next `overwrite`.
+fn overwrite_after_unique(route: [Pair]) -> (Size, Size)? {
+  merge = try route.find_where(pair => pair.action is :filter(:unique))
+  (merge, merge + try route[merge..].find_where(pair => pair.action is :filter(:overwrite)))
 }

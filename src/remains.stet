@@ -116,7 +116,7 @@ fn is_erased(lookup: Lookup, in_first: Divergence, in_second: Divergence) -> Boo
 }
 
 // If it can, this avoids the lines that only the first build runs, since that erases them.
-fn isolated_route(second: Bench, actual: Divergence, cause: Lookup) -> List<Pair>? {
+pub fn isolated_route(second: Bench, actual: Divergence, cause: Lookup) -> List<Pair>? {
   in_first = actual.nodes.filter(node => node.pair.second is none).map(node => node.pair.key)
   avoidances: List<Set<Key>> = [Set.of(in_first), Set()]
   for avoided in avoidances {
