@@ -1,5 +1,5 @@
 // Finds the rows of one step that were changed, added or reordered, and not merely shifted.
-import ./rows { Row }
+import ./rows { Label, Row }
 
 // For each build, those rows' positions. Each has the row that's in its place in the other build,
 // unless it was added.
@@ -42,8 +42,8 @@ pub fn between(ones: [Row], others: [Row]) -> Changes {
   changes
 }
 
-fn unpaired_by_way(rows: [Row]) -> Map<Size, List<Size>> {
-  var positions = Map<Size, List<Size>>()
+fn unpaired_by_way(rows: [Row]) -> Map<Label, List<Size>> {
+  var positions = Map<Label, List<Size>>()
   for at, row in rows {
     if row.status is :unpaired { positions.get_or_insert(row.way, []).push(at) }
   }

@@ -1,13 +1,13 @@
 import ./book
 import ./build
+import ./divergence { Divergence }
 
 // The first build's changed rows, each with the second's that's in its place.
 fn changed(body: [Str]) -> List<Text> {
   recipes = book.parse("file \"a\"\nfile \"b\"\nfile \"c\"\nrule \"out\"\n  " + body.join("\n  "))
-  (first, second) = rows.compare(
-    build.traced_with_operands(recipes, :first, "out"),
-    build.traced_with_operands(recipes, :second, "out"),
-  )
+  one = build.traced_with_operands(recipes, :first, "out")
+  other = build.traced_with_operands(recipes, :second, "out")
+  (first, second) = rows.compare(Divergence(one, other), one, other)
   ones = first[first.size - 1]
   others = second[second.size - 1]
   changes = between(ones, others)[0]

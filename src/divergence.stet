@@ -16,6 +16,8 @@ pub type Divergence {
   pub readonly nodes: List<Node> = [],
   pub readonly ids: Map<Key, Id> = Map(),
   pub readonly origins: Map<Lookup, List<Id>> = Map(),
+  // The node of each step, in each build.
+  pub readonly step_ids: (List<Id>, List<Id>) = ([], []),
   // For each step whose difference reaches the output, the next step on a shortest way there.
   onward: Map<Id, Id?> = Map(),
 }
@@ -31,14 +33,19 @@ pub fn Divergence.new(first: [Step], second: [Step]) -> Divergence {
   both.add_links(first, first_ids)
   both.add_links(second, second_ids)
   if first_ids.last() is some(output) { both.search_back_from(output) }
+  both.step_ids = (first_ids, second_ids)
   both
 }
 
 // Returns the node of each step.
 fn Divergence.add_nodes(edit self, steps: [Step]) -> List<Id> {
-  var ids = List<Id>()
+  var ids = List<Id>(), next: Id = 0
+  @ids.reserve(max(steps.size - @nodes.size, 0))
   for step in steps {
-    id = copy @ids.get_or_insert(step.key, @nodes.size)
+    // The second build mostly runs the steps in the first one's order.
+    is_next = next < @nodes.size and @nodes[next].pair.key == step.key
+    id = if is_next { next } else { copy @ids.get_or_insert(step.key, @nodes.size) }
+    next = id + 1
     if id == @nodes.size {
       @nodes.push(Node { pair: Pair { key: step.key, action: step.action } })
     }

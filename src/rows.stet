@@ -1,10 +1,12 @@
 // Finds the rows of each step's value that differ between two builds.
-import ./expressions { Place }
+import splitmix
+import ./divergence { Divergence, Id }
 import ./lineage { Part }
 import ./lines
-import ./trace { Key, Step }
+import ./trace { Step }
 
-pub type Label = Size
+// A hash, since looking each one up in a table took most of the time.
+pub type Label = u64
 
 pub data Row {
   text: Text,
@@ -21,14 +23,19 @@ pub type Status = unpaired | paired | moved | unchanged
 
 pub fn Row.differs(self) -> Bool { @status is :unpaired | :moved }
 
-// The rows of each step, for each build.
-pub fn compare(first: [Step], second: [Step]) -> (List<List<Row>>, List<List<Row>>) {
-  var labels = Labels {}
-  var ones = labels.rows_of(first), others = labels.rows_of(second), in_second = Map<Key, Size>()
-  for at, step in second { in_second[step.key] = at }
-  for at, step in first {
-    other = in_second.get(step.key) else continue
-    if step.value != second[other].value {
+// The rows of each step, for each build. `both` compares these two traces.
+pub fn compare(
+  both: Divergence,
+  first: [Step],
+  second: [Step],
+) -> (List<List<Row>>, List<List<Row>>) {
+  (first_ids, second_ids) = both.step_ids
+  var ones = rows_of(first, first_ids), others = rows_of(second, second_ids)
+  for other, at in second_ids {
+    // The first build's steps are the first nodes, in order.
+    if at >= first.size { continue }
+
+    if both.differs(at) {
       compare_rows(edit ones[at], edit others[other])
     } else {
       for edit row in ones[at] { row.status = :unchanged }
@@ -39,23 +46,24 @@ pub fn compare(first: [Step], second: [Step]) -> (List<List<Row>>, List<List<Row
   (ones, others)
 }
 
-pub data Labels {
-  keys: Map<Key, Label> = Map(),
-  ways: Map<(Place, Label?), Label> = Map(),
-  origins: Map<(Label, Label?, Size), Label> = Map(),
-}
-
-pub fn Labels.rows_of(edit self, steps: [Step]) -> List<List<Row>> {
+// `ids` has a number for each step, which is the same in every build that runs it.
+pub fn rows_of(steps: [Step], ids: [Id]) -> List<List<Row>> {
   var all = List<List<Row>>()
-  for step in steps {
-    key = label(edit @keys, step.key)
+  for position, step in steps {
+    place = step.key.site.place
+    own_way = label(u64(place.line), u64(place.column))
+    own_origin = label(0, u64(ids[position]))
     texts = lines.split(step.value)
     var rows = List<Row>()
+    rows.reserve(texts.size)
     for at, parts in take lineage.of_step(steps, step) {
-      source =
-        parts.first().map(part => (all[part.input][part.row].way, all[part.input][part.row].origin))
-      way = label(edit @ways, (step.key.site.place, source?.0))
-      origin = label(edit @origins, (key, source?.1, if source is none { at } else { 0 }))
+      (way, origin) = if parts.first() is some(part) {
+        source = all[part.input][part.row]
+        (label(own_way, source.way), label(own_origin, source.origin))
+      } else {
+        (own_way, label(own_origin, u64(at)))
+      }
+
       rows.push(Row { text: texts[at], parts, way, origin })
     }
 
@@ -65,8 +73,8 @@ pub fn Labels.rows_of(edit self, steps: [Step]) -> List<List<Row>> {
   all
 }
 
-fn label<T: Key + Copy>(edit labels: Map<T, Label>, take of: T) -> Label {
-  copy labels.get_or_insert(of, labels.size)
+fn label(one: u64, other: u64) -> Label {
+  splitmix.mix(splitmix.mix(one +% splitmix.increment) +% other)
 }
 
 // The positions of the texts that the other list lacks, or has in another order.

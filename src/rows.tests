@@ -5,10 +5,9 @@ import ./build
 fn differing(body: [Str], filters: Str = "") -> List<Text> {
   goal = "file \"a\"\nfile \"b\"\nrule \"out\"\n  write read \"body\" {filters}\n"
   recipes = book.parse(goal + "rule \"body\"\n  " + body.join("\n  "))
-  (ones, _) = compare(
-    build.traced_with_operands(recipes, :first, "out"),
-    build.traced_with_operands(recipes, :second, "out"),
-  )
+  one = build.traced_with_operands(recipes, :first, "out")
+  other = build.traced_with_operands(recipes, :second, "out")
+  (ones, _) = compare(Divergence(one, other), one, other)
   var found = List<Text>()
   for at, row in ones[ones.size - 1] {
     if row.differs() { found.push("{at} {row.text}") }

@@ -8,7 +8,7 @@ import ./expressions { Place }
 import ./groups
 import ./lineage
 import ./lines
-import ./rows { Label, Labels }
+import ./rows { Label }
 import ./scrubs { Scrub, Scrubs, Tally }
 import ./trace { Key, Step, StepId }
 
@@ -56,10 +56,10 @@ fn Row.has_either(self, other: Row) -> Bool {
 // One build, with the rows that went into each `replace`.
 type Survey { steps: List<Step>, lineage: List<List<rows.Row>>, rows: Map<Place, List<Row>> }
 
-// Returns none if this mixture doesn't build.
-fn survey(book: Book, goal: Str, mix: Mix, edit labels: Labels) -> Survey? {
+// Returns none if this mixture doesn't build. `ids` numbers the steps of all the surveys.
+fn survey(book: Book, goal: Str, mix: Mix, edit ids: Map<Key, Size>) -> Survey? {
   steps = build.traced_with_operands(book, mix, goal) catch _ { return none }
-  labeled = labels.rows_of(steps)
+  labeled = rows.rows_of(steps, steps.map(step => copy ids.get_or_insert(step.key, ids.size)))
   var by_place = Map<Place, List<Row>>()
   for step in steps {
     if step.action is not :filter(:replace) { continue }
@@ -80,15 +80,15 @@ fn survey(book: Book, goal: Str, mix: Mix, edit labels: Labels) -> Survey? {
 type Found { scrubs: Scrubs = Map(), spots: Set<Spot> = Set() }
 
 fn Found.search(edit self, book: Book, goal: Str, mix: fn([Circumstance]) -> Mix) -> Survey {
-  var labels = Labels {}
-  own = survey(book, goal, mix([]), edit labels)
+  var ids = Map<Key, Size>()
+  own = survey(book, goal, mix([]), edit ids)
     else return Survey { steps: [], lineage: [], rows: Map() }
 
   asked = groups.circumstances(own.steps.filter_map(step => step.lookup()))
   var tried = Set<Kinds>(), involved = Map<Place, Kinds>()
   for kind in asked {
     _ = tried.add([kind])
-    other = survey(book, goal, mix([kind]), edit labels) else continue
+    other = survey(book, goal, mix([kind]), edit ids) else continue
     for place in @compare(own, other) { involved.get_or_insert(place, []).push(kind) }
   }
 
@@ -102,7 +102,7 @@ fn Found.search(edit self, book: Book, goal: Str, mix: fn([Circumstance]) -> Mix
     for kinds in groups.unions(parts) + copy widest {
       if kinds.is_empty() or not tried.add(kinds) { continue }
 
-      _ = @compare(own, survey(book, goal, mix(kinds), edit labels) else continue)
+      _ = @compare(own, survey(book, goal, mix(kinds), edit ids) else continue)
       if ones.all(row => not row.is_changed() or @spots.has(row.spot)) { break }
     }
   }

@@ -7,9 +7,9 @@ import ./trace { Step, StepId }
 // One of the two builds.
 pub data Side { steps: [Step], rows: List<List<Row>>, ids: List<Id>, step_at: Map<Id, StepId> }
 
-fn Side.new(both: Divergence, steps: [Step], take rows: List<List<Row>>) -> Side {
-  ids = steps.map(step => both.ids[step.key])
+fn Side.new(steps: [Step], take rows: List<List<Row>>, ids: [Id]) -> Side {
   var step_at = Map<Id, StepId>()
+  step_at.reserve(ids.size)
   for at, id in ids { step_at[id] = at }
   Side { steps, rows, ids, step_at }
 }
@@ -20,8 +20,11 @@ pub data Sides { both: read Divergence, builds: List<Side> }
 pub fn Sides.new(both: Divergence, first: [Step], second: [Step]) -> Sides {
   from both, first, second
 
-  (ones, others) = rows.compare(first, second)
-  Sides { both, builds: [Side(both, first, ones), Side(both, second, others)] }
+  (ones, others) = rows.compare(both, first, second)
+  Sides {
+    both,
+    builds: [Side(first, ones, both.step_ids.0), Side(second, others, both.step_ids.1)],
+  }
 }
 
 // A step has no rows in a build that didn't run it.
