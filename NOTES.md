@@ -56,8 +56,8 @@
   `sort` or `drop`. If both builds make a lookup, and the other one's output keeps its stamp or a row
   that it added, it's a cause, even if another cause would repair the build alone. Its trace follows
   the copy that's left.
-- If such causes are written at more than 10 places, their traces share one experiment, and aren't
-  checked line by line. They count toward the warning.
+- Such causes count toward the warning. If tracing each by itself would take over 2,000 steps in all,
+  their traces share one experiment, so a quoted row may show several of them, and aren't checked.
 - A lookup that neither output keeps is harmless if the second build overwrites it, even if it would
   leak once a cause is fixed. But a stamp is a cause if it makes `unique` leave more rows in one
   output than in the other, even if they're then overwritten.

@@ -103,7 +103,9 @@ pub fn can_change_output(
   circumstance: Circumstance,
   ignored: Ignored,
 ) -> Bool {
-  book.environments.settings().any(same => {
+  // A cause that only the second build keeps shows there, and maybe in few other settings.
+  settings: List<Setting> = [[circumstance]] + book.environments.settings()
+  settings.any(same => {
     same.has(circumstance)
       and output(book, goal, ignored, same, [])
         != output(book, goal, ignored, same.filter(each => each != circumstance), [])

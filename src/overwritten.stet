@@ -36,10 +36,9 @@ pub fn find(
     lookups = in_second(bench, [cause])
     if real.changes_diff(lookups) { continue }
 
-    end = ending(second, actual, lookups) else continue
-    if is_kept(second, [], lookups, lookups) { continue }
     if is_kept(first, bench.suspects, without(bench.suspects, [cause]), [cause]) { continue }
-    found[cause] = end
+    if is_kept(second, [], lookups, lookups) { continue }
+    found[cause] = ending(second, actual, lookups) else continue
   }
 
   // Two stamps that `unique` merges in just one build only make their difference together.

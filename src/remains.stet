@@ -22,6 +22,10 @@ import ./ways
 // or a row that they added. The first at each place has a route, which follows that copy.
 pub data Kept { lookups: List<Lookup> = [], routes: Map<Lookup, List<Pair>> = Map() }
 
+// A route that isolates its cause takes two more traces. If those of all the causes would have more
+// steps than this, the routes come from the one experiment that found them.
+const max_isolated_steps = 2000
+
 // Looks among the suspects that aren't `blamed` yet.
 pub fn kept_by_second(bench: Bench, actual: Divergence, verdict: Blame, blamed: [Lookup]) -> Kept {
   claim every lookup in result.lookups {
@@ -84,12 +88,12 @@ fn Kept.add_batch(
   reported: List<List<Lookup>> = kept.map(group => [group[0], at_place[group[0].site.place][0]])
   rest = without(first.suspects, reported.flat_map(each => each))
   in_first = first.divergence(first.suspects, rest) else return
+  is_cheap = kept.size * second.steps.size <= max_isolated_steps
   for at, group in kept {
     if not reported[at].any(lookup => is_erased(lookup, in_first, in_second)) { continue }
 
-    // A trace that isolates its cause takes several builds, so many causes have to share them.
     cause = group[0]
-    if kept.size <= groups.max_combined {
+    if is_cheap {
       @routes[cause] = isolated_route(bench, actual, cause) else continue
     } else if bench.output([cause], Map()) != second.output {
       @routes[cause] = left.quoted_route(cause)

@@ -137,12 +137,12 @@ test "a lookup that spoils a row is a cause if only the first build throws that 
 test "many kept lookups get the traces that a few would" {
   body: List<Text> = each([`  append "At {clock} {target}"`], [`  if $NEW`, `    append target`])
   top: List<Text> = [`rule "out"`, `  append read "all" | sort`, `  if $OLD`, `    write "Stub"`]
-  reads: List<Text> = List.filled_by(11, n => "  append read \"{n}\"")
-  rules = List.filled_by(11, n => ["rule \"{n}\""] + body).flat_map(rule => rule)
-  [few, many] = [10, 11].map(count => report(top + rules + [`rule "all"`] + reads[..count]))
+  reads: List<Text> = List.filled_by(30, n => "  append read \"{n}\"")
+  rules = List.filled_by(30, n => ["rule \"{n}\""] + body).flat_map(rule => rule)
+  [few, many] = [10, 30].map(count => report(top + rules + [`rule "all"`] + reads[..count]))
     else panic("there are two")
 
-  expect many.count("CAUSE") == 12 and many.contains("every combination")
+  expect many.count("CAUSE") == 31 and many.contains("every combination")
   expect not few.contains("every combination")
   for cause in few.split_text("\n\n") { expect many.contains(cause) }
 }

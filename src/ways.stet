@@ -207,6 +207,7 @@ fn Ways.quote(self, id: Id, lead: Lead) -> Pair {
   row = @row(id, lead)
   others = @sides.rows(id, 1 - lead.side)
   partner = others.find_where(each => each.origin == row.origin and each.text != row.text)
+    else others.find_where(each => each.way == row.way and each.status is :unpaired)
   own = "{row.text}\n"
   other = partner.map(at => "{others[at].text}\n") else ""
   if lead.side == 0 {
