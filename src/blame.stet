@@ -13,7 +13,6 @@ import ./routes
 import ./scrubbers { Scrubbers }
 import ./scrubbing { Scrubbing }
 import ./sites { Lookup }
-import ./switches { Switches }
 import ./ways { Erasures }
 
 pub data Blame {
@@ -29,7 +28,7 @@ pub data Blame {
   // The lookups that only seem to matter since changing them would undo a scrub.
   scrubbed: Set<Lookup> = Set(),
   // The causes that the repair only does without because it makes a scrub miss.
-  switches: Switches = Switches {},
+  switched: List<Lookup> = [],
   // The book that keeps the repaired build's scrubbed rows scrubbed.
   repaired: Book? = none,
   // The causes that the repair only does without because some rows are ignored.
@@ -39,7 +38,20 @@ pub data Blame {
 }
 
 // What's held in the repaired build, which scrubs no more than the first.
-pub fn Blame.base(self) -> List<Lookup> { @held + @switches.lookups + @switches.stamps }
+pub fn Blame.base(self) -> List<Lookup> { @held + @switched }
+
+// The same experiments, with the rows that one real build scrubs kept scrubbed.
+pub fn Blame.scrubbed_as_first(self, bench: Bench) -> Bench {
+  from self, bench
+
+  bench.with_book(@scrubbing?.first.book else bench.book)
+}
+
+pub fn Blame.scrubbed_as_second(self, bench: Bench) -> Bench {
+  from self, bench
+
+  bench.with_book(@scrubbing?.second.book else bench.book)
+}
 
 // `actual` compares the two real builds. The repair does without the `spare` lookups, if it can.
 pub fn assign(bench: Bench, actual: Divergence, spare: [Lookup] = []) -> Blame {
@@ -69,17 +81,10 @@ pub fn assign(bench: Bench, actual: Divergence, spare: [Lookup] = []) -> Blame {
     scrubbing: scrubbing.find(bench.book, bench.goal, bench.ignored),
   }
 
-  unheld = without(bench.suspects, held).filter(lookup => actual.reaches_output(lookup))
-  blame.switches =
-    switches.find(bench, actual, blame.scrubbing, held, blame.without_scrubbed(unheld))
-  if not held.is_empty() {
-    blame.repaired = blame.scrubbing?.book_for(bench, blame.base())
-  }
-
+  if not held.is_empty() { blame.repaired = blame.scrubbing?.book_for(bench, held) }
   blame.clear_canceled(bench)
   blame.note_scrubbed(held)
   blame.causes.append(blame.masked(bench, actual))
-  blame.causes.append(blame.switches.lookups + blame.switches.stamps)
   blame.causes = blame.without_scrubbed(in_order(bench, blame.causes))
 
   // A mixture can match by coincidence, with only erased lookups held. The traces decide then.
@@ -155,7 +160,7 @@ fn Blame.masked(self, bench: Bench, actual: Divergence) -> List<Lookup> {
   claim every lookup in result { bench.suspects.has(lookup) and actual.reaches_output(lookup) }
 
   repaired = bench.with_book(@repaired else bench.book)
-  first = bench.with_book(if @scrubbing is some(known) { known.first.book } else { bench.book })
+  first = @scrubbed_as_first(bench)
   harmless = bench.suspects.filter(lookup => @scrubbers.has(lookup) or @scrubbed.has(lookup))
   masks = harmless.group_by(lookup => lookup.question.circumstance()).values().filter(group => {
     not repaired.matches_first(without(@held, group))

@@ -6,16 +6,18 @@ import ./build
 import ./detours
 import ./divergence { Divergence, Ending, Pair }
 import ./experiment { Bench, Pins }
+import ./further { Further }
 import ./groups { by_place }
 import ./idle
 import ./ignoring { Ignored }
 import ./joint
 import ./overwritten
-import ./remains { Kept }
+import ./remains
 import ./repair { without }
 import ./routes
 import ./sites { Lookup }
 import ./spread { Erased }
+import ./switches
 import ./trace { Key }
 
 // An operation in a pattern rule may be run for many targets. The evidence is for the first of
@@ -113,8 +115,8 @@ type Inquiry {
   bench: Bench,
   actual: Divergence,
   verdict: Blame,
-  // The causes that the repair does without, because the first build erases them.
-  kept: Kept = Kept {},
+  // Those of the verdict's causes that the repair does without.
+  further: Further = Further {},
   // The real builds, if `bench` has pins.
   unpinned: Real?,
   // The suspects of the real builds, and those of them that the second made too.
@@ -181,7 +183,7 @@ fn settle(book: Book, goal: Str, ignored: Ignored = Ignored {}, spare: [Lookup] 
     verdict = blame.assign(bench, actual, spare)
     pins = idle.more_pins(bench, actual, verdict) else {
       var inquiry = Inquiry { bench, actual, verdict, unpinned, suspects, in_both, detoured }
-      inquiry.add_kept()
+      inquiry.add_further()
       inquiry.clear_overwritten()
       return inquiry
     }
@@ -192,19 +194,31 @@ fn settle(book: Book, goal: Str, ignored: Ignored = Ignored {}, spare: [Lookup] 
   }
 }
 
-// Blames what the second build keeps, whether it goes the way that it's pinned to or its own.
-fn Inquiry.add_kept(edit self) {
-  @kept = remains.kept_by_second(@bench, @actual, @verdict, @verdict.causes)
-  if @unpinned is some(real) {
-    more =
-      remains.kept_by_second(real.bench, real.actual, @verdict, @verdict.causes + @kept.lookups)
-    @kept.lookups.extend(more.lookups)
-    for lookup, route in more.routes { @kept.routes[lookup] = route }
+// Blames what the repair only does without by accident, or by going the first build's way.
+fn Inquiry.add_further(edit self) {
+  @blame(switches.find(@bench, @actual, @verdict))
+  if not @further.lookups.is_empty() {
+    @verdict.switched = @further.lookups
+    @verdict.repaired = @verdict.scrubbing?.book_for(@bench, @verdict.base())
   }
 
-  if @kept.lookups.is_empty() { return }
+  // The second build may keep a stamp on the way that it's pinned to, or on its own.
+  @blame(remains.kept_by_second(@bench, @actual, @verdict))
+  if @unpinned is some(real) {
+    @blame(remains.kept_by_second(real.bench, real.actual, @verdict))
+  }
+}
 
-  causes = Set.of(@verdict.causes + @kept.lookups)
+fn Inquiry.blame(edit self, take found: Further) {
+  suspected = Set.of(@suspects + @bench.suspects)
+  lookups = further.blamable(@bench, found.lookups.filter(lookup => suspected.has(lookup)))
+  if lookups.is_empty() { return }
+
+  @further.lookups.extend(lookups)
+  for lookup, route in found.routes { @further.routes[lookup] = route }
+
+  // They're listed in the order in which the first build came to them.
+  causes = Set.of(@verdict.causes + lookups)
   @verdict.causes = @actual.origins.keys().filter(lookup => causes.has(lookup))
 }
 
@@ -212,12 +226,7 @@ fn Inquiry.add_kept(edit self) {
 fn Inquiry.clear_overwritten(edit self) {
   if @verdict.causes.size < 2 { return }
 
-  cleared = overwritten.find(
-    @unpinned?.bench else @bench,
-    @unpinned?.actual else @actual,
-    @verdict,
-    without(@verdict.causes, @kept.lookups),
-  )
+  cleared = overwritten.find(@unpinned?.bench else @bench, @unpinned?.actual else @actual, @verdict)
   left = without(@verdict.causes, cleared.keys())
   if left.is_empty() { return }
 
@@ -283,7 +292,7 @@ fn gather(whole: Inquiry, inquiry: Inquiry, endings: Map<Lookup, Ending>) -> Fin
     }
   }
 
-  Inquiry { verdict, kept, .. } = inquiry
+  verdict = inquiry.verdict
   causes = by_place(verdict.causes).map(lookups => Cause {
     lookup: lookups[0],
     others: copy lookups[1..],
@@ -299,16 +308,16 @@ fn gather(whole: Inquiry, inquiry: Inquiry, endings: Map<Lookup, Ending>) -> Fin
         else ending(whole.bench, whole.actual, whole.verdict, lookups[0]),
     })
 
-  matter = Set.of(verdict.base() + kept.lookups).keys()
+  matter = Set.of(verdict.held + inquiry.further.lookups).keys()
   Findings { causes, harmless, are_all_groups_tried: groups.are_all_tried(matter) }
 }
 
 fn Inquiry.route(self, cause: Lookup) -> List<Pair> {
-  if @kept.routes.get(cause) is some(found) { return found }
+  if @further.routes.get(cause) is some(found) { return found }
 
   repaired = repaired_route(@bench, @actual, @verdict, cause, @in_both.has(cause))
-  book = @verdict.scrubbing?.second.book else @bench.book
-  overwritten.better_route(@bench.with_book(book), @actual, cause, repaired) else repaired
+  overwritten.better_route(@verdict.scrubbed_as_second(@bench), @actual, cause, repaired)
+    else repaired
 }
 
 // In the real builds, many differences are mixed together. So this prefers a pair of builds that
@@ -349,12 +358,8 @@ fn bases(
   from bench, verdict
 
   var all = List<(read Book, List<Lookup>)>()
-  if verdict.switches.lookups.has(cause) {
-    all.push((verdict.scrubbing?.second.book else bench.book, verdict.switches.base))
-  }
-
   all.push((verdict.repaired else bench.book, verdict.base()))
-  if not verdict.switches.lookups.is_empty() { all.push((bench.book, verdict.held)) }
+  if not verdict.switched.is_empty() { all.push((bench.book, verdict.held)) }
   if verdict.scrubbing is some(scrubbing) {
     // The repair may only have needed this cause for a scrubbed copy's sake.
     all.insert(if is_in_both { 1 } else { 0 }, (scrubbing.first.book, bench.suspects))

@@ -2,7 +2,7 @@
 // reaches that row too, so if ignored rows have made it a cause, it stays one.
 import ./blame { Blame }
 import ./experiment { Bench }
-import ./groups
+import ./further
 import ./idle
 import ./repair { without }
 import ./routes
@@ -21,10 +21,7 @@ pub fn causes(bench: Bench, verdict: Blame, whole: Blame) -> List<Lookup> {
       )
   }
 
-  found = candidates(bench, verdict, whole)
-  kinds = groups.circumstances(found)
-    .filter(kind => idle.can_change_output(bench.book, bench.goal, kind, bench.ignored))
-  found.filter(cause => kinds.has(cause.question.circumstance()))
+  further.blamable(bench, candidates(bench, verdict, whole))
 }
 
 fn candidates(bench: Bench, verdict: Blame, whole: Blame) -> List<Lookup> {
@@ -34,7 +31,7 @@ fn candidates(bench: Bench, verdict: Blame, whole: Blame) -> List<Lookup> {
     without(whole.causes, verdict.held + verdict.causes).filter(cause => not bench.pins.has(cause))
   if unjudged.is_empty() { return [] }
 
-  second = bench.with_book(verdict.scrubbing?.second.book else bench.book)
+  second = verdict.scrubbed_as_second(bench)
   real = output(second, [])
 
   // Changing just one of two lookups that cancel each other would make a difference.

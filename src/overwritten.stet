@@ -12,26 +12,22 @@ import ./ways
 
 // Those of the causes that neither output keeps, each with the step that overwrote it. The bench
 // has no pins.
-pub fn find(
-  bench: Bench,
-  actual: Divergence,
-  verdict: Blame,
-  causes: [Lookup],
-) -> Map<Lookup, Ending> {
+pub fn find(bench: Bench, actual: Divergence, verdict: Blame) -> Map<Lookup, Ending> {
   var found = Map<Lookup, Ending>()
   has_unique = actual.nodes.any(node => node.pair.action is :filter(:unique))
   if actual.ran_same_steps() and not has_unique { return found }
 
   // Among more, a cause may be canceled by a combination that wasn't tried.
-  kinds = verdict.held.group_by(lookup => lookup.question.circumstance())
+  kinds =
+    Set.of(verdict.held + verdict.causes).keys().group_by(lookup => lookup.question.circumstance())
   crowded = kinds.values().filter(kind => kind.size > groups.max_combined).flat_map(kind => kind)
-  tried = blame.in_order(bench, without(causes, crowded))
+  tried = blame.in_order(bench, without(verdict.causes, crowded))
     .filter(cause => not in_second(bench, [cause]).is_empty())
   if tried.is_empty() { return found }
 
-  real = Second(bench.with_book(verdict.scrubbing?.second.book else bench.book))
+  real = Second(verdict.scrubbed_as_second(bench))
   second = real.bench()
-  first = bench.with_book(verdict.scrubbing?.first.book else bench.book)
+  first = verdict.scrubbed_as_first(bench)
   for cause in tried {
     lookups = in_second(bench, [cause])
     if real.changes_diff(lookups) { continue }

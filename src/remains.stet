@@ -5,8 +5,8 @@ import ./book { Book }
 import ./detours
 import ./divergence { Divergence, Pair }
 import ./experiment { Bench }
+import ./further { Further }
 import ./groups { by_place }
-import ./idle
 import ./lines
 import ./repair { without }
 import ./routes
@@ -18,57 +18,37 @@ import ./spread { Erased }
 import ./trace { Key, Step }
 import ./ways
 
-// Lookups of both builds that the first erases, though the second one's output keeps their stamp,
-// or a row that they added. The first at each place has a route, which follows that copy.
-pub data Kept { lookups: List<Lookup> = [], routes: Map<Lookup, List<Pair>> = Map() }
-
-// A route that isolates its cause takes two more traces. If those of all the causes would have more
-// steps than this, the routes come from the one experiment that found them.
-const max_isolated_steps = 2000
-
-// Looks among the suspects that aren't `blamed` yet.
-pub fn kept_by_second(bench: Bench, actual: Divergence, verdict: Blame, blamed: [Lookup]) -> Kept {
-  claim every lookup in result.lookups {
-    bench.suspects.has(lookup)
-      and idle.can_change_output(
-        bench.book,
-        bench.goal,
-        lookup.question.circumstance(),
-        bench.ignored,
-      )
-  }
-
-  harmless = without(bench.suspects, blamed + bench.counterparts.in_first.keys())
+// The lookups of both builds that the first erases, though the second one's output keeps their
+// stamp, or a row that they added. Their routes follow that copy.
+pub fn kept_by_second(bench: Bench, actual: Divergence, verdict: Blame) -> Further {
+  harmless = without(bench.suspects, verdict.causes + bench.counterparts.in_first.keys())
   candidates =
     harmless.filter(lookup => actual.reaches_output(lookup) and not verdict.scrubbers.has(lookup))
-  if candidates.is_empty() { return Kept {} }
+  if candidates.is_empty() { return Further {} }
 
   // Most often, they can all be changed with no effect.
-  scrubbed = bench.with_book(verdict.scrubbing?.second.book else bench.book)
-  if scrubbed.output(harmless, Map()) == scrubbed.output([], Map()) { return Kept {} }
+  scrubbed = verdict.scrubbed_as_second(bench)
+  if scrubbed.output(harmless, Map()) == scrubbed.output([], Map()) { return Further {} }
 
   second = Second(scrubbed)
-  first = bench.with_book(verdict.scrubbing?.first.book else bench.book)
+  first = verdict.scrubbed_as_first(bench)
   doubtful = Set.of(without(candidates, second.canceled(verdict, candidates)))
   steering = actual.steering()
-  var found = Kept {}
+  var found = Further {}
 
   // Those that cancel each other are changed together. But one that steers could hide the others.
   for _, batch in harmless.group_by(lookup => steering.has(lookup)) {
     if batch.any(lookup => doubtful.has(lookup)) {
-      found.add_batch(first, second, actual, batch, doubtful)
+      add_kept(edit found, first, second, actual, batch, doubtful)
     }
   }
 
-  members = Set.of(found.lookups)
-  kept = candidates.filter(lookup => members.has(lookup))
-  kinds = groups.circumstances(kept)
-    .filter(kind => idle.can_change_output(bench.book, bench.goal, kind, bench.ignored))
-  Kept { ..found, lookups: kept.filter(lookup => kinds.has(lookup.question.circumstance())) }
+  found
 }
 
-fn Kept.add_batch(
-  edit self,
+// Adds those of a batch's `doubtful` lookups that are kept.
+fn add_kept(
+  edit found: Further,
   first: Bench,
   second: Second,
   actual: Divergence,
@@ -88,20 +68,19 @@ fn Kept.add_batch(
   reported: List<List<Lookup>> = kept.map(group => [group[0], at_place[group[0].site.place][0]])
   rest = without(first.suspects, reported.flat_map(each => each))
   in_first = first.divergence(first.suspects, rest) else return
-  is_cheap = kept.size * second.steps.size <= max_isolated_steps
   for at, group in kept {
     if not reported[at].any(lookup => is_erased(lookup, in_first, in_second)) { continue }
 
     cause = group[0]
-    if is_cheap {
-      @routes[cause] = isolated_route(bench, actual, cause) else continue
+    if further.are_traced_apart(kept.size, second.steps.size) {
+      found.routes[cause] = isolated_route(bench, actual, cause) else continue
     } else if bench.output([cause], Map()) != second.output {
-      @routes[cause] = left.quoted_route(cause)
+      found.routes[cause] = left.quoted_route(cause)
     } else {
       continue
     }
 
-    @lookups.extend(group)
+    found.lookups.extend(group)
   }
 }
 
@@ -138,7 +117,7 @@ pub fn kept_elsewhere(bench: Bench, verdict: Blame, lookups: [Lookup]) -> List<L
   others = bench.counterparts.in_second.keys().group_by(lookup => lookup.site.place)
   doubtful = by_place(lookups)
     .filter(group => others.has(group[0].site.place) and not blamed.has(group[0].site.place))
-  scrubbed = bench.with_book(verdict.scrubbing?.second.book else bench.book)
+  scrubbed = verdict.scrubbed_as_second(bench)
   all = doubtful.flat_map(group => others[group[0].site.place])
   if all.is_empty() or scrubbed.output(all, Map()) == scrubbed.output([], Map()) { return [] }
 

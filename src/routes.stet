@@ -20,12 +20,8 @@ pub fn erasures(bench: Bench, one: [Lookup], other: [Lookup], causes: [Lookup]) 
 
 // Those of the causes whose rows don't get to the output of the real builds.
 pub fn erased(bench: Bench, causes: [Lookup]) -> List<Lookup> {
-  erased_in(bench, [], causes) else panic("both were built when the bench was made")
-}
-
-// The same, if these lookups are held in the second build. Returns none if that doesn't build.
-pub fn erased_in(bench: Bench, held: [Lookup], causes: [Lookup]) -> List<Lookup>? {
-  Trial { both, first, second, .. } = try compare(bench, bench.suspects, held, Choices())
+  Trial { both, first, second, .. } = compare(bench, bench.suspects, [], Choices())
+    else panic("both were built when the bench was made")
   ways.erased(both, first, second, causes)
 }
 

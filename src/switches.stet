@@ -1,60 +1,72 @@
 // A repair can match by accident. If only the second build scrubs a stamp, then holding the stamp
 // but not its scrubber makes the scrub miss, and the row comes out as in the first build. The
 // repair then does without the *switch* that turned the scrub on.
+import ./blame { Blame }
 import ./divergence { Divergence }
 import ./experiment { Bench }
-import ./groups
+import ./further { Further }
+import ./groups { by_place }
 import ./repair { without }
 import ./routes
-import ./scrubbing { Scrubbing }
+import ./sides { Sides }
 import ./sites { Lookup }
+import ./spread { Erased }
+import ./trace { Key }
+import ./ways
 
-// `base` gives the first build, and with a switch released, a scrub that still works. `stamps` are
-// the further lookups that the repair needs once it goes the first build's way.
-pub data Switches { lookups: List<Lookup> = [], base: List<Lookup> = [], stamps: List<Lookup> = [] }
-
-// Looks among lookups that the repair doesn't hold.
-pub fn find(
-  bench: Bench,
-  actual: Divergence,
-  scrubbing: Scrubbing?,
-  held: [Lookup],
-  unheld: [Lookup],
-) -> Switches {
-  claim every lookup in result.lookups + result.stamps { unheld.has(lookup) }
-
-  if unheld.is_empty() { return Switches {} }
+// The switches, and the stamps that the repair only needs once it holds those.
+pub fn find(bench: Bench, actual: Divergence, verdict: Blame) -> Further {
+  unheld = without(bench.suspects, verdict.held)
+    .filter(lookup => actual.reaches_output(lookup) and not verdict.scrubbers.has(lookup))
+  if unheld.is_empty() { return Further {} }
 
   steering = actual.steering()
   candidates = unheld.filter(lookup => steering.has(lookup))
-  if candidates.is_empty() { return Switches {} }
+  if candidates.is_empty() { return Further {} }
 
   // Stamps and scrubbers are all held, even those that only the second build looks up.
-  others =
-    actual.origins.keys().filter(lookup => not steering.has(lookup) and not bench.pins.has(lookup))
-  base = bench.suspects + others
-  second = bench.with_book(scrubbing?.second.book else bench.book)
-  missing = needed(second, without(base, candidates), candidates)
-  if missing.is_empty() { return Switches {} }
+  base = bench.suspects + actual.origins.keys()
+    .filter(lookup => not steering.has(lookup) and not bench.pins.has(lookup))
+  second = verdict.scrubbed_as_second(bench)
+  var found = needed(second, without(base, candidates), candidates)
+  if found.lookups.is_empty() { return found }
 
   // One that would only leak after a repair isn't blamed.
   real = second.output([], Map())
-  lookups = groups.by_place(without(missing, routes.erased(bench, missing)))
+  places = by_place(without(found.lookups, routes.erased(bench, found.lookups)))
     .filter(group => second.output(group, Map()) != real)
-    .flat_map(group => group)
-  if lookups.is_empty() { return Switches {} }
+  if places.is_empty() { return Further {} }
 
-  first = bench.with_book(scrubbing?.first.book else bench.book)
-  stamps = groups.by_place(needed(first, held + lookups, without(unheld, lookups)))
+  if further.are_traced_apart(places.size, actual.nodes.size) {
+    nothing = Set<Key>()
+    for group in places {
+      erased = Erased { actual, steps: nothing }
+      found.routes[group[0]] =
+        routes.between(second, base, without(base, group[..1]), group[0], erased) else continue
+    }
+  }
+
+  switches = places.flat_map(group => group)
+  first = verdict.scrubbed_as_first(bench)
+  stamps = by_place(needed(first, verdict.held + switches, without(unheld, switches)).lookups)
     .filter(group => not first.matches_first(without(bench.suspects, group)))
     .flat_map(group => group)
-  Switches { lookups, base, stamps }
+  found.routes.retain((lookup, _) => switches.has(lookup))
+  Further { ..found, lookups: switches + stamps }
 }
 
 // Those of the lookups whose rows keep this mixture from matching the first build.
-fn needed(bench: Bench, held: [Lookup], lookups: [Lookup]) -> List<Lookup> {
-  claim every lookup in result { lookups.has(lookup) }
+fn needed(bench: Bench, held: [Lookup], lookups: [Lookup]) -> Further {
+  if lookups.is_empty() or bench.matches_first(held) { return Further {} }
 
-  if bench.matches_first(held) { return [] }
-  without(lookups, routes.erased_in(bench, held, lookups) else return [])
+  first = bench.trace_with_operands(bench.suspects, Map()) else return Further {}
+  mixture = bench.trace_with_operands(held, Map()) else return Further {}
+  both = Divergence(first, mixture)
+  sides = Sides(both, first, mixture)
+  left = ways.to(sides, lookups)
+  met = lookups.filter(lookup => left.has(lookup))
+  Further {
+    lookups: met,
+    routes: Map.of(by_place(met), group => (group[0], left.quoted_route(group[0]))),
+  }
 }

@@ -58,10 +58,17 @@ pub fn route(sides: Sides, lookup: Lookup, avoided: Set<Key>) -> List<Pair>? {
 // operands.
 pub fn erased(both: Divergence, first: [Step], second: [Step], lookups: [Lookup]) -> List<Lookup> {
   sides = Sides(both, first, second)
-  nothing = Set<Key>()
-  var ways = Ways(both, sides, nothing)
+  ways = to(sides, lookups)
+  lookups.filter(lookup => not ways.has(lookup))
+}
+
+// Finds such a way for each of the lookups that has one.
+pub fn to(sides: Sides, lookups: [Lookup]) -> Ways {
+  from sides
+
+  var ways = Ways(sides.both, sides, no_steps)
   ways.search_for(lookups)
-  lookups.filter(lookup => ways.origin(lookup) is none)
+  ways
 }
 
 // Finds the lookups whose text is in one of these rows of the second output, or that added such a
@@ -207,7 +214,12 @@ fn Ways.quote(self, id: Id, lead: Lead) -> Pair {
   row = @row(id, lead)
   others = @sides.rows(id, 1 - lead.side)
   partner = others.find_where(each => each.origin == row.origin and each.text != row.text)
-    else others.find_where(each => each.way == row.way and each.status is :unpaired)
+    else if others.size == @sides.rows(id, lead.side).size and others[lead.row].text != row.text {
+      lead.row
+    } else {
+      none
+    }
+
   own = "{row.text}\n"
   other = partner.map(at => "{others[at].text}\n") else ""
   if lead.side == 0 {

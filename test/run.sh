@@ -208,3 +208,24 @@ echo "nor do the real environment variables"
 printf 'vary $TZ "UTC" unset\nrule "a"\n append $TZ\n append $HOME\n' > recipes
 expect_exit 0 env TZ=Asia/Tokyo HOME=/home/carol "$PROGRAM" recipes --show second
 [ ! -s out ]
+
+# Prints recipes for $1 objects that share one log, and that each run the lines in $2.
+each_object() {
+  objects "$1" sort | sed -e '$d' -e '/append user/d'
+  printf '%b\n' "$2"
+  printf 'rule "log"\n  append $PWD\nvary $PWD "/one" "/two"\nvary $NEW unset "1"\n'
+}
+
+echo "10,000 stamps that only the first build overwrites"
+objects 10000 'sort' | sed 's/^  append user/  if user | equals "alice"\n    write "Stub"/' > recipes
+expect_exit 1 timeout 20 "$PROGRAM" recipes
+expect_count 2 'CAUSE'
+expect_count 3 '"At 2024-02-29 09:00:00 1"  vs  "At 2025-11-03 17:45:10 1"'
+[ "$(grep 'also a cause' out | tr ',' '\n' | wc -l)" -eq 9999 ]
+
+echo "5,000 conditions that each make only the second build drop one stamp"
+each_object 5000 '  text = "{stem} {read "log"}"\n  if $NEW\n    text = text | drop $PWD\n  append text' > recipes
+expect_exit 1 timeout 20 "$PROGRAM" recipes
+expect_count 2 'CAUSE'
+expect_count 1 'CAUSE: `$NEW`'
+[ "$(grep 'also a cause' out | tr ',' '\n' | wc -l)" -eq 4999 ]

@@ -1,0 +1,32 @@
+// The causes that a repair does without, and that are found once it's settled.
+import ./divergence { Pair }
+import ./experiment { Bench }
+import ./groups
+import ./idle
+import ./sites { Lookup }
+
+// The first at each place may have a route, which the repaired build couldn't give.
+pub data Further { lookups: List<Lookup> = [], routes: Map<Lookup, List<Pair>> = Map() }
+
+// A route that isolates its cause takes two more traces. If those would have too many steps in all,
+// the routes come from the one experiment that found the causes.
+pub fn are_traced_apart(place_count: Size, step_count: Size) -> Bool {
+  place_count * step_count <= 2000
+}
+
+// Those of the lookups whose circumstance can change the output, as a cause's has to.
+pub fn blamable(bench: Bench, lookups: [Lookup]) -> List<Lookup> {
+  claim every lookup in result {
+    lookups.has(lookup)
+      and idle.can_change_output(
+        bench.book,
+        bench.goal,
+        lookup.question.circumstance(),
+        bench.ignored,
+      )
+  }
+
+  kinds = groups.circumstances(lookups)
+    .filter(kind => idle.can_change_output(bench.book, bench.goal, kind, bench.ignored))
+  lookups.filter(lookup => kinds.has(lookup.question.circumstance()))
+}
