@@ -196,6 +196,9 @@ fn settle(book: Book, goal: Str, ignored: Ignored = Ignored {}, spare: [Lookup] 
 
 // Blames what the repair only does without by accident, or by going the first build's way.
 fn Inquiry.add_further(edit self) {
+  claim identical(@bench, old @bench) and @suspects == old @suspects
+  claim every cause in @verdict.causes { (old @verdict.causes).has(cause) or @may_blame(cause) }
+
   @blame(switches.find(@bench, @actual, @verdict))
   if not @further.lookups.is_empty() {
     @verdict.switched = @further.lookups
@@ -209,7 +212,20 @@ fn Inquiry.add_further(edit self) {
   }
 }
 
+spec fn Inquiry.may_blame(self, lookup: Lookup) -> Bool {
+  (@suspects.has(lookup) or @bench.suspects.has(lookup))
+    and idle.can_change_output(
+      @bench.book,
+      @bench.goal,
+      lookup.question.circumstance(),
+      @bench.ignored,
+    )
+}
+
 fn Inquiry.blame(edit self, take found: Further) {
+  claim identical(@bench, old @bench) and @suspects == old @suspects
+  claim every cause in @verdict.causes { (old @verdict.causes).has(cause) or @may_blame(cause) }
+
   suspected = Set.of(@suspects + @bench.suspects)
   lookups = further.blamable(@bench, found.lookups.filter(lookup => suspected.has(lookup)))
   if lookups.is_empty() { return }
@@ -224,6 +240,10 @@ fn Inquiry.blame(edit self, take found: Further) {
 
 // Outputs that differ get a cause, even if it takes an overwritten one.
 fn Inquiry.clear_overwritten(edit self) {
+  claim identical(@bench, old @bench) and @suspects == old @suspects
+  claim every cause in @verdict.causes { (old @verdict.causes).has(cause) }
+  claim if (old @verdict.causes).size > 0 { @verdict.causes.size > 0 }
+
   if @verdict.causes.size < 2 { return }
 
   cleared = overwritten.find(@unpinned?.bench else @bench, @unpinned?.actual else @actual, @verdict)
