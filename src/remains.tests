@@ -224,3 +224,13 @@ test "a cause's trace doesn't quote a copy that's overwritten after unique" {
   expect text.count(`"Home alice"  vs  "Home bob"`) == 2
   expect not text.contains("line 5: append")
 }
+
+test "a row that an unset variable leaves empty is a stamp too" {
+  variable = each("$NEW", "$OLD")
+  expect verdicts([
+    `rule "out"`,
+    "  append \"Flags: \{{variable}{each("", " | count")}}\"",
+    "  if {variable}",
+    `    write "Stub"`,
+  ]) == ["cause 2 out", "cause 3 out"]
+}

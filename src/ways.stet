@@ -1,6 +1,7 @@
 // Follows a difference row by row. A step's two values may differ in several rows, of which a later
 // step erases some, so a chain of differing steps isn't always a way to the output.
 import ./divergence { Divergence, Id, Pair }
+import ./lineage { Part }
 import ./rows { Row }
 import ./sides { Sides }
 import ./sites { Lookup }
@@ -283,12 +284,11 @@ fn Ways.follow(edit self, at: Size) {
   // Every byte has a say in whether `unique` keeps a row, but that leaves no more of it.
   copies_rows = @follows_remains and @both.nodes[visit.id].pair.action is :filter(:unique)
   for onward, lead in visit.leads {
-    build = @sides.builds[lead.side]
-    for part in @row(visit.id, lead).parts {
+    for (side, part) in @parts(visit.id, lead) {
       bytes = if copies_rows { lead.bytes } else { part.share.behind(lead.bytes) }
       if bytes <= 0 { continue }
-      next.get_or_insert(build.ids[part.input], [])
-        .push(Lead { ..lead, row: part.row, bytes, onward })
+      next.get_or_insert(@sides.builds[side].ids[part.input], [])
+        .push(Lead { side, row: part.row, bytes, onward })
     }
   }
 
@@ -301,6 +301,19 @@ fn Ways.follow(edit self, at: Size) {
   for id in controls { next.get_or_insert(id, []).append(@all_leads(id)) }
   if not next.any((id, leads) => @carries(id, leads)) { @dead_ends.push(at) }
   for id in next.keys().sorted_by(input => @ranks[(visit.id, input)]) { @visit(id, next[id], at) }
+}
+
+// What a row was made from, and in which build. A string or a count is a stamp even if no row went
+// into it, which only shows in the row that the other build has in its place.
+fn Ways.parts(self, id: Id, lead: Lead) -> List<(Size, Part)> {
+  var all = @row(id, lead).parts.map(part => (lead.side, part))
+  if @follows_remains
+      and @both.nodes[id].pair.action is :template | :filter(:count | :checksum | :join)
+      and @sides.rows(id, 1 - lead.side).get(lead.row) is some(other) {
+    all.append(other.parts.map(part => (1 - lead.side, part)))
+  }
+
+  all
 }
 
 // A filter's arguments, unless it would make the same of the visit's rows with the other build's.
