@@ -162,6 +162,11 @@ fn Divergence.several_differ(self, ids: [Id]) -> Bool {
 
 pub type Ending = evened_out(by: Pair) | overwritten(by: Pair) | unused
 
+// Whether the report says that the difference was overwritten or scrubbed.
+pub fn Ending.is_overwrite_or_scrub(self) -> Bool {
+  self is :overwritten(_) | :evened_out(Pair { action: :filter(:overwrite | :replace), .. })
+}
+
 // What became of a difference that doesn't reach the output. If it ends in several places, this is
 // the farthest one.
 pub fn Divergence.ending(self, lookup: Lookup) -> Ending {

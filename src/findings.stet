@@ -56,7 +56,7 @@ pub fn investigate(book: Book, goal: Str, ignored: Ignored = Ignored {}) -> Find
   detoured = without(inquiry.detoured, inquiry.verdict.causes)
   var endings = harmless_on_detours(book, goal, detoured)
   add_scrubbed(edit endings, inquiry.verdict, detoured)
-  erased = detoured.filter(lookup => endings.get(lookup) is some(:evened_out(_) | :overwritten(_)))
+  erased = detoured.filter(lookup => endings.get(lookup)?.is_overwrite_or_scrub() else false)
   real = inquiry.unpinned?.bench else inquiry.bench
   for lookup in remains.kept_elsewhere(real, inquiry.verdict, erased) {
     _ = endings.swap_remove(lookup)

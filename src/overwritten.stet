@@ -103,11 +103,11 @@ fn is_thrown_away(actual: Divergence, pair: Pair) -> Bool {
     and actual.nodes[by].pair.second is not none
 }
 
-// Whether a stamp adds a row that went through `unique` and `overwrite`.
+// Whether a stamp changes how many rows come out of `unique` and `overwrite`.
 fn is_split_by_unique(route: [Pair]) -> Bool {
   (_, by) = overwrite_after_unique(route) else return false
   not route.any(pair => pair.ran_once())
-    and row_count(route[by].first) < row_count(route[by].second)
+    and row_count(route[by].first) != row_count(route[by].second)
 }
 
 fn row_count(value: Text?) -> Size { value?.count("\n") else 0 }

@@ -90,12 +90,8 @@ fn is_erased(lookup: Lookup, in_first: Divergence, in_second: Divergence) -> Boo
   // It's no cause of the first build's rows, so another lookup cancels it.
   if in_first.reaches_output(lookup) { return true }
 
-  match in_first.ending(lookup) {
-    :overwritten(_) => true
-    :evened_out(by) =>
-      by.action is :filter(:overwrite | :replace) or not in_second.differs_at(by.key)
-    :unused => false
-  }
+  end = in_first.ending(lookup)
+  end.is_overwrite_or_scrub() or (end is :evened_out(by) and not in_second.differs_at(by.key))
 }
 
 // If it can, this avoids the lines that only the first build runs, since that erases them.
