@@ -112,6 +112,10 @@ pub fn Divergence.reaching_output(self) -> List<Lookup> {
   @origins.keys().filter(lookup => @reaches_output(lookup))
 }
 
+pub fn Divergence.only_in_second(self) -> List<Lookup> {
+  @origins.keys().filter(lookup => @origins[lookup].all(id => @nodes[id].pair.first is none))
+}
+
 // The lookups of either build that have a say in a condition, a name or a loop's items.
 pub fn Divergence.steering(self) -> Set<Lookup> {
   var reached = Set<Id>(), pending = List<Id>()

@@ -31,67 +31,79 @@ pub fn kept_by_second(bench: Bench, actual: Divergence, verdict: Blame) -> Furth
   if scrubbed.output(harmless, Map()) == scrubbed.output([], Map()) { return Further {} }
 
   second = Second(scrubbed)
-  first = verdict.scrubbed_as_first(bench)
-  doubtful = Set.of(without(candidates, second.canceled(verdict, candidates)))
   steering = actual.steering()
-  var found = Further {}
-
-  // Those that cancel each other are changed together. But one that steers could hide the others.
-  for _, batch in harmless.group_by(lookup => steering.has(lookup)) {
-    if batch.any(lookup => doubtful.has(lookup)) {
-      add_kept(edit found, first, second, actual, batch, doubtful)
-    }
+  var search = Search {
+    bench,
+    actual,
+    verdict,
+    second,
+    doubtful: Set.of(without(candidates, second.canceled(verdict, candidates))),
+    partners: actual.only_in_second()
+      .filter(lookup => not steering.has(lookup) and not bench.pins.has(lookup)),
   }
 
-  found
+  // Those that cancel each other are changed together. But one that steers could hide the others.
+  for _, batch in harmless.group_by(lookup => steering.has(lookup)) { search.add_kept(batch) }
+  search.found
 }
 
-// Adds those of a batch's `doubtful` lookups that are kept.
-fn add_kept(
-  edit found: Further,
-  first: Bench,
-  second: Second,
-  actual: Divergence,
-  batch: [Lookup],
+type Search {
+  bench: read Bench,
+  actual: read Divergence,
+  verdict: read Blame,
+  second: read Second,
   doubtful: Set<Lookup>,
-) {
+  // The lookups that only the second build made, and that may cancel a doubtful one.
+  partners: List<Lookup>,
+  found: Further = Further {},
+}
+
+fn Search.add_kept(edit self, batch: [Lookup]) {
+  if not batch.any(lookup => @doubtful.has(lookup)) { return }
+
+  second = @second
+  actual = @actual
   bench = second.bench()
-  changed = bench.trace_with_operands(batch, Map()) else return
+  changed = bench.trace_with_operands(batch + @partners, Map()) else return
   in_second = Divergence(changed, second.steps)
   sides = Sides(in_second, changed, second.steps)
   left = ways.remaining(sides, second.in_diff, actual)
-  kept = by_place(batch.filter(lookup => doubtful.has(lookup) and left.has(lookup)))
+  kept = by_place(batch.filter(lookup => @doubtful.has(lookup) and left.has(lookup)))
   if kept.is_empty() { return }
 
   // The report gives the first one's reason for all the harmless lookups at a place.
   at_place = batch.group_by(lookup => lookup.site.place)
   reported: List<List<Lookup>> = kept.map(group => [group[0], at_place[group[0].site.place][0]])
+  first = @verdict.scrubbed_as_first(@bench)
   rest = without(first.suspects, reported.flat_map(each => each))
   in_first = first.divergence(first.suspects, rest) else return
   for at, group in kept {
-    if not reported[at].any(lookup => is_erased(lookup, in_first, in_second)) { continue }
-
     cause = group[0]
+    route = left.quoted_route(cause)
+    if not reported[at].any(lookup => @is_erased(lookup, in_first, route)) { continue }
+
     if further.are_traced_apart(kept.size, second.steps.size) {
-      found.routes[cause] = isolated_route(bench, actual, cause) else continue
+      @found.routes[cause] = isolated_route(bench, actual, cause) else continue
     } else if bench.output([cause], Map()) != second.output {
-      found.routes[cause] = left.quoted_route(cause)
+      @found.routes[cause] = route
     } else {
       continue
     }
 
-    found.lookups.extend(group)
+    @found.lookups.extend(group)
   }
 }
 
-// Whether the first build erases a difference that's left in the second. It doesn't if the
-// difference gets through that very step there, as when a condition takes two lookups.
-fn is_erased(lookup: Lookup, in_first: Divergence, in_second: Divergence) -> Bool {
+// Whether the first build erases a difference that's left in the second. It doesn't if its
+// route there gets through that very step, as when a condition takes two lookups.
+fn Search.is_erased(self, lookup: Lookup, in_first: Divergence, route: [Pair]) -> Bool {
   // It's no cause of the first build's rows, so another lookup cancels it.
   if in_first.reaches_output(lookup) { return true }
 
   end = in_first.ending(lookup)
-  end.is_overwrite_or_scrub() or (end is :evened_out(by) and not in_second.differs_at(by.key))
+  end.is_overwrite_or_scrub()
+    or (end is :evened_out(by) and not route.any(pair => pair.key.site.place == by.key.site.place))
+    or @verdict.scrubbing?.ending(lookup) is not none
 }
 
 // If it can, this avoids the lines that only the first build runs, since that erases them.

@@ -234,3 +234,24 @@ test "a row that an unset variable leaves empty is a stamp too" {
     `    write "Stub"`,
   ]) == ["cause 2 out", "cause 3 out"]
 }
+
+test "a stamp isn't called scrubbed if a filter only takes its other copy from the first build" {
+  expect verdicts([
+    `rule "out"`,
+    `  text = "By {user}"`,
+    `  append text | replace user "x"`,
+    `  append text | drop $NEW`,
+  ]) == ["cause 2 out", "cause 4 out", "harmless 3 out"]
+}
+
+test "a stamp stays harmless if another lookup cancels it in the second build" {
+  expect verdicts([
+    `rule "out"`,
+    `  text = "By {user}"`,
+    `  if $OLD`,
+    `    text = "Stub"`,
+    `  else`,
+    `    text = text | before user`,
+    `  append text`,
+  ]) == ["cause 3 out", "harmless 2 out"]
+}

@@ -2,7 +2,7 @@
 // but not its scrubber makes the scrub miss, and the row comes out as in the first build. The
 // repair then does without the *switch* that turned the scrub on.
 import ./blame { Blame }
-import ./divergence { Divergence }
+import ./divergence { Divergence, Pair }
 import ./experiment { Bench }
 import ./further { Further }
 import ./groups { by_place }
@@ -35,6 +35,7 @@ pub fn find(bench: Bench, actual: Divergence, verdict: Blame) -> Further {
   real = second.output([], Map())
   places = by_place(without(found.lookups, routes.erased(bench, found.lookups)))
     .filter(group => second.output(group, Map()) != real)
+    .filter(group => found.routes.get(group[0]) is not some(route) or picks_way(route))
   if places.is_empty() { return Further {} }
 
   if further.are_traced_apart(places.size, actual.nodes.size) {
@@ -68,5 +69,14 @@ fn needed(bench: Bench, held: [Lookup], lookups: [Lookup]) -> Further {
   Further {
     lookups: met,
     routes: Map.of(by_place(met), group => (group[0], left.quoted_route(group[0]))),
+  }
+}
+
+// Whether a route goes through a condition, a loop or a name. A stamp's doesn't, even if some other
+// copy of it steers.
+fn picks_way(route: [Pair]) -> Bool {
+  any at in 1..route.size {
+    route[at].action is :branch | :loop_item | :lookup(_)
+      or (route[at].action is :read_file and route[at - 1].action is not :finish)
   }
 }

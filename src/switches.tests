@@ -94,3 +94,17 @@ test "a switch that makes one build scrub is a cause, along with the stamp" (pla
   if plan.is_in_first { return }
   expect names.filter(name => name != "time").sorted() == ["stamp", "switch"]
 }
+
+test "a stamp that's dropped is no switch, though an overwritten copy of it is a loop's item" {
+  recipes = book.parse("""
+    rule "out"
+      append read "log" | drop user
+      for item in read "log" | first | overwrite "By " "x"
+        append read "log" | overwrite "By " user
+    rule "log"
+      append "By \{user}"
+      append user | upper
+    """)
+  causes = findings.investigate(recipes, "out").causes
+  expect causes.map(cause => cause.lookup.site.place.line) == [7, 4]
+}
