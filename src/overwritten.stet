@@ -3,7 +3,7 @@
 import ./blame { Blame }
 import ./divergence { Divergence, Ending, Pair }
 import ./experiment { Bench }
-import ./groups { by_place }
+import ./groups
 import ./remains { Second }
 import ./repair { without }
 import ./sides { Sides }

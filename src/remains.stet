@@ -137,7 +137,7 @@ pub fn kept_elsewhere(bench: Bench, verdict: Blame, lookups: [Lookup]) -> List<L
 // its output that the first one's lacks, or has in another order.
 pub type Second {
   base: read Bench,
-  book: Book,
+  pub readonly book: Book,
   steps: List<Step>,
   output: Text,
   in_diff: Set<Text>,

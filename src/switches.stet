@@ -6,6 +6,7 @@ import ./divergence { Divergence, Pair }
 import ./experiment { Bench }
 import ./further { Further }
 import ./groups { by_place }
+import ./remains { Second }
 import ./repair { without }
 import ./routes
 import ./sides { Sides }
@@ -27,7 +28,9 @@ pub fn find(bench: Bench, actual: Divergence, verdict: Blame) -> Further {
   // Stamps and scrubbers are all held, even those that only the second build looks up.
   base = bench.suspects + actual.origins.keys()
     .filter(lookup => not steering.has(lookup) and not bench.pins.has(lookup))
-  second = verdict.scrubbed_as_second(bench)
+  scrubbed = verdict.scrubbed_as_second(bench)
+  book = if bench.book.has_replace { Second(scrubbed).book } else { copy bench.book }
+  second = bench.with_book(book)
   var found = needed(second, without(base, candidates), candidates)
   if found.lookups.is_empty() { return found }
 
@@ -72,11 +75,12 @@ fn needed(bench: Bench, held: [Lookup], lookups: [Lookup]) -> Further {
   }
 }
 
-// Whether a route goes through a condition, a loop or a name. A stamp's doesn't, even if some other
-// copy of it steers.
+// Whether a route goes through a condition, a loop or a name, or a step that those pick. A stamp's
+// doesn't, even if some other copy of it steers.
 fn picks_way(route: [Pair]) -> Bool {
   any at in 1..route.size {
-    route[at].action is :branch | :loop_item | :lookup(_)
+    route[at].ran_once()
+      or route[at].action is :branch | :loop_item | :lookup(_)
       or (route[at].action is :read_file and route[at - 1].action is not :finish)
   }
 }

@@ -108,3 +108,16 @@ test "a stamp that's dropped is no switch, though an overwritten copy of it is a
   causes = findings.investigate(recipes, "out").causes
   expect causes.map(cause => cause.lookup.site.place.line) == [7, 4]
 }
+
+test "a lookup that both turns a scrub on and says what to scrub is a cause" {
+  recipes = book.parse("""
+    rule "out"
+      me = user
+      text = "By \{user}"
+      if me | equals "bob"
+        text = text | replace me "x"
+      append text
+    """)
+  causes = findings.investigate(recipes, "out").causes
+  expect causes.map(cause => cause.lookup.site.place.line) == [2, 3]
+}
