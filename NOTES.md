@@ -1,11 +1,10 @@
 # Notes
 
 ## Open questions about the spec
-- **What should `--ignore` report for a goal whose outputs differ only in ignored rows?** Comparing
-  them as if those rows weren't there would call them identical, with no cause. That breaks rules 3
-  and 5, and SPEC.md's "identical only when every byte matches", and the ticket names none of them.
-  So that goal is reported as it is without `--ignore`, with a closing line that says why, and the
-  exit code is 1. A third verdict, perhaps with exit code 0, would need rule 5 to change.
+- **Is a lookup a cause if the first build makes no use of it, and only the second writes it out?**
+  Take `me = user`, and then `append me` under an `if` that only holds in the second build. Nothing
+  erases it, so it's HARMLESS with "no effect on its own", and just the condition is blamed. With the
+  builds swapped, both are causes.
 
 ## Rules that must always hold
 1. Each target is built at most once in a run. Each experiment for blame is a run of its own.
@@ -31,7 +30,8 @@
 
 ## Other rules
 - The causes come from a set that repairs the build. If either of two operations would repair it
-  alone, only one is blamed, and the other is reported as having no effect on its own.
+  alone, only one is blamed, and the other is reported as having no effect on its own, or as gone
+  after the step that takes both.
 - Above 10 lookups of one kind, not every combination is tried, and the report warns of that. Each
   environment variable is a kind of its own. Scrubbed lookups count, if their `replace` also scrubs
   one that leaks. Those that `--ignore` leaves out of the report don't.
@@ -56,8 +56,9 @@
   `sort` or `drop`. If both builds make a lookup, and the other one's output keeps its stamp or a row
   that it added, it's a cause, even if another cause would repair the build alone. Its trace follows
   the copy that's left.
-- Such causes count toward the warning. If tracing each by itself would take over 2,000 steps in all,
-  their traces share one experiment, so a quoted row may show several of them, and aren't checked.
+- Such causes count toward the warning, as do conditions that turn a scrub on. If tracing each by
+  itself would take over 2,000 steps in all, their traces share one experiment. Those aren't checked
+  by further builds, and a quoted row may show several of the causes.
 - A lookup that neither output keeps is harmless if the second build overwrites it, even if it would
   leak once a cause is fixed. But a stamp is a cause if it makes `unique` leave more rows in one
   output than in the other, even if they're then overwritten.

@@ -133,6 +133,12 @@ some lookups get the first build's answers, to find a minimal set that makes the
 That's how a listing is cleared when it's sorted together with a timestamp, though the sorted text
 still differs.
 
+The real outputs then have the last word, since a step only erases a difference in the build that
+runs it. If one build overwrites or scrubs a lookup, and the other one's output keeps its stamp or a
+row that it added, it's a cause, even if the repair does without it. So is a condition that makes
+just one build scrub. And a lookup that's overwritten in every build that made it is harmless, even
+if the repair needs it.
+
 A lookup may pick a target or a branch, as in `read "home/{user}/log"`. If both ways look at the
 clock, say, the first build's `clock` can be a cause too, even if all it did was keep a line from
 being written. And if it makes no difference which way is picked, what picked it is harmless. If the
@@ -154,15 +160,12 @@ A lookup that only scrubs is harmless too, whether it's written in the first arg
 through a variable or another target. It's a cause if it spoils a row, or if another of its uses
 leaks.
 
-There's one limit. If a single row holds both a scrubbed and a missed copy of the same circumstance,
-as in `"{dir} {dir | upper}"`, its lookups and the scrubber may all be blamed, and their traces may
-quote the scrubbed copy.
-
 A cause's trace is the shortest way on which its difference survives. If it takes several ways, they
 are followed one line of text at a time, so a line that's sorted away, overwritten or scrubbed is
 passed over even if the text around it still differs. The way is then checked by further builds, and
 a recipe line is passed over too if each build makes the same output with the other's value for it.
-If no way can be checked, the report says so, and shows no trace.
+If no way can be checked, the report says so, and shows no trace. In a large recipe, the causes that
+the repair does without are only followed line by line, with no such check.
 
 Under each recipe line, the trace quotes a line of text from each build. It only considers those
 that the cause changed, added or reordered, and whose difference reaches the output, and takes the
@@ -176,6 +179,19 @@ twice or through a branch. That has taken up to 35 seconds, and 50 if they're sc
 thousand targets whose path is scrubbed take about 3 seconds, however many of them also leak it.
 With `--ignore`, blame is assigned twice, which takes up to about twice as long.
 
+## Limits
+
+- A HARMLESS lookup can leak once a cause is fixed, so run the command again after each repair.
+- Where either of two lookups would repair the build, or one only matters once another is fixed, the
+  choice of CAUSE can surprise.
+- A trace can quote a row that only a further build made.
+- Above 10 lookups of one kind, even an overwritten one can be blamed, with the warning.
+- If a single row holds both a scrubbed and a missed copy of the same circumstance, as in
+  `"{dir} {dir | upper}"`, its lookups and the scrubber may all be blamed, and their traces may quote
+  the scrubbed copy.
+- Targets that do much work can take over a minute to report on, even just ten of them.
+- A stem's length is counted in bytes, when the shortest one picks among patterns.
+
 ## What's proved, and what's tested
 
 The proofs begin after the recipe file is parsed, and end where the report and its exit code have
@@ -183,7 +199,6 @@ been worked out. The parser, the replacing of control characters and the printin
 The proofs don't rule out an error or a crash in place of a report.
 
 No proof says that the right lookups are blamed, or that one listed as HARMLESS is harmless.
-REVIEWS.md has recipes for which the report gets these wrong.
 
 Proved, for every input:
 - No recipe runs twice for one target in a run, or for a name of more than 4,096 bytes.
@@ -242,6 +257,11 @@ scrubbed, missed, added or moved. Generated objects, whose lookups each have sev
 be blamed for exactly the copies that aren't erased, and no trace may quote a scrubbed one.
 Generated recipes with variables are checked against builds of every setting, and a variable that
 has the user's values has to get the user's report.
+
+What's blamed when the builds take different branches is only tested. In generated packages, each
+build keeps, copies, scrubs, overwrites or throws away each part. A lookup has to be a cause if
+either output keeps it, and harmless if it's overwritten wherever it's made. A generated condition,
+loop or name that makes one build scrub has to be a cause.
 
 Which causes `--ignore` leaves out, and what their traces then follow and quote, are only tested.
 Generated packages, whose lookups have copies that are kept, ignored, overwritten or checksummed,

@@ -164,3 +164,8 @@ the `replace` and is missed: drop lines 5 and 6, and let `log` set `dir = $PWD`,
   `append user | replace $OLD user`, the `replace` finds nothing in either build. The second `user`
   is still a CAUSE, quoted as `"alice"  vs  (no line)`, and with `--ignore alice` it has no trace.
   It would leak once the first `user` is repaired.
+
+## Since these reviews
+
+Bugs 1 to 4 are fixed, and so is the stamp that only the first build overwrites. The owner kept the
+other gaps, which README.md gives as limits.
