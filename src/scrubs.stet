@@ -14,6 +14,8 @@ pub data Scrub {
   alternatives: Map<Text, Set<Text>> = Map(),
   // A row may look just like a scrubbed one, and not be. This has the turns at which those come.
   lookalikes: Set<Turn> = Set(),
+  // Whether a row that only has another build's text is scrubbed, whatever else has changed in it.
+  takes_any_row: Bool = false,
 }
 
 // A result, and how many earlier rows could have come out as it.
@@ -58,7 +60,8 @@ fn Scrub.result_for(self, row: Str, search: Search) -> Text? {
     }
   }
 
-  none
+  if not @takes_any_row or own != row { return none }
+  row.replace(try others.first_where(other => row.contains(other)), new)
 }
 
 // What a `replace` makes, and the rows of its input that it would have got wrong.

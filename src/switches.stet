@@ -31,7 +31,11 @@ pub fn find(bench: Bench, actual: Divergence, verdict: Blame) -> Further {
   scrubbed = verdict.scrubbed_as_second(bench)
   book = if bench.book.has_replace { Second(scrubbed).book } else { copy bench.book }
   second = bench.with_book(book)
-  var found = needed(second, without(base, candidates), candidates)
+
+  // A scrubber that steers is released, and its rows may also have stamps that are held.
+  var eager = copy book
+  for _, edit scrub in eager.scrubs { scrub.takes_any_row = true }
+  var found = needed(bench.with_book(eager), without(base, candidates), candidates)
   if found.lookups.is_empty() { return found }
 
   // One that would only leak after a repair isn't blamed.

@@ -110,14 +110,15 @@ test "a stamp that's dropped is no switch, though an overwritten copy of it is a
 }
 
 test "a lookup that both turns a scrub on and says what to scrub is a cause" {
+  (more, expected) = each(("", 2), (" at \{clock}", 3))
   recipes = book.parse("""
     rule "out"
       me = user
-      text = "By \{user}"
+      text = "By \{user}{more}"
       if me | equals "bob"
         text = text | replace me "x"
       append text
     """)
   causes = findings.investigate(recipes, "out").causes
-  expect causes.map(cause => cause.lookup.site.place.line) == [2, 3]
+  expect causes.map(cause => cause.lookup.site.place.line) == [2, 3, 3][..expected]
 }
