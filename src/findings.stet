@@ -335,9 +335,9 @@ fn gather(whole: Inquiry, inquiry: Inquiry, endings: Map<Lookup, Ending>) -> Fin
 fn Inquiry.route(self, cause: Lookup) -> List<Pair> {
   if @further.routes.get(cause) is some(found) { return found }
 
-  repaired = repaired_route(@bench, @actual, @verdict, cause, @in_both.has(cause))
-  overwritten.better_route(@verdict.scrubbed_as_second(@bench), @actual, cause, repaired)
-    else repaired
+  overwritten.surviving_route(@verdict.scrubbed_as_second(@bench), @actual, cause, () => {
+    repaired_route(@bench, @actual, @verdict, cause, @in_both.has(cause))
+  })
 }
 
 // In the real builds, many differences are mixed together. So this prefers a pair of builds that

@@ -8,6 +8,7 @@ import ./remains { Second }
 import ./repair { without }
 import ./sides { Sides }
 import ./sites { Lookup }
+import ./trace { Key }
 import ./ways
 
 // Those of the causes that neither output keeps, each with the step that overwrote it. The bench
@@ -85,12 +86,35 @@ fn ending(second: Bench, actual: Divergence, lookups: [Lookup]) -> Ending? {
 }
 
 // A route in the repaired build may follow a copy of its cause that no real output has. This gives
-// the route that the second build has in place of it, if there is one.
-pub fn better_route(bench: Bench, actual: Divergence, cause: Lookup, route: [Pair]) -> List<Pair>? {
-  lost = route.filter(pair => is_thrown_away(actual, pair)).map(pair => pair.key)
-  if lost.is_empty() and not is_split_by_unique(route) { return none }
+// the second build's route in place of such a one, if there is one. `second` keeps its scrubs.
+pub fn surviving_route(
+  second: Bench,
+  actual: Divergence,
+  cause: Lookup,
+  repaired: fn() -> List<Pair>,
+) -> List<Pair> {
+  // If the real builds' shortest way is such a one, that saves working out both routes.
+  expected = lost_steps(actual, actual.route(cause))
+  if not expected.is_empty() and route_around(second, actual, cause, expected) is some(found) {
+    return found
+  }
 
-  other = try remains.isolated_route(bench, actual, cause)
+  route = repaired()
+  lost = lost_steps(actual, route)
+  is_doubtful = is_split_by_unique(route) or (not lost.is_empty() and lost != expected)
+  if is_doubtful and route_around(second, actual, cause, lost) is some(found) {
+    found
+  } else {
+    route
+  }
+}
+
+fn lost_steps(actual: Divergence, route: [Pair]) -> List<Key> {
+  route.filter(pair => is_thrown_away(actual, pair)).map(pair => pair.key)
+}
+
+fn route_around(second: Bench, actual: Divergence, cause: Lookup, lost: [Key]) -> List<Pair>? {
+  other = try remains.isolated_route(second, actual, cause)
   if other.any(pair => lost.has(pair.key)) or is_split_by_unique(other) { none } else { other }
 }
 
