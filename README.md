@@ -191,6 +191,26 @@ With `--ignore`, blame is assigned twice, which takes up to about twice as long.
   the scrubbed copy.
 - Targets that do much work can take over a minute to report on, even just ten of them.
 - A stem's length is counted in bytes, when the shortest one picks among patterns.
+- If both builds make a lookup, but only the second writes it out, it's HARMLESS with no effect on its
+  own, and just the condition is blamed. An example is `me = user`, and then `append me` under an `if`
+  that only holds in the second build. With the builds swapped, both are causes.
+- In rare recipes, a lookup is said to be gone after `drop`, `keep`, `before` or `overwrite`, though
+  an output has its text or a row that it added. Here, line 7's `user` is called gone, though it adds
+  one of the two `X:` rows:
+
+  ```text
+  rule "top"
+    write read "log" | overwrite "X:" ""
+  rule "log"
+    me = user
+    if me | equals "bob"
+      append "X: a"
+    if user | equals "alice"
+      if me | equals "bob"
+        append "X: b"
+    else
+      append "X: c"
+  ```
 
 ## What's proved, and what's tested
 
