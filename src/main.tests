@@ -1913,3 +1913,295 @@ test "a row from another target is harmless if write throws it away" with scenar
     """
   expect_report(recipes, 1, expected)
 }
+
+test "dependencies are found by reading, and a pattern's operation is explained once"
+    with scenarios {
+  recipes = """
+    file "src/main.c"
+      | include util.h
+      | include base.h
+      | main
+    file "src/util.h"
+      | include base.h
+      | util
+    file "src/base.h"
+      | base
+    rule "program"
+      append read "main.c.i"
+    rule "%.i"
+      append "# \{stem} at \{clock}"
+      for line in read "src/\{stem}"
+        if line | after "include "
+          append read "\{line | after "include "}.i"
+        else
+          append line
+    """
+  expected = """
+             first build          second build
+    clock    2024-02-29 09:00:00  2025-11-03 17:45:10
+    user     alice                bob
+    listing  as declared          reversed
+
+    The first build made:  base.h.i, util.h.i, main.c.i, program
+    The second build made: base.h.i, util.h.i, main.c.i, program
+
+    program DIFFERS, from byte 16
+      - # main.c at 2024-02-29 09:00:00
+      - # util.h at 2024-02-29 09:00:00
+      - # base.h at 2024-02-29 09:00:00
+      + # main.c at 2025-11-03 17:45:10
+      + # util.h at 2025-11-03 17:45:10
+      + # base.h at 2025-11-03 17:45:10
+        base
+        util
+      - # base.h at 2024-02-29 09:00:00
+      + # base.h at 2025-11-03 17:45:10
+        base
+        main
+
+      CAUSE: `clock` at line 13, column 24, making main.c.i
+        Traced back from the output:
+          program, line 11: append read "main.c.i"
+            "# main.c at 2024-02-29 09:00:00"  vs  "# main.c at 2025-11-03 17:45:10"
+          main.c.i, line 13: append "# \{stem} at \{clock}"
+            "# main.c at 2024-02-29 09:00:00"  vs  "# main.c at 2025-11-03 17:45:10"
+        It saw "2024-02-29 09:00:00" in the first build, and "2025-11-03 17:45:10" in the second.
+        This operation is also a cause in util.h.i, base.h.i.
+
+    """
+  with_recipes(recipes, () => {
+    expect run_command("recipes") == CommandResult { exit_code: 1, stdout: expected }
+  })
+}
+
+test "an exact rule beats a pattern, and the shortest stem wins" with scenarios {
+  recipes = """
+    rule "%.o"
+      append "any \{stem}"
+    rule "lib/%.o"
+      append "lib \{stem}"
+    rule "lib/x.o"
+      append "exact \{target}"
+    """
+  with_recipes(recipes, () => {
+    expect run_command("recipes lib/y.o lib/x.o z.o --show first")
+      == CommandResult { stdout: "lib y\nexact lib/x.o\nany z\n" }
+  })
+}
+
+test "a lookup that only the second build writes out is harmless" with scenarios {
+  recipes = """
+    vary $DEBUG unset "1"
+    rule "package"
+      me = user
+      append "Hello"
+      if $DEBUG
+        append "By \{me}"
+    """
+  expected = """
+             first build          second build
+    clock    2024-02-29 09:00:00  2025-11-03 17:45:10
+    user     alice                bob
+    listing  as declared          reversed
+    $DEBUG   (unset)              1
+
+    The first build made:  package
+    The second build made: package
+
+    package DIFFERS, from byte 7
+        Hello
+      + By bob
+
+      CAUSE: `$DEBUG` at line 5, column 6, making package
+        Traced back from the output:
+          package, line 6: append "By \{me}"
+            (only the second build runs this)
+          package, line 5: if $DEBUG
+            "no"  vs  "yes"
+        It saw (unset) in the first build, and "1" in the second.
+
+      HARMLESS: `user` at line 3, column 8, making package
+        On its own, it has no effect on the output.
+
+    """
+  with_recipes(recipes, () => {
+    expect run_command("recipes") == CommandResult { exit_code: 1, stdout: expected }
+  })
+}
+
+test "a goal that only differs in ignored rows is reported in full" with scenarios {
+  recipes = """
+    rule "package"
+      append "Name: hello"
+      append "Signed: \{clock}"
+    """
+  expected = """
+             first build          second build
+    clock    2024-02-29 09:00:00  2025-11-03 17:45:10
+    user     alice                bob
+    listing  as declared          reversed
+
+    The first build made:  package
+    The second build made: package
+    Ignoring rows that begin with "Signed: "
+
+    package DIFFERS, from byte 24
+        Name: hello
+      - Signed: 2024-02-29 09:00:00
+      + Signed: 2025-11-03 17:45:10
+
+      CAUSE: `clock` at line 3, column 20, making package
+        Traced back from the output:
+          package, line 3: append "Signed: \{clock}"
+            "Signed: 2024-02-29 09:00:00"  vs  "Signed: 2025-11-03 17:45:10"
+        It saw "2024-02-29 09:00:00" in the first build, and "2025-11-03 17:45:10" in the second.
+
+      Only ignored rows differ, so they're reported after all.
+
+    """
+  with_recipes(recipes, () => {
+    expect run_command("recipes --ignore 'Signed: '")
+      == CommandResult { exit_code: 1, stdout: expected }
+  })
+}
+
+test "a listing is a cause if only the first build sorts it" with scenarios {
+  recipes = """
+    file "src/a"
+    file "src/b"
+    vary $RELEASE "1" unset
+    rule "index"
+      names = list "src"
+      if $RELEASE
+        names = names | sort
+      append names
+    """
+  expected = """
+              first build          second build
+    clock     2024-02-29 09:00:00  2025-11-03 17:45:10
+    user      alice                bob
+    listing   as declared          reversed
+    $RELEASE  1                    (unset)
+
+    The first build made:  index
+    The second build made: index
+
+    index DIFFERS, from byte 1
+      - a
+        b
+      + a
+
+      CAUSE: `list "src"` at line 5, column 11, making index
+        Traced back from the output:
+          index, line 8: append names
+            "a"  vs  "b"
+          index, line 5: names = list "src"
+            "a"  vs  "b"
+        It saw "a\\nb" in the first build, and "b\\na" in the second.
+
+      CAUSE: `$RELEASE` at line 6, column 6, making index
+        Traced back from the output:
+          index, line 8: append names
+            "a"  vs  "b"
+          index, line 7: names = names | sort
+            (only the first build runs this)
+          index, line 6: if $RELEASE
+            "yes"  vs  "no"
+        It saw "1" in the first build, and (unset) in the second.
+
+    """
+  with_recipes(recipes, () => {
+    expect run_command("recipes") == CommandResult { exit_code: 1, stdout: expected }
+  })
+}
+
+test "the warning counts an operation once for each target" with scenarios {
+  recipes = """
+    rule "package"
+      for n in "1\\n2\\n3\\n4\\n5\\n6\\n7\\n8\\n9\\n10\\n11"
+        append read "\{n}.o"
+    rule "%.o"
+      append user
+    """
+  expected = """
+             first build          second build
+    clock    2024-02-29 09:00:00  2025-11-03 17:45:10
+    user     alice                bob
+    listing  as declared          reversed
+
+    The first build made:  1.o, 2.o, 3.o, 4.o, 5.o, 6.o, 7.o, 8.o, 9.o, 10.o, 11.o, package
+    The second build made: 1.o, 2.o, 3.o, 4.o, 5.o, 6.o, 7.o, 8.o, 9.o, 10.o, 11.o, package
+
+    package DIFFERS, from byte 1
+      - alice
+      - alice
+      - alice
+      - alice
+      - alice
+      - alice
+      - alice
+      - alice
+      - alice
+      - alice
+      - alice
+      + bob
+      + bob
+      + bob
+      + bob
+      + bob
+      + bob
+      + bob
+      + bob
+      + bob
+      + bob
+      + bob
+
+      CAUSE: `user` at line 5, column 10, making 1.o
+        Traced back from the output:
+          package, line 3: append read "\{n}.o"
+            "alice"  vs  "bob"
+          1.o, line 5: append user
+            "alice"  vs  "bob"
+        It saw "alice" in the first build, and "bob" in the second.
+        This operation is also a cause in 2.o, 3.o, 4.o, 5.o, 6.o, 7.o, 8.o, 9.o, 10.o, 11.o.
+
+      More than 10 lookups of one kind matter, so they weren't tried in every combination.
+      If some causes cancel each other, they may be harmless.
+
+    """
+  with_recipes(recipes, () => {
+    expect run_command("recipes") == CommandResult { exit_code: 1, stdout: expected }
+  })
+}
+
+test "a cycle is an error, which names just the targets on it" with scenarios {
+  recipes = """
+    rule "package"
+      append read "a"
+    rule "a"
+      append read "b"
+    rule "b"
+      append read "a"
+    """
+  with_recipes("", () => {
+    expect_error(
+      recipes,
+      `the first build failed: line 6, making b: a target needs itself: a -> b -> a`,
+    )
+  })
+}
+
+test "a build that only fails in the second environment is an error" with scenarios {
+  recipes = """
+    file "home/alice"
+      | hi
+    rule "package"
+      append read "home/\{user}"
+    """
+  with_recipes("", () => {
+    expect_error(
+      recipes,
+      `the second build failed: line 4, making package: there's no file "home/bob", and no rule for it`,
+    )
+  })
+}
