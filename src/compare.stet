@@ -1,9 +1,9 @@
 // Decides whether two outputs are the same.
 
 // `offset` is where they first differ, which may be the end of the shorter one.
-pub type Verdict = identical | different(offset: Size)
+pub type Comparison = identical | different(offset: Size)
 
-pub fn verdict(first: [u8], second: [u8]) -> Verdict {
+pub fn outputs(first: [u8], second: [u8]) -> Comparison {
   claim (result is :identical)
     == (first.size == second.size and every at in 0..first.size { first[at] == second[at] })
   claim if result is :different(offset) {
@@ -18,6 +18,6 @@ pub fn verdict(first: [u8], second: [u8]) -> Verdict {
   if first.size == second.size { :identical } else { :different(shared) }
 }
 
-expect verdict("", "") == :identical and verdict("a\n", "a\n") == :identical
-expect verdict("a\n", each("a \n", "a\r\n", "a")) == :different(1)
-expect verdict("", "\n") == :different(0)
+expect outputs("", "") == :identical and outputs("a\n", "a\n") == :identical
+expect outputs("a\n", each("a \n", "a\r\n", "a")) == :different(1)
+expect outputs("", "\n") == :different(0)

@@ -99,7 +99,7 @@ pub fn Bench.mix(self, held: [Lookup]) -> Mix {
 // answers. A mixture may not build at all, as when it puts together a name that no file has.
 pub fn Bench.matches_first(self, held: [Lookup]) -> Bool {
   run = build.run(@book, @mix(held), [@goal]) catch _ { return false }
-  compare.verdict(@first_output, @ignored.other_rows(run.outputs[0])) is :identical
+  compare.outputs(@first_output, @ignored.other_rows(run.outputs[0])) is :identical
 }
 
 // Returns none if this mixture doesn't build.

@@ -1,12 +1,12 @@
 // Gathers the evidence for one goal: the way that each cause took to the output, and where each
 // harmless difference ended.
-import ./blame { Blame }
+import ./blame
 import ./book { Book }
 import ./build
 import ./detours
 import ./divergence { Divergence, Ending, Pair }
 import ./experiment { Bench, Pins }
-import ./further { Further }
+import ./further
 import ./groups { by_place }
 import ./idle
 import ./ignoring { Ignored }
@@ -19,6 +19,7 @@ import ./sites { Lookup }
 import ./spread { Erased }
 import ./switches
 import ./trace { Key }
+import ./verdict { Further, Verdict }
 
 // An operation in a pattern rule may be run for many targets. The evidence is for the first of
 // them, and `others` has the rest that got the same verdict. A route is empty if none could be
@@ -87,8 +88,9 @@ fn narrow(book: Book, goal: Str, ignored: Ignored, whole: Inquiry, listed: [Look
   }
 
   var inquiry = settle(book, goal, ignored, without(whole.bench.suspects, whole.verdict.held))
-  inquiry.verdict.joint = joint.causes(inquiry.bench, inquiry.verdict, whole.verdict)
-  more = inquiry.traceable(inquiry.verdict.joint)
+  found = joint.causes(inquiry.bench, inquiry.verdict, whole.verdict)
+  inquiry.verdict.further.append(found.map(lookup => Further { lookup, reason: :joint }))
+  more = inquiry.traceable(found)
   var causes = without(inquiry.verdict.causes, without(listed, whole.verdict.causes))
   if not more.is_empty() { causes = blame.in_order(inquiry.bench, causes + more) }
 
@@ -98,7 +100,7 @@ fn narrow(book: Book, goal: Str, ignored: Ignored, whole: Inquiry, listed: [Look
 }
 
 // Gives those of the harmless lookups that scrub or are scrubbed their `replace` as an ending.
-fn add_scrubbed(edit endings: Map<Lookup, Ending>, verdict: Blame, lookups: [Lookup]) {
+fn add_scrubbed(edit endings: Map<Lookup, Ending>, verdict: Verdict, lookups: [Lookup]) {
   harmless = lookups.filter(lookup => endings.has(lookup) or verdict.scrubbed.has(lookup))
   for group in by_place(harmless) {
     end = verdict.scrubbing?.ending(group[0]) else continue
@@ -114,9 +116,7 @@ fn add_scrubbed(edit endings: Map<Lookup, Ending>, verdict: Blame, lookups: [Loo
 type Inquiry {
   bench: Bench,
   actual: Divergence,
-  verdict: Blame,
-  // Those of the verdict's causes that the repair does without.
-  further: Further = Further {},
+  verdict: Verdict,
   // The real builds, if `bench` has pins.
   unpinned: Real?,
   // The suspects of the real builds, and those of them that the second made too.
@@ -200,8 +200,7 @@ fn Inquiry.add_further(edit self) {
   claim every cause in @verdict.causes { (old @verdict.causes).has(cause) or @may_blame(cause) }
 
   @blame(switches.find(@bench, @actual, @verdict))
-  if not @further.lookups.is_empty() {
-    @verdict.switched = @further.lookups
+  if not @verdict.further.is_empty() {
     @verdict.repaired = @verdict.scrubbing?.book_for(@bench, @verdict.base())
   }
 
@@ -222,16 +221,17 @@ spec fn Inquiry.may_blame(self, lookup: Lookup) -> Bool {
     )
 }
 
-fn Inquiry.blame(edit self, take found: Further) {
+fn Inquiry.blame(edit self, found: [Further]) {
   claim identical(@bench, old @bench) and @suspects == old @suspects
   claim every cause in @verdict.causes { (old @verdict.causes).has(cause) or @may_blame(cause) }
 
   suspected = Set.of(@suspects + @bench.suspects)
-  lookups = further.blamable(@bench, found.lookups.filter(lookup => suspected.has(lookup)))
+  proposed = found.map(each => each.lookup).filter(lookup => suspected.has(lookup))
+  lookups = further.blamable(@bench, proposed)
   if lookups.is_empty() { return }
 
-  @further.lookups.extend(lookups)
-  for lookup, route in found.routes { @further.routes[lookup] = route }
+  blamed = Set.of(lookups)
+  @verdict.further.append(found.filter(each => blamed.has(each.lookup)))
 
   // They're listed in the order in which the first build came to them.
   causes = Set.of(@verdict.causes + lookups)
@@ -328,12 +328,13 @@ fn gather(whole: Inquiry, inquiry: Inquiry, endings: Map<Lookup, Ending>) -> Fin
         else ending(whole.bench, whole.actual, whole.verdict, lookups[0]),
     })
 
-  matter = Set.of(verdict.held + inquiry.further.lookups).keys()
-  Findings { causes, harmless, are_all_groups_tried: groups.are_all_tried(matter) }
+  Findings { causes, harmless, are_all_groups_tried: groups.are_all_tried(verdict.counted()) }
 }
 
 fn Inquiry.route(self, cause: Lookup) -> List<Pair> {
-  if @further.routes.get(cause) is some(found) { return found }
+  if @verdict.further.first_where(each => each.lookup == cause)?.route is some(found) {
+    return found
+  }
 
   overwritten.surviving_route(@verdict.scrubbed_as_second(@bench), @actual, cause, () => {
     repaired_route(@bench, @actual, @verdict, cause, @in_both.has(cause))
@@ -346,7 +347,7 @@ fn Inquiry.route(self, cause: Lookup) -> List<Pair> {
 fn repaired_route(
   bench: Bench,
   actual: Divergence,
-  verdict: Blame,
+  verdict: Verdict,
   cause: Lookup,
   is_in_both: Bool,
 ) -> List<Pair> {
@@ -371,7 +372,7 @@ fn repaired_route(
 // The builds in which to change a cause, best first. Their books keep scrubbed rows scrubbed.
 fn bases(
   bench: Bench,
-  verdict: Blame,
+  verdict: Verdict,
   cause: Lookup,
   is_in_both: Bool,
 ) -> List<(read Book, List<Lookup>)> {
@@ -379,7 +380,7 @@ fn bases(
 
   var all = List<(read Book, List<Lookup>)>()
   all.push((verdict.repaired else bench.book, verdict.base()))
-  if not verdict.switched.is_empty() { all.push((bench.book, verdict.held)) }
+  if not verdict.further_lookups(:switched).is_empty() { all.push((bench.book, verdict.held)) }
   if verdict.scrubbing is some(scrubbing) {
     // The repair may only have needed this cause for a scrubbed copy's sake.
     all.insert(if is_in_both { 1 } else { 0 }, (scrubbing.first.book, bench.suspects))
@@ -388,10 +389,11 @@ fn bases(
     all.insert(0, (bench.book, bench.suspects))
   }
 
-  if verdict.joint.has(cause) {
+  jointly = verdict.further_lookups(:joint)
+  if jointly.has(cause) {
     second = verdict.scrubbing?.second.book else bench.book
     all.push((second, [cause]))
-    all.push((second, verdict.joint))
+    all.push((second, jointly))
   }
 
   all
@@ -399,7 +401,7 @@ fn bases(
 
 fn isolated_route(
   bench: Bench,
-  verdict: Blame,
+  verdict: Verdict,
   base: [Lookup],
   cause: Lookup,
   erased: Erased,
@@ -415,7 +417,7 @@ fn isolated_route(
 }
 
 // Uses the simplest pair of builds in which this lookup's difference doesn't reach the output.
-fn ending(bench: Bench, actual: Divergence, verdict: Blame, lookup: Lookup) -> Ending {
+fn ending(bench: Bench, actual: Divergence, verdict: Verdict, lookup: Lookup) -> Ending {
   if verdict.scrubbers.get(lookup) is some(found) { return found }
   if verdict.scrubbing?.ending(lookup) is some(found) { return found }
   if verdict.overwritten.get(lookup) is some(found) { return found }

@@ -1,12 +1,8 @@
 // The causes that a repair does without, and that are found once it's settled.
-import ./divergence { Pair }
 import ./experiment { Bench }
 import ./groups
 import ./idle
 import ./sites { Lookup }
-
-// The first at each place may have a route, which the repaired build couldn't give.
-pub data Further { lookups: List<Lookup> = [], routes: Map<Lookup, List<Pair>> = Map() }
 
 // A route that isolates its cause takes two more traces. If those would have too many steps in all,
 // the routes come from the one experiment that found the causes.

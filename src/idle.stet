@@ -1,7 +1,6 @@
 // A repair has to hold a lookup that picks a target or a branch, if the other one leaks something
 // too. That lookup is idle if it makes no difference which is picked. It's then pinned, so that the
 // second build goes the first one's way, and blame is assigned again.
-import ./blame { Blame }
 import ./book { Book }
 import ./build { Mix }
 import ./divergence { Divergence, Ending }
@@ -11,9 +10,10 @@ import ./groups
 import ./ignoring { Ignored }
 import ./repair { without }
 import ./sites { Lookup }
+import ./verdict { Verdict }
 
 // Returns none if no cause is idle.
-pub fn more_pins(bench: Bench, actual: Divergence, verdict: Blame) -> Pins? {
+pub fn more_pins(bench: Bench, actual: Divergence, verdict: Verdict) -> Pins? {
   // A verdict only stands if each circumstance that it blames can change the output.
   claim if result is none {
     every cause in verdict.causes {
@@ -59,7 +59,7 @@ pub fn more_pins(bench: Bench, actual: Divergence, verdict: Blame) -> Pins? {
 }
 
 // The pinned lookups, along with more that are idle in these settings, if there are any.
-fn with_idle_causes(bench: Bench, verdict: Blame, settings: [Setting]) -> List<Lookup>? {
+fn with_idle_causes(bench: Bench, verdict: Verdict, settings: [Setting]) -> List<Lookup>? {
   claim if result is some(lookups) {
     (any cause in verdict.causes { lookups.has(cause) })
       and every lookup in bench.pins.lookups { lookups.has(lookup) }
@@ -85,7 +85,7 @@ fn with_idle_causes(bench: Bench, verdict: Blame, settings: [Setting]) -> List<L
 // Small groups come first, and then early ones, so that an idle name is pinned before any lookup in
 // what it picked. With too many to combine, each place is still tried. Trying each target too costs
 // a build apiece, which is only spent if the builds went different ways.
-fn candidates(bench: Bench, verdict: Blame) -> List<List<Lookup>> {
+fn candidates(bench: Bench, verdict: Verdict) -> List<List<Lookup>> {
   lookups = verdict.held + without(verdict.causes, verdict.held)
   singles: List<List<Lookup>> = lookups.map(lookup => [lookup])
   combined = groups.candidates(lookups).reversed()

@@ -1,3 +1,4 @@
+import ./blame
 import ./book
 
 test "among many lookups, one isn't pinned if it matters in some other setting" {

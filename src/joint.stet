@@ -1,16 +1,16 @@
 // If either of two causes would repair a row alone, a repair needs just one of them. But the other
 // reaches that row too, so if ignored rows have made it a cause, it stays one.
-import ./blame { Blame }
 import ./experiment { Bench }
 import ./further
 import ./idle
 import ./repair { without }
 import ./routes
 import ./sites { Lookup }
+import ./verdict { Verdict }
 
 // Those of the whole output's causes that reach a row that isn't ignored, though the verdict on
 // such rows does without them.
-pub fn causes(bench: Bench, verdict: Blame, whole: Blame) -> List<Lookup> {
+pub fn causes(bench: Bench, verdict: Verdict, whole: Verdict) -> List<Lookup> {
   claim every lookup in result {
     whole.causes.has(lookup)
       and idle.can_change_output(
@@ -24,7 +24,7 @@ pub fn causes(bench: Bench, verdict: Blame, whole: Blame) -> List<Lookup> {
   further.blamable(bench, candidates(bench, verdict, whole))
 }
 
-fn candidates(bench: Bench, verdict: Blame, whole: Blame) -> List<Lookup> {
+fn candidates(bench: Bench, verdict: Verdict, whole: Verdict) -> List<Lookup> {
   claim every lookup in result { whole.causes.has(lookup) }
 
   unjudged =

@@ -163,7 +163,7 @@ fn exit_code(first: [Text], second: [Text]) -> u8 {
   claim result == if first == second { 0 } else { 1 }
 
   for at, output in first {
-    if compare.verdict(output, second[at]) is :different(_) { return 1 }
+    if compare.outputs(output, second[at]) is :different(_) { return 1 }
   }
 
   0

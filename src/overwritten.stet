@@ -1,6 +1,6 @@
 // A repair has to hold a lookup that would leak once another cause is fixed. But if the real builds
 // overwrite it wherever they make it, it's no cause of their mismatch.
-import ./blame { Blame }
+import ./blame
 import ./divergence { Divergence, Ending, Pair }
 import ./experiment { Bench }
 import ./groups
@@ -9,11 +9,12 @@ import ./repair { without }
 import ./sides { Sides }
 import ./sites { Lookup }
 import ./trace { Key }
+import ./verdict { Verdict }
 import ./ways
 
 // Those of the causes that neither output keeps, each with the step that overwrote it. The bench
 // has no pins.
-pub fn find(bench: Bench, actual: Divergence, verdict: Blame) -> Map<Lookup, Ending> {
+pub fn find(bench: Bench, actual: Divergence, verdict: Verdict) -> Map<Lookup, Ending> {
   var found = Map<Lookup, Ending>()
   has_unique = actual.nodes.any(node => node.pair.action is :filter(:unique))
   if actual.ran_same_steps() and not has_unique { return found }

@@ -1,11 +1,10 @@
 // A step only erases a difference in the build that runs it. A repair goes the first build's way,
 // so it can't tell what the second one does. This asks what remains in the real outputs.
-import ./blame { Blame }
 import ./book { Book }
 import ./detours
 import ./divergence { Divergence, Pair }
 import ./experiment { Bench }
-import ./further { Further }
+import ./further
 import ./groups { by_place }
 import ./lines
 import ./repair { without }
@@ -16,19 +15,20 @@ import ./sides { Sides }
 import ./sites { Lookup }
 import ./spread { Erased }
 import ./trace { Key, Step }
+import ./verdict { Further, Verdict }
 import ./ways
 
 // The lookups of both builds that the first erases, though the second one's output keeps their
 // stamp, or a row that they added. Their routes follow that copy.
-pub fn kept_by_second(bench: Bench, actual: Divergence, verdict: Blame) -> Further {
+pub fn kept_by_second(bench: Bench, actual: Divergence, verdict: Verdict) -> List<Further> {
   harmless = without(bench.suspects, verdict.causes + bench.counterparts.in_first.keys())
   candidates =
     harmless.filter(lookup => actual.reaches_output(lookup) and not verdict.scrubbers.has(lookup))
-  if candidates.is_empty() { return Further {} }
+  if candidates.is_empty() { return [] }
 
   // Most often, they can all be changed with no effect.
   scrubbed = verdict.scrubbed_as_second(bench)
-  if scrubbed.output(harmless, Map()) == scrubbed.output([], Map()) { return Further {} }
+  if scrubbed.output(harmless, Map()) == scrubbed.output([], Map()) { return [] }
 
   second = Second(scrubbed)
   steering = actual.steering()
@@ -50,12 +50,12 @@ pub fn kept_by_second(bench: Bench, actual: Divergence, verdict: Blame) -> Furth
 type Search {
   bench: read Bench,
   actual: read Divergence,
-  verdict: read Blame,
+  verdict: read Verdict,
   second: read Second,
   doubtful: Set<Lookup>,
   // The lookups that only the second build made, and that may cancel a doubtful one.
   partners: List<Lookup>,
-  found: Further = Further {},
+  found: List<Further> = [],
 }
 
 fn Search.add_kept(edit self, batch: [Lookup]) {
@@ -79,18 +79,17 @@ fn Search.add_kept(edit self, batch: [Lookup]) {
   in_first = first.divergence(first.suspects, rest) else return
   for at, group in kept {
     cause = group[0]
-    route = left.quoted_route(cause)
+    var route = left.quoted_route(cause)
     if not reported[at].any(lookup => @is_erased(lookup, in_first, route)) { continue }
 
     if further.are_traced_apart(kept.size, second.steps.size) {
-      @found.routes[cause] = isolated_route(bench, actual, cause) else continue
-    } else if bench.output([cause], Map()) != second.output {
-      @found.routes[cause] = route
-    } else {
+      route = isolated_route(bench, actual, cause) else continue
+    } else if bench.output([cause], Map()) == second.output {
       continue
     }
 
-    @found.lookups.extend(group)
+    @found.push(Further { lookup: cause, reason: :kept_by_second, route })
+    @found.append(group[1..].map(lookup => Further { lookup, reason: :kept_by_second }))
   }
 }
 
@@ -120,7 +119,7 @@ pub fn isolated_route(second: Bench, actual: Divergence, cause: Lookup) -> List<
 
 // Those of these lookups, which only the first build made, whose operation is left in the second
 // one's output, where it ran for other targets.
-pub fn kept_elsewhere(bench: Bench, verdict: Blame, lookups: [Lookup]) -> List<Lookup> {
+pub fn kept_elsewhere(bench: Bench, verdict: Verdict, lookups: [Lookup]) -> List<Lookup> {
   blamed = Set.of(verdict.causes.map(cause => cause.site.place))
   others = bench.counterparts.in_second.keys().group_by(lookup => lookup.site.place)
   doubtful = by_place(lookups)
@@ -194,7 +193,7 @@ pub fn Second.changes_diff(self, lookups: [Lookup]) -> Bool {
 }
 
 // Those of the lookups that a cause cancels in this build too, or swaps rows with in a sort.
-fn Second.canceled(self, verdict: Blame, lookups: [Lookup]) -> List<Lookup> {
+fn Second.canceled(self, verdict: Verdict, lookups: [Lookup]) -> List<Lookup> {
   held =
     without(lookups, without(lookups, verdict.held)).filter(each => not verdict.scrubbed.has(each))
   if held.is_empty() { return [] }

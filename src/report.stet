@@ -68,11 +68,11 @@ pub fn comparison(goal: Str, first: Str, second: Str, ignored: Ignored) -> Text 
   }
 
   (ones, others) = (ignored.other_rows(first), ignored.other_rows(second))
-  if compare.verdict(ones, others) is :different(offset) {
+  if compare.outputs(ones, others) is :different(offset) {
     return mismatch(goal, ignored.whole_offset(first, offset), ones, others)
   }
 
-  match compare.verdict(first, second) {
+  match compare.outputs(first, second) {
     :identical => "{goal} is IDENTICAL ({first.size.with_noun("byte", "bytes")})\n"
     :different(offset) => mismatch(goal, offset, first, second)
   }

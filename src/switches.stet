@@ -1,10 +1,9 @@
 // A repair can match by accident. If only the second build scrubs a stamp, then holding the stamp
 // but not its scrubber makes the scrub miss, and the row comes out as in the first build. The
 // repair then does without the *switch* that turned the scrub on.
-import ./blame { Blame }
 import ./divergence { Divergence, Pair }
 import ./experiment { Bench }
-import ./further { Further }
+import ./further
 import ./groups { by_place }
 import ./remains { Second }
 import ./repair { without }
@@ -13,17 +12,18 @@ import ./sides { Sides }
 import ./sites { Lookup }
 import ./spread { Erased }
 import ./trace { Key }
+import ./verdict { Further, Verdict }
 import ./ways
 
 // The switches, and the stamps that the repair only needs once it holds those.
-pub fn find(bench: Bench, actual: Divergence, verdict: Blame) -> Further {
+pub fn find(bench: Bench, actual: Divergence, verdict: Verdict) -> List<Further> {
   unheld = without(bench.suspects, verdict.held)
     .filter(lookup => actual.reaches_output(lookup) and not verdict.scrubbers.has(lookup))
-  if unheld.is_empty() { return Further {} }
+  if unheld.is_empty() { return [] }
 
   steering = actual.steering()
   candidates = unheld.filter(lookup => steering.has(lookup))
-  if candidates.is_empty() { return Further {} }
+  if candidates.is_empty() { return [] }
 
   // Stamps and scrubbers are all held, even those that only the second build looks up.
   base = bench.suspects + actual.origins.keys()
@@ -36,14 +36,14 @@ pub fn find(bench: Bench, actual: Divergence, verdict: Blame) -> Further {
   var eager = copy book
   for _, edit scrub in eager.scrubs { scrub.takes_any_row = true }
   var found = needed(bench.with_book(eager), without(base, candidates), candidates)
-  if found.lookups.is_empty() { return found }
+  if found.lookups.is_empty() { return [] }
 
   // One that would only leak after a repair isn't blamed.
   real = second.output([], Map())
   places = by_place(without(found.lookups, routes.erased(bench, found.lookups)))
     .filter(group => second.output(group, Map()) != real)
     .filter(group => found.routes.get(group[0]) is not some(route) or picks_way(route))
-  if places.is_empty() { return Further {} }
+  if places.is_empty() { return [] }
 
   if further.are_traced_apart(places.size, actual.nodes.size) {
     nothing = Set<Key>()
@@ -59,21 +59,24 @@ pub fn find(bench: Bench, actual: Divergence, verdict: Blame) -> Further {
   stamps = by_place(needed(first, verdict.held + switches, without(unheld, switches)).lookups)
     .filter(group => not first.matches_first(without(bench.suspects, group)))
     .flat_map(group => group)
-  found.routes.retain((lookup, _) => switches.has(lookup))
-  Further { ..found, lookups: switches + stamps }
+  switches.map(lookup => Further { lookup, reason: :switched, route: found.routes.get(lookup) })
+    + stamps.map(lookup => Further { lookup, reason: :switched })
 }
 
-// Those of the lookups whose rows keep this mixture from matching the first build.
-fn needed(bench: Bench, held: [Lookup], lookups: [Lookup]) -> Further {
-  if lookups.is_empty() or bench.matches_first(held) { return Further {} }
+// Some lookups, with a route for the first at each place.
+data Needed { lookups: List<Lookup> = [], routes: Map<Lookup, List<Pair>> = Map() }
 
-  first = bench.trace_with_operands(bench.suspects, Map()) else return Further {}
-  mixture = bench.trace_with_operands(held, Map()) else return Further {}
+// Those of the lookups whose rows keep this mixture from matching the first build.
+fn needed(bench: Bench, held: [Lookup], lookups: [Lookup]) -> Needed {
+  if lookups.is_empty() or bench.matches_first(held) { return Needed {} }
+
+  first = bench.trace_with_operands(bench.suspects, Map()) else return Needed {}
+  mixture = bench.trace_with_operands(held, Map()) else return Needed {}
   both = Divergence(first, mixture)
   sides = Sides(both, first, mixture)
   left = ways.to(sides, lookups)
   met = lookups.filter(lookup => left.has(lookup))
-  Further {
+  Needed {
     lookups: met,
     routes: Map.of(by_place(met), group => (group[0], left.quoted_route(group[0]))),
   }
