@@ -10,15 +10,14 @@ import ./further
 import ./groups { by_place }
 import ./idle
 import ./ignoring { Ignored }
+import ./inquiry { Inquiry, Real }
 import ./joint
 import ./overwritten
 import ./remains
 import ./repair { without }
-import ./routes
+import ./route_choice
 import ./sites { Lookup }
-import ./spread { Erased }
 import ./switches
-import ./trace { Key }
 import ./verdict { Further, Verdict }
 
 // An operation in a pattern rule may be run for many targets. The evidence is for the first of
@@ -65,7 +64,7 @@ pub fn investigate(book: Book, goal: Str, ignored: Ignored = Ignored {}) -> Find
 
   if ignored.prefixes.is_empty() { return gather(inquiry, inquiry, endings) }
 
-  gather(inquiry, narrow(book, goal, ignored, inquiry, inquiry.listed(endings)), endings)
+  gather(inquiry, narrow(book, goal, ignored, inquiry, listed_harmless(inquiry, endings)), endings)
 }
 
 // Assigns blame again, for the rows that aren't ignored. That stays as close as it can to the
@@ -90,7 +89,7 @@ fn narrow(book: Book, goal: Str, ignored: Ignored, whole: Inquiry, listed: [Look
   var inquiry = settle(book, goal, ignored, without(whole.bench.suspects, whole.verdict.held))
   found = joint.causes(inquiry.bench, inquiry.verdict, whole.verdict)
   inquiry.verdict.further.append(found.map(lookup => Further { lookup, reason: :joint }))
-  more = inquiry.traceable(found)
+  more = route_choice.traceable(inquiry, found)
   var causes = without(inquiry.verdict.causes, without(listed, whole.verdict.causes))
   if not more.is_empty() { causes = blame.in_order(inquiry.bench, causes + more) }
 
@@ -112,33 +111,9 @@ fn add_scrubbed(edit endings: Map<Lookup, Ending>, verdict: Verdict, lookups: [L
   }
 }
 
-// The last round of blame, after which nothing more was pinned.
-type Inquiry {
-  bench: Bench,
-  actual: Divergence,
-  verdict: Verdict,
-  // The real builds, if `bench` has pins.
-  unpinned: Real?,
-  // The suspects of the real builds, and those of them that the second made too.
-  suspects: List<Lookup>,
-  in_both: Set<Lookup>,
-  // The other suspects, if their counterparts got another answer.
-  detoured: List<Lookup>,
-}
-
-type Real { bench: Bench, actual: Divergence }
-
-// Those of the causes that the report could show a trace for.
-fn Inquiry.traceable(self, causes: [Lookup]) -> List<Lookup> {
-  claim every lookup in result { causes.has(lookup) }
-
-  untraced = by_place(causes).filter(group => @route(group[0]).is_empty())
-  without(causes, untraced.flat_map(group => group))
-}
-
 // The suspects that the report calls harmless, unless they're causes.
-fn Inquiry.listed(self, endings: Map<Lookup, Ending>) -> List<Lookup> {
-  @suspects.filter(lookup => @in_both.has(lookup) or endings.has(lookup))
+fn listed_harmless(inquiry: Inquiry, endings: Map<Lookup, Ending>) -> List<Lookup> {
+  inquiry.suspects.filter(lookup => inquiry.in_both.has(lookup) or endings.has(lookup))
 }
 
 fn settle(book: Book, goal: Str, ignored: Ignored = Ignored {}, spare: [Lookup] = []) -> Inquiry {
@@ -183,8 +158,8 @@ fn settle(book: Book, goal: Str, ignored: Ignored = Ignored {}, spare: [Lookup] 
     verdict = blame.assign(bench, actual, spare)
     pins = idle.more_pins(bench, actual, verdict) else {
       var inquiry = Inquiry { bench, actual, verdict, unpinned, suspects, in_both, detoured }
-      inquiry.add_further()
-      inquiry.clear_overwritten()
+      add_further(edit inquiry)
+      clear_overwritten(edit inquiry)
       return inquiry
     }
 
@@ -195,63 +170,72 @@ fn settle(book: Book, goal: Str, ignored: Ignored = Ignored {}, spare: [Lookup] 
 }
 
 // Blames what the repair only does without by accident, or by going the first build's way.
-fn Inquiry.add_further(edit self) {
-  claim identical(@bench, old @bench) and @suspects == old @suspects
-  claim every cause in @verdict.causes { (old @verdict.causes).has(cause) or @may_blame(cause) }
+fn add_further(edit inquiry: Inquiry) {
+  claim identical(inquiry.bench, old inquiry.bench) and inquiry.suspects == old inquiry.suspects
+  claim every cause in inquiry.verdict.causes {
+    (old inquiry.verdict.causes).has(cause) or may_blame(inquiry, cause)
+  }
 
-  @blame(switches.find(@bench, @actual, @verdict))
-  if not @verdict.further.is_empty() {
-    @verdict.repaired = @verdict.scrubbing?.book_for(@bench, @verdict.base())
+  add_causes(edit inquiry, switches.find(inquiry.bench, inquiry.actual, inquiry.verdict))
+  if not inquiry.verdict.further.is_empty() {
+    inquiry.verdict.repaired =
+      inquiry.verdict.scrubbing?.book_for(inquiry.bench, inquiry.verdict.base())
   }
 
   // The second build may keep a stamp on the way that it's pinned to, or on its own.
-  @blame(remains.kept_by_second(@bench, @actual, @verdict))
-  if @unpinned is some(real) {
-    @blame(remains.kept_by_second(real.bench, real.actual, @verdict))
+  add_causes(edit inquiry, remains.kept_by_second(inquiry.bench, inquiry.actual, inquiry.verdict))
+  if inquiry.unpinned is some(real) {
+    add_causes(edit inquiry, remains.kept_by_second(real.bench, real.actual, inquiry.verdict))
   }
 }
 
-spec fn Inquiry.may_blame(self, lookup: Lookup) -> Bool {
-  (@suspects.has(lookup) or @bench.suspects.has(lookup))
+spec fn may_blame(inquiry: Inquiry, lookup: Lookup) -> Bool {
+  (inquiry.suspects.has(lookup) or inquiry.bench.suspects.has(lookup))
     and idle.can_change_output(
-      @bench.book,
-      @bench.goal,
+      inquiry.bench.book,
+      inquiry.bench.goal,
       lookup.question.circumstance(),
-      @bench.ignored,
+      inquiry.bench.ignored,
     )
 }
 
-fn Inquiry.blame(edit self, found: [Further]) {
-  claim identical(@bench, old @bench) and @suspects == old @suspects
-  claim every cause in @verdict.causes { (old @verdict.causes).has(cause) or @may_blame(cause) }
+fn add_causes(edit inquiry: Inquiry, found: [Further]) {
+  claim identical(inquiry.bench, old inquiry.bench) and inquiry.suspects == old inquiry.suspects
+  claim every cause in inquiry.verdict.causes {
+    (old inquiry.verdict.causes).has(cause) or may_blame(inquiry, cause)
+  }
 
-  suspected = Set.of(@suspects + @bench.suspects)
+  suspected = Set.of(inquiry.suspects + inquiry.bench.suspects)
   proposed = found.map(each => each.lookup).filter(lookup => suspected.has(lookup))
-  lookups = further.blamable(@bench, proposed)
+  lookups = further.blamable(inquiry.bench, proposed)
   if lookups.is_empty() { return }
 
   blamed = Set.of(lookups)
-  @verdict.further.append(found.filter(each => blamed.has(each.lookup)))
+  inquiry.verdict.further.append(found.filter(each => blamed.has(each.lookup)))
 
   // They're listed in the order in which the first build came to them.
-  causes = Set.of(@verdict.causes + lookups)
-  @verdict.causes = @actual.origins.keys().filter(lookup => causes.has(lookup))
+  causes = Set.of(inquiry.verdict.causes + lookups)
+  inquiry.verdict.causes = inquiry.actual.origins.keys().filter(lookup => causes.has(lookup))
 }
 
 // Outputs that differ get a cause, even if it takes an overwritten one.
-fn Inquiry.clear_overwritten(edit self) {
-  claim identical(@bench, old @bench) and @suspects == old @suspects
-  claim every cause in @verdict.causes { (old @verdict.causes).has(cause) }
-  claim if (old @verdict.causes).size > 0 { @verdict.causes.size > 0 }
+fn clear_overwritten(edit inquiry: Inquiry) {
+  claim identical(inquiry.bench, old inquiry.bench) and inquiry.suspects == old inquiry.suspects
+  claim every cause in inquiry.verdict.causes { (old inquiry.verdict.causes).has(cause) }
+  claim if (old inquiry.verdict.causes).size > 0 { inquiry.verdict.causes.size > 0 }
 
-  if @verdict.causes.size < 2 { return }
+  if inquiry.verdict.causes.size < 2 { return }
 
-  cleared = overwritten.find(@unpinned?.bench else @bench, @unpinned?.actual else @actual, @verdict)
-  left = without(@verdict.causes, cleared.keys())
+  cleared = overwritten.find(
+    inquiry.unpinned?.bench else inquiry.bench,
+    inquiry.unpinned?.actual else inquiry.actual,
+    inquiry.verdict,
+  )
+  left = without(inquiry.verdict.causes, cleared.keys())
   if left.is_empty() { return }
 
-  @verdict.causes = left
-  @verdict.overwritten = cleared
+  inquiry.verdict.causes = left
+  inquiry.verdict.overwritten = cleared
 }
 
 proof fn more_are_pinned(lookups: [Lookup], before: Pins, after: Pins) {
@@ -316,10 +300,10 @@ fn gather(whole: Inquiry, inquiry: Inquiry, endings: Map<Lookup, Ending>) -> Fin
   causes = by_place(verdict.causes).map(lookups => Cause {
     lookup: lookups[0],
     others: copy lookups[1..],
-    route: inquiry.route(lookups[0]),
+    route: route_choice.for_cause(inquiry, lookups[0]),
   })
 
-  listed = whole.listed(endings)
+  listed = listed_harmless(whole, endings)
   harmless = by_place(without(listed, whole.verdict.causes + verdict.causes))
     .map(lookups => Harmless {
       lookup: lookups[0],
@@ -329,91 +313,6 @@ fn gather(whole: Inquiry, inquiry: Inquiry, endings: Map<Lookup, Ending>) -> Fin
     })
 
   Findings { causes, harmless, are_all_groups_tried: groups.are_all_tried(verdict.counted()) }
-}
-
-fn Inquiry.route(self, cause: Lookup) -> List<Pair> {
-  if @verdict.further.first_where(each => each.lookup == cause)?.route is some(found) {
-    return found
-  }
-
-  overwritten.surviving_route(@verdict.scrubbed_as_second(@bench), @actual, cause, () => {
-    repaired_route(@bench, @actual, @verdict, cause, @in_both.has(cause))
-  })
-}
-
-// In the real builds, many differences are mixed together. So this prefers a pair of builds that
-// differ in little but this lookup. They're close to the repair, or to the first build if the
-// second didn't make this lookup.
-fn repaired_route(
-  bench: Bench,
-  actual: Divergence,
-  verdict: Verdict,
-  cause: Lookup,
-  is_in_both: Bool,
-) -> List<Pair> {
-  var avoidances: List<Set<Key>> = [Set()]
-  if verdict.erasures.get(cause.question.circumstance()) is some(erasures) {
-    avoidances.insert(0, erasures.steps)
-  }
-
-  for avoided in avoidances {
-    erased = Erased { actual, steps: avoided }
-    for (book, base) in bases(bench, verdict, cause, is_in_both) {
-      if isolated_route(bench.with_book(book), verdict, base, cause, erased) is some(found) {
-        return found
-      }
-    }
-  }
-
-  nothing = Set<Key>()
-  routes.between(bench, bench.suspects, [], cause, Erased { actual, steps: nothing }) else []
-}
-
-// The builds in which to change a cause, best first. Their books keep scrubbed rows scrubbed.
-fn bases(
-  bench: Bench,
-  verdict: Verdict,
-  cause: Lookup,
-  is_in_both: Bool,
-) -> List<(read Book, List<Lookup>)> {
-  from bench, verdict
-
-  var all = List<(read Book, List<Lookup>)>()
-  all.push((verdict.repaired else bench.book, verdict.base()))
-  if not verdict.further_lookups(:switched).is_empty() { all.push((bench.book, verdict.held)) }
-  if verdict.scrubbing is some(scrubbing) {
-    // The repair may only have needed this cause for a scrubbed copy's sake.
-    all.insert(if is_in_both { 1 } else { 0 }, (scrubbing.first.book, bench.suspects))
-    all.push((scrubbing.second.book, [cause]))
-  } else if not is_in_both {
-    all.insert(0, (bench.book, bench.suspects))
-  }
-
-  jointly = verdict.further_lookups(:joint)
-  if jointly.has(cause) {
-    second = verdict.scrubbing?.second.book else bench.book
-    all.push((second, [cause]))
-    all.push((second, jointly))
-  }
-
-  all
-}
-
-fn isolated_route(
-  bench: Bench,
-  verdict: Verdict,
-  base: [Lookup],
-  cause: Lookup,
-  erased: Erased,
-) -> List<Pair>? {
-  for group in verdict.canceling_groups.filter(each => each.has(cause)) + [[cause]] {
-    rest = without(base, group)
-    for held in [rest + bench.counterparts.of(rest), rest] {
-      if routes.between(bench, base, held, cause, erased) is some(found) { return found }
-    }
-  }
-
-  none
 }
 
 // Uses the simplest pair of builds in which this lookup's difference doesn't reach the output.

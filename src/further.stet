@@ -4,12 +4,6 @@ import ./groups
 import ./idle
 import ./sites { Lookup }
 
-// A route that isolates its cause takes two more traces. If those would have too many steps in all,
-// the routes come from the one experiment that found the causes.
-pub fn are_traced_apart(place_count: Size, step_count: Size) -> Bool {
-  place_count * step_count <= 2000
-}
-
 // Those of the lookups whose circumstance can change the output, as a cause's has to.
 pub fn blamable(bench: Bench, lookups: [Lookup]) -> List<Lookup> {
   claim every lookup in result {

@@ -1,14 +1,14 @@
 // A repair has to hold a lookup that would leak once another cause is fixed. But if the real builds
 // overwrite it wherever they make it, it's no cause of their mismatch.
 import ./blame
-import ./divergence { Divergence, Ending, Pair }
+import ./divergence { Divergence, Ending }
 import ./experiment { Bench }
 import ./groups
 import ./remains { Second }
 import ./repair { without }
+import ./routes
 import ./sides { Sides }
 import ./sites { Lookup }
-import ./trace { Key }
 import ./verdict { Verdict }
 import ./ways
 
@@ -75,7 +75,7 @@ fn ending(second: Bench, actual: Divergence, lookups: [Lookup]) -> Ending? {
   route = trial.route(lookups[0])
   if not route.is_empty() {
     // Changing a stamp can change how many rows `unique` leaves, though nothing is left of it.
-    return :evened_out(route[(try overwrite_after_unique(route)).1])
+    return :evened_out(try routes.overwrite_after_unique(route))
   }
 
   end = trial.ending(lookups[0])
@@ -84,61 +84,4 @@ fn ending(second: Bench, actual: Divergence, lookups: [Lookup]) -> Ending? {
   is_own = by.action is :filter(_)
     and actual.nodes[actual.ids.get(by.key) else return none].pair.ran_once()
   if by.action is :filter(:overwrite) or is_scrub or is_own { end } else { none }
-}
-
-// A route in the repaired build may follow a copy of its cause that no real output has. This gives
-// the second build's route in place of such a one, if there is one. `second` keeps its scrubs.
-pub fn surviving_route(
-  second: Bench,
-  actual: Divergence,
-  cause: Lookup,
-  repaired: fn() -> List<Pair>,
-) -> List<Pair> {
-  // If the real builds' shortest way is such a one, that saves working out both routes.
-  expected = lost_steps(actual, actual.route(cause))
-  if not expected.is_empty() and route_around(second, actual, cause, expected) is some(found) {
-    return found
-  }
-
-  route = repaired()
-  lost = lost_steps(actual, route)
-  is_doubtful = is_split_by_unique(route) or (not lost.is_empty() and lost != expected)
-  if is_doubtful and route_around(second, actual, cause, lost) is some(found) {
-    found
-  } else {
-    route
-  }
-}
-
-fn lost_steps(actual: Divergence, route: [Pair]) -> List<Key> {
-  route.filter(pair => is_thrown_away(actual, pair)).map(pair => pair.key)
-}
-
-fn route_around(second: Bench, actual: Divergence, cause: Lookup, lost: [Key]) -> List<Pair>? {
-  other = try remains.isolated_route(second, actual, cause)
-  if other.any(pair => lost.has(pair.key)) or is_split_by_unique(other) { none } else { other }
-}
-
-// Whether a route's step adds a row that the second build later overwrites.
-fn is_thrown_away(actual: Divergence, pair: Pair) -> Bool {
-  node = actual.nodes[actual.ids.get(pair.key) else return false]
-  row_count(pair.first) == 0
-    and node.pair.second is not none
-    and node.overwriter is some(by)
-    and actual.nodes[by].pair.second is not none
-}
-
-// Whether a stamp changes how many rows come out of `unique` and `overwrite`.
-fn is_split_by_unique(route: [Pair]) -> Bool {
-  (_, by) = overwrite_after_unique(route) else return false
-  not route.any(pair => pair.ran_once())
-    and row_count(route[by].first) != row_count(route[by].second)
-}
-
-fn row_count(value: Text?) -> Size { value?.count("\n") else 0 }
-
-// The positions of a route's first `unique`, and of the next `overwrite`.
-fn overwrite_after_unique(route: [Pair]) -> (Size, Size)? {
-  merge = try route.find_where(pair => pair.action is :filter(:unique))
-  (merge, merge + try route[merge..].find_where(pair => pair.action is :filter(:overwrite)))
 }

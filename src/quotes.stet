@@ -12,7 +12,7 @@ import ./trace { Action }
 
 // Cuts the values on a cause's route down to those rows. The end of a rule is never quoted, and
 // stays as it is.
-pub fn narrow(route: [Pair], sides: Sides, cause: Lookup, erased: Erased) -> List<Pair> {
+pub fn cut_down(route: [Pair], sides: Sides, cause: Lookup, erased: Erased) -> List<Pair> {
   both = sides.both
   ids = route.map(pair => both.ids[pair.key])
   var spread = Spread(sides, [cause], erased)
@@ -35,10 +35,10 @@ pub fn narrow(route: [Pair], sides: Sides, cause: Lookup, erased: Erased) -> Lis
 
 // A quick way to the same quotes, if the builds differ in nothing but one row that's handed along
 // this route. Otherwise it returns none.
-pub fn narrow_one_row(route: [Pair], both: Divergence) -> List<Pair>? {
+pub fn cut_down_one_row(route: [Pair], both: Divergence) -> List<Pair>? {
   if both.nodes.count(node => node.pair.first != node.pair.second) != route.size { return none }
 
-  var narrowed = List<Pair>(), row: (Text, Text) = ("", "")
+  var cut = List<Pair>(), row: (Text, Text) = ("", "")
   for at, pair in route {
     Pair { first: some(first), second: some(second), .. } = pair else return none
     match pair.action {
@@ -53,12 +53,12 @@ pub fn narrow_one_row(route: [Pair], both: Divergence) -> List<Pair>? {
       :lookup(_) | :template | :filter(_) => row = try only_changed_row(first, second)
     }
 
-    narrowed.push(
+    cut.push(
       if pair.action is :finish { pair } else { Pair { ..pair, first: row.0, second: row.1 } }
     )
   }
 
-  narrowed
+  cut
 }
 
 fn only_changed_row(first: Str, second: Str) -> (Text, Text)? {

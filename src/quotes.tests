@@ -151,14 +151,14 @@ test "the quick way quotes the same rows as the search does" (handlings: Handlin
   route = both.route(cause)
   if route.is_empty() { return }
 
-  quick = narrow_one_row(route, both) else {
+  quick = cut_down_one_row(route, both) else {
     expect not handlings.all(((handling, _)) => handling is :plain | :sorted | :reversed)
     return
   }
 
   nothing = Set<Key>()
   expect quick
-    == narrow(route, Sides(both, first, second), cause, Erased { actual: both, steps: nothing })
+    == cut_down(route, Sides(both, first, second), cause, Erased { actual: both, steps: nothing })
 }
 
 test "a row that a filter drops or overwrites in one build is left to the search" {
@@ -169,5 +169,5 @@ test "a row that a filter drops or overwrites in one build is left to the search
     build.traced(recipes, :first, "out"),
     build.traced(recipes, :second, "out"),
   )
-  expect narrow_one_row(both.route(both.origins.keys()[0]), both) is none
+  expect cut_down_one_row(both.route(both.origins.keys()[0]), both) is none
 }

@@ -4,17 +4,16 @@ import ./book { Book }
 import ./detours
 import ./divergence { Divergence, Pair }
 import ./experiment { Bench }
-import ./further
 import ./groups { by_place }
 import ./lines
 import ./repair { without }
+import ./route_choice
 import ./routes
 import ./rows
 import ./scrubbed_rows
 import ./sides { Sides }
 import ./sites { Lookup }
-import ./spread { Erased }
-import ./trace { Key, Step }
+import ./trace { Step }
 import ./verdict { Further, Verdict }
 import ./ways
 
@@ -82,8 +81,8 @@ fn Search.add_kept(edit self, batch: [Lookup]) {
     var route = left.quoted_route(cause)
     if not reported[at].any(lookup => @is_erased(lookup, in_first, route)) { continue }
 
-    if further.are_traced_apart(kept.size, second.steps.size) {
-      route = isolated_route(bench, actual, cause) else continue
+    if route_choice.are_traced_apart(kept.size, second.steps.size) {
+      route = route_choice.in_second_build(bench, actual, cause) else continue
     } else if bench.output([cause], Map()) == second.output {
       continue
     }
@@ -103,18 +102,6 @@ fn Search.is_erased(self, lookup: Lookup, in_first: Divergence, route: [Pair]) -
   end.is_overwrite_or_scrub()
     or (end is :evened_out(by) and not route.any(pair => pair.key.site.place == by.key.site.place))
     or @verdict.scrubbing?.ending(lookup) is not none
-}
-
-// If it can, this avoids the lines that only the first build runs, since that erases them.
-pub fn isolated_route(second: Bench, actual: Divergence, cause: Lookup) -> List<Pair>? {
-  in_first = actual.nodes.filter(node => node.pair.second is none).map(node => node.pair.key)
-  avoidances: List<Set<Key>> = [Set.of(in_first), Set()]
-  for avoided in avoidances {
-    erased = Erased { actual, steps: avoided }
-    if routes.between(second, [cause], [], cause, erased) is some(found) { return found }
-  }
-
-  none
 }
 
 // Those of these lookups, which only the first build made, whose operation is left in the second

@@ -42,9 +42,9 @@ pub fn between(
   only = trial.both.route(cause)
   if not bench.book.environments.mentioned.is_empty()
       and not only.any(pair => erased.steps.has(pair.key))
-      and quotes.narrow_one_row(only, trial.both) is some(narrowed)
-      and not quotes_ignored_row(narrowed, bench.ignored) {
-    return narrowed
+      and quotes.cut_down_one_row(only, trial.both) is some(cut)
+      and not quotes_ignored_row(cut, bench.ignored) {
+    return cut
   }
 
   sites = Set.of(trial.first.map(step => step.key.site)).keys()
@@ -75,7 +75,7 @@ fn checked_route(
     sides = Sides(trial.both, trial.first, trial.second)
     route = try trial.route(sides, cause, erased.steps)
     idle =
-      trial.idle_sites(cause, route, open) else return quotes.narrow(route, sides, cause, erased)
+      trial.idle_sites(cause, route, open) else return quotes.cut_down(route, sides, cause, erased)
     open.retain(site => not idle.has(site))
     choices = with_choices(trial.choices, trial.first, idle)
     trial = try compare(trial.bench, trial.one, trial.other, choices)
@@ -183,4 +183,10 @@ fn with_choices(choices: Choices, steps: [Step], sites: Set<Site>) -> Choices {
   }
 
   all
+}
+
+// The first `overwrite` that follows a `unique` on a route.
+pub fn overwrite_after_unique(route: [Pair]) -> read Pair? {
+  merge = try route.find_where(pair => pair.action is :filter(:unique))
+  route[merge..].first_where(pair => pair.action is :filter(:overwrite))
 }

@@ -3,15 +3,13 @@
 // repair then does without the *switch* that turned the scrub on.
 import ./divergence { Divergence, Pair }
 import ./experiment { Bench }
-import ./further
 import ./groups { by_place }
 import ./remains { Second }
 import ./repair { without }
+import ./route_choice
 import ./routes
 import ./sides { Sides }
 import ./sites { Lookup }
-import ./spread { Erased }
-import ./trace { Key }
 import ./verdict { Further, Verdict }
 import ./ways
 
@@ -45,12 +43,10 @@ pub fn find(bench: Bench, actual: Divergence, verdict: Verdict) -> List<Further>
     .filter(group => found.routes.get(group[0]) is not some(route) or picks_way(route))
   if places.is_empty() { return [] }
 
-  if further.are_traced_apart(places.size, actual.nodes.size) {
-    nothing = Set<Key>()
+  if route_choice.are_traced_apart(places.size, actual.nodes.size) {
     for group in places {
-      erased = Erased { actual, steps: nothing }
-      found.routes[group[0]] =
-        routes.between(second, base, without(base, group[..1]), group[0], erased) else continue
+      cause = group[0]
+      found.routes[cause] = route_choice.of_switch(second, actual, base, cause) else continue
     }
   }
 

@@ -186,7 +186,7 @@ fn Ways.route(self, lookup: Lookup) -> List<Pair>? {
 pub fn Ways.has(self, lookup: Lookup) -> Bool { @origin(lookup) is not none }
 
 // The route of a lookup that was met, with just one of its rows as each step's value. That's far
-// quicker than `quotes.narrow`, which tells one lookup's rows from another's more carefully.
+// quicker than `quotes.cut_down`, which tells one lookup's rows from another's more carefully.
 pub fn Ways.quoted_route(self, lookup: Lookup) -> List<Pair> {
   var steps = List<Pair>(), position: Size = 0
   var next: Size? = @first_visits[@origin(lookup) else panic("it was met")]
