@@ -3,11 +3,11 @@
 import ./blame
 import ./book { Book }
 import ./build
-import ./detours
-import ./divergence { Divergence, Ending, Pair }
+import ./divergence { Ending, Pair }
 import ./experiment { Bench, Pins }
 import ./further
 import ./groups { by_place }
+import ./harmless { Listing }
 import ./idle
 import ./ignoring { Ignored }
 import ./inquiry { Inquiry, Real }
@@ -18,7 +18,7 @@ import ./repair { without }
 import ./route_choice
 import ./sites { Lookup }
 import ./switches
-import ./verdict { Further, Verdict }
+import ./verdict { Further }
 
 // An operation in a pattern rule may be run for many targets. The evidence is for the first of
 // them, and `others` has the rest that got the same verdict. A route is empty if none could be
@@ -52,19 +52,11 @@ pub fn investigate(book: Book, goal: Str, ignored: Ignored = Ignored {}) -> Find
     }
   }
 
-  inquiry = settle(book, goal)
-  detoured = without(inquiry.detoured, inquiry.verdict.causes)
-  var endings = harmless_on_detours(book, goal, detoured)
-  add_scrubbed(edit endings, inquiry.verdict, detoured)
-  erased = detoured.filter(lookup => endings.get(lookup)?.is_overwrite_or_scrub() else false)
-  real = inquiry.unpinned?.bench else inquiry.bench
-  for lookup in remains.kept_elsewhere(real, inquiry.verdict, erased) {
-    _ = endings.swap_remove(lookup)
-  }
+  whole = settle(book, goal)
+  listing = harmless.list(whole)
+  if ignored.prefixes.is_empty() { return gather(whole, whole, listing) }
 
-  if ignored.prefixes.is_empty() { return gather(inquiry, inquiry, endings) }
-
-  gather(inquiry, narrow(book, goal, ignored, inquiry, listed_harmless(inquiry, endings)), endings)
+  gather(whole, narrow(book, goal, ignored, whole, listing.lookups), listing)
 }
 
 // Assigns blame again, for the rows that aren't ignored. That stays as close as it can to the
@@ -90,7 +82,7 @@ fn narrow(book: Book, goal: Str, ignored: Ignored, whole: Inquiry, listed: [Look
   found = joint.causes(inquiry.bench, inquiry.verdict, whole.verdict)
   inquiry.verdict.further.append(found.map(lookup => Further { lookup, reason: :joint }))
   more = route_choice.traceable(inquiry, found)
-  var causes = without(inquiry.verdict.causes, without(listed, whole.verdict.causes))
+  var causes = without(inquiry.verdict.causes, listed)
   if not more.is_empty() { causes = blame.in_order(inquiry.bench, causes + more) }
 
   // Outputs that differ get a cause, even if it takes a harmless lookup.
@@ -98,25 +90,12 @@ fn narrow(book: Book, goal: Str, ignored: Ignored, whole: Inquiry, listed: [Look
   inquiry
 }
 
-// Gives those of the harmless lookups that scrub or are scrubbed their `replace` as an ending.
-fn add_scrubbed(edit endings: Map<Lookup, Ending>, verdict: Verdict, lookups: [Lookup]) {
-  harmless = lookups.filter(lookup => endings.has(lookup) or verdict.scrubbed.has(lookup))
-  for group in by_place(harmless) {
-    end = verdict.scrubbing?.ending(group[0]) else continue
-    for lookup in group { endings[lookup] = end }
-  }
-
-  for lookup in lookups {
-    if verdict.scrubbers.get(lookup) is some(end) { endings[lookup] = end }
-  }
-}
-
-// The suspects that the report calls harmless, unless they're causes.
-fn listed_harmless(inquiry: Inquiry, endings: Map<Lookup, Ending>) -> List<Lookup> {
-  inquiry.suspects.filter(lookup => inquiry.in_both.has(lookup) or endings.has(lookup))
-}
-
-fn settle(book: Book, goal: Str, ignored: Ignored = Ignored {}, spare: [Lookup] = []) -> Inquiry {
+pub fn settle(
+  book: Book,
+  goal: Str,
+  ignored: Ignored = Ignored {},
+  spare: [Lookup] = [],
+) -> Inquiry {
   from book
   claim if succeeds {
     every lookup in result.verdict.causes {
@@ -147,7 +126,6 @@ fn settle(book: Book, goal: Str, ignored: Ignored = Ignored {}, spare: [Lookup] 
   var bench = Bench(book, goal, ignored: ignored), unpinned: Real? = none
   suspects = copy bench.suspects
   in_both = Set.of(without(suspects, bench.counterparts.in_first.keys()))
-  detoured = bench.counterparts.answered_otherwise(book, suspects)
 
   spec lookups = build.run(book, :first, [goal]).lookups.keys()
   loop {
@@ -157,7 +135,7 @@ fn settle(book: Book, goal: Str, ignored: Ignored = Ignored {}, spare: [Lookup] 
     actual = bench.actual()
     verdict = blame.assign(bench, actual, spare)
     pins = idle.more_pins(bench, actual, verdict) else {
-      var inquiry = Inquiry { bench, actual, verdict, unpinned, suspects, in_both, detoured }
+      var inquiry = Inquiry { bench, actual, verdict, unpinned, suspects, in_both }
       add_further(edit inquiry)
       clear_overwritten(edit inquiry)
       return inquiry
@@ -247,41 +225,12 @@ proof fn more_are_pinned(lookups: [Lookup], before: Pins, after: Pins) {
   claim lookups.count(lookup => before.has(lookup)) < lookups.count(lookup => after.has(lookup))
 }
 
-// Those of these lookups, which only the first build made, that would be harmless if both builds
-// had gone its way. Each has the ending of the first of them at its place.
-fn harmless_on_detours(book: Book, goal: Str, lookups: [Lookup]) -> Map<Lookup, Ending> {
-  var endings = Map<Lookup, Ending>(), doubtful = List<Lookup>()
-  if lookups.is_empty() { return endings }
-
-  // Most can be changed in the first build with no effect, which is much quicker to find out.
-  bench = Bench(book, goal)
-  for group in by_place(lookups) {
-    alone = without(bench.suspects, group[..1])
-    if bench.matches_first(without(bench.suspects, group))
-        and ending_between(bench, bench.suspects, alone, group[0]) is some(end) {
-      for lookup in group { endings[lookup] = end }
-    } else {
-      doubtful.append(group)
-    }
+// `inquiry` is about the rows that are reported, and `whole` about all of them.
+fn gather(whole: Inquiry, inquiry: Inquiry, listing: Listing) -> Findings {
+  proved require every lookup in listing.lookups {
+    whole.suspects.has(lookup) and not whole.verdict.causes.has(lookup)
   }
 
-  if doubtful.is_empty() { return endings }
-
-  // The rest may leak, or be canceled by other lookups. If the second build would fail on that way,
-  // nothing would be harmless.
-  straight = detours.removed(book, goal, doubtful.map(lookup => lookup.site))
-  supposed = settle(straight, goal) catch _ { return endings }
-  for group in by_place(without(doubtful, supposed.verdict.causes)) {
-    end = ending(supposed.bench, supposed.actual, supposed.verdict, group[0])
-    for lookup in group { endings[lookup] = end }
-  }
-
-  endings
-}
-
-// `inquiry` is about the rows that are reported, and `whole` about all of them. `endings` has the
-// harmless lookups that only the first build made.
-fn gather(whole: Inquiry, inquiry: Inquiry, endings: Map<Lookup, Ending>) -> Findings {
   // The findings blame what the verdict does, and call none of that harmless.
   claim every cause in result.causes {
     every lookup in [cause.lookup] + cause.others { inquiry.verdict.causes.has(lookup) }
@@ -303,43 +252,11 @@ fn gather(whole: Inquiry, inquiry: Inquiry, endings: Map<Lookup, Ending>) -> Fin
     route: route_choice.for_cause(inquiry, lookups[0]),
   })
 
-  listed = listed_harmless(whole, endings)
-  harmless = by_place(without(listed, whole.verdict.causes + verdict.causes))
-    .map(lookups => Harmless {
-      lookup: lookups[0],
-      others: copy lookups[1..],
-      ending: endings.get(lookups[0])
-        else ending(whole.bench, whole.actual, whole.verdict, lookups[0]),
-    })
+  harmless = by_place(without(listing.lookups, verdict.causes)).map(lookups => Harmless {
+    lookup: lookups[0],
+    others: copy lookups[1..],
+    ending: listing.ending(whole, lookups[0]),
+  })
 
   Findings { causes, harmless, are_all_groups_tried: groups.are_all_tried(verdict.counted()) }
-}
-
-// Uses the simplest pair of builds in which this lookup's difference doesn't reach the output.
-fn ending(bench: Bench, actual: Divergence, verdict: Verdict, lookup: Lookup) -> Ending {
-  if verdict.scrubbers.get(lookup) is some(found) { return found }
-  if verdict.scrubbing?.ending(lookup) is some(found) { return found }
-  if verdict.overwritten.get(lookup) is some(found) { return found }
-  if not bench.suspects.has(lookup) { return idle.ending(bench, lookup) }
-
-  alone = without(bench.suspects, [lookup])
-  if ending_between(bench, bench.suspects, alone, lookup) is some(found) { return found }
-  if not actual.reaches_output(lookup) { return actual.ending(lookup) }
-
-  for group in verdict.canceling_groups.filter(each => each.has(lookup)) {
-    released = without(verdict.held, group)
-    if ending_between(bench, verdict.held, released, lookup) is some(found) { return found }
-  }
-
-  if verdict.erasures.get(lookup.question.circumstance()) is some(erasures) {
-    if erasures.sorts.get(lookup) is some(sort) { return :evened_out(sort) }
-  }
-
-  ending_between(bench, bench.suspects, verdict.held, lookup)
-    else panic("no difference reaches the output of a repaired build")
-}
-
-fn ending_between(bench: Bench, one: [Lookup], other: [Lookup], lookup: Lookup) -> Ending? {
-  trial = try bench.divergence(one, other)
-  if trial.reaches_output(lookup) { none } else { trial.ending(lookup) }
 }

@@ -2,8 +2,8 @@
 // too. That lookup is idle if it makes no difference which is picked. It's then pinned, so that the
 // second build goes the first one's way, and blame is assigned again.
 import ./book { Book }
-import ./build { Mix }
-import ./divergence { Divergence, Ending }
+import ./build
+import ./divergence { Divergence }
 import ./environment { Circumstance, Setting }
 import ./experiment { Bench, Pins }
 import ./groups
@@ -137,23 +137,4 @@ pub fn output(
   run = build.run(book, :experiment(copy same, Set.of(flipped)), [goal]) catch _ { return none }
 
   ignored.other_rows(run.outputs[0])
-}
-
-// Where the difference of a lookup ends, if pins have taken it off the list of suspects. This
-// changes as little of the first build as it can.
-pub fn ending(bench: Bench, lookup: Lookup) -> Ending {
-  first = build.traced(bench.book, :first, bench.goal) catch _ { panic("the first build was made") }
-  all = bench.book.environments.circumstances()
-  others = all.filter(each => each != lookup.question.circumstance())
-  mixes: List<Mix> = [
-    :experiment(all, Set.of([lookup])),
-    :experiment(all, Set.of(bench.pins.lookups + [lookup])),
-    :experiment(others, Set()),
-  ]
-  for mix in mixes {
-    trial = Divergence(first, build.traced(bench.book, mix, bench.goal) catch _ { continue })
-    if not trial.reaches_output(lookup) { return trial.ending(lookup) }
-  }
-
-  :unused
 }

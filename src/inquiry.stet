@@ -14,8 +14,6 @@ pub data Inquiry {
   // The suspects of the real builds, and those of them that the second made too.
   suspects: List<Lookup>,
   in_both: Set<Lookup>,
-  // The other suspects, if their counterparts got another answer.
-  detoured: List<Lookup>,
 }
 
 pub data Real { bench: Bench, actual: Divergence }

@@ -2,11 +2,11 @@
 // overwrite it wherever they make it, it's no cause of their mismatch.
 import ./blame
 import ./divergence { Divergence, Ending }
+import ./endings
 import ./experiment { Bench }
 import ./groups
 import ./remains { Second }
 import ./repair { without }
-import ./routes
 import ./sides { Sides }
 import ./sites { Lookup }
 import ./verdict { Verdict }
@@ -36,7 +36,7 @@ pub fn find(bench: Bench, actual: Divergence, verdict: Verdict) -> Map<Lookup, E
 
     if is_kept(first, bench.suspects, without(bench.suspects, [cause]), [cause]) { continue }
     if is_kept(second, [], lookups, lookups) { continue }
-    found[cause] = ending(second, actual, lookups) else continue
+    found[cause] = endings.overwritten_in_second(second, actual, lookups) else continue
   }
 
   // Two stamps that `unique` merges in just one build only make their difference together.
@@ -65,23 +65,4 @@ fn is_kept(bench: Bench, held: [Lookup], changed: [Lookup], lookups: [Lookup]) -
   sides = Sides(both, other, own)
   left = ways.remaining(sides, Set.of(lost))
   lookups.any(lookup => left.has(lookup))
-}
-
-// Where the second build overwrites these lookups. Returns none if it doesn't, as when it has no
-// use for them.
-fn ending(second: Bench, actual: Divergence, lookups: [Lookup]) -> Ending? {
-  changed = try second.trace(lookups)
-  trial = Divergence(changed, try second.trace([]))
-  route = trial.route(lookups[0])
-  if not route.is_empty() {
-    // Changing a stamp can change how many rows `unique` leaves, though nothing is left of it.
-    return :evened_out(try routes.overwrite_after_unique(route))
-  }
-
-  end = trial.ending(lookups[0])
-  :evened_out(by) = end else return if end is :unused { none } else { end }
-  is_scrub = changed.any(step => step.key == by.key and not step.mended.is_empty())
-  is_own = by.action is :filter(_)
-    and actual.nodes[actual.ids.get(by.key) else return none].pair.ran_once()
-  if by.action is :filter(:overwrite) or is_scrub or is_own { end } else { none }
 }

@@ -104,21 +104,6 @@ fn Search.is_erased(self, lookup: Lookup, in_first: Divergence, route: [Pair]) -
     or @verdict.scrubbing?.ending(lookup) is not none
 }
 
-// Those of these lookups, which only the first build made, whose operation is left in the second
-// one's output, where it ran for other targets.
-pub fn kept_elsewhere(bench: Bench, verdict: Verdict, lookups: [Lookup]) -> List<Lookup> {
-  blamed = Set.of(verdict.causes.map(cause => cause.site.place))
-  others = bench.counterparts.in_second.keys().group_by(lookup => lookup.site.place)
-  doubtful = by_place(lookups)
-    .filter(group => others.has(group[0].site.place) and not blamed.has(group[0].site.place))
-  scrubbed = verdict.scrubbed_as_second(bench)
-  all = doubtful.flat_map(group => others[group[0].site.place])
-  if all.is_empty() or scrubbed.output(all, Map()) == scrubbed.output([], Map()) { return [] }
-
-  second = Second(scrubbed)
-  doubtful.filter(group => second.loses_row(others[group[0].site.place])).flat_map(group => group)
-}
-
 // The second build, with a book that keeps its scrubbed rows scrubbed. `in_diff` has the rows of
 // its output that the first one's lacks, or has in another order.
 pub type Second {
@@ -163,7 +148,7 @@ pub fn Second.bench(self) -> Bench {
 }
 
 // Whether changing these lookups takes a row of the diff away.
-fn Second.loses_row(self, lookups: [Lookup]) -> Bool {
+pub fn Second.loses_row(self, lookups: [Lookup]) -> Bool {
   changed = @bench().output(lookups, Map()) else return false
   changed != @output and own_rows(@output, changed).any(row => @in_diff.has(row))
 }
