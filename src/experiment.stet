@@ -89,6 +89,14 @@ pub fn Bench.with_book(self, book: Book) -> Bench {
   Bench { ..self, book }
 }
 
+// These suspects, in the order in which the first build came to them.
+pub fn Bench.in_order(self, lookups: [Lookup]) -> List<Lookup> {
+  claim every lookup in result { lookups.has(lookup) and @suspects.has(lookup) }
+
+  members = Set.of(lookups)
+  @suspects.filter(suspect => members.has(suspect))
+}
+
 pub fn Bench.mix(self, held: [Lookup]) -> Mix {
   var all = copy @always_held
   all.extend(held)

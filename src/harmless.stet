@@ -1,6 +1,6 @@
 // Decides which lookups are listed as harmless. One that both builds made always is, unless it's a
 // cause. One that only the first made is if it would be harmless had both builds gone that way.
-import ./findings
+import ./blame
 import ./detours
 import ./divergence { Ending }
 import ./endings { Endings }
@@ -12,14 +12,14 @@ import ./repair { without }
 import ./sites { Lookup }
 import ./verdict { Verdict }
 
-pub type Listing {
+pub type Listed {
   pub readonly lookups: List<Lookup>,
   // The endings of those that only the first build made.
   detoured: Endings,
 }
 
 // The inquiry has to be about the whole output.
-pub fn list(whole: Inquiry) -> Listing {
+pub fn list(whole: Inquiry) -> Listed {
   claim if succeeds {
     every lookup in result.lookups {
       whole.suspects.has(lookup) and not whole.verdict.causes.has(lookup)
@@ -36,10 +36,10 @@ pub fn list(whole: Inquiry) -> Listing {
   for lookup in kept_elsewhere(real, whole.verdict, erased) { _ = detoured.swap_remove(lookup) }
 
   lookups = unblamed.filter(lookup => whole.in_both.has(lookup) or detoured.has(lookup))
-  Listing { lookups, detoured }
+  Listed { lookups, detoured }
 }
 
-pub fn Listing.ending(self, whole: Inquiry, lookup: Lookup) -> Ending {
+pub fn Listed.ending(self, whole: Inquiry, lookup: Lookup) -> Ending {
   @detoured.get(lookup) else endings.of(whole, lookup)
 }
 
@@ -63,7 +63,7 @@ fn on_detours(bench: Bench, lookups: [Lookup]) -> Endings {
   // The rest may leak, or be canceled by other lookups. If the second build would fail on that way,
   // nothing would be harmless.
   straight = detours.removed(bench.book, bench.goal, doubtful.map(lookup => lookup.site))
-  supposed = findings.settle(straight, bench.goal) catch _ { return found }
+  supposed = blame.settle(straight, bench.goal) catch _ { return found }
   for group in by_place(without(doubtful, supposed.verdict.causes)) {
     end = endings.of(supposed, group[0])
     for lookup in group { found[lookup] = end }

@@ -112,6 +112,18 @@ pub fn can_change_output(
   })
 }
 
+// Those of the lookups whose circumstance can change the output, as a cause's has to.
+pub fn blamable(bench: Bench, lookups: [Lookup]) -> List<Lookup> {
+  claim every lookup in result {
+    lookups.has(lookup)
+      and can_change_output(bench.book, bench.goal, lookup.question.circumstance(), bench.ignored)
+  }
+
+  kinds = groups.circumstances(lookups)
+    .filter(kind => can_change_output(bench.book, bench.goal, kind, bench.ignored))
+  lookups.filter(lookup => kinds.has(lookup.question.circumstance()))
+}
+
 // Whether changing just these lookups leaves the output alone, in each of the settings.
 pub fn are_idle(bench: Bench, settings: [Setting], lookups: [Lookup]) -> Bool {
   Bench { book, goal, ignored, .. } = bench

@@ -1,7 +1,6 @@
 // If either of two causes would repair a row alone, a repair needs just one of them. But the other
 // reaches that row too, so if ignored rows have made it a cause, it stays one.
 import ./experiment { Bench }
-import ./further
 import ./idle
 import ./repair { without }
 import ./routes
@@ -21,7 +20,7 @@ pub fn causes(bench: Bench, verdict: Verdict, whole: Verdict) -> List<Lookup> {
       )
   }
 
-  further.blamable(bench, candidates(bench, verdict, whole))
+  idle.blamable(bench, candidates(bench, verdict, whole))
 }
 
 fn candidates(bench: Bench, verdict: Verdict, whole: Verdict) -> List<Lookup> {

@@ -1,6 +1,5 @@
 // A repair has to hold a lookup that would leak once another cause is fixed. But if the real builds
 // overwrite it wherever they make it, it's no cause of their mismatch.
-import ./blame
 import ./divergence { Divergence, Ending }
 import ./endings
 import ./experiment { Bench }
@@ -23,7 +22,7 @@ pub fn find(bench: Bench, actual: Divergence, verdict: Verdict) -> Map<Lookup, E
   kinds =
     Set.of(verdict.held + verdict.causes).keys().group_by(lookup => lookup.question.circumstance())
   crowded = kinds.values().filter(kind => kind.size > groups.max_combined).flat_map(kind => kind)
-  tried = blame.in_order(bench, without(verdict.causes, crowded))
+  tried = bench.in_order(without(verdict.causes, crowded))
     .filter(cause => not in_second(bench, [cause]).is_empty())
   if tried.is_empty() { return found }
 

@@ -1,9 +1,46 @@
 // Finds lookups that, held at the first build's answers, make the second build match it.
+import ./divergence { Divergence }
 import ./experiment { Bench }
 import ./groups
+import ./routes
 import ./sites { Lookup }
 
-pub fn minimal(bench: Bench, suspects: [Lookup]) -> List<Lookup> {
+// A minimal repair, which does without the `spare` lookups if it can, and then without those whose
+// difference doesn't reach the output. `actual` compares the two real builds. It also says whether
+// the repair is still tangled.
+pub fn find(bench: Bench, actual: Divergence, spare: [Lookup]) -> (List<Lookup>, Bool) {
+  claim bench.matches_first(result.0) and needs_each(bench, result.0)
+  claim every lookup in result.0 { bench.suspects.has(lookup) }
+
+  erased = bench.suspects.filter(suspect => not actual.reaches_output(suspect))
+  untangle(bench, minimal(bench, release(bench, release(bench, bench.suspects, spare), erased)))
+}
+
+pub spec fn needs_each(bench: Bench, held: [Lookup]) -> Bool {
+  every at in 0..held.size { not bench.matches_first(all_but(held, at)) }
+}
+
+// A variable may hold another circumstance's text, as $HOME holds the user's name, so that lookups
+// of different kinds cancel each other. This releases together those whose rows the real builds
+// erase. The repair is tangled if any such are still held.
+fn untangle(bench: Bench, take held: List<Lookup>) -> (List<Lookup>, Bool) {
+  claim if bench.matches_first(old held) { bench.matches_first(result.0) }
+  claim if needs_each(bench, old held) { needs_each(bench, result.0) }
+  claim every lookup in result.0 { (old held).has(lookup) }
+
+  kinds = groups.circumstances(held)
+  if kinds.size < 2 or not kinds.any(kind => kind is :variable(_)) { return (held, false) }
+
+  erased = routes.erased(bench, held)
+  var fewer = copy held
+  for group in groups.across_circumstances(erased) { fewer = release(bench, fewer, group) }
+  if fewer.size < held.size { held = minimal(bench, fewer) }
+
+  is_tangled = without(held, erased).size < held.size
+  (held, is_tangled)
+}
+
+fn minimal(bench: Bench, suspects: [Lookup]) -> List<Lookup> {
   // Holding the result is enough.
   claim bench.matches_first(result)
 
@@ -35,7 +72,7 @@ pub fn minimal(bench: Bench, suspects: [Lookup]) -> List<Lookup> {
 }
 
 // Stops holding a group, if the outputs still match without it.
-pub fn release(bench: Bench, take held: List<Lookup>, group: [Lookup]) -> List<Lookup> {
+fn release(bench: Bench, take held: List<Lookup>, group: [Lookup]) -> List<Lookup> {
   claim if bench.matches_first(old held) { bench.matches_first(result) }
   claim result.size <= old held.size and every lookup in result { (old held).has(lookup) }
 
@@ -64,7 +101,7 @@ fn release_each(bench: Bench, lookups: [Lookup]) -> List<Lookup> {
   held
 }
 
-pub fn all_but(lookups: [Lookup], at: Size) -> List<Lookup> {
+fn all_but(lookups: [Lookup], at: Size) -> List<Lookup> {
   claim result == lookups[..at] + lookups[at + 1..]
 
   var rest = copy lookups

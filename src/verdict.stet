@@ -37,6 +37,11 @@ pub type Reason =
   | kept_by_second  // the repair goes the first build's way, which erases it
   | joint           // another cause repairs its rows, apart from those that are ignored
 
+// Whether a lookup only scrubs, or is known to be scrubbed.
+pub fn Verdict.is_scrub(self, lookup: Lookup) -> Bool {
+  @scrubbers.has(lookup) or @scrubbed.has(lookup)
+}
+
 pub fn Verdict.further_lookups(self, reason: Reason) -> List<Lookup> {
   @further.filter_map(each => if each.reason == reason { each.lookup } else { none })
 }
