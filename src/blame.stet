@@ -24,7 +24,7 @@ import ./repair { without }
 import ./route_choice
 import ./routes
 import ./scrubbers
-import ./scrubbing
+import ./scrubbed_lookups
 import ./sites { Lookup }
 import ./switches
 import ./verdict { Further, Verdict }
@@ -58,8 +58,8 @@ pub fn assign(bench: Bench, actual: Divergence, spare: [Lookup] = []) -> Verdict
   // 3. Clear scrubbers and scrubbed lookups, which a repair holds if their `replace` also scrubs
   // one that leaks. They may have done a real cause's part of the repair, so blame what they mask.
   note_scrubbed(edit verdict, held)
-  with_masked = bench.in_order(verdict.causes + masks.masked(bench, actual, verdict))
-  verdict.causes = without_scrubs(verdict, with_masked)
+  verdict.causes.append(masks.masked(bench, actual, verdict))
+  verdict.causes = without_scrubs(verdict, bench.in_order(verdict.causes))
 
   // 4. If nothing is left, the repair matched by coincidence, so the traces decide.
   if verdict.causes.is_empty() { blame_all_reaching(edit verdict, bench, actual) }
@@ -218,13 +218,13 @@ fn from_repair(bench: Bench, actual: Divergence, held: [Lookup]) -> Verdict {
   claim result.held == held
   claim every cause in result.causes { held.has(cause) and actual.reaches_output(cause) }
 
-  scrubs = scrubbing.find(bench.book, bench.goal, bench.ignored)
+  scrubbing = scrubbed_lookups.find(bench.book, bench.goal, bench.ignored)
   Verdict {
     causes: held.filter(lookup => actual.reaches_output(lookup)),
     held,
     scrubbers: scrubbers.find(bench.book, bench.goal, bench.ignored),
-    repaired: if held.is_empty() { none } else { scrubs?.book_for(bench, held) },
-    scrubbing: scrubs,
+    repaired: if held.is_empty() { none } else { scrubbing?.book_for(bench, held) },
+    scrubbing,
   }
 }
 

@@ -3,7 +3,7 @@ import ./environment { Environments, Question }
 import ./expressions { Expression, Place, Reader, SyntaxError }
 import ./folder { Folder, is_valid_name }
 import ./outline { Entry }
-import ./scrubs { Scrubs }
+import ./mending { Scrubs }
 import ./statements { Statement }
 import ./trace { Key }
 

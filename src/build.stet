@@ -6,7 +6,7 @@ import ./expressions { Expression, Place, Stage }
 import ./folder { is_valid_name }
 import ./ledger { Ledger }
 import ./lines
-import ./scrubs { Scrubbed, Tally }
+import ./mending { Scrubbed, Tally }
 import ./sites { Lookup, Site }
 import ./statements { Statement }
 import ./trace { Action, Key, Step, StepId }

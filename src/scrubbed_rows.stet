@@ -6,10 +6,9 @@ import ./build { Mix }
 import ./environment { Circumstance }
 import ./expressions { Place }
 import ./groups
-import ./lineage
-import ./lines
+import ./mending { Scrub, Scrubs, Tally }
+import ./replaces { Replace, Row }
 import ./rows { Label }
-import ./scrubs { Scrub, Scrubs, Tally }
 import ./trace { Key, Step, StepId }
 
 type Kinds = List<Circumstance>
@@ -28,10 +27,10 @@ pub fn find(book: Book, straight: Book?, goal: Str, mix: fn([Circumstance]) -> M
 pub fn in_second(book: Book, goal: Str) -> Scrubs {
   var found = Found {}
   own = found.search(book, goal, kinds => :experiment(copy kinds, Set()))
-  for place, ones in own.rows {
+  for place, ones in own.entries {
     edit scrub = found.scrubs.get(place) else continue
-    for row in ones {
-      if row.is_changed() and found.spots.add(row.spot) { _ = scrub.results.add(row.made) }
+    for entry in ones {
+      if entry.row.is_changed() and found.spots.add(entry.spot) { scrub.add_result(entry.row.made) }
     }
   }
 
@@ -41,40 +40,35 @@ pub fn in_second(book: Book, goal: Str) -> Scrubs {
 // A row of the input of one `replace` step.
 data Spot { key: Key, row: Size }
 
-data Row { spot: Spot, origin: Label?, sought: Text, new: Text, given: Text, made: Text }
+// A row, with where it came from and what its `replace` was told.
+data Entry { spot: Spot, origin: Label?, sought: Text, new: Text, row: Row }
 
-fn Row.is_changed(self) -> Bool { @given != @made }
-
-fn Row.match_count(self) -> Size {
-  if @sought.is_empty() { 0 } else { @given.count(@sought) }
+fn Entry.match_count(self) -> Size {
+  if @sought.is_empty() { 0 } else { @row.given.count(@sought) }
 }
 
-fn Row.has_either(self, other: Row) -> Bool {
-  @given.contains(@sought) or @given.contains(other.sought)
+fn Entry.has_either(self, other: Entry) -> Bool {
+  @row.given.contains(@sought) or @row.given.contains(other.sought)
 }
 
 // One build, with the rows that went into each `replace`.
-type Survey { steps: List<Step>, lineage: List<List<rows.Row>>, rows: Map<Place, List<Row>> }
+type Survey { steps: List<Step>, lineage: List<List<rows.Row>>, entries: Map<Place, List<Entry>> }
 
 // Returns none if this mixture doesn't build. `ids` numbers the steps of all the surveys.
 fn survey(book: Book, goal: Str, mix: Mix, edit ids: Map<Key, Size>) -> Survey? {
   steps = build.traced_with_operands(book, mix, goal) catch _ { return none }
   labeled = rows.rows_of(steps, steps.map(step => copy ids.get_or_insert(step.key, ids.size)))
-  var by_place = Map<Place, List<Row>>()
-  for step in steps {
-    if step.action is not :filter(:replace) { continue }
-
-    [sought, new] = lineage.arguments(steps, step) else panic("replace has two arguments")
-    input = step.operands[0]
+  var by_place = Map<Place, List<Entry>>()
+  for each in replaces.all(steps) {
+    Replace { step, sought, new, .. } = each
     edit known = by_place.get_or_insert(step.key.site.place, [])
-    for row, given in lines.split(input.text(steps)) {
-      origin: Label? = if input is :made_by(id) { labeled[id][row].origin } else { none }
-      made = given.replace(sought, new)
-      known.push(Row { spot: Spot { key: step.key, row }, origin, sought, new, given, made })
+    for at, row in take each.rows() {
+      origin: Label? = if step.operands[0] is :made_by(id) { labeled[id][at].origin } else { none }
+      known.push(Entry { spot: Spot { key: step.key, row: at }, origin, sought, new, row })
     }
   }
 
-  Survey { steps, lineage: labeled, rows: by_place }
+  Survey { steps, lineage: labeled, entries: by_place }
 }
 
 type Found { scrubs: Scrubs = Map(), spots: Set<Spot> = Set() }
@@ -82,7 +76,7 @@ type Found { scrubs: Scrubs = Map(), spots: Set<Spot> = Set() }
 fn Found.search(edit self, book: Book, goal: Str, mix: fn([Circumstance]) -> Mix) -> Survey {
   var ids = Map<Key, Size>()
   own = survey(book, goal, mix([]), edit ids)
-    else return Survey { steps: [], lineage: [], rows: Map() }
+    else return Survey { steps: [], lineage: [], entries: Map() }
 
   asked = groups.circumstances(own.steps.filter_map(step => step.lookup()))
   var tried = Set<Kinds>(), involved = Map<Place, Kinds>()
@@ -97,13 +91,13 @@ fn Found.search(edit self, book: Book, goal: Str, mix: fn([Circumstance]) -> Mix
     asked.filter(kind => involved.any((_, kinds) => kinds.has(kind))),
     book.environments.circumstances(),
   ]
-  for place, ones in own.rows {
+  for place, ones in own.entries {
     parts: List<Kinds> = (copy involved.get(place) else []).map(kind => [kind])
     for kinds in groups.unions(parts) + copy widest {
       if kinds.is_empty() or not tried.add(kinds) { continue }
 
       _ = @compare(own, survey(book, goal, mix(kinds), edit ids) else continue)
-      if ones.all(row => not row.is_changed() or @spots.has(row.spot)) { break }
+      if ones.all(entry => not entry.row.is_changed() or @spots.has(entry.spot)) { break }
     }
   }
 
@@ -113,9 +107,9 @@ fn Found.search(edit self, book: Book, goal: Str, mix: fn([Circumstance]) -> Mix
 // Notes the rows that are scrubbed between two builds. Returns each `replace` that looks for
 // another text in them, or finds it more or less often.
 fn Found.compare(edit self, own: Survey, other: Survey) -> Set<Place> {
-  var involved = Set<Place>(), scrubbed = Set<Spot>(), unfinished = List<(read Row, read Row)>()
-  for place, ones in own.rows {
-    others = other.rows.get(place) else continue
+  var involved = Set<Place>(), scrubbed = Set<Spot>(), unfinished = List<(read Entry, read Entry)>()
+  for place, ones in own.entries {
+    others = other.entries.get(place) else continue
     for (at, other_at) in pairs(ones, others) {
       one = ones[at]
       partner = others[other_at]
@@ -123,8 +117,8 @@ fn Found.compare(edit self, own: Survey, other: Survey) -> Set<Place> {
         _ = involved.add(place)
       }
 
-      if one.given == partner.given { continue }
-      if one.made == partner.made {
+      if one.row.given == partner.row.given { continue }
+      if one.row.made == partner.row.made {
         _ = scrubbed.add(one.spot)
         @add(one, partner)
       } else {
@@ -134,7 +128,7 @@ fn Found.compare(edit self, own: Survey, other: Survey) -> Set<Place> {
   }
 
   // A later `replace` may finish the job.
-  if own.rows.size > 1 and not unfinished.is_empty() and not scrubbed.is_empty() {
+  if own.entries.size > 1 and not unfinished.is_empty() and not scrubbed.is_empty() {
     earlier = own.spots_behind(scrubbed)
     for (one, partner) in unfinished {
       if earlier.has(one.spot) { @add(one, partner) }
@@ -144,26 +138,27 @@ fn Found.compare(edit self, own: Survey, other: Survey) -> Set<Place> {
   involved
 }
 
-fn Found.add(edit self, one: Row, other: Row) {
+fn Found.add(edit self, one: Entry, other: Entry) {
   // A `replace` needs no help if it looks for a constant, or could find nothing either way.
   if one.sought == other.sought { return }
   if not (one.has_either(other) or other.has_either(one)) { return }
 
   _ = @spots.add(one.spot)
-  edit scrub = @scrubs.get_or_insert(one.spot.key.site.place, Scrub {})
-  scrub.results.extend([one.made, other.made])
-  _ = scrub.alternatives.get_or_insert(one.sought, Set()).add(other.sought)
-  _ = scrub.alternatives.get_or_insert(other.sought, Set()).add(one.sought)
+  edit scrub = @scrubs.get_or_insert(one.spot.key.site.place, Scrub())
+  scrub.add_result(one.row.made)
+  scrub.add_result(other.row.made)
+  scrub.add_alternatives(one.sought, other.sought)
 }
 
 fn Found.with_lookalikes(self, own: Survey) -> Scrubs {
   var all = copy @scrubs
-  for place, ones in own.rows {
+  for place, ones in own.entries {
     edit scrub = all.get(place) else continue
     var tally = Tally()
-    for row in ones {
-      turn = scrub.next_turn(edit tally, row.given, scrub.search(row.sought, row.new)) else continue
-      if not @spots.has(row.spot) { _ = scrub.lookalikes.add(turn) }
+    for entry in ones {
+      turn = scrub.next_turn(edit tally, entry.row.given, scrub.search(entry.sought, entry.new))
+        else continue
+      if not @spots.has(entry.spot) { scrub.add_lookalike(turn) }
     }
   }
 
@@ -192,7 +187,7 @@ fn Survey.spots_behind(self, spots: Set<Spot>) -> Set<Spot> {
 
 // The positions of the rows that stand for each other. Something else may have added or moved rows,
 // or picked another target for them, so those with the most in common are paired first.
-fn pairs(ones: [Row], others: [Row]) -> List<(Size, Size)> {
+fn pairs(ones: [Entry], others: [Entry]) -> List<(Size, Size)> {
   shared = targets(ones).intersection(targets(others))
   var pairing = Pairing {
     ones,
@@ -201,33 +196,33 @@ fn pairs(ones: [Row], others: [Row]) -> List<(Size, Size)> {
     other_left: List.filled_by(others.size, at => at),
   }
 
-  pairing.by(row => (row.origin, scope(row, shared), row.given))
-  pairing.by(row => (row.origin, scope(row, shared), row.made))
-  pairing.by(row => (none, scope(row, shared), row.given))
-  pairing.by(row => (none, scope(row, shared), row.made))
-  pairing.by(row => (row.origin, scope(row, shared), ""))
+  pairing.by(entry => (entry.origin, scope(entry, shared), entry.row.given))
+  pairing.by(entry => (entry.origin, scope(entry, shared), entry.row.made))
+  pairing.by(entry => (none, scope(entry, shared), entry.row.given))
+  pairing.by(entry => (none, scope(entry, shared), entry.row.made))
+  pairing.by(entry => (entry.origin, scope(entry, shared), ""))
   pairing.pairs
 }
 
-fn targets(all: [Row]) -> Set<Text> { Set.of(all.map(row => row.spot.key.site.target)) }
+fn targets(all: [Entry]) -> Set<Text> { Set.of(all.map(entry => entry.spot.key.site.target)) }
 
 // The targets that just one build made are taken together.
-fn scope(row: Row, shared: Set<Text>) -> Text {
-  if shared.has(row.spot.key.site.target) { row.spot.key.site.target } else { "" }
+fn scope(entry: Entry, shared: Set<Text>) -> Text {
+  if shared.has(entry.spot.key.site.target) { entry.spot.key.site.target } else { "" }
 }
 
 type Likeness = (Label?, Text, Text)
 
 type Pairing {
-  ones: [Row],
-  others: [Row],
+  ones: [Entry],
+  others: [Entry],
   own_left: List<Size>,
   other_left: List<Size>,
   pairs: List<(Size, Size)> = [],
 }
 
 // Pairs the remaining rows that are alike, in order.
-fn Pairing.by(edit self, likeness: fn(Row) -> Likeness) {
+fn Pairing.by(edit self, likeness: fn(Entry) -> Likeness) {
   var spare = Map<Likeness, List<Size>>(), left = List<Size>()
   for at in reverse @other_left { spare.get_or_insert(likeness(@others[at]), []).push(at) }
   for at in @own_left {

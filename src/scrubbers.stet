@@ -4,10 +4,8 @@ import ./book { Book }
 import ./build
 import ./detours
 import ./divergence { Divergence, Ending, Pair }
-import ./filters { Filter }
 import ./ignoring { Ignored }
-import ./lineage
-import ./lines
+import ./replaces { Replace, Row }
 import ./sites { Lookup, Site }
 import ./trace { Key, Step }
 
@@ -19,8 +17,7 @@ pub fn find(book: Book, goal: Str, ignored: Ignored = Ignored {}) -> Scrubbers {
 
   (first, second) = traces(book, goal) else panic("both builds were made")
   var tidy = tidy_sites(first, second)
-  others = replace_steps(second)
-  detoured = replace_steps(first).keys().filter(site => not others.has(site))
+  detoured = replace_sites(first).difference(replace_sites(second)).keys()
   if not detoured.is_empty() {
     straight = detours.removed(book, goal, detoured) catch _ { panic("the first build was made") }
     if traces(straight, goal) is some((one, other)) {
@@ -51,13 +48,17 @@ fn traces(book: Book, goal: Str) -> (List<Step>, List<Step>)? {
   (first, build.traced_with_operands(book, :second, goal) catch _ { return none })
 }
 
+fn replace_sites(steps: [Step]) -> Set<Site> {
+  Set.of(replaces.all(steps).map(each => each.step.key.site))
+}
+
 // Each `replace` that both builds ran, and that makes no difference of its own.
 fn tidy_sites(first: [Step], second: [Step]) -> Set<Site> {
-  others = replace_steps(second)
+  others = replaces.all(second).group_by(each => each.step.key.site)
   var tidy = Set<Site>()
-  for site, one in replace_steps(first) {
+  for site, one in replaces.all(first).group_by(each => each.step.key.site) {
     other = others.get(site) else continue
-    if changed_rows_agree(rows(first, one), rows(second, other)) { _ = tidy.add(site) }
+    if changed_rows_agree(rows(one), rows(other)) { _ = tidy.add(site) }
   }
 
   tidy
@@ -96,43 +97,18 @@ fn without_sought(steps: [Step], sites: Set<Site>) -> List<Step> {
   all
 }
 
-// The steps of each `replace`, which has several if it's in a loop.
-fn replace_steps(steps: [Step]) -> Map<Site, List<Size>> {
-  var positions = Map<Site, List<Size>>()
-  for at, step in steps {
-    if step.action is :filter(:replace) { positions.get_or_insert(step.key.site, []).push(at) }
-  }
-
-  positions
-}
-
-// A row as it goes into a `replace`, and as it comes out.
-data Row { given: Text, made: Text }
-
-fn Row.is_changed(self) -> Bool { @given != @made }
-
-fn rows(steps: [Step], positions: [Size]) -> List<Row> {
-  positions.flat_map(at => {
-    arguments = lineage.arguments(steps, steps[at])
-    lines.split(steps[at].operands[0].text(steps)).map(row => {
-      given = "{row}\n"
-      Row { given, made: Filter.replace.apply(given, arguments) }
-    })
-  })
-}
+fn rows(rounds: [Replace]) -> List<Row> { rounds.flat_map(each => each.rows()) }
 
 // Whether every row that either build changes comes out the same in the other.
 fn changed_rows_agree(ones: [Row], others: [Row]) -> Bool {
-  if ones.size == others.size and every at, one in ones { one.agrees_with(others[at]) } {
-    return true
-  }
+  if ones.size == others.size and every at, one in ones { agree(one, others[at]) } { return true }
 
   // Something else may have added or moved rows. A row that goes in the same is the same row.
   var spare = Map<Text, List<Row>>(), rest: List<List<Row>> = [[], []]
   for row in reverse others { spare.get_or_insert(row.given, []).push(row) }
   for one in ones {
     match spare.get_or_insert(one.given, []).pop() {
-      some(other) => if not one.agrees_with(other) { return false }
+      some(other) => if not agree(one, other) { return false }
       none => rest[0].push(one)
     }
   }
@@ -141,8 +117,8 @@ fn changed_rows_agree(ones: [Row], others: [Row]) -> Bool {
   has_results(rest[0], of: rest[1]) and has_results(rest[1], of: rest[0])
 }
 
-fn Row.agrees_with(self, other: Row) -> Bool {
-  @made == other.made or not (@is_changed() or other.is_changed())
+fn agree(one: Row, other: Row) -> Bool {
+  one.made == other.made or not (one.is_changed() or other.is_changed())
 }
 
 // Whether each changed row of `of` has a row of its own here that comes out the same.

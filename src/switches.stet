@@ -4,6 +4,7 @@
 import ./divergence { Divergence, Pair }
 import ./experiment { Bench }
 import ./groups { by_place }
+import ./mending
 import ./remains { Second }
 import ./repair { without }
 import ./route_choice
@@ -32,7 +33,7 @@ pub fn find(bench: Bench, actual: Divergence, verdict: Verdict) -> List<Further>
 
   // A scrubber that steers is released, and its rows may also have stamps that are held.
   var eager = copy book
-  for _, edit scrub in eager.scrubs { scrub.takes_any_row = true }
+  mending.extend_to_any_row(edit eager.scrubs)
   var found = needed(bench.with_book(eager), without(base, candidates), candidates)
   if found.lookups.is_empty() { return [] }
 

@@ -4,7 +4,7 @@ import ./divergence { Ending, Pair }
 import ./environment { Circumstance }
 import ./experiment { Bench }
 import ./scrubbers { Scrubbers }
-import ./scrubbing { Scrubbing }
+import ./scrubbed_lookups { Scrubbing }
 import ./sites { Lookup }
 import ./ways { Erasures }
 

@@ -7,7 +7,7 @@ import ./lines
 pub type Scrubs = Map<Place, Scrub>
 
 // What's known about one `replace`, over all its targets and rounds.
-pub data Scrub {
+pub type Scrub {
   // What the scrubbed rows come out as.
   results: Set<Text> = Set(),
   // For each text that's looked for, what other builds look for in the same rows.
@@ -16,6 +16,24 @@ pub data Scrub {
   lookalikes: Set<Turn> = Set(),
   // Whether a row that only has another build's text is scrubbed, whatever else has changed in it.
   takes_any_row: Bool = false,
+}
+
+pub fn Scrub.new() -> Scrub { Scrub {} }
+
+pub fn Scrub.add_result(edit self, made: Text) { _ = @results.add(made) }
+
+// Notes that two builds look for these texts in the same row.
+pub fn Scrub.add_alternatives(edit self, one: Text, other: Text) {
+  _ = @alternatives.get_or_insert(one, Set()).add(other)
+  _ = @alternatives.get_or_insert(other, Set()).add(one)
+}
+
+pub fn Scrub.add_lookalike(edit self, turn: Turn) { _ = @lookalikes.add(turn) }
+
+// For an experiment that also changes other stamps in the scrubbed rows, so that those can't be
+// known by their results.
+pub fn extend_to_any_row(edit scrubs: Scrubs) {
+  for _, edit scrub in scrubs { scrub.takes_any_row = true }
 }
 
 // A result, and how many earlier rows could have come out as it.

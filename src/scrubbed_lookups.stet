@@ -9,11 +9,11 @@ import ./environment { Setting }
 import ./experiment { Bench }
 import ./groups
 import ./ignoring { Ignored }
-import ./lineage
 import ./repair { without }
+import ./replaces
 import ./scrubbed_rows
 import ./sites { Lookup }
-import ./trace { Key, Step }
+import ./trace { Key }
 
 pub type Scrubbing {
   pub readonly first: Footing,
@@ -31,22 +31,19 @@ pub type Footing {
   real: Record,
 }
 
-type Record { output: Text, replaces: Map<Key, Replace> }
-data Replace { sought: Text, made: Text }
+// What's kept of a real build's trace.
+type Record { output: Text, replaces: Map<Key, Outcome> }
+data Outcome { sought: Text, made: Text }
 
 fn Record.new(book: Book, mix: Mix, goal: Text, ignored: Ignored) -> Record {
   steps = build.traced_with_operands(book, mix, goal) catch _ { panic("both builds were made") }
-  var replaces = Map<Key, Replace>()
-  for step in steps {
-    if step.action is :filter(:replace) { replaces[step.key] = Replace(steps, step) }
+  var outcomes = Map<Key, Outcome>()
+  for each in replaces.all(steps) {
+    outcomes[each.step.key] = Outcome { sought: each.sought, made: each.step.value }
   }
 
   // A source file has no steps.
-  Record { output: ignored.other_rows(steps.last()?.value else ""), replaces }
-}
-
-fn Replace.new(steps: [Step], step: Step) -> Replace {
-  Replace { sought: lineage.arguments(steps, step)[0], made: step.value }
+  Record { output: ignored.other_rows(steps.last()?.value else ""), replaces: outcomes }
 }
 
 // Returns none if no `replace` needs a lookup's help to scrub a row.
@@ -160,13 +157,13 @@ pub fn Scrubbing.ending(self, lookup: Lookup) -> Ending? {
 
 fn Footing.ending(self, lookup: Lookup) -> Ending? {
   steps = build.traced_with_operands(@book, @changing([lookup]), @goal) catch _ { return none }
-  by = try steps.last_where(step => {
-    if step.mended.is_empty() { return false }
+  all = replaces.all(steps)
+  by = try all.last_where(changed => {
+    if changed.step.mended.is_empty() { return false }
 
-    real = @real.replaces.get(step.key) else return false
-    changed = Replace(steps, step)
-    changed.made == real.made or changed.sought == real.sought
+    real = @real.replaces.get(changed.step.key) else return false
+    changed.step.value == real.made or changed.sought == real.sought
   })
 
-  :evened_out(Pair { key: by.key, action: by.action })
+  :evened_out(Pair { key: by.step.key, action: by.step.action })
 }
