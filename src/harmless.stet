@@ -7,8 +7,8 @@ import ./endings { Endings }
 import ./experiment { Bench }
 import ./groups { by_place }
 import ./inquiry { Inquiry }
-import ./remains { Second }
 import ./repair { without }
+import ./second_build { Second }
 import ./sites { Lookup }
 import ./verdict { Verdict }
 

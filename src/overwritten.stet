@@ -4,8 +4,9 @@ import ./divergence { Divergence, Ending }
 import ./endings
 import ./experiment { Bench }
 import ./groups
-import ./remains { Second }
 import ./repair { without }
+import ./rows
+import ./second_build { Second }
 import ./sides { Sides }
 import ./sites { Lookup }
 import ./verdict { Verdict }
@@ -57,7 +58,7 @@ fn is_kept(bench: Bench, held: [Lookup], changed: [Lookup], lookups: [Lookup]) -
   own = bench.trace_with_operands(held, Map()) else return true
   other = bench.trace_with_operands(changed, Map()) else return true
   output = own[own.size - 1].value
-  lost = remains.own_rows(output, other[other.size - 1].value)
+  lost = rows.own_texts(output, other[other.size - 1].value)
   if lost.is_empty() { return false }
 
   both = Divergence(other, own)

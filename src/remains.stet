@@ -1,19 +1,14 @@
 // A step only erases a difference in the build that runs it. A repair goes the first build's way,
 // so it can't tell what the second one does. This asks what remains in the real outputs.
-import ./book { Book }
-import ./detours
 import ./divergence { Divergence, Pair }
 import ./experiment { Bench }
 import ./groups { by_place }
-import ./lines
 import ./repair { without }
 import ./route_choice
 import ./routes
-import ./rows
-import ./scrubbed_rows
+import ./second_build { Second }
 import ./sides { Sides }
 import ./sites { Lookup }
-import ./trace { Step }
 import ./verdict { Further, Verdict }
 import ./ways
 
@@ -36,7 +31,7 @@ pub fn kept_by_second(bench: Bench, actual: Divergence, verdict: Verdict) -> Lis
     actual,
     verdict,
     second,
-    doubtful: Set.of(without(candidates, second.canceled(verdict, candidates))),
+    doubtful: Set.of(without(candidates, canceled(scrubbed, verdict, candidates))),
     partners: actual.only_in_second()
       .filter(lookup => not steering.has(lookup) and not bench.pins.has(lookup)),
   }
@@ -104,83 +99,17 @@ fn Search.is_erased(self, lookup: Lookup, in_first: Divergence, route: [Pair]) -
     or @verdict.scrubbing?.ending(lookup) is not none
 }
 
-// The second build, with a book that keeps its scrubbed rows scrubbed. `in_diff` has the rows of
-// its output that the first one's lacks, or has in another order.
-pub type Second {
-  base: read Bench,
-  pub readonly book: Book,
-  steps: List<Step>,
-  output: Text,
-  in_diff: Set<Text>,
-}
-
-pub fn Second.new(bench: Bench) -> Second {
-  from bench
-
-  steps = bench.trace_with_operands([], Map()) else panic("it was built when the bench was made")
-  output: Text = steps.last()?.value else panic("a goal with lookups has steps")
-  in_diff = Set.of(own_rows(output, bench.first_output))
-
-  // A scrub isn't known yet if changing its stamp's circumstance takes the build another way.
-  var book = copy bench.book
-  has_unknown_scrub = steps.any(step => {
-    step.action is :filter(:replace)
-      and not book.scrubs.has(step.key.site.place)
-      and step.operands[1] is :made_by(_)
-      and step.value != step.operands[0].text(steps)
-  })
-
-  if has_unknown_scrub {
-    var straight = detours.with_way(book, steps, _ => true)
-    straight.scrubs.clear()
-    for place, scrub in scrubbed_rows.in_second(straight, bench.goal) {
-      _ = book.scrubs.get_or_insert(place, scrub)
-    }
-  }
-
-  Second { base: bench, book, steps, output, in_diff }
-}
-
-pub fn Second.bench(self) -> Bench {
-  from self
-
-  @base.with_book(@book)
-}
-
-// Whether changing these lookups takes a row of the diff away.
-pub fn Second.loses_row(self, lookups: [Lookup]) -> Bool {
-  changed = @bench().output(lookups, Map()) else return false
-  changed != @output and own_rows(@output, changed).any(row => @in_diff.has(row))
-}
-
-// Whether changing these lookups adds or takes away a row that's in the diff, on either side.
-pub fn Second.changes_diff(self, lookups: [Lookup]) -> Bool {
-  changed = @bench().output(lookups, Map()) else return true
-  if changed == @output { return false }
-
-  in_first = Set.of(own_rows(@base.first_output, @output))
-  (own_rows(@output, changed) + own_rows(changed, @output)).any(
-    row => @in_diff.has(row) or in_first.has(row)
-  )
-}
-
-// Those of the lookups that a cause cancels in this build too, or swaps rows with in a sort.
-fn Second.canceled(self, verdict: Verdict, lookups: [Lookup]) -> List<Lookup> {
+// Those of the lookups that a cause cancels in the second build too, or swaps rows with in a sort.
+fn canceled(second: Bench, verdict: Verdict, lookups: [Lookup]) -> List<Lookup> {
   held =
     without(lookups, without(lookups, verdict.held)).filter(each => not verdict.scrubbed.has(each))
   if held.is_empty() { return [] }
 
-  routes.erased(@base, held) + verdict.canceling_groups.flat_map(group => {
+  routes.erased(second, held) + verdict.canceling_groups.flat_map(group => {
     members = held.filter(lookup => group.has(lookup))
     if members.is_empty() { return [] }
 
-    trial = @base.divergence(group, []) else return members
+    trial = second.divergence(group, []) else return members
     members.filter(lookup => not trial.reaches_output(lookup))
   })
-}
-
-// The rows of one output that another lacks, or has in another order.
-pub fn own_rows(output: Str, other: Str) -> List<Text> {
-  all = lines.split(output)
-  rows.differing_texts(all, lines.split(other)).0.map(at => "{all[at]}")
 }

@@ -85,6 +85,12 @@ pub fn differing_texts(first: [Str], second: [Str]) -> (List<Size>, List<Size>) 
   (positions_where(ones, row => row.differs()), positions_where(others, row => row.differs()))
 }
 
+// The rows of one output that another lacks, or has in another order.
+pub fn own_texts(output: Str, other: Str) -> List<Text> {
+  all = lines.split(output)
+  differing_texts(all, lines.split(other)).0.map(at => "{all[at]}")
+}
+
 // Equal rows are paired, those with the most in common first. A row whose origin has the same text
 // in both builds isn't the one to blame if their order has changed.
 fn compare_rows(edit ones: List<Row>, edit others: List<Row>) {

@@ -3,6 +3,7 @@
 // a row that also holds the time is found too.
 import ./book { Book }
 import ./build { Mix }
+import ./detours
 import ./environment { Circumstance }
 import ./expressions { Place }
 import ./groups
@@ -35,6 +36,24 @@ pub fn in_second(book: Book, goal: Str) -> Scrubs {
   }
 
   found.with_lookalikes(own)
+}
+
+// `in_second` misses a scrub if changing its stamp's circumstance takes the build another way. This
+// adds those, by keeping every build to the way of the second one's steps. It's only worth that
+// search once a lookup's verdict depends on it.
+pub fn complete_second(take book: Book, goal: Str, steps: [Step]) -> Book {
+  has_unknown_scrub = replaces.all(steps).any(each => {
+    not book.scrubs.has(each.step.key.site.place)
+      and each.step.operands[1] is :made_by(_)
+      and each.step.value != each.input
+  })
+
+  if not has_unknown_scrub { return book }
+
+  var straight = detours.with_way(book, steps, _ => true)
+  straight.scrubs.clear()
+  for place, scrub in in_second(straight, goal) { _ = book.scrubs.get_or_insert(place, scrub) }
+  book
 }
 
 // A row of the input of one `replace` step.

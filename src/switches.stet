@@ -5,10 +5,10 @@ import ./divergence { Divergence, Pair }
 import ./experiment { Bench }
 import ./groups { by_place }
 import ./mending
-import ./remains { Second }
 import ./repair { without }
 import ./route_choice
 import ./routes
+import ./second_build { Second }
 import ./sides { Sides }
 import ./sites { Lookup }
 import ./verdict { Further, Verdict }
