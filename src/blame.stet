@@ -299,8 +299,7 @@ fn clear_untried(edit verdict: Verdict, bench: Bench) {
   claim if (old verdict.causes).size > 0 { verdict.causes.size > 0 }
   claim verdict.held == old verdict.held
 
-  untried =
-    verdict.causes.filter(cause => bench.output(without(verdict.held, [cause]), Map()) is none)
+  untried = verdict.causes.filter(cause => bench.output(without(verdict.held, [cause])) is none)
   if untried.is_empty() { return }
 
   kept = without(verdict.causes, routes.erased(bench, untried))
@@ -313,7 +312,7 @@ fn only_leaves_out_lines(bench: Bench, actual: Divergence, held: [Lookup], looku
     and bench.counterparts.of([lookup]).any(other => actual.reaches_output(other))
     and actual.has_loose_end(lookup)
     // It isn't enough that the repair fails to build without it.
-    and bench.output(without(held, [lookup]), Map()) is not none
+    and bench.output(without(held, [lookup])) is not none
 }
 
 proof fn more_are_pinned(lookups: [Lookup], before: Pins, after: Pins) {

@@ -9,39 +9,56 @@ import ./trace { Key }
 
 pub data Rule { place: Place, name: Text, body: List<Statement> }
 
+// An experiment changes a copy of the book, so the large parts that it never changes are shared.
 pub type Book {
-  pub readonly folder: Folder = Folder(),
-  pub environments: Environments = Environments {},
-  // Conditions, names and loops' items that are the same in every build, whatever the recipe says.
-  pub choices: Map<Key, Text> = Map(),
+  pub readonly folder: Frozen<Folder>,
+  pub readonly rules: Frozen<Rules>,
+  lines: Frozen<List<Text>>,
+  pub environments: Environments,
+  // What a statement, a `read` or a `list` is given in every build, in place of its value or name.
+  pub forced: Map<Key, Text> = Map(),
+  // The rows that stay scrubbed in every build, whatever each `replace` is told to look for.
+  pub scrubs: Scrubs = Map(),
+}
+
+pub type Rules {
+  exact: Map<Text, Rule> = Map(),
+  patterns: Map<Text, Rule> = Map(),
   // For a lookup's place, each `replace` whose first argument it's written in, innermost first.
   pub readonly replaces_around: Map<Place, List<Place>> = Map(),
   pub readonly has_replace: Bool = false,
-  // The rows that stay scrubbed in every build, whatever each `replace` is told to look for.
-  pub scrubs: Scrubs = Map(),
-  lines: List<Text>,
-  exact_rules: Map<Text, Rule> = Map(),
-  pattern_rules: Map<Text, Rule> = Map(),
+}
+
+// What's been read of a recipe file so far.
+type Draft {
+  folder: Folder = Folder(),
+  rules: Rules = Rules {},
+  environments: Environments = Environments {},
 }
 
 pub fn parse(text: Str) -> Book {
-  var book = Book { lines: text.lines().map(line => "{line}") }
+  var draft = Draft {}
   for entry in outline.parse(text) {
     var reader = entry.reader()
     place = reader.place()
     match reader.word() {
-      "file" => book.folder.add(book.new_name(edit reader), file_contents(entry))
-      "rule" => book.add_rule(place, book.new_name(edit reader), entry)
-      "vary" => vary(edit book.environments, edit reader, entry)
+      "file" => draft.folder.add(draft.new_name(edit reader), file_contents(entry))
+      "rule" => draft.add_rule(place, draft.new_name(edit reader), entry)
+      "vary" => vary(edit draft.environments, edit reader, entry)
       else => fail entry.error("expected file, rule or vary")
     }
   }
 
-  book
+  Book {
+    folder: Frozen.of(draft.folder),
+    rules: Frozen.of(draft.rules),
+    lines: Frozen.of(text.lines().map(line => "{line}")),
+    environments: draft.environments,
+  }
 }
 
 // Reads the rest of a line that declares a file or a rule.
-fn Book.new_name(self, edit reader: Reader) -> Text {
+fn Draft.new_name(self, edit reader: Reader) -> Text {
   place = reader.place()
   name = reader.plain_string()
   reader.expect_end()
@@ -50,7 +67,7 @@ fn Book.new_name(self, edit reader: Reader) -> Text {
     fail SyntaxError { place, message: "expected a name such as \"a.txt\" or \"src/a.txt\"" }
   }
 
-  if @folder.file(name) is not none or @exact_rules.has(name) or @pattern_rules.has(name) {
+  if @folder.file(name) is not none or @rules.exact.has(name) or @rules.patterns.has(name) {
     fail SyntaxError { place, message: "\"{name}\" is declared twice" }
   }
 
@@ -93,8 +110,8 @@ fn vary(edit environments: Environments, edit reader: Reader, entry: Entry) {
   entry.expect_no_children()
 }
 
-// A rule starts with the variables that `Choice.variables` gives values to.
-fn Book.add_rule(edit self, place: Place, name: Text, entry: Entry) {
+// A rule starts with the variables that `Match.variables` gives values to.
+fn Draft.add_rule(edit self, place: Place, name: Text, entry: Entry) {
   body = match name.count("%") {
     0 => statements.body(entry, ["target"])
     1 => statements.body(entry, ["target", "stem"])
@@ -102,21 +119,21 @@ fn Book.add_rule(edit self, place: Place, name: Text, entry: Entry) {
   }
 
   statements.each_expression(body, expression => @note(expression))
-  edit rules = if name.has('%') { @pattern_rules } else { @exact_rules }
-  rules[name] = Rule { place, name, body }
+  edit known = if name.has('%') { @rules.patterns } else { @rules.exact }
+  known[name] = Rule { place, name, body }
 }
 
 // Outer expressions have to be noted before those inside them.
-fn Book.note(edit self, expression: Expression) {
+fn Draft.note(edit self, expression: Expression) {
   if expression is :environment_variable(_, name) { _ = @environments.mentioned.add(name) }
 
   :pipeline(_, stages) = expression else return
   for stage in stages {
     if stage.filter is not :replace { continue }
-    @has_replace = true
+    @rules.has_replace = true
     stage.arguments[0].each_part(inner => {
       if inner.lookup_place() is some(place) {
-        @replaces_around.get_or_insert(place, []).insert(0, stage.place)
+        @rules.replaces_around.get_or_insert(place, []).insert(0, stage.place)
       }
     })
   }
@@ -125,28 +142,28 @@ fn Book.note(edit self, expression: Expression) {
 pub fn Book.line(self, number: Int) -> Str { @lines[number - 1] }
 
 pub fn Book.default_target(self) -> Text? {
-  for name, _ in @exact_rules { return name }
+  for name, _ in @rules.exact { return name }
   none
 }
 
 // The rule that builds a target, with what its % stands for.
-pub data Choice { rule: read Rule, target: Text, stem: Text? }
+pub data Match { rule: read Rule, target: Text, stem: Text? }
 
-pub fn Choice.variables(self) -> List<Text> {
+pub fn Match.variables(self) -> List<Text> {
   if @stem is some(stem) { [@target, stem] } else { [@target] }
 }
 
 // An exact rule wins. Next is the pattern with the shortest stem, and then the one that's first.
-pub fn Book.rule_for(self, target: Str) -> Choice? {
+pub fn Book.rule_for(self, target: Str) -> Match? {
   from self
-  claim if result is some(choice) { choice.target == target }
+  claim if result is some(found) { found.target == target }
 
-  if @exact_rules.get(target) is some(rule) { return Choice { rule, target, stem: none } }
+  if @rules.exact.get(target) is some(rule) { return Match { rule, target, stem: none } }
 
-  var best: Choice? = none, best_size = Int.max_value()
-  for pattern, rule in @pattern_rules {
+  var best: Match? = none, best_size = Int.max_value()
+  for pattern, rule in @rules.patterns {
     if stem_of(pattern, target) is some(stem) and stem.size < best_size {
-      best = Choice { rule, target, stem }
+      best = Match { rule, target, stem }
       best_size = stem.size
     }
   }

@@ -8,8 +8,8 @@ fn rules(names: [Str]) -> Book {
 }
 
 fn chosen(book: Book, target: Str) -> Text? {
-  choice = try book.rule_for(target)
-  "{choice.rule.name} {choice.variables().join(" ")}"
+  found = try book.rule_for(target)
+  "{found.rule.name} {found.variables().join(" ")}"
 }
 
 test "a file keeps every byte after its bar and one space" {

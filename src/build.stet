@@ -1,6 +1,6 @@
 // Runs recipes. A recipe finds its dependencies as it goes: `read` pauses it, and builds the
 // target that it names.
-import ./book { Book, Choice }
+import ./book { Book, Match }
 import ./environment { Circumstance, Question }
 import ./expressions { Expression, Place, Stage }
 import ./folder { is_valid_name }
@@ -34,9 +34,6 @@ pub data BuildError { site: Site?, problem: Problem }
 // and the second for the rest. A lookup that's flipped gets the other one's answer.
 pub type Mix = first | second | experiment(same: List<Circumstance>, flipped: Set<Lookup>)
 
-// What a statement, a `read` or a `list` is given in an experiment, in place of its value or name.
-pub type Choices = Map<Key, Text>
-
 pub data Run {
   outputs: List<Text>,  // the contents of each goal
   built: List<Text>,    // the targets, in the order in which they were finished
@@ -52,7 +49,6 @@ type Builder {
   book: read Book,
   mix: read Mix,
   detail: Detail,
-  choices: Choices = Map(),
   ledger: Ledger = Ledger(),
   lookups: Set<Lookup> = Set(),
   steps: List<Step> = [],
@@ -89,10 +85,10 @@ fn Frame.site(self, place: Place) -> Site { Site { target: @target, place } }
 
 fn Frame.key(self, place: Place) -> Key { Key { site: @site(place), iterations: @iterations } }
 
-pub fn run(book: Book, mix: Mix, goals: [Text], take choices: Choices = Map()) -> Run {
+pub fn run(book: Book, mix: Mix, goals: [Text]) -> Run {
   claim if succeeds { result.outputs.size == goals.size }
 
-  var builder = Builder { book, mix, detail: :output, choices }, outputs = List<Text>()
+  var builder = Builder { book, mix, detail: :output }, outputs = List<Text>()
   for goal in goals { outputs.push(builder.contents(goal, none)) }
   Run {
     outputs,
@@ -109,13 +105,8 @@ pub fn traced(book: Book, mix: Mix, goal: Text) -> List<Step> {
   builder.steps
 }
 
-pub fn traced_with_operands(
-  book: Book,
-  mix: Mix,
-  goal: Text,
-  take choices: Choices = Map(),
-) -> List<Step> {
-  var builder = Builder { book, mix, detail: :operands, choices }
+pub fn traced_with_operands(book: Book, mix: Mix, goal: Text) -> List<Step> {
+  var builder = Builder { book, mix, detail: :operands }
   _ = builder.contents(goal, none)
   builder.steps
 }
@@ -172,7 +163,7 @@ fn Builder.make(edit self, target: Text, reader: Site?) {
   if target.size > max_name_bytes { fail BuildError { site: reader, problem: :long_name } }
   if not is_valid_name(target) { fail BuildError { site: reader, problem: :bad_name(target) } }
   book = @book
-  choice = book.rule_for(target)
+  matched = book.rule_for(target)
     else fail BuildError { site: reader, problem: :no_such_file(target) }
 
   match @ledger.start(target) {
@@ -180,7 +171,7 @@ fn Builder.make(edit self, target: Text, reader: Site?) {
     :in_progress => fail BuildError { site: reader, problem: :cycle(@cycle_through(target)) }
     :started => {
       if @ledger.jobs.size > max_chain { fail BuildError { site: reader, problem: :endless_chain } }
-      contents = @follow_recipe(choice)
+      contents = @follow_recipe(matched)
       @ledger.finish(contents)
     }
   }
@@ -191,17 +182,17 @@ fn Builder.cycle_through(self, target: Text) -> List<Text> {
   @ledger.jobs[start..].map(job => job.target) + [target]
 }
 
-fn Builder.follow_recipe(edit self, choice: Choice) -> Text {
-  proved require @ledger.is_running(choice.target)
-  proved require @ledger.started.has(choice.target) and not @followed.has(choice.target)
+fn Builder.follow_recipe(edit self, matched: Match) -> Text {
+  proved require @ledger.is_running(matched.target)
+  proved require @ledger.started.has(matched.target) and not @followed.has(matched.target)
 
-  @followed = proof_only(@followed + [choice.target])
-  variables = choice.variables().map(text => Value { text: "{text}\n" })
-  var frame = Frame { target: choice.target, variables }
-  @run_block(edit frame, choice.rule.body, none)
+  @followed = proof_only(@followed + [matched.target])
+  variables = matched.variables().map(text => Value { text: "{text}\n" })
+  var frame = Frame { target: matched.target, variables }
+  @run_block(edit frame, matched.rule.body, none)
 
-  finished = @record(frame, choice.rule.place, :finish, frame.output, frame.output_steps)
-  if finished.step is some(step) { @finish_steps[choice.target] = step }
+  finished = @record(frame, matched.rule.place, :finish, frame.output, frame.output_steps)
+  if finished.step is some(step) { @finish_steps[matched.target] = step }
   finished.text
 }
 
@@ -242,7 +233,7 @@ fn Builder.run_statement(edit self, edit frame: Frame, statement: Statement) {
       frame.output = value.text
     }
     :branch(place, condition, then, otherwise) => {
-      value = @choose(frame, place, condition)
+      value = @evaluate_or_force(frame, place, condition)
       holds = not value.text.is_empty()
       decision = @record(frame, place, :branch, if holds { "yes\n" } else { "no\n" }, [value.step])
       @record_operand(decision, value)
@@ -262,7 +253,7 @@ fn Builder.pass_on(
 ) -> Value {
   proved require @ledger.is_running(frame.target)
 
-  Value { text, step } = @choose(frame, place, expression)
+  Value { text, step } = @evaluate_or_force(frame, place, expression)
   @record(frame, place, action, text, [step])
 }
 
@@ -276,10 +267,10 @@ fn Builder.run_loop(
   proved require @ledger.is_running(frame.target)
   claim frame.target == old frame.target
 
-  items = @choose(frame, place, over)
+  items = @evaluate_or_force(frame, place, over)
   for round, line in lines.split(items.text) {
     frame.iterations.push(round)
-    text = @choice(frame, place) else "{line}\n"
+    text = @forced(frame, place) else "{line}\n"
     item = @record(frame, place, :loop_item, text, [items.step])
     guard = item.step
     frame.variables.push(item)
@@ -306,7 +297,7 @@ fn Builder.evaluate(edit self, frame: Frame, expression: Expression) -> Value {
     :environment_variable(place, name) => @ask(frame, place, :variable(name), none)
     :listing(place, name) => @list_folder(frame, place, name)
     :contents(place, name) => {
-      operand = @choose(frame, place, name)
+      operand = @evaluate_or_force(frame, place, name)
       @read_file(frame, place, operand)
     }
     :pipeline(source, stages) => {
@@ -317,19 +308,21 @@ fn Builder.evaluate(edit self, frame: Frame, expression: Expression) -> Value {
   }
 }
 
-// Evaluates what an experiment may replace.
-fn Builder.choose(edit self, frame: Frame, place: Place, expression: Expression) -> Value {
+// Evaluates what an experiment may force.
+fn Builder.evaluate_or_force(
+  edit self,
+  frame: Frame,
+  place: Place,
+  expression: Expression,
+) -> Value {
   proved require @ledger.is_running(frame.target)
 
   value = @evaluate(frame, expression)
-  Value { text: @choice(frame, place) else return value }
+  Value { text: @forced(frame, place) else return value }
 }
 
-fn Builder.choice(self, frame: Frame, place: Place) -> Text? {
-  if @choices.is_empty() and @book.choices.is_empty() { return none }
-
-  key = frame.key(place)
-  @choices.get(key) else @book.choices.get(key)
+fn Builder.forced(self, frame: Frame, place: Place) -> Text? {
+  if @book.forced.is_empty() { none } else { @book.forced.get(frame.key(place)) }
 }
 
 fn Builder.fill_in(edit self, frame: Frame, place: Place, pieces: [Expression]) -> Value {
@@ -351,7 +344,7 @@ fn Builder.fill_in(edit self, frame: Frame, place: Place, pieces: [Expression]) 
 fn Builder.list_folder(edit self, frame: Frame, place: Place, expression: Expression) -> Value {
   proved require @ledger.is_running(frame.target)
 
-  operand = @choose(frame, place, expression)
+  operand = @evaluate_or_force(frame, place, expression)
   name: Text = lines.inline_text(operand.text)
   if not @book.folder.has_folder(name) {
     fail BuildError { site: frame.site(place), problem: :no_such_folder(name) }

@@ -16,11 +16,11 @@ pub fn removed(take book: Book, goal: Str, ends: [Site]) -> Book {
 pub fn with_way(take book: Book, steps: [Step], includes: fn(Site) -> Bool) -> Book {
   for step in steps {
     if not includes(step.key.site) { continue }
-    if step.choice() is some(choice) { book.choices[step.key] = choice.text(steps) }
+    if step.choice() is some(choice) { book.forced[step.key] = choice.text(steps) }
     if step.action is :loop_item {
       var whole_loop = copy step.key
       _ = whole_loop.iterations.pop()
-      book.choices.get_or_insert(whole_loop, "").add(step.value)
+      book.forced.get_or_insert(whole_loop, "").add(step.value)
     }
   }
 

@@ -1,6 +1,6 @@
 // Builds one goal again with a mixture of the two environments, to see which lookups matter.
 import ./book { Book }
-import ./build { Choices, Mix }
+import ./build { Mix }
 import ./compare
 import ./counterparts
 import ./divergence { Divergence }
@@ -82,7 +82,7 @@ pub fn Bench.new(
   Bench { book, goal, pins, ignored, first_output, suspects, counterparts: paired, always_held }
 }
 
-// The same experiments, on a book that differs only in its scrubs.
+// The same experiments, on a book that differs only in its scrubs or its forced values.
 pub fn Bench.with_book(self, book: Book) -> Bench {
   from book
 
@@ -111,8 +111,8 @@ pub fn Bench.matches_first(self, held: [Lookup]) -> Bool {
 }
 
 // Returns none if this mixture doesn't build.
-pub fn Bench.output(self, held: [Lookup], take choices: Choices) -> Text? {
-  run = build.run(@book, @mix(held), [@goal], choices) catch _ { return none }
+pub fn Bench.output(self, held: [Lookup]) -> Text? {
+  run = build.run(@book, @mix(held), [@goal]) catch _ { return none }
   @ignored.other_rows(run.outputs[0])
 }
 
@@ -120,8 +120,8 @@ pub fn Bench.trace(self, held: [Lookup]) -> List<Step>? {
   @ignored.trace(build.traced(@book, @mix(held), @goal) catch _ { return none })
 }
 
-pub fn Bench.trace_with_operands(self, held: [Lookup], choices: Choices) -> List<Step>? {
-  steps = build.traced_with_operands(@book, @mix(held), @goal, copy choices) catch _ { return none }
+pub fn Bench.trace_with_operands(self, held: [Lookup]) -> List<Step>? {
+  steps = build.traced_with_operands(@book, @mix(held), @goal) catch _ { return none }
   @ignored.trace(steps)
 }
 

@@ -81,7 +81,7 @@ fn kept_elsewhere(bench: Bench, verdict: Verdict, lookups: [Lookup]) -> List<Loo
     .filter(group => others.has(group[0].site.place) and not blamed.has(group[0].site.place))
   scrubbed = verdict.scrubbed_as_second(bench)
   all = doubtful.flat_map(group => others[group[0].site.place])
-  if all.is_empty() or scrubbed.output(all, Map()) == scrubbed.output([], Map()) { return [] }
+  if all.is_empty() or scrubbed.output(all) == scrubbed.output([]) { return [] }
 
   second = Second(scrubbed)
   doubtful.filter(group => second.loses_row(others[group[0].site.place])).flat_map(group => group)

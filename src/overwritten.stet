@@ -55,8 +55,8 @@ fn in_second(bench: Bench, lookups: [Lookup]) -> List<Lookup> {
 // Whether a build's output has the stamp of one of the lookups, or a row that it added. `held`
 // gives that build, and `changed` gives it with their other answers.
 fn is_kept(bench: Bench, held: [Lookup], changed: [Lookup], lookups: [Lookup]) -> Bool {
-  own = bench.trace_with_operands(held, Map()) else return true
-  other = bench.trace_with_operands(changed, Map()) else return true
+  own = bench.trace_with_operands(held) else return true
+  other = bench.trace_with_operands(changed) else return true
   output = own[own.size - 1].value
   lost = rows.own_texts(output, other[other.size - 1].value)
   if lost.is_empty() { return false }

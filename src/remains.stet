@@ -22,7 +22,7 @@ pub fn kept_by_second(bench: Bench, actual: Divergence, verdict: Verdict) -> Lis
 
   // Most often, they can all be changed with no effect.
   scrubbed = verdict.scrubbed_as_second(bench)
-  if scrubbed.output(harmless, Map()) == scrubbed.output([], Map()) { return [] }
+  if scrubbed.output(harmless) == scrubbed.output([]) { return [] }
 
   second = Second(scrubbed)
   steering = actual.steering()
@@ -58,7 +58,7 @@ fn Search.add_kept(edit self, batch: [Lookup]) {
   second = @second
   actual = @actual
   bench = second.bench()
-  changed = bench.trace_with_operands(batch + @partners, Map()) else return
+  changed = bench.trace_with_operands(batch + @partners) else return
   in_second = Divergence(changed, second.steps)
   sides = Sides(in_second, changed, second.steps)
   left = ways.remaining(sides, second.in_diff, actual)
@@ -78,7 +78,7 @@ fn Search.add_kept(edit self, batch: [Lookup]) {
 
     if route_choice.are_traced_apart(kept.size, second.steps.size) {
       route = route_choice.in_second_build(bench, actual, cause) else continue
-    } else if bench.output([cause], Map()) == second.output {
+    } else if bench.output([cause]) == second.output {
       continue
     }
 

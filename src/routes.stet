@@ -1,5 +1,5 @@
 // Finds the route that's shown for a cause: a shortest way on which its difference is never erased.
-import ./build { Choices }
+import ./book { Book }
 import ./divergence { Divergence, Pair }
 import ./experiment { Bench }
 import ./ignoring { Ignored }
@@ -14,14 +14,14 @@ import ./ways { Erasures }
 // What's erased between two mixtures. That's only worked out if one of the causes has several ways
 // to the output.
 pub fn erasures(bench: Bench, one: [Lookup], other: [Lookup], causes: [Lookup]) -> Erasures? {
-  Trial { both, first, second, .. } = try compare(bench, one, other, Choices())
+  Trial { both, first, second, .. } = try compare(bench, one, other)
   if causes.any(cause => both.forks(cause)) { ways.erasures(both, first, second) } else { none }
 }
 
 // Those of the causes whose rows don't get to the output of the real builds.
 pub fn erased(bench: Bench, causes: [Lookup]) -> List<Lookup> {
-  Trial { both, first, second, .. } = compare(bench, bench.suspects, [], Choices())
-    else panic("both were built when the bench was made")
+  Trial { both, first, second, .. } =
+    compare(bench, bench.suspects, []) else panic("both were built when the bench was made")
   ways.erased(both, first, second, causes)
 }
 
@@ -34,7 +34,7 @@ pub fn between(
   cause: Lookup,
   erased: Erased,
 ) -> List<Pair>? {
-  trial = try compare(bench, one, other, Choices())
+  trial = try compare(bench, one, other)
   if not trial.both.reaches_output(cause) { return none }
 
   // Variables can make hundreds of causes, and following every row for each costs far more than the
@@ -77,29 +77,31 @@ fn checked_route(
     idle =
       trial.idle_sites(cause, route, open) else return quotes.cut_down(route, sides, cause, erased)
     open.retain(site => not idle.has(site))
-    choices = with_choices(trial.choices, trial.first, idle)
-    trial = try compare(trial.bench, trial.one, trial.other, choices)
+    book = with_values(trial.book, trial.first, idle)
+    trial = try compare(trial.bench, trial.one, trial.other, book)
   }
 }
 
-// Two mixtures, both built with the same choices.
+// Two mixtures, both built from a book that may force some values.
 type Trial {
   bench: read Bench,
   one: [Lookup],
   other: [Lookup],
-  choices: Choices,
+  book: Book,
   first: List<Step>,
   second: List<Step>,
   both: Divergence,
 }
 
-fn compare(bench: Bench, one: [Lookup], other: [Lookup], take choices: Choices) -> Trial? {
+fn compare(bench: Bench, one: [Lookup], other: [Lookup], take forcing: Book? = none) -> Trial? {
   from bench, one, other
 
-  first = try bench.trace_with_operands(one, choices)
-  second = try bench.trace_with_operands(other, choices)
+  book = forcing else copy bench.book
+  forced = bench.with_book(book)
+  first = try forced.trace_with_operands(one)
+  second = try forced.trace_with_operands(other)
   both = Divergence(first, second)
-  Trial { bench, one, other, choices, first, second, both }
+  Trial { bench, one, other, book, first, second, both }
 }
 
 fn Trial.route(self, sides: Sides, cause: Lookup, avoided: Set<Key>) -> List<Pair>? {
@@ -170,19 +172,19 @@ fn Trial.lines_before_junctions(self, route: [Pair]) -> List<Site> {
 // Whether each build keeps its output when these sites are given what they got in the other.
 fn Trial.are_idle(self, sites: [Site]) -> Bool {
   scope = Set.of(sites)
-  @bench.output(@other, with_choices(@choices, @first, scope)) == @second.last()?.value
-    and @bench.output(@one, with_choices(@choices, @second, scope)) == @first.last()?.value
+  @bench.with_book(with_values(@book, @first, scope)).output(@other) == @second.last()?.value
+    and @bench.with_book(with_values(@book, @second, scope)).output(@one) == @first.last()?.value
 }
 
-// Adds what these steps were given at these sites.
-fn with_choices(choices: Choices, steps: [Step], sites: Set<Site>) -> Choices {
-  var all = copy choices
+// Forces what these steps were given at these sites.
+fn with_values(take book: Book, steps: [Step], sites: Set<Site>) -> Book {
   for step in steps {
     if not sites.has(step.key.site) { continue }
-    all[step.key] = if step.choice() is some(choice) { choice.text(steps) } else { step.value[..] }
+    value = if step.choice() is some(choice) { choice.text(steps) } else { step.value[..] }
+    book.forced[step.key] = value
   }
 
-  all
+  book
 }
 
 // The first `overwrite` that follows a `unique` on a route.

@@ -48,7 +48,7 @@ fn Record.new(book: Book, mix: Mix, goal: Text, ignored: Ignored) -> Record {
 
 // Returns none if no `replace` needs a lookup's help to scrub a row.
 pub fn find(book: Book, goal: Text, ignored: Ignored = Ignored {}) -> Scrubbing? {
-  if not book.has_replace { return none }
+  if not book.rules.has_replace { return none }
 
   (one, other) = (Record(book, :first, goal, ignored), Record(book, :second, goal, ignored))
   if one.replaces.all((key, each) => other.replaces.get(key)?.sought == each.sought)

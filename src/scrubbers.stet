@@ -13,7 +13,7 @@ import ./trace { Key, Step }
 pub type Scrubbers = Map<Lookup, Ending>
 
 pub fn find(book: Book, goal: Str, ignored: Ignored = Ignored {}) -> Scrubbers {
-  if not book.has_replace { return Map() }
+  if not book.rules.has_replace { return Map() }
 
   (first, second) = traces(book, goal) else panic("both builds were made")
   var tidy = tidy_sites(first, second)
@@ -33,7 +33,7 @@ pub fn find(book: Book, goal: Str, ignored: Ignored = Ignored {}) -> Scrubbers {
     (one_answer, other_answer) = book.answers(lookup.question)
     if one_answer == other_answer { continue }
 
-    places = copy book.replaces_around.get(lookup.site.place) else []
+    places = copy book.rules.replaces_around.get(lookup.site.place) else []
     around = places.map(place => Site { ..lookup.site, place }).filter(site => tidy.has(site))
     site = around.first() else named.get(lookup) else continue
     found[lookup] =

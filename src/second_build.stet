@@ -19,7 +19,7 @@ pub type Second {
 pub fn Second.new(bench: Bench) -> Second {
   from bench
 
-  steps = bench.trace_with_operands([], Map()) else panic("it was built when the bench was made")
+  steps = bench.trace_with_operands([]) else panic("it was built when the bench was made")
   output: Text = steps.last()?.value else panic("a goal with lookups has steps")
   in_diff = Set.of(own_texts(output, bench.first_output))
   book = scrubbed_rows.complete_second(bench.book, bench.goal, steps)
@@ -34,13 +34,13 @@ pub fn Second.bench(self) -> Bench {
 
 // Whether changing these lookups takes a row of the diff away.
 pub fn Second.loses_row(self, lookups: [Lookup]) -> Bool {
-  changed = @bench().output(lookups, Map()) else return false
+  changed = @bench().output(lookups) else return false
   changed != @output and own_texts(@output, changed).any(row => @in_diff.has(row))
 }
 
 // Whether changing these lookups adds or takes away a row that's in the diff, on either side.
 pub fn Second.changes_diff(self, lookups: [Lookup]) -> Bool {
-  changed = @bench().output(lookups, Map()) else return true
+  changed = @bench().output(lookups) else return true
   if changed == @output { return false }
 
   in_first = Set.of(own_texts(@base.first_output, @output))

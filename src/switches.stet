@@ -28,7 +28,7 @@ pub fn find(bench: Bench, actual: Divergence, verdict: Verdict) -> List<Further>
   base = bench.suspects + actual.origins.keys()
     .filter(lookup => not steering.has(lookup) and not bench.pins.has(lookup))
   scrubbed = verdict.scrubbed_as_second(bench)
-  book = if bench.book.has_replace { Second(scrubbed).book } else { copy bench.book }
+  book = if bench.book.rules.has_replace { Second(scrubbed).book } else { copy bench.book }
   second = bench.with_book(book)
 
   // A scrubber that steers is released, and its rows may also have stamps that are held.
@@ -38,9 +38,9 @@ pub fn find(bench: Bench, actual: Divergence, verdict: Verdict) -> List<Further>
   if found.lookups.is_empty() { return [] }
 
   // One that would only leak after a repair isn't blamed.
-  real = second.output([], Map())
+  real = second.output([])
   places = by_place(without(found.lookups, routes.erased(bench, found.lookups)))
-    .filter(group => second.output(group, Map()) != real)
+    .filter(group => second.output(group) != real)
     .filter(group => found.routes.get(group[0]) is not some(route) or picks_way(route))
   if places.is_empty() { return [] }
 
@@ -67,8 +67,8 @@ data Needed { lookups: List<Lookup> = [], routes: Map<Lookup, List<Pair>> = Map(
 fn needed(bench: Bench, held: [Lookup], lookups: [Lookup]) -> Needed {
   if lookups.is_empty() or bench.matches_first(held) { return Needed {} }
 
-  first = bench.trace_with_operands(bench.suspects, Map()) else return Needed {}
-  mixture = bench.trace_with_operands(held, Map()) else return Needed {}
+  first = bench.trace_with_operands(bench.suspects) else return Needed {}
+  mixture = bench.trace_with_operands(held) else return Needed {}
   both = Divergence(first, mixture)
   sides = Sides(both, first, mixture)
   left = ways.to(sides, lookups)
