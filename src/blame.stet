@@ -236,12 +236,12 @@ fn clear_canceled(edit verdict: Verdict, bench: Bench) {
   for group in groups.candidates(verdict.held) {
     if group.size < 2 { continue }
     released = bench.trace(without(verdict.held, group)) else continue
-    trial = Divergence(repaired, released)
+    both = Divergence(repaired, released)
 
     // Some are only cleared if another one of the group stays to take the blame.
     members = Set.of(group)
     suspected = verdict.causes.filter(cause => members.has(cause))
-    stopped = suspected.filter(cause => not trial.reaches_output(cause))
+    stopped = suspected.filter(cause => not both.reaches_output(cause))
     if 0 < stopped.size < suspected.size {
       verdict.causes = without(verdict.causes, stopped)
       verdict.canceling_groups.push(group)

@@ -42,8 +42,8 @@ pub fn changed_alone(bench: Bench, lookup: Lookup) -> Ending? {
 }
 
 fn between(bench: Bench, one: [Lookup], other: [Lookup], lookup: Lookup) -> Ending? {
-  trial = try bench.divergence(one, other)
-  if trial.reaches_output(lookup) { none } else { trial.ending(lookup) }
+  both = try bench.divergence(one, other)
+  if both.reaches_output(lookup) { none } else { both.ending(lookup) }
 }
 
 // Where the difference of a lookup ends, if pins have taken it off the list of suspects. This
@@ -58,8 +58,8 @@ fn of_pinned(bench: Bench, lookup: Lookup) -> Ending {
     :experiment(others, Set()),
   ]
   for mix in mixes {
-    trial = Divergence(first, build.traced(bench.book, mix, bench.goal) catch _ { continue })
-    if not trial.reaches_output(lookup) { return trial.ending(lookup) }
+    both = Divergence(first, build.traced(bench.book, mix, bench.goal) catch _ { continue })
+    if not both.reaches_output(lookup) { return both.ending(lookup) }
   }
 
   :unused
@@ -83,14 +83,14 @@ pub fn add_scrubs(edit endings: Endings, verdict: Verdict, lookups: [Lookup]) {
 // use for them.
 pub fn overwritten_in_second(second: Bench, actual: Divergence, lookups: [Lookup]) -> Ending? {
   changed = try second.trace(lookups)
-  trial = Divergence(changed, try second.trace([]))
-  route = trial.route(lookups[0])
+  both = Divergence(changed, try second.trace([]))
+  route = both.route(lookups[0])
   if not route.is_empty() {
     // Changing a stamp can change how many rows `unique` leaves, though nothing is left of it.
     return :evened_out(try routes.overwrite_after_unique(route))
   }
 
-  end = trial.ending(lookups[0])
+  end = both.ending(lookups[0])
   :evened_out(by) = end else return if end is :unused { none } else { end }
   is_scrub = changed.any(step => step.key == by.key and not step.mended.is_empty())
   is_own = by.action is :filter(_)

@@ -7,7 +7,8 @@ import ./divergence { Divergence }
 import ./environment { Circumstance }
 import ./ignoring { Ignored }
 import ./sites { Lookup }
-import ./trace { Step }
+import ./trace { Step, Trace }
+import ./trial { Trial }
 
 // What the second build takes from the first, because that makes no difference to its output.
 pub data Pins { circumstances: List<Circumstance> = [], lookups: List<Lookup> = [] }
@@ -120,12 +121,17 @@ pub fn Bench.trace(self, held: [Lookup]) -> List<Step>? {
   @ignored.trace(build.traced(@book, @mix(held), @goal) catch _ { return none })
 }
 
-pub fn Bench.trace_with_operands(self, held: [Lookup]) -> List<Step>? {
+pub fn Bench.trace_with_operands(self, held: [Lookup]) -> Trace? {
   steps = build.traced_with_operands(@book, @mix(held), @goal) catch _ { return none }
-  @ignored.trace(steps)
+  Trace(@ignored.trace(steps))
 }
 
 // Compares two mixtures. Returns none if either doesn't build.
+pub fn Bench.trial(self, one: [Lookup], other: [Lookup]) -> Trial? {
+  Trial(try @trace_with_operands(one), try @trace_with_operands(other))
+}
+
+// The same but quicker, if it's enough to follow whole steps.
 pub fn Bench.divergence(self, one: [Lookup], other: [Lookup]) -> Divergence? {
   Divergence(try @trace(one), try @trace(other))
 }

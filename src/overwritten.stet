@@ -9,6 +9,7 @@ import ./rows
 import ./second_build { Second }
 import ./sides { Sides }
 import ./sites { Lookup }
+import ./trial { Trial }
 import ./verdict { Verdict }
 import ./ways
 
@@ -57,12 +58,11 @@ fn in_second(bench: Bench, lookups: [Lookup]) -> List<Lookup> {
 fn is_kept(bench: Bench, held: [Lookup], changed: [Lookup], lookups: [Lookup]) -> Bool {
   own = bench.trace_with_operands(held) else return true
   other = bench.trace_with_operands(changed) else return true
-  output = own[own.size - 1].value
-  lost = rows.own_texts(output, other[other.size - 1].value)
+  lost = rows.own_texts(own.output(), other.output())
   if lost.is_empty() { return false }
 
-  both = Divergence(other, own)
-  sides = Sides(both, other, own)
+  trial = Trial(other, own)
+  sides = Sides(trial)
   left = ways.remaining(sides, Set.of(lost))
   lookups.any(lookup => left.has(lookup))
 }

@@ -2,7 +2,8 @@ import ./book
 import ./build
 import ./explain
 import ./findings
-import ./trace { Key }
+import ./trace { Key, Trace }
+import ./trial { Trial }
 
 // What the first cause's trace quotes under the line that's marked with a comment.
 fn quoted(recipes: [Str]) -> Text {
@@ -144,9 +145,11 @@ test "the quick way quotes the same rows as the search does" (handlings: Handlin
   }
 
   (recipes, goal) = (book.parse(text), "{handlings.size}")
-  first = build.traced_with_operands(recipes, :first, goal)
-  second = build.traced_with_operands(recipes, :second, goal)
-  both = divergence.Divergence(first, second)
+  trial = Trial(
+    Trace(build.traced_with_operands(recipes, :first, goal)),
+    Trace(build.traced_with_operands(recipes, :second, goal)),
+  )
+  both = trial.both
   cause = both.origins.keys()[0]
   route = both.route(cause)
   if route.is_empty() { return }
@@ -157,8 +160,7 @@ test "the quick way quotes the same rows as the search does" (handlings: Handlin
   }
 
   nothing = Set<Key>()
-  expect quick
-    == cut_down(route, Sides(both, first, second), cause, Erased { actual: both, steps: nothing })
+  expect quick == cut_down(route, Sides(trial), cause, Erased { actual: both, steps: nothing })
 }
 
 test "a row that a filter drops or overwrites in one build is left to the search" {

@@ -9,6 +9,7 @@ import ./routes
 import ./second_build { Second }
 import ./sides { Sides }
 import ./sites { Lookup }
+import ./trial { Trial }
 import ./verdict { Further, Verdict }
 import ./ways
 
@@ -59,8 +60,8 @@ fn Search.add_kept(edit self, batch: [Lookup]) {
   actual = @actual
   bench = second.bench()
   changed = bench.trace_with_operands(batch + @partners) else return
-  in_second = Divergence(changed, second.steps)
-  sides = Sides(in_second, changed, second.steps)
+  trial = Trial(changed, second.trace)
+  sides = Sides(trial)
   left = ways.remaining(sides, second.in_diff, actual)
   kept = by_place(batch.filter(lookup => @doubtful.has(lookup) and left.has(lookup)))
   if kept.is_empty() { return }
@@ -76,7 +77,7 @@ fn Search.add_kept(edit self, batch: [Lookup]) {
     var route = left.quoted_route(cause)
     if not reported[at].any(lookup => @is_erased(lookup, in_first, route)) { continue }
 
-    if route_choice.are_traced_apart(kept.size, second.steps.size) {
+    if route_choice.are_traced_apart(kept.size, second.trace.steps().size) {
       route = route_choice.in_second_build(bench, actual, cause) else continue
     } else if bench.output([cause]) == second.output {
       continue
@@ -109,7 +110,7 @@ fn canceled(second: Bench, verdict: Verdict, lookups: [Lookup]) -> List<Lookup> 
     members = held.filter(lookup => group.has(lookup))
     if members.is_empty() { return [] }
 
-    trial = second.divergence(group, []) else return members
-    members.filter(lookup => not trial.reaches_output(lookup))
+    both = second.divergence(group, []) else return members
+    members.filter(lookup => not both.reaches_output(lookup))
   })
 }

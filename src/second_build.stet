@@ -4,13 +4,13 @@ import ./experiment { Bench }
 import ./rows { own_texts }
 import ./scrubbed_rows
 import ./sites { Lookup }
-import ./trace { Step }
+import ./trace { Trace }
 
 pub type Second {
   base: read Bench,
   // This keeps the build's scrubbed rows scrubbed.
   pub readonly book: Book,
-  pub readonly steps: List<Step>,
+  pub readonly trace: Trace,
   pub readonly output: Text,
   // The rows of its output that the first one's lacks, or has in another order.
   pub readonly in_diff: Set<Text>,
@@ -19,11 +19,11 @@ pub type Second {
 pub fn Second.new(bench: Bench) -> Second {
   from bench
 
-  steps = bench.trace_with_operands([]) else panic("it was built when the bench was made")
-  output: Text = steps.last()?.value else panic("a goal with lookups has steps")
+  trace = bench.trace_with_operands([]) else panic("it was built when the bench was made")
+  output: Text = trace.output()
   in_diff = Set.of(own_texts(output, bench.first_output))
-  book = scrubbed_rows.complete_second(bench.book, bench.goal, steps)
-  Second { base: bench, book, steps, output, in_diff }
+  book = scrubbed_rows.complete_second(bench.book, bench.goal, trace.steps())
+  Second { base: bench, book, trace, output, in_diff }
 }
 
 pub fn Second.bench(self) -> Bench {

@@ -3,6 +3,7 @@ import ./divergence { Divergence, Id }
 import ./lineage
 import ./rows { Row }
 import ./trace { Step, StepId }
+import ./trial { Trial }
 
 // One of the two builds.
 pub data Side { steps: [Step], rows: List<List<Row>>, ids: List<Id>, step_at: Map<Id, StepId> }
@@ -16,10 +17,12 @@ fn Side.new(steps: [Step], take rows: List<List<Row>>, ids: [Id]) -> Side {
 
 pub data Sides { both: read Divergence, builds: List<Side> }
 
-// `both` compares these two traces, which need their operands.
-pub fn Sides.new(both: Divergence, first: [Step], second: [Step]) -> Sides {
-  from both, first, second
+pub fn Sides.new(trial: Trial) -> Sides {
+  from trial
 
+  both = trial.both
+  first = trial.first.steps()
+  second = trial.second.steps()
   (ones, others) = rows.compare(both, first, second)
   Sides {
     both,

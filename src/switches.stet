@@ -67,10 +67,8 @@ data Needed { lookups: List<Lookup> = [], routes: Map<Lookup, List<Pair>> = Map(
 fn needed(bench: Bench, held: [Lookup], lookups: [Lookup]) -> Needed {
   if lookups.is_empty() or bench.matches_first(held) { return Needed {} }
 
-  first = bench.trace_with_operands(bench.suspects) else return Needed {}
-  mixture = bench.trace_with_operands(held) else return Needed {}
-  both = Divergence(first, mixture)
-  sides = Sides(both, first, mixture)
+  trial = bench.trial(bench.suspects, held) else return Needed {}
+  sides = Sides(trial)
   left = ways.to(sides, lookups)
   met = lookups.filter(lookup => left.has(lookup))
   Needed {

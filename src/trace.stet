@@ -59,3 +59,15 @@ pub fn Operand.text(self, steps: [Step]) -> Str {
     :made_by(step) => steps[step].value
   }
 }
+
+// A build's steps, with their operands. It's cheap to copy, so one can be in several trials.
+pub type Trace { shared_steps: Frozen<List<Step>> }
+
+pub fn Trace.new(take steps: List<Step>) -> Trace { Trace { shared_steps: Frozen.of(steps) } }
+
+pub fn Trace.steps(self) -> [Step] { @shared_steps.value }
+
+// What the goal came out as. It can't be a source file, which has no steps.
+pub fn Trace.output(self) -> Str {
+  @steps().last()?.value else panic("a goal with lookups has steps")
+}

@@ -5,7 +5,7 @@ import ./lineage { Part }
 import ./rows { Row }
 import ./sides { Sides }
 import ./sites { Lookup }
-import ./trace { Key, Step }
+import ./trace { Key }
 
 // A row of one build's value, and how many of its leading bytes get to the output. `onward` says
 // which of the next visit's leads it goes into.
@@ -55,10 +55,8 @@ pub fn route(sides: Sides, lookup: Lookup, avoided: Set<Key>) -> List<Pair>? {
   ways.route(lookup)
 }
 
-// Those of the lookups that have no such way. `both` compares these two traces, which need their
-// operands.
-pub fn erased(both: Divergence, first: [Step], second: [Step], lookups: [Lookup]) -> List<Lookup> {
-  sides = Sides(both, first, second)
+// Those of the lookups that have no such way.
+pub fn erased(sides: Sides, lookups: [Lookup]) -> List<Lookup> {
   ways = to(sides, lookups)
   lookups.filter(lookup => not ways.has(lookup))
 }
@@ -94,8 +92,8 @@ pub data Erasures {
   sorts: Map<Lookup, Pair> = Map(),
 }
 
-pub fn erasures(both: Divergence, first: [Step], second: [Step]) -> Erasures {
-  sides = Sides(both, first, second)
+pub fn erasures(sides: Sides) -> Erasures {
+  both = sides.both
   nothing = Set<Key>()
   var kept = Ways(both, sides, nothing), sorted = Ways(both, sides, nothing)
   kept.search_from_output()
