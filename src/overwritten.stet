@@ -63,6 +63,6 @@ fn is_kept(bench: Bench, held: [Lookup], changed: [Lookup], lookups: [Lookup]) -
 
   trial = Trial(other, own)
   sides = Sides(trial)
-  left = ways.remaining(sides, Set.of(lost))
+  left = ways.from_rows(sides, Set.of(lost), :remains)
   lookups.any(lookup => left.has(lookup))
 }

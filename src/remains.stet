@@ -62,7 +62,7 @@ fn Search.add_kept(edit self, batch: [Lookup]) {
   changed = bench.trace_with_operands(batch + @partners) else return
   trial = Trial(changed, second.trace)
   sides = Sides(trial)
-  left = ways.remaining(sides, second.in_diff, actual)
+  left = ways.from_rows(sides, second.in_diff, :remains_without_erasers(actual))
   kept = by_place(batch.filter(lookup => @doubtful.has(lookup) and left.has(lookup)))
   if kept.is_empty() { return }
 

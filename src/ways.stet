@@ -16,15 +16,23 @@ data Visit { id: Id, leads: List<Lead>, onward: Size? }
 
 const no_steps = Set<Key>()
 
+// What a search follows back from a row.
+pub type Aim =
+  // All that the row depends on.
+  | dependencies
+  // Only the lookups that have something left in it: their text, or the row itself.
+  | remains
+  // The same, apart from those that only say what to erase. That takes the real builds.
+  | remains_without_erasers(actual: read Divergence)
+
+fn Aim.is_remains(self) -> Bool { self is not :dependencies }
+
 // A search backward, breadth first, so each row is first met on a shortest way.
 pub type Ways {
   both: read Divergence,
   sides: read Sides,
   avoided: read Set<Key>,
-  // Whether to follow what's left of a lookup in a row, and not all that the row depends on.
-  follows_remains: Bool = false,
-  // The real builds, if the search leaves out lookups that only say what to erase.
-  actual: read Divergence? = none,
+  aim: Aim,
   // The order in which each step's inputs are tried.
   ranks: Map<(Id, Id), Size> = Map(),
   visits: List<Visit> = [],
@@ -37,11 +45,11 @@ pub type Ways {
   wholly_followed: Set<Id> = Set(),
 }
 
-fn Ways.new(both: Divergence, sides: Sides, avoided: Set<Key>) -> Ways {
-  from both, sides, avoided
+fn Ways.new(sides: Sides, aim: Aim, avoided: Set<Key>) -> Ways {
+  from sides, aim, avoided
 
-  var ways = Ways { both, sides, avoided }
-  for id, node in both.nodes {
+  var ways = Ways { both: sides.both, sides, avoided, aim }
+  for id, node in sides.both.nodes {
     for rank, input in node.inputs { _ = ways.ranks.get_or_insert((id, input), rank) }
   }
 
@@ -50,7 +58,7 @@ fn Ways.new(both: Divergence, sides: Sides, avoided: Set<Key>) -> Ways {
 
 // A shortest way from a lookup to the output, on which its difference is never erased.
 pub fn route(sides: Sides, lookup: Lookup, avoided: Set<Key>) -> List<Pair>? {
-  var ways = Ways(sides.both, sides, avoided)
+  var ways = Ways(sides, :dependencies, avoided)
   ways.search_for([lookup])
   ways.route(lookup)
 }
@@ -65,18 +73,17 @@ pub fn erased(sides: Sides, lookups: [Lookup]) -> List<Lookup> {
 pub fn to(sides: Sides, lookups: [Lookup]) -> Ways {
   from sides
 
-  var ways = Ways(sides.both, sides, no_steps)
+  var ways = Ways(sides, :dependencies, no_steps)
   ways.search_for(lookups)
   ways
 }
 
-// Finds the lookups whose text is in one of these rows of the second output, or that added such a
-// row, if it differs from the first.
-pub fn remaining(sides: Sides, texts: Set<Text>, actual: read Divergence? = none) -> Ways {
-  from sides, actual
+// Searches back from just these rows of the second output, where they differ from the first.
+pub fn from_rows(sides: Sides, texts: Set<Text>, aim: Aim) -> Ways {
+  from sides, aim
 
   output = sides.builds[0].ids.last() else panic("a goal with lookups has steps")
-  var ways = Ways { ..Ways(sides.both, sides, no_steps), follows_remains: true, actual }
+  var ways = Ways(sides, aim, no_steps)
   leads =
     ways.all_leads(output).filter(lead => lead.side == 1 and texts.has(ways.row(output, lead).text))
   if not leads.is_empty() { ways.visit(output, leads, none) }
@@ -94,8 +101,7 @@ pub data Erasures {
 
 pub fn erasures(sides: Sides) -> Erasures {
   both = sides.both
-  nothing = Set<Key>()
-  var kept = Ways(both, sides, nothing), sorted = Ways(both, sides, nothing)
+  var kept = Ways(sides, :dependencies, no_steps), sorted = Ways(sides, :dependencies, no_steps)
   kept.search_from_output()
   sorted.search_from_sorts()
 
@@ -280,7 +286,7 @@ fn Ways.follow(edit self, at: Size) {
   var next = Map<Id, List<Lead>>()
 
   // Every byte has a say in whether `unique` keeps a row, but that leaves no more of it.
-  copies_rows = @follows_remains and @both.nodes[visit.id].pair.action is :filter(:unique)
+  copies_rows = @aim.is_remains() and @both.nodes[visit.id].pair.action is :filter(:unique)
   for onward, lead in visit.leads {
     for (side, part) in @parts(visit.id, lead) {
       bytes = if copies_rows { lead.bytes } else { part.share.behind(lead.bytes) }
@@ -305,7 +311,7 @@ fn Ways.follow(edit self, at: Size) {
 // into it, which only shows in the row that the other build has in its place.
 fn Ways.parts(self, id: Id, lead: Lead) -> List<(Size, Part)> {
   var all = @row(id, lead).parts.map(part => (lead.side, part))
-  if @follows_remains
+  if @aim.is_remains()
       and @both.nodes[id].pair.action is :template | :filter(:count | :checksum | :join)
       and @sides.rows(id, 1 - lead.side).get(lead.row) is some(other) {
     all.append(other.parts.map(part => (1 - lead.side, part)))
@@ -327,7 +333,7 @@ fn Ways.deciding_arguments(self, visit: Visit) -> List<Id> {
 // Nothing is left of what such a filter looks for, unless it spoils a text that the real builds
 // share.
 fn Ways.is_from_differing_text(self, id: Id, lead: Lead) -> Bool {
-  actual = @actual else return false
+  :remains_without_erasers(actual) = @aim else return false
   steps = @sides.builds[lead.side].steps
   @row(id, lead).parts.any(part => actual.differs_at(steps[part.input].key))
 }
