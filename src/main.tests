@@ -1,8 +1,37 @@
 // These tests run the real main on a simulated machine.
-import server/scenarios { CommandResult, run_command, write_file }
+import server/scenarios { CommandResult, run_command }
 
-fn with_recipes(recipes: Str, scene: fn()) {
-  scenarios.run(main, autostart: false, files: [("recipes", recipes)], scene)
+// Runs the command, on a machine whose only file is called recipes.
+fn run_with(recipes: Str, arguments: Str) -> CommandResult {
+  var result = CommandResult {}
+  scenarios.run(main, autostart: false, files: [("recipes", recipes)], () => {
+    result = run_command(arguments)
+  })
+
+  result
+}
+
+pub fn twice(recipes: Str, options: Str = "") -> CommandResult {
+  run_with(recipes, "recipes {options}")
+}
+
+pub fn refusal(message: Str) -> CommandResult {
+  CommandResult { exit_code: 2, stderr: "twice: {message}\n" }
+}
+
+// The head has the environments and the order of the builds. The body is the rest, from its first
+// line that isn't blank.
+pub data Report { exit_code: Int, head: Text, body: Text }
+
+// Every report is checked through this, which expects no error, and an exit code that fits.
+pub fn report_on(recipes: Str, options: Str = "") -> Report {
+  CommandResult { exit_code, stdout, stderr } = twice(recipes, options)
+  differs = stdout.lines().any(line => not line.starts_with(" ") and line.contains(" DIFFERS, "))
+  expect stderr == "" and exit_code == if differs { 1 } else { 0 }
+
+  rest = stdout.cut_text("\nThe second build made: ").1?.cut('\n').1 else panic("it has that line")
+  expect rest.starts_with("\n") != options.contains("--ignore")
+  Report { exit_code, head: stdout[..stdout.size - rest.size], body: rest.trim_prefix("\n") }
 }
 
 const greeting = """
@@ -14,7 +43,7 @@ const greeting = """
   """
 
 test "an identical output exits with 0" with scenarios {
-  expected = """
+  head = """
              first build          second build
     clock    2024-02-29 09:00:00  2025-11-03 17:45:10
     user     alice                bob
@@ -23,56 +52,46 @@ test "an identical output exits with 0" with scenarios {
     The first build made:  hello
     The second build made: hello
 
+    """
+  body = """
     hello is IDENTICAL (6 bytes)
 
     """
-  with_recipes(greeting, () => {
-    expect run_command("recipes hello") == CommandResult { stdout: expected }
-  })
+  expect report_on(greeting, "hello") == Report { exit_code: 0, head, body }
 }
 
 test "one differing output exits with 1" with scenarios {
-  with_recipes(greeting, () => {
-    result = run_command("recipes greeting hello")
-    expect result.exit_code == 1
-    expect result.stdout.contains("The first build made:  hello, greeting\n")
-    expect result.stdout.contains("greeting DIFFERS, from byte 7\n    Hello\n  - alice\n  + bob\n")
-    expect result.stdout.ends_with("hello is IDENTICAL (6 bytes)\n")
-  })
+  result = report_on(greeting, "greeting hello")
+  expect result.exit_code == 1
+  expect result.head.contains("The first build made:  hello, greeting\n")
+  expect result.body.contains("greeting DIFFERS, from byte 7\n    Hello\n  - alice\n  + bob\n")
+  expect result.body.ends_with("hello is IDENTICAL (6 bytes)\n")
 }
 
 const package_recipes: [u8] = embed "../examples/package.twice"
 const package_report: [u8] = embed "../test/package.out"
 
 test "a mismatch is traced to its cause, and erased differences are cleared" with scenarios {
-  with_recipes(package_recipes.utf8_lossy(), () => {
-    expect run_command("recipes")
-      == CommandResult { exit_code: 1, stdout: package_report.utf8_lossy() }
-  })
+  Report { head, body, .. } = report_on(package_recipes.utf8_lossy())
+  expect "{head}\n{body}" == package_report.utf8_lossy()
 }
 
 test "a source file can be a target" with scenarios {
-  with_recipes("file \"a\"", () => {
-    result = run_command("recipes a")
-    expect result.exit_code == 0
-      and result.stdout.ends_with("nothing\n\na is IDENTICAL (0 bytes)\n")
-  })
+  result = report_on(`file "a"`, "a")
+  expect result.head.ends_with("nothing\n") and result.body == "a is IDENTICAL (0 bytes)\n"
 }
 
 test "the report says when there were too many lookups to combine" with scenarios {
   count = each(10, 11)
-  with_recipes("rule \"out\"\n" + "  append user\n".repeat(count), () => {
-    stdout = run_command("recipes").stdout
-    expect stdout.count("CAUSE") == count
-    expect stdout.contains("weren't tried in every combination") == (count == 11)
-  })
+  recipes = "rule \"out\"\n" + "  append user\n".repeat(count)
+  body = report_on(recipes).body
+  expect body.count("CAUSE") == count
+  expect body.contains("weren't tried in every combination") == (count == 11)
 }
 
 test "--show prints one build's output" with scenarios {
-  with_recipes(greeting, () => {
-    expect run_command("recipes --show first") == CommandResult { stdout: "Hello\nalice\n" }
-    expect run_command("recipes --show second") == CommandResult { stdout: "Hello\nbob\n" }
-  })
+  expect twice(greeting, "--show first") == CommandResult { stdout: "Hello\nalice\n" }
+  expect twice(greeting, "--show second") == CommandResult { stdout: "Hello\nbob\n" }
 }
 
 test "vary chooses the values, and --same holds one still" with scenarios {
@@ -84,39 +103,25 @@ test "vary chooses the values, and --same holds one still" with scenarios {
     rule "out"
       append "\{user} \{clock} \{list "." | join ""}"
     """
-  with_recipes(recipes, () => {
-    expect run_command("recipes --show first").stdout == "root noon ab\n"
-    expect run_command("recipes --show second").stdout == "nobody night ba\n"
-    expect run_command("recipes --show second --same user").stdout == "root night ba\n"
-    expect run_command("recipes --same clock --same user").exit_code == 1
-    expect run_command("recipes --same clock --same user --same listing").exit_code == 0
-  })
-}
-
-fn expect_error(recipes: Str, message: Str) {
-  write_file("recipes", recipes)
-  expect run_command("recipes") == CommandResult { exit_code: 2, stderr: "twice: {message}\n" }
+  expect twice(recipes, "--show first").stdout == "root noon ab\n"
+  expect twice(recipes, "--show second").stdout == "nobody night ba\n"
+  expect twice(recipes, "--show second --same user").stdout == "root night ba\n"
+  expect report_on(recipes, "--same clock --same user").exit_code == 1
+  expect report_on(recipes, "--same clock --same user --same listing").exit_code == 0
 }
 
 test "errors exit with 2" with scenarios {
-  with_recipes("", () => {
-    expect run_command("missing")
-      == CommandResult { exit_code: 2, stderr: "twice: \"missing\": no such file or folder\n" }
-    expect_error("", "name a target to build")
-    expect_error("rule \"a\"\n  append b", "line 2, column 10: there's no variable named b here")
-    expect_error(
-      "rule \"a\"\n  append " + "(".repeat(99),
-      "blocks or values are nested more than 32 deep",
-    )
-    expect_error(
-      "rule \"a\"\n  append read target",
-      "the first build failed: line 2, making a: a target needs itself: a -> a",
-    )
-    expect_error(
-      "file \"alice\"\nrule \"a\"\n  append read user",
-      `the second build failed: line 3, making a: there's no file "bob", and no rule for it`,
-    )
-  })
+  expect run_with("", "missing") == refusal(`"missing": no such file or folder`)
+  expect twice("") == refusal("name a target to build")
+  expect twice("rule \"a\"\n  append b")
+    == refusal("line 2, column 10: there's no variable named b here")
+  expect twice("rule \"a\"\n  append " + "(".repeat(99))
+    == refusal("blocks or values are nested more than 32 deep")
+  expect twice("rule \"a\"\n  append read target")
+    == refusal("the first build failed: line 2, making a: a target needs itself: a -> a")
+  expect twice("file \"alice\"\nrule \"a\"\n  append read user") == refusal(
+    `the second build failed: line 3, making a: there's no file "bob", and no rule for it`
+  )
 }
 
 const personal_log = """
@@ -128,7 +133,7 @@ const personal_log = """
   """
 
 test "the clock is blamed in a target that an overwritten user name picked" with scenarios {
-  expected = """
+  head = """
              first build          second build
     clock    2024-02-29 09:00:00  2025-11-03 17:45:10
     user     alice                bob
@@ -137,6 +142,8 @@ test "the clock is blamed in a target that an overwritten user name picked" with
     The first build made:  home/alice/log, package
     The second build made: home/bob/log, package
 
+    """
+  body = """
     package DIFFERS, from byte 29
         Built by nobody
       - Built at 2024-02-29 09:00:00
@@ -154,13 +161,11 @@ test "the clock is blamed in a target that an overwritten user name picked" with
         Its difference is gone after `overwrite` at line 2, column 34, making package.
 
     """
-  with_recipes(personal_log, () => {
-    expect run_command("recipes") == CommandResult { exit_code: 1, stdout: expected }
-  })
+  expect report_on(personal_log) == Report { exit_code: 1, head, body }
 }
 
 test "with one clock, the name that picked the target is still harmless" with scenarios {
-  expected = """
+  head = """
              first build          second build
     clock    2024-02-29 09:00:00  2024-02-29 09:00:00
     user     alice                bob
@@ -169,15 +174,15 @@ test "with one clock, the name that picked the target is still harmless" with sc
     The first build made:  home/alice/log, package
     The second build made: home/bob/log, package
 
+    """
+  body = """
     package is IDENTICAL (45 bytes)
 
       HARMLESS: `user` at line 2, column 21, making package
         Its difference is gone after `overwrite` at line 2, column 34, making package.
 
     """
-  with_recipes(personal_log, () => {
-    expect run_command("recipes --same clock") == CommandResult { stdout: expected }
-  })
+  expect report_on(personal_log, "--same clock") == Report { exit_code: 0, head, body }
 }
 
 test "the clock is blamed in a branch that an overwritten user name picked" with scenarios {
@@ -192,7 +197,7 @@ test "the clock is blamed in a branch that an overwritten user name picked" with
         append "By someone else"
         append "At \{clock}"
     """
-  expected = """
+  head = """
              first build          second build
     clock    2024-02-29 09:00:00  2025-11-03 17:45:10
     user     alice                bob
@@ -201,6 +206,8 @@ test "the clock is blamed in a branch that an overwritten user name picked" with
     The first build made:  log, package
     The second build made: log, package
 
+    """
+  body = """
     package DIFFERS, from byte 17
         By nobody
       - At 2024-02-29 09:00:00
@@ -218,9 +225,7 @@ test "the clock is blamed in a branch that an overwritten user name picked" with
         Its difference is gone after `overwrite` at line 2, column 22, making package.
 
     """
-  with_recipes(recipes, () => {
-    expect run_command("recipes") == CommandResult { exit_code: 1, stdout: expected }
-  })
+  expect report_on(recipes) == Report { exit_code: 1, head, body }
 }
 
 fn verdict_lines(report: Str) -> List<Text> {
@@ -229,21 +234,19 @@ fn verdict_lines(report: Str) -> List<Text> {
 }
 
 test "a name that isn't overwritten is a cause, beside the clock in its target" with scenarios {
-  with_recipes(personal_log.replace(` | overwrite "Built by " "nobody"`, ""), () => {
-    expect verdict_lines(run_command("recipes").stdout) == [
-      "CAUSE: `user` at line 2, column 21, making package",
-      "CAUSE: `clock` at line 5, column 21, making home/alice/log",
-    ]
-  })
+  recipes = personal_log.replace(` | overwrite "Built by " "nobody"`, "")
+  expect verdict_lines(report_on(recipes).body) == [
+    "CAUSE: `user` at line 2, column 21, making package",
+    "CAUSE: `clock` at line 5, column 21, making home/alice/log",
+  ]
 }
 
 test "the user that's written is blamed, and not the one that picked the target" with scenarios {
-  with_recipes(personal_log.replace("clock", "user"), () => {
-    expect verdict_lines(run_command("recipes").stdout) == [
-      "CAUSE: `user` at line 5, column 21, making home/alice/log",
-      "HARMLESS: `user` at line 2, column 21, making package",
-    ]
-  })
+  recipes = personal_log.replace("clock", "user")
+  expect verdict_lines(report_on(recipes).body) == [
+    "CAUSE: `user` at line 5, column 21, making home/alice/log",
+    "HARMLESS: `user` at line 2, column 21, making package",
+  ]
 }
 
 test "a trace avoids a line that was overwritten" with scenarios {
@@ -255,7 +258,7 @@ test "a trace avoids a line that was overwritten" with scenarios {
       append "Packer: \{me}"
       append "Path: /home/\{me}"
     """
-  expected = """
+  head = """
              first build          second build
     clock    2024-02-29 09:00:00  2025-11-03 17:45:10
     user     alice                bob
@@ -264,6 +267,8 @@ test "a trace avoids a line that was overwritten" with scenarios {
     The first build made:  notes, package
     The second build made: notes, package
 
+    """
+  body = """
     package DIFFERS, from byte 28
         Packer: nobody
       - Path: /home/alice
@@ -280,9 +285,7 @@ test "a trace avoids a line that was overwritten" with scenarios {
         It saw "alice" in the first build, and "bob" in the second.
 
     """
-  with_recipes(recipes, () => {
-    expect run_command("recipes") == CommandResult { exit_code: 1, stdout: expected }
-  })
+  expect report_on(recipes) == Report { exit_code: 1, head, body }
 }
 
 test "a trace avoids a line that was sorted away" with scenarios {
@@ -296,7 +299,7 @@ test "a trace avoids a line that was sorted away" with scenarios {
       append names
       append "Order: \{names | join ","}"
     """
-  expected = """
+  head = """
              first build          second build
     clock    2024-02-29 09:00:00  2025-11-03 17:45:10
     user     alice                bob
@@ -305,6 +308,8 @@ test "a trace avoids a line that was sorted away" with scenarios {
     The first build made:  index, package
     The second build made: index, package
 
+    """
+  body = """
     package DIFFERS, from byte 8
       - Order: a,b
       + Order: b,a
@@ -322,9 +327,7 @@ test "a trace avoids a line that was sorted away" with scenarios {
         It saw "a\\nb" in the first build, and "b\\na" in the second.
 
     """
-  with_recipes(recipes, () => {
-    expect run_command("recipes") == CommandResult { exit_code: 1, stdout: expected }
-  })
+  expect report_on(recipes) == Report { exit_code: 1, head, body }
 }
 
 test "a trace takes the longer way when the shorter one was overwritten" with scenarios {
@@ -337,7 +340,7 @@ test "a trace takes the longer way when the shorter one was overwritten" with sc
       stamp = "\{now}" | before " "
       append "Version 1.0+\{stamp}"
     """
-  expected = """
+  head = """
              first build          second build
     clock    2024-02-29 09:00:00  2025-11-03 17:45:10
     user     alice                bob
@@ -346,6 +349,8 @@ test "a trace takes the longer way when the shorter one was overwritten" with sc
     The first build made:  notes, package
     The second build made: notes, package
 
+    """
+  body = """
     package DIFFERS, from byte 27
         Date: none
       - Version 1.0+2024-02-29
@@ -364,9 +369,7 @@ test "a trace takes the longer way when the shorter one was overwritten" with sc
         It saw "2024-02-29 09:00:00" in the first build, and "2025-11-03 17:45:10" in the second.
 
     """
-  with_recipes(recipes, () => {
-    expect run_command("recipes") == CommandResult { exit_code: 1, stdout: expected }
-  })
+  expect report_on(recipes) == Report { exit_code: 1, head, body }
 }
 
 test "a trace takes the first of two ways that both reach the output" with scenarios {
@@ -378,7 +381,7 @@ test "a trace takes the first of two ways that both reach the output" with scena
       append "Packer: \{me}"
       append "Path: /home/\{me}"
     """
-  expected = """
+  head = """
              first build          second build
     clock    2024-02-29 09:00:00  2025-11-03 17:45:10
     user     alice                bob
@@ -387,6 +390,8 @@ test "a trace takes the first of two ways that both reach the output" with scena
     The first build made:  notes, package
     The second build made: notes, package
 
+    """
+  body = """
     package DIFFERS, from byte 9
       - Packer: alice
       - Path: /home/alice
@@ -404,9 +409,7 @@ test "a trace takes the first of two ways that both reach the output" with scena
         It saw "alice" in the first build, and "bob" in the second.
 
     """
-  with_recipes(recipes, () => {
-    expect run_command("recipes") == CommandResult { exit_code: 1, stdout: expected }
-  })
+  expect report_on(recipes) == Report { exit_code: 1, head, body }
 }
 
 type BuiltIn = clock | user | listing
@@ -435,28 +438,18 @@ test "each goal gets its own word and causes" (goals: Goals, same: BuiltIn?) wit
     )
   }
 
-  with_recipes("file \"a\"\nfile \"b\"\n" + rules, () => {
-    result = run_command("recipes {goals.map(goal => goal.name).join(" ")}{option}")
-    var words = List<Text>()
-    for line in result.stdout.lines() {
-      if line.starts_with("  CAUSE: ") { words.push("CAUSE") }
-      if Goal.from_name(line.cut(' ').0) is not none {
-        words.push(line.cut_text(" (").0.cut_text(" from").0)
-      }
+  recipes = "file \"a\"\nfile \"b\"\n" + rules
+  result = report_on(recipes, "{goals.map(goal => goal.name).join(" ")}{option}")
+  var words = List<Text>()
+  for line in result.body.lines() {
+    if line.starts_with("  CAUSE: ") { words.push("CAUSE") }
+    if Goal.from_name(line.cut(' ').0) is not none {
+      words.push(line.cut_text(" (").0.cut_text(" from").0)
     }
+  }
 
-    expect words == expected
-    expect result.exit_code == if expected.has("CAUSE") { 1 } else { 0 }
-  })
-}
-
-// `expected` is what follows the environments and the lists of targets.
-fn expect_report(recipes: Str, exit_code: u8, expected: Str) {
-  with_recipes(recipes, () => {
-    result = run_command("recipes")
-    expect result.exit_code == exit_code and result.stderr == ""
-    expect result.stdout.cut_text("\n\n").1?.cut_text("\n\n").1 == expected
-  })
+  expect words == expected
+  expect result.exit_code == if expected.has("CAUSE") { 1 } else { 0 }
 }
 
 test "a trace quotes the row that leaks, and not the one that's overwritten" with scenarios {
@@ -472,7 +465,7 @@ test "a trace quotes the row that leaks, and not the one that's overwritten" wit
       append "Packer: \{me}"
       append "Path: /home/\{me}"
     """
-  expected = """
+  body = """
     package DIFFERS, from byte 28
         Packer: nobody
       - Path: /home/alice
@@ -491,7 +484,7 @@ test "a trace quotes the row that leaks, and not the one that's overwritten" wit
         It saw "alice" in the first build, and "bob" in the second.
 
     """
-  expect_report(recipes, 1, expected)
+  expect report_on(recipes).body == body
 }
 
 test "a trace quotes the row that leaks, and not an order that's sorted away" with scenarios {
@@ -512,7 +505,7 @@ test "a trace quotes the row that leaks, and not an order that's sorted away" wi
       append names
       append "Main: \{names | first}"
     """
-  expected = """
+  body = """
     package DIFFERS, from byte 7
       - Main: a.txt
       + Main: b.txt
@@ -532,7 +525,7 @@ test "a trace quotes the row that leaks, and not an order that's sorted away" wi
         It saw "a.txt\\nb.txt" in the first build, and "b.txt\\na.txt" in the second.
 
     """
-  expect_report(recipes, 1, expected)
+  expect report_on(recipes).body == body
 }
 
 test "a trace doesn't quote a row that has only shifted" with scenarios {
@@ -547,7 +540,7 @@ test "a trace doesn't quote a row that has only shifted" with scenarios {
       append "make"
       append "tar"
     """
-  expected = """
+  body = """
     package DIFFERS, from byte 1
       - alice
         make
@@ -563,7 +556,7 @@ test "a trace doesn't quote a row that has only shifted" with scenarios {
         It saw "alice" in the first build, and "zoe" in the second.
 
     """
-  expect_report(recipes, 1, expected)
+  expect report_on(recipes).body == body
 }
 
 test "a trace quotes an added row against no line" with scenarios {
@@ -581,7 +574,7 @@ test "a trace quotes an added row against no line" with scenarios {
         append "Debug symbols"
       append "End"
     """
-  expected = """
+  body = """
     package DIFFERS, from byte 16
         Packer: nobody
       + Debug symbols
@@ -602,7 +595,7 @@ test "a trace quotes an added row against no line" with scenarios {
         It saw "alice" in the first build, and "bob" in the second.
 
     """
-  expect_report(recipes, 1, expected)
+  expect report_on(recipes).body == body
 }
 
 // The user is only blamed because the clock can't be changed without it, and no pair of builds
@@ -627,10 +620,8 @@ test "a cause whose trace can't be checked gets none" with scenarios {
         It saw "alice" in the first build, and "bob" in the second.
 
     """
-  with_recipes(recipes, () => {
-    result = run_command("recipes")
-    expect result.exit_code == 1 and result.stdout.contains(expected)
-  })
+  result = report_on(recipes)
+  expect result.exit_code == 1 and result.body.contains(expected)
 }
 
 test "an erased stamp is harmless in a target that the user's name picked" with scenarios {
@@ -641,7 +632,7 @@ test "an erased stamp is harmless in a target that the user's name picked" with 
     rule "home/%/log"
       append "Built at \{clock}"
     """
-  expected = """
+  body = """
     package is IDENTICAL (15 bytes)
 
       HARMLESS: `user` at line 2, column 22, making package
@@ -651,7 +642,7 @@ test "an erased stamp is harmless in a target that the user's name picked" with 
         Its difference is gone after `overwrite` at line 2, column 35, making package.
 
     """
-  expect_report(recipes, 0, expected)
+  expect report_on(recipes).body == body
 }
 
 test "an erased stamp in a picked target is harmless beside a cause" with scenarios {
@@ -663,7 +654,7 @@ test "an erased stamp in a picked target is harmless beside a cause" with scenar
       append "Built at \{clock}"
       append "Built by \{stem}"
     """
-  expected = """
+  body = """
     package DIFFERS, from byte 25
         Built at never
       - Built by alice
@@ -679,7 +670,7 @@ test "an erased stamp in a picked target is harmless beside a cause" with scenar
         Its difference is gone after `overwrite` at line 2, column 35, making package.
 
     """
-  expect_report(recipes, 1, expected)
+  expect report_on(recipes).body == body
 }
 
 test "an erased stamp is harmless if each build makes it in another branch" with scenarios {
@@ -693,7 +684,7 @@ test "an erased stamp is harmless if each build makes it in another branch" with
       else
         append "Built at \{clock} UTC"
     """
-  expected = """
+  body = """
     package is IDENTICAL (15 bytes)
 
       HARMLESS: `user` at line 5, column 6, making log
@@ -703,7 +694,7 @@ test "an erased stamp is harmless if each build makes it in another branch" with
         Its difference is gone after `overwrite` at line 2, column 23, making package.
 
     """
-  expect_report(recipes, 0, expected)
+  expect report_on(recipes).body == body
 }
 
 test "an erased stamp with no counterpart is left out" with scenarios {
@@ -717,14 +708,14 @@ test "an erased stamp with no counterpart is left out" with scenarios {
       else
         append "Built at some time"
     """
-  expected = """
+  body = """
     package is IDENTICAL (15 bytes)
 
       HARMLESS: `user` at line 5, column 6, making log
         Its difference is gone after `overwrite` at line 2, column 23, making package.
 
     """
-  expect_report(recipes, 0, expected)
+  expect report_on(recipes).body == body
 }
 
 test "a build path is blamed, and an overwritten host name is harmless" with scenarios {
@@ -741,7 +732,7 @@ test "a build path is blamed, and an overwritten host name is harmless" with sce
       append "Path: \{$PWD}/main.c"
       append "Run $SHELL"
     """
-  expected = """
+  head = """
              first build          second build
     clock    2024-02-29 09:00:00  2025-11-03 17:45:10
     user     alice                bob
@@ -753,6 +744,8 @@ test "a build path is blamed, and an overwritten host name is harmless" with sce
     The first build made:  info, package
     The second build made: info, package
 
+    """
+  body = """
     package DIFFERS, from byte 19
         Host: none
       - Path: /build/one/main.c
@@ -771,9 +764,7 @@ test "a build path is blamed, and an overwritten host name is harmless" with sce
         Its difference is gone after `overwrite` at line 6, column 24, making package.
 
     """
-  with_recipes(recipes, () => {
-    expect run_command("recipes") == CommandResult { exit_code: 1, stdout: expected }
-  })
+  expect report_on(recipes) == Report { exit_code: 1, head, body }
 }
 
 test "an unset variable takes the else" with scenarios {
@@ -784,7 +775,7 @@ test "an unset variable takes the else" with scenarios {
       else
         append "Dated \{clock}"
     """
-  expected = """
+  head = """
                         first build          second build
     clock               2024-02-29 09:00:00  2025-11-03 17:45:10
     user                alice                bob
@@ -794,6 +785,8 @@ test "an unset variable takes the else" with scenarios {
     The first build made:  manual
     The second build made: manual
 
+    """
+  body = """
     manual DIFFERS, from byte 10
       - Dated 2024-02-29 09:00:00
       + Dated 2025-11-03 17:45:10
@@ -805,9 +798,7 @@ test "an unset variable takes the else" with scenarios {
         It saw "2024-02-29 09:00:00" in the first build, and "2025-11-03 17:45:10" in the second.
 
     """
-  with_recipes(recipes, () => {
-    expect run_command("recipes") == CommandResult { exit_code: 1, stdout: expected }
-  })
+  expect report_on(recipes) == Report { exit_code: 1, head, body }
 }
 
 test "two variables in different branches aren't counterparts" with scenarios {
@@ -821,7 +812,7 @@ test "two variables in different branches aren't counterparts" with scenarios {
       else
         append "Lang: \{$LANG}"
     """
-  expected = """
+  head = """
              first build          second build
     clock    2024-02-29 09:00:00  2025-11-03 17:45:10
     user     alice                bob
@@ -832,6 +823,8 @@ test "two variables in different branches aren't counterparts" with scenarios {
     The first build made:  package
     The second build made: package
 
+    """
+  body = """
     package DIFFERS, from byte 1
       - Zone: UTC
       + Lang: fr_FR
@@ -845,9 +838,7 @@ test "two variables in different branches aren't counterparts" with scenarios {
         It saw "alice" in the first build, and "bob" in the second.
 
     """
-  with_recipes(recipes, () => {
-    expect run_command("recipes") == CommandResult { exit_code: 1, stdout: expected }
-  })
+  expect report_on(recipes) == Report { exit_code: 1, head, body }
 }
 
 test "a name's last --set wins, and beats vary and --same" with scenarios {
@@ -861,7 +852,7 @@ test "a name's last --set wins, and beats vary and --same" with scenarios {
 
     vary $CFLAGS "-O2" unset
     """
-  expected = """
+  head = """
                         first build          second build
     clock               2024-02-29 09:00:00  2025-11-03 17:45:10
     user                alice                bob
@@ -872,14 +863,15 @@ test "a name's last --set wins, and beats vary and --same" with scenarios {
     The first build made:  manual
     The second build made: manual
 
+    """
+  body = """
     manual is IDENTICAL (35 bytes)
 
     """
-  with_recipes(recipes, () => {
-    expect run_command(
-      "recipes --set SOURCE_DATE_EPOCH=1 --set SOURCE_DATE_EPOCH=1700000000 --set CFLAGS=-DMODE=\{x} --same CFLAGS"
-    ) == CommandResult { stdout: expected }
-  })
+  expect report_on(
+    recipes,
+    "--set SOURCE_DATE_EPOCH=1 --set SOURCE_DATE_EPOCH=1700000000 --set CFLAGS=-DMODE=\{x} --same CFLAGS",
+  ) == Report { exit_code: 0, head, body }
 }
 
 test "an empty variable differs from an unset one" with scenarios {
@@ -894,7 +886,7 @@ test "an empty variable differs from an unset one" with scenarios {
         append "Debug symbols"
       append "Flags: [\{$FLAGS}]"
     """
-  expected = """
+  head = """
              first build          second build
     clock    2024-02-29 09:00:00  2025-11-03 17:45:10
     user     alice                bob
@@ -906,6 +898,8 @@ test "an empty variable differs from an unset one" with scenarios {
     The first build made:  package
     The second build made: package
 
+    """
+  body = """
     package DIFFERS, from byte 20
         Code in /build/one
       + Debug symbols
@@ -923,9 +917,7 @@ test "an empty variable differs from an unset one" with scenarios {
         Its difference is gone after the string at line 9, column 10, making package.
 
     """
-  with_recipes(recipes, () => {
-    expect run_command("recipes --same PWD") == CommandResult { exit_code: 1, stdout: expected }
-  })
+  expect report_on(recipes, "--same PWD") == Report { exit_code: 1, head, body }
 }
 
 test "--same and --set work with --show" with scenarios {
@@ -936,12 +928,10 @@ test "--same and --set work with --show" with scenarios {
       append $A
       append $B
     """
-  with_recipes(recipes, () => {
-    expect run_command("recipes --show second") == CommandResult { stdout: "other\n" }
-    expect run_command("recipes --show second --same A --same B").stdout == "one\n"
-    expect run_command("recipes --show second --set A=").stdout == "\n"
-    expect run_command("recipes --show first --set 'B=x=$A\\n' --set A==").stdout == "=\nx=$A\\n\n"
-  })
+  expect twice(recipes, "--show second") == CommandResult { stdout: "other\n" }
+  expect twice(recipes, "--show second --same A --same B").stdout == "one\n"
+  expect twice(recipes, "--show second --set A=").stdout == "\n"
+  expect twice(recipes, "--show first --set 'B=x=$A\\n' --set A==").stdout == "=\nx=$A\\n\n"
 }
 
 test "an option can only name a variable that the file mentions" with scenarios {
@@ -967,24 +957,16 @@ test "an option can only name a variable that the file mentions" with scenarios 
     ("--set PWD", `--set takes NAME=VALUE, and "PWD" has no =`),
   )
   show = each("", " --show first")
-  with_recipes(recipes, () => {
-    expect run_command("recipes {options}{show}")
-      == CommandResult { exit_code: 2, stderr: "twice: {message}\n" }
-  })
+  expect twice(recipes, "{options}{show}") == refusal(message)
 }
 
 test "at most 6 variables may differ, after the options" with scenarios {
   varied = "ABCDEFGH".char_list().map(name => "vary ${name} \"1\" \"2\"\n").join("")
-  refusal = CommandResult {
-    exit_code: 2,
-    stderr: "twice: 7 variables differ between the builds, and at most 6 may\n",
-  }
-
-  with_recipes("{varied}\nrule \"package\"\n  append $A\n", () => {
-    expect run_command("recipes --same H") == refusal
-    expect run_command("recipes --same H --show first") == refusal
-    expect run_command("recipes --same H --set G=3").exit_code == 1
-  })
+  too_many = refusal("7 variables differ between the builds, and at most 6 may")
+  recipes = "{varied}\nrule \"package\"\n  append $A\n"
+  expect twice(recipes, "--same H") == too_many
+  expect twice(recipes, "--same H --show first") == too_many
+  expect report_on(recipes, "--same H --set G=3").exit_code == 1
 }
 
 test "a scrubber is harmless, though a missed copy leaks" with scenarios {
@@ -999,7 +981,7 @@ test "a scrubber is harmless, though a missed copy leaks" with scenarios {
       append "Source: \{dir}/main.c"
       append "Id: \{dir | checksum}"
     """
-  expected = """
+  head = """
              first build          second build
     clock    2024-02-29 09:00:00  2025-11-03 17:45:10
     user     alice                bob
@@ -1009,6 +991,8 @@ test "a scrubber is harmless, though a missed copy leaks" with scenarios {
     The first build made:  main.o, package
     The second build made: main.o, package
 
+    """
+  body = """
     package DIFFERS, from byte 22
         Source: ./main.c
       - Id: 9bd08731
@@ -1028,18 +1012,7 @@ test "a scrubber is harmless, though a missed copy leaks" with scenarios {
         Its difference is gone after `replace` at line 4, column 25, making package.
 
     """
-  with_recipes(recipes, () => {
-    expect run_command("recipes") == CommandResult { exit_code: 1, stdout: expected }
-  })
-}
-
-// The report on a package that differs, from its verdict on.
-fn expect_mismatch(recipes: Str, expected: Str) {
-  with_recipes(recipes, () => {
-    result = run_command("recipes")
-    expect result.exit_code == 1
-    expect result.stdout.cut_text("package\n\n").1 == expected
-  })
+  expect report_on(recipes) == Report { exit_code: 1, head, body }
 }
 
 test "only the target whose copy the scrub misses is blamed" with scenarios {
@@ -1062,7 +1035,7 @@ test "only the target whose copy the scrub misses is blamed" with scenarios {
       if read "src/\{stem}.c" | keep "debug"
         append "Id: \{dir | upper}"
     """
-  expected = """
+  body = """
     package DIFFERS, from byte 34
         Source: ./a.c
         Source: ./b.c
@@ -1093,7 +1066,7 @@ test "only the target whose copy the scrub misses is blamed" with scenarios {
         Its difference is gone after `replace` at line 9, column 22, making package.
 
     """
-  expect_mismatch(recipes, expected)
+  expect report_on(recipes).body == body
 }
 
 test "a wholly scrubbed stamp is harmless beside a real cause" with scenarios {
@@ -1107,7 +1080,7 @@ test "a wholly scrubbed stamp is harmless beside a real cause" with scenarios {
       append "Id: \{dir | upper}"
       append "Other: \{$PWD}"
     """
-  expected = """
+  body = """
     package DIFFERS, from byte 23
         Source: ./main.c
       - Id: /ONE
@@ -1131,7 +1104,7 @@ test "a wholly scrubbed stamp is harmless beside a real cause" with scenarios {
         Its difference is gone after `replace` at line 3, column 25, making package.
 
     """
-  expect_mismatch(recipes, expected)
+  expect report_on(recipes).body == body
 }
 
 test "a variable that the user's name scrubs is harmless beside a real cause" with scenarios {
@@ -1145,7 +1118,7 @@ test "a variable that the user's name scrubs is harmless beside a real cause" wi
       append "Key: \{me | upper}"
       append "Home: \{$HOME}"
     """
-  expected = """
+  body = """
     package DIFFERS, from byte 22
         Packer: builder
       - Key: ALICE
@@ -1169,7 +1142,7 @@ test "a variable that the user's name scrubs is harmless beside a real cause" wi
         Its difference is gone after `replace` at line 3, column 22, making package.
 
     """
-  expect_mismatch(recipes, expected)
+  expect report_on(recipes).body == body
 }
 
 test "a scrubber that spoils a row is a cause, and the stamp that it scrubs isn't" with scenarios {
@@ -1182,7 +1155,7 @@ test "a scrubber that spoils a row is a cause, and the stamp that it scrubs isn'
       append read "story"
       append "Packer: \{user}"
     """
-  expected = """
+  body = """
     package DIFFERS, from byte 1
       - builder in wonderland
       + alice in wonderland
@@ -1198,7 +1171,7 @@ test "a scrubber that spoils a row is a cause, and the stamp that it scrubs isn'
         Its difference is gone after `replace` at line 4, column 23, making package.
 
     """
-  expect_mismatch(recipes, expected)
+  expect report_on(recipes).body == body
 }
 
 test "a scrubber is harmless if it's given a name first" with scenarios {
@@ -1212,7 +1185,7 @@ test "a scrubber is harmless if it's given a name first" with scenarios {
       append "Source: \{dir}/main.c"
       append "Id: \{dir | upper}"
     """
-  expected = """
+  body = """
     package DIFFERS, from byte 23
         Source: ./main.c
       - Id: /ONE
@@ -1232,7 +1205,7 @@ test "a scrubber is harmless if it's given a name first" with scenarios {
         Its difference is gone after `replace` at line 4, column 25, making package.
 
     """
-  expect_mismatch(recipes, expected)
+  expect report_on(recipes).body == body
 }
 
 test "a scrubber is harmless if its row also holds the time" with scenarios {
@@ -1245,7 +1218,7 @@ test "a scrubber is harmless if its row also holds the time" with scenarios {
       append "Built in \{dir} at \{clock}"
       append "Id: \{dir | upper}"
     """
-  expected = """
+  body = """
     package DIFFERS, from byte 18
       - Built in . at 2024-02-29 09:00:00
       - Id: /ONE
@@ -1274,7 +1247,7 @@ test "a scrubber is harmless if its row also holds the time" with scenarios {
         Its difference is gone after `replace` at line 3, column 25, making package.
 
     """
-  expect_mismatch(recipes, expected)
+  expect report_on(recipes).body == body
 }
 
 test "a trace follows the copy that gets around the scrub" with scenarios {
@@ -1291,7 +1264,7 @@ test "a trace follows the copy that gets around the scrub" with scenarios {
     rule "notes"
       append "Built in \{$PWD}"
     """
-  expected = """
+  body = """
     package DIFFERS, from byte 23
         Source: ./main.c
       - Id: /ONE
@@ -1322,7 +1295,7 @@ test "a trace follows the copy that gets around the scrub" with scenarios {
         Its difference is gone after `replace` at line 3, column 26, making package.
 
     """
-  expect_mismatch(recipes, expected)
+  expect report_on(recipes).body == body
 }
 
 test "a named scrubber is a cause if another of its uses leaks" with scenarios {
@@ -1336,7 +1309,7 @@ test "a named scrubber is a cause if another of its uses leaks" with scenarios {
     rule "main.o"
       append "Source: \{$PWD}/main.c"
     """
-  expected = """
+  body = """
     package DIFFERS, from byte 40
         Source: ./main.c
         Source: ./x
@@ -1355,7 +1328,7 @@ test "a named scrubber is a cause if another of its uses leaks" with scenarios {
         Its difference is gone after `replace` at line 4, column 26, making package.
 
     """
-  expect_mismatch(recipes, expected)
+  expect report_on(recipes).body == body
 }
 
 const signed = """
@@ -1364,13 +1337,6 @@ const signed = """
     append "Packer: \{user}"
     append "Signature: \{clock | checksum}"
   """
-
-// What's printed below the order of the builds, for outputs that differ.
-fn mismatch_report(options: Str) -> Text {
-  result = run_command("recipes {options}")
-  expect result.exit_code == 1
-  result.stdout.cut_text("The second build made: ").1?.cut('\n').1 else panic("it has that line")
-}
 
 test "each --ignore gets a line, and its rows are left out of the diff" with scenarios {
   long = "x".repeat(50)
@@ -1386,10 +1352,8 @@ test "each --ignore gets a line, and its rows are left out of the diff" with sce
 
       CAUSE
     """
-  with_recipes(signed, () => {
-    options = "--ignore 'Signature: ' --ignore '-----\"{long}\t\\' --ignore Packa --ignore=Packa"
-    expect mismatch_report(options).starts_with(expected)
-  })
+  options = "--ignore 'Signature: ' --ignore '-----\"{long}\t\\' --ignore Packa --ignore=Packa"
+  expect report_on(signed, options).body.starts_with(expected)
 }
 
 test "if a build runs out of other rows, the first one's whole output gives the place"
@@ -1402,57 +1366,38 @@ test "if a build runs out of other rows, the first one's whole output gives the 
         append "b"
       append "#end"
     """
-  with_recipes(recipes, () => {
-    expect mismatch_report("--ignore '#'").contains("out DIFFERS, from byte {start}\n")
-  })
+  expect report_on(recipes, "--ignore '#'").body.contains("out DIFFERS, from byte {start}\n")
 }
 
 test "outputs that differ only in ignored rows aren't identical, and get a cause" with scenarios {
-  with_recipes(signed, () => {
-    expect mismatch_report("--same user --ignore Signature")
-      == "Ignoring rows that begin with \"Signature\"\n"
-        + mismatch_report("--same user")
-        + "\n  Only ignored rows differ, so they're reported after all.\n"
-  })
+  expect report_on(signed, "--same user --ignore Signature").body
+    == "Ignoring rows that begin with \"Signature\"\n\n"
+      + report_on(signed, "--same user").body
+      + "\n  Only ignored rows differ, so they're reported after all.\n"
 }
 
 test "the size of identical outputs counts their ignored rows" with scenarios {
-  with_recipes(signed, () => {
-    result = run_command("recipes --same user --same clock --ignore Signature")
-    expect result.exit_code == 0
-    expect result.stdout.ends_with("\"Signature\"\n\npackage is IDENTICAL (49 bytes)\n")
-  })
+  result = report_on(signed, "--same user --same clock --ignore Signature")
+  expect result.exit_code == 0
+  expect result.body.ends_with("\"Signature\"\n\npackage is IDENTICAL (49 bytes)\n")
 }
 
 test "--show prints ignored rows too" with scenarios {
-  with_recipes(signed, () => {
-    expect run_command("recipes --ignore 'Signature: ' --show second")
-      == CommandResult { stdout: "Package: hello\nPacker: bob\nSignature: 3b030827\n" }
-  })
+  expect twice(signed, "--ignore 'Signature: ' --show second")
+    == CommandResult { stdout: "Package: hello\nPacker: bob\nSignature: 3b030827\n" }
 }
 
 test "an empty prefix is an error" with scenarios {
-  with_recipes(signed, () => {
-    expect run_command("recipes --ignore '' {each("", "--ignore a", "--show first")}")
-      == CommandResult {
-        exit_code: 2,
-        stderr: "twice: --ignore: the prefix is empty, so it would match every row\n",
-      }
-  })
+  expect twice(signed, "--ignore '' {each("", "--ignore a", "--show first")}")
+    == refusal("--ignore: the prefix is empty, so it would match every row")
 }
 
 test "the help describes --ignore" with scenarios {
-  with_recipes("", () => {
-    expect run_command("--help").stdout.contains("--ignore PREFIX   leave")
-  })
-}
-
-fn expect_narrowed(recipes: Str, options: Str, expected: Str) {
-  with_recipes(recipes, () => { expect mismatch_report(options) == expected })
+  expect run_with("", "--help").stdout.contains("--ignore PREFIX   leave")
 }
 
 test "a cause that only reaches an ignored row is left out" with scenarios {
-  expected = """
+  body = """
     Ignoring rows that begin with "Signature: "
 
     package DIFFERS, from byte 24
@@ -1467,7 +1412,7 @@ test "a cause that only reaches an ignored row is left out" with scenarios {
         It saw "alice" in the first build, and "bob" in the second.
 
     """
-  expect_narrowed(signed, "--ignore 'Signature: '", expected)
+  expect report_on(signed, "--ignore 'Signature: '").body == body
 }
 
 test "harmless lookups are still listed when rows are ignored" with scenarios {
@@ -1482,7 +1427,7 @@ test "harmless lookups are still listed when rows are ignored" with scenarios {
       append "Build-Tool: twice"
       append "Linked: \{list "src" | join " "}"
     """
-  expected = """
+  body = """
     Ignoring rows that begin with "Builder:"
     Ignoring rows that begin with "Build-Date:"
 
@@ -1503,7 +1448,7 @@ test "harmless lookups are still listed when rows are ignored" with scenarios {
         Its difference is gone after `sort` at line 7, column 23, making buildinfo.
 
     """
-  expect_narrowed(recipes, "--ignore Builder: --ignore Build-Date:", expected)
+  expect report_on(recipes, "--ignore Builder: --ignore Build-Date:").body == body
 }
 
 test "a cause that also reaches another row stays, and its trace follows that" with scenarios {
@@ -1514,7 +1459,7 @@ test "a cause that also reaches another row stays, and its trace follows that" w
       append "Name: hello"
       append "Id: \{now | checksum}"
     """
-  expected = """
+  body = """
     Ignoring rows that begin with "Signed: "
 
     package DIFFERS, from byte 45
@@ -1531,7 +1476,7 @@ test "a cause that also reaches another row stays, and its trace follows that" w
         It saw "2024-02-29 09:00:00" in the first build, and "2025-11-03 17:45:10" in the second.
 
     """
-  expect_narrowed(recipes, "--ignore 'Signed: '", expected)
+  expect report_on(recipes, "--ignore 'Signed: '").body == body
 }
 
 test "a checksum of an ignored row still differs" with scenarios {
@@ -1543,7 +1488,7 @@ test "a checksum of an ignored row still differs" with scenarios {
     rule "stamp"
       append "Date: \{clock}"
     """
-  expected = """
+  body = """
     Ignoring rows that begin with "Date: "
 
     package DIFFERS, from byte 32
@@ -1559,7 +1504,7 @@ test "a checksum of an ignored row still differs" with scenarios {
         It saw "2024-02-29 09:00:00" in the first build, and "2025-11-03 17:45:10" in the second.
 
     """
-  expect_narrowed(recipes, "--ignore 'Date: '", expected)
+  expect report_on(recipes, "--ignore 'Date: '").body == body
 }
 
 test "a prefix only matches the start of a row, in the same case" with scenarios {
@@ -1569,7 +1514,7 @@ test "a prefix only matches the start of a row, in the same case" with scenarios
       append "Build Date: \{clock}"
       append "date: today"
     """
-  expected = """
+  body = """
     Ignoring rows that begin with "Date: "
     Ignoring rows that begin with "Nothing"
 
@@ -1585,7 +1530,7 @@ test "a prefix only matches the start of a row, in the same case" with scenarios
         It saw "2024-02-29 09:00:00" in the first build, and "2025-11-03 17:45:10" in the second.
 
     """
-  expect_narrowed(recipes, "--ignore 'Date: ' --ignore Nothing", expected)
+  expect report_on(recipes, "--ignore 'Date: ' --ignore Nothing").body == body
 }
 
 test "rows are ignored in every goal, even if just one build has them" with scenarios {
@@ -1602,7 +1547,7 @@ test "rows are ignored in every goal, even if just one build has them" with scen
       append "Signature: none"
       append "Name: hello"
     """
-  expected = """
+  body = """
     Ignoring rows that begin with "Signature: "
 
     signed DIFFERS, from byte 21
@@ -1619,14 +1564,14 @@ test "rows are ignored in every goal, even if just one build has them" with scen
     plain is IDENTICAL (28 bytes)
 
     """
-  expect_narrowed(recipes, "signed plain --ignore 'Signature: '", expected)
+  expect report_on(recipes, "signed plain --ignore 'Signature: '").body == body
 }
 
 test "lookups that only reach ignored rows don't count toward the warning" with scenarios {
-  with_recipes("rule \"out\"\n  append clock\n" + "  append user\n".repeat(11), () => {
-    expect not mismatch_report("--ignore alice --ignore bob").contains("every combination")
-    expect mismatch_report("--ignore 202").contains("every combination")
-  })
+  recipes = "rule \"out\"\n  append clock\n" + "  append user\n".repeat(11)
+  without_users = report_on(recipes, "--ignore alice --ignore bob")
+  expect without_users.exit_code == 1 and not without_users.body.contains("every combination")
+  expect report_on(recipes, "--ignore 202").body.contains("every combination")
 }
 
 test "the condition that picks a scrubbing branch is a cause" with scenarios {
@@ -1640,7 +1585,7 @@ test "the condition that picks a scrubbing branch is a cause" with scenarios {
     rule "log"
       append "Built by \{user}"
     """
-  expected = """
+  body = """
     package DIFFERS, from byte 10
       - Built by alice
       + Built by builder
@@ -1662,7 +1607,7 @@ test "the condition that picks a scrubbing branch is a cause" with scenarios {
         It saw "alice" in the first build, and "bob" in the second.
 
     """
-  expect_report(recipes, 1, expected)
+  expect report_on(recipes).body == body
 }
 
 test "the condition that scrubs a variable is a cause" with scenarios {
@@ -1677,7 +1622,7 @@ test "the condition that scrubs a variable is a cause" with scenarios {
     rule "log"
       append "Source \{$PWD}/main.c"
     """
-  expected = """
+  body = """
     package DIFFERS, from byte 8
       - Source /one/main.c
       + Source ./main.c
@@ -1703,7 +1648,7 @@ test "the condition that scrubs a variable is a cause" with scenarios {
         It saw (unset) in the first build, and "1" in the second.
 
     """
-  expect_report(recipes, 1, expected)
+  expect report_on(recipes).body == body
 }
 
 test "a missed copy is a cause if only the second build has it" with scenarios {
@@ -1717,7 +1662,7 @@ test "a missed copy is a cause if only the second build has it" with scenarios {
     rule "log"
       append "Source \{$PWD}"
     """
-  expected = """
+  body = """
     package DIFFERS, from byte 10
         Source .
       + Source /two
@@ -1742,7 +1687,7 @@ test "a missed copy is a cause if only the second build has it" with scenarios {
         Its difference is gone after `replace` at line 4, column 23, making package.
 
     """
-  expect_report(recipes, 1, expected)
+  expect report_on(recipes).body == body
 }
 
 test "only what added a copy is blamed if that's scrubbed too" with scenarios {
@@ -1756,7 +1701,7 @@ test "only what added a copy is blamed if that's scrubbed too" with scenarios {
     rule "log"
       append "Source \{$PWD}"
     """
-  expected = """
+  body = """
     package DIFFERS, from byte 10
         Source .
       + Source .
@@ -1776,7 +1721,7 @@ test "only what added a copy is blamed if that's scrubbed too" with scenarios {
         Its difference is gone after `replace` at line 4, column 23, making package.
 
     """
-  expect_report(recipes, 1, expected)
+  expect report_on(recipes).body == body
 }
 
 test "a stamp is a cause if only the first build assigns over it" with scenarios {
@@ -1788,7 +1733,7 @@ test "a stamp is a cause if only the first build assigns over it" with scenarios
         date = $SOURCE_DATE_EPOCH
       append "Built \{date}"
     """
-  expected = """
+  body = """
     package DIFFERS, from byte 7
       - Built 1700000000
       + Built 2025-11-03 17:45:10
@@ -1812,7 +1757,7 @@ test "a stamp is a cause if only the first build assigns over it" with scenarios
         It saw "1700000000" in the first build, and (unset) in the second.
 
     """
-  expect_report(recipes, 1, expected)
+  expect report_on(recipes).body == body
 }
 
 test "a stamp is a cause if only the first build overwrites it" with scenarios {
@@ -1826,7 +1771,7 @@ test "a stamp is a cause if only the first build overwrites it" with scenarios {
     rule "log"
       append "Built by \{user}"
     """
-  expected = """
+  body = """
     package DIFFERS, from byte 11
       - Built by builder
       + Built by bob
@@ -1848,7 +1793,7 @@ test "a stamp is a cause if only the first build overwrites it" with scenarios {
         It saw "alice" in the first build, and "bob" in the second.
 
     """
-  expect_report(recipes, 1, expected)
+  expect report_on(recipes).body == body
 }
 
 test "an overwritten stamp is harmless if unique comes first" with scenarios {
@@ -1862,7 +1807,7 @@ test "an overwritten stamp is harmless if unique comes first" with scenarios {
       else
         append "Extra"
     """
-  expected = """
+  body = """
     package DIFFERS, from byte 12
         By: nobody
       + Extra
@@ -1881,7 +1826,7 @@ test "an overwritten stamp is harmless if unique comes first" with scenarios {
         Its difference is gone after `overwrite` at line 2, column 31, making package.
 
     """
-  expect_report(recipes, 1, expected)
+  expect report_on(recipes).body == body
 }
 
 test "a row from another target is harmless if write throws it away" with scenarios {
@@ -1895,7 +1840,7 @@ test "a row from another target is harmless if write throws it away" with scenar
       if $DEBUG
         append "Debug symbols"
     """
-  expected = """
+  body = """
     package DIFFERS, from byte 1
       + Stub
 
@@ -1911,7 +1856,7 @@ test "a row from another target is harmless if write throws it away" with scenar
         Its difference is overwritten by `write` at line 5, column 5, making package.
 
     """
-  expect_report(recipes, 1, expected)
+  expect report_on(recipes).body == body
 }
 
 test "dependencies are found by reading, and a pattern's operation is explained once"
@@ -1936,7 +1881,7 @@ test "dependencies are found by reading, and a pattern's operation is explained 
         else
           append line
     """
-  expected = """
+  head = """
              first build          second build
     clock    2024-02-29 09:00:00  2025-11-03 17:45:10
     user     alice                bob
@@ -1945,6 +1890,8 @@ test "dependencies are found by reading, and a pattern's operation is explained 
     The first build made:  base.h.i, util.h.i, main.c.i, program
     The second build made: base.h.i, util.h.i, main.c.i, program
 
+    """
+  body = """
     program DIFFERS, from byte 16
       - # main.c at 2024-02-29 09:00:00
       - # util.h at 2024-02-29 09:00:00
@@ -1969,9 +1916,7 @@ test "dependencies are found by reading, and a pattern's operation is explained 
         This operation is also a cause in util.h.i, base.h.i.
 
     """
-  with_recipes(recipes, () => {
-    expect run_command("recipes") == CommandResult { exit_code: 1, stdout: expected }
-  })
+  expect report_on(recipes) == Report { exit_code: 1, head, body }
 }
 
 test "an exact rule beats a pattern, and the shortest stem wins" with scenarios {
@@ -1983,10 +1928,8 @@ test "an exact rule beats a pattern, and the shortest stem wins" with scenarios 
     rule "lib/x.o"
       append "exact \{target}"
     """
-  with_recipes(recipes, () => {
-    expect run_command("recipes lib/y.o lib/x.o z.o --show first")
-      == CommandResult { stdout: "lib y\nexact lib/x.o\nany z\n" }
-  })
+  expect twice(recipes, "lib/y.o lib/x.o z.o --show first")
+    == CommandResult { stdout: "lib y\nexact lib/x.o\nany z\n" }
 }
 
 test "a lookup that only the second build writes out is harmless" with scenarios {
@@ -1998,7 +1941,7 @@ test "a lookup that only the second build writes out is harmless" with scenarios
       if $DEBUG
         append "By \{me}"
     """
-  expected = """
+  head = """
              first build          second build
     clock    2024-02-29 09:00:00  2025-11-03 17:45:10
     user     alice                bob
@@ -2008,6 +1951,8 @@ test "a lookup that only the second build writes out is harmless" with scenarios
     The first build made:  package
     The second build made: package
 
+    """
+  body = """
     package DIFFERS, from byte 7
         Hello
       + By bob
@@ -2024,9 +1969,7 @@ test "a lookup that only the second build writes out is harmless" with scenarios
         On its own, it has no effect on the output.
 
     """
-  with_recipes(recipes, () => {
-    expect run_command("recipes") == CommandResult { exit_code: 1, stdout: expected }
-  })
+  expect report_on(recipes) == Report { exit_code: 1, head, body }
 }
 
 test "a goal that only differs in ignored rows is reported in full" with scenarios {
@@ -2035,7 +1978,7 @@ test "a goal that only differs in ignored rows is reported in full" with scenari
       append "Name: hello"
       append "Signed: \{clock}"
     """
-  expected = """
+  head = """
              first build          second build
     clock    2024-02-29 09:00:00  2025-11-03 17:45:10
     user     alice                bob
@@ -2043,6 +1986,9 @@ test "a goal that only differs in ignored rows is reported in full" with scenari
 
     The first build made:  package
     The second build made: package
+
+    """
+  body = """
     Ignoring rows that begin with "Signed: "
 
     package DIFFERS, from byte 24
@@ -2059,10 +2005,7 @@ test "a goal that only differs in ignored rows is reported in full" with scenari
       Only ignored rows differ, so they're reported after all.
 
     """
-  with_recipes(recipes, () => {
-    expect run_command("recipes --ignore 'Signed: '")
-      == CommandResult { exit_code: 1, stdout: expected }
-  })
+  expect report_on(recipes, "--ignore 'Signed: '") == Report { exit_code: 1, head, body }
 }
 
 test "a listing is a cause if only the first build sorts it" with scenarios {
@@ -2076,7 +2019,7 @@ test "a listing is a cause if only the first build sorts it" with scenarios {
         names = names | sort
       append names
     """
-  expected = """
+  head = """
               first build          second build
     clock     2024-02-29 09:00:00  2025-11-03 17:45:10
     user      alice                bob
@@ -2086,6 +2029,8 @@ test "a listing is a cause if only the first build sorts it" with scenarios {
     The first build made:  index
     The second build made: index
 
+    """
+  body = """
     index DIFFERS, from byte 1
       - a
         b
@@ -2110,9 +2055,7 @@ test "a listing is a cause if only the first build sorts it" with scenarios {
         It saw "1" in the first build, and (unset) in the second.
 
     """
-  with_recipes(recipes, () => {
-    expect run_command("recipes") == CommandResult { exit_code: 1, stdout: expected }
-  })
+  expect report_on(recipes) == Report { exit_code: 1, head, body }
 }
 
 test "the warning counts an operation once for each target" with scenarios {
@@ -2123,7 +2066,7 @@ test "the warning counts an operation once for each target" with scenarios {
     rule "%.o"
       append user
     """
-  expected = """
+  head = """
              first build          second build
     clock    2024-02-29 09:00:00  2025-11-03 17:45:10
     user     alice                bob
@@ -2132,6 +2075,8 @@ test "the warning counts an operation once for each target" with scenarios {
     The first build made:  1.o, 2.o, 3.o, 4.o, 5.o, 6.o, 7.o, 8.o, 9.o, 10.o, 11.o, package
     The second build made: 1.o, 2.o, 3.o, 4.o, 5.o, 6.o, 7.o, 8.o, 9.o, 10.o, 11.o, package
 
+    """
+  body = """
     package DIFFERS, from byte 1
       - alice
       - alice
@@ -2169,9 +2114,7 @@ test "the warning counts an operation once for each target" with scenarios {
       If some causes cancel each other, they may be harmless.
 
     """
-  with_recipes(recipes, () => {
-    expect run_command("recipes") == CommandResult { exit_code: 1, stdout: expected }
-  })
+  expect report_on(recipes) == Report { exit_code: 1, head, body }
 }
 
 test "a cycle is an error, which names just the targets on it" with scenarios {
@@ -2183,12 +2126,8 @@ test "a cycle is an error, which names just the targets on it" with scenarios {
     rule "b"
       append read "a"
     """
-  with_recipes("", () => {
-    expect_error(
-      recipes,
-      `the first build failed: line 6, making b: a target needs itself: a -> b -> a`,
-    )
-  })
+  expect twice(recipes)
+    == refusal(`the first build failed: line 6, making b: a target needs itself: a -> b -> a`)
 }
 
 test "a build that only fails in the second environment is an error" with scenarios {
@@ -2198,10 +2137,7 @@ test "a build that only fails in the second environment is an error" with scenar
     rule "package"
       append read "home/\{user}"
     """
-  with_recipes("", () => {
-    expect_error(
-      recipes,
-      `the second build failed: line 4, making package: there's no file "home/bob", and no rule for it`,
-    )
-  })
+  expect twice(recipes) == refusal(
+    `the second build failed: line 4, making package: there's no file "home/bob", and no rule for it`
+  )
 }
