@@ -1,4 +1,5 @@
-// These tests run the real main on a simulated machine.
+// These tests run the real main on a simulated machine, and so do those in reports/, which have the
+// reports on each subject of blame.
 import server/scenarios { CommandResult, run_command }
 
 // Runs the command, on a machine whose only file is called recipes.
@@ -81,378 +82,6 @@ test "a source file can be a target" with scenarios {
   expect result.head.ends_with("nothing\n") and result.body == "a is IDENTICAL (0 bytes)\n"
 }
 
-test "the report says when there were too many lookups to combine" with scenarios {
-  count = each(10, 11)
-  recipes = "rule \"out\"\n" + "  append user\n".repeat(count)
-  body = report_on(recipes).body
-  expect body.count("CAUSE") == count
-  expect body.contains("weren't tried in every combination") == (count == 11)
-}
-
-test "--show prints one build's output" with scenarios {
-  expect twice(greeting, "--show first") == CommandResult { stdout: "Hello\nalice\n" }
-  expect twice(greeting, "--show second") == CommandResult { stdout: "Hello\nbob\n" }
-}
-
-test "vary chooses the values, and --same holds one still" with scenarios {
-  recipes = """
-    vary user "root" "nobody"
-    vary clock "noon" "night"
-    file "a"
-    file "b"
-    rule "out"
-      append "\{user} \{clock} \{list "." | join ""}"
-    """
-  expect twice(recipes, "--show first").stdout == "root noon ab\n"
-  expect twice(recipes, "--show second").stdout == "nobody night ba\n"
-  expect twice(recipes, "--show second --same user").stdout == "root night ba\n"
-  expect report_on(recipes, "--same clock --same user").exit_code == 1
-  expect report_on(recipes, "--same clock --same user --same listing").exit_code == 0
-}
-
-test "errors exit with 2" with scenarios {
-  expect run_with("", "missing") == refusal(`"missing": no such file or folder`)
-  expect twice("") == refusal("name a target to build")
-  expect twice("rule \"a\"\n  append b")
-    == refusal("line 2, column 10: there's no variable named b here")
-  expect twice("rule \"a\"\n  append " + "(".repeat(99))
-    == refusal("blocks or values are nested more than 32 deep")
-  expect twice("rule \"a\"\n  append read target")
-    == refusal("the first build failed: line 2, making a: a target needs itself: a -> a")
-  expect twice("file \"alice\"\nrule \"a\"\n  append read user") == refusal(
-    `the second build failed: line 3, making a: there's no file "bob", and no rule for it`
-  )
-}
-
-type BuiltIn = clock | user | listing
-
-// Whether each one differs is known from its recipe alone.
-table Goal   | body: Str                           | cause: BuiltIn? {
-  constant   | `"IDENTICAL\nDIFFERS\n  CAUSE: "`   | none
-  sorted     | `list "." | sort`                   | none
-  hidden     | `read "named" | overwrite "By " ""` | none
-  listed     | `list "."`                          | :listing
-  named      | `"By {user}"`                       | :user
-  blank_line | `clock | keep "2025" | overwrite "2" "" | after "2"` | :clock
-}
-
-type Goals = List<Goal> where 1 <= it.size <= 4
-
-test "each goal gets its own word and causes" (goals: Goals, same: BuiltIn?) with scenarios {
-  rules = Goal.all.map(goal => "rule \"{goal.name}\"\n  append {goal.body}\n").join("")
-  option: Text = if same is some(circumstance) { " --same {circumstance.name}" } else { "" }
-
-  var expected = List<Text>()
-  for goal in goals {
-    differs = goal.cause is not none and goal.cause != same
-    expected.append(
-      if differs { ["{goal.name} DIFFERS,", "CAUSE"] } else { ["{goal.name} is IDENTICAL"] }
-    )
-  }
-
-  recipes = "file \"a\"\nfile \"b\"\n" + rules
-  result = report_on(recipes, "{goals.map(goal => goal.name).join(" ")}{option}")
-  var words = List<Text>()
-  for line in result.body.lines() {
-    if line.starts_with("  CAUSE: ") { words.push("CAUSE") }
-    if Goal.from_name(line.cut(' ').0) is not none {
-      words.push(line.cut_text(" (").0.cut_text(" from").0)
-    }
-  }
-
-  expect words == expected
-  expect result.exit_code == if expected.has("CAUSE") { 1 } else { 0 }
-}
-
-test "the help describes --ignore" with scenarios {
-  expect run_with("", "--help").stdout.contains("--ignore PREFIX   leave")
-}
-
-test "the condition that picks a scrubbing branch is a cause" with scenarios {
-  recipes = """
-    vary $RELEASE unset "1"
-    rule "package"
-      if $RELEASE
-        append read "log" | replace user "builder"
-      else
-        append read "log"
-    rule "log"
-      append "Built by \{user}"
-    """
-  body = """
-    package DIFFERS, from byte 10
-      - Built by alice
-      + Built by builder
-
-      CAUSE: `$RELEASE` at line 3, column 6, making package
-        Traced back from the output:
-          package, line 6: append read "log"
-            (only the first build runs this)
-          package, line 3: if $RELEASE
-            "no"  vs  "yes"
-        It saw (unset) in the first build, and "1" in the second.
-
-      CAUSE: `user` at line 8, column 21, making log
-        Traced back from the output:
-          package, line 6: append read "log"
-            "Built by alice"  vs  "Built by bob"
-          log, line 8: append "Built by \{user}"
-            "Built by alice"  vs  "Built by bob"
-        It saw "alice" in the first build, and "bob" in the second.
-
-    """
-  expect report_on(recipes).body == body
-}
-
-test "the condition that scrubs a variable is a cause" with scenarios {
-  recipes = """
-    vary $PWD "/one" "/two"
-    vary $RELEASE unset "1"
-    rule "package"
-      text = read "log"
-      if $RELEASE
-        text = text | replace $PWD "."
-      write text
-    rule "log"
-      append "Source \{$PWD}/main.c"
-    """
-  body = """
-    package DIFFERS, from byte 8
-      - Source /one/main.c
-      + Source ./main.c
-
-      CAUSE: `$PWD` at line 9, column 19, making log
-        Traced back from the output:
-          package, line 7: write text
-            "Source /one/main.c"  vs  "Source /two/main.c"
-          package, line 4: text = read "log"
-            "Source /one/main.c"  vs  "Source /two/main.c"
-          log, line 9: append "Source \{$PWD}/main.c"
-            "Source /one/main.c"  vs  "Source /two/main.c"
-        It saw "/one" in the first build, and "/two" in the second.
-
-      CAUSE: `$RELEASE` at line 5, column 6, making package
-        Traced back from the output:
-          package, line 7: write text
-            "Source /one/main.c"  vs  "Source ./main.c"
-          package, line 6: text = text | replace $PWD "."
-            (only the second build runs this)
-          package, line 5: if $RELEASE
-            "no"  vs  "yes"
-        It saw (unset) in the first build, and "1" in the second.
-
-    """
-  expect report_on(recipes).body == body
-}
-
-test "a missed copy is a cause if only the second build has it" with scenarios {
-  recipes = """
-    vary $PWD "/one" "/two"
-    vary $DEBUG unset "1"
-    rule "package"
-      append read "log" | replace $PWD "."
-      if $DEBUG
-        append read "log"
-    rule "log"
-      append "Source \{$PWD}"
-    """
-  body = """
-    package DIFFERS, from byte 10
-        Source .
-      + Source /two
-
-      CAUSE: `$PWD` at line 8, column 19, making log
-        Traced back from the output:
-          package, line 6: append read "log"
-            "Source /one"  vs  "Source /two"
-          log, line 8: append "Source \{$PWD}"
-            "Source /one"  vs  "Source /two"
-        It saw "/one" in the first build, and "/two" in the second.
-
-      CAUSE: `$DEBUG` at line 5, column 6, making package
-        Traced back from the output:
-          package, line 6: append read "log"
-            (only the second build runs this)
-          package, line 5: if $DEBUG
-            "no"  vs  "yes"
-        It saw (unset) in the first build, and "1" in the second.
-
-      HARMLESS: `$PWD` at line 4, column 31, making package
-        Its difference is gone after `replace` at line 4, column 23, making package.
-
-    """
-  expect report_on(recipes).body == body
-}
-
-test "only what added a copy is blamed if that's scrubbed too" with scenarios {
-  recipes = """
-    vary $PWD "/one" "/two"
-    vary $DEBUG unset "1"
-    rule "package"
-      append read "log" | replace $PWD "."
-      if $DEBUG
-        append read "log" | replace $PWD "."
-    rule "log"
-      append "Source \{$PWD}"
-    """
-  body = """
-    package DIFFERS, from byte 10
-        Source .
-      + Source .
-
-      CAUSE: `$DEBUG` at line 5, column 6, making package
-        Traced back from the output:
-          package, line 6: append read "log" | replace $PWD "."
-            (only the second build runs this)
-          package, line 5: if $DEBUG
-            "no"  vs  "yes"
-        It saw (unset) in the first build, and "1" in the second.
-
-      HARMLESS: `$PWD` at line 8, column 19, making log
-        Its difference is gone after `replace` at line 4, column 23, making package.
-
-      HARMLESS: `$PWD` at line 4, column 31, making package
-        Its difference is gone after `replace` at line 4, column 23, making package.
-
-    """
-  expect report_on(recipes).body == body
-}
-
-test "a stamp is a cause if only the first build assigns over it" with scenarios {
-  recipes = """
-    vary $SOURCE_DATE_EPOCH "1700000000" unset
-    rule "package"
-      date = clock
-      if $SOURCE_DATE_EPOCH
-        date = $SOURCE_DATE_EPOCH
-      append "Built \{date}"
-    """
-  body = """
-    package DIFFERS, from byte 7
-      - Built 1700000000
-      + Built 2025-11-03 17:45:10
-
-      CAUSE: `clock` at line 3, column 10, making package
-        Traced back from the output:
-          package, line 6: append "Built \{date}"
-            "Built 2024-02-29 09:00:00"  vs  "Built 2025-11-03 17:45:10"
-          package, line 3: date = clock
-            "2024-02-29 09:00:00"  vs  "2025-11-03 17:45:10"
-        It saw "2024-02-29 09:00:00" in the first build, and "2025-11-03 17:45:10" in the second.
-
-      CAUSE: `$SOURCE_DATE_EPOCH` at line 4, column 6, making package
-        Traced back from the output:
-          package, line 6: append "Built \{date}"
-            "Built 1700000000"  vs  "Built 2025-11-03 17:45:10"
-          package, line 5: date = $SOURCE_DATE_EPOCH
-            (only the first build runs this)
-          package, line 4: if $SOURCE_DATE_EPOCH
-            "yes"  vs  "no"
-        It saw "1700000000" in the first build, and (unset) in the second.
-
-    """
-  expect report_on(recipes).body == body
-}
-
-test "a stamp is a cause if only the first build overwrites it" with scenarios {
-  recipes = """
-    vary $RELEASE "1" unset
-    rule "package"
-      if $RELEASE
-        append read "log" | overwrite "Built by " "builder"
-      else
-        append read "log"
-    rule "log"
-      append "Built by \{user}"
-    """
-  body = """
-    package DIFFERS, from byte 11
-      - Built by builder
-      + Built by bob
-
-      CAUSE: `$RELEASE` at line 3, column 6, making package
-        Traced back from the output:
-          package, line 4: append read "log" | overwrite "Built by " "builder"
-            (only the first build runs this)
-          package, line 3: if $RELEASE
-            "yes"  vs  "no"
-        It saw "1" in the first build, and (unset) in the second.
-
-      CAUSE: `user` at line 8, column 21, making log
-        Traced back from the output:
-          package, line 6: append read "log"
-            "Built by alice"  vs  "Built by bob"
-          log, line 8: append "Built by \{user}"
-            "Built by alice"  vs  "Built by bob"
-        It saw "alice" in the first build, and "bob" in the second.
-
-    """
-  expect report_on(recipes).body == body
-}
-
-test "an overwritten stamp is harmless if unique comes first" with scenarios {
-  recipes = """
-    rule "package"
-      write read "log" | unique | overwrite "By: " "nobody"
-    rule "log"
-      append "By: \{user}"
-      if user | equals "alice"
-        append "By: \{user}"
-      else
-        append "Extra"
-    """
-  body = """
-    package DIFFERS, from byte 12
-        By: nobody
-      + Extra
-
-      CAUSE: `user` at line 5, column 6, making log
-        Traced back from the output:
-          package, line 2: write read "log" | unique | overwrite "By: " "nobody"
-            (no line)  vs  "Extra"
-          log, line 8: append "Extra"
-            (only the second build runs this)
-          log, line 5: if user | equals "alice"
-            "yes"  vs  "no"
-        It saw "alice" in the first build, and "bob" in the second.
-
-      HARMLESS: `user` at line 4, column 16, making log
-        Its difference is gone after `overwrite` at line 2, column 31, making package.
-
-    """
-  expect report_on(recipes).body == body
-}
-
-test "a row from another target is harmless if write throws it away" with scenarios {
-  recipes = """
-    vary $DEBUG unset "1"
-    rule "package"
-      append read "symbols"
-      if user | equals "bob"
-        write "Stub"
-    rule "symbols"
-      if $DEBUG
-        append "Debug symbols"
-    """
-  body = """
-    package DIFFERS, from byte 1
-      + Stub
-
-      CAUSE: `user` at line 4, column 6, making package
-        Traced back from the output:
-          package, line 5: write "Stub"
-            (only the second build runs this)
-          package, line 4: if user | equals "bob"
-            "no"  vs  "yes"
-        It saw "alice" in the first build, and "bob" in the second.
-
-      HARMLESS: `$DEBUG` at line 7, column 6, making symbols
-        Its difference is overwritten by `write` at line 5, column 5, making package.
-
-    """
-  expect report_on(recipes).body == body
-}
-
 test "dependencies are found by reading, and a pattern's operation is explained once"
     with scenarios {
   recipes = """
@@ -526,94 +155,52 @@ test "an exact rule beats a pattern, and the shortest stem wins" with scenarios 
     == CommandResult { stdout: "lib y\nexact lib/x.o\nany z\n" }
 }
 
-test "a lookup that only the second build writes out is harmless" with scenarios {
-  recipes = """
-    vary $DEBUG unset "1"
-    rule "package"
-      me = user
-      append "Hello"
-      if $DEBUG
-        append "By \{me}"
-    """
-  head = """
-             first build          second build
-    clock    2024-02-29 09:00:00  2025-11-03 17:45:10
-    user     alice                bob
-    listing  as declared          reversed
-    $DEBUG   (unset)              1
+type BuiltIn = clock | user | listing
 
-    The first build made:  package
-    The second build made: package
-
-    """
-  body = """
-    package DIFFERS, from byte 7
-        Hello
-      + By bob
-
-      CAUSE: `$DEBUG` at line 5, column 6, making package
-        Traced back from the output:
-          package, line 6: append "By \{me}"
-            (only the second build runs this)
-          package, line 5: if $DEBUG
-            "no"  vs  "yes"
-        It saw (unset) in the first build, and "1" in the second.
-
-      HARMLESS: `user` at line 3, column 8, making package
-        On its own, it has no effect on the output.
-
-    """
-  expect report_on(recipes) == Report { exit_code: 1, head, body }
+// Whether each one differs is known from its recipe alone.
+table Goal   | body: Str                           | cause: BuiltIn? {
+  constant   | `"IDENTICAL\nDIFFERS\n  CAUSE: "`   | none
+  sorted     | `list "." | sort`                   | none
+  hidden     | `read "named" | overwrite "By " ""` | none
+  listed     | `list "."`                          | :listing
+  named      | `"By {user}"`                       | :user
+  blank_line | `clock | keep "2025" | overwrite "2" "" | after "2"` | :clock
 }
 
-test "a listing is a cause if only the first build sorts it" with scenarios {
-  recipes = """
-    file "src/a"
-    file "src/b"
-    vary $RELEASE "1" unset
-    rule "index"
-      names = list "src"
-      if $RELEASE
-        names = names | sort
-      append names
-    """
-  head = """
-              first build          second build
-    clock     2024-02-29 09:00:00  2025-11-03 17:45:10
-    user      alice                bob
-    listing   as declared          reversed
-    $RELEASE  1                    (unset)
+type Goals = List<Goal> where 1 <= it.size <= 4
 
-    The first build made:  index
-    The second build made: index
+test "each goal gets its own word and causes" (goals: Goals, same: BuiltIn?) with scenarios {
+  rules = Goal.all.map(goal => "rule \"{goal.name}\"\n  append {goal.body}\n").join("")
+  option: Text = if same is some(circumstance) { " --same {circumstance.name}" } else { "" }
 
-    """
-  body = """
-    index DIFFERS, from byte 1
-      - a
-        b
-      + a
+  var expected = List<Text>()
+  for goal in goals {
+    differs = goal.cause is not none and goal.cause != same
+    expected.append(
+      if differs { ["{goal.name} DIFFERS,", "CAUSE"] } else { ["{goal.name} is IDENTICAL"] }
+    )
+  }
 
-      CAUSE: `list "src"` at line 5, column 11, making index
-        Traced back from the output:
-          index, line 8: append names
-            "a"  vs  "b"
-          index, line 5: names = list "src"
-            "a"  vs  "b"
-        It saw "a\\nb" in the first build, and "b\\na" in the second.
+  recipes = "file \"a\"\nfile \"b\"\n" + rules
+  result = report_on(recipes, "{goals.map(goal => goal.name).join(" ")}{option}")
+  var words = List<Text>()
+  for line in result.body.lines() {
+    if line.starts_with("  CAUSE: ") { words.push("CAUSE") }
+    if Goal.from_name(line.cut(' ').0) is not none {
+      words.push(line.cut_text(" (").0.cut_text(" from").0)
+    }
+  }
 
-      CAUSE: `$RELEASE` at line 6, column 6, making index
-        Traced back from the output:
-          index, line 8: append names
-            "a"  vs  "b"
-          index, line 7: names = names | sort
-            (only the first build runs this)
-          index, line 6: if $RELEASE
-            "yes"  vs  "no"
-        It saw "1" in the first build, and (unset) in the second.
+  expect words == expected
+  expect result.exit_code == if expected.has("CAUSE") { 1 } else { 0 }
+}
 
-    """
-  expect report_on(recipes) == Report { exit_code: 1, head, body }
+test "the report says when there were too many lookups to combine" with scenarios {
+  count = each(10, 11)
+  recipes = "rule \"out\"\n" + "  append user\n".repeat(count)
+  body = report_on(recipes).body
+  expect body.count("CAUSE") == count
+  expect body.contains("weren't tried in every combination") == (count == 11)
 }
 
 test "the warning counts an operation once for each target" with scenarios {
@@ -673,6 +260,45 @@ test "the warning counts an operation once for each target" with scenarios {
 
     """
   expect report_on(recipes) == Report { exit_code: 1, head, body }
+}
+
+test "--show prints one build's output" with scenarios {
+  expect twice(greeting, "--show first") == CommandResult { stdout: "Hello\nalice\n" }
+  expect twice(greeting, "--show second") == CommandResult { stdout: "Hello\nbob\n" }
+}
+
+test "vary chooses the values, and --same holds one still" with scenarios {
+  recipes = """
+    vary user "root" "nobody"
+    vary clock "noon" "night"
+    file "a"
+    file "b"
+    rule "out"
+      append "\{user} \{clock} \{list "." | join ""}"
+    """
+  expect twice(recipes, "--show first").stdout == "root noon ab\n"
+  expect twice(recipes, "--show second").stdout == "nobody night ba\n"
+  expect twice(recipes, "--show second --same user").stdout == "root night ba\n"
+  expect report_on(recipes, "--same clock --same user").exit_code == 1
+  expect report_on(recipes, "--same clock --same user --same listing").exit_code == 0
+}
+
+test "the help describes --ignore" with scenarios {
+  expect run_with("", "--help").stdout.contains("--ignore PREFIX   leave")
+}
+
+test "errors exit with 2" with scenarios {
+  expect run_with("", "missing") == refusal(`"missing": no such file or folder`)
+  expect twice("") == refusal("name a target to build")
+  expect twice("rule \"a\"\n  append b")
+    == refusal("line 2, column 10: there's no variable named b here")
+  expect twice("rule \"a\"\n  append " + "(".repeat(99))
+    == refusal("blocks or values are nested more than 32 deep")
+  expect twice("rule \"a\"\n  append read target")
+    == refusal("the first build failed: line 2, making a: a target needs itself: a -> a")
+  expect twice("file \"alice\"\nrule \"a\"\n  append read user") == refusal(
+    `the second build failed: line 3, making a: there's no file "bob", and no rule for it`
+  )
 }
 
 test "a cycle is an error, which names just the targets on it" with scenarios {
