@@ -1,23 +1,23 @@
-import ./book
+import ./cases { book_of, in_rule, lines_of }
 
-fn causes(recipes: Str) -> List<Lookup> {
-  parsed = book.parse("file \"src/b\"\nfile \"src/a\"\n" + recipes)
+// What the first seven stages blame, before any later one can make up for them.
+fn assigned(recipes: [Str]) -> List<Lookup> {
+  parsed = book_of(recipes, "file \"src/b\"\nfile \"src/a\"")
   bench = Bench(parsed, "out")
   assign(bench, bench.actual()).causes
 }
 
-// The blamed lines of a rule with this body. Its first line is line 1.
-fn blamed_lines(body: [Str]) -> List<Int> {
-  causes("rule \"out\"\n  " + body.join("\n  ")).map(cause => cause.site.place.line - 3)
-}
-
 test "identical outputs have no cause" {
-  expect blamed_lines([`append clock`, `write list "src" | sort`]) == []
+  expect lines_of(assigned(in_rule([`append clock`, `write list "src" | sort`]))) == []
 }
 
 test "a branch is put down to its condition, and not to what only one build ran" {
-  expect blamed_lines([`if user | equals "alice"`, `  append clock`, `else`, `  append user`])
-    == [1]
+  expect lines_of(assigned(in_rule([
+    `if user | equals "alice"`,
+    `  append clock`,
+    `else`,
+    `  append user`,
+  ]))) == [2]
 }
 
 test "of two lookups that only matter together, one is blamed" {
@@ -28,14 +28,21 @@ test "of two lookups that only matter together, one is blamed" {
     `  if when | keep "2025"`,
     `    append "late"`,
   ]
-  expect blamed_lines(body) == [1]  // The clock is released first, and then the user is needed.
+
+  // The clock is released first, and then the user is needed.
+  expect lines_of(assigned(in_rule(body))) == [2]
 }
 
 test "a scrubbed name isn't blamed when the scrubber's variable leaks" {
   stamp = each(`stamp = "by {user}"`, `stamp = "by {user} at {when}"`)
-  blamed =
-    blamed_lines([`when = clock`, stamp, `me = user`, `write stamp | replace me "x"`, `append me`])
-  expect blamed == if stamp.contains("when") { [1, 3] } else { [3] }
+  blamed = lines_of(assigned(in_rule([
+    `when = clock`,
+    stamp,
+    `me = user`,
+    `write stamp | replace me "x"`,
+    `append me`,
+  ])))
+  expect blamed == if stamp.contains("when") { [2, 4] } else { [4] }
 }
 
 test "one pattern rule can be to blame in one target and not in another" {
@@ -45,7 +52,7 @@ test "one pattern rule can be to blame in one target and not in another" {
     rule "out"
       write "\{read "a.o"}\\n\{read "b.o"}" | overwrite "a: " "0"
     """
-  expect causes(recipes).map(cause => cause.site.target) == ["b.o"]
+  expect assigned([recipes]).map(cause => cause.site.target) == ["b.o"]
 }
 
 test "many scrubbed targets aren't blamed for one that leaks" {
@@ -59,7 +66,7 @@ test "many scrubbed targets aren't blamed for one that leaks" {
       append user | upper
 
     """
-  expect causes(recipes + reads).map(cause => cause.site.target) == ["all"]
+  expect assigned([recipes + reads]).map(cause => cause.site.target) == ["all"]
 }
 
 test "an erased difference isn't blamed even if holding it makes the outputs match by chance" {
@@ -69,5 +76,5 @@ test "an erased difference isn't blamed even if holding it makes the outputs mat
     `agree = other | equals me | count`,
     `write me | equals "alice" | count | equals agree`,
   ]
-  expect blamed_lines(body) == [2]
+  expect lines_of(assigned(in_rule(body))) == [3]
 }

@@ -1,53 +1,57 @@
 // Each example teaches what its comment says that it does.
 import ./book
-import ./findings
+import ./cases { Case }
 
 const examples = embed "../examples/"
 
-// The lines of the causes, and then those of the harmless lookups.
-fn verdicts(name: Str, goal: Str, set: (Text, Text)? = none) -> (List<Int>, List<Int>) {
+fn text_of(name: Str) -> Text {
   (_, text) = examples.first_where(file => file.0 == name) else panic("there's no such example")
-  var recipes = book.parse(text.utf8_lossy())
+  text.utf8_lossy()
+}
+
+fn example(name: Str, goal: Str, set: (Text, Text)? = none) -> Case {
+  var recipes = book.parse(text_of(name))
   if set is some((variable, value)) {
     recipes.environments.first.set(variable, value)
     recipes.environments.second.set(variable, value)
   }
 
-  found = findings.investigate(recipes, goal)
-  (
-    found.causes.map(each => each.lookup.site.place.line),
-    found.harmless.map(each => each.lookup.site.place.line),
-  )
+  Case(recipes, goal)
 }
 
 test "sorting after a checksum is too late" {
-  expect verdicts("sorted-too-late.twice", "too-late") == ([8], [])
-  expect verdicts("sorted-too-late.twice", "in-time") == ([], [11])
+  expect example("sorted-too-late.twice", "too-late").verdicts() == ["cause 8 too-late"]
+  expect example("sorted-too-late.twice", "in-time").verdicts() == ["harmless 11 in-time by sort"]
 }
 
 test "the user decides which file is read" {
-  expect verdicts("personal-settings.twice", "banner") == ([19], [])
+  expect example("personal-settings.twice", "banner").verdicts() == ["cause 19 style"]
 }
 
 test "the scrubber misses only the name in capitals" {
-  expect verdicts("scrubbed.twice", "archive") == ([12], [13, 17, 9])
+  expect example("scrubbed.twice", "archive").verdicts() == [
+    "cause 12 bundle",
+    "harmless 13 bundle by sort",
+    "harmless 17 a.obj by replace",
+    "harmless 9 archive by replace",
+  ]
 }
 
 test "the build path leaks through its checksum, unless both builds have the same one" {
-  expect verdicts("build-path.twice", "package") == ([13], [10])
-  expect verdicts("build-path.twice", "package", ("PWD", "/build")) == ([], [])
+  expect example("build-path.twice", "package").verdicts()
+    == ["cause 13 main.o", "harmless 10 package by replace"]
+  expect example("build-path.twice", "package", ("PWD", "/build")).verdicts() == []
 }
 
 test "SOURCE_DATE_EPOCH takes the place of the clock" {
-  expect verdicts("source-date-epoch.twice", "manual") == ([12], [])
-  expect verdicts("source-date-epoch.twice", "manual", ("SOURCE_DATE_EPOCH", "1700000000"))
-    == ([], [])
+  expect example("source-date-epoch.twice", "manual").verdicts() == ["cause 12 manual"]
+  expect example("source-date-epoch.twice", "manual", ("SOURCE_DATE_EPOCH", "1700000000"))
+      .verdicts()
+    == []
 }
 
 test "a stamp that's added to the lesson on build paths is scrubbed, and harmless" {
-  (_, text) = examples.first_where(file => file.0 == "build-path.twice") else panic("it's shipped")
-  found =
-    findings.investigate(book.parse(text.utf8_lossy() + `  append "Other: {$PWD}"`), "package")
-  expect found.causes.map(each => each.lookup.site.place.line) == [13]
-  expect found.harmless.map(each => each.lookup.site.place.line) == [17, 10]
+  recipes = book.parse(text_of("build-path.twice") + `  append "Other: {$PWD}"`)
+  expect Case(recipes, "package").verdicts()
+    == ["cause 13 main.o", "harmless 17 main.o by replace", "harmless 10 package by replace"]
 }

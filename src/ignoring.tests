@@ -1,6 +1,5 @@
 import ./book
-import ./explain
-import ./findings
+import ./cases { Case, book_of, in_rule }
 
 fn of(prefixes: [Str]) -> Ignored { Ignored { prefixes: prefixes.map(each => copy each.bytes) } }
 
@@ -26,81 +25,79 @@ test "an offset counts the ignored rows before it" (rows: List<(Bool, Text)>) {
   }
 }
 
-// The blamed lines of a rule with this body, if rows that begin with "Sig" are ignored. Its first
-// line is line 2.
-fn cause_lines(body: [Str]) -> List<Int> {
-  recipes = book.parse("rule \"out\"\n  " + body.join("\n  "))
-  causes = findings.investigate(recipes, "out", of(["Sig"])).causes
-  expect causes.all(each => not each.route.is_empty())
-  causes.map(each => each.lookup.site.place.line)
+// Judges a rule with this body, leaving out the rows that begin with "Sig".
+fn ignoring_sig(body: [Str]) -> Case {
+  case = Case(book_of(in_rule(body)), ignoring: ["Sig"])
+  expect case.found.causes.all(each => not each.route.is_empty())
+  case
 }
 
 test "a cause is left out if it decides an ignored row that neither real build has" {
-  expect cause_lines([
+  expect ignoring_sig([
     `if clock | keep "2025"`,
     `  append "By {user}"`,
     `else`,
     `  if user | equals "bob"`,
     `    append "Sig"`,
-  ]) == [2]
+  ]).cause_lines() == [2]
 }
 
 test "a condition that only picks an ignored row is left out, and what it picked is blamed" {
-  expect cause_lines([
+  expect ignoring_sig([
     `now = clock`,
     `if user | equals "alice"`,
     `  append "Sig one\n{clock}"`,
     `else`,
     `  append "Sig other\n{now}"`,
-  ]) == [4]
+  ]).cause_lines() == [4]
 }
 
 test "a scrubbed lookup and its scrubber are left out if only an ignored row misses the scrub" {
-  expect cause_lines([
+  expect ignoring_sig([
     `me = user`,
     `stamp = user`,
     `append "By {stamp} at {clock}\nSig {stamp | upper}" | replace me "x"`,
     `append "Sig {me}"`,
-  ]) == [4]
+  ]).cause_lines() == [4]
 }
 
 test "a scrubber whose other use is ignored is left out, though its row has a missed copy" {
-  expect cause_lines([
+  expect ignoring_sig([
     `me = user`,
     `append "Sig {me}"`,
     `append "{user | upper} {user}" | replace me "x"`,
-  ]) == [4]
+  ]).cause_lines() == [4]
 }
 
 test "a row that's ignored in just one build isn't quoted for the goal" {
   recipes = book.parse("vary $A \"Sig\" \"b\"\nrule \"out\"\n  a = $A\n  append \"\{a} c\"")
-  report = explain.findings(recipes, findings.investigate(recipes, "out", of(["Sig"])))
+  report = Case(recipes, ignoring: ["Sig"]).text()
   expect report.contains(" c\"\n        (no line)  vs  \"b c\"\n      out, line 3")
 }
 
 test "of two lookups that only matter together, those that were causes stay" {
   case: (Str, List<Int>) = each((`{who}`, [2]), (`{when}`, [3]), (`{who} {when}`, [2, 3]))
-  expect cause_lines([
+  expect ignoring_sig([
     `who = user`,
     `when = clock`,
     "append \"Sig {case.0}\"",
     `if who | equals "bob"`,
     `  if when | keep "2025"`,
     `    append "late"`,
-  ]) == case.1
+  ]).cause_lines() == case.1
 }
 
 test "a cause stays if it's in a row that another one adds" {
-  expect cause_lines([
+  expect ignoring_sig([
     `me = user`,
     `append "Sig {me}"`,
     `if clock | keep "2025"`,
     `  append "By {me}"`,
-  ]) == [2, 4]
+  ]).cause_lines() == [2, 4]
 }
 
 test "causes stay if they only change another row when all of them change" {
-  expect cause_lines([
+  expect ignoring_sig([
     `one = clock`,
     `other = clock`,
     `me = user`,
@@ -108,11 +105,11 @@ test "causes stay if they only change another row when all of them change" {
     `if "{one} {other}" | keep "2025"`,
     `  if me | equals "bob"`,
     `    append "late"`,
-  ]) == [2, 3, 4]
+  ]).cause_lines() == [2, 3, 4]
 }
 
 test "a condition is left out if its branches only differ in ignored rows" {
-  expect not cause_lines([
+  expect not ignoring_sig([
     `one = user`,
     `other = user`,
     `append "By {one}"`,
@@ -120,11 +117,13 @@ test "a condition is left out if its branches only differ in ignored rows" {
     `  append "Sig\n{other}"`,
     `else`,
     `  append one`,
-  ]).has(5)
+  ])
+    .cause_lines()
+    .has(5)
 }
 
 test "a condition is left out if it would take another change for it to reach another row" {
-  expect cause_lines([
+  expect ignoring_sig([
     `at = "At {clock}"`,
     `if clock | keep "2025"`,
     `  append at`,
@@ -134,7 +133,7 @@ test "a condition is left out if it would take another change for it to reach an
     `  else`,
     `    append "Sig"`,
     `  append at`,
-  ]) == [2]
+  ]).cause_lines() == [2]
 }
 
 test "a harmless scrubber doesn't become a cause" {
@@ -154,7 +153,7 @@ test "a harmless scrubber doesn't become a cause" {
     rule "%.o"
       append "In \{$P}"
     """)
-  narrowed = findings.investigate(recipes, "out", of(["Sig"]))
-  expect narrowed.harmless == findings.investigate(recipes, "out").harmless
-  expect narrowed.causes.map(each => each.lookup.site.place.line) == [7, 14]
+  case = Case(recipes, ignoring: ["Sig"])
+  expect case.found.harmless == Case(recipes).found.harmless
+  expect case.cause_lines() == [7, 14]
 }

@@ -1,22 +1,22 @@
 import ./book
+import ./cases { book_of, in_rule, lines_of }
 
-// The lines of the lookups that repair a rule with this body. Its first line is line 1.
 fn repairing_lines(body: [Str]) -> List<Int> {
-  recipes = book.parse("file \"b\"\nfile \"a\"\nrule \"out\"\n  " + body.join("\n  "))
+  recipes = book_of(in_rule(body))
   bench = Bench(recipes, "out")
-  minimal(bench, bench.suspects).map(lookup => lookup.site.place.line - 3)
+  lines_of(minimal(bench, bench.suspects))
 }
 
 test "every lookup that reaches the output is held" {
-  expect repairing_lines([`append clock`, `append user`, `append list "."`]) == [1, 2, 3]
+  expect repairing_lines([`append clock`, `append user`, `append list "."`]) == [2, 3, 4]
 }
 
 test "sorting erases the order, though the sorted text still differs" {
-  expect repairing_lines([`a = list "."`, `b = clock`, `write "{a}\n{b}" | sort`]) == [2]
+  expect repairing_lines([`a = list "."`, `b = clock`, `write "{a}\n{b}" | sort`]) == [3]
 }
 
 test "sorting comes too late once the order is inside a line" {
-  expect repairing_lines([`write list "." | join " " | sort`]) == [1]
+  expect repairing_lines([`write list "." | join " " | sort`]) == [2]
 }
 
 test "only one of two clocks is overwritten" {
@@ -24,12 +24,12 @@ test "only one of two clocks is overwritten" {
     `a = "A{clock}"`,
     `b = "B{clock}"`,
     `write "{a}\n{b}" | overwrite "A" ""`,
-  ]) == [2]
+  ]) == [3]
 }
 
 test "lookups that cancel each other are released together" {
   expect repairing_lines([`a = user`, `b = user | upper`, `write "{a}{b}" | replace user "x"`])
-    == [2]
+    == [3]
   expect repairing_lines([`a = list "." | first`, `b = list "." | last`, `write "{a}\n{b}" | sort`])
     == []
 }

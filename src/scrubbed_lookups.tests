@@ -1,10 +1,9 @@
 import ./book
-import ./explain
-import ./findings
+import ./cases { Case }
 
-// The report on a log that goes through these filters. The log's first line is line 1.
-fn report(filters: Str, log: [Str]) -> Text {
-  recipes = book.parse("""
+// Judges a log that goes through these filters. The log begins on line 2.
+fn filtered(filters: Str, log: [Str]) -> Case {
+  Case(book.parse("""
     rule "log"
       {log.join("\n  ")}
     rule "out"
@@ -14,17 +13,7 @@ fn report(filters: Str, log: [Str]) -> Text {
     vary $HOST "ant" "bee"
     file "src/a"
     file "src/b"
-    """)
-  explain.findings(recipes, findings.investigate(recipes, "out"))
-}
-
-// The lines of the causes. The filters count as the second line after the log's last.
-fn blamed(filters: Str, log: [Str]) -> List<Int> {
-  headings = report(filters, log).lines().filter(line => line.starts_with("  CAUSE"))
-  headings.map(line => {
-    digits = (line.cut_text("at line ").1 else panic("a cause has a place")).cut(',').0
-    (digits.to_int() else panic("a line has a number")) - 1
-  })
+    """))
 }
 
 const scrub_path = `replace $PWD "."`
@@ -38,33 +27,33 @@ fn leaking(lookup: Str, more: [Str]) -> List<Text> {
 test "a scrubbed row is told from a spoiled one that has the same text" {
   (constant, stamp) = (each(`append "By alice"`, `append "By bob"`), `append "By {user}"`)
   log: List<Str> = if each(true, false) { [constant, stamp] } else { [stamp, constant] }
-  expect blamed(`replace user "x"`, log) == [4]
+  expect filtered(`replace user "x"`, log).cause_lines() == [5]
 }
 
 test "a stamp is scrubbed in a row that other circumstances change or move" {
   stamp = each(`{$PWD} {now}`, `{now} {$PWD} {dir}`, `{$PWD} {now} {dir} {now | upper}`)
   log = leaking("$PWD", [`now = clock`, `for x in list "src"`, "  append \"\{x} {stamp}\""])
-  expect blamed(scrub_path, log) == [1, 4, 5]
+  expect filtered(scrub_path, log).cause_lines() == [2, 5, 6]
 }
 
 test "a row that takes two scrubs is scrubbed by the second" {
   log = leaking("$PWD", [`also = $PWD`, `append "{also} {also | upper} {clock}"`])
-  expect blamed(scrub_path + ` | replace ($PWD | upper) "."`, log) == [1, 5]
+  expect filtered(scrub_path + ` | replace ($PWD | upper) "."`, log).cause_lines() == [2, 6]
 }
 
 test "several lookups can make up what's scrubbed" {
   log = leaking(`"{user}@{$HOST}"`, [`append "By {user}@{$HOST}"`])
-  expect blamed(`replace "{user}@{$HOST}" "x"`, log) == [1, 1]
+  expect filtered(`replace "{user}@{$HOST}" "x"`, log).cause_lines() == [2, 2]
 }
 
 test "a stamp is harmless if one copy is scrubbed, and another lookup drops the other" {
   log = leaking("$PWD", [`also = $PWD`, `append "At {also}"`, `append "{also}/tmp"`])
-  expect blamed(`drop "{$PWD}/tmp" | ` + scrub_path, log) == [1]
+  expect filtered(`drop "{$PWD}/tmp" | ` + scrub_path, log).cause_lines() == [2]
 }
 
 test "a variable that's set in just one build can be scrubbed" {
   log = leaking(`$PWD | keep "two"`, [`append "Also in {$PWD | keep "two"}"`])
-  expect blamed(`replace ($PWD | keep "two") ""`, log) == [1]
+  expect filtered(`replace ($PWD | keep "two") ""`, log).cause_lines() == [2]
 }
 
 test "a copy that only leaks along with another circumstance isn't harmless" {
@@ -74,8 +63,8 @@ test "a copy that only leaks along with another circumstance isn't harmless" {
     `if clock | keep "2025"`,
     `  append "Late {also | upper}"`,
   ])
-  expect blamed(scrub_path, log) == [1, 4, 6]
-  expect report(scrub_path, log).contains(`"Late /ONE"  vs  "Late /TWO"`)
+  expect filtered(scrub_path, log).cause_lines() == [2, 5, 7]
+  expect filtered(scrub_path, log).text().contains(`"Late /ONE"  vs  "Late /TWO"`)
 }
 
 test "stamps that only leak together aren't all harmless" {
@@ -88,25 +77,28 @@ test "stamps that only leak together aren't all harmless" {
   ])
 
   // Any one of the three can change with no effect, and a repair needs two.
-  expect blamed(scrub_path, log) == [1, 5, 6]
+  expect filtered(scrub_path, log).cause_lines() == [2, 6, 7]
 }
 
 test "a row that's half scrubbed keeps its causes" {
-  expect blamed(`replace user "x"`, [`append "{$HOME}/{$HOME | upper}"`]) == [1, 1, 3]
+  expect filtered(`replace user "x"`, [`append "{$HOME}/{$HOME | upper}"`]).cause_lines()
+    == [2, 2, 4]
 }
 
 test "a trace doesn't quote a scrubbed row that's joined with the leak" {
-  expect report(scrub_path + ` | join "+"`, [`dir = $PWD`, `append "{dir}\n{dir | upper}"`])
+  expect filtered(scrub_path + ` | join "+"`, [`dir = $PWD`, `append "{dir}\n{dir | upper}"`])
+    .text()
     .contains(`".+/ONE"  vs  ".+/TWO"`)
 }
 
 test "a scrub may put in several rows" {
-  expect blamed(`replace $PWD "a\nb"`, leaking("$PWD", [`append "At {$PWD}"`])) == [1]
+  expect filtered(`replace $PWD "a\nb"`, leaking("$PWD", [`append "At {$PWD}"`])).cause_lines()
+    == [2]
 }
 
 test "a scrubber isn't blamed for a row that a leak adds to the second build" {
   log = leaking("$PWD", [`if $PWD | keep "two"`, `  append "Debug in {dir}"`])
-  expect blamed(scrub_path, log) == [1, 4]
+  expect filtered(scrub_path, log).cause_lines() == [2, 5]
 }
 
 test "a stamp in a picked target isn't cleared along with the name that picks it" {
@@ -117,11 +109,11 @@ test "a stamp in a picked target isn't cleared along with the name that picks it
     `me = user`,
     `append "{word} {me}" | replace user "x"`,
   ]
-  expect blamed("unique", log) == [4, 5, 6]
+  expect filtered("unique", log).cause_lines() == [5, 6, 7]
 }
 
 test "a row is scrubbed after a replace that only an experiment would apply to it" {
   other = `(user | replace "alice" "BOB" | replace "bob" "alice" | lower)`
   log = leaking("user", ["append $HOME | replace {other} \"y\""])
-  expect blamed(`replace user "x"`, log) == [1]
+  expect filtered(`replace user "x"`, log).cause_lines() == [2]
 }

@@ -1,80 +1,77 @@
 import ./book
-import ./findings
+import ./cases { Case, judge_with }
 
-// Each lookup's line, counting from 1, and its verdict.
-fn verdicts(recipes: [Str]) -> List<Text> {
-  extras = "\nvary $PWD \"/one\" \"/two\"\nfile \"src/a\"\nfile \"src/b\""
-  found = findings.investigate(book.parse(recipes.join("\n") + extras), "out")
-  found.causes.map(each => "{each.lookup.site.place.line} cause") + found.harmless.map(each => {
-    reason: Text = if each.ending is :evened_out(Pair { action: :filter(filter), .. }) {
-      filter.name
-    } else {
-      "other"
-    }
-
-    "{each.lookup.site.place.line} {reason}"
-  })
-}
+const path_and_sources = """
+  vary $PWD "/one" "/two"
+  file "src/a"
+  file "src/b"
+  """
 
 // Line 4 looks something up, and writes it in the clear and as a checksum.
 fn scrubbing(lookup: Str, filters: Str, more: [Str] = []) -> List<Text> {
   (goal, stamp) = ("  write read \"log\" | {filters}", "  stamp = {lookup}")
-  verdicts(
+  judge_with(
+    path_and_sources,
     [`rule "out"`, goal[..], `rule "log"`, stamp[..]]
       + more
-      + [`  append "In {stamp}/x"`, `  append stamp | checksum`]
-  )
+      + [`  append "In {stamp}/x"`, `  append stamp | checksum`],
+  ).verdicts()
 }
 
 test "any kind of lookup can scrub, from anywhere in the first argument" {
   lookup = each("$PWD", "user", "clock", `(clock | before "-")`, `(list "src" | join "+")`)
   argument: Text = each(lookup, "\"In \{{lookup}}/\"", "(\"?\" | replace \"?\" {lookup})")
-  expect scrubbing(lookup, "replace {argument} \".\"") == ["4 cause", "2 replace"]
+  expect scrubbing(lookup, "replace {argument} \".\"")
+    == ["cause 4 log", "harmless 2 out by replace"]
 }
 
 test "rows that something else adds or moves don't hide a scrubber" {
   expect scrubbing("$PWD", `replace $PWD "."`, [`  if user | equals "bob"`, `    append "Debug"`])
-    == ["4 cause", "5 cause", "2 replace"]
+    == ["cause 4 log", "cause 5 log", "harmless 2 out by replace"]
   expect scrubbing("$PWD", `replace $PWD "."`, [
     `  for x in list "src"`,
     `    append "{stamp}/{x}"`,
-  ]) == ["4 cause", "5 cause", "2 replace"]
+  ]) == ["cause 4 log", "cause 5 log", "harmless 2 out by replace"]
 }
 
 test "a scrubber in a loop is judged over all its rounds, whatever their order" {
-  expect verdicts([
+  expect judge_with(path_and_sources, [
     `rule "out"`,
     `  dir = $PWD`,
     `  for name in list "src"`,
     `    append "{dir}/{name}" | replace $PWD "."`,
     `  append dir`,
-  ]) == ["2 cause", "3 cause", "4 replace"]
+  ]).verdicts() == ["cause 2 out", "cause 3 out", "harmless 4 out by replace"]
 }
 
 test "a scrubber in a picked target is judged as if both builds had picked it" {
-  expect verdicts([
+  expect judge_with(path_and_sources, [
     `rule "out"`,
     `  append read "{user}.log"`,
     `rule "%.log"`,
     `  dir = $PWD`,
     `  append "{stem} in {dir}" | replace $PWD "."`,
     `  append dir`,
-  ]) == ["2 cause", "4 cause", "5 replace"]
+  ]).verdicts() == ["cause 2 out", "cause 4 alice.log", "harmless 5 alice.log by replace"]
 }
 
 test "a replace that spoils a row is still blamed" {
   text = each(`"/one"`, `"/one\n/two"`, `"/two\n{"" | drop ""}/one/two"`)
-  expect verdicts([`rule "out"`, "  append {text} | replace $PWD \".\""]) == ["2 cause"]
-  expect verdicts([
+  expect judge_with(path_and_sources, [`rule "out"`, "  append {text} | replace $PWD \".\""])
+      .verdicts()
+    == ["cause 2 out"]
+  expect judge_with(path_and_sources, [
     `rule "out"`,
     "  write \"\{read \"log\"}\\n\{{text}}\" | replace $PWD \".\"",
     `rule "log"`,
     `  append user | equals "bob" | replace "bob" "two\nrows"`,
-  ]) == ["4 cause", "2 cause"]
+  ]).verdicts() == ["cause 4 log", "cause 2 out"]
 }
 
 test "a lookup in the second argument is no scrubber" {
-  expect verdicts([`rule "out"`, `  append "here" | replace "here" $PWD`]) == ["2 cause"]
+  expect judge_with(path_and_sources, [`rule "out"`, `  append "here" | replace "here" $PWD`])
+      .verdicts()
+    == ["cause 2 out"]
 }
 
 test "a lookup can scrub in one target, and spoil a row in another" {
@@ -120,7 +117,7 @@ test "a lookup scrubs exactly when no row that it changes is left differing" (lo
   scrubs = not log.any(line => line.spoils)
   expect find(recipes, "out").any((lookup, _) => lookup.site.target == "out") == scrubs
 
-  found = findings.investigate(recipes, "out")
+  found = Case(recipes).found
   if scrubs {
     expect found.harmless.any(each => {
       each.lookup.site.target == "out"
@@ -130,26 +127,26 @@ test "a lookup scrubs exactly when no row that it changes is left differing" (lo
 }
 
 test "a named scrubber is harmless if its replace changes no row" {
-  expect verdicts([
+  expect judge_with(path_and_sources, [
     `rule "out"`,
     `  other = user | replace "alice" "/two" | replace "bob" "/one"`,
     each(`  top = $PWD`, `  top = read "top"`),
     `  append other | replace top "."`,
     `rule "top"`,
     `  append $PWD`,
-  ]) is ["2 cause", "3 replace" | "6 replace"]
+  ]).verdicts() is ["cause 2 out", "harmless 3 out by replace" | "harmless 6 top by replace"]
 }
 
 test "a harmless scrubber doesn't hide a replace that spoils a row before it" {
   (outer, stamp) = (each("user", "me"), each(`"text"`, `"By {user}"`))
-  found = verdicts([
+  case = judge_with(path_and_sources, [
     `rule "out"`,
     `  me = user`,
     `  inner = "alice in wonderland" | replace user "x"`,
     "  append \"\{inner}\\n\{{stamp}}\" | replace {outer} \"x\"",
     `  append clock`,
   ])
-  expect found.filter(each => each.ends_with("cause")) == ["3 cause", "5 cause"]
+  expect case.cause_lines() == [3, 5]
 }
 
 // For each `replace` of the user's name, whether that's looked up at the top of the rule.
@@ -169,5 +166,5 @@ test "the first of several passes is blamed for a row that it spoils" (
   }
 
   recipes.push("  append text")
-  expect verdicts(recipes).filter(each => each.ends_with("cause")) == ["2 cause", "{spoiler} cause"]
+  expect judge_with(path_and_sources, recipes).cause_lines() == [2, spoiler]
 }

@@ -106,25 +106,54 @@ test "the clock is blamed in a branch that an overwritten user name picked" with
   expect report_on(recipes) == Report { exit_code: 1, head, body }
 }
 
-fn verdict_lines(report: Str) -> List<Text> {
-  rows = report.lines().map(line => "{line.trim()}")
-  rows.filter(row => row.starts_with("CAUSE") or row.starts_with("HARMLESS"))
-}
-
 test "a name that isn't overwritten is a cause, beside the clock in its target" with scenarios {
   recipes = personal_log.replace(` | overwrite "Built by " "nobody"`, "")
-  expect verdict_lines(report_on(recipes).body) == [
-    "CAUSE: `user` at line 2, column 21, making package",
-    "CAUSE: `clock` at line 5, column 21, making home/alice/log",
-  ]
+  body = """
+    package DIFFERS, from byte 10
+      - Built by alice
+      - Built at 2024-02-29 09:00:00
+      + Built by bob
+      + Built at 2025-11-03 17:45:10
+
+      CAUSE: `user` at line 2, column 21, making package
+        Traced back from the output:
+          package, line 2: write read "home/\{user}/log"
+            "Built by alice"  vs  "Built by bob"
+        It saw "alice" in the first build, and "bob" in the second.
+
+      CAUSE: `clock` at line 5, column 21, making home/alice/log
+        Traced back from the output:
+          package, line 2: write read "home/\{user}/log"
+            "Built at 2024-02-29 09:00:00"  vs  "Built at 2025-11-03 17:45:10"
+          home/alice/log, line 5: append "Built at \{clock}"
+            "Built at 2024-02-29 09:00:00"  vs  "Built at 2025-11-03 17:45:10"
+        It saw "2024-02-29 09:00:00" in the first build, and "2025-11-03 17:45:10" in the second.
+
+    """
+  expect report_on(recipes).body == body
 }
 
 test "the user that's written is blamed, and not the one that picked the target" with scenarios {
   recipes = personal_log.replace("clock", "user")
-  expect verdict_lines(report_on(recipes).body) == [
-    "CAUSE: `user` at line 5, column 21, making home/alice/log",
-    "HARMLESS: `user` at line 2, column 21, making package",
-  ]
+  body = """
+    package DIFFERS, from byte 26
+        Built by nobody
+      - Built at alice
+      + Built at bob
+
+      CAUSE: `user` at line 5, column 21, making home/alice/log
+        Traced back from the output:
+          package, line 2: write read "home/\{user}/log" | overwrite "Built by " "nobody"
+            "Built at alice"  vs  "Built at bob"
+          home/alice/log, line 5: append "Built at \{user}"
+            "Built at alice"  vs  "Built at bob"
+        It saw "alice" in the first build, and "bob" in the second.
+
+      HARMLESS: `user` at line 2, column 21, making package
+        Its difference is gone after `overwrite` at line 2, column 34, making package.
+
+    """
+  expect report_on(recipes).body == body
 }
 
 test "an erased stamp is harmless in a target that the user's name picked" with scenarios {
