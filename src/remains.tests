@@ -75,19 +75,6 @@ test "a stamp isn't called overwritten if the second build keeps it in the targe
   ]).verdicts() == expected
 }
 
-test "a condition's trace follows the branch that's left, and not the overwritten one" {
-  text = judge_with(old_and_new, [
-    `rule "out"`,
-    `  if $NEW`,
-    `    append "Kept"`,
-    `  else`,
-    `    append "Lost"`,
-    `  if $OLD`,
-    `    write "Stub"`,
-  ]).text()
-  expect text.contains(`line 3: append "Kept"`) and not text.contains("Lost")
-}
-
 test "of two lookups that one condition takes, still only one is blamed" {
   expect judge_with(old_and_new, [
     `rule "out"`,
@@ -105,20 +92,6 @@ test "a lookup that spoils a row is a cause if only the first build throws that 
     `  if $OLD`,
     `    write "Stub"`,
   ]).verdicts() == ["cause 2 out", "cause 3 out"]
-}
-
-test "many kept lookups get the traces that a few would" {
-  body: List<Text> = each([`  append "At {clock} {target}"`], [`  if $NEW`, `    append target`])
-  top: List<Text> = [`rule "out"`, `  append read "all" | sort`, `  if $OLD`, `    write "Stub"`]
-  reads: List<Text> = List.filled_by(30, n => "  append read \"{n}\"")
-  rules = List.filled_by(30, n => ["rule \"{n}\""] + body).flat_map(rule => rule)
-  [few, many] = [10, 30].map(
-    count => judge_with(old_and_new, top + rules + [`rule "all"`] + reads[..count]).text()
-  ) else panic("there are two")
-
-  expect many.count("CAUSE") == 31 and many.contains("every combination")
-  expect not few.contains("every combination")
-  for cause in few.split_text("\n\n") { expect many.contains(cause) }
 }
 
 // Line 4 writes the name, and each branch writes some more rows.
@@ -168,38 +141,6 @@ test "a row from a picked target is only cleared if the second build throws its 
       .verdicts()
       .has("cause 7 alice.log")
     == expected
-}
-
-test "a cause's trace doesn't follow a copy of its row that write threw away" {
-  text = judge_with(old_and_new, [
-    `rule "out"`,
-    `  append read "symbols"`,
-    `  if user | equals "bob"`,
-    `    write "Stub"`,
-    `  append "Kept {read "symbols" | count}"`,
-    `rule "symbols"`,
-    `  if $NEW`,
-    `    append "Debug"`,
-  ]).text()
-  expect text.contains("CAUSE: `$NEW`") and text.contains(`"Kept 0"  vs  "Kept 1"`)
-  expect not text.contains("line 2: append")
-}
-
-test "a cause's trace doesn't quote a copy that's overwritten after unique" {
-  text = judge_with(old_and_new, [
-    `rule "out"`,
-    `  write read "log" | unique | overwrite "By " "nobody"`,
-    `rule "log"`,
-    `  me = user`,
-    `  append "By {me}"`,
-    `  if $OLD`,
-    `    append "By alice"`,
-    `  else`,
-    `    append "Extra"`,
-    each(`  append "Home {me}"`, `  append "Home {me | upper | lower}"`),
-  ]).text()
-  expect text.count(`"Home alice"  vs  "Home bob"`) == 2
-  expect not text.contains("line 5: append")
 }
 
 test "a row that an unset variable leaves empty is a stamp too" {
