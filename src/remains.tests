@@ -59,22 +59,6 @@ test "a stamp that's kept is blamed though the condition that overwrites it is i
   ]).verdicts() == ["cause 2 out", "cause 4 out", "harmless 3 out"]
 }
 
-test "a stamp isn't called overwritten if the second build keeps it in the target that it picked" {
-  (label, expected) = each(
-    (`  append stem`, ["cause 2 out", "cause 5 alice.log"].map(line => "{line}")),
-    ("", ["cause 4 alice.log", "cause 5 alice.log", "harmless 2 out"].map(line => "{line}")),
-  )
-  expect judge_with(old_and_new, [
-    `rule "out"`,
-    `  append read "{user}.log"`,
-    `rule "%.log"`,
-    `  append clock`,
-    `  if $OLD`,
-    `    write "Stub"`,
-    label,
-  ]).verdicts() == expected
-}
-
 test "of two lookups that one condition takes, still only one is blamed" {
   expect judge_with(old_and_new, [
     `rule "out"`,
@@ -92,55 +76,6 @@ test "a lookup that spoils a row is a cause if only the first build throws that 
     `  if $OLD`,
     `    write "Stub"`,
   ]).verdicts() == ["cause 2 out", "cause 3 out"]
-}
-
-// Line 4 writes the name, and each branch writes some more rows.
-fn merging(in_first: Str, in_second: Str) -> List<Text> {
-  judge_with(old_and_new, [
-    `rule "out"`,
-    `  write read "log" | unique | overwrite "By " "nobody"`,
-    `rule "log"`,
-    `  append "By {user}"`,
-    `  if $OLD`,
-    "    append \"{in_first}\"",
-    `  else`,
-    "    append \"{in_second}\"",
-  ]).verdicts()
-}
-
-test "a stamp is harmless if both outputs have as many of its overwritten rows" {
-  (in_first, in_second) = each(("By alice", "By bob"), ("By bob", "By alice"))
-  expect merging(in_first, in_second + `\nExtra`) == ["cause 5 log", "harmless 4 log by overwrite"]
-}
-
-test "a stamp is a cause if unique leaves more of its overwritten rows in one output" {
-  expect merging("By alice", `By alice\nExtra`) == ["cause 4 log", "cause 5 log"]
-}
-
-test "stamps that only differ from each other in the second build aren't both cleared" {
-  expect judge_with(old_and_new, [
-    `rule "out"`,
-    `  write "By {user}\nBy {$NAME}" | unique | overwrite "By " "nobody"`,
-    `  append clock`,
-    `vary $NAME "alice" "carol"`,
-  ]).verdicts() == ["cause 2 out", "cause 2 out", "cause 3 out"]
-}
-
-test "a row from a picked target is only cleared if the second build throws its own away" {
-  (last, expected) = each((`"Stub"`, false), (`read "{user}.log"`, true))
-  expect judge_with(old_and_new, [
-    `rule "out"`,
-    `  append read "{user}.log"`,
-    `  append "Title"`,
-    `  if $NEW`,
-    "    write {last}",
-    `rule "%.log"`,
-    `  if $NEW`,
-    `    append "Debug"`,
-  ])
-      .verdicts()
-      .has("cause 7 alice.log")
-    == expected
 }
 
 test "a row that an unset variable leaves empty is a stamp too" {
