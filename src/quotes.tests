@@ -1,14 +1,12 @@
 import ./book
 import ./build
-import ./explain
-import ./findings
+import ./cases { judge_with }
 import ./trace { Key, Trace }
 import ./trial { Trial }
 
 // What the first cause's trace quotes under the line that's marked with a comment.
 fn quoted(recipes: [Str]) -> Text {
-  parsed = book.parse(recipes.join("\n") + "\nfile \"src/a\"\nfile \"src/b\"\nfile \"src/c\"")
-  report = explain.findings(parsed, findings.investigate(parsed, "out"))
+  report = judge_with("file \"src/a\"\nfile \"src/b\"\nfile \"src/c\"", recipes).text()
   at = report.lines().find_where(line => line.ends_with("# here")) else panic("it isn't traced")
   report.lines()[at + 1].trim()
 }

@@ -1,8 +1,7 @@
 // Generated packages in which a switch makes just one build scrub a stamp. The outputs then differ
 // in that row whatever the stamp is, so both are causes, however the recipe is put.
 import ./book { Book }
-import ./findings
-import ./ignoring { Ignored }
+import ./cases { Case }
 
 table Switch | value: Str | in_first: Str    | in_second: Str {
   variable   | "$MODE"    | `equals "one"`   | `equals "two"`
@@ -80,15 +79,11 @@ fn Plan.recipes(self) -> Book {
 
 test "a switch that makes one build scrub is a cause, along with the stamp" (plan: Plan) {
   set_time_limit(120s)
-  recipes = plan.recipes()
-  ignored = Ignored { prefixes: if plan.has_signature { [copy "Sig".bytes] } else { [] } }
-  found = findings.investigate(recipes, "out", ignored)
-  names = found.causes.map(cause => {
-    "{recipes.line(cause.lookup.site.place.line).cut_text("# ").1 else "other"}"
-  })
-
+  prefixes: List<Str> = if plan.has_signature { ["Sig"] } else { [] }
+  case = Case(plan.recipes(), ignoring: prefixes)
+  names = case.comments_on(case.cause_lines())
   expect names.has("switch")
-  expect found.causes.all(cause => not cause.route.is_empty())
+  expect case.found.causes.all(cause => not cause.route.is_empty())
 
   // A scrub that only the first build runs is another matter.
   if plan.is_in_first { return }
@@ -105,8 +100,7 @@ test "a stamp that's dropped is no switch, though an overwritten copy of it is a
       append "By \{user}"
       append user | upper
     """)
-  causes = findings.investigate(recipes, "out").causes
-  expect causes.map(cause => cause.lookup.site.place.line) == [7, 4]
+  expect Case(recipes).cause_lines() == [7, 4]
 }
 
 test "a lookup that both turns a scrub on and says what to scrub is a cause" {
@@ -119,6 +113,5 @@ test "a lookup that both turns a scrub on and says what to scrub is a cause" {
         text = text | replace me "x"
       append text
     """)
-  causes = findings.investigate(recipes, "out").causes
-  expect causes.map(cause => cause.lookup.site.place.line) == [2, 3, 3][..expected]
+  expect Case(recipes).cause_lines() == [2, 3, 3][..expected]
 }

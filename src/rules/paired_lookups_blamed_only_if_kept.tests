@@ -1,6 +1,6 @@
 // Generated recipes whose lookups together name a file, so that none can be changed alone.
-import ./book { Book }
-import ./findings
+import ../book { Book }
+import ../cases { Case }
 
 table Source | value: Str           | first: Str | second: Str {
   clock      | `clock | before "-"` | "2024"     | "2025"
@@ -46,6 +46,5 @@ test "lookups that can't be changed alone are blamed only if they're kept" (pair
     if not pairing.erases(stamp) { kept.push(n + 2) }
   }
 
-  causes = findings.investigate(pairing.recipes(), "out").causes
-  expect causes.map(cause => cause.lookup.site.place.line) == kept
+  expect Case(pairing.recipes()).cause_lines() == kept
 }

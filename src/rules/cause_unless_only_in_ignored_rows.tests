@@ -1,9 +1,7 @@
 // Generated packages whose lookups each have several copies, some of them in ignored rows. The
 // model only knows what becomes of each copy.
-import ./book { Book }
-import ./explain
-import ./findings
-import ./ignoring { Ignored }
+import ../book { Book }
+import ../cases { Case }
 
 table Source | value: Str            | first: Str {
   clock      | `clock | before "-"`  | "2024"
@@ -58,14 +56,14 @@ fn Plan.recipes(self) -> Book {
 test "a lookup is blamed exactly when a copy reaches a row that isn't ignored" (plan: Plan) {
   set_time_limit(120s)
   recipes = plan.recipes()
-  found = findings.investigate(recipes, "out", Ignored { prefixes: [copy "Sig".bytes] })
+  case = Case(recipes, ignoring: ["Sig"])
   leaking = Set.of(plan.lines.filter(line => line.fate.leaks).map(line => line.slot + 2))
-  expect found.causes.map(cause => cause.lookup.site.place.line) == leaking.keys().sorted()
-  expect found.harmless == findings.investigate(recipes, "out").harmless
+  expect case.cause_lines() == leaking.keys().sorted()
+  expect case.found.harmless == Case(recipes).found.harmless
 
   // Only a row that's summed may be followed or quoted, and not as a row of the goal.
-  report = explain.findings(recipes, found)
-  expect report.count("Traced back from the output") == found.causes.size
+  report = case.text()
+  expect report.count("Traced back from the output") == case.found.causes.size
   expect not report.replace("Sig sum", "").contains("\"Sig")
   for at, line in report.lines() {
     if line.contains("out, line") { expect not report.lines()[at + 1].contains("Sig") }

@@ -1,15 +1,11 @@
 // Generated recipes in which a lookup picks a way, and both ways make stamps that may be erased.
 // The model is the same recipe with the first build's pick written in, so that both builds go that
 // way.
-import ./book { Book }
-import ./explain
-import ./findings
-
-table Source | value: Str           | first: Str | second: Str {
-  clock      | `clock | before "-"` | "2024"     | "2025"
-  user       | "user"               | "alice"    | "bob"
-  listing    | `list "." | first`   | "a"        | "b"
-}
+import ../book { Book }
+import ../cases { Case }
+import ../explain
+import ../findings
+import ./sources { Source }
 
 type Fork = branches | loops | pattern | exact_rules
 
@@ -84,8 +80,7 @@ fn harmless_stamps(recipes: Book, blamed: [Int]) -> Text {
 test "a stamp is harmless as it would be if both builds went the first one's way" (detour: Detour) {
   set_time_limit(120s)
   recipes = detour.recipes(detour.picker.value)
-  causes = findings.investigate(recipes, "out").causes
-  blamed: List<Int> = causes.map(cause => cause.lookup.site.place.line)
+  blamed = Case(recipes).cause_lines()
   expect harmless_stamps(recipes, [])
     == harmless_stamps(detour.recipes("\"{detour.picker.first}\""), blamed)
 }

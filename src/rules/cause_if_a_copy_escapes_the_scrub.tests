@@ -1,8 +1,8 @@
 // Generated objects whose lookups each have several copies, which are scrubbed, missed or
 // overwritten. The model only knows what becomes of each copy.
-import ./book { Book }
-import ./divergence { Pair }
-import ./findings
+import ../book { Book }
+import ../divergence { Pair }
+import ../findings
 
 table Source | code: Str | is_scrubbed: Bool {
   path       | "$PWD"    | true

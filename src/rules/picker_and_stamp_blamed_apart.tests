@@ -1,14 +1,9 @@
 // Generated recipes in which one circumstance picks a way to go, and both ways write another.
-import ./book { Book }
-import ./build
-import ./environment { Circumstance }
-import ./findings
-
-table Source | value: Str           | first: Str | second: Str {
-  clock      | `clock | before "-"` | "2024"     | "2025"
-  user       | "user"               | "alice"    | "bob"
-  listing    | `list "." | first`   | "a"        | "b"
-}
+import ../book { Book }
+import ../build
+import ../cases { Case }
+import ../environment { Circumstance }
+import ./sources { Source }
 
 type Fork = branches | variables | pattern | exact_rules | both_targets
 
@@ -82,12 +77,9 @@ test "a picker and a stamp are each blamed exactly when their own text is kept" 
     if part.keeps_stamp { kept.push("stamp {n}") }
   }
 
-  recipes = recipes_for(parts)
-  causes = findings.investigate(recipes, "out").causes
-  names =
-    causes.map(cause => "{recipes.line(cause.lookup.site.place.line).cut_text("# ").1 else ""}")
-  expect names.sorted() == kept.sorted()
-  expect causes.all(cause => cause.others.is_empty())
+  case = Case(recipes_for(parts))
+  expect case.comments_on(case.cause_lines()).sorted() == kept.sorted()
+  expect case.found.causes.all(cause => cause.others.is_empty())
 }
 
 // Recipes with no plan, whose two branches are often alike.
@@ -151,7 +143,7 @@ fn output_with(take recipes: Book, same: [Circumstance]) -> Text {
 test "a circumstance that can't change the output is never blamed" (unplanned: Unplanned) {
   set_time_limit(120s)
   recipes = unplanned.recipes()
-  causes = findings.investigate(recipes, "out").causes
+  causes = Case(recipes).found.causes
   expect causes.is_empty()
     == (output_with(recipes, []) == output_with(recipes, environment.built_in))
 

@@ -1,8 +1,7 @@
 // Generated packages in which the two builds treat each part differently. The model only knows what
 // each build does to a part, and not which build comes first.
-import ./book { Book }
-import ./findings
-import ./ignoring { Ignored }
+import ../book { Book }
+import ../cases { Case }
 
 // A part's lookup is written out, or else it makes just one build add a row.
 table Source    | value: Str            | rows: (Str, Str) | is_stamp: Bool {
@@ -111,29 +110,19 @@ fn recipes_for(parts: [Part]) -> Book {
 }
 
 // Whether the report blames each part's lookup, and whether it calls it harmless.
-fn verdicts(parts: [Part]) -> List<(Bool, Bool)> {
-  recipes = recipes_for(parts)
-  prefixes: List<List<u8>> = if parts.any(part => part.is_ignored) {
-    [copy "Sig".bytes]
-  } else {
-    []
-  }
+fn treatments(parts: [Part]) -> List<(Bool, Bool)> {
+  prefixes: List<Str> = if parts.any(part => part.is_ignored) { ["Sig"] } else { [] }
+  case = Case(recipes_for(parts), ignoring: prefixes)
+  expect case.found.causes.all(cause => not cause.route.is_empty())
 
-  found = findings.investigate(recipes, "out", Ignored { prefixes })
-  expect found.causes.all(cause => not cause.route.is_empty())
-
-  List.filled_by(parts.size, n => {
-    name = "# part {n}"
-    (
-      found.causes.any(each => recipes.line(each.lookup.site.place.line).ends_with(name)),
-      found.harmless.any(each => recipes.line(each.lookup.site.place.line).ends_with(name)),
-    )
-  })
+  causes = case.comments_on(case.cause_lines())
+  harmless = case.comments_on(case.harmless_lines())
+  List.filled_by(parts.size, n => (causes.has("part {n}"), harmless.has("part {n}")))
 }
 
 test "a lookup is a cause if either output keeps its stamp or its row" (parts: Parts) {
   set_time_limit(120s)
-  for n, (is_cause, is_harmless) in verdicts(parts) {
+  for n, (is_cause, is_harmless) in treatments(parts) {
     part = parts[n]
     if not part.is_kept_by(0) and not part.is_kept_by(1) { continue }
 
@@ -152,7 +141,7 @@ fn Part.is_overwritten(self) -> Bool {
 
 test "a lookup is harmless if it's overwritten in every build that made it" (parts: Parts) {
   set_time_limit(120s)
-  for n, (is_cause, is_harmless) in verdicts(parts) {
+  for n, (is_cause, is_harmless) in treatments(parts) {
     if parts[n].is_overwritten() { expect is_harmless and not is_cause }
   }
 }

@@ -1,8 +1,7 @@
 // Generated recipes with environment variables, checked against builds of every setting.
-import ./book { Book }
-import ./build
-import ./explain
-import ./findings
+import ../book
+import ../build
+import ../cases { Case }
 
 table Value | text: Str {
   unset     | "unset"
@@ -65,12 +64,11 @@ fn Plan.output(self, changed: Int) -> Text {
 
 test "a variable is only blamed if its own two values can change the output" (plan: Plan) {
   set_time_limit(120s)
-  recipes = book.parse(plan.text())
-  found = findings.investigate(recipes, "out")
+  case = Case(book.parse(plan.text()))
   outputs = List.filled_by(16, changed => plan.output(changed))
-  expect found.causes.is_empty() == (outputs[0] == outputs[15])
+  expect case.found.causes.is_empty() == (outputs[0] == outputs[15])
 
-  report = explain.findings(recipes, found)
+  report = case.text()
   for at, source in Source.all {
     if not any changed in 0..16 { outputs[changed] != outputs[changed ^ (1 << at)] } {
       expect not report.contains("CAUSE: `{source.text}`")
@@ -88,12 +86,8 @@ test "a variable with the user's values gets the user's report" (plan: Plan) {
   // The clock takes the place of $A, and no other variable differs.
   alone = plan.text().replace("$A", "clock").replace("vary clock", "vary $A")
     + "vary $B unset unset\nvary $C \"c\" \"c\"\nvary $USR \"alice\" \"bob\"\n"
-  expect report_of(book.parse(alone.replace("user", "$USR"))).replace("$USR", "user")
-    == report_of(book.parse(alone))
-}
-
-fn report_of(recipes: Book) -> Text {
-  explain.findings(recipes, findings.investigate(recipes, "out"))
+  expect Case(book.parse(alone.replace("user", "$USR"))).text().replace("$USR", "user")
+    == Case(book.parse(alone)).text()
 }
 
 test "a variable is blamed if it only matters once five others have changed" {
@@ -101,7 +95,8 @@ test "a variable is blamed if it only matters once five others have changed" {
   var text = names.map(name => "vary ${name} unset \"1\"\n").join("") + "rule \"out\"\n"
   for depth, name in names { text.add("{"  ".repeat(depth + 1)}if ${name}\n") }
   text.add("{"  ".repeat(7)}append \"all\"\n")
-  expect report_of(book.parse(text))
+  expect Case(book.parse(text))
+    .text()
     .starts_with("\n  CAUSE: `$A` at line 8, column 6, making out\n")
 }
 
@@ -110,5 +105,5 @@ test "the limit on combinations is for each variable" {
   text = "vary $A \"1\" \"2\"\nvary $B \"3\" \"4\"\nrule \"out\"\n"
     + "  append $A\n".repeat(count)
     + "  append $B\n"
-  expect report_of(book.parse(text)).contains("every combination") == (count == 11)
+  expect Case(book.parse(text)).text().contains("every combination") == (count == 11)
 }

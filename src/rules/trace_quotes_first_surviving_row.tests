@@ -1,8 +1,8 @@
 // Generated headers whose rows change, appear or move, and are then overwritten or sorted. A model
 // that knows each row's fate says what a trace has to quote under the lines that pass them on.
-import ./book { Book }
-import ./explain
-import ./findings
+import ../book { Book }
+import ../explain
+import ../findings
 
 table Source | value: Str           | first: Str | second: Str {
   clock      | `clock | before "-"` | "2024"     | "2025"

@@ -1,12 +1,7 @@
 // Generated recipes in which each picked way goes on to pick another, and the last has a stamp.
-import ./book { Book }
-import ./findings
-
-table Source | value: Str           | first: Str | second: Str {
-  clock      | `clock | before "-"` | "2024"     | "2025"
-  user       | "user"               | "alice"    | "bob"
-  listing    | `list "." | first`   | "a"        | "b"
-}
+import ../book { Book }
+import ../cases { Case }
+import ./sources { Source }
 
 // Both ways of a link are alike, apart from a label that says which it is. That may be overwritten.
 data Link { picker: Source, fork: Fork, keeps_label: Bool }
@@ -81,9 +76,6 @@ test "a chain's stamp is blamed, and each picker exactly when its label is kept"
     if link.keeps_label { kept.push("picker {n}") }
   }
 
-  recipes = chain.recipes()
-  causes = findings.investigate(recipes, "out").causes
-  names =
-    causes.map(cause => "{recipes.line(cause.lookup.site.place.line).cut_text("# ").1 else ""}")
-  expect names.sorted() == kept.sorted()
+  case = Case(chain.recipes())
+  expect case.comments_on(case.cause_lines()).sorted() == kept.sorted()
 }
