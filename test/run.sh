@@ -14,37 +14,52 @@ expect_count() {
   [ "$(grep -cF -- "$2" out)" = "$1" ] || { echo "expected $1 lines with '$2'"; exit 1; }
 }
 
-# Prints recipes that stamp $1 objects with the time, and pass them all through the filters in $2.
-objects() {
-  seq "$1" | sed 's,.*,file "src/&",'
-  cat <<EOF
+# Prints the empty files src/1 to src/$1, one on each line, and then the recipes that it's given.
+with_sources() {
+  for n in $(seq "$1"); do echo "file \"src/$n\""; done
+  cat
+}
+
+echo "10,000 erased differences, and one cause"
+with_sources 10000 > recipes <<'END'
 rule "package"
-  write read "all" | $2
+  write read "all" | overwrite "At " "0"
   append user
 rule "all"
   for name in list "src"
     append read "{name}.o"
 rule "%.o"
   append "At {clock} {stem}"
-EOF
-}
-
-echo "10,000 erased differences, and one cause"
-objects 10000 'overwrite "At " "0"' > recipes
+END
 expect_exit 1 "$PROGRAM" recipes
 expect_count 1 'CAUSE'
 expect_count 1 'CAUSE: `user`'
 
 echo "500 causes"
-objects 500 'sort' > recipes
+with_sources 500 > recipes <<'END'
+rule "package"
+  write read "all" | sort
+  append user
+rule "all"
+  for name in list "src"
+    append read "{name}.o"
+rule "%.o"
+  append "At {clock} {stem}"
+END
 expect_exit 1 "$PROGRAM" recipes
 expect_count 2 'CAUSE'
 expect_count 1 'HARMLESS: `list "src"`'
 [ "$(grep 'also a cause' out | tr ',' '\n' | wc -l)" -eq 499 ]
 
 echo "500 targets that an overwritten name picks, and that each leak the time"
-objects 500 'overwrite "By " ""' | sed '$d' > recipes
-cat >> recipes <<'END'
+with_sources 500 > recipes <<'END'
+rule "package"
+  write read "all" | overwrite "By " ""
+  append user
+rule "all"
+  for name in list "src"
+    append read "{name}.o"
+rule "%.o"
   append read "home/{user}/{stem}"
 rule "home/%"
   append "By {stem}"
@@ -56,15 +71,25 @@ expect_count 1 'CAUSE: `clock` at line 511, column 10, making home/alice/1'
 expect_count 1 'HARMLESS: `user` at line 508'
 
 echo "10,000 erased stamps, in targets that the user's name picks"
-objects 10000 'overwrite "At " "0"' | sed 's,"{name}.o","{user}/{name}.o",' > recipes
+with_sources 10000 > recipes <<'END'
+rule "package"
+  write read "all" | overwrite "At " "0"
+  append user
+rule "all"
+  for name in list "src"
+    append read "{user}/{name}.o"
+rule "%.o"
+  append "At {clock} {stem}"
+END
 expect_exit 1 "$PROGRAM" recipes
 expect_count 1 'CAUSE'
 expect_count 1 'HARMLESS: `clock` at line 10008, column 15, making alice/1.o'
 [ "$(grep 'also harmless' out | tr ',' '\n' | wc -l)" -eq 9999 ]
 
 echo "10,000 rounds that only one build runs, after an erased row"
-objects 10000 'overwrite "By " ""' | sed -e '/rule "all"/,$d' -e '/append user/d' > recipes
-cat >> recipes <<'END'
+with_sources 10000 > recipes <<'END'
+rule "package"
+  write read "all" | overwrite "By " ""
 rule "all"
   append read "notes"
 rule "notes"
@@ -79,8 +104,13 @@ expect_count 1 'CAUSE'
 expect_count 2 '(no line)  vs  "1"'
 
 echo "10,000 erased ways from one lookup, and a longer one that leaks"
-objects 10000 'overwrite "By " ""' | sed -e '$d' -e '/append user/d' -e 's/list "src"/& | sort/' > recipes
-cat >> recipes <<'END'
+with_sources 10000 > recipes <<'END'
+rule "package"
+  write read "all" | overwrite "By " ""
+rule "all"
+  for name in list "src" | sort
+    append read "{name}.o"
+rule "%.o"
   append "By {read "who"}"
   if stem | equals "9999"
     home = "/home/{read "who"}"
@@ -94,8 +124,13 @@ expect_count 1 '9999.o, line 10010: append home'
 expect_count 0 'append "By'
 
 echo "5,000 ways that only experiments show to be erased, and one that leaks"
-objects 5000 'count' | sed -e '$d' -e '/append user/d' -e 's/list "src"/& | sort/' > recipes
-cat >> recipes <<'END'
+with_sources 5000 > recipes <<'END'
+rule "package"
+  write read "all" | count
+rule "all"
+  for name in list "src" | sort
+    append read "{name}.o"
+rule "%.o"
   append "<{stem}>{read "who"}" | drop "<4321>bob"
 rule "who"
   append user
@@ -132,7 +167,16 @@ for every in 10 1; do
 done
 
 echo "a thousand targets that each leak the time, and sign with the user's name"
-{ objects 1000 sort | sed '/append user/d'; echo '  append "Signed by {user}"'; } > recipes
+with_sources 1000 > recipes <<'END'
+rule "package"
+  write read "all" | sort
+rule "all"
+  for name in list "src"
+    append read "{name}.o"
+rule "%.o"
+  append "At {clock} {stem}"
+  append "Signed by {user}"
+END
 expect_exit 1 timeout 30 "$PROGRAM" recipes --ignore 'Signed '
 expect_count 1 'CAUSE'
 expect_count 1 'CAUSE: `clock`'
@@ -156,10 +200,15 @@ expect_six_reported() {
 }
 
 echo "six variables, in 100 targets of one pattern that the user's name picks"
-{
-  objects 100 'sort' | sed -e '$d' -e '/append user/d' -e 's,"{name}.o","{user}/{name}.o",'
-  leaks
-} > recipes
+with_sources 100 > recipes <<'END'
+rule "package"
+  write read "all" | sort
+rule "all"
+  for name in list "src"
+    append read "{user}/{name}.o"
+rule "%.o"
+END
+leaks >> recipes
 expect_six_reported 6
 expect_count 1 'HARMLESS: `user`'
 
@@ -174,7 +223,7 @@ expect_six_reported 600
 echo "six variables, in 100 targets that one of them picks in 100 places"
 {
   echo 'rule "package"'
-  seq 100 | sed 's,.*,  append read "{$CC}/&.o",'
+  for n in $(seq 100); do printf '  append read "{$CC}/%s.o"\n' "$n"; done
   echo 'rule "%.o"'
   leaks
 } > recipes
@@ -193,7 +242,8 @@ value='read stem'
   for depth in $(seq 31); do value="\"x\" | replace \"x\" \"{$value}\" | first"; done
   echo "${indent}append $value"
 } > recipes
-target=base$(seq 199 | sed 's/.*/x/' | tr -d '\n')
+target=base
+for n in $(seq 199); do target="${target}x"; done
 expect_exit 1 "$PROGRAM" recipes "$target"
 expect_count 1 'CAUSE: `clock` at line 2, column 9, making base'
 expect_exit 2 "$PROGRAM" recipes "${target}x"
@@ -209,22 +259,40 @@ printf 'vary $TZ "UTC" unset\nrule "a"\n append $TZ\n append $HOME\n' > recipes
 expect_exit 0 env TZ=Asia/Tokyo HOME=/home/carol "$PROGRAM" recipes --show second
 [ ! -s out ]
 
-# Prints recipes for $1 objects that share one log, and that each run the lines in $2.
-each_object() {
-  objects "$1" sort | sed -e '$d' -e '/append user/d'
-  printf '%b\n' "$2"
-  printf 'rule "log"\n  append $PWD\nvary $PWD "/one" "/two"\nvary $NEW unset "1"\n'
-}
-
 echo "10,000 stamps that only the first build overwrites"
-objects 10000 'sort' | sed 's/^  append user/  if user | equals "alice"\n    write "Stub"/' > recipes
+with_sources 10000 > recipes <<'END'
+rule "package"
+  write read "all" | sort
+  if user | equals "alice"
+    write "Stub"
+rule "all"
+  for name in list "src"
+    append read "{name}.o"
+rule "%.o"
+  append "At {clock} {stem}"
+END
 expect_exit 1 timeout 20 "$PROGRAM" recipes
 expect_count 2 'CAUSE'
 expect_count 3 '"At 2024-02-29 09:00:00 1"  vs  "At 2025-11-03 17:45:10 1"'
 [ "$(grep 'also a cause' out | tr ',' '\n' | wc -l)" -eq 9999 ]
 
 echo "5,000 conditions that each make only the second build drop one stamp"
-each_object 5000 '  text = "{stem} {read "log"}"\n  if $NEW\n    text = text | drop $PWD\n  append text' > recipes
+with_sources 5000 > recipes <<'END'
+rule "package"
+  write read "all" | sort
+rule "all"
+  for name in list "src"
+    append read "{name}.o"
+rule "%.o"
+  text = "{stem} {read "log"}"
+  if $NEW
+    text = text | drop $PWD
+  append text
+rule "log"
+  append $PWD
+vary $PWD "/one" "/two"
+vary $NEW unset "1"
+END
 expect_exit 1 timeout 20 "$PROGRAM" recipes
 expect_count 2 'CAUSE'
 expect_count 1 'CAUSE: `$NEW`'
