@@ -25,8 +25,8 @@ README.md gives the limits on rules 4, 5 and 6.
 ### Building
 - A source file wins over any rule, and an exact rule over a pattern. Among patterns the shortest
   stem wins, and then the first in the file. No name may be declared twice.
-- A name has one spelling: it has no empty part, no `.` or `..`, and no newline. It has at most 4,096
-  bytes.
+- A name has one spelling: it has no empty part, no `.` or `..`, and no newline. It has at most
+  4,096 bytes.
 - A cycle is an error, and so is a chain of more than 200 targets that wait for each other. Blocks
   and values each nest at most 32 deep.
 - A build that fails in only one environment is an error, which names that build and the line, and
@@ -40,32 +40,34 @@ README.md gives the limits on rules 4, 5 and 6.
 ### Options and printing
 - If `vary` is given twice for one circumstance, the later line wins. `--same` overrides it, even if
   the first build's variable is unset, and a name's last `--set` overrides both.
-- `--set` only takes environment variables, and values in UTF-8: any other byte becomes a private-use
-  character.
+- `--set` only takes environment variables, and values in UTF-8: any other byte becomes a
+  private-use character.
 - A file mentions an environment variable in any rule, even one that isn't run, or by `vary`. One
   that's in a comment, a source file or a string's plain text doesn't count.
 - The limit of 6 differing variables counts those that aren't used, and holds with `--show` too.
 - The report replaces control characters, apart from tabs. `--show` prints the exact bytes.
 
 ### Causes and harmless lookups
-- If either of two lookups would repair the build alone, only one is blamed. The other is reported as
-  having no effect on its own, or as gone after the step that takes both.
+- If either of two lookups would repair the build alone, only one is blamed. The other is reported
+  as having no effect on its own, or as gone after the step that takes both.
 - If a mixture matches by coincidence, so that the experiments single out nothing, every lookup
   whose difference reaches the output is blamed.
 - A setting in which the build fails counts as a change to the output. But a lookup that can't be
   changed alone, as when two together name a file, is harmless if its own rows are erased. The
   report may then just say that it has no effect on its own.
-- A variable is harmless if another kind of lookup cancels it, as `replace user "x"` does `$HOME`, or
-  if a sort swaps its row with another variable's.
+- A variable is harmless if another kind of lookup cancels it, as `replace user "x"` does `$HOME`,
+  or if a sort swaps its row with another variable's.
 - Any filter, such as `sort` or `drop`, only erases a difference in the build that runs it. If both
   builds make a lookup, and the other one's output keeps its stamp or a row that it added, it's a
   cause, even if another cause would repair the build alone. Its trace follows the copy that's left.
 - A lookup that neither output keeps is harmless if the second build overwrites it, even if a repair
   needs it. But a stamp is a cause if it makes `unique` leave more rows in one output than in the
   other, even if they're then overwritten.
+- Above 10 lookups of one circumstance, they're tried in larger groups, so one that's canceled
+  inside text that still differs can be blamed.
 - The warning on more than 10 lookups counts those that the repair needs, those that only the second
-  output keeps, and the conditions that turn a scrub on. So a scrubbed lookup counts if its `replace`
-  also scrubs one that leaks. Those that `--ignore` leaves out of the report don't.
+  output keeps, and the conditions that turn a scrub on. So a scrubbed lookup counts if its
+  `replace` also scrubs one that leaks. Those that `--ignore` leaves out of the report don't.
 
 ### When the builds go different ways
 - An operation that only one of the builds ran is never a cause, unless it has a *counterpart* in
@@ -131,7 +133,8 @@ README.md gives the limits on rules 4, 5 and 6.
   newline, so a PREFIX that has one matches nothing. It may begin with a dash, and needn't be UTF-8.
   An empty one is an error, with `--show` too.
 - Recipes read every row, so a checksum of an ignored one can still differ. `--show` prints every
-  row, and sizes and `from byte` count them all. Harmless lookups are listed for the whole output.
+  row, and sizes and `from byte` count them all. Traces follow the other rows, but harmless lookups
+  are listed for the whole output.
 - Each build's row is ignored or not by its own text. If only one of a pair is, the other counts as
   an added row, and the goal's own line quotes it against `(no line)`.
 - A name or a condition that only makes a difference to ignored rows is left out too. What it picked

@@ -1,9 +1,14 @@
 # Building Twice on Purpose
 
-`twice` shows why identical sources can give different packages. It builds a small recipe file in
-two imaginary environments, whose clock, user name and directory order differ, along with any
-environment variables that the file varies. If the outputs differ, it traces them back to the
-operations that first saw different values. It reads the one file that you name, and writes none.
+`twice` is a command for teaching reproducible builds. It shows why identical sources can give
+different packages. You write a small recipe file, and it builds that in two imaginary environments,
+whose clock, user name and directory order differ, as do any environment variables that you vary. If
+the outputs differ, it traces them back to the operations that first saw different values. It reads
+the one file that you name, and writes none.
+
+## Running it
+
+From this folder, build the command and run it on an example:
 
     stet build -o tmp/twice
     tmp/twice examples/package.twice
@@ -34,34 +39,23 @@ package DIFFERS, from byte 27
     Its difference is gone after `sort` at line 11, column 25, making package.
 ```
 
-More to try:
+You can name the targets to build after the file. Otherwise it builds the first rule that isn't a
+pattern. It exits with 0 if the outputs are identical, 1 if any differ, and 2 after an error. Each
+file in examples/ is a short lesson, and these commands show the options:
 
-    tmp/twice examples/package.twice --same clock     # both builds get the same time
-    tmp/twice examples/package.twice --show second    # print what one build makes
     tmp/twice examples/sorted-too-late.twice too-late in-time
-    tmp/twice examples/personal-settings.twice
-    tmp/twice examples/scrubbed.twice
-    tmp/twice examples/build-path.twice
+    tmp/twice examples/package.twice --show second
+    tmp/twice examples/package.twice --same clock
     tmp/twice examples/source-date-epoch.twice --set SOURCE_DATE_EPOCH=1700000000
+    tmp/twice examples/build-path.twice --ignore "Source: "
 
-`--same NAME` gives the second build the first one's `clock`, `user`, `listing` or environment
-variable, even one that's unset. `--set NAME=VALUE` gives both builds that value, and beats `vary`
-and `--same`. A name's last `--set` wins. Both take a variable's name without its `$`, and the file
-has to mention it. After these options, at most 6 variables may differ.
-
-`--ignore PREFIX` is for rows that are meant to differ, such as a signature, and may be repeated. A
-row of any goal's output is *ignored* if it begins with one of the prefixes, byte for byte. The diff
-leaves those rows out, traces follow the other rows, and a cause that reaches only ignored rows is
-left out. Harmless lookups are listed as usual, and sizes and `from byte` still count every row.
-Recipes read every row, so a checksum of an ignored one can still differ, and `--show` prints them
-all. An empty prefix is an error.
-
-Outputs are only called identical if every byte matches. So if a goal's outputs differ in nothing
-but ignored rows, it's reported as it is without `--ignore`, with a last line that says so, and the
-exit code is 1.
-
-With no target, it builds the first rule that isn't a pattern. It exits with 0 if the outputs are
-identical, 1 if any differ, and 2 after an error.
+- `--show first` or `--show second` prints what that build makes, in place of a report.
+- `--same NAME` gives the second build the first one's `clock`, `user`, `listing` or environment
+  variable, and `--set NAME=VALUE` gives both builds that value of a variable. Write a variable's
+  name without its `$`. The file has to mention it.
+- `--ignore PREFIX` is for lines of output that are meant to differ, such as a signature, and may be
+  repeated. The report leaves out the lines that begin with it, and the causes that only reach
+  those. If nothing else differs, they're reported after all, and the exit code is still 1.
 
 ## Writing recipes
 
@@ -123,61 +117,32 @@ indented, and `#` begins a comment. Every value is a list of lines.
 | `replace OLD NEW` | the lines, with each OLD replaced |
 | `overwrite PREFIX NEW` | the lines, with NEW as the rest of any that begins with the prefix |
 
-## How blame is decided
+## Reading a report
 
-A *lookup* is one `clock`, `user`, `list` or `$NAME`, run for one target. Each environment variable
-is a *circumstance* of its own, as the clock, the user and the listing order are. To be blamed, a
-lookup has to pass two tests. Its difference must reach the output through steps that all differ
-between the two builds. And it must be needed for a *repair*: `twice` runs further builds in which
-some lookups get the first build's answers, to find a minimal set that makes the outputs match.
-That's how a listing is cleared when it's sorted together with a timestamp, though the sorted text
-still differs.
+These words help in explaining a report:
 
-The real outputs then have the last word, since a step only erases a difference in the build that
-runs it. If one build overwrites or scrubs a lookup, and the other one's output keeps its stamp or a
-row that it added, it's a cause, even if the repair does without it. So is a condition that makes
-just one build scrub. And a lookup that's overwritten in every build that made it is harmless, even
-if the repair needs it.
+- A *lookup* is one `clock`, `user`, `list` or `$NAME` in a recipe, run for one target. What it asks
+  about is its *circumstance*, and each environment variable is a circumstance of its own.
+- A *row* is a line of the text that's being built, and not a line of the recipe.
+- A *stamp* is a lookup's answer that has been written into a row, as in `append "By {user}"`.
+- A *copy* is one appearance of a stamp. A stamp has several if it's written or read more than once.
+- A row is *scrubbed* if it goes into a `replace` differing between the builds and comes out the
+  same, as with `replace user "builder"`. The lookup that says what to look for is the *scrubber*.
 
-A lookup may pick a target or a branch, as in `read "home/{user}/log"`. If both ways look at the
-clock, say, the first build's `clock` can be a cause too, even if all it did was keep a line from
-being written. And if it makes no difference which way is picked, what picked it is harmless. If the
-stamp is erased, that `clock` is listed as harmless, as it would be had both builds gone its way.
+A CAUSE is a lookup whose difference reaches the output. It may be a stamp, or it may pick a branch
+or a target. `twice` finds the causes by further builds, in which some lookups get the first build's
+answers. A *repair* is a set of those that makes the outputs match, with none to spare.
 
-Lookups can also cancel each other, as with `replace user "builder"`. Those of one kind are tried
-in every combination if at most 10 are left, and in larger groups otherwise. The report says when
-that happened, since a difference that was canceled inside text that still differs could then be
-blamed. If a variable is among them, those of different kinds are tried together too, where the
-real builds erase their rows.
+A HARMLESS lookup got different answers too, but its difference was sorted away, overwritten,
+scrubbed or never used, and the report says where it ended. A lookup that only scrubs is harmless,
+unless it spoils a row by making it differ. A step only erases a difference in the build that runs
+it, and one copy that gets around it is enough to make a lookup a cause.
 
-A row is *scrubbed* if it goes into a `replace` differing between the builds and comes out the same,
-whatever happens to other rows. It may still differ by circumstances other than its stamp's and the
-scrubber's, as when it also holds the time. A lookup whose every copy is scrubbed or otherwise
-erased is harmless, for each target by itself. One with a copy that the `replace` misses, or that
-gets around it, is a cause, and its trace follows that copy.
+Read a cause's trace from the top, which is the output, down to the lookup. Under each recipe line,
+it quotes a row from the first build and one from the second, or `(no line)` if a build has none.
 
-A lookup that only scrubs is harmless too, whether it's written in the first argument or gets there
-through a variable or another target. It's a cause if it spoils a row, or if another of its uses
-leaks.
-
-A cause's trace is the shortest way on which its difference survives. If it takes several ways, they
-are followed one line of text at a time, so a line that's sorted away, overwritten or scrubbed is
-passed over even if the text around it still differs. The way is then checked by further builds, and
-a recipe line is passed over too if each build makes the same output with the other's value for it.
-If no way can be checked, the report says so, and shows no trace. In a large recipe, the causes that
-the repair does without are only followed line by line, with no such check.
-
-Under each recipe line, the trace quotes a line of text from each build. It only considers those
-that the cause changed, added or reordered, and whose difference reaches the output, and takes the
-first pair that differs. A build that has none left gets `(no line)`.
-
-Each cause costs a few more builds, so the time grows with the square of their number. A thousand
-targets that each leak the time take about 4 seconds. A hundred that each leak six variables take
-from under a second, with one pattern rule, to about 6, if each leak has its own line and branch.
-It's slower if 100 separate rules each include the next, and each of their 600 leaks is also written
-twice or through a branch. That has taken up to 35 seconds, and 50 if they're scrubbed too. A
-thousand targets whose path is scrubbed take about 3 seconds, however many of them also leak it.
-With `--ignore`, blame is assigned twice, which takes up to about twice as long.
+Lookups can cancel each other, so up to 10 of one circumstance are tried in every combination. The
+report warns you if more than that mattered. NOTES.md has the finer rules.
 
 ## Limits
 
@@ -185,18 +150,21 @@ With `--ignore`, blame is assigned twice, which takes up to about twice as long.
 - Where either of two lookups would repair the build, or one only matters once another is fixed, the
   choice of CAUSE can surprise.
 - A trace can quote a row that only a further build made.
-- Above 10 lookups of one kind, even an overwritten one can be blamed, with the warning.
+- Above 10 lookups of one circumstance, even an overwritten one can be blamed, with the warning.
 - If a single row holds both a scrubbed and a missed copy of the same circumstance, as in
-  `"{dir} {dir | upper}"`, its lookups and the scrubber may all be blamed, and their traces may quote
-  the scrubbed copy.
-- Targets that do much work can take over a minute to report on, even just ten of them.
+  `"{dir} {dir | upper}"`, its lookups and the scrubber may all be blamed, and their traces may
+  quote the scrubbed copy.
+- At most 6 environment variables may differ, once the options are applied.
+- The time grows with the square of the number of causes, and `--ignore` can double it. A thousand
+  targets that each leak the time take about 4 seconds, and 600 tangled leaks can take 50. Targets
+  that do much work can take over a minute to report on, even just ten of them.
 - A stem's length is counted in bytes, when the shortest one picks among patterns.
-- If both builds make a lookup, but only the second writes it out, it's HARMLESS with no effect on its
-  own, and just the condition is blamed. An example is `me = user`, and then `append me` under an `if`
-  that only holds in the second build. With the builds swapped, both are causes.
+- If both builds make a lookup, but only the second writes it out, it's HARMLESS with no effect on
+  its own, and just the condition is blamed. An example is `me = user`, and then `append me` under
+  an `if` that only holds in the second build. With the builds swapped, both are causes.
 - In rare recipes, a lookup is said to be gone after `drop`, `keep`, `before` or `overwrite`, though
-  an output has its text or a row that it added. Here, line 7's `user` is called gone, though it adds
-  one of the two `X:` rows:
+  an output has its text or a row that it added. Here, line 7's `user` is called gone, though it
+  adds one of the two `X:` rows:
 
   ```text
   rule "top"
@@ -214,75 +182,48 @@ With `--ignore`, blame is assigned twice, which takes up to about twice as long.
 
 ## What's proved, and what's tested
 
-The proofs begin after the recipe file is parsed, and end where the report and its exit code have
-been worked out. The parser, the replacing of control characters and the printing are only tested.
-The proofs don't rule out an error or a crash in place of a report.
+The proofs begin after the recipe file is parsed, and end before the report is printed. They don't
+rule out an error or a crash in place of a report. These rules are proved for every input:
 
-No proof says that the right lookups are blamed, or that one listed as HARMLESS is harmless.
+- No recipe runs twice for one target in a build, or for a name of more than 4,096 bytes.
+- `read` gives a source file or a finished target. A target is finished after every target that it
+  read, and never changes afterward.
+- Each target that you ask for is called IDENTICAL exactly when every byte of its two outputs
+  matches, and otherwise DIFFERS. A report's exit code is 0 exactly when all of them match.
+- `--ignore` changes neither the outputs that are compared nor the order of the builds. The diff is
+  made from exactly the rows that aren't ignored if those differ, and otherwise from all the rows.
+- `sort` gives the same text from any order, and `overwrite` gives the same text whatever followed
+  the prefix.
+- A lookup is only blamed if the first build made it. It's only blamed or called harmless if the two
+  environments answer it differently, as they do for an unset variable and an empty one.
+- No build starts if more than 6 variables are counted as differing.
+- The rounds that assign blame, look for a repair and check a trace are limited in number.
+- The builds and the report can't see the real clock, user, folders or environment variables. The
+  compiler checks this.
 
-Proved, for every input:
-- No recipe runs twice for one target in a run, or for a name of more than 4,096 bytes.
-- `read` gives a source file, or else a finished target's contents from the record of the run, which
-  notes the read for the target that asked. In that record, a target is finished after each target
-  that it read, and never changes afterward. Working out which name to read is only tested.
-- The report has a part for each goal. It begins with IDENTICAL exactly when every byte of the two
-  builds' outputs matches, and otherwise with DIFFERS. Of the exit codes 0 and 1, it's 0 exactly when
-  all of them match. That holds with `--ignore` too.
-- The diff is made from exactly the rows that aren't ignored, if those differ, and otherwise from
-  all the rows. That it then shows their differences, and `from byte`, are only tested.
-- `--ignore` changes neither the outputs that are compared nor the order in which their targets are
-  built. Taking the prefixes from the command line, and that `--show` prints ignored rows, are only
-  tested.
-- `sort` gives its lines in order, so it gives the same text from any order. `overwrite` gives the
-  same text whatever followed the prefix, and leaves the other lines alone.
-- A lookup is only blamed if the first build made it, and the two environments answer it
-  differently. That its difference reaches the output is only tested.
-- An environment variable that's equal in both builds is never a cause, and never listed as
-  harmless. An unset one and an empty one give different answers.
-- No build starts unless at most 6 variables differ once the options are applied. Counting them,
-  applying the options and accepting 6 are only tested.
-- Each time that blame is assigned, it takes at most one round for each lookup of the first build,
-  and one more. The rounds that look for a repair and that check a trace are bounded too. That the
-  builds and searches within a round come to an end is only tested.
-- Nothing between reading the file and printing the report can see the real clock, user, folders or
-  environment variables. The compiler checks this.
+These rules are checked on every call, with a proof that the check can't be skipped:
 
-Checked on every call, with a proof that the check can't be skipped:
-- A CAUSE is printed for a goal exactly when its outputs differ. If the findings ever said
-  otherwise, `twice` would crash and print no report.
-- A circumstance is only blamed if it changes the output, for some setting of all the others. Those
-  settings are built to find out, and one that fails to build counts as a change. This doesn't say
-  that the right lookup is blamed, if several ask about it. When ignored rows are left out of a
-  report, the change has to be in another row.
-- Giving the repair's lookups the first build's answers makes the outputs match, and doesn't if any
-  one is left out. When ignored rows are left out of a report, it's the other rows that match. But
-  the causes in the report may be fewer or more than the repair, so the outputs can still differ
-  after every CAUSE is fixed. That the report shows every leak is only tested.
+- A target gets a CAUSE exactly when its outputs differ. Otherwise `twice` would crash, and print no
+  report.
+- A circumstance is only blamed if it changes the output, or makes the build fail, for some setting
+  of the others.
+- The repair makes the outputs match, and needs each of its lookups. The causes may be fewer or more
+  than the repair, so the outputs can still differ after every CAUSE is fixed.
 
-Only tested: the other filters, the rest of the interpreter and the wording of the report. So is the
-rule that a difference that was sorted away or overwritten is never blamed. Generated recipes have
-to get exactly the causes that a separate model expects. They stamp, sort, overwrite and scrub text,
-pick targets and branches up to three deep, and name a file by several lookups together. That a
-trace avoids erased lines is only tested too: a generated recipe has to get the same trace with
-those lines as without them, and where its rows are equal or missing, a trace that a separate model
-finds to have an effect.
+When a report leaves out ignored rows, the last two are about the other rows.
 
-What a trace quotes, and which lookups are listed as harmless, are only tested as well. Generated
-headers, whose rows change, appear or move and are then overwritten or sorted, have to get the
-quotes that a separate model expects. Erased stamps in a picked target, branch or loop have to get
-the same report as in a recipe that has the first build's pick written in.
+Everything else is only tested. That includes which lookups are causes and which are harmless, and
+so the rule that an erased difference is never blamed. It also includes where a trace goes and what
+it quotes, which causes `--ignore` leaves out, and that each round comes to an end. The parser,
+the options, the other filters, the rest of the interpreter, and the report's diff and wording are
+only tested too.
 
-The rules for scrubbers and scrubbed rows are only tested, on generated logs whose rows are
-scrubbed, missed, added or moved. Generated objects, whose lookups each have several copies, have to
-be blamed for exactly the copies that aren't erased, and no trace may quote a scrubbed one.
-Generated recipes with variables are checked against builds of every setting, and a variable that
-has the user's values has to get the user's report.
+The tests in src/reports/ check whole reports. Those in src/rules/ generate recipes, and most check
+them against a separate model. test/run.sh runs the built command on very large recipes.
 
-What's blamed when the builds take different branches is only tested. In generated packages, each
-build keeps, copies, scrubs, overwrites or throws away each part. A lookup has to be a cause if
-either output keeps it, and harmless if it's overwritten wherever it's made. A generated condition,
-loop or name that makes one build scrub has to be a cause.
+## Changing the program
 
-Which causes `--ignore` leaves out, and what their traces then follow and quote, are only tested.
-Generated packages, whose lookups have copies that are kept, ignored, overwritten or checksummed,
-have to be blamed for exactly those that reach another row, and keep the same harmless lookups.
+Start with src/findings.stet, which gathers what a report says. It takes the causes from
+src/blame.stet, which has every stage of blame in order. src/route_choice.stet picks their traces,
+and src/harmless.stet lists the harmless lookups. To check a change, run `stet prove --thorough` and
+then `stet test --thorough --scripts`.
