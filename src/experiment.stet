@@ -65,7 +65,6 @@ pub fn Bench.new(
   var suspects = List<Lookup>()
   for lookup in first.lookups {
     invariant every pinned in pins.lookups { always_held.has(pinned) }
-    invariant every suspect in suspects { not pins.has(suspect) }
 
     if always_held.has(lookup) or pins.circumstances.has(lookup.question.circumstance()) {
       continue

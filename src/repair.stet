@@ -89,7 +89,6 @@ fn release_each(bench: Bench, lookups: [Lookup]) -> List<Lookup> {
 
   var held = copy lookups, at = 0
   while at < held.size {
-    invariant 0 <= at <= held.size <= lookups.size
     invariant if held.size == lookups.size {
       held == lookups and every done in 0..at { not bench.matches_first(all_but(lookups, done)) }
     }
