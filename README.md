@@ -156,12 +156,13 @@ report warns you if more than that mattered. NOTES.md has the finer rules.
   quote the scrubbed copy.
 - At most 6 environment variables may differ, once the options are applied.
 - The time grows with the square of the number of causes, and `--ignore` can double it. A thousand
-  targets that each leak the time take about 4 seconds, and 600 tangled leaks can take 50. Targets
-  that do much work can take over a minute to report on, even just ten of them.
+  targets that each leak the time take about 4 seconds, and 600 tangled leaks can take 50 seconds.
+  Targets that do much work can take over a minute to report on, even just ten of them.
 - A stem's length is counted in bytes, when the shortest one picks among patterns.
-- If both builds make a lookup, but only the second writes it out, it's HARMLESS with no effect on
-  its own, and just the condition is blamed. An example is `me = user`, and then `append me` under
-  an `if` that only holds in the second build. With the builds swapped, both are causes.
+- If the first build makes no use of a lookup, and only the second writes it out, it's HARMLESS with
+  no effect on its own, and just the condition is blamed. An example is `me = user`, and then
+  `append me` under an `if` that only holds in the second build. With the builds swapped, both are
+  causes.
 - In rare recipes, a lookup is said to be gone after `drop`, `keep`, `before` or `overwrite`, though
   an output has its text or a row that it added. Here, line 7's `user` is called gone, though it
   adds one of the two `X:` rows:
